@@ -1,0 +1,36 @@
+// Whole numbers as they're written.
+
+pub const most_digits = 6
+
+pub type Length = Int where 1 <= it <= most_digits
+pub type Digit = Int where 0 <= it <= 9
+pub type Whole = Int where 0 <= it <= 999_999
+
+pub table length(number: Whole) -> Length {
+  0..=9           => 1
+  10..=99         => 2
+  100..=999       => 3
+  1000..=9999     => 4
+  10_000..=99_999 => 5
+  else            => 6
+}
+
+// The digits from left to right.
+pub fn of(number: Size) -> List<Digit> {
+  if number < 10 { [number] } else { of(number / 10) + [number % 10] }
+}
+
+pub fn has_zero(number: Size) -> Bool {
+  number % 10 == 0 or (number >= 10 and has_zero(number / 10))
+}
+
+// The sum of a number's digits, by which the claims count carries and borrows a second way.
+pub spec fn total(number: Int) -> Int {
+  if number <= 0 { 0 } else { number % 10 + total(number / 10) }
+}
+
+test "digits agree with how a number prints" (number: Whole) {
+  expect of(number).map(digit => "{digit}").join("") == "{number}"
+  expect length(number) == "{number}".size
+  expect has_zero(number) == "{number}".has('0')
+}
