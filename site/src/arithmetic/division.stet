@@ -1,0 +1,68 @@
+// Long division: the written method, and the traits that a block can ask for.
+import json { Json }
+import ./digits { Digit }
+
+pub type Dividend = Int where 0 <= it <= 99_999
+pub type Divisor = Int where 2 <= it <= 99
+
+pub data Division is Json { dividend: Dividend, divisor: Divisor } where dividend >= divisor
+
+// One round of "divide, multiply, subtract". The divisor goes into `part` `digit` times, which uses
+// up `product` and leaves `left`.
+pub data Step { part: Size, digit: Digit, product: Size, left: Size } where part - product == left
+
+// The number that's written above the bar.
+spec fn written(steps: [Step]) -> Int {
+  last = steps.last() else return 0
+  10 * written(steps[..steps.size - 1]) + last.digit
+}
+
+// The working, with a step for each digit of the quotient.
+pub fn Division.steps(self) -> List<Step> {
+  claim result.size > 0 and result[0].digit > 0
+  claim written(result) * @divisor + result[result.size - 1].left == @dividend
+  claim every step in result {
+    step.product == step.digit * @divisor and step.left < @divisor
+  }
+
+  steps_for(@dividend, @divisor)
+}
+
+// Divides all but the last digit, and then brings that one down.
+fn steps_for(dividend: Dividend, divisor: Divisor) -> List<Step> {
+  proved require dividend >= divisor
+  claim result.size > 0 and result[0].digit > 0
+  claim written(result) * divisor + result[result.size - 1].left == dividend
+  claim every step in result { step.product == step.digit * divisor and step.left < divisor }
+
+  if dividend / 10 < divisor { return [divide_part(dividend, divisor)] }
+  earlier = steps_for(dividend / 10, divisor)
+  earlier + [divide_part(earlier[earlier.size - 1].left * 10 + dividend % 10, divisor)]
+}
+
+fn divide_part(part: Size, divisor: Divisor) -> Step {
+  digit = part / divisor
+  Step { part, digit, product: digit * divisor, left: part % divisor }
+}
+
+pub fn Division.has_remainder(self) -> Bool { @dividend % @divisor != 0 }
+
+pub fn Division.has_zero_in_quotient(self) -> Bool { digits.has_zero(@dividend / @divisor) }
+
+pub type DividendLength = Int where 2 <= it <= 5
+pub type DivisorLength = Int where 1 <= it <= 2
+
+// A trait that's none is left to chance.
+pub data Traits is Json {
+  dividend_digits: DividendLength,
+  divisor_digits: DivisorLength,
+  remainder: Bool? = none,
+  zero_in_quotient: Bool? = none,
+}
+
+pub fn Traits.admit(self, problem: Division) -> Bool {
+  digits.length(problem.dividend) == @dividend_digits
+    and digits.length(problem.divisor) == @divisor_digits
+    and (@remainder is none or @remainder == problem.has_remainder())
+    and (@zero_in_quotient is none or @zero_in_quotient == problem.has_zero_in_quotient())
+}
