@@ -1,0 +1,135 @@
+// The four operations on proper fractions, and the traits that a block can ask for.
+import json { Json }
+
+pub type Denominator = Int where 2 <= it <= 12
+
+pub data Proper is Json { top: Int, bottom: Denominator } where 0 < top < bottom
+
+pub data Fraction { top: Int, bottom: Int } where top > 0 and bottom > 0
+
+// `top` is 0 for a whole number.
+pub data Mixed { whole: Int, top: Int, bottom: Int } where whole >= 0 and 0 <= top < bottom
+
+pub table Operation | sign: Str | verb: Str {
+  add               | "+"       | "Add"
+  subtract          | "−"       | "Subtract"
+  multiply          | "×"       | "Multiply"
+  divide            | "÷"       | "Divide"
+}
+
+pub Operation is Json
+
+pub data Calculation is Json { left: Proper, operation: Operation, right: Proper }
+  where operation != :subtract or left.exceeds(right)
+
+pub fn Proper.exceeds(self, other: Proper) -> Bool { @top * other.bottom > other.top * @bottom }
+
+// Both fractions, over their least common denominator.
+pub fn Calculation.over_common_denominator(self) -> (Fraction, Fraction) {
+  claim result.0.bottom == result.1.bottom
+  claim result.0.top * @left.bottom == @left.top * result.0.bottom
+  claim result.1.top * @right.bottom == @right.top * result.1.bottom
+
+  shared = @left.bottom.gcd(@right.bottom)
+  (@left.scaled(@right.bottom / shared), @right.scaled(@left.bottom / shared))
+}
+
+fn Proper.scaled(self, factor: Int) -> Fraction {
+  Fraction { top: @top * factor, bottom: @bottom * factor }
+}
+
+// Whether top / bottom is the exact answer, by cross-multiplying.
+spec fn is_answer(problem: Calculation, top: Int, bottom: Int) -> Bool {
+  (a, b) = (problem.left.top, problem.left.bottom)
+  (c, d) = (problem.right.top, problem.right.bottom)
+  match problem.operation {
+    :add => top * (b * d) == (a * d + c * b) * bottom
+    :subtract => top * (b * d) == (a * d - c * b) * bottom
+    :multiply => top * (b * d) == a * c * bottom
+    :divide => top * (b * c) == a * d * bottom
+  }
+}
+
+// The answer as it first comes out, before it's simplified.
+pub fn Calculation.unsimplified(self) -> Fraction {
+  claim is_answer(self, result.top, result.bottom)
+
+  (left, right) = @over_common_denominator()
+  match @operation {
+    :add => Fraction { top: left.top + right.top, bottom: left.bottom }
+    :subtract => Fraction { top: left.top - right.top, bottom: left.bottom }
+    :multiply => Fraction { top: @left.top * @right.top, bottom: @left.bottom * @right.bottom }
+    :divide => Fraction { top: @left.top * @right.bottom, bottom: @left.bottom * @right.top }
+  }
+}
+
+spec fn is_in_lowest_terms(top: Int, bottom: Int) -> Bool {
+  every factor in 2..=bottom { top % factor != 0 or bottom % factor != 0 }
+}
+
+proof fn factors_multiply(number: Int, first: Int, second: Int) {
+  require number > 0 and first > 0 and second > 0 and number % first == 0
+  claim if number / first % second == 0 { number % (first * second) == 0 }
+}
+
+pub fn Fraction.simplified(self) -> Fraction {
+  claim result.top * @bottom == @top * result.bottom
+  claim is_in_lowest_terms(result.top, result.bottom)
+
+  shared = @top.gcd(@bottom)
+
+  // A factor that was left in both would make a common divisor greater than the greatest.
+  prove every factor in 2..=@bottom / shared {
+    @top / shared % factor != 0 or @bottom / shared % factor != 0
+  } by {
+    factors_multiply(@top, shared, factor)
+    factors_multiply(@bottom, shared, factor)
+    prove shared % (shared * factor) != 0
+  }
+
+  Fraction { top: @top / shared, bottom: @bottom / shared }
+}
+
+pub fn Calculation.answer(self) -> Mixed {
+  claim is_answer(self, result.whole * result.bottom + result.top, result.bottom)
+  claim is_in_lowest_terms(result.whole * result.bottom + result.top, result.bottom)
+
+  Fraction { top, bottom } = @unsimplified().simplified()
+  Mixed { whole: top / bottom, top: top % bottom, bottom }
+}
+
+// Denominators are related if one is a multiple of the other, so that only one has to change.
+pub type Denominators = same | related | unrelated
+pub Denominators is Json
+
+pub fn Calculation.denominators(self) -> Denominators {
+  (smaller, larger) = (min(@left.bottom, @right.bottom), max(@left.bottom, @right.bottom))
+  if smaller == larger { :same } else if larger % smaller == 0 { :related } else { :unrelated }
+}
+
+pub fn Calculation.needs_simplifying(self) -> Bool {
+  fraction = @unsimplified()
+  fraction.simplified() != fraction
+}
+
+pub fn Calculation.is_over_one(self) -> Bool {
+  fraction = @unsimplified()
+  fraction.top > fraction.bottom
+}
+
+// A trait that's none is left to chance.
+pub data Traits is Json {
+  operation: Operation,
+  largest_denominator: Denominator,
+  denominators: Denominators? = none,
+  simplifying: Bool? = none,
+  over_one: Bool? = none,
+}
+
+pub fn Traits.admit(self, problem: Calculation) -> Bool {
+  problem.operation == @operation
+    and max(problem.left.bottom, problem.right.bottom) <= @largest_denominator
+    and (@denominators is none or @denominators == problem.denominators())
+    and (@simplifying is none or @simplifying == problem.needs_simplifying())
+    and (@over_one is none or @over_one == problem.is_over_one())
+}
