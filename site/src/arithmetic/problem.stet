@@ -1,0 +1,58 @@
+// The four kinds of problem, and the recipes that ask for them.
+import json { Json }
+import ./addition { Addition }
+import ./division { Division }
+import ./fractions { Calculation }
+import ./subtraction { Subtraction }
+
+pub type Problem =
+  | addition(Addition)
+  | subtraction(Subtraction)
+  | division(Division)
+  | fractions(Calculation)
+
+pub Problem is Json
+
+// A kind of problem, and the traits that it has to have.
+pub type Recipe =
+  | addition(addition.Traits)
+  | subtraction(subtraction.Traits)
+  | division(division.Traits)
+  | fractions(fractions.Traits)
+
+pub Recipe is Json
+
+pub fn Recipe.admits(self, problem: Problem) -> Bool {
+  match (self, problem) {
+    (:addition(traits), :addition(numbers)) => traits.admit(numbers)
+    (:subtraction(traits), :subtraction(numbers)) => traits.admit(numbers)
+    (:division(traits), :division(numbers)) => traits.admit(numbers)
+    (:fractions(traits), :fractions(numbers)) => traits.admit(numbers)
+    else => false
+  }
+}
+
+// To a pupil who has done 27 + 58, 58 + 27 is the same problem again.
+pub fn Problem.repeats(self, other: Problem) -> Bool {
+  claim if self == other { result }
+
+  match (self, other) {
+    (:addition(a), :addition(b)) => a == b or (a.top == b.bottom and a.bottom == b.top)
+    (:fractions(a), :fractions(b)) if a.operation is :add | :multiply => {
+      a == b or (a.operation == b.operation and a.left == b.right and a.right == b.left)
+    }
+    else => self == other
+  }
+}
+
+// The problem on one line, as in "503 − 278".
+pub fn Problem.question(self) -> Text {
+  match self {
+    :addition(it) => "{it.top} + {it.bottom}"
+    :subtraction(it) => "{it.top} − {it.bottom}"
+    :division(it) => "{it.dividend} ÷ {it.divisor}"
+    :fractions(Calculation { left, operation, right }) => {
+      "{left.top}/{left.bottom} {operation.sign} {right.top}/{right.bottom}"
+    }
+  }
+}
