@@ -87,6 +87,10 @@ pub fn Family.size(self) -> Int { @count_where(_ => true) }
 // How many members have the same number twice, as in 46 + 46.
 pub fn Family.doubles(self) -> Int { @count_where(pair => pair.top == pair.bottom) }
 
+pub fn Family.has_equal_lengths(self) -> Bool {
+  @columns[@columns.size - 1].all(pair => pair.top > 0 and pair.bottom > 0)
+}
+
 fn Family.count_where(self, holds: fn(Pair) -> Bool) -> Int {
   var count = 1
   for pairs in @columns { count *= pairs.count(holds) }

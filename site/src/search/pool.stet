@@ -1,0 +1,119 @@
+// All the problems that a recipe can give, numbered, without listing the billions that there may
+// be. So a search that finds nothing has tried them all, and didn't just have bad luck.
+import random { Rng }
+import ../arithmetic/addition { Addition }
+import ../arithmetic/fractions { Calculation, Proper }
+import ../arithmetic/problem { Problem, Recipe }
+import ../arithmetic/subtraction { Subtraction }
+import ./columns
+import ./dividends
+
+type Family =
+  | additions(columns.Family)
+  | subtractions(columns.Family)
+  | divisions(dividends.Family)
+  | listed(List<Calculation>)
+
+// `ends` has the running total of the families' sizes.
+pub type Pool { families: List<Family>, ends: List<Int> }
+
+pub fn Pool.new(recipe: Recipe) -> Pool {
+  families: List<Family> = match recipe {
+    :addition(traits) => columns.additions(traits).map(family => Family.additions(family))
+    :subtraction(traits) => columns.subtractions(traits).map(family => Family.subtractions(family))
+    :division(traits) => dividends.families(traits).map(family => Family.divisions(family))
+    :fractions(traits) => [Family.listed(calculations(traits))]
+  }
+
+  var ends = List<Int>()
+  for family in families { ends.push((ends.last() else 0) + family.size()) }
+  Pool { families, ends }
+}
+
+fn Pool.size(self) -> Int { @ends.last() else 0 }
+
+fn Pool.member(self, index: Int) -> Problem {
+  at = @ends.partition_point(end => end <= index)
+  @families[at].member(if at == 0 { index } else { index - @ends[at - 1] })
+}
+
+// How many of the problems could share a sheet. Two that are each other turned round count as one.
+pub fn Pool.variety(self) -> Int {
+  @size() - @families.sum(family => family.count_with_twin()) / 2
+}
+
+// Starts anywhere in the pool, and goes round it until it meets a problem that isn't `used`.
+pub fn Pool.draw(self, used: [Problem], edit rng: Rng) -> Problem? {
+  claim if result is some(found) { not used.any(other => other.repeats(found)) }
+
+  size = @size()
+  if size <= 0 { return none }
+  start = rng.below(size)
+  for offset in 0..size {
+    found = @member((start + offset) % size)
+    if not used.any(other => other.repeats(found)) { return found }
+  }
+
+  none
+}
+
+fn Family.size(self) -> Int {
+  match self {
+    :additions(family) | :subtractions(family) => family.size()
+    :divisions(family) => family.size()
+    :listed(all) => all.size
+  }
+}
+
+fn Family.member(self, index: Int) -> Problem {
+  match self {
+    :additions(family) => {
+      (top, bottom) = family.member(index)
+      :addition(Addition { top, bottom })
+    }
+    :subtractions(family) => {
+      (top, bottom) = family.member(index)
+      :subtraction(Subtraction { top, bottom })
+    }
+    :divisions(family) => :division(family.member(index))
+    :listed(all) => :fractions(all[index])
+  }
+}
+
+// How many members are in the pool the other way round too.
+fn Family.count_with_twin(self) -> Int {
+  match self {
+    :additions(family) => if family.has_equal_lengths() {
+      family.size() - family.doubles()
+    } else {
+      0
+    }
+    :listed(all) => all.count(it => it.operation is :add | :multiply and it.left != it.right)
+    :subtractions(_) | :divisions(_) => 0
+  }
+}
+
+// There are few enough fractions to list every pair.
+fn calculations(traits: fractions.Traits) -> List<Calculation> {
+  var operands = List<Proper>(), found = List<Calculation>()
+  for bottom in 2..=traits.largest_denominator {
+    for top in 1..bottom { operands.push(Proper { top, bottom }) }
+  }
+
+  for left in operands {
+    for right in operands {
+      if traits.operation == :subtract and not left.exceeds(right) { continue }
+      calculation = Calculation { left, operation: traits.operation, right }
+      if looks_natural(calculation) and traits.admit(calculation) { found.push(calculation) }
+    }
+  }
+
+  found
+}
+
+// A textbook asks for 2/8 + 3/8, but writes 2/8 as 1/4 unless it's counting eighths.
+fn looks_natural(calculation: Calculation) -> Bool {
+  Calculation { left, operation, right } = calculation
+  (operation is :add | :subtract and left.bottom == right.bottom)
+    or (left.top.gcd(left.bottom) == 1 and right.top.gcd(right.bottom) == 1)
+}

@@ -1,0 +1,40 @@
+fn draw_up_to(count: Int, recipe: Recipe, seed: Int) -> List<Problem> {
+  pool = Pool(recipe)
+  var rng = random.new(seed), drawn = List<Problem>()
+  while drawn.size < count { drawn.push(pool.draw(drawn, edit rng) else break) }
+  drawn
+}
+
+test "a pool gives only what its recipe admits, and as many as it says" (
+  recipe: Recipe,
+  seed: u32,
+) {
+  drawn = draw_up_to(40, recipe, seed)
+  expect drawn.all(it => recipe.admits(it))
+  expect drawn.size == min(40, Pool(recipe).variety())
+}
+
+test "25 one-digit sums carry, if turning one round doesn't make another" {
+  recipe = Recipe.addition(addition.Traits { top_digits: 1, bottom_digits: 1, carries: 1 })
+  expect Pool(recipe).variety() == 25
+  expect draw_up_to(99, recipe, 1).size == 25
+}
+
+test "a small pool of fractions is drawn to the last one" {
+  recipe = Recipe.fractions(fractions.Traits { operation: :subtract, largest_denominator: 4 })
+  expect draw_up_to(99, recipe, 1).map(it => it.question()).sorted() == [
+    "1/2 − 1/3", "1/2 − 1/4", "1/3 − 1/4", "2/3 − 1/2", "2/3 − 1/3", "2/3 − 1/4",
+    "2/4 − 1/4", "3/4 − 1/2", "3/4 − 1/3", "3/4 − 1/4", "3/4 − 2/3", "3/4 − 2/4",
+  ]
+}
+
+test "rare traits are found at once" {
+  // The top number is one of 100000 to 900008, with four zeros in the middle.
+  traits = subtraction.Traits { top_digits: 6, bottom_digits: 1, borrows: 5, across_zero: true }
+  expect Pool(:subtraction(traits)).variety() == 9 * 45
+}
+
+test "traits that contradict each other give an empty pool" {
+  traits = subtraction.Traits { top_digits: 6, bottom_digits: 6, borrows: 1, across_zero: true }
+  expect draw_up_to(1, :subtraction(traits), 1).is_empty()
+}
