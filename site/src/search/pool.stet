@@ -42,16 +42,16 @@ pub fn Pool.variety(self) -> Int {
   @size() - @families.sum(family => family.count_with_twin()) / 2
 }
 
-// Starts anywhere in the pool, and goes round it until it meets a problem that isn't `used`.
-pub fn Pool.draw(self, used: [Problem], edit rng: Rng) -> Problem? {
-  claim if result is some(found) { not used.any(other => other.repeats(found)) }
+// Starts anywhere in the pool, and goes round it until it meets a problem that's wanted.
+pub fn Pool.draw(self, edit rng: Rng, is_wanted: pure fn(Problem) -> Bool) -> Problem? {
+  claim if result is some(found) { is_wanted(found) }
 
   size = @size()
   if size <= 0 { return none }
   start = rng.below(size)
   for offset in 0..size {
     found = @member((start + offset) % size)
-    if not used.any(other => other.repeats(found)) { return found }
+    if is_wanted(found) { return found }
   }
 
   none

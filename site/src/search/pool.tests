@@ -1,7 +1,11 @@
 fn draw_up_to(count: Int, recipe: Recipe, seed: Int) -> List<Problem> {
   pool = Pool(recipe)
   var rng = random.new(seed), drawn = List<Problem>()
-  while drawn.size < count { drawn.push(pool.draw(drawn, edit rng) else break) }
+  while drawn.size < count {
+    fresh = pool.draw(edit rng, it => not drawn.any(other => other.repeats(it))) else break
+    drawn.push(fresh)
+  }
+
   drawn
 }
 

@@ -1,0 +1,24 @@
+// Deals the problems for one change to a worksheet.
+import random { Rng }
+import ../arithmetic/problem { Problem, Recipe }
+import ./pool { Pool }
+
+pub type Dealer { rng: Rng, seen: Set<Problem>, pools: Map<Recipe, Pool> = Map() }
+
+// `seen` has the problems that are already on any version.
+pub fn Dealer.new(seed: Int, seen: [Problem]) -> Dealer {
+  Dealer { rng: random.new(seed), seen: Set.of(seen) }
+}
+
+// Prefers a problem that no version has had, so that neighbors can't copy. Returns none only if
+// nothing in the recipe's pool is wanted.
+pub fn Dealer.deal(edit self, recipe: Recipe, is_wanted: pure fn(Problem) -> Bool) -> Problem? {
+  claim if result is some(dealt) { is_wanted(dealt) }
+
+  if not @pools.has(recipe) { @pools[recipe] = Pool(recipe) }
+  source = @pools[recipe]
+  var dealt = source.draw(edit @rng, it => not @seen.has(it) and is_wanted(it))
+  if dealt is none { dealt = source.draw(edit @rng, is_wanted) }
+  @seen.add(try dealt)
+  dealt
+}

@@ -1,0 +1,101 @@
+// One version of a worksheet: the problems that one pupil gets.
+import json { Json }
+import ../arithmetic/problem { Problem }
+import ../search/dealer { Dealer }
+import ./block { Block }
+
+pub data Entry is Json { block_id: Int, problem: Problem, is_locked: Bool = false }
+
+pub type Sheet { pub readonly entries: List<Entry> }
+  // No problem repeats on a sheet, whichever blocks ask for it.
+  claim every later in 0..@entries.size {
+    every earlier in 0..later {
+      not @entries[earlier].problem.repeats(@entries[later].problem)
+    }
+  }
+
+pub Sheet is Json
+
+pub fn Sheet.new() -> Sheet { Sheet { entries: [] } }
+
+pub fn Entry.suits(self, block: Block) -> Bool {
+  @block_id == block.id and block.recipe.admits(@problem)
+}
+
+pub fn Sheet.entries_of(self, block: Block) -> List<Entry> {
+  @entries.filter(entry => entry.block_id == block.id)
+}
+
+// How many more problems the block asks for than it has.
+pub fn Sheet.shortfall(self, block: Block) -> Int {
+  claim @entries_of(block).size + result == block.count
+
+  block.count - @entries.count(entry => entry.block_id == block.id)
+}
+
+// The dealer proposes problems, and this decides which of them may go on the sheet.
+fn Sheet.find_fresh(self, block: Block, edit dealer: Dealer) -> Problem? {
+  claim if result is some(fresh) {
+    block.recipe.admits(fresh) and every entry in @entries { not entry.problem.repeats(fresh) }
+  }
+
+  dealer.deal(block.recipe, fresh => {
+    block.recipe.admits(fresh) and not @entries.any(entry => entry.problem.repeats(fresh))
+  })
+}
+
+// Adds problems until the block has enough, or there are no more to be had.
+pub fn Sheet.fill(edit self, block: Block, edit dealer: Dealer) {
+  claim @entries.size >= old @entries.size
+  claim every at, entry in @entries {
+    if at < old @entries.size { entry == (old @entries)[at] } else { entry.suits(block) }
+  }
+
+  for _ in 0..@shortfall(block) {
+    fresh = @find_fresh(block, edit dealer) else break
+    @entries.push(Entry { block_id: block.id, problem: fresh })
+  }
+}
+
+// Replaces the block's unlocked problems, or `only` that one. One stays if there's no other.
+pub fn Sheet.reroll(edit self, block: Block, only: Problem?, edit dealer: Dealer) {
+  claim @entries.size == old @entries.size
+  claim every at, was in old @entries {
+    @entries[at] == was or (was.is_rerolled(block, only) and @entries[at].suits(block))
+  }
+
+  for at in 0..@entries.size {
+    if not @entries[at].is_rerolled(block, only) { continue }
+    fresh = @find_fresh(block, edit dealer) else break
+    @entries[at].problem = fresh
+  }
+}
+
+fn Entry.is_rerolled(self, block: Block, only: Problem?) -> Bool {
+  not @is_locked and @block_id == block.id and (only is none or only == @problem)
+}
+
+pub fn Sheet.toggle_lock(edit self, chosen: Problem) {
+  at = @entries.find_where(entry => entry.problem == chosen) else return
+  @entries[at].is_locked = not @entries[at].is_locked
+}
+
+// Drops the problems that a block no longer wants. Of any surplus, the unlocked ones go first.
+pub fn Sheet.trim(edit self, block: Block) {
+  claim every entry in @entries {
+    (old @entries).has(entry) and (entry.block_id != block.id or entry.suits(block))
+  }
+
+  @entries.retain(entry => entry.block_id != block.id or entry.suits(block))
+  while @shortfall(block) < 0 {
+    last = @entries.find_last_where(entry => entry.block_id == block.id) else break
+    unlocked = @entries.find_last_where(entry => entry.block_id == block.id and not entry.is_locked)
+    _ = @entries.remove(unlocked else last)
+  }
+}
+
+pub fn Sheet.remove_block(edit self, id: Int) {
+  claim @entries == (old @entries).filter(entry => entry.block_id != id)
+
+  @entries.retain(entry => entry.block_id != id)
+}
