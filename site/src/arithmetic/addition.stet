@@ -16,30 +16,41 @@ pub fn add_column(top: Digit, bottom: Digit, carried: Carry) -> Column {
 
 // The number that's written under the line.
 spec fn written(columns: [Column]) -> Int {
-  ones = columns.first() else return 0
-  ones.digit + 10 * written(columns[1..])
+  leftmost = columns.last() else return 0
+  leftmost.digit * digits.place_value(columns.size - 1) + written(columns[..columns.size - 1])
+}
+
+// Each carry trades ten for one, so the answer's digits add up to nine less. This is all that's
+// lost.
+spec fn traded(top: Int, bottom: Int, carried: Int) -> Int {
+  digits.total(top) + digits.total(bottom) + carried - digits.total(top + bottom + carried)
 }
 
 // The working, from the ones column leftward. A last carry gets a column of its own.
 pub fn Addition.columns(self) -> List<Column> {
   claim written(result) == @top + @bottom
+  claim 9 * result.count(column => column.carry == 1) == traded(@top, @bottom, 0)
 
-  columns_from(@top, @bottom, 0)
-}
+  var done = List<Column>()
+  var top: Whole = @top, bottom: Whole = @bottom, carried: Carry = 0
+  while top + bottom + carried > 0 {
+    invariant written(done) + (top + bottom + carried) * digits.place_value(done.size)
+      == @top + @bottom
+    invariant 9 * done.count(column => column.carry == 1) + traded(top, bottom, carried)
+      == traded(@top, @bottom, 0)
 
-fn columns_from(top: Whole, bottom: Whole, carried: Carry) -> List<Column> {
-  claim written(result) == top + bottom + carried
-  claim 9 * result.count(column => column.carry == 1)
-    == digits.total(top) + digits.total(bottom) + carried - digits.total(top + bottom + carried)
+    decreases 2 * (top + bottom) + carried
 
-  if top + bottom + carried == 0 { return [] }
-  ones = add_column(top % 10, bottom % 10, carried)
-  [ones] + columns_from(top / 10, bottom / 10, ones.carry)
+    next = add_column(top % 10, bottom % 10, carried)
+    done.push(next)
+    (top, bottom, carried) = (top / 10, bottom / 10, next.carry)
+  }
+
+  done
 }
 
 pub fn Addition.carries(self) -> Int {
-  // Each carry trades ten for one, so the answer's digits add up to nine less.
-  claim 9 * result == digits.total(@top) + digits.total(@bottom) - digits.total(@top + @bottom)
+  claim 9 * result == traded(@top, @bottom, 0)
 
   @columns().count(column => column.carry == 1)
 }

@@ -21,7 +21,13 @@ pub fn of(number: Size) -> List<Digit> {
 }
 
 pub fn has_zero(number: Size) -> Bool {
-  number % 10 == 0 or (number >= 10 and has_zero(number / 10))
+  var rest = number
+  while rest >= 10 and rest % 10 != 0 { rest /= 10 }
+  rest % 10 == 0
+}
+
+pub spec fn place_value(place: Int) -> Int {
+  if place <= 0 { 1 } else { 10 * place_value(place - 1) }
 }
 
 // The sum of a number's digits, by which the claims count carries and borrows a second way.

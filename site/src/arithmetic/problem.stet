@@ -23,6 +23,9 @@ pub type Recipe =
 pub Recipe is Json
 
 pub fn Recipe.admits(self, problem: Problem) -> Bool {
+  claim never panics
+  claim terminates
+
   match (self, problem) {
     (:addition(traits), :addition(numbers)) => traits.admit(numbers)
     (:subtraction(traits), :subtraction(numbers)) => traits.admit(numbers)

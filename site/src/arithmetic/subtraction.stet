@@ -24,31 +24,39 @@ pub fn Column.is_crossed_zero(self) -> Bool { @top == 0 and @lent == 1 }
 
 // The number that's written under the line.
 spec fn written(columns: [Column]) -> Int {
-  ones = columns.first() else return 0
-  ones.digit + 10 * written(columns[1..])
+  leftmost = columns.last() else return 0
+  leftmost.digit * digits.place_value(columns.size - 1) + written(columns[..columns.size - 1])
+}
+
+// Each borrow trades one for ten, which adds nine to the top's digits. This is all that's gained.
+spec fn traded(top: Int, bottom: Int, lent: Int) -> Int {
+  digits.total(bottom) + digits.total(top - bottom - lent) + lent - digits.total(top)
 }
 
 // The working, with a column for each of the top number's digits, from the ones leftward.
 pub fn Subtraction.columns(self) -> List<Column> {
   claim written(result) == @top - @bottom
+  claim 9 * result.count(column => column.borrowed == 1) == traded(@top, @bottom, 0)
 
-  columns_from(@top, @bottom, 0)
-}
+  var done = List<Column>()
+  var top: Whole = @top, bottom: Whole = @bottom, lent: Borrow = 0
+  while top > 0 {
+    invariant top >= bottom + lent
+    invariant written(done) + (top - bottom - lent) * digits.place_value(done.size)
+      == @top - @bottom
+    invariant 9 * done.count(column => column.borrowed == 1) + traded(top, bottom, lent)
+      == traded(@top, @bottom, 0)
 
-fn columns_from(top: Whole, bottom: Whole, lent: Borrow) -> List<Column> {
-  proved require top >= bottom + lent
-  claim written(result) == top - bottom - lent
-  claim 9 * result.count(column => column.borrowed == 1)
-    == digits.total(bottom) + digits.total(top - bottom - lent) + lent - digits.total(top)
+    next = subtract_column(top % 10, bottom % 10, lent)
+    done.push(next)
+    (top, bottom, lent) = (top / 10, bottom / 10, next.borrowed)
+  }
 
-  if top == 0 { return [] }
-  ones = subtract_column(top % 10, bottom % 10, lent)
-  [ones] + columns_from(top / 10, bottom / 10, ones.borrowed)
+  done
 }
 
 pub fn Subtraction.borrows(self) -> Int {
-  // There's a borrow wherever adding the answer back would carry.
-  claim 9 * result == digits.total(@bottom) + digits.total(@top - @bottom) - digits.total(@top)
+  claim 9 * result == traded(@top, @bottom, 0)
 
   @columns().count(column => column.borrowed == 1)
 }

@@ -8,6 +8,7 @@ pub data Entry is Json { block_id: Int, problem: Problem, is_locked: Bool = fals
 
 pub type Sheet { pub readonly entries: List<Entry> }
   // No problem repeats on a sheet, whichever blocks ask for it.
+  // allow(slow-guard): the page puts at most 360 problems on a sheet.
   claim every later in 0..@entries.size {
     every earlier in 0..later {
       not @entries[earlier].problem.repeats(@entries[later].problem)
@@ -20,6 +21,11 @@ pub fn Sheet.new() -> Sheet { Sheet { entries: [] } }
 
 pub fn Entry.suits(self, block: Block) -> Bool {
   @block_id == block.id and block.recipe.admits(@problem)
+}
+
+// Whether every problem belongs to one of the blocks, and has the traits that it asks for.
+pub fn Sheet.follows(self, blocks: [Block]) -> Bool {
+  @entries.all(entry => blocks.any(block => entry.suits(block)))
 }
 
 pub fn Sheet.entries_of(self, block: Block) -> List<Entry> {
@@ -44,12 +50,22 @@ fn Sheet.find_fresh(self, block: Block, edit dealer: Dealer) -> Problem? {
   })
 }
 
-// Adds problems until the block has enough, or there are no more to be had.
-pub fn Sheet.fill(edit self, block: Block, edit dealer: Dealer) {
-  claim @entries.size >= old @entries.size
-  claim every at, entry in @entries {
-    if at < old @entries.size { entry == (old @entries)[at] } else { entry.suits(block) }
-  }
+pub spec fn Sheet.extends(self, earlier: Sheet) -> Bool {
+  @entries.size >= earlier.entries.size
+    and every at, entry in earlier.entries { @entries[at] == entry }
+}
+
+// Adds problems until each block has enough, or there are no more to be had.
+pub fn Sheet.top_up(edit self, blocks: [Block], edit dealer: Dealer) {
+  claim @extends(old self)
+  claim if old @follows(blocks) { @follows(blocks) }
+
+  for block in blocks { @fill(block, edit dealer) }
+}
+
+fn Sheet.fill(edit self, block: Block, edit dealer: Dealer) {
+  claim @extends(old self)
+  claim every at in old @entries.size..@entries.size { @entries[at].suits(block) }
 
   for _ in 0..@shortfall(block) {
     fresh = @find_fresh(block, edit dealer) else break
@@ -57,8 +73,17 @@ pub fn Sheet.fill(edit self, block: Block, edit dealer: Dealer) {
   }
 }
 
-// Replaces the block's unlocked problems, or `only` that one. One stays if there's no other.
-pub fn Sheet.reroll(edit self, block: Block, only: Problem?, edit dealer: Dealer) {
+// Replaces these blocks' unlocked problems, or `only` that one. One stays if there's no other.
+pub fn Sheet.reroll(edit self, blocks: [Block], only: Problem?, edit dealer: Dealer) {
+  claim @entries.size == old @entries.size
+  claim every at, was in old @entries {
+    @entries[at] == was or (not was.is_locked and any block in blocks { @entries[at].suits(block) })
+  }
+
+  for block in blocks { @reroll_block(block, only, edit dealer) }
+}
+
+fn Sheet.reroll_block(edit self, block: Block, only: Problem?, edit dealer: Dealer) {
   claim @entries.size == old @entries.size
   claim every at, was in old @entries {
     @entries[at] == was or (was.is_rerolled(block, only) and @entries[at].suits(block))

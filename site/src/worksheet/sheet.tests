@@ -20,7 +20,7 @@ test "a reroll changes every problem but the locked one" (seed: u32) {
   sheet.fill(facts, edit source)
   sheet.toggle_lock(copy sheet.entries[3].problem)
   before = sheet.entries
-  sheet.reroll(facts, none, edit source)
+  sheet.reroll([facts], none, edit source)
   for at, entry in sheet.entries { expect (entry == before[at]) == (at == 3) }
 }
 

@@ -1,0 +1,122 @@
+// A worksheet is a list of blocks, and a sheet of problems for each version.
+import json { Json }
+import ../arithmetic/problem { Problem, Recipe }
+import ../search/dealer { Dealer }
+import ./block { Block, Count }
+import ./sheet { Sheet }
+
+pub const most_blocks = 12
+pub const most_versions = 6
+
+pub type Worksheet { pub readonly blocks: List<Block>, pub readonly sheets: List<Sheet> }
+  claim @blocks.size <= most_blocks and 1 <= @sheets.size <= most_versions
+  // allow(slow-guard): there are at most 12 blocks.
+  claim every later in 0..@blocks.size {
+    every earlier in 0..later { @blocks[earlier].id != @blocks[later].id }
+  }
+  // Every problem belongs to a block, and has the traits that the block asks for.
+  // allow(slow-guard): there are at most 12 blocks and 6 sheets.
+  claim every version in @sheets { version.follows(@blocks) }
+
+pub Worksheet is Json
+
+pub fn Worksheet.new() -> Worksheet { Worksheet { blocks: [], sheets: [Sheet()] } }
+
+// What a reroll replaces.
+pub type Scope =
+  | everything
+  | block(version: Int, id: Int)
+  | problem(version: Int, id: Int, problem: Problem)
+
+fn Scope.covers(self, version: Int, block_id: Int) -> Bool {
+  match self {
+    :everything => true
+    :block(chosen, id) | :problem(chosen, id, _) => chosen == version and id == block_id
+  }
+}
+
+pub fn Worksheet.reroll(edit self, scope: Scope, seed: Int) {
+  claim @blocks == old @blocks and @sheets.size == old @sheets.size
+
+  // A locked problem survives every reroll, in its place and still locked.
+  claim every version, was in old @sheets {
+    every at, entry in was.entries {
+      if entry.is_locked { @sheets[version].entries.get(at) == entry }
+    }
+  }
+
+  // A reroll never costs a sheet any of its problems.
+  claim every version, was in old @sheets { @sheets[version].entries.size >= was.entries.size }
+
+  var source = @dealer(seed)
+  only = if scope is :problem(_, _, chosen) { some(chosen) } else { none }
+  for at, edit version in @sheets {
+    version.reroll(@blocks.filter(it => scope.covers(at, it.id)), only, edit source)
+  }
+
+  @top_up(seed)
+}
+
+fn Worksheet.dealer(self, seed: Int) -> Dealer {
+  Dealer(seed, @sheets.flat_map(version => version.entries.map(entry => entry.problem)))
+}
+
+// Every change ends with this, since one block may have let go of a problem that another needs.
+pub fn Worksheet.top_up(edit self, seed: Int) {
+  claim @blocks == old @blocks and @sheets.size == old @sheets.size
+  claim every version, was in old @sheets { @sheets[version].extends(was) }
+
+  var source = @dealer(seed)
+  for edit version in @sheets { version.top_up(@blocks, edit source) }
+}
+
+pub fn Worksheet.toggle_lock(edit self, version: Int, chosen: Problem) {
+  @sheets[version].toggle_lock(chosen)
+}
+
+pub fn Worksheet.locked_count(self) -> Int {
+  @sheets.sum(version => version.entries.count(entry => entry.is_locked))
+}
+
+// Returns the new block's id, or none if the worksheet is full.
+pub fn Worksheet.add_block(edit self, recipe: Recipe, count: Count, seed: Int) -> Int? {
+  if @blocks.size == most_blocks { return none }
+  var id = 1
+  while @blocks.any(it => it.id == id) { id += 1 }
+  @blocks.push(Block { id, recipe, count })
+  @top_up(seed)
+  id
+}
+
+// Replaces the block that has the same id. Its problems stay if they still suit it.
+pub fn Worksheet.update_block(edit self, changed: Block, seed: Int) {
+  at = @blocks.find_where(it => it.id == changed.id) else return
+  @blocks[at] = changed
+  for edit version in @sheets { version.trim(changed) }
+  @top_up(seed)
+}
+
+pub fn Worksheet.remove_block(edit self, id: Int, seed: Int) {
+  at = @blocks.find_where(it => it.id == id) else return
+  _ = @blocks.remove(at)
+  for edit version in @sheets { version.remove_block(id) }
+  @top_up(seed)
+}
+
+// Puts a block just before the one whose id is `before`, or else last.
+pub fn Worksheet.move_block(edit self, id: Int, before: Int?) {
+  claim @sheets == old @sheets
+
+  moved = @blocks.remove(@blocks.find_where(it => it.id == id) else return)
+  @blocks.insert(@blocks.find_where(it => it.id == before) else @blocks.size, moved)
+}
+
+pub fn Worksheet.add_version(edit self, seed: Int) {
+  if @sheets.size == most_versions { return }
+  @sheets.push(Sheet())
+  @top_up(seed)
+}
+
+pub fn Worksheet.remove_version(edit self, version: Int) {
+  if @sheets.size > 1 { _ = @sheets.remove(version) }
+}
