@@ -1,0 +1,61 @@
+// One version of the worksheet, or its key, as pages of paper.
+import ../paper/pages { Row }
+import ../worksheet/document { Document }
+import ../worksheet/wording
+import ./figure { Figure }
+
+pub view Paper(doc: Document, version: Int, is_key: Bool) {
+  sheet = doc.worksheet.sheets.get(version) else return
+  laid_out = pages.lay_out(doc.worksheet.blocks, sheet, doc.squares)
+  name = wording.version_name(version)
+
+  for at, rows in laid_out key at {
+    <article class="page" style.--across={doc.squares.across}>
+      <Heading title={doc.title} name={name} is_key={is_key}/>
+      <div class="body">
+        for row in rows key (row.block.id, row.index) {
+          <ProblemRow row={row} is_key={is_key} shows_grid={doc.shows_grid}/>
+        }
+      </div>
+      <p class="page-number">"{name}, page {at + 1} of {laid_out.size}"</p>
+    </article>
+  }
+}
+
+view Heading(title: Str, name: Str, is_key: Bool) {
+  <div class="masthead">
+    <h2 class.long={title.char_count() > 34}>{title}</h2>
+    <span class="version">{name}</span>
+    if is_key {
+      <p class="key-label">"Answer key"</p>
+    } else {
+      <p class="blanks"><span>"Name"</span><span>"Date"</span></p>
+    }
+  </div>
+}
+
+view ProblemRow(row: Row, is_key: Bool, shows_grid: Bool) {
+  <div class="problem-row" style.--height={row.height} style.--width={row.room.width()}>
+    if row.index == 0 {
+      <div class="instruction" style.--height={pages.heading_height}>
+        <h3>{wording.instruction(row.block)}</h3>
+        if is_key { <small>{wording.summary(row.block.recipe)}</small> }
+      </div>
+    }
+    for at, cell in row.cells key at {
+      <div class="cell" style.--left={cell.left}>
+        <div class="caption">
+          <span class="problem-number">
+            if cell.is_example { "{cell.number}. Example" } else { "{cell.number}." }
+          </span>
+        </div>
+        <Figure
+          room={row.room}
+          written={cell.shown(is_key)}
+          shows_grid={shows_grid}
+          label={cell.entry.problem.question()}
+        />
+      </div>
+    }
+  </div>
+}

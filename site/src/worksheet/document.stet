@@ -1,0 +1,21 @@
+// All that a teacher makes: a worksheet, and how it's set on the page.
+import json { Json }
+import ../paper/pages { Squares }
+import ./block { Line }
+import ./presets { Kind }
+import ./worksheet { Worksheet }
+
+pub data Document is Json {
+  worksheet: Worksheet,
+  title: Line = "Arithmetic practice",
+  squares: Squares = :small,
+  shows_grid: Bool = true,
+}
+
+// What a first visit shows. Its seed is fixed, so a key that's printed later still matches.
+pub fn sample() -> Document {
+  var made = Worksheet()
+  for seed, kind in Kind.all { _ = made.add_block(kind.recipe(), kind.count, seed) }
+  made.add_version(Kind.all.size)
+  Document { worksheet: made }
+}
