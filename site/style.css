@@ -9,4 +9,3 @@
 
 body { background: var(--desk) }
 
-.preview { container-type: inline-size; display: grid; gap: 1.5rem; max-width: 56rem; margin: 0 auto }

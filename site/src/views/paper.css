@@ -60,6 +60,8 @@ h2, h3, p { margin: 0 }
   width: calc(var(--width) * var(--square));
 }
 
+.locked { border-radius: var(--mm); background: #fff7df; box-shadow: 0 0 0 var(--mm) #fff7df }
+
 .caption { position: relative; display: flex; align-items: center; height: var(--square) }
 .problem-number { color: var(--pencil); font-size: 0.85em; font-weight: 700; white-space: nowrap }
 

@@ -3,8 +3,9 @@ import ../paper/pages { Row }
 import ../worksheet/document { Document }
 import ../worksheet/wording
 import ./figure { Figure }
+import ./problem_tools { ProblemTools }
 
-pub view Paper(doc: Document, version: Int, is_key: Bool) {
+pub view Paper(doc: Document, version: Int, is_key: Bool, has_tools: Bool = false) {
   sheet = doc.worksheet.sheets.get(version) else return
   laid_out = pages.lay_out(doc.worksheet.blocks, sheet, doc.squares)
   name = wording.version_name(version)
@@ -14,7 +15,7 @@ pub view Paper(doc: Document, version: Int, is_key: Bool) {
       <Heading title={doc.title} name={name} is_key={is_key}/>
       <div class="body">
         for row in rows key (row.block.id, row.index) {
-          <ProblemRow row={row} is_key={is_key} shows_grid={doc.shows_grid}/>
+          <ProblemRow row={row} is_key={is_key} shows_grid={doc.shows_grid} has_tools={has_tools}/>
         }
       </div>
       <p class="page-number">"{name}, page {at + 1} of {laid_out.size}"</p>
@@ -34,7 +35,7 @@ view Heading(title: Str, name: Str, is_key: Bool) {
   </div>
 }
 
-view ProblemRow(row: Row, is_key: Bool, shows_grid: Bool) {
+view ProblemRow(row: Row, is_key: Bool, shows_grid: Bool, has_tools: Bool) {
   <div class="problem-row" style.--height={row.height} style.--width={row.room.width()}>
     if row.index == 0 {
       <div class="instruction" style.--height={pages.heading_height}>
@@ -43,11 +44,12 @@ view ProblemRow(row: Row, is_key: Bool, shows_grid: Bool) {
       </div>
     }
     for at, cell in row.cells key at {
-      <div class="cell" style.--left={cell.left}>
+      <div class="cell" class.locked={has_tools and cell.entry.is_locked} style.--left={cell.left}>
         <div class="caption">
           <span class="problem-number">
             if cell.is_example { "{cell.number}. Example" } else { "{cell.number}." }
           </span>
+          if has_tools { <ProblemTools cell={cell}/> }
         </div>
         <Figure
           room={row.room}

@@ -1,0 +1,17 @@
+.desk { min-width: 0; padding: 0 clamp(0.5rem, 2vw, 2rem) 3rem; background: var(--desk) }
+
+.desk-bar, .preview { max-width: 56rem; margin: 0 auto }
+
+.desk-bar {
+  position: sticky;
+  top: 0;
+  z-index: 1;
+  display: flex;
+  flex-wrap: wrap;
+  gap: 0.5rem;
+  align-items: center;
+  padding: 0.75rem 0;
+  background: var(--desk);
+}
+
+.preview { container-type: inline-size; display: grid; gap: 1rem; padding: 0 }

@@ -1,0 +1,27 @@
+// The preview of one version, with the controls that act on it.
+import icons { Icon }
+import ../editor
+import ./paper { Paper }
+
+pub view Desk() {
+  <main class="desk">
+    <div class="desk-bar">
+      <div class="segmented" role="group" aria-label="Show">
+        <button aria-pressed={not editor.is_key} on.click={editor.show_key(false)}>
+          "Pupil’s sheet"
+        </button>
+        <button aria-pressed={editor.is_key} on.click={editor.show_key(true)}>"Worked key"</button>
+      </div>
+      <button
+        data-tip="New problems on every version, except the locked ones"
+        disabled={editor.doc.worksheet.blocks.is_empty()}
+        on.click={editor.reroll(:everything)}
+      >
+        <Icon name={icons.dices}/>"Reroll all"
+      </button>
+    </div>
+    <div class="preview">
+      <Paper doc={editor.doc} version={editor.version} is_key={editor.is_key} has_tools/>
+    </div>
+  </main>
+}

@@ -1,0 +1,29 @@
+// The buttons above a problem, which show only on the screen.
+import icons { Icon }
+import ../editor
+import ../paper/pages { Cell }
+
+pub view ProblemTools(cell: Cell) {
+  entry = cell.entry
+
+  <span class="problem-tools">
+    <button
+      class="plain"
+      aria-label="Reroll problem {cell.number}"
+      data-tip="Reroll this problem"
+      disabled={entry.is_locked}
+      on.click={editor.reroll(:problem(editor.version, entry.block_id, entry.problem))}
+    >
+      <Icon name={icons.refresh_cw}/>
+    </button>
+    <button
+      class="plain"
+      aria-label="Lock problem {cell.number}"
+      aria-pressed={entry.is_locked}
+      data-tip={if entry.is_locked { "Unlock" } else { "Lock, to keep it through rerolls" }}
+      on.click={editor.toggle_lock(entry.problem)}
+    >
+      <Icon name={if entry.is_locked { icons.lock } else { icons.lock_open }}/>
+    </button>
+  </span>
+}
