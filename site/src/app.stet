@@ -1,9 +1,20 @@
+import widgets/dialog
 import widgets/toasts
 import widgets/tooltips
+import ./views/block_list { BlockList }
 import ./views/desk { Desk }
+import ./views/palette { Palette }
 
 view Page() {
-  <Desk/>
-  <toasts.ToastList/>
-  <tooltips.Tooltips/>
+  <div class="app">
+    <header class="top-bar"><h1>"Arithmetic Worksheet Builder"</h1></header>
+    <aside class="sidebar" aria-label="Blocks and settings">
+      <Palette/>
+      <BlockList/>
+    </aside>
+    <Desk/>
+    <dialog.ConfirmDialog/>
+    <toasts.ToastList/>
+    <tooltips.Tooltips/>
+  </div>
 }

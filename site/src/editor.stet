@@ -1,8 +1,10 @@
 // The page's state, and every way that a teacher can change it.
 import storage
+import widgets/dialog
 import widgets/toasts
-import ./arithmetic/problem { Problem }
+import ./arithmetic/problem { Problem, Recipe }
 import ./worksheet/document { Document }
+import ./worksheet/presets
 import ./worksheet/worksheet { Scope }
 
 live saved = storage.slot("worksheet", document.sample())
@@ -10,6 +12,7 @@ pub live doc = @saved.value
 
 pub live version = 0
 pub var is_key = false
+pub var open_block: Int? = 1
 
 pub fn show_key(is_shown: Bool) { @is_key = is_shown }
 
@@ -23,6 +26,27 @@ fn changed(make_change: fn(edit Document)) -> Document {
 
 fn commit(next: Document) { @saved.set(next) }
 
+// No reroll drops a locked problem, but other changes can, so they ask first.
+action commit_minding_locks(next: Document) {
+  skip if running
+
+  before = copy @doc
+  lost = before.worksheet.locked_count() - next.worksheet.locked_count()
+  if lost > 0 {
+    question = "Discard {lost.with_noun("locked problem", "locked problems")}?"
+    detail = "This change leaves no place for {if lost == 1 { "it" } else { "them" }}."
+    if not await dialog.confirm(question, detail: detail, accept: "Discard", is_destructive: true) {
+      return
+    }
+
+    if @doc != before {
+      return toasts.show("Another tab changed the worksheet. Please try again.")
+    }
+  }
+
+  commit(next)
+}
+
 pub fn reroll(scope: Scope) {
   next = changed(it => it.worksheet.reroll(scope, new_seed()))
   if next == @doc {
@@ -34,4 +58,25 @@ pub fn reroll(scope: Scope) {
 
 pub fn toggle_lock(chosen: Problem) {
   commit(changed(it => it.worksheet.toggle_lock(@version, chosen)))
+}
+
+pub fn toggle_open(id: Int) {
+  @open_block = if @open_block == id { none } else { id }
+}
+
+pub fn add_block(recipe: Recipe) {
+  var next = copy @doc
+  id = next.worksheet.add_block(recipe, presets.kind_of(recipe).count, new_seed()) else return
+  commit(next)
+  @open_block = id
+  Window.scroll_into_view("heading-{id}")
+  Window.scroll_into_view("block-{id}")
+}
+
+pub fn move_block(id: Int, before: Int?) {
+  commit(changed(it => it.worksheet.move_block(id, before)))
+}
+
+pub fn remove_block(id: Int) {
+  commit_minding_locks(changed(it => it.worksheet.remove_block(id, new_seed())))
 }

@@ -5,3 +5,5 @@ import test_tabs { BrowserTab, css }
 pub fn problems(tab: BrowserTab) -> List<Text> {
   tab.texts(css(".preview .cell > svg")).map(text => text.replace(" ", ""))
 }
+
+pub fn headings(tab: BrowserTab) -> List<Text> { tab.texts(css(".preview h3")) }

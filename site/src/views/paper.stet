@@ -38,7 +38,11 @@ view Heading(title: Str, name: Str, is_key: Bool) {
 view ProblemRow(row: Row, is_key: Bool, shows_grid: Bool, has_tools: Bool) {
   <div class="problem-row" style.--height={row.height} style.--width={row.room.width()}>
     if row.index == 0 {
-      <div class="instruction" style.--height={pages.heading_height}>
+      <div
+        id={if has_tools { "heading-{row.block.id}" } else { none }}
+        class="instruction"
+        style.--height={pages.heading_height}
+      >
         <h3>{wording.instruction(row.block)}</h3>
         if is_key { <small>{wording.summary(row.block.recipe)}</small> }
       </div>

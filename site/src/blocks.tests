@@ -1,0 +1,51 @@
+import test_tabs { css, open_tab }
+import ./helpers { headings, problems }
+
+with test_tabs
+
+test "a new block goes last, and leaves the other problems alone" {
+  tab = open_tab("/")
+  before = problems(tab)
+  tab.click("Add subtraction")
+  expect problems(tab).size == 28 and problems(tab)[..22] == before
+  expect headings(tab)[4] == "Subtract. Show any borrowing."
+  expect tab.texts(css(".preview .page-number"))
+    == ["Version A, page 1 of 2", "Version A, page 2 of 2"]
+}
+
+test "the palette says when the worksheet is full" {
+  tab = open_tab("/")
+  for _ in 0..8 { tab.click("Add fractions") }
+  expect tab.is_disabled("Add addition") and tab.is_visible("A worksheet holds up to 12 blocks.")
+}
+
+test "rerolling a block changes its problems alone" {
+  tab = open_tab("/")
+  before = problems(tab)
+  tab.click("Reroll block 2")
+  for at, now in problems(tab) { expect (now != before[at]) == (6 <= at < 12) }
+}
+
+test "a block takes its problems with it when it's moved" {
+  tab = open_tab("/")
+  before = problems(tab)
+  tab.press_in(css(".blocks li:first-of-type > button"), "space")
+  tab.press("down")
+  tab.press("space")
+  expect problems(tab) == before[6..12] + before[..6] + before[12..]
+}
+
+test "removing a block asks first if it has a locked problem" {
+  tab = open_tab("/")
+  before = problems(tab)
+  tab.click("Lock problem 2")
+  tab.click("Remove block 1")
+  expect tab.is_visible("Discard 1 locked problem?")
+  tab.click("Cancel")
+  expect problems(tab) == before
+  tab.click("Remove block 1")
+  tab.click("Discard")
+  expect problems(tab) == before[6..]
+  for _ in 0..3 { tab.click("Remove block 1") }
+  expect tab.is_visible("There are no blocks yet. Choose one above.")
+}
