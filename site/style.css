@@ -32,6 +32,12 @@
 .sidebar section { display: grid; grid-template-columns: minmax(0, 1fr); gap: 0.5rem }
 .sidebar h2 { margin: 0; font-size: 1rem }
 
+.setting { display: grid; grid-template-columns: 6.6rem minmax(0, 1fr); gap: 0.15rem 0.5rem; align-items: center }
+.setting, .sidebar label { font-size: 0.82rem; font-weight: 400 }
+.setting small { grid-column: 2; color: var(--muted-foreground); font-size: 0.72rem; line-height: 1.25 }
+.setting .segmented { display: flex; width: 100% }
+.setting .segmented button { flex: 1 1 auto; min-width: 0; padding-inline: 0; font-size: 0.8rem }
+
 /* In a wide window, the sidebar and the desk stand side by side and scroll by themselves. */
 @media screen and (min-width: 56rem) {
   .app { display: grid; grid-template: auto minmax(0, 1fr) / 27rem minmax(0, 1fr); height: 100dvh }

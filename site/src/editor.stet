@@ -3,6 +3,7 @@ import storage
 import widgets/dialog
 import widgets/toasts
 import ./arithmetic/problem { Problem, Recipe }
+import ./worksheet/block { Block }
 import ./worksheet/document { Document }
 import ./worksheet/presets
 import ./worksheet/worksheet { Scope }
@@ -11,6 +12,7 @@ live saved = storage.slot("worksheet", document.sample())
 pub live doc = @saved.value
 
 pub live version = 0
+pub live sheet = @doc.worksheet.sheets[@version]
 pub var is_key = false
 pub var open_block: Int? = 1
 
@@ -60,6 +62,11 @@ pub fn toggle_lock(chosen: Problem) {
   commit(changed(it => it.worksheet.toggle_lock(@version, chosen)))
 }
 
+// In a narrow window the paper is below the settings, and scrolling to it would hide them.
+fn show_on_paper(id: Int) {
+  if Window.matches_media("(min-width: 56rem)") { Window.scroll_into_view("heading-{id}") }
+}
+
 pub fn toggle_open(id: Int) {
   @open_block = if @open_block == id { none } else { id }
 }
@@ -69,7 +76,7 @@ pub fn add_block(recipe: Recipe) {
   id = next.worksheet.add_block(recipe, presets.kind_of(recipe).count, new_seed()) else return
   commit(next)
   @open_block = id
-  Window.scroll_into_view("heading-{id}")
+  show_on_paper(id)
   Window.scroll_into_view("block-{id}")
 }
 
@@ -79,4 +86,9 @@ pub fn move_block(id: Int, before: Int?) {
 
 pub fn remove_block(id: Int) {
   commit_minding_locks(changed(it => it.worksheet.remove_block(id, new_seed())))
+}
+
+pub fn update_block(asked: Block) {
+  commit_minding_locks(changed(it => it.worksheet.update_block(asked, new_seed())))
+  show_on_paper(asked.id)
 }

@@ -11,7 +11,7 @@
   background: var(--card);
 }
 
-.blocks :global(li > button) { position: absolute; top: 0.8rem; left: 0.1rem; width: 1.6rem; min-width: 0 }
+.blocks :global(li > button) { position: absolute; top: 0.6rem; left: 0.1rem; width: 1.6rem; min-width: 0 }
 
 .block { border-radius: inherit }
 .block.open { box-shadow: 0 0 0 2px var(--tint) }
@@ -22,3 +22,5 @@
 .opener strong { display: flex; gap: 0.25rem; align-items: center }
 .opener small { display: block; color: var(--muted-foreground); font-size: 0.75rem; line-height: 1.25 }
 .open .opener :global(svg) { rotate: 180deg }
+
+.alert { margin: 0 0.75rem 0.75rem; font-size: 0.8rem }

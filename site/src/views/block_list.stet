@@ -5,6 +5,7 @@ import ../editor
 import ../worksheet/block { Block }
 import ../worksheet/presets
 import ../worksheet/wording
+import ./block_editor { BlockEditor }
 
 pub view BlockList() {
   live blocks = editor.doc.worksheet.blocks
@@ -64,5 +65,9 @@ view Card(asked: Block, number: Int) {
         <Icon name={icons.trash_2}/>
       </button>
     </div>
+    if is_open { <BlockEditor asked={asked}/> }
+    if wording.shortage(asked, editor.sheet) is some(notice) {
+      <p class="alert warning">{notice}</p>
+    }
   </div>
 }

@@ -1,6 +1,7 @@
 // The preview of one version, with the controls that act on it.
 import icons { Icon }
 import ../editor
+import ../worksheet/wording
 import ./paper { Paper }
 
 pub view Desk() {
@@ -19,6 +20,12 @@ pub view Desk() {
       >
         <Icon name={icons.dices}/>"Reroll all"
       </button>
+    </div>
+    <div class="shortages" role="status">
+      for at, it in editor.doc.worksheet.blocks {
+        notice = wording.shortage(it, editor.sheet) else continue
+        <p class="alert warning">"Block {at + 1}: {notice}"</p>
+      }
     </div>
     <div class="preview">
       <Paper doc={editor.doc} version={editor.version} is_key={editor.is_key} has_tools/>

@@ -44,15 +44,17 @@ view ProblemRow(row: Row, is_key: Bool, shows_grid: Bool, has_tools: Bool) {
         style.--height={pages.heading_height}
       >
         <h3>{wording.instruction(row.block)}</h3>
-        if is_key { <small>{wording.summary(row.block.recipe)}</small> }
+        if is_key {
+          <small>{wording.summary(row.block.recipe)}</small>
+        } else if row.block.has_example {
+          <small>"The first one is done for you."</small>
+        }
       </div>
     }
     for at, cell in row.cells key at {
       <div class="cell" class.locked={has_tools and cell.entry.is_locked} style.--left={cell.left}>
         <div class="caption">
-          <span class="problem-number">
-            if cell.is_example { "{cell.number}. Example" } else { "{cell.number}." }
-          </span>
+          <span class="problem-number">"{cell.number}."</span>
           if has_tools { <ProblemTools cell={cell}/> }
         </div>
         <Figure

@@ -1,4 +1,5 @@
-.problem-tools { position: absolute; right: 0; display: flex }
+/* Over a narrow problem, they reach into the gap beside it so as to clear its number. */
+.problem-tools { position: absolute; left: max(6 * var(--mm), 100% - 11.2 * var(--mm)); display: flex }
 
 button {
   display: grid;
@@ -9,11 +10,11 @@ button {
   min-height: 0;
   padding: 0;
   border-radius: 50%;
-  color: #8790a0;
+  color: #778194;
   cursor: pointer;
 }
 
-button :global(svg) { width: 60%; height: 60% }
+button :global(svg) { width: calc(3.4 * var(--mm)); height: calc(3.4 * var(--mm)) }
 button:hover, button:focus-visible { color: var(--pen); background: #e4ecfb }
 button:disabled { visibility: hidden }
 button[aria-pressed="true"] { color: #6b4300; background: #ffd770 }

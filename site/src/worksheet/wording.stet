@@ -1,7 +1,9 @@
 // The words that describe a block, for pupils and for the teacher.
 import ../arithmetic/fractions { Denominators }
 import ../arithmetic/problem { Recipe }
+import ../search/pool { Pool }
 import ./block { Block }
+import ./sheet { Sheet }
 
 pub fn version_name(version: Int) -> Text { "Version {"ABCDEF"[version..version + 1]}" }
 
@@ -62,4 +64,22 @@ table denominators(wanted: Denominators?) -> Str {
   some(:same)      => "same denominator"
   some(:related)   => "related denominators"
   some(:unrelated) => "unrelated denominators"
+}
+
+// What a block says if it has fewer problems than it asks for.
+pub fn shortage(asked: Block, version: Sheet) -> Text? {
+  claim (result is not none) == (version.entries_of(asked).size < asked.count)
+
+  found = version.entries_of(asked).size
+  if found >= asked.count { return none }
+  variety = Pool(asked.recipe).variety()
+  reason = if variety == 0 {
+    "No problem has all these traits, so loosen one."
+  } else if variety <= found {
+    "There are no more with these traits."
+  } else {
+    "Other blocks have the rest of those with these traits."
+  }
+
+  "Found {found} of {asked.count.with_noun("problem", "problems")}. {reason}"
 }

@@ -1,0 +1,15 @@
+.settings { display: grid; gap: 0.55rem; padding: 0.75rem; border-top: 1px solid var(--border) }
+
+.variety {
+  display: flex;
+  justify-content: space-between;
+  margin: 0.1rem 0;
+  padding: 0.4rem 0.6rem;
+  border-radius: 0.5rem;
+  background: color-mix(in srgb, var(--tint) 11%, transparent);
+  font-size: 0.78rem;
+}
+
+button[aria-pressed="true"] { color: white; background: var(--tint) }
+.dead-end { text-decoration: line-through }
+.dead-end[aria-pressed="false"] { opacity: 0.5 }

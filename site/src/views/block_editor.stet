@@ -1,0 +1,87 @@
+// The settings inside an open block's card.
+import ../arithmetic/problem { Recipe }
+import ../editor
+import ../search/pool { Pool }
+import ../worksheet/block { Block }
+import ../worksheet/choices { Choice }
+import ../worksheet/wording
+import ./segments { Segments }
+
+pub view BlockEditor(asked: Block) {
+  <div class="settings">
+    <Traits
+      recipe={asked.recipe}
+      on.choose={editor.update_block(Block { ..asked, recipe: value })}
+    />
+    <label class="setting">
+      <span>"Problems"</span>
+      <select value={asked.count} on.change={editor.update_block(Block { ..asked, count: value })}>
+        for count in 1..=block.most_problems { <option value="{count}">"{count}"</option> }
+      </select>
+    </label>
+    <Segments label="Spare rows" hint="On top of the room that the steps need.">
+      for spare_rows in 0..=block.most_spare_rows {
+        <button
+          aria-pressed={spare_rows == asked.spare_rows}
+          aria-label="Spare rows: {spare_rows}"
+          on.click={editor.update_block(Block { ..asked, spare_rows })}
+        >
+          "{spare_rows}"
+        </button>
+      }
+    </Segments>
+    <label class="setting">
+      <span>"Instruction"</span>
+      <input
+        value={asked.instruction}
+        maxlength={block.longest_line}
+        placeholder={wording.usual_instruction(asked.recipe)}
+        on.input={editor.update_block(Block { ..asked, instruction: value })}
+      />
+    </label>
+    <label>
+      <input
+        type="checkbox"
+        role="switch"
+        checked={asked.has_example}
+        on.change={editor.update_block(Block { ..asked, has_example: checked })}
+      />
+      "Work the first one as an example"
+    </label>
+  </div>
+}
+
+view Traits(recipe: Recipe, on.choose: Recipe) {
+  live variety = Pool(recipe).variety()
+
+  for it in choices.traits_of(recipe) {
+    <Segments label={it.label} hint={it.hint}>
+      for offered in it.choices {
+        <ChoiceButton
+          name={it.label}
+          offered={offered}
+          is_chosen={offered.recipe == recipe}
+          on.choose={on.choose(offered.recipe)}
+        />
+      }
+    </Segments>
+  }
+  <p class="variety">
+    "Different problems with these traits: " <strong>{@variety.with_commas()}</strong>
+  </p>
+}
+
+// A choice that would leave no problems is struck out. It can still be made, on the way to another.
+view ChoiceButton(name: Str, offered: Choice, is_chosen: Bool, on.choose) {
+  live is_dead_end = Pool(offered.recipe).variety() == 0
+
+  <button
+    class.dead-end={@is_dead_end}
+    aria-label="{name}: {offered.label}"
+    aria-pressed={is_chosen}
+    data-tip={if @is_dead_end { "No problem has this along with the other traits" } else { none }}
+    on.click={on.choose()}
+  >
+    {offered.label}
+  </button>
+}
