@@ -46,3 +46,12 @@
   .sidebar { border-right: 1px solid var(--border) }
   .desk { scroll-padding: 4rem 0 16rem }
 }
+
+.printout { display: none }
+
+@page { size: portrait; margin: 12mm }
+
+@media print {
+  .app { display: none }
+  .printout { display: block }
+}

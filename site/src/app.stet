@@ -4,10 +4,11 @@ import widgets/tooltips
 import ./views/block_list { BlockList }
 import ./views/desk { Desk }
 import ./views/palette { Palette }
+import ./views/printing { PrintButton, Printout }
 
 view Page() {
   <div class="app">
-    <header class="top-bar"><h1>"Arithmetic Worksheet Builder"</h1></header>
+    <header class="top-bar"><h1>"Arithmetic Worksheet Builder"</h1><PrintButton/></header>
     <aside class="sidebar" aria-label="Blocks and settings">
       <Palette/>
       <BlockList/>
@@ -17,4 +18,5 @@ view Page() {
     <toasts.ToastList/>
     <tooltips.Tooltips/>
   </div>
+  <Printout/>
 }

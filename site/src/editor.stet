@@ -11,7 +11,8 @@ import ./worksheet/worksheet { Scope }
 live saved = storage.slot("worksheet", document.sample())
 pub live doc = @saved.value
 
-pub live version = 0
+var chosen_version = 0
+pub live version = min(@chosen_version, @doc.worksheet.sheets.size - 1)
 pub live sheet = @doc.worksheet.sheets[@version]
 pub var is_key = false
 pub var open_block: Int? = 1
@@ -91,4 +92,15 @@ pub fn remove_block(id: Int) {
 pub fn update_block(asked: Block) {
   commit_minding_locks(changed(it => it.worksheet.update_block(asked, new_seed())))
   show_on_paper(asked.id)
+}
+
+pub fn show_version(chosen: Int) { @chosen_version = chosen }
+
+pub fn add_version() {
+  commit(changed(it => it.worksheet.add_version(new_seed())))
+  @chosen_version = @doc.worksheet.sheets.size - 1
+}
+
+pub fn remove_version() {
+  commit_minding_locks(changed(it => it.worksheet.remove_version(@version)))
 }

@@ -1,12 +1,15 @@
 // The preview of one version, with the controls that act on it.
 import icons { Icon }
+import widgets/tabs
 import ../editor
 import ../worksheet/wording
 import ./paper { Paper }
+import ./versions { Versions }
 
 pub view Desk() {
   <main class="desk">
     <div class="desk-bar">
+      <Versions/>
       <div class="segmented" role="group" aria-label="Show">
         <button aria-pressed={not editor.is_key} on.click={editor.show_key(false)}>
           "Pupil’s sheet"
@@ -27,8 +30,8 @@ pub view Desk() {
         <p class="alert warning">"Block {at + 1}: {notice}"</p>
       }
     </div>
-    <div class="preview">
+    <tabs.Panel id="versions" class="preview">
       <Paper doc={editor.doc} version={editor.version} is_key={editor.is_key} has_tools/>
-    </div>
+    </tabs.Panel>
   </main>
 }

@@ -5,7 +5,9 @@ import ../search/pool { Pool }
 import ./block { Block }
 import ./sheet { Sheet }
 
-pub fn version_name(version: Int) -> Text { "Version {"ABCDEF"[version..version + 1]}" }
+pub fn version_letter(version: Int) -> Text { "ABCDEF"[version..version + 1] }
+
+pub fn version_name(version: Int) -> Text { "Version {version_letter(version)}" }
 
 pub fn instruction(asked: Block) -> Text {
   if asked.instruction.is_blank() { usual_instruction(asked.recipe) } else { asked.instruction }

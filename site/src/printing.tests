@@ -1,0 +1,64 @@
+import test_tabs { css, open_tab }
+import ./helpers { problems }
+
+with test_tabs
+
+test "each version has its own problems and its own locks" {
+  tab = open_tab("/")
+  first = problems(tab)
+  tab.click("Add a version")
+  third = problems(tab)
+  expect third.size == 22 and not third.any(it => first.has(it))
+  expect tab.texts(css(".preview .version")) == ["Version C"]
+  tab.click("Lock problem 1")
+  tab.click("Reroll block 1")
+  tab.click("Reroll problem 7")
+  expect problems(tab)[1] != third[1] and problems(tab)[6] != third[6]
+  tab.click("A")
+  expect problems(tab) == first and tab.attribute("Lock problem 1", "aria-pressed") == "false"
+  tab.click("Remove Version A")
+  tab.click("B")
+  expect problems(tab)[0] == third[0]
+  tab.click("Remove Version B")
+  tab.click("Discard")
+  expect tab.is_disabled("Remove Version A")
+}
+
+test "the printout has every version and then every key, with none of the controls" {
+  tab = open_tab("/")
+  tab.click("Lock problem 1")
+  first = problems(tab)
+  tab.click("B")
+  both = first + problems(tab)
+  tab.set_printing(true)
+  expect tab.texts(css(".masthead")) == [
+    "Arithmetic practice Version A Name Date",
+    "Arithmetic practice Version B Name Date",
+    "Arithmetic practice Version A Answer key",
+    "Arithmetic practice Version B Answer key",
+  ]
+
+  expect tab.texts(css(".page:has(.blanks) text")).join("") == both.join("")
+  expect tab.texts(css(".page:has(.key-label) text.given")).join("") == both.join("")
+  expect tab.texts(css("button, .locked")).is_empty()
+}
+
+test "the keys can be left out, and the button counts the pages" {
+  tab = open_tab("/")
+  tab.click("Add long division")
+  tab.click("Add a version")
+  tab.click("Print")
+  expect tab.is_visible("Print 12 pages")
+  tab.click("Worked keys")
+  tab.click("Print 6 pages")
+  tab.set_printing(true)
+  expect tab.texts(css(".page-number")).size == 6 and tab.texts(css("text.answer")).is_empty()
+}
+
+test "a short block is mentioned before printing" {
+  tab = open_tab("/")
+  tab.click("Block 2: Subtraction")
+  tab.click("Borrows: 0")
+  tab.click("Print")
+  expect tab.is_visible("A block has fewer problems than you asked for.")
+}
