@@ -3,6 +3,7 @@ import widgets/toasts
 import widgets/tooltips
 import ./views/block_list { BlockList }
 import ./views/desk { Desk }
+import ./views/page_settings { PageSettings }
 import ./views/palette { Palette }
 import ./views/printing { PrintButton, Printout }
 
@@ -12,6 +13,7 @@ view Page() {
     <aside class="sidebar" aria-label="Blocks and settings">
       <Palette/>
       <BlockList/>
+      <PageSettings/>
     </aside>
     <Desk/>
     <dialog.ConfirmDialog/>

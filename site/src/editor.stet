@@ -3,7 +3,8 @@ import storage
 import widgets/dialog
 import widgets/toasts
 import ./arithmetic/problem { Problem, Recipe }
-import ./worksheet/block { Block }
+import ./paper/pages { Squares }
+import ./worksheet/block { Block, Line }
 import ./worksheet/document { Document }
 import ./worksheet/presets
 import ./worksheet/worksheet { Scope }
@@ -104,3 +105,9 @@ pub fn add_version() {
 pub fn remove_version() {
   commit_minding_locks(changed(it => it.worksheet.remove_version(@version)))
 }
+
+pub fn set_title(title: Line) { commit(Document { ..@doc, title }) }
+
+pub fn set_squares(squares: Squares) { commit(Document { ..@doc, squares }) }
+
+pub fn set_grid(shows_grid: Bool) { commit(Document { ..@doc, shows_grid }) }

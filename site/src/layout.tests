@@ -1,0 +1,72 @@
+import test_tabs { BrowserTab, css, open_tab }
+import ./helpers { problems }
+
+with test_tabs
+
+test "the title and the grid can be changed, and the problems stay" {
+  tab = open_tab("/")
+  before = problems(tab)
+  expect tab.count(css(".preview .squares")) == 22
+  tab.type("Title", "Año 4: " + "é".repeat(70))
+  tab.click("Draw the grid lines")
+  tab.click("9 mm")
+  tab.reload()
+  expect tab.texts(css(".preview h2"))[0] == "Año 4: " + "é".repeat(53)
+  expect tab.count(css(".preview .squares")) == 0 and problems(tab) == before
+}
+
+fn first_room_in_mm(tab: BrowserTab) -> Text {
+  tab.set_printing(true)
+  box = tab.bounding_boxes(css(".printout .cell > svg"))[0]
+  tab.set_printing(false)
+  "{(box.width / 96.0 * 25.4).to_fixed(0)} by {(box.height / 96.0 * 25.4).to_fixed(0)}"
+}
+
+test "a sum of four squares by four prints at the size that was chosen" {
+  tab = open_tab("/")
+  expect first_room_in_mm(tab) == "25 by 25"
+  tab.click("9 mm")
+  expect first_room_in_mm(tab) == "37 by 37"
+  tab.click("Spare rows: 1")
+  expect first_room_in_mm(tab) == "37 by 46"
+}
+
+test "every printed problem is inside its page, and clear of the others" {
+  tab = open_tab("/")
+  for label in [
+    "Block 3: Long division",
+    "Dividend digits: 5",
+    "Remainder: Always",
+    "Spare rows: 3",
+  ] {
+    tab.click(label)
+  }
+
+  tab.click(each("6 mm", "7 mm", "9 mm"))
+  tab.set_printing(true)
+  bodies = tab.bounding_boxes(css(".printout .body"))
+  rooms = tab.bounding_boxes(css(".printout .cell > svg"))
+  for room in rooms {
+    expect bodies.any(body => {
+      body.y <= room.y
+        and room.y + room.height <= body.y + body.height
+        and room.x + room.width <= body.x + body.width + 0.5
+    })
+
+    expect rooms.count(other => {
+      other.x < room.x + room.width
+        and room.x < other.x + other.width
+        and other.y < room.y + room.height
+        and room.y < other.y + other.height
+    }) == 1
+  }
+}
+
+test "the page fits a phone" {
+  tab = open_tab("/")
+  tab.resize(360, 740)
+  tab.click("Block 4: Fractions")
+  for _ in 0..4 { tab.click("Add a version") }
+  expect tab.is_disabled("Add a version")
+  expect not tab.overflows_horizontally(css("html, .segmented"))
+}
