@@ -1,15 +1,42 @@
 import widgets/dialog
+import widgets/shortcuts
 import widgets/toasts
 import widgets/tooltips
+import ./editor
 import ./views/block_list { BlockList }
 import ./views/desk { Desk }
 import ./views/page_settings { PageSettings }
 import ./views/palette { Palette }
-import ./views/printing { PrintButton, Printout }
+import ./views/printing { Printout }
+import ./views/top_bar { TopBar }
+
+type Shortcut = undo | redo
+
+const commands = [
+  shortcuts.Command { id: Shortcut.undo, label: "Undo", keys: "mod+z" },
+  shortcuts.Command { id: Shortcut.redo, label: "Redo", keys: "mod+shift+z" },
+]
 
 view Page() {
+  var listener = shortcuts.Listener()
+
+  fn hear(key: KeyEvent) {
+    pressed = @listener.press(key, commands) else return
+    match pressed {
+      :undo => editor.undo_change()
+      :redo => editor.redo_change()
+    }
+  }
+
+  <div on.keydown={hear(event)}>
+    <Builder/>
+    <Printout/>
+  </div>
+}
+
+view Builder() {
   <div class="app">
-    <header class="top-bar"><h1>"Arithmetic Worksheet Builder"</h1><PrintButton/></header>
+    <TopBar/>
     <aside class="sidebar" aria-label="Blocks and settings">
       <Palette/>
       <BlockList/>
@@ -20,5 +47,4 @@ view Page() {
     <toasts.ToastList/>
     <tooltips.Tooltips/>
   </div>
-  <Printout/>
 }

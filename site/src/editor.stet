@@ -1,5 +1,6 @@
 // The page's state, and every way that a teacher can change it.
 import storage
+import extra/undo
 import widgets/dialog
 import widgets/toasts
 import ./arithmetic/problem { Problem, Recipe }
@@ -9,7 +10,7 @@ import ./worksheet/document { Document }
 import ./worksheet/presets
 import ./worksheet/worksheet { Scope }
 
-live saved = storage.slot("worksheet", document.sample())
+live saved = storage.slot("worksheet", document.sample(), on.outside_change: forget_history())
 pub live doc = @saved.value
 
 var chosen_version = 0
@@ -17,6 +18,14 @@ pub live version = min(@chosen_version, @doc.worksheet.sheets.size - 1)
 pub live sheet = @doc.worksheet.sheets[@version]
 pub var is_key = false
 pub var open_block: Int? = 1
+
+var history = undo.History<Document>.new(max_steps: 100)
+pub live can_undo = @history.can_undo()
+pub live can_redo = @history.can_redo()
+
+// The field that the latest step was typed in. More typing there joins that step.
+type Field = title | instruction(block_id: Int)
+var typing_in: Field? = none
 
 pub fn show_key(is_shown: Bool) { @is_key = is_shown }
 
@@ -28,7 +37,28 @@ fn changed(make_change: fn(edit Document)) -> Document {
   next
 }
 
-fn commit(next: Document) { @saved.set(next) }
+fn commit(next: Document, field: Field? = none) {
+  if next == @doc { return }
+  if field is none or field != @typing_in { @history.record(@doc) }
+  @typing_in = field
+  @saved.set(next)
+}
+
+// Undo would otherwise erase what another tab has done.
+fn forget_history() {
+  @history.clear()
+  @typing_in = none
+}
+
+pub fn undo_change() {
+  @typing_in = none
+  @saved.set(changed(it => _ = @history.undo(edit it)))
+}
+
+pub fn redo_change() {
+  @typing_in = none
+  @saved.set(changed(it => _ = @history.redo(edit it)))
+}
 
 // No reroll drops a locked problem, but other changes can, so they ask first.
 action commit_minding_locks(next: Document) {
@@ -106,7 +136,12 @@ pub fn remove_version() {
   commit_minding_locks(changed(it => it.worksheet.remove_version(@version)))
 }
 
-pub fn set_title(title: Line) { commit(Document { ..@doc, title }) }
+pub fn set_title(title: Line) { commit(Document { ..@doc, title }, field: :title) }
+
+pub fn set_instruction(asked: Block, instruction: Line) {
+  next = changed(it => it.worksheet.update_block(Block { ..asked, instruction }, new_seed()))
+  commit(next, field: :instruction(asked.id))
+}
 
 pub fn set_squares(squares: Squares) { commit(Document { ..@doc, squares }) }
 

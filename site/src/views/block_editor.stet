@@ -36,7 +36,7 @@ pub view BlockEditor(asked: Block) {
         value={asked.instruction}
         maxlength={block.longest_line}
         placeholder={wording.usual_instruction(asked.recipe)}
-        on.input={editor.update_block(Block { ..asked, instruction: value })}
+        on.input={editor.set_instruction(asked, value)}
       />
     </label>
     <label>
