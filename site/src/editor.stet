@@ -12,6 +12,7 @@ import ./worksheet/worksheet { Scope }
 
 live saved = storage.slot("worksheet", document.sample(), on.outside_change: forget_history())
 pub live doc = @saved.value
+pub live is_unreadable = @saved.is_unreadable
 
 var chosen_version = 0
 pub live version = min(@chosen_version, @doc.worksheet.sheets.size - 1)
@@ -146,3 +147,12 @@ pub fn set_instruction(asked: Block, instruction: Line) {
 pub fn set_squares(squares: Squares) { commit(Document { ..@doc, squares }) }
 
 pub fn set_grid(shows_grid: Bool) { commit(Document { ..@doc, shows_grid }) }
+
+// Puts another worksheet in this one's place, as a step that can be undone.
+pub fn load(other: Document) {
+  var next = copy other
+  next.worksheet.top_up(new_seed())
+  commit(next)
+  @chosen_version = 0
+  @open_block = none
+}

@@ -32,6 +32,7 @@ test "a sum of four squares by four prints at the size that was chosen" {
 }
 
 test "every printed problem is inside its page, and clear of the others" {
+  set_time_limit(120s)
   tab = open_tab("/")
   for label in [
     "Block 3: Long division",

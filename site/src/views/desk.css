@@ -1,7 +1,7 @@
 .desk { min-width: 0; padding: 0 clamp(0.5rem, 2vw, 2rem) 3rem; background: var(--desk) }
 
-.desk-bar, .shortages, .preview { max-width: 56rem; margin: 0 auto }
-.shortages p { margin: 0 0 0.75rem }
+.desk-bar, .notices, .preview { max-width: 56rem; margin: 0 auto }
+.notices p { margin: 0 0 0.75rem }
 
 .desk-bar {
   position: sticky;

@@ -24,7 +24,10 @@ pub view Desk() {
         <Icon name={icons.dices}/>"Reroll all"
       </button>
     </div>
-    <div class="shortages" role="status">
+    <div class="notices" role="status">
+      if editor.is_unreadable {
+        <p class="alert warning">"Your saved worksheet couldn’t be read, so this is the sample."</p>
+      }
       for at, it in editor.doc.worksheet.blocks {
         notice = wording.shortage(it, editor.sheet) else continue
         <p class="alert warning">"Block {at + 1}: {notice}"</p>

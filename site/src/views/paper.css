@@ -39,6 +39,8 @@ h2, h3, p { margin: 0 }
 
 .body { height: calc(229 * var(--mm)) }
 
+.invitation { padding-top: 8em; color: var(--pencil); font: italic 1.4em var(--font-heading); text-align: center }
+
 .page-number {
   height: calc(6 * var(--mm));
   align-content: end;

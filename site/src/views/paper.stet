@@ -14,6 +14,9 @@ pub view Paper(doc: Document, version: Int, is_key: Bool, has_tools: Bool = fals
     <article class="page" style.--across={doc.squares.across}>
       <Heading title={doc.title} name={name} is_key={is_key}/>
       <div class="body">
+        if has_tools and doc.worksheet.blocks.is_empty() {
+          <p class="invitation">"Add a block, and its problems will appear here."</p>
+        }
         for row in rows key (row.block.id, row.index) {
           <ProblemRow row={row} is_key={is_key} shows_grid={doc.shows_grid} has_tools={has_tools}/>
         }

@@ -1,5 +1,6 @@
 import icons { Icon }
 import ../editor
+import ./file_menu { FileMenu }
 import ./printing { PrintButton }
 
 pub view TopBar() {
@@ -23,6 +24,7 @@ pub view TopBar() {
     >
       <Icon name={icons.redo_2}/>
     </button>
+    <FileMenu/>
     <PrintButton/>
   </header>
 }

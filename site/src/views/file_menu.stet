@@ -1,0 +1,56 @@
+// The browser keeps one worksheet. Files are for keeping more, and for passing one to a colleague.
+import browser
+import json
+import widgets/menus
+import widgets/toasts
+import ../editor
+import ../worksheet/document { Document }
+import ../worksheet/worksheet { Worksheet }
+
+var files_read = 0
+
+pub view FileMenu() {
+  <menus.Menu class="ghost">
+    view label() { "File" }
+    <menus.MenuItem on.click={start_afresh()}>"New worksheet"</menus.MenuItem>
+    <menus.MenuItem on.click={Window.click_match("#file-chooser", 0)}>
+      "Open a file…"
+    </menus.MenuItem>
+    <menus.MenuItem on.click={save_file()}>"Save as a file"</menus.MenuItem>
+  </menus.Menu>
+
+  // A new key replaces the field, so that the same file can be chosen again.
+  <input
+    id="file-chooser"
+    class="sr-only"
+    type="file"
+    accept=".json"
+    tabindex="-1"
+    aria-label="Worksheet file"
+    key={@files_read}
+    on.change={for file in event.files { open_file(file) }}
+  />
+}
+
+fn start_afresh() {
+  editor.load(Document { worksheet: Worksheet() })
+  toasts.show("Here’s a blank worksheet. Undo brings back the last one.")
+}
+
+fn save_file() {
+  name = if editor.doc.title.is_blank() { "Worksheet" } else { editor.doc.title.trim() }
+  Files.download(File([json.encode(editor.doc)], "{name}.json"))
+}
+
+action open_file(file: File) {
+  queue if running
+
+  text = await Files.read_text(file)
+  @files_read += 1
+  if text is some(contents) and json.try_decode<Document>(contents) is some(opened) {
+    editor.load(opened)
+    toasts.show("The worksheet is open. Undo brings back the last one.")
+  } else {
+    toasts.show("That file isn’t a worksheet from this page, or it’s damaged.", kind: :error)
+  }
+}
