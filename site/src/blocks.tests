@@ -49,3 +49,11 @@ test "removing a block asks first if it has a locked problem" {
   for _ in 0..3 { tab.click("Remove block 1") }
   expect tab.is_visible("There are no blocks yet. Choose one above.")
 }
+
+test "a trouble spot adds a block that has its traits" {
+  tab = open_tab("/")
+  tab.click("What did they find hard?")
+  tab.click("Borrowing across two zeros")
+  expect problems(tab).size == 28
+  for added in problems(tab)[22..] { expect added[1..3] == "00" }
+}

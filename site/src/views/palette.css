@@ -14,3 +14,8 @@
 }
 
 .tile:hover:enabled { background: color-mix(in srgb, var(--tint) 20%, transparent) }
+
+.heading { display: flex; align-items: center; justify-content: space-between }
+.trouble { display: flex; flex: 1; gap: 0.6rem; align-items: center }
+.trouble .sign { width: 1.3rem; height: 1.3rem; border-radius: 0.35rem; font-size: 0.85rem }
+.trouble small { margin-left: auto; padding-left: 0.5rem; color: var(--muted-foreground); white-space: nowrap }

@@ -33,3 +33,44 @@ pub fn Kind.recipe(self) -> Recipe {
     })
   }
 }
+
+// Things that classes often find hard.
+pub table Trouble    | label: Str                   | example: Str {
+  carry_chain        | "Carry after carry"          | "4997 + 8"
+  uneven_lengths     | "Lining up the columns"      | "3462 + 57"
+  first_borrowing    | "A first borrow"             | "52 − 27"
+  across_zeros       | "Borrowing across two zeros" | "5002 − 7"
+  remainders         | "Remainders"                 | "587 ÷ 4"
+  zero_in_quotient   | "A zero in the quotient"     | "8240 ÷ 8"
+  long_divisors      | "Two-digit divisors"         | "1035 ÷ 23"
+  simplifying        | "Simplifying the answer"     | "1/8 + 3/8"
+  mixed_numbers      | "Mixed-number answers"       | "2/3 + 5/6"
+  dividing_fractions | "Dividing by a fraction"     | "3/4 ÷ 2/5"
+}
+
+pub fn Trouble.recipe(self) -> Recipe {
+  long_sum = addition.Traits { top_digits: 4, bottom_digits: 1 }
+  exact = division.Traits { dividend_digits: 4, divisor_digits: 1, remainder: false }
+  twelfths = fractions.Traits { operation: :add, largest_denominator: 12 }
+  match self {
+    :carry_chain => :addition(addition.Traits { ..long_sum, carries: 3 })
+    :uneven_lengths => :addition(addition.Traits { ..long_sum, bottom_digits: 2 })
+    :first_borrowing =>
+      :subtraction(subtraction.Traits { top_digits: 2, bottom_digits: 2, borrows: 1 })
+    :across_zeros => :subtraction(subtraction.Traits {
+      top_digits: 4,
+      bottom_digits: 1,
+      borrows: 3,
+      across_zero: true,
+    })
+    :remainders => :division(division.Traits { ..exact, dividend_digits: 3, remainder: true })
+    :zero_in_quotient => :division(division.Traits { ..exact, zero_in_quotient: true })
+    :long_divisors => :division(division.Traits { ..exact, divisor_digits: 2 })
+    :simplifying =>
+      :fractions(fractions.Traits { ..twelfths, denominators: :same, simplifying: true })
+    :mixed_numbers =>
+      :fractions(fractions.Traits { ..twelfths, denominators: :related, over_one: true })
+    :dividing_fractions =>
+      :fractions(fractions.Traits { operation: :divide, largest_denominator: 8 })
+  }
+}
