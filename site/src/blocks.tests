@@ -57,3 +57,23 @@ test "a trouble spot adds a block that has its traits" {
   expect problems(tab).size == 28
   for added in problems(tab)[22..] { expect added[1..3] == "00" }
 }
+
+test "a block can be dropped on the paper, before another or at the end" {
+  tab = open_tab("/")
+  tab.resize(1280, 2400)
+  before = headings(tab)
+  tab.drag("Add long division", css("#heading-2"))
+  tab.drag("Add addition", css(".preview .page:last-child .page-number"))
+  expect headings(tab) == [0, 2, 1, 2, 3, 0].map(at => before[at])
+}
+
+test "a drag that's called off, or that ends where it began, adds nothing" {
+  tab = open_tab("/")
+  tab.hover("Add addition")
+  tab.pointer_down()
+  tab.point_at(css("#heading-2"), 20.0, 20.0)
+  expect tab.count(css("#heading-2.landing")) == 1
+  if each(true, false) { tab.press("escape") } else { tab.point_at("Add addition", 9.0, 9.0) }
+  tab.pointer_up()
+  expect headings(tab).size == 4 and tab.count(css(".landing, .held")) == 0
+}

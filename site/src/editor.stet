@@ -104,9 +104,10 @@ pub fn toggle_open(id: Int) {
   @open_block = if @open_block == id { none } else { id }
 }
 
-pub fn add_block(recipe: Recipe) {
+pub fn add_block(recipe: Recipe, before: Int? = none) {
   var next = copy @doc
   id = next.worksheet.add_block(recipe, presets.kind_of(recipe).count, new_seed()) else return
+  next.worksheet.move_block(id, before)
   commit(next)
   @open_block = id
   show_on_paper(id)

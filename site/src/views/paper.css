@@ -55,6 +55,8 @@ h2, h3, p { margin: 0 }
 .instruction h3 { margin-right: auto; font: 700 1.15em / 1 var(--font-heading); overflow-wrap: anywhere }
 .instruction small { color: var(--pencil); font-size: 0.82em; line-height: 1.1; text-align: right }
 
+.landing { background: linear-gradient(var(--pen) 0 0) 0 25% / 100% 3px no-repeat }
+
 .cell {
   position: absolute;
   bottom: 0;

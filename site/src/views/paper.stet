@@ -3,6 +3,7 @@ import ../paper/pages { Row }
 import ../worksheet/document { Document }
 import ../worksheet/wording
 import ./figure { Figure }
+import ./landing
 import ./problem_tools { ProblemTools }
 
 pub view Paper(doc: Document, version: Int, is_key: Bool, has_tools: Bool = false) {
@@ -44,6 +45,7 @@ view ProblemRow(row: Row, is_key: Bool, shows_grid: Bool, has_tools: Bool) {
       <div
         id={if has_tools { "heading-{row.block.id}" } else { none }}
         class="instruction"
+        class.landing={has_tools and landing.spot == :before(row.block.id)}
         style.--height={pages.heading_height}
       >
         <h3>{wording.instruction(row.block)}</h3>
