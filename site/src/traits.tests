@@ -80,10 +80,11 @@ test "choices that would leave no problems are struck out" {
 
 test "new traits keep a locked problem that has them, and ask about one that doesn't" {
   tab = open_tab("/")
-  kept = problems(tab)[2]
+  before = problems(tab)
+  kept = before[2]
   tab.click("Lock problem 3")
   tab.click("Carries: Any")
-  expect problems(tab)[2] == kept
+  for at, now in problems(tab) { expect (now == before[at]) == (at == 2 or at >= 6) }
   tab.click("Carries: 0")
   tab.press("escape")
   expect problems(tab)[2] == kept and tab.attribute("Carries: Any", "aria-pressed") == "true"

@@ -88,11 +88,18 @@ pub fn Worksheet.add_block(edit self, recipe: Recipe, count: Count, seed: Int) -
   id
 }
 
-// Replaces the block that has the same id. Its problems stay if they still suit it.
+// Replaces the block that has the same id. New traits bring new problems, even if they're only
+// looser, but a locked problem stays if it has them.
 pub fn Worksheet.update_block(edit self, changed: Block, seed: Int) {
   at = @blocks.find_where(it => it.id == changed.id) else return
+  has_new_traits = @blocks[at].recipe != changed.recipe
+  var source = @dealer(seed)
   @blocks[at] = changed
-  for edit version in @sheets { version.trim(changed) }
+  for edit version in @sheets {
+    if has_new_traits { version.reroll([changed], none, edit source) }
+    version.trim(changed)
+  }
+
   @top_up(seed)
 }
 
