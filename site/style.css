@@ -34,6 +34,7 @@
 
 .setting { display: grid; grid-template-columns: 6.6rem minmax(0, 1fr); gap: 0.15rem 0.5rem; align-items: center }
 .setting, .sidebar label { font-size: 0.82rem; font-weight: 400 }
+.setting > * { grid-column: auto }
 .setting small { grid-column: 2; color: var(--muted-foreground); font-size: 0.72rem; line-height: 1.25 }
 .setting .segmented { display: flex; width: 100% }
 .setting .segmented button { flex: 1 1 auto; min-width: 0; padding-inline: 0; font-size: 0.8rem }
@@ -49,7 +50,14 @@
 
 .printout { display: none }
 
-@page { size: portrait; margin: 12mm }
+/* The empty boxes take the place of the browser's own date and address. */
+@page {
+  size: portrait;
+  margin: 12mm;
+
+  @top-center { content: "" }
+  @bottom-center { content: "" }
+}
 
 @media print {
   .app { display: none }

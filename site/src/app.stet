@@ -1,3 +1,4 @@
+import site
 import widgets/dialog
 import widgets/shortcuts
 import widgets/toasts
@@ -9,6 +10,8 @@ import ./views/page_settings { PageSettings }
 import ./views/palette { Palette }
 import ./views/printing { Printout }
 import ./views/top_bar { TopBar }
+
+const config = site.Config { base: "./" }
 
 type Shortcut = undo | redo
 

@@ -21,6 +21,9 @@
 .opener { display: flex; flex: 1; gap: 0.6rem; align-items: center; justify-content: start; text-align: left; white-space: normal }
 .opener strong { display: flex; gap: 0.25rem; align-items: center }
 .opener small { display: block; color: var(--muted-foreground); font-size: 0.75rem; line-height: 1.25 }
+
+/* There's room for two lines, so the buttons below stay put as the summary changes. */
+.open .opener { min-height: 3.2rem }
 .open .opener :global(svg) { rotate: 180deg }
 
 .alert { margin: 0 0.75rem 0.75rem; font-size: 0.8rem }
