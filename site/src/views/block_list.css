@@ -13,7 +13,9 @@
 
 .blocks :global(li > button) { position: absolute; top: 0.6rem; left: 0.1rem; width: 1.6rem; min-width: 0 }
 
-.block { border-radius: inherit }
+.blocks :global(li:has(.open) > button) { top: 1.1rem }
+
+.block { display: flow-root; border-radius: inherit }
 .block.open { box-shadow: 0 0 0 2px var(--tint) }
 
 .block-head { display: flex; align-items: center; padding: 0.5rem 0.4rem 0.5rem 1.8rem }
