@@ -1,4 +1,4 @@
-import test_tabs { css, open_tab }
+import test_tabs { BrowserTab, css, open_tab }
 import ./helpers { problems }
 
 with test_tabs
@@ -38,4 +38,34 @@ test "a locked problem outlasts rerolls and a reload, until it's unlocked" {
   tab.click("Lock problem 14")
   tab.click("Reroll problem 14")
   expect problems(tab)[13] != before[13]
+}
+
+// Reads a drawing square by square, by where its numbers are on the screen.
+fn squares(tab: BrowserTab, question: Str, across: Int, down: Int) -> List<Text> {
+  figure = ".preview [aria-label='{question}']"
+  frame = tab.bounding_box(css(figure))
+  texts = tab.texts(css("{figure} text"))
+  var rows = List.filled(down, List<Text>.filled(across, "."))
+  for at, box in tab.bounding_boxes(css("{figure} text")) {
+    x = (box.x + box.width / 2.0 - frame.x) / frame.width * F64(across)
+    y = (box.y + box.height / 2.0 - frame.y) / frame.height * F64(down)
+    rows[y.floor().to_int() else -1][x.floor().to_int() else -1] = texts[at]
+  }
+
+  rows.map(row => row.join(" "))
+}
+
+test "the key draws each number in its square" {
+  tab = open_tab("/")
+  tab.click("Worked key")
+  expect squares(tab, "457 + 813", 4, 4) == ["1 . 1 .", ". 4 5 7", "+ 8 1 3", "1 2 7 0"]
+  expect squares(tab, "604 − 266", 4, 5)
+    == [". . 9 .", ". 5 10 14", ". 6 0 4", "− 2 6 6", ". 3 3 8"]
+  expect squares(tab, "552 ÷ 6", 4, 8)[..6]
+    == [". . 9 2", "6 5 5 2", "− 5 4 .", ". . 1 2", ". − 1 2", ". . . 0"]
+}
+
+test "clicking and typing at random breaks nothing" {
+  set_time_limit(120s)
+  open_tab("/").run_random_steps(120)
 }

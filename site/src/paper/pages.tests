@@ -1,5 +1,6 @@
 import ../arithmetic/addition { Addition }
 import ../arithmetic/division { Division }
+import ../arithmetic/fractions { Calculation, Operation, Proper }
 import ../arithmetic/problem { Problem, Recipe }
 import ../arithmetic/subtraction { Subtraction }
 import ../worksheet/worksheet { Worksheet }
@@ -35,6 +36,21 @@ test "a block's room suits its widest and its tallest working, with any spare ro
 test "any problem fits on a page of the largest squares" (solved: Problem) {
   row = row_for([solved], block.most_spare_rows)
   expect row.room.width() <= Squares.large.across and row.height <= Squares.large.down
+}
+
+test "every fraction problem's working fits across the page" {
+  operation = each(Operation.all)
+  var all = List<Proper>()
+  for bottom in 2..=12 {
+    all += List.filled_by(bottom - 1, at => Proper { top: at + 1, bottom })
+  }
+
+  for left in all {
+    for right in all.filter(it => operation != :subtract or left.exceeds(it)) {
+      expect room_for([:fractions(Calculation { left, operation, right })]).0
+        <= Squares.large.across
+    }
+  }
 }
 
 test "problems are numbered on through the blocks and the pages" {
