@@ -83,8 +83,8 @@ pub fn Fraction.simplified(self) -> Fraction {
     @top / shared % factor != 0 or @bottom / shared % factor != 0
   } by {
     factors_multiply(@top, shared, factor)
-    factors_multiply(@bottom, shared, factor)
-    prove shared % (shared * factor) != 0
+    factors_multiply(@bottom, shared, factor)  // So their product would divide both,
+    prove shared % (shared * factor) != 0  // but it doesn't divide the greatest.
   }
 
   Fraction { top: @top / shared, bottom: @bottom / shared }
