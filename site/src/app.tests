@@ -69,3 +69,17 @@ test "clicking and typing at random breaks nothing" {
   set_time_limit(120s)
   open_tab("/").run_random_steps(120)
 }
+
+test "the key names each block's traits, and rules a line above each answer" {
+  tab = open_tab("/")
+  tab.click("Worked key")
+  expect tab.texts(css(".preview .instruction small")) == [
+    "3-digit + 3-digit, 2 carries",
+    "3-digit − 3-digit, borrowing across zero",
+    "3-digit ÷ 1-digit, no remainder",
+    "Add, unrelated denominators up to 8",
+  ]
+
+  // The line is four squares long, and two below the top of the first number.
+  expect tab.attribute(css(".preview [aria-label='457 + 813'] path.given"), "d") == "M-40 20H0"
+}

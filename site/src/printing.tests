@@ -62,3 +62,13 @@ test "a short block is mentioned before printing" {
   tab.click("Print")
   expect tab.is_visible("A block has fewer problems than you asked for.")
 }
+
+test "the keys can be printed alone, but not nothing at all" {
+  tab = open_tab("/")
+  tab.click("Print")
+  tab.click("Pupils’ sheets")
+  expect tab.is_disabled("Worked keys")
+  tab.click("Print 2 pages")
+  tab.set_printing(true)
+  expect tab.texts(css(".masthead p")) == ["Answer key", "Answer key"]
+}

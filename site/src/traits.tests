@@ -115,3 +115,16 @@ test "a block can have its own instruction, and one worked example" {
   expect tab.texts(css(".preview text.answer")) == ["0", "7", "2", "1"]
   expect tab.is_visible("The first one is done for you.")
 }
+
+test "a notice counts the problems of the version that's showing" {
+  tab = open_tab("/")
+  for label in ["Digits on top: 1", "Digits below: 1", "Carries: Any"] { tab.click(label) }
+  tab.type("Problems", "30")
+  tab.click("Add addition")
+  ask_for_carrying_facts(tab)
+  tab.type("Problems", "30")
+  for _ in 0..4 {
+    tab.click("Add a version")
+    expect tab.has_text(css(".desk .alert"), "Found {problems(tab).size - 46} of 30 problems.")
+  }
+}

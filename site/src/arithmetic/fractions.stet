@@ -84,7 +84,7 @@ pub fn Fraction.simplified(self) -> Fraction {
   } by {
     factors_multiply(@top, shared, factor)
     factors_multiply(@bottom, shared, factor)  // So their product would divide both,
-    prove shared % (shared * factor) != 0  // but it doesn't divide the greatest.
+    prove shared % (shared * factor) != 0      // but it doesn't divide the greatest.
   }
 
   Fraction { top: @top / shared, bottom: @bottom / shared }
