@@ -1,13 +1,14 @@
 // Deals the problems for one change to a worksheet.
 import random { Rng }
 import ../arithmetic/problem { Problem, Recipe }
+import ../arithmetic/problem_set { ProblemSet }
 import ./pool { Pool }
 
-pub type Dealer { rng: Rng, seen: Set<Problem>, pools: Map<Recipe, Pool> = Map() }
+pub type Dealer { rng: Rng, seen: ProblemSet, pools: Map<Recipe, Pool> = Map() }
 
 // `seen` has the problems that are already on any version.
 pub fn Dealer.new(seed: Int, seen: [Problem]) -> Dealer {
-  Dealer { rng: random.new(seed), seen: Set.of(seen) }
+  Dealer { rng: random.new(seed), seen: ProblemSet(seen) }
 }
 
 // Prefers a problem that no version has had, so that neighbors can't copy. Returns none only if
