@@ -3,6 +3,7 @@ import ../arithmetic/addition
 import ../arithmetic/division
 import ../arithmetic/fractions
 import ../search/pool { Pool }
+import ./sheet { Entry }
 
 // These pools are small and overlap, so blocks often run short and compete.
 const recipes: List<Recipe> = [
@@ -20,7 +21,8 @@ type Change =
   | remove(id: Pick)
   | move(id: Pick, before: Pick)
   | lock(at: u8)
-  | reroll_block(id: Pick)
+  | reroll_problem(at: u8)
+  | reroll_block(version: Pick, id: Pick)
   | reroll_all
   | add_version
   | remove_version
@@ -32,7 +34,11 @@ fn Worksheet.apply(edit self, change: Change, seed: Int) {
     :remove(id) => @remove_block(id, seed)
     :move(id, before) => @move_block(id, before)
     :lock(at) => @toggle_lock(0, copy (@sheets[0].entries.get(at) else return).problem)
-    :reroll_block(id) => @reroll(:block(0, id), seed)
+    :reroll_problem(at) => {
+      chosen = copy (@sheets[0].entries.get(at) else return)
+      @reroll(:problem(0, chosen.block_id, chosen.problem), seed)
+    }
+    :reroll_block(version, id) => @reroll(:block(version % @sheets.size, id), seed)
     :reroll_all => @reroll(:everything, seed)
     :add_version => @add_version(seed)
     :remove_version => @remove_version(0)
@@ -59,6 +65,78 @@ test "a block never has too many, and is short only if its whole pool is on the 
   }
 
   expect json.try_decode<Worksheet>(json.encode(worksheet)) == worksheet
+}
+
+fn problems_on(sheets: [Sheet]) -> List<Problem> {
+  sheets.flat_map(version => version.entries.map(entry => entry.problem))
+}
+
+// Whether every problem with the block's traits is among these.
+fn is_used_up(asked: Block, used: [Problem]) -> Bool {
+  var rng = random.new(0)
+  Pool(asked.recipe).draw(edit rng, it => not used.any(other => other.repeats(it))) is none
+}
+
+// Whether the change asks for another problem in this one's place.
+fn Change.replaces(self, before: Worksheet, version: Int, entry: Entry) -> Bool {
+  if entry.is_locked { return false }
+  match self {
+    :reroll_all => true
+    :reroll_block(chosen, id) => chosen % before.sheets.size == version and id == entry.block_id
+    :reroll_problem(at) => version == 0 and before.sheets[0].entries.get(at) == entry
+    :update(id, pick, _) =>
+      id == entry.block_id and before.blocks.any(it => it.id == id and it.recipe != recipes[pick])
+    else => false
+  }
+}
+
+fn expect_no_needless_sharing(before: Worksheet, change: Change, after: Worksheet) {
+  (was_used, used) = (problems_on(before.sheets), problems_on(after.sheets))
+  for it in after.blocks {
+    may_share = is_used_up(it, if change is :reroll_problem(_) { was_used } else { used })
+    may_reuse = change is not :reroll_all | :reroll_block(_, _) or is_used_up(it, was_used + used)
+    for at, version in after.sheets {
+      expect version.shortfall(it) == 0 or is_used_up(it, problems_on([version]))
+      for entry in version.entries_of(it) {
+        was_there = at < before.sheets.size and before.sheets[at].entries.has(entry)
+        if was_there and not change.replaces(before, at, entry) { continue }
+        expect may_share or used.count(other => other.repeats(entry.problem)) == 1
+        expect may_reuse or not was_used.any(other => other.repeats(entry.problem))
+      }
+    }
+  }
+}
+
+fn expect_the_rest_to_stay(before: Worksheet, change: Change, after: Worksheet) {
+  for at, was in before.sheets {
+    for it in after.blocks {
+      rest = was.entries.filter(entry => entry.suits(it) and not change.replaces(before, at, entry))
+      expect rest.count(entry => after.sheets[at].entries.has(entry)) == min(rest.size, it.count)
+    }
+  }
+}
+
+// With up to five versions, these counts fall on both sides of using up a pool.
+type Few = Int where 2 <= it <= 12
+
+test "a change shares a problem only if none is unused, and leaves what it doesn't deal" (
+  asked: [(Pick, Few); 3],
+  more_versions: Pick,
+  changes: [Change; 8],
+  seed: u32,
+) {
+  var after = Worksheet()
+  setup = asked.map(((pick, count)) => Change.add(pick, count))
+    + List.filled(1 + more_versions, Change.add_version)
+  for step, change in setup + changes {
+    before = copy after
+    after.apply(change, seed + step)
+
+    // These two deal nothing, but make the entries that they leave look new.
+    if change is :lock(_) | :remove_version { continue }
+    expect_no_needless_sharing(before, change, after)
+    expect_the_rest_to_stay(before, change, after)
+  }
 }
 
 fn two_blocks_in_two_versions() -> Worksheet {
