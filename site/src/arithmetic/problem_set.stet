@@ -25,7 +25,7 @@ fn in_order(given: Problem) -> Problem {
     :addition(it) if it.top > it.bottom => :addition(Addition { top: it.bottom, bottom: it.top })
     :fractions(Calculation { left, operation, right })
       if operation is :add | :multiply and (left.top, left.bottom) > (right.top, right.bottom) =>
-      :fractions(Calculation { left: right, operation, right: left })
+        :fractions(Calculation { left: right, operation, right: left })
     else => given
   }
 }

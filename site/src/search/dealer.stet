@@ -4,7 +4,13 @@ import ../arithmetic/problem { Problem, Recipe }
 import ../arithmetic/problem_set { ProblemSet }
 import ./pool { Pool }
 
-pub type Dealer { rng: Rng, seen: ProblemSet, pools: Map<Recipe, Pool> = Map() }
+pub type Dealer {
+  rng: Rng,
+  seen: ProblemSet,
+  pools: Map<Recipe, Pool> = Map(),
+  // The recipes whose problems have all been seen, which saves searching their pools again.
+  spent: Set<Recipe> = Set(),
+}
 
 // `seen` has the problems that are already on any version.
 pub fn Dealer.new(seed: Int, seen: [Problem]) -> Dealer {
@@ -18,7 +24,14 @@ pub fn Dealer.deal(edit self, recipe: Recipe, is_wanted: pure fn(Problem) -> Boo
 
   if not @pools.has(recipe) { @pools[recipe] = Pool(recipe) }
   source = @pools[recipe]
-  var dealt = source.draw(edit @rng, it => not @seen.has(it) and is_wanted(it))
+  var dealt: Problem? = none
+  if not @spent.has(recipe) {
+    dealt = source.draw(edit @rng, it => not @seen.has(it) and is_wanted(it))
+    if dealt is none and source.draw(edit @rng, it => not @seen.has(it)) is none {
+      @spent.add(recipe)
+    }
+  }
+
   if dealt is none { dealt = source.draw(edit @rng, is_wanted) }
   @seen.add(try dealt)
   dealt

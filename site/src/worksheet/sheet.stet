@@ -1,6 +1,7 @@
 // One version of a worksheet: the problems that one pupil gets.
 import json { Json }
 import ../arithmetic/problem { Problem }
+import ../arithmetic/problem_set { ProblemSet }
 import ../search/dealer { Dealer }
 import ./block { Block }
 
@@ -32,6 +33,17 @@ pub fn Sheet.entries_of(self, block: Block) -> List<Entry> {
   @entries.filter(entry => entry.block_id == block.id)
 }
 
+pub fn Sheet.places_where(self, holds: pure fn(Int, Entry) -> Bool) -> List<Int> {
+  claim every at, entry in @entries { result.has(at) == holds(at, entry) }
+
+  var places = List<Int>()
+  for at, entry in @entries {
+    if holds(at, entry) { places.push(at) }
+  }
+
+  places
+}
+
 // How many more problems the block asks for than it has.
 pub fn Sheet.shortfall(self, block: Block) -> Int {
   claim @entries_of(block).size + result == block.count
@@ -40,13 +52,20 @@ pub fn Sheet.shortfall(self, block: Block) -> Int {
 }
 
 // The dealer proposes problems, and this decides which of them may go on the sheet.
-fn Sheet.find_fresh(self, block: Block, edit dealer: Dealer) -> Problem? {
+fn Sheet.find_fresh(
+  self,
+  block: Block,
+  edit dealer: Dealer,
+  avoided: ProblemSet = ProblemSet([]),
+) -> Problem? {
   claim if result is some(fresh) {
     block.recipe.admits(fresh) and every entry in @entries { not entry.problem.repeats(fresh) }
   }
 
   dealer.deal(block.recipe, fresh => {
-    block.recipe.admits(fresh) and not @entries.any(entry => entry.problem.repeats(fresh))
+    not avoided.has(fresh)
+      and block.recipe.admits(fresh)
+      and not @entries.any(entry => entry.problem.repeats(fresh))
   })
 }
 
@@ -98,6 +117,29 @@ fn Sheet.reroll_block(edit self, block: Block, only: Problem?, edit dealer: Deal
 
 fn Entry.is_rerolled(self, block: Block, only: Problem?) -> Bool {
   not @is_locked and @block_id == block.id and (only is none or only == @problem)
+}
+
+// Of the problems at these places, swaps each that's `elsewhere` too for one that's in use nowhere,
+// while its block has any.
+pub fn Sheet.unshare(
+  edit self,
+  places: [Int],
+  elsewhere: ProblemSet,
+  blocks: [Block],
+  edit dealer: Dealer,
+) {
+  claim @entries.size == old @entries.size
+  claim every at, was in old @entries {
+    @entries[at] == was or (places.has(at) and any block in blocks { @entries[at].suits(block) })
+  }
+
+  for block in blocks {
+    for at in places {
+      if @entries[at].block_id != block.id or not elsewhere.has(@entries[at].problem) { continue }
+      unused = @find_fresh(block, edit dealer, avoided: elsewhere) else break
+      @entries[at].problem = unused
+    }
+  }
 }
 
 pub fn Sheet.toggle_lock(edit self, chosen: Problem) {

@@ -1,6 +1,7 @@
 // A worksheet is a list of blocks, and a sheet of problems for each version.
 import json { Json }
 import ../arithmetic/problem { Problem, Recipe }
+import ../arithmetic/problem_set { ProblemSet }
 import ../search/dealer { Dealer }
 import ./block { Block, Count }
 import ./sheet { Sheet }
@@ -54,20 +55,74 @@ pub fn Worksheet.reroll(edit self, scope: Scope, seed: Int) {
     version.reroll(@blocks.filter(it => scope.covers(at, it.id)), only, edit source)
   }
 
-  @top_up(seed)
+  // A single problem may stay shared, since a swap would only bring back the one that it replaced.
+  @finish_dealing(edit source, (version, id) => only is none and scope.covers(version, id))
 }
 
-fn Worksheet.dealer(self, seed: Int) -> Dealer {
-  Dealer(seed, @sheets.flat_map(version => version.entries.map(entry => entry.problem)))
+fn Worksheet.dealer(self, seed: Int) -> Dealer { Dealer(seed, problems_on(@sheets)) }
+
+fn problems_on(sheets: [Sheet]) -> List<Problem> {
+  sheets.flat_map(version => version.entries.map(entry => entry.problem))
 }
 
-// Every change ends with this, since one block may have let go of a problem that another needs.
+// Deals the problems that blocks lack, and leaves the others as they are.
 pub fn Worksheet.top_up(edit self, seed: Int) {
   claim @blocks == old @blocks and @sheets.size == old @sheets.size
   claim every version, was in old @sheets { @sheets[version].extends(was) }
 
   var source = @dealer(seed)
+  @finish_dealing(edit source, (_, _) => false)
+}
+
+// Every change that deals ends with this, since it may have let go of a problem that a short block
+// needs, or that can replace a shared one. `was_rerolled` takes a version and a block's id.
+fn Worksheet.finish_dealing(
+  edit self,
+  edit source: Dealer,
+  was_rerolled: pure fn(Int, Int) -> Bool,
+) {
+  claim @blocks == old @blocks and @sheets.size == old @sheets.size
+  claim every version, was in old @sheets {
+    @sheets[version].entries.size >= was.entries.size and every at, entry in was.entries {
+      if entry.is_locked or not was_rerolled(version, entry.block_id) {
+        @sheets[version].entries[at] == entry
+      }
+    }
+  }
+
+  old_sizes = @sheets.map(version => version.entries.size)
+  @fill_blocks(edit source)
+
+  // One pass is enough, because a swap shares nothing new and takes no problem out of use.
+  for version, old_size in old_sizes {
+    dealt = @sheets[version].places_where((at, entry) => {
+      at >= old_size or (not entry.is_locked and was_rerolled(version, entry.block_id))
+    })
+
+    if not dealt.is_empty() { @unshare(version, dealt, edit source) }
+  }
+}
+
+fn Worksheet.fill_blocks(edit self, edit source: Dealer) {
+  claim @blocks == old @blocks and @sheets.size == old @sheets.size
+  claim every version, was in old @sheets { @sheets[version].extends(was) }
+
   for edit version in @sheets { version.top_up(@blocks, edit source) }
+}
+
+fn Worksheet.unshare(edit self, version: Int, places: [Int], edit source: Dealer) {
+  claim @blocks == old @blocks and @sheets.size == old @sheets.size
+  claim every other, was in old @sheets {
+    @sheets[other].entries.size >= was.entries.size and every at, entry in was.entries {
+      @sheets[other].entries[at] == entry or (other == version and places.has(at))
+    }
+  }
+
+  elsewhere = ProblemSet(problems_on(@sheets[..version]) + problems_on(@sheets[version + 1..]))
+  @sheets[version].unshare(places, elsewhere, @blocks, edit source)
+
+  // Sharing is better than a short block, so one may take what a swap gave up.
+  @sheets[version].top_up(@blocks, edit source)
 }
 
 pub fn Worksheet.toggle_lock(edit self, version: Int, chosen: Problem) {
@@ -100,7 +155,7 @@ pub fn Worksheet.update_block(edit self, changed: Block, seed: Int) {
     version.trim(changed)
   }
 
-  @top_up(seed)
+  @finish_dealing(edit source, (_, id) => has_new_traits and id == changed.id)
 }
 
 pub fn Worksheet.remove_block(edit self, id: Int, seed: Int) {

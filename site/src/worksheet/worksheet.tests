@@ -67,7 +67,7 @@ test "a block never has too many, and is short only if its whole pool is on the 
   expect json.try_decode<Worksheet>(json.encode(worksheet)) == worksheet
 }
 
-fn problems_on(sheets: [Sheet]) -> List<Problem> {
+fn listed_on(sheets: [Sheet]) -> List<Problem> {
   sheets.flat_map(version => version.entries.map(entry => entry.problem))
 }
 
@@ -91,12 +91,12 @@ fn Change.replaces(self, before: Worksheet, version: Int, entry: Entry) -> Bool 
 }
 
 fn expect_no_needless_sharing(before: Worksheet, change: Change, after: Worksheet) {
-  (was_used, used) = (problems_on(before.sheets), problems_on(after.sheets))
+  (was_used, used) = (listed_on(before.sheets), listed_on(after.sheets))
   for it in after.blocks {
     may_share = is_used_up(it, if change is :reroll_problem(_) { was_used } else { used })
     may_reuse = change is not :reroll_all | :reroll_block(_, _) or is_used_up(it, was_used + used)
     for at, version in after.sheets {
-      expect version.shortfall(it) == 0 or is_used_up(it, problems_on([version]))
+      expect version.shortfall(it) == 0 or is_used_up(it, listed_on([version]))
       for entry in version.entries_of(it) {
         was_there = at < before.sheets.size and before.sheets[at].entries.has(entry)
         if was_there and not change.replaces(before, at, entry) { continue }
