@@ -3,6 +3,7 @@ import ../arithmetic/addition
 import ../arithmetic/problem { Problem, Recipe }
 import ../arithmetic/subtraction
 import ./block { Block, Count }
+import ./document
 import ./presets { Trouble }
 import ./worksheet { Worksheet }
 
@@ -101,4 +102,8 @@ test "a block with problems to spare shares none with a block that has run out" 
       expect in_use(made).count(it => it.repeats(entry.problem)) == 1
     }
   }
+}
+
+test "the sample's two versions share nothing" {
+  expect count_different(document.sample().worksheet) == 44
 }

@@ -1,0 +1,62 @@
+import test_tabs { BrowserTab, css, open_tab }
+import ./helpers { problems }
+
+with test_tabs
+
+const letters: List<Text> = ["A", "B", "C", "D", "E", "F"]
+
+// There are 36 of these.
+fn add_small_differences(tab: BrowserTab, count: Int) {
+  for label in ["Add subtraction", "Digits on top: 1", "Across zero: Any"] { tab.click(label) }
+  tab.type("Problems", "{count}")
+}
+
+fn open_small_differences(count: Int, versions: Int) -> BrowserTab {
+  tab = open_tab("/")
+  for label in ["File", "New worksheet"] { tab.click(label) }
+  add_small_differences(tab, count)
+  for _ in 1..versions { tab.click("Add a version") }
+  tab
+}
+
+fn read_version(tab: BrowserTab, letter: Str) -> List<Text> {
+  tab.click(letter)
+  problems(tab)
+}
+
+test "two versions have nothing in common after Reroll all" {
+  tab = open_small_differences(12, 2)
+  tab.click("Reroll all")
+  expect Set.of(read_version(tab, "A") + read_version(tab, "B")).size == 24
+}
+
+test "versions that have to share are full, have no notice, and are still dealt afresh" {
+  tab = open_small_differences(12, 6)
+  var seen = List<List<Text>>()
+  for _ in 0..2 {
+    for letter in letters {
+      shown = read_version(tab, letter).sorted()
+      expect shown.size == 12 and Set.of(shown).size == 12 and not seen.has(shown)
+      expect tab.count(css(".alert")) == 0
+      seen.push(shown)
+    }
+
+    tab.click("Reroll all")
+  }
+}
+
+const shared_file = `{"worksheet":{"blocks":[`
+  + `{"id":1,"recipe":{"subtraction":{"top_digits":1,"bottom_digits":1}},"count":12}],"sheets":[`
+  + `{"entries":[{"block_id":1,"problem":{"subtraction":{"top":6,"bottom":5}}}]},`
+  + `{"entries":[{"block_id":1,"problem":{"subtraction":{"top":6,"bottom":5}}}]}]}}`
+
+test "a file whose versions share a problem keeps it on both" {
+  tab = open_tab("/")
+  tab.add_file("shared.json", "application/json", shared_file.bytes)
+  tab.type("Worksheet file", "shared.json")
+  (first, second) = (read_version(tab, "A"), read_version(tab, "B"))
+  expect first[0] == "6−5" and second[0] == "6−5"
+
+  // Opening it dealt the other 11 of each.
+  expect Set.of(first + second).size == 23
+}
