@@ -60,3 +60,14 @@ test "a file whose versions share a problem keeps it on both" {
   // Opening it dealt the other 11 of each.
   expect Set.of(first + second).size == 23
 }
+
+const nothing_changed =
+  "Nothing changed. These problems are locked, or every one with their traits is already in use."
+
+test "a reroll that changes nothing doesn't deny that other versions have more" {
+  tab = open_small_differences(12, 3)
+  for number in 2..=12 { tab.click("Lock problem {number}") }
+  before = problems(tab)
+  tab.click("Reroll block 1")
+  expect problems(tab) == before and tab.has_text(css(".toast"), nothing_changed)
+}
