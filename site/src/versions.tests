@@ -71,3 +71,27 @@ test "a reroll that changes nothing doesn't deny that other versions have more" 
   tab.click("Reroll block 1")
   expect problems(tab) == before and tab.has_text(css(".toast"), nothing_changed)
 }
+
+type Obstacle = lock | own_block | other_block
+
+test "whatever else stops a reroll, the page's reason covers it" {
+  obstacle = each(Obstacle.lock, Obstacle.own_block, Obstacle.other_block)
+  tab = open_small_differences(if obstacle == :lock { 1 } else { 30 }, 1)
+  match obstacle {
+    :lock => tab.click("Lock problem 1")
+    :own_block => {
+      for label in [
+        "Remove block 1", "Add addition", "Digits on top: 1", "Digits below: 1", "Carries: 1",
+      ] {
+        tab.click(label)
+      }
+
+      tab.type("Problems", "25")
+    }
+    :other_block => add_small_differences(tab, 6)
+  }
+
+  before = problems(tab)
+  tab.click(each("Reroll block 1", "Reroll all"))
+  expect problems(tab) == before and tab.has_text(css(".toast"), nothing_changed)
+}

@@ -92,9 +92,12 @@ fn Change.replaces(self, before: Worksheet, version: Int, entry: Entry) -> Bool 
 
 fn expect_no_needless_sharing(before: Worksheet, change: Change, after: Worksheet) {
   (was_used, used) = (listed_on(before.sheets), listed_on(after.sheets))
+  is_reroll = change is :reroll_all | :reroll_block(_, _) | :reroll_problem(_)
   for it in after.blocks {
     may_share = is_used_up(it, if change is :reroll_problem(_) { was_used } else { used })
-    may_reuse = change is not :reroll_all | :reroll_block(_, _) or is_used_up(it, was_used + used)
+
+    // So a reroll that changes nothing has no unused problem to take, as the page then says.
+    may_reuse = not is_reroll or is_used_up(it, was_used + used)
     for at, version in after.sheets {
       expect version.shortfall(it) == 0 or is_used_up(it, listed_on([version]))
       for entry in version.entries_of(it) {
