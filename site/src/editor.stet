@@ -85,7 +85,9 @@ action commit_minding_locks(next: Document) {
 pub fn reroll(scope: Scope) {
   next = changed(it => it.worksheet.reroll(scope, new_seed()))
   if next == @doc {
-    toasts.show("Nothing changed. These problems are locked, or no others have their traits.")
+    toasts.show(
+      "Nothing changed. These problems are locked, or every one with their traits is already in use."
+    )
   }
 
   commit(next)
