@@ -31,6 +31,7 @@ The browser keeps your worksheet, and the File menu saves or opens one. Undo goe
 | Every problem has the traits that its block asks for. | A worksheet can't hold a problem that fails its block's check of traits. That check's counts of carries and borrows agree with a second method, by digit sums. | That the check means what each trait's name says, and that each button sets its trait. |
 | Every answer is exact. | The columns' digits make the sum or the difference. Long division's digits and its remainder make the dividend, and that remainder is less than the divisor. A fraction's answer is exact and in lowest terms. | Writing those digits and steps in the right squares, and drawing them. |
 | No problem repeats on a sheet. | No version holds the same problem twice, even in different blocks. | That a sum or a product that's turned round, as 58 + 27 is of 27 + 58, is seen as the same. |
+| No version is dealt another's problem while an unused one would do. | The set that tracks the problems in use treats two as the same exactly when a sheet does. Swapping out shared problems leaves the locked ones, and those that a block already had if it wasn't rerolled. | The rule itself, after each of a run of random changes. Also that a reroll takes unused problems first, that avoiding other versions leaves no block short, and that a change swaps only what it dealt. |
 | A block that can't find enough says so. | A block has a notice exactly when it has fewer problems than it asks for. | That the notice is shown, with the right reason, and that a block is short only when no more can be made. The constructions of whole-number problems are compared with trying every number, at sizes where that's possible. |
 | Locked problems survive every reroll. | After any reroll, each locked problem is in its place and still locked, and no sheet has fewer problems. | That a reroll changes the unlocked problems that it's meant to, and no others. |
 | There's the right room for working. | The room that's worked out for some marks is the smallest that holds them all. Breaking rows into pages keeps them all in order, and overfills no page if each row fits on one. A pupil's problem shows only the marks that are labeled as given, unless it's an example. | Collecting and labeling those marks, that each row does fit, and the printed sizes. |
@@ -42,9 +43,16 @@ All that's drawn, and every control, is only tested.
 
 - A sheet is one version. Versions avoid each other's problems while there are others to use, and
   a lock belongs to one version.
+- A problem that's dealt ends up on another version too, even turned round, only if all with its
+  block's traits are then in use. Sharing is better than a short block, and gets no notice. Problems
+  that a change doesn't deal stay as they are, even if shared, and so do a saved worksheet's.
+- A reroll takes unused problems first. Once those run out, a reroll of a block or of everything may
+  keep, or deal again, the ones that it was replacing. A single problem's reroll takes another
+  version's instead, though that leaves its old one unused.
 - New traits deal new problems, but keep a locked one that has them. If a change would drop a locked
   problem, such as other traits or removing its block, the page asks first.
-- A reroll leaves a problem as it is if there's no other. If nothing changed at all, the page says so.
+- A reroll leaves a problem as it is if there's no other. If nothing changed at all, the page says
+  that the problems are locked, or that all with their traits are in use.
 - When blocks compete for a few problems, the one that has them keeps them. A block that has none is
   left off the paper.
 - A carry out of the last column counts. A borrow is across zero when a 0 on top has to lend, so
