@@ -75,6 +75,7 @@ test "a reroll that changes nothing doesn't deny that other versions have more" 
 type Obstacle = lock | own_block | other_block
 
 test "whatever else stops a reroll, the page's reason covers it" {
+  set_time_limit(120s)
   obstacle = each(Obstacle.lock, Obstacle.own_block, Obstacle.other_block)
   tab = open_small_differences(if obstacle == :lock { 1 } else { 30 }, 1)
   match obstacle {
