@@ -60,7 +60,16 @@ pub type Carries = Int where 0 <= it <= digits.most_digits
 // If `carries` is none, any number of them will do.
 pub data Traits is Json { top_digits: Length, bottom_digits: Length, carries: Carries? = none }
 
+// What the traits mean, said without the written method.
+pub spec fn Traits.describe(self, problem: Addition) -> Bool {
+  digits.has_length(problem.top, @top_digits)
+    and digits.has_length(problem.bottom, @bottom_digits)
+    and if @carries is some(count) { 9 * count == traded(problem.top, problem.bottom, 0) }
+}
+
 pub fn Traits.admit(self, problem: Addition) -> Bool {
+  claim result == @describe(problem)
+
   digits.length(problem.top) == @top_digits
     and digits.length(problem.bottom) == @bottom_digits
     and (@carries is none or @carries == problem.carries())

@@ -21,13 +21,31 @@ pub fn of(number: Size) -> List<Digit> {
 }
 
 pub fn has_zero(number: Size) -> Bool {
+  claim result == is_written_with_zero(number)
+
   var rest = number
   while rest >= 10 and rest % 10 != 0 { rest /= 10 }
   rest % 10 == 0
 }
 
 pub spec fn place_value(place: Int) -> Int {
+  claim result >= 1
+
   if place <= 0 { 1 } else { 10 * place_value(place - 1) }
+}
+
+// Place 0 is the ones, and place 1 is the tens.
+pub spec fn at(number: Int, place: Int) -> Int { number / place_value(place) % 10 }
+
+// The number that the digits to the right of a place make.
+pub spec fn right_of(number: Int, place: Int) -> Int { number % place_value(place) }
+
+pub spec fn has_length(number: Int, count: Int) -> Bool {
+  place_value(count - 1) <= number < place_value(count)
+}
+
+pub spec fn is_written_with_zero(number: Int) -> Bool {
+  number % 10 == 0 or (number >= 10 and is_written_with_zero(number / 10))
 }
 
 // The sum of a number's digits, by which the claims count carries and borrows a second way.

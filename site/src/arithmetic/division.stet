@@ -60,7 +60,22 @@ pub data Traits is Json {
   zero_in_quotient: Bool? = none,
 }
 
+// What the traits mean, said without the code that tests for them.
+pub spec fn Traits.describe(self, problem: Division) -> Bool {
+  quotient = problem.dividend / problem.divisor
+  has_zero = any place in 0..5 {
+    digits.place_value(place) <= quotient and digits.at(quotient, place) == 0
+  }
+
+  digits.has_length(problem.dividend, @dividend_digits)
+    and digits.has_length(problem.divisor, @divisor_digits)
+    and (@remainder is none or @remainder == (quotient * problem.divisor < problem.dividend))
+    and (@zero_in_quotient is none or @zero_in_quotient == has_zero)
+}
+
 pub fn Traits.admit(self, problem: Division) -> Bool {
+  claim result == @describe(problem)
+
   digits.length(problem.dividend) == @dividend_digits
     and digits.length(problem.divisor) == @divisor_digits
     and (@remainder is none or @remainder == problem.has_remainder())

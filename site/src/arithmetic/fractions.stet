@@ -24,9 +24,17 @@ pub data Calculation is Json { left: Proper, operation: Operation, right: Proper
 
 pub fn Proper.exceeds(self, other: Proper) -> Bool { @top * other.bottom > other.top * @bottom }
 
+spec fn Calculation.is_least_common_denominator(self, common: Int) -> Bool {
+  common > 0
+    and common % @left.bottom == 0
+    and common % @right.bottom == 0
+    and every less in 1..common { less % @left.bottom != 0 or less % @right.bottom != 0 }
+}
+
 // Both fractions, over their least common denominator.
 pub fn Calculation.over_common_denominator(self) -> (Fraction, Fraction) {
   claim result.0.bottom == result.1.bottom
+  claim @is_least_common_denominator(result.0.bottom)
   claim result.0.top * @left.bottom == @left.top * result.0.bottom
   claim result.1.top * @right.bottom == @right.top * result.1.bottom
 
@@ -53,6 +61,11 @@ spec fn is_answer(problem: Calculation, top: Int, bottom: Int) -> Bool {
 // The answer as it first comes out, before it's simplified.
 pub fn Calculation.unsimplified(self) -> Fraction {
   claim is_answer(self, result.top, result.bottom)
+  claim match @operation {
+    :add | :subtract => @is_least_common_denominator(result.bottom)
+    :multiply => result.bottom == @left.bottom * @right.bottom
+    :divide => result.bottom == @left.bottom * @right.top
+  }
 
   (left, right) = @over_common_denominator()
   match @operation {
@@ -75,6 +88,7 @@ proof fn factors_multiply(number: Int, first: Int, second: Int) {
 pub fn Fraction.simplified(self) -> Fraction {
   claim result.top * @bottom == @top * result.bottom
   claim is_in_lowest_terms(result.top, result.bottom)
+  claim (result == self) == is_in_lowest_terms(@top, @bottom)
 
   shared = @top.gcd(@bottom)
 
@@ -103,16 +117,38 @@ pub type Denominators = same | related | unrelated
 pub Denominators is Json
 
 pub fn Calculation.denominators(self) -> Denominators {
+  claim (result == :same) == (@left.bottom == @right.bottom)
+  claim (result == :unrelated)
+    == (@left.bottom % @right.bottom != 0 and @right.bottom % @left.bottom != 0)
+
   (smaller, larger) = (min(@left.bottom, @right.bottom), max(@left.bottom, @right.bottom))
   if smaller == larger { :same } else if larger % smaller == 0 { :related } else { :unrelated }
 }
 
+spec fn Calculation.comes_out_in_lowest_terms(self) -> Bool {
+  is_in_lowest_terms(@unsimplified().top, @unsimplified().bottom)
+}
+
 pub fn Calculation.needs_simplifying(self) -> Bool {
+  claim result == not @comes_out_in_lowest_terms()
+
   fraction = @unsimplified()
   fraction.simplified() != fraction
 }
 
+// This looks only at the question. A difference or a product of proper fractions is under one.
+spec fn Calculation.makes_more_than_one(self) -> Bool {
+  (a, b, c, d) = (@left.top, @left.bottom, @right.top, @right.bottom)
+  match @operation {
+    :add => a * d + c * b > b * d
+    :subtract | :multiply => false
+    :divide => a * d > c * b
+  }
+}
+
 pub fn Calculation.is_over_one(self) -> Bool {
+  claim result == @makes_more_than_one()
+
   fraction = @unsimplified()
   fraction.top > fraction.bottom
 }
@@ -126,7 +162,19 @@ pub data Traits is Json {
   over_one: Bool? = none,
 }
 
+// What the traits mean. `denominators` and `unsimplified` have claims that fix their results.
+pub spec fn Traits.describe(self, problem: Calculation) -> Bool {
+  problem.operation == @operation
+    and problem.left.bottom <= @largest_denominator
+    and problem.right.bottom <= @largest_denominator
+    and (@denominators is none or @denominators == problem.denominators())
+    and (@simplifying is none or @simplifying == not problem.comes_out_in_lowest_terms())
+    and (@over_one is none or @over_one == problem.makes_more_than_one())
+}
+
 pub fn Traits.admit(self, problem: Calculation) -> Bool {
+  claim result == @describe(problem)
+
   problem.operation == @operation
     and max(problem.left.bottom, problem.right.bottom) <= @largest_denominator
     and (@denominators is none or @denominators == problem.denominators())

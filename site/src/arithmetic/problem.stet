@@ -25,6 +25,13 @@ pub Recipe is Json
 pub fn Recipe.admits(self, problem: Problem) -> Bool {
   claim never panics
   claim terminates
+  claim result == match (self, problem) {
+    (:addition(traits), :addition(numbers)) => traits.describe(numbers)
+    (:subtraction(traits), :subtraction(numbers)) => traits.describe(numbers)
+    (:division(traits), :division(numbers)) => traits.describe(numbers)
+    (:fractions(traits), :fractions(numbers)) => traits.describe(numbers)
+    else => false
+  }
 
   match (self, problem) {
     (:addition(traits), :addition(numbers)) => traits.admit(numbers)
@@ -35,9 +42,19 @@ pub fn Recipe.admits(self, problem: Problem) -> Bool {
   }
 }
 
+// Only a sum or a product can be turned round.
+spec fn Problem.turned_round(self) -> Problem {
+  match self {
+    :addition(it) => :addition(Addition { top: it.bottom, bottom: it.top })
+    :fractions(it) if it.operation is :add | :multiply =>
+      :fractions(Calculation { left: it.right, operation: it.operation, right: it.left })
+    else => self
+  }
+}
+
 // To a pupil who has done 27 + 58, 58 + 27 is the same problem again.
 pub fn Problem.repeats(self, other: Problem) -> Bool {
-  claim if self == other { result }
+  claim result == (other == self or other == @turned_round())
 
   match (self, other) {
     (:addition(a), :addition(b)) => a == b or (a.top == b.bottom and a.bottom == b.top)

@@ -33,10 +33,24 @@ spec fn traded(top: Int, bottom: Int, lent: Int) -> Int {
   digits.total(bottom) + digits.total(top - bottom - lent) + lent - digits.total(top)
 }
 
+// A digit has to lend if what's to its right is too small to take the bottom number's from.
+spec fn Subtraction.must_lend(self, place: Int) -> Bool {
+  digits.right_of(@top, place) < digits.right_of(@bottom, place)
+}
+
+spec fn Subtraction.has_column(self, place: Int, column: Column) -> Bool {
+  column.top == digits.at(@top, place)
+    and (column.lent == 1) == @must_lend(place)
+    and (column.borrowed == 1) == @must_lend(place + 1)
+    and column.digit == digits.at(@top - @bottom, place)
+}
+
 // The working, with a column for each of the top number's digits, from the ones leftward.
 pub fn Subtraction.columns(self) -> List<Column> {
   claim written(result) == @top - @bottom
   claim 9 * result.count(column => column.borrowed == 1) == traded(@top, @bottom, 0)
+  claim result.size == digits.length(@top)
+  claim every place, column in result { @has_column(place, column) }
 
   var done = List<Column>()
   var top: Whole = @top, bottom: Whole = @bottom, lent: Borrow = 0
@@ -46,8 +60,14 @@ pub fn Subtraction.columns(self) -> List<Column> {
       == @top - @bottom
     invariant 9 * done.count(column => column.borrowed == 1) + traded(top, bottom, lent)
       == traded(@top, @bottom, 0)
+    invariant done.size <= digits.length(@top)
+    invariant top == @top / digits.place_value(done.size)
+    invariant bottom == @bottom / digits.place_value(done.size)
+    invariant (lent == 1) == @must_lend(done.size)
+    invariant every place, column in done { @has_column(place, column) }
 
     next = subtract_column(top % 10, bottom % 10, lent)
+    prove @has_column(done.size, next) by { cases done.size }
     done.push(next)
     (top, bottom, lent) = (top / 10, bottom / 10, next.borrowed)
   }
@@ -61,7 +81,13 @@ pub fn Subtraction.borrows(self) -> Int {
   @columns().count(column => column.borrowed == 1)
 }
 
+spec fn Subtraction.has_zero_that_lends(self) -> Bool {
+  any place in 0..digits.most_digits { digits.at(@top, place) == 0 and @must_lend(place) }
+}
+
 pub fn Subtraction.borrows_across_zero(self) -> Bool {
+  claim result == @has_zero_that_lends()
+
   @columns().any(column => column.is_crossed_zero())
 }
 
@@ -75,7 +101,17 @@ pub data Traits is Json {
   across_zero: Bool? = none,
 }
 
+// What the traits mean, said without the written method.
+pub spec fn Traits.describe(self, problem: Subtraction) -> Bool {
+  digits.has_length(problem.top, @top_digits)
+    and digits.has_length(problem.bottom, @bottom_digits)
+    and (@across_zero is none or @across_zero == problem.has_zero_that_lends())
+    and if @borrows is some(count) { 9 * count == traded(problem.top, problem.bottom, 0) }
+}
+
 pub fn Traits.admit(self, problem: Subtraction) -> Bool {
+  claim result == @describe(problem)
+
   digits.length(problem.top) == @top_digits
     and digits.length(problem.bottom) == @bottom_digits
     and (@borrows is none or @borrows == problem.borrows())
