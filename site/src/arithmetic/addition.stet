@@ -26,10 +26,21 @@ spec fn traded(top: Int, bottom: Int, carried: Int) -> Int {
   digits.total(top) + digits.total(bottom) + carried - digits.total(top + bottom + carried)
 }
 
+// A place gets a carry if what's to its right adds up to too much to stay there.
+spec fn Addition.carries_into(self, place: Int) -> Bool {
+  digits.right_of(@top, place) + digits.right_of(@bottom, place) >= digits.place_value(place)
+}
+
+spec fn Addition.has_column(self, place: Int, column: Column) -> Bool {
+  column.digit == digits.at(@top + @bottom, place)
+    and (column.carry == 1) == @carries_into(place + 1)
+}
+
 // The working, from the ones column leftward. A last carry gets a column of its own.
 pub fn Addition.columns(self) -> List<Column> {
   claim written(result) == @top + @bottom
   claim 9 * result.count(column => column.carry == 1) == traded(@top, @bottom, 0)
+  claim every place, column in result { @has_column(place, column) }
 
   var done = List<Column>()
   var top: Whole = @top, bottom: Whole = @bottom, carried: Carry = 0
@@ -38,10 +49,16 @@ pub fn Addition.columns(self) -> List<Column> {
       == @top + @bottom
     invariant 9 * done.count(column => column.carry == 1) + traded(top, bottom, carried)
       == traded(@top, @bottom, 0)
+    invariant done.size <= digits.most_digits + 1
+    invariant top == @top / digits.place_value(done.size)
+    invariant bottom == @bottom / digits.place_value(done.size)
+    invariant (carried == 1) == @carries_into(done.size)
+    invariant every place, column in done { @has_column(place, column) }
 
     decreases 2 * (top + bottom) + carried
 
     next = add_column(top % 10, bottom % 10, carried)
+    prove @has_column(done.size, next) by { cases done.size }
     done.push(next)
     (top, bottom, carried) = (top / 10, bottom / 10, next.carry)
   }

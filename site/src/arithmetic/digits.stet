@@ -40,6 +40,11 @@ pub spec fn at(number: Int, place: Int) -> Int { number / place_value(place) % 1
 // The number that the digits to the right of a place make.
 pub spec fn right_of(number: Int, place: Int) -> Int { number % place_value(place) }
 
+// The number that the digits make from the left as far as a place.
+pub spec fn down_to(number: Int, place: Int) -> Int {
+  if place <= 0 { number } else { down_to(number / 10, place - 1) }
+}
+
 pub spec fn has_length(number: Int, count: Int) -> Bool {
   place_value(count - 1) <= number < place_value(count)
 }

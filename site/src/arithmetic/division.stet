@@ -17,10 +17,20 @@ spec fn written(steps: [Step]) -> Int {
   10 * written(steps[..steps.size - 1]) + last.digit
 }
 
+// Each step divides the dividend's digits down to its own place. Its part is what the digits before
+// that one left over, with that one brought down.
+spec fn are_steps_of(steps: [Step], dividend: Int, divisor: Divisor) -> Bool {
+  every at, step in steps {
+    so_far = digits.down_to(dividend, steps.size - 1 - at)
+    step.part == so_far / 10 % divisor * 10 + so_far % 10 and step.left == so_far % divisor
+  }
+}
+
 // The working, with a step for each digit of the quotient.
 pub fn Division.steps(self) -> List<Step> {
   claim result.size > 0 and result[0].digit > 0
   claim written(result) * @divisor + result[result.size - 1].left == @dividend
+  claim are_steps_of(result, @dividend, @divisor)
   claim every step in result {
     step.product == step.digit * @divisor and step.left < @divisor
   }
@@ -33,6 +43,8 @@ fn steps_for(dividend: Dividend, divisor: Divisor) -> List<Step> {
   proved require dividend >= divisor
   claim result.size > 0 and result[0].digit > 0
   claim written(result) * divisor + result[result.size - 1].left == dividend
+  claim are_steps_of(result, dividend, divisor)
+  claim result.size <= digits.length(dividend)
   claim every step in result { step.product == step.digit * divisor and step.left < divisor }
 
   if dividend / 10 < divisor { return [divide_part(dividend, divisor)] }
