@@ -10,7 +10,13 @@ import ./worksheet/document { Document }
 import ./worksheet/presets
 import ./worksheet/worksheet { Scope }
 
-live saved = storage.slot("worksheet", document.sample(), on.outside_change: forget_history())
+live saved = storage.slot(
+  "worksheet",
+  document.sample(),
+  from_text: document.from_saved,
+  on.outside_change: forget_history(),
+)
+
 pub live doc = @saved.value
 pub live is_unreadable = @saved.is_unreadable
 

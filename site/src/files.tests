@@ -38,3 +38,40 @@ test "the page says so if what it had saved is damaged" {
   tab.click("Reroll all")
   expect tab.count(css(".alert")) == 0
 }
+
+// One block, with 9 − 1 on version A, and 9 − 1 to 9 − 5 on B. The last few of those are locked.
+fn five_problems(count: Int, locked: Int) -> Text {
+  entries = List.filled_by(5, at => {
+    `{"block_id":1,"problem":{"subtraction":{"top":9,"bottom":BOTTOM}},"is_locked":LOCKED}`
+      .replace("BOTTOM", "{at + 1}")
+      .replace("LOCKED", "{at >= 5 - locked}")
+  })
+
+  file = `{"worksheet":{"blocks":[`
+    + `{"id":1,"recipe":{"subtraction":{"top_digits":1,"bottom_digits":1}},"count":COUNT}],`
+    + `"sheets":[{"entries":[FIRST]},{"entries":[ALL]}]}}`
+  file.replace("COUNT", "{count}").replace("FIRST", entries[0]).replace("ALL", entries.join(","))
+}
+
+test "a block that's read with too many problems loses its last unlocked ones" {
+  (count, locked, expected) =
+    each((2, 0, "9−1 9−2"), (2, 1, "9−1 9−5"), (2, 3, "9−3 9−4 9−5"), (5, 0, "9−1 9−2 9−3 9−4 9−5"))
+
+  is_file = each(true, false)
+  tab = open_blank_tab()
+  if not is_file { tab.store(:local, "worksheet", five_problems(count, locked)) }
+  tab.visit("/")
+  if is_file {
+    tab.add_file("five.json", "application/json", five_problems(count, locked).bytes)
+    tab.type("Worksheet file", "five.json")
+    tab.click("Block 1: Subtraction")
+  }
+
+  tab.click("B")
+  expect problems(tab).join(" ") == expected
+  expect tab.value("Problems") == "{max(count, locked)}"
+
+  // Version A was read with too few, and there are plenty more.
+  tab.click("A")
+  expect tab.texts(css(".alert")) == [] and problems(tab).size == max(count, locked)
+}

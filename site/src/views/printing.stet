@@ -40,7 +40,6 @@ view PrintOptions() {
   live made = editor.doc.worksheet
   live in_a_set = @made.sheets.sum(it => pages.lay_out(@made.blocks, it, editor.doc.squares).size)
   live total = @in_a_set * [@prints_sheets, @prints_keys].count(is_wanted => is_wanted)
-  live is_short = @made.sheets.any(version => @made.blocks.any(it => version.shortfall(it) > 0))
 
   fn print() {
     menus.close_popover()
@@ -57,7 +56,7 @@ view PrintOptions() {
       <input type="checkbox" checked={edit @prints_keys} disabled={not @prints_sheets}/>
       "Worked keys"
     </label>
-    if @is_short {
+    if @made.has_short_block() {
       <p class="alert warning">"A block has fewer problems than you asked for."</p>
     }
     <button class="primary" on.click={print()}>"Print {@total.with_noun("page", "pages")}"</button>

@@ -22,3 +22,9 @@ pub data Block is Json {
   // Whether pupils see the first problem's working.
   has_example: Bool = false,
 }
+
+pub spec fn have_own_ids(blocks: [Block]) -> Bool {
+  every later in 0..blocks.size {
+    every earlier in 0..later { blocks[earlier].id != blocks[later].id }
+  }
+}

@@ -19,3 +19,11 @@ pub fn sample() -> Document {
   made.add_version(Kind.all.size)
   Document { worksheet: made }
 }
+
+// Reads what the browser saved, and deals any problems that it lacks, as it may once a surplus has
+// gone. The seed is fixed, so every tab gets the same ones.
+pub fn from_saved(text: Str) -> Document? {
+  var found = try json.try_decode<Document>(text)
+  if found.worksheet.has_short_block() { found.worksheet.top_up(0) }
+  found
+}

@@ -3,7 +3,7 @@ import json { Json }
 import ../arithmetic/problem { Problem }
 import ../arithmetic/problem_set { ProblemSet }
 import ../search/dealer { Dealer }
-import ./block { Block }
+import ./block { Block, have_own_ids }
 
 pub data Entry is Json { block_id: Int, problem: Problem, is_locked: Bool = false }
 
@@ -29,6 +29,22 @@ pub fn Sheet.follows(self, blocks: [Block]) -> Bool {
   @entries.all(entry => blocks.any(block => entry.suits(block)))
 }
 
+// Whether each block has no more problems than it asks for.
+pub fn Sheet.is_within(self, blocks: [Block]) -> Bool {
+  blocks.all(block => @count_in(block.id) <= block.count)
+}
+
+pub fn Sheet.count_in(self, block_id: Int) -> Size {
+  @entries.count(entry => entry.block_id == block_id)
+}
+
+// How many of a block's problems are locked, and have its traits.
+pub fn Sheet.locked_for(self, block: Block) -> Size {
+  claim result <= @count_in(block.id)
+
+  @entries.count(entry => entry.is_locked and entry.suits(block))
+}
+
 pub fn Sheet.entries_of(self, block: Block) -> List<Entry> {
   @entries.filter(entry => entry.block_id == block.id)
 }
@@ -48,7 +64,7 @@ pub fn Sheet.places_where(self, holds: pure fn(Int, Entry) -> Bool) -> List<Int>
 pub fn Sheet.shortfall(self, block: Block) -> Int {
   claim @entries_of(block).size + result == block.count
 
-  block.count - @entries.count(entry => entry.block_id == block.id)
+  block.count - @count_in(block.id)
 }
 
 // The dealer proposes problems, and this decides which of them may go on the sheet.
@@ -78,6 +94,7 @@ pub spec fn Sheet.extends(self, earlier: Sheet) -> Bool {
 pub fn Sheet.top_up(edit self, blocks: [Block], edit dealer: Dealer) {
   claim @extends(old self)
   claim if old @follows(blocks) { @follows(blocks) }
+  claim if have_own_ids(blocks) and old @is_within(blocks) { @is_within(blocks) }
 
   for block in blocks { @fill(block, edit dealer) }
 }
@@ -85,6 +102,8 @@ pub fn Sheet.top_up(edit self, blocks: [Block], edit dealer: Dealer) {
 fn Sheet.fill(edit self, block: Block, edit dealer: Dealer) {
   claim @extends(old self)
   claim every at in old @entries.size..@entries.size { @entries[at].suits(block) }
+  claim @count_in(block.id) <= max(block.count, old @count_in(block.id))
+  claim every id: Int { id == block.id or @count_in(id) == old @count_in(id) }
 
   for _ in 0..@shortfall(block) {
     fresh = @find_fresh(block, edit dealer) else break
@@ -95,6 +114,7 @@ fn Sheet.fill(edit self, block: Block, edit dealer: Dealer) {
 // Replaces these blocks' unlocked problems, or `only` that one. One stays if there's no other.
 pub fn Sheet.reroll(edit self, blocks: [Block], only: Problem?, edit dealer: Dealer) {
   claim @entries.size == old @entries.size
+  claim every id: Int { @count_in(id) == old @count_in(id) }
   claim every at, was in old @entries {
     @entries[at] == was or (not was.is_locked and any block in blocks { @entries[at].suits(block) })
   }
@@ -104,6 +124,7 @@ pub fn Sheet.reroll(edit self, blocks: [Block], only: Problem?, edit dealer: Dea
 
 fn Sheet.reroll_block(edit self, block: Block, only: Problem?, edit dealer: Dealer) {
   claim @entries.size == old @entries.size
+  claim every id: Int { @count_in(id) == old @count_in(id) }
   claim every at, was in old @entries {
     @entries[at] == was or (was.is_rerolled(block, only) and @entries[at].suits(block))
   }
@@ -129,6 +150,7 @@ pub fn Sheet.unshare(
   edit dealer: Dealer,
 ) {
   claim @entries.size == old @entries.size
+  claim every id: Int { @count_in(id) == old @count_in(id) }
   claim every at, was in old @entries {
     @entries[at] == was or (places.has(at) and any block in blocks { @entries[at].suits(block) })
   }
@@ -147,18 +169,45 @@ pub fn Sheet.toggle_lock(edit self, chosen: Problem) {
   @entries[at].is_locked = not @entries[at].is_locked
 }
 
+proof fn counts_what_suits(entries: [Entry], block: Block) {
+  spec kept = entries.filter(entry => entry.block_id != block.id or entry.suits(block))
+  spec suitable = entries.count(entry => entry.suits(block))
+  claim kept.count(entry => entry.block_id == block.id) == suitable
+  claim suitable < entries.count(entry => entry.block_id == block.id) or kept == entries
+}
+
 // Drops the problems that a block no longer wants. Of any surplus, the unlocked ones go first.
 pub fn Sheet.trim(edit self, block: Block) {
+  spec suitable = (old @entries).count(entry => entry.suits(block))
+  claim @count_in(block.id) == min(block.count, suitable) <= old @count_in(block.id)
+  claim if @count_in(block.id) == old @count_in(block.id) { self == old self }
+  claim every id: Int { id == block.id or @count_in(id) == old @count_in(id) }
   claim every entry in @entries {
     (old @entries).has(entry) and (entry.block_id != block.id or entry.suits(block))
   }
 
+  proof counts_what_suits(@entries, block)
   @entries.retain(entry => entry.block_id != block.id or entry.suits(block))
+  prove @count_in(block.id) == suitable
+  prove suitable <= old @count_in(block.id)
   while @shortfall(block) < 0 {
+    invariant min(block.count, suitable) <= @count_in(block.id) <= suitable
+    invariant if @count_in(block.id) == old @count_in(block.id) { self == old self }
+
     last = @entries.find_last_where(entry => entry.block_id == block.id) else break
     unlocked = @entries.find_last_where(entry => entry.block_id == block.id and not entry.is_locked)
     _ = @entries.remove(unlocked else last)
   }
+}
+
+pub fn Sheet.trimmed(self, blocks: [Block]) -> Sheet {
+  claim result.is_within(blocks)
+  claim if have_own_ids(blocks) and @follows(blocks) and @is_within(blocks) { result == self }
+  claim every entry in result.entries { @entries.has(entry) }
+
+  var rest = self
+  for block in blocks { rest.trim(block) }
+  rest
 }
 
 pub fn Sheet.remove_block(edit self, id: Int) {

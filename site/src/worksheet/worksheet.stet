@@ -18,8 +18,48 @@ pub type Worksheet { pub readonly blocks: List<Block>, pub readonly sheets: List
   // Every problem belongs to a block, and has the traits that the block asks for.
   // allow(slow-guard): there are at most 12 blocks and 6 sheets.
   claim every version in @sheets { version.follows(@blocks) }
+  // No block has more problems than it asks for.
+  // allow(slow-guard): there are at most 12 blocks and 6 sheets.
+  claim every version in @sheets { version.is_within(@blocks) }
 
-pub Worksheet is Json
+// A worksheet as a file or the browser holds it, where a block may have too many problems.
+type Saved { blocks: List<Block>, sheets: List<Sheet> }
+  claim @blocks.size <= most_blocks and 1 <= @sheets.size <= most_versions
+  // allow(slow-guard): there are at most 12 blocks.
+  claim every later in 0..@blocks.size {
+    every earlier in 0..later { @blocks[earlier].id != @blocks[later].id }
+  }
+  // allow(slow-guard): there are at most 12 blocks and 6 sheets.
+  claim every version in @sheets { version.follows(@blocks) }
+
+pub Saved is Json
+
+pub Worksheet is StandIn {
+  fn stand_in(self) -> Saved { Saved { blocks: @blocks, sheets: @sheets } }
+  fn from_stand_in(take saved: Saved) -> Worksheet? { saved.trimmed() }
+}
+
+// Drops each block's surplus. Nobody can be asked about a locked problem here, so a block's count
+// goes up to keep those.
+fn Saved.trimmed(self) -> Worksheet {
+  // A worksheet that has no surplus is read as it is.
+  claim if every version in @sheets { version.is_within(@blocks) } {
+    result.blocks == @blocks and result.sheets == @sheets
+  }
+
+  blocks = @blocks.map(it => Block { ..it, count: @count_for(it) })
+  Worksheet { blocks, sheets: @sheets.map(version => version.trimmed(blocks)) }
+}
+
+fn Saved.count_for(self, asked: Block) -> Count {
+  claim if every version in @sheets { version.count_in(asked.id) <= asked.count } {
+    result == asked.count
+  }
+
+  var count: Int = asked.count
+  for version in @sheets { count = max(count, version.locked_for(asked)) }
+  min(count, block.most_problems)
+}
 
 pub fn Worksheet.new() -> Worksheet { Worksheet { blocks: [], sheets: [Sheet()] } }
 
@@ -127,6 +167,10 @@ fn Worksheet.unshare(edit self, version: Int, places: [Int], edit source: Dealer
 
 pub fn Worksheet.toggle_lock(edit self, version: Int, chosen: Problem) {
   @sheets[version].toggle_lock(chosen)
+}
+
+pub fn Worksheet.has_short_block(self) -> Bool {
+  @sheets.any(version => @blocks.any(it => version.shortfall(it) > 0))
 }
 
 pub fn Worksheet.locked_count(self) -> Int {
