@@ -90,6 +90,33 @@ pub spec fn Sheet.extends(self, earlier: Sheet) -> Bool {
     and every at, entry in earlier.entries { @entries[at] == entry }
 }
 
+// Whether the block's locked problems that have its traits are all still there, and locked. If
+// there were more of those than it asks for, then it's full of them.
+pub spec fn Sheet.keeps_locks(self, earlier: Sheet, block: Block) -> Bool {
+  if earlier.locked_for(block) > block.count { return @locked_for(block) >= block.count }
+  every entry in earlier.entries {
+    if entry.is_locked and entry.suits(block) { @entries.has(entry) }
+  }
+}
+
+pub proof fn counts_locks_in_place(earlier: Sheet, later: Sheet, block: Block) {
+  require later.entries.size >= earlier.entries.size
+  require every at, entry in earlier.entries {
+    if entry.is_locked { later.entries[at] == entry }
+  }
+
+  claim later.locked_for(block) >= earlier.locked_for(block)
+
+  prove every size in 0..=earlier.entries.size {
+    later.entries[..size].count(entry => entry.is_locked and entry.suits(block))
+      >= earlier.entries[..size].count(entry => entry.is_locked and entry.suits(block))
+  }
+}
+
+pub spec fn Sheet.keeps_other_blocks(self, earlier: Sheet, block_id: Int) -> Bool {
+  every entry in earlier.entries { entry.block_id == block_id or @entries.has(entry) }
+}
+
 // Adds problems until each block has enough, or there are no more to be had.
 pub fn Sheet.top_up(edit self, blocks: [Block], edit dealer: Dealer) {
   claim @extends(old self)
@@ -116,8 +143,11 @@ pub fn Sheet.reroll(edit self, blocks: [Block], only: Problem?, edit dealer: Dea
   claim @entries.size == old @entries.size
   claim every id: Int { @count_in(id) == old @count_in(id) }
   claim every at, was in old @entries {
-    @entries[at] == was or (not was.is_locked and any block in blocks { @entries[at].suits(block) })
+    @entries[at] == was
+      or any block in blocks { was.is_rerolled(block, only) and @entries[at].suits(block) }
   }
+
+  claim every at, was in old @entries { @entries[at].is_locked == was.is_locked }
 
   for block in blocks { @reroll_block(block, only, edit dealer) }
 }
@@ -128,6 +158,8 @@ fn Sheet.reroll_block(edit self, block: Block, only: Problem?, edit dealer: Deal
   claim every at, was in old @entries {
     @entries[at] == was or (was.is_rerolled(block, only) and @entries[at].suits(block))
   }
+
+  claim every at, was in old @entries { @entries[at].is_locked == was.is_locked }
 
   for at in 0..@entries.size {
     if not @entries[at].is_rerolled(block, only) { continue }
@@ -165,6 +197,12 @@ pub fn Sheet.unshare(
 }
 
 pub fn Sheet.toggle_lock(edit self, chosen: Problem) {
+  claim @entries.size == old @entries.size
+  claim every at, was in old @entries {
+    @entries[at]
+      == if was.problem == chosen { Entry { ..was, is_locked: not was.is_locked } } else { was }
+  }
+
   at = @entries.find_where(entry => entry.problem == chosen) else return
   @entries[at].is_locked = not @entries[at].is_locked
 }
@@ -174,6 +212,8 @@ proof fn counts_what_suits(entries: [Entry], block: Block) {
   spec suitable = entries.count(entry => entry.suits(block))
   claim kept.count(entry => entry.block_id == block.id) == suitable
   claim suitable < entries.count(entry => entry.block_id == block.id) or kept == entries
+  claim kept.count(entry => entry.is_locked and entry.suits(block))
+    == entries.count(entry => entry.is_locked and entry.suits(block))
 }
 
 // Drops the problems that a block no longer wants. Of any surplus, the unlocked ones go first.
@@ -181,6 +221,7 @@ pub fn Sheet.trim(edit self, block: Block) {
   spec suitable = (old @entries).count(entry => entry.suits(block))
   claim @count_in(block.id) == min(block.count, suitable) <= old @count_in(block.id)
   claim if @count_in(block.id) == old @count_in(block.id) { self == old self }
+  claim @keeps_locks(old self, block) and @keeps_other_blocks(old self, block.id)
   claim every id: Int { id == block.id or @count_in(id) == old @count_in(id) }
   claim every entry in @entries {
     (old @entries).has(entry) and (entry.block_id != block.id or entry.suits(block))
@@ -189,15 +230,35 @@ pub fn Sheet.trim(edit self, block: Block) {
   proof counts_what_suits(@entries, block)
   @entries.retain(entry => entry.block_id != block.id or entry.suits(block))
   prove @count_in(block.id) == suitable
+  prove @locked_for(block) == old @locked_for(block)
   prove suitable <= old @count_in(block.id)
   while @shortfall(block) < 0 {
     invariant min(block.count, suitable) <= @count_in(block.id) <= suitable
     invariant if @count_in(block.id) == old @count_in(block.id) { self == old self }
+    invariant every entry in @entries { entry.block_id != block.id or entry.suits(block) }
+    invariant @locked_for(block) <= old @locked_for(block)
+    invariant @keeps_locks(old self, block) and @keeps_other_blocks(old self, block.id)
 
     last = @entries.find_last_where(entry => entry.block_id == block.id) else break
     unlocked = @entries.find_last_where(entry => entry.block_id == block.id and not entry.is_locked)
+    prove if unlocked is none { @locked_for(block) == @count_in(block.id) }
     _ = @entries.remove(unlocked else last)
   }
+}
+
+// Leaves a changed block with only problems that suit it. New traits reroll it first.
+pub fn Sheet.adapt_to(edit self, block: Block, has_new_traits: Bool, edit dealer: Dealer) {
+  claim @keeps_locks(old self, block) and @keeps_other_blocks(old self, block.id)
+  claim @count_in(block.id) <= block.count
+  claim every id: Int { id == block.id or @count_in(id) == old @count_in(id) }
+  claim every entry in @entries {
+    if entry.block_id == block.id { entry.suits(block) } else { (old @entries).has(entry) }
+  }
+
+  if has_new_traits { @reroll([block], none, edit dealer) }
+  proof counts_locks_in_place(old self, self, block)
+  proof counts_locks_in_place(self, old self, block)
+  @trim(block)
 }
 
 pub fn Sheet.trimmed(self, blocks: [Block]) -> Sheet {

@@ -4,7 +4,7 @@ import ../arithmetic/problem { Problem, Recipe }
 import ../arithmetic/problem_set { ProblemSet }
 import ../search/dealer { Dealer }
 import ./block { Block, Count }
-import ./sheet { Sheet }
+import ./sheet { Entry, Sheet }
 
 pub const most_blocks = 12
 pub const most_versions = 6
@@ -76,6 +76,12 @@ fn Scope.covers(self, version: Int, block_id: Int) -> Bool {
   }
 }
 
+spec fn Scope.includes(self, version: Size, entry: Entry) -> Bool {
+  self == :everything
+    or self == :block(version, entry.block_id)
+    or self == :problem(version, entry.block_id, entry.problem)
+}
+
 pub fn Worksheet.reroll(edit self, scope: Scope, seed: Int) {
   claim @blocks == old @blocks and @sheets.size == old @sheets.size
 
@@ -83,6 +89,13 @@ pub fn Worksheet.reroll(edit self, scope: Scope, seed: Int) {
   claim every version, was in old @sheets {
     every at, entry in was.entries {
       if entry.is_locked { @sheets[version].entries.get(at) == entry }
+    }
+  }
+
+  // So does every problem that's outside its scope.
+  claim every version, was in old @sheets {
+    every at, entry in was.entries {
+      if not scope.includes(version, entry) { @sheets[version].entries.get(at) == entry }
     }
   }
 
@@ -179,6 +192,14 @@ pub fn Worksheet.locked_count(self) -> Int {
 
 // Returns the new block's id, or none if the worksheet is full.
 pub fn Worksheet.add_block(edit self, recipe: Recipe, count: Count, seed: Int) -> Int? {
+  claim (result is none) == (old @blocks.size == most_blocks)
+  claim if result is some(added) {
+    @blocks == old @blocks + [Block { id: added, recipe, count }]
+  }
+
+  claim @sheets.size == old @sheets.size
+  claim every version, was in old @sheets { @sheets[version].extends(was) }
+
   if @blocks.size == most_blocks { return none }
   var id = 1
   while @blocks.any(it => it.id == id) { id += 1 }
@@ -190,19 +211,28 @@ pub fn Worksheet.add_block(edit self, recipe: Recipe, count: Count, seed: Int) -
 // Replaces the block that has the same id. New traits bring new problems, even if they're only
 // looser, but a locked problem stays if it has them.
 pub fn Worksheet.update_block(edit self, changed: Block, seed: Int) {
+  claim @blocks == (old @blocks).map(it => if it.id == changed.id { changed } else { it })
+  claim @sheets.size == old @sheets.size
+  claim every version, was in old @sheets { @sheets[version].keeps_locks(was, changed) }
+  claim every version, was in old @sheets { @sheets[version].keeps_other_blocks(was, changed.id) }
+
   at = @blocks.find_where(it => it.id == changed.id) else return
   has_new_traits = @blocks[at].recipe != changed.recipe
   var source = @dealer(seed)
   @blocks[at] = changed
-  for edit version in @sheets {
-    if has_new_traits { version.reroll([changed], none, edit source) }
-    version.trim(changed)
-  }
-
+  for edit version in @sheets { version.adapt_to(changed, has_new_traits, edit source) }
+  spec adapted = @sheets
+  prove every version, was in old @sheets { adapted[version].keeps_locks(was, changed) }
   @finish_dealing(edit source, (_, id) => has_new_traits and id == changed.id)
+  prove every version, was in old @sheets { @sheets[version].keeps_locks(was, changed) } by {
+    sheet.counts_locks_in_place(adapted[version], @sheets[version], changed)
+  }
 }
 
 pub fn Worksheet.remove_block(edit self, id: Int, seed: Int) {
+  claim @sheets.size == old @sheets.size
+  claim every version, was in old @sheets { @sheets[version].keeps_other_blocks(was, id) }
+
   at = @blocks.find_where(it => it.id == id) else return
   _ = @blocks.remove(at)
   for edit version in @sheets { version.remove_block(id) }
@@ -218,11 +248,18 @@ pub fn Worksheet.move_block(edit self, id: Int, before: Int?) {
 }
 
 pub fn Worksheet.add_version(edit self, seed: Int) {
+  claim @blocks == old @blocks and @sheets.size == min(old @sheets.size + 1, most_versions)
+  claim every version, was in old @sheets { @sheets[version].extends(was) }
+
   if @sheets.size == most_versions { return }
   @sheets.push(Sheet())
   @top_up(seed)
 }
 
 pub fn Worksheet.remove_version(edit self, version: Int) {
+  claim if old @sheets.size > 1 {
+    @sheets == (old @sheets)[..version] + (old @sheets)[version + 1..]
+  }
+
   if @sheets.size > 1 { _ = @sheets.remove(version) }
 }
