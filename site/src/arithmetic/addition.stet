@@ -22,7 +22,7 @@ spec fn written(columns: [Column]) -> Int {
 
 // Each carry trades ten for one, so the answer's digits add up to nine less. This is all that's
 // lost.
-spec fn traded(top: Int, bottom: Int, carried: Int) -> Int {
+pub spec fn traded(top: Int, bottom: Int, carried: Int) -> Int {
   digits.total(top) + digits.total(bottom) + carried - digits.total(top + bottom + carried)
 }
 

@@ -42,7 +42,14 @@ pub spec fn right_of(number: Int, place: Int) -> Int { number % place_value(plac
 
 // The number that the digits make from the left as far as a place.
 pub spec fn down_to(number: Int, place: Int) -> Int {
+  claim if number >= 0 { 0 <= result <= number }
+
   if place <= 0 { number } else { down_to(number / 10, place - 1) }
+}
+
+pub proof fn moves_a_place_left(number: Int, place: Int) {
+  require place >= 0
+  claim down_to(number, place + 1) == down_to(number, place) / 10
 }
 
 pub spec fn has_length(number: Int, count: Int) -> Bool {

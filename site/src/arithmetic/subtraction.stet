@@ -29,12 +29,12 @@ spec fn written(columns: [Column]) -> Int {
 }
 
 // Each borrow trades one for ten, which adds nine to the top's digits. This is all that's gained.
-spec fn traded(top: Int, bottom: Int, lent: Int) -> Int {
+pub spec fn traded(top: Int, bottom: Int, lent: Int) -> Int {
   digits.total(bottom) + digits.total(top - bottom - lent) + lent - digits.total(top)
 }
 
 // A digit has to lend if what's to its right is too small to take the bottom number's from.
-spec fn Subtraction.must_lend(self, place: Int) -> Bool {
+pub spec fn Subtraction.must_lend(self, place: Int) -> Bool {
   digits.right_of(@top, place) < digits.right_of(@bottom, place)
 }
 
