@@ -76,7 +76,7 @@ pub fn Calculation.unsimplified(self) -> Fraction {
   }
 }
 
-spec fn is_in_lowest_terms(top: Int, bottom: Int) -> Bool {
+pub spec fn is_in_lowest_terms(top: Int, bottom: Int) -> Bool {
   every factor in 2..=bottom { top % factor != 0 or bottom % factor != 0 }
 }
 

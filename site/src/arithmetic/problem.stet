@@ -42,6 +42,20 @@ pub fn Recipe.admits(self, problem: Problem) -> Bool {
   }
 }
 
+// The problems that a block has to choose from: all that have its traits, but for the few that are
+// never made.
+pub spec fn Recipe.can_make(self, problem: Problem) -> Bool {
+  @admits(problem) and match problem {
+    :addition(_) | :subtraction(_) => true
+    :division(it) => it.divisor != 10 and it.dividend / it.divisor > 1
+    :fractions(Calculation { left, operation, right }) => {
+      (operation is :add | :subtract and left.bottom == right.bottom)
+        or (fractions.is_in_lowest_terms(left.top, left.bottom)
+          and fractions.is_in_lowest_terms(right.top, right.bottom))
+    }
+  }
+}
+
 // Only a sum or a product can be turned round.
 spec fn Problem.turned_round(self) -> Problem {
   match self {

@@ -11,9 +11,21 @@ pub type Dealer {
   // The recipes whose problems have all been seen, which saves searching their pools again.
   spent: Set<Recipe> = Set(),
 }
+  claim every recipe, source in @pools {
+    every it: Problem {
+      if recipe.can_make(it) { source.has(it) }
+    }
+  }
+  claim every recipe in @spent {
+    every it: Problem {
+      if recipe.can_make(it) { @seen.has(it) }
+    }
+  }
 
 // `seen` has the problems that are already on any version.
 pub fn Dealer.new(seed: Int, seen: [Problem]) -> Dealer {
+  claim every other: Problem { result.seen.has(other) == seen.any(it => it.repeats(other)) }
+
   Dealer { rng: random.new(seed), seen: ProblemSet(seen) }
 }
 
@@ -21,6 +33,20 @@ pub fn Dealer.new(seed: Int, seen: [Problem]) -> Dealer {
 // nothing in the recipe's pool is wanted.
 pub fn Dealer.deal(edit self, recipe: Recipe, is_wanted: pure fn(Problem) -> Bool) -> Problem? {
   claim if result is some(dealt) { is_wanted(dealt) }
+  claim every it: Problem {
+    if recipe.can_make(it) and is_wanted(it) { result is not none }
+  }
+
+  // It deals one that it has seen only if no other would do.
+  claim if result is some(dealt) and (old @seen).has(dealt) {
+    every it: Problem {
+      if recipe.can_make(it) and is_wanted(it) { (old @seen).has(it) }
+    }
+  }
+
+  claim every it: Problem {
+    @seen.has(it) == ((old @seen).has(it) or (result is some(dealt) and dealt.repeats(it)))
+  }
 
   if not @pools.has(recipe) { @pools[recipe] = Pool(recipe) }
   source = @pools[recipe]

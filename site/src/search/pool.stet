@@ -8,6 +8,8 @@ import ../arithmetic/subtraction { Subtraction }
 import ./columns
 import ./dividends
 
+part proofs/pool
+
 type Family =
   | additions(columns.Family)
   | subtractions(columns.Family)
@@ -16,23 +18,50 @@ type Family =
 
 // `ends` has the running total of the families' sizes.
 pub type Pool { families: List<Family>, ends: List<Int> }
+  claim are_ends_of(@ends, @families)
+
+pub spec fn Pool.has(self, sought: Problem) -> Bool {
+  any family in @families { family.has(sought) }
+}
 
 pub fn Pool.new(recipe: Recipe) -> Pool {
-  families: List<Family> = match recipe {
+  claim every it: Problem {
+    if recipe.can_make(it) { result.has(it) }
+  }
+
+  families = families_for(recipe)
+  var ends = List<Int>()
+  for at, family in families {
+    invariant are_ends_of(ends, families[..at])
+
+    ends.push((ends.last() else 0) + family.size())
+  }
+
+  Pool { families, ends }
+}
+
+fn families_for(recipe: Recipe) -> List<Family> {
+  claim every it: Problem {
+    if recipe.can_make(it) {
+      any family in result { family.has(it) }
+    }
+  }
+
+  match recipe {
     :addition(traits) => columns.additions(traits).map(family => Family.additions(family))
     :subtraction(traits) => columns.subtractions(traits).map(family => Family.subtractions(family))
     :division(traits) => dividends.families(traits).map(family => Family.divisions(family))
     :fractions(traits) => [Family.listed(calculations(traits))]
   }
-
-  var ends = List<Int>()
-  for family in families { ends.push((ends.last() else 0) + family.size()) }
-  Pool { families, ends }
 }
 
 fn Pool.size(self) -> Int { @ends.last() else 0 }
 
 fn Pool.member(self, index: Int) -> Problem {
+  claim every it: Problem {
+    if @has(it) and @index_of(it) == index { result == it }
+  }
+
   at = @ends.partition_point(end => end <= index)
   @families[at].member(if at == 0 { index } else { index - @ends[at - 1] })
 }
@@ -45,11 +74,23 @@ pub fn Pool.variety(self) -> Int {
 // Starts anywhere in the pool, and goes round it until it meets a problem that's wanted.
 pub fn Pool.draw(self, edit rng: Rng, is_wanted: pure fn(Problem) -> Bool) -> Problem? {
   claim if result is some(found) { is_wanted(found) }
+  claim if result is none {
+    every it: Problem { not (@has(it) and is_wanted(it)) }
+  }
 
   size = @size()
+  prove every it: Problem {
+    if @has(it) { 0 <= @index_of(it) < size }
+  }
+
   if size <= 0 { return none }
   start = rng.below(size)
   for offset in 0..size {
+    invariant every it: Problem {
+      distance = @index_of(it) - start + if @index_of(it) < start { size } else { 0 }
+      if @has(it) and distance < offset { not is_wanted(it) }
+    }
+
     found = @member((start + offset) % size)
     if is_wanted(found) { return found }
   }
@@ -57,7 +98,22 @@ pub fn Pool.draw(self, edit rng: Rng, is_wanted: pure fn(Problem) -> Bool) -> Pr
   none
 }
 
+spec fn Family.has(self, sought: Problem) -> Bool {
+  match (self, sought) {
+    (:additions(family), :addition(it)) => family.has((it.top, it.bottom))
+    (:subtractions(family), :subtraction(it)) => family.has((it.top, it.bottom))
+    (:divisions(family), :division(it)) => family.has(it)
+    (:listed(all), :fractions(it)) => all.has(it)
+    else => false
+  }
+}
+
 fn Family.size(self) -> Int {
+  claim result >= 0
+  claim every it: Problem {
+    if @has(it) { 0 <= @index_of(it) < result }
+  }
+
   match self {
     :additions(family) | :subtractions(family) => family.size()
     :divisions(family) => family.size()
@@ -66,6 +122,10 @@ fn Family.size(self) -> Int {
 }
 
 fn Family.member(self, index: Int) -> Problem {
+  claim every it: Problem {
+    if @has(it) and @index_of(it) == index { result == it }
+  }
+
   match self {
     :additions(family) => {
       (top, bottom) = family.member(index)
@@ -95,13 +155,31 @@ fn Family.count_with_twin(self) -> Int {
 
 // There are few enough fractions to list every pair.
 fn calculations(traits: fractions.Traits) -> List<Calculation> {
+  claim every it: Calculation {
+    if is_listed(traits, it) { result.has(it) }
+  }
+
   var operands = List<Proper>(), found = List<Calculation>()
   for bottom in 2..=traits.largest_denominator {
     for top in 1..bottom { operands.push(Proper { top, bottom }) }
   }
 
-  for left in operands {
-    for right in operands {
+  prove every it: Proper {
+    if it.bottom <= traits.largest_denominator { operands.has(it) }
+  }
+
+  for row, left in operands {
+    invariant every it: Calculation {
+      if is_listed(traits, it) and operands[..row].has(it.left) { found.has(it) }
+    }
+
+    for column, right in operands {
+      invariant every it: Calculation {
+        was_tried =
+          operands[..row].has(it.left) or (it.left == left and operands[..column].has(it.right))
+        if is_listed(traits, it) and was_tried { found.has(it) }
+      }
+
       if traits.operation == :subtract and not left.exceeds(right) { continue }
       calculation = Calculation { left, operation: traits.operation, right }
       if looks_natural(calculation) and traits.admit(calculation) { found.push(calculation) }
@@ -113,6 +191,10 @@ fn calculations(traits: fractions.Traits) -> List<Calculation> {
 
 // A textbook asks for 2/8 + 3/8, but writes 2/8 as 1/4 unless it's counting eighths.
 fn looks_natural(calculation: Calculation) -> Bool {
+  claim every traits: fractions.Traits {
+    if is_listed(traits, calculation) { result }
+  }
+
   Calculation { left, operation, right } = calculation
   (operation is :add | :subtract and left.bottom == right.bottom)
     or (left.top.gcd(left.bottom) == 1 and right.top.gcd(right.bottom) == 1)
