@@ -14,6 +14,8 @@ pub data Document is Json {
 
 // What a first visit shows. Its seed is fixed, so a key that's printed later still matches.
 pub fn sample() -> Document {
+  claim result.worksheet.is_filled()
+
   var made = Worksheet()
   for seed, kind in Kind.all { _ = made.add_block(kind.recipe(), kind.count, seed) }
   made.add_version(Kind.all.size)
@@ -23,6 +25,8 @@ pub fn sample() -> Document {
 // Reads what the browser saved, and deals any problems that it lacks, as it may once a surplus has
 // gone. The seed is fixed, so every tab gets the same ones.
 pub fn from_saved(text: Str) -> Document? {
+  claim if result is some(it) { it.worksheet.is_filled() }
+
   var found = try json.try_decode<Document>(text)
   if found.worksheet.has_short_block() { found.worksheet.top_up(0) }
   found

@@ -67,6 +67,18 @@ pub fn Sheet.shortfall(self, block: Block) -> Int {
   block.count - @count_in(block.id)
 }
 
+// Whether the problem is on the sheet, either way round.
+pub spec fn Sheet.has(self, sought: Problem) -> Bool {
+  any entry in @entries { entry.problem.repeats(sought) }
+}
+
+// Whether the block has as many as it asks for, or else all that it could have are on the sheet.
+pub spec fn Sheet.has_filled(self, block: Block) -> Bool {
+  @count_in(block.id) >= block.count or every it: Problem {
+    if block.recipe.can_make(it) { @has(it) }
+  }
+}
+
 // The dealer proposes problems, and this decides which of them may go on the sheet.
 fn Sheet.find_fresh(
   self,
@@ -76,6 +88,12 @@ fn Sheet.find_fresh(
 ) -> Problem? {
   claim if result is some(fresh) {
     block.recipe.admits(fresh) and every entry in @entries { not entry.problem.repeats(fresh) }
+  }
+
+  claim if result is none {
+    every it: Problem {
+      if block.recipe.can_make(it) { @has(it) or avoided.has(it) }
+    }
   }
 
   dealer.deal(block.recipe, fresh => {
@@ -122,6 +140,7 @@ pub fn Sheet.top_up(edit self, blocks: [Block], edit dealer: Dealer) {
   claim @extends(old self)
   claim if old @follows(blocks) { @follows(blocks) }
   claim if have_own_ids(blocks) and old @is_within(blocks) { @is_within(blocks) }
+  claim every block in blocks { @has_filled(block) }
 
   for block in blocks { @fill(block, edit dealer) }
 }
@@ -129,10 +148,13 @@ pub fn Sheet.top_up(edit self, blocks: [Block], edit dealer: Dealer) {
 fn Sheet.fill(edit self, block: Block, edit dealer: Dealer) {
   claim @extends(old self)
   claim every at in old @entries.size..@entries.size { @entries[at].suits(block) }
+  claim @has_filled(block)
   claim @count_in(block.id) <= max(block.count, old @count_in(block.id))
   claim every id: Int { id == block.id or @count_in(id) == old @count_in(id) }
 
-  for _ in 0..@shortfall(block) {
+  for added in 0..@shortfall(block) {
+    invariant @count_in(block.id) == old @count_in(block.id) + added
+
     fresh = @find_fresh(block, edit dealer) else break
     @entries.push(Entry { block_id: block.id, problem: fresh })
   }
@@ -197,6 +219,8 @@ pub fn Sheet.unshare(
 }
 
 pub fn Sheet.toggle_lock(edit self, chosen: Problem) {
+  claim every id: Int { @count_in(id) == old @count_in(id) }
+  claim every it: Problem { @has(it) == old @has(it) }
   claim @entries.size == old @entries.size
   claim every at, was in old @entries {
     @entries[at]

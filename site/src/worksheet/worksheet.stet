@@ -63,6 +63,13 @@ fn Saved.count_for(self, asked: Block) -> Count {
 
 pub fn Worksheet.new() -> Worksheet { Worksheet { blocks: [], sheets: [Sheet()] } }
 
+// Whether every block that's short on a sheet has no problem left to take there.
+pub spec fn Worksheet.is_filled(self) -> Bool {
+  every version in @sheets {
+    every it in @blocks { version.has_filled(it) }
+  }
+}
+
 // What a reroll replaces.
 pub type Scope =
   | everything
@@ -83,6 +90,7 @@ spec fn Scope.includes(self, version: Size, entry: Entry) -> Bool {
 }
 
 pub fn Worksheet.reroll(edit self, scope: Scope, seed: Int) {
+  claim @is_filled()
   claim @blocks == old @blocks and @sheets.size == old @sheets.size
 
   // A locked problem survives every reroll, in its place and still locked.
@@ -120,6 +128,7 @@ fn problems_on(sheets: [Sheet]) -> List<Problem> {
 
 // Deals the problems that blocks lack, and leaves the others as they are.
 pub fn Worksheet.top_up(edit self, seed: Int) {
+  claim @is_filled()
   claim @blocks == old @blocks and @sheets.size == old @sheets.size
   claim every version, was in old @sheets { @sheets[version].extends(was) }
 
@@ -134,6 +143,7 @@ fn Worksheet.finish_dealing(
   edit source: Dealer,
   was_rerolled: pure fn(Int, Int) -> Bool,
 ) {
+  claim @is_filled()
   claim @blocks == old @blocks and @sheets.size == old @sheets.size
   claim every version, was in old @sheets {
     @sheets[version].entries.size >= was.entries.size and every at, entry in was.entries {
@@ -157,6 +167,7 @@ fn Worksheet.finish_dealing(
 }
 
 fn Worksheet.fill_blocks(edit self, edit source: Dealer) {
+  claim @is_filled()
   claim @blocks == old @blocks and @sheets.size == old @sheets.size
   claim every version, was in old @sheets { @sheets[version].extends(was) }
 
@@ -164,6 +175,8 @@ fn Worksheet.fill_blocks(edit self, edit source: Dealer) {
 }
 
 fn Worksheet.unshare(edit self, version: Int, places: [Int], edit source: Dealer) {
+  proved require @is_filled()
+  claim @is_filled()
   claim @blocks == old @blocks and @sheets.size == old @sheets.size
   claim every other, was in old @sheets {
     @sheets[other].entries.size >= was.entries.size and every at, entry in was.entries {
@@ -179,6 +192,8 @@ fn Worksheet.unshare(edit self, version: Int, places: [Int], edit source: Dealer
 }
 
 pub fn Worksheet.toggle_lock(edit self, version: Int, chosen: Problem) {
+  claim if old @is_filled() { @is_filled() }
+
   @sheets[version].toggle_lock(chosen)
 }
 
@@ -192,6 +207,7 @@ pub fn Worksheet.locked_count(self) -> Int {
 
 // Returns the new block's id, or none if the worksheet is full.
 pub fn Worksheet.add_block(edit self, recipe: Recipe, count: Count, seed: Int) -> Int? {
+  claim if old @is_filled() { @is_filled() }
   claim (result is none) == (old @blocks.size == most_blocks)
   claim if result is some(added) {
     @blocks == old @blocks + [Block { id: added, recipe, count }]
@@ -211,6 +227,7 @@ pub fn Worksheet.add_block(edit self, recipe: Recipe, count: Count, seed: Int) -
 // Replaces the block that has the same id. New traits bring new problems, even if they're only
 // looser, but a locked problem stays if it has them.
 pub fn Worksheet.update_block(edit self, changed: Block, seed: Int) {
+  claim if old @is_filled() { @is_filled() }
   claim @blocks == (old @blocks).map(it => if it.id == changed.id { changed } else { it })
   claim @sheets.size == old @sheets.size
   claim every version, was in old @sheets { @sheets[version].keeps_locks(was, changed) }
@@ -230,6 +247,7 @@ pub fn Worksheet.update_block(edit self, changed: Block, seed: Int) {
 }
 
 pub fn Worksheet.remove_block(edit self, id: Int, seed: Int) {
+  claim if old @is_filled() { @is_filled() }
   claim @sheets.size == old @sheets.size
   claim every version, was in old @sheets { @sheets[version].keeps_other_blocks(was, id) }
 
@@ -241,6 +259,7 @@ pub fn Worksheet.remove_block(edit self, id: Int, seed: Int) {
 
 // Puts a block just before the one whose id is `before`, or else last.
 pub fn Worksheet.move_block(edit self, id: Int, before: Int?) {
+  claim if old @is_filled() { @is_filled() }
   claim @sheets == old @sheets
 
   moved = @blocks.remove(@blocks.find_where(it => it.id == id) else return)
@@ -248,6 +267,7 @@ pub fn Worksheet.move_block(edit self, id: Int, before: Int?) {
 }
 
 pub fn Worksheet.add_version(edit self, seed: Int) {
+  claim if old @is_filled() { @is_filled() }
   claim @blocks == old @blocks and @sheets.size == min(old @sheets.size + 1, most_versions)
   claim every version, was in old @sheets { @sheets[version].extends(was) }
 
@@ -257,6 +277,7 @@ pub fn Worksheet.add_version(edit self, seed: Int) {
 }
 
 pub fn Worksheet.remove_version(edit self, version: Int) {
+  claim if old @is_filled() { @is_filled() }
   claim if old @sheets.size > 1 {
     @sheets == (old @sheets)[..version] + (old @sheets)[version + 1..]
   }
