@@ -153,6 +153,18 @@ pub fn Calculation.is_over_one(self) -> Bool {
   fraction.top > fraction.bottom
 }
 
+// A textbook asks for 2/8 + 3/8, but writes 2/8 as 1/4 unless it's counting eighths.
+pub fn Calculation.looks_natural(self) -> Bool {
+  (@operation is :add | :subtract and @left.bottom == @right.bottom)
+    or (@left.is_simplest() and @right.is_simplest())
+}
+
+fn Proper.is_simplest(self) -> Bool {
+  claim result == is_in_lowest_terms(@top, @bottom)
+
+  @top.gcd(@bottom) == 1
+}
+
 // A trait that's none is left to chance.
 pub data Traits is Json {
   operation: Operation,

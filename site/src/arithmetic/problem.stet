@@ -56,6 +56,16 @@ pub spec fn Recipe.can_make(self, problem: Problem) -> Bool {
   }
 }
 
+pub fn Problem.is_worth_asking(self) -> Bool {
+  claim every recipe: Recipe { recipe.can_make(self) == (recipe.admits(self) and result) }
+
+  match self {
+    :addition(_) | :subtraction(_) => true
+    :division(it) => it.divisor != 10 and it.dividend >= 2 * it.divisor
+    :fractions(it) => it.looks_natural()
+  }
+}
+
 // Only a sum or a product can be turned round.
 spec fn Problem.turned_round(self) -> Problem {
   match self {

@@ -182,20 +182,9 @@ fn calculations(traits: fractions.Traits) -> List<Calculation> {
 
       if traits.operation == :subtract and not left.exceeds(right) { continue }
       calculation = Calculation { left, operation: traits.operation, right }
-      if looks_natural(calculation) and traits.admit(calculation) { found.push(calculation) }
+      if calculation.looks_natural() and traits.admit(calculation) { found.push(calculation) }
     }
   }
 
   found
-}
-
-// A textbook asks for 2/8 + 3/8, but writes 2/8 as 1/4 unless it's counting eighths.
-fn looks_natural(calculation: Calculation) -> Bool {
-  claim every traits: fractions.Traits {
-    if is_listed(traits, calculation) { result }
-  }
-
-  Calculation { left, operation, right } = calculation
-  (operation is :add | :subtract and left.bottom == right.bottom)
-    or (left.top.gcd(left.bottom) == 1 and right.top.gcd(right.bottom) == 1)
 }

@@ -87,7 +87,7 @@ fn Sheet.find_fresh(
   avoided: ProblemSet = ProblemSet([]),
 ) -> Problem? {
   claim if result is some(fresh) {
-    block.recipe.admits(fresh) and every entry in @entries { not entry.problem.repeats(fresh) }
+    block.recipe.can_make(fresh) and every entry in @entries { not entry.problem.repeats(fresh) }
   }
 
   claim if result is none {
@@ -99,8 +99,13 @@ fn Sheet.find_fresh(
   dealer.deal(block.recipe, fresh => {
     not avoided.has(fresh)
       and block.recipe.admits(fresh)
+      and fresh.is_worth_asking()
       and not @entries.any(entry => entry.problem.repeats(fresh))
   })
+}
+
+spec fn Entry.was_made_for(self, block: Block) -> Bool {
+  @block_id == block.id and block.recipe.can_make(@problem)
 }
 
 pub spec fn Sheet.extends(self, earlier: Sheet) -> Bool {
@@ -141,13 +146,19 @@ pub fn Sheet.top_up(edit self, blocks: [Block], edit dealer: Dealer) {
   claim if old @follows(blocks) { @follows(blocks) }
   claim if have_own_ids(blocks) and old @is_within(blocks) { @is_within(blocks) }
   claim every block in blocks { @has_filled(block) }
+  claim every at in old @entries.size..@entries.size {
+    any block in blocks {
+      @entries[at].was_made_for(block) and old @count_in(block.id) < block.count
+    }
+  }
 
   for block in blocks { @fill(block, edit dealer) }
 }
 
 fn Sheet.fill(edit self, block: Block, edit dealer: Dealer) {
   claim @extends(old self)
-  claim every at in old @entries.size..@entries.size { @entries[at].suits(block) }
+  claim every at in old @entries.size..@entries.size { @entries[at].was_made_for(block) }
+  claim if old @count_in(block.id) >= block.count { self == old self }
   claim @has_filled(block)
   claim @count_in(block.id) <= max(block.count, old @count_in(block.id))
   claim every id: Int { id == block.id or @count_in(id) == old @count_in(id) }
@@ -209,12 +220,56 @@ pub fn Sheet.unshare(
     @entries[at] == was or (places.has(at) and any block in blocks { @entries[at].suits(block) })
   }
 
-  for block in blocks {
-    for at in places {
-      if @entries[at].block_id != block.id or not elsewhere.has(@entries[at].problem) { continue }
-      unused = @find_fresh(block, edit dealer, avoided: elsewhere) else break
-      @entries[at].problem = unused
-    }
+  // It shares nothing new, and takes no problem out of use.
+  claim every at, was in old @entries {
+    @entries[at] == was or (elsewhere.has(was.problem) and not elsewhere.has(@entries[at].problem))
+  }
+
+  claim every block in blocks { @is_unshared(block, places, elsewhere) }
+
+  for done, block in blocks {
+    invariant every earlier in blocks[..done] { @is_unshared(earlier, places, elsewhere) }
+
+    @unshare_block(block, places, elsewhere, edit dealer)
+  }
+}
+
+// Whether the block's problems at these places are nowhere else, or else it has no unused one.
+pub spec fn Sheet.is_unshared(self, block: Block, places: [Int], elsewhere: ProblemSet) -> Bool {
+  is_used_up = every it: Problem {
+    if block.recipe.can_make(it) { @has(it) or elsewhere.has(it) }
+  }
+
+  is_used_up or every at, entry in @entries {
+    if places.has(at) and entry.block_id == block.id { not elsewhere.has(entry.problem) }
+  }
+}
+
+fn Sheet.unshare_block(
+  edit self,
+  block: Block,
+  places: [Int],
+  elsewhere: ProblemSet,
+  edit dealer: Dealer,
+) {
+  claim @entries.size == old @entries.size
+  claim every id: Int { @count_in(id) == old @count_in(id) }
+  claim every at, was in old @entries {
+    @entries[at] == was
+      or (places.has(at)
+        and @entries[at].suits(block)
+        and elsewhere.has(was.problem)
+        and not elsewhere.has(@entries[at].problem))
+  }
+
+  claim @is_unshared(block, places, elsewhere)
+
+  for done, at in places {
+    invariant @is_unshared(block, places[..done], elsewhere)
+
+    if @entries[at].block_id != block.id or not elsewhere.has(@entries[at].problem) { continue }
+    unused = @find_fresh(block, edit dealer, avoided: elsewhere) else break
+    @entries[at].problem = unused
   }
 }
 
@@ -277,6 +332,11 @@ pub fn Sheet.adapt_to(edit self, block: Block, has_new_traits: Bool, edit dealer
   claim every id: Int { id == block.id or @count_in(id) == old @count_in(id) }
   claim every entry in @entries {
     if entry.block_id == block.id { entry.suits(block) } else { (old @entries).has(entry) }
+  }
+
+  claim every entry in @entries {
+    (old @entries).has(entry)
+      or (has_new_traits and entry.block_id == block.id and not entry.is_locked)
   }
 
   if has_new_traits { @reroll([block], none, edit dealer) }

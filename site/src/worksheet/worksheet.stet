@@ -70,6 +70,35 @@ pub spec fn Worksheet.is_filled(self) -> Bool {
   }
 }
 
+spec fn Worksheet.uses(self, sought: Problem) -> Bool {
+  any version in @sheets { version.has(sought) }
+}
+
+spec fn Worksheet.uses_elsewhere(self, version: Int, sought: Problem) -> Bool {
+  any other, it in @sheets { other != version and it.has(sought) }
+}
+
+spec fn Worksheet.has_used_up(self, asked: Block) -> Bool {
+  every it: Problem {
+    if asked.recipe.can_make(it) { @uses(it) }
+  }
+}
+
+// Whether no other version has this one's problem, or else its block has no unused one.
+spec fn Worksheet.is_fair(self, version: Int, entry: Entry) -> Bool {
+  not @uses_elsewhere(version, entry.problem)
+    or any it in @blocks { it.id == entry.block_id and @has_used_up(it) }
+}
+
+// Whether that's so of each problem that a version has now, and didn't have `earlier`.
+spec fn Worksheet.has_dealt_fairly(self, earlier: [Sheet]) -> Bool {
+  every version, now in @sheets {
+    every entry in now.entries {
+      (version < earlier.size and earlier[version].entries.has(entry)) or @is_fair(version, entry)
+    }
+  }
+}
+
 // What a reroll replaces.
 pub type Scope =
   | everything
@@ -107,6 +136,15 @@ pub fn Worksheet.reroll(edit self, scope: Scope, seed: Int) {
     }
   }
 
+  // Unless it's of a single problem, it leaves nothing in its scope shared without need.
+  claim if scope is not :problem(_, _, _) {
+    @has_dealt_fairly(old @sheets) and every version, now in @sheets {
+      every entry in now.entries {
+        if scope.includes(version, entry) and not entry.is_locked { @is_fair(version, entry) }
+      }
+    }
+  }
+
   // A reroll never costs a sheet any of its problems.
   claim every version, was in old @sheets { @sheets[version].entries.size >= was.entries.size }
 
@@ -123,11 +161,16 @@ pub fn Worksheet.reroll(edit self, scope: Scope, seed: Int) {
 fn Worksheet.dealer(self, seed: Int) -> Dealer { Dealer(seed, problems_on(@sheets)) }
 
 fn problems_on(sheets: [Sheet]) -> List<Problem> {
+  claim every sought: Problem {
+    result.any(it => it.repeats(sought)) == any version in sheets { version.has(sought) }
+  }
+
   sheets.flat_map(version => version.entries.map(entry => entry.problem))
 }
 
 // Deals the problems that blocks lack, and leaves the others as they are.
 pub fn Worksheet.top_up(edit self, seed: Int) {
+  claim @has_dealt_fairly(old @sheets)
   claim @is_filled()
   claim @blocks == old @blocks and @sheets.size == old @sheets.size
   claim every version, was in old @sheets { @sheets[version].extends(was) }
@@ -153,16 +196,34 @@ fn Worksheet.finish_dealing(
     }
   }
 
+  claim every version, was in old @sheets { @is_settled(version, was, was_rerolled) }
+
   old_sizes = @sheets.map(version => version.entries.size)
   @fill_blocks(edit source)
 
   // One pass is enough, because a swap shares nothing new and takes no problem out of use.
   for version, old_size in old_sizes {
+    invariant every done in 0..version { @is_settled(done, (old @sheets)[done], was_rerolled) }
+    invariant every later in version..@sheets.size { @sheets[later].extends((old @sheets)[later]) }
+
     dealt = @sheets[version].places_where((at, entry) => {
       at >= old_size or (not entry.is_locked and was_rerolled(version, entry.block_id))
     })
 
     if not dealt.is_empty() { @unshare(version, dealt, edit source) }
+  }
+}
+
+// Whether each problem on a version is fair, unless it's one that the change left as it `was`.
+spec fn Worksheet.is_settled(
+  self,
+  version: Size,
+  was: Sheet,
+  was_rerolled: pure fn(Int, Int) -> Bool,
+) -> Bool {
+  version < @sheets.size and every at, entry in @sheets[version].entries {
+    is_kept = entry.is_locked or not was_rerolled(version, entry.block_id)
+    (is_kept and was.entries.get(at) == entry) or @is_fair(version, entry)
   }
 }
 
@@ -184,11 +245,58 @@ fn Worksheet.unshare(edit self, version: Int, places: [Int], edit source: Dealer
     }
   }
 
-  elsewhere = ProblemSet(problems_on(@sheets[..version]) + problems_on(@sheets[version + 1..]))
+  claim every other, was in old @sheets { other == version or @sheets[other] == was }
+  claim every at, entry in @sheets[version].entries {
+    if places.has(at) or at >= old @sheets[version].entries.size { @is_fair(version, entry) }
+  }
+
+  // What was fair on the other versions still is.
+  claim every other, was in old @sheets {
+    every entry in was.entries {
+      if other != version and old @is_fair(other, entry) { @is_fair(other, entry) }
+    }
+  }
+
+  elsewhere = @problems_elsewhere(version)
   @sheets[version].unshare(places, elsewhere, @blocks, edit source)
+  spec swapped = @sheets[version]
 
   // Sharing is better than a short block, so one may take what a swap gave up.
   @sheets[version].top_up(@blocks, edit source)
+  prove every it: Problem {
+    if old @uses(it) { @uses(it) }
+  }
+
+  prove every it: Problem { @uses_elsewhere(version, it) == elsewhere.has(it) }
+  prove every it: Problem {
+    if elsewhere.has(it) and @sheets[version].has(it) { old @sheets[version].has(it) }
+  }
+
+  prove every it in @blocks {
+    if old @has_used_up(it) { @has_used_up(it) }
+  }
+
+  prove every it in @blocks {
+    if old @sheets[version].count_in(it.id) < it.count { old @has_used_up(it) }
+  }
+
+  prove every at in swapped.entries.size..@sheets[version].entries.size {
+    @is_fair(version, @sheets[version].entries[at])
+  }
+
+  prove every it: Problem {
+    if swapped.has(it) or elsewhere.has(it) { @uses(it) }
+  }
+
+  prove every at, entry in swapped.entries {
+    if places.has(at) { @is_fair(version, entry) }
+  }
+}
+
+fn Worksheet.problems_elsewhere(self, version: Int) -> ProblemSet {
+  claim every it: Problem { result.has(it) == @uses_elsewhere(version, it) }
+
+  ProblemSet(problems_on(@sheets[..version]) + problems_on(@sheets[version + 1..]))
 }
 
 pub fn Worksheet.toggle_lock(edit self, version: Int, chosen: Problem) {
@@ -207,6 +315,7 @@ pub fn Worksheet.locked_count(self) -> Int {
 
 // Returns the new block's id, or none if the worksheet is full.
 pub fn Worksheet.add_block(edit self, recipe: Recipe, count: Count, seed: Int) -> Int? {
+  claim @has_dealt_fairly(old @sheets)
   claim if old @is_filled() { @is_filled() }
   claim (result is none) == (old @blocks.size == most_blocks)
   claim if result is some(added) {
@@ -227,6 +336,7 @@ pub fn Worksheet.add_block(edit self, recipe: Recipe, count: Count, seed: Int) -
 // Replaces the block that has the same id. New traits bring new problems, even if they're only
 // looser, but a locked problem stays if it has them.
 pub fn Worksheet.update_block(edit self, changed: Block, seed: Int) {
+  claim @has_dealt_fairly(old @sheets)
   claim if old @is_filled() { @is_filled() }
   claim @blocks == (old @blocks).map(it => if it.id == changed.id { changed } else { it })
   claim @sheets.size == old @sheets.size
@@ -240,6 +350,14 @@ pub fn Worksheet.update_block(edit self, changed: Block, seed: Int) {
   for edit version in @sheets { version.adapt_to(changed, has_new_traits, edit source) }
   spec adapted = @sheets
   prove every version, was in old @sheets { adapted[version].keeps_locks(was, changed) }
+  prove every version, was in old @sheets { adapted[version].keeps_other_blocks(was, changed.id) }
+  prove every version, was in old @sheets {
+    every entry in adapted[version].entries {
+      was.entries.has(entry)
+        or (has_new_traits and entry.block_id == changed.id and not entry.is_locked)
+    }
+  }
+
   @finish_dealing(edit source, (_, id) => has_new_traits and id == changed.id)
   prove every version, was in old @sheets { @sheets[version].keeps_locks(was, changed) } by {
     sheet.counts_locks_in_place(adapted[version], @sheets[version], changed)
@@ -247,6 +365,7 @@ pub fn Worksheet.update_block(edit self, changed: Block, seed: Int) {
 }
 
 pub fn Worksheet.remove_block(edit self, id: Int, seed: Int) {
+  claim @has_dealt_fairly(old @sheets)
   claim if old @is_filled() { @is_filled() }
   claim @sheets.size == old @sheets.size
   claim every version, was in old @sheets { @sheets[version].keeps_other_blocks(was, id) }
@@ -267,6 +386,7 @@ pub fn Worksheet.move_block(edit self, id: Int, before: Int?) {
 }
 
 pub fn Worksheet.add_version(edit self, seed: Int) {
+  claim @has_dealt_fairly(old @sheets)
   claim if old @is_filled() { @is_filled() }
   claim @blocks == old @blocks and @sheets.size == min(old @sheets.size + 1, most_versions)
   claim every version, was in old @sheets { @sheets[version].extends(was) }
