@@ -1,5 +1,6 @@
 // Reads a fraction's working back as a pupil would, by where its marks are.
-import ../arithmetic/fractions { Operation, Proper }
+import ../arithmetic/fractions { Operation }
+import ../search/plain
 
 // What's between two equals signs. Each term is like "3", "+", "1/2" or "2×9/3×10".
 data Link { terms: List<Text> = [], inks: Set<Ink> = Set() }
@@ -108,15 +109,5 @@ fn expect_chain(asked: Calculation) {
 }
 
 test "every fraction problem's chain is true, and has each step that it needs" {
-  operation = each(Operation.all)
-  var all = List<Proper>()
-  for bottom in 2..=12 {
-    for top in 1..bottom { all.push(Proper { top, bottom }) }
-  }
-
-  for left in all {
-    for right in all.filter(it => operation != :subtract or left.exceeds(it)) {
-      expect_chain(Calculation { left, operation, right })
-    }
-  }
+  for asked in plain.calculations(each(Operation.all)) { expect_chain(asked) }
 }

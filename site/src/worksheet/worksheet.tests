@@ -1,9 +1,8 @@
-import random
 import ../arithmetic/addition
 import ../arithmetic/division
 import ../arithmetic/fractions
-import ../search/pool { Pool }
-import ./sheet { Entry }
+import ../search/plain
+import ./wording
 
 // These pools are small and overlap, so blocks often run short and compete.
 const recipes: List<Recipe> = [
@@ -12,6 +11,8 @@ const recipes: List<Recipe> = [
   :fractions(fractions.Traits { operation: :multiply, largest_denominator: 4 }),
   :division(division.Traits { dividend_digits: 3, divisor_digits: 1, remainder: false }),
 ]
+
+const choices: List<List<Problem>> = recipes.map(plain.problems_for)
 
 type Pick = Int where 0 <= it <= 3
 
@@ -48,18 +49,25 @@ fn Worksheet.apply(edit self, change: Change, seed: Int) {
 test "a block never has too many, and is short only if its whole pool is on the sheet" (
   changes: [Change; 8],
 ) {
-  var worksheet = Worksheet(), rng = random.new(0)
+  var worksheet = Worksheet()
   for seed, change in changes {
     worksheet.apply(change, seed)
     for version in worksheet.sheets {
       for it in worksheet.blocks {
         expect version.shortfall(it) >= 0
         if version.shortfall(it) == 0 { continue }
-        unused = Pool(it.recipe).draw(edit rng, candidate => {
-          not version.entries.any(entry => entry.problem.repeats(candidate))
-        })
+        expect is_used_up(it, listed_on([version]))
 
-        expect unused is none
+        // Its notice blames other blocks only if they do have some.
+        has_all = is_used_up(it, version.entries_of(it).map(entry => entry.problem))
+        notice = wording.shortage(it, version) else panic("it's short")
+        expect notice.ends_with(
+          if has_all {
+            "There are no more with these traits."
+          } else {
+            "Other blocks have the rest of those with these traits."
+          }
+        )
       }
     }
   }
@@ -73,8 +81,8 @@ fn listed_on(sheets: [Sheet]) -> List<Problem> {
 
 // Whether every problem with the block's traits is among these.
 fn is_used_up(asked: Block, used: [Problem]) -> Bool {
-  var rng = random.new(0)
-  Pool(asked.recipe).draw(edit rng, it => not used.any(other => other.repeats(it))) is none
+  pick = recipes.find(asked.recipe) else panic("it's one of the four")
+  choices[pick].all(it => used.any(other => other.repeats(it)))
 }
 
 // Whether the change asks for another problem in this one's place.
