@@ -40,6 +40,7 @@ spec fn Addition.has_column(self, place: Int, column: Column) -> Bool {
 pub fn Addition.columns(self) -> List<Column> {
   claim written(result) == @top + @bottom
   claim 9 * result.count(column => column.carry == 1) == traded(@top, @bottom, 0)
+  claim result.size <= digits.most_digits + 1
   claim every place, column in result { @has_column(place, column) }
 
   var done = List<Column>()

@@ -17,6 +17,8 @@ pub table length(number: Whole) -> Length {
 
 // The digits from left to right.
 pub fn of(number: Size) -> List<Digit> {
+  claim if number <= 999_999 { result.size == length(number) }
+
   if number < 10 { [number] } else { of(number / 10) + [number % 10] }
 }
 

@@ -31,6 +31,7 @@ pub fn Division.steps(self) -> List<Step> {
   claim result.size > 0 and result[0].digit > 0
   claim written(result) * @divisor + result[result.size - 1].left == @dividend
   claim are_steps_of(result, @dividend, @divisor)
+  claim result.size <= digits.length(@dividend)
   claim every step in result {
     step.product == step.digit * @divisor and step.left < @divisor
   }

@@ -61,6 +61,7 @@ spec fn is_answer(problem: Calculation, top: Int, bottom: Int) -> Bool {
 // The answer as it first comes out, before it's simplified.
 pub fn Calculation.unsimplified(self) -> Fraction {
   claim is_answer(self, result.top, result.bottom)
+  claim result.top < 1000 and result.bottom < 1000
   claim match @operation {
     :add | :subtract => @is_least_common_denominator(result.bottom)
     :multiply => result.bottom == @left.bottom * @right.bottom
@@ -88,6 +89,7 @@ proof fn factors_multiply(number: Int, first: Int, second: Int) {
 pub fn Fraction.simplified(self) -> Fraction {
   claim result.top * @bottom == @top * result.bottom
   claim is_in_lowest_terms(result.top, result.bottom)
+  claim result.top <= @top and result.bottom <= @bottom
   claim (result == self) == is_in_lowest_terms(@top, @bottom)
 
   shared = @top.gcd(@bottom)
@@ -107,6 +109,7 @@ pub fn Fraction.simplified(self) -> Fraction {
 pub fn Calculation.answer(self) -> Mixed {
   claim is_answer(self, result.whole * result.bottom + result.top, result.bottom)
   claim is_in_lowest_terms(result.whole * result.bottom + result.top, result.bottom)
+  claim result.bottom < 1000
 
   Fraction { top, bottom } = @unsimplified().simplified()
   Mixed { whole: top / bottom, top: top % bottom, bottom }

@@ -1,12 +1,27 @@
 // Writes a fraction problem as one chain of equal things, with only the steps that it needs.
 import ../arithmetic/fractions { Calculation }
-import ./marks { Ink, Mark, area, write }
+import ./marks { Area, Ink, Mark, area, stay_in, write }
 
 type Term = sign(Text) | whole(Int) | fraction(top: Text, bottom: Text)
 
-fn fraction(top: Int, bottom: Int) -> Term { :fraction("{top}", "{bottom}") }
+fn fraction(top: Int, bottom: Int) -> Term {
+  claim if 0 <= top < 100 and 0 <= bottom < 100 { result.width() <= 1 }
+  claim if 0 <= top < 10_000 and 0 <= bottom < 10_000 { result.width() <= 2 }
+
+  :fraction("{top}", "{bottom}")
+}
+
+// How many squares some steps take, with an equals sign after each.
+spec fn width_of(steps: [List<Term>]) -> Int {
+  steps.sum(step => step.sum(term => term.width()) + 1)
+}
+
+// No chain goes outside these squares.
+pub const frame = Area { left: 0, top: 0, right: 20, bottom: 2 }
 
 pub fn of(calculation: Calculation) -> List<Mark> {
+  claim result.size > 0 and stay_in(result, frame)
+
   Calculation { left, operation, right } = calculation
   var chain = Chain {}
   chain.add(
@@ -19,13 +34,21 @@ pub fn of(calculation: Calculation) -> List<Mark> {
     :given,
   )
   steps = preparation(calculation) + results(calculation)
-  for step in steps[..steps.size - 1] { chain.add(step + [Term.sign("=")], :step) }
+  prove steps.size > 0 and width_of(steps) <= 16
+  for at, step in steps[..steps.size - 1] {
+    invariant chain.written.size > 0 and chain.end <= 4 + width_of(steps[..at])
+
+    chain.add(step + [Term.sign("=")], :step)
+  }
+
   chain.add(steps[steps.size - 1], :answer)
   chain.written
 }
 
 // The step that rewrites the problem so that it can be worked out, if it needs one.
 fn preparation(calculation: Calculation) -> List<List<Term>> {
+  claim width_of(result) <= 6
+
   Calculation { left, operation, right } = calculation
   match operation {
     :multiply => [[:fraction("{left.top}×{right.top}", "{left.bottom}×{right.bottom}")]]
@@ -46,6 +69,8 @@ fn preparation(calculation: Calculation) -> List<List<Term>> {
 
 // The result as it comes out, then in lowest terms, and then as a whole or mixed number.
 fn results(calculation: Calculation) -> List<List<Term>> {
+  claim result.size > 0 and width_of(result) <= 10
+
   first = calculation.unsimplified()
   lowest = first.simplified()
   answer = calculation.answer()
@@ -65,8 +90,12 @@ fn results(calculation: Calculation) -> List<List<Term>> {
 
 // A line of terms, two squares high, that has reached the column `end`.
 type Chain { written: List<Mark> = [], end: Int = 0 }
+  claim @end >= 0 and stay_in(@written, Area { ..frame, right: @end })
 
 fn Chain.add(edit self, terms: [Term], ink: Ink) {
+  claim @end == old @end + terms.sum(term => term.width())
+  claim @written.size >= old @written.size + terms.size
+
   for term in terms {
     place = area(@end, 0, term.width(), 2)
     match term {
@@ -85,6 +114,9 @@ fn Chain.add(edit self, terms: [Term], ink: Ink) {
 
 // In a fraction, two characters share a square.
 fn Term.width(self) -> Int {
+  claim result >= 0
+  claim never panics
+
   match self {
     :sign(_) | :whole(_) => 1
     :fraction(top, bottom) => max(top.char_count(), bottom.char_count()).ceil_div(2)

@@ -18,12 +18,26 @@ pub type Shape = text(Text) | underline | fraction_bar | strike | bracket | arro
 
 pub data Mark { shape: Shape, area: Area, ink: Ink }
 
+pub spec fn stay_in(written: [Mark], frame: Area) -> Bool {
+  every mark in written {
+    frame.left <= mark.area.left <= mark.area.right <= frame.right
+      and frame.top <= mark.area.top <= mark.area.bottom <= frame.bottom
+  }
+}
+
 pub fn write(text: Str, place: Area, ink: Ink) -> Mark {
   Mark { shape: :text(text), area: place, ink }
 }
 
 // Writes a digit in each square, so that the last is just before the column `end`.
 pub fn write_number(number: Size, end: Int, row: Int, ink: Ink) -> List<Mark> {
+  claim if number <= 999_999 { result.size == digits.length(number) }
+  claim every mark in result {
+    end - result.size <= mark.area.left < mark.area.right <= end
+      and mark.area.top == row
+      and mark.area.bottom == row + 1
+  }
+
   all = digits.of(number)
   List.filled_by(all.size, at => write("{all[at]}", area(end - all.size + at, row), ink))
 }

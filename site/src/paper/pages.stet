@@ -1,10 +1,12 @@
 // Lays a sheet out in rows of problems, and breaks those into pages.
 import json { Json }
-import ../worksheet/block { Block }
+import ../worksheet/block { Block, have_own_ids }
 import ../worksheet/sheet { Entry, Sheet }
 import ./marks { Area, Mark }
 import ./room
 import ./working
+
+part proofs/pages
 
 // How many squares fit in a page's body, which is 184 by 229 mm so that it suits A4 and Letter.
 pub table Squares | label: Str | across: Int | down: Int {
@@ -25,32 +27,153 @@ pub const heading_height = 2
 const label_height = 1
 const gap = 1
 
+spec fn cells_in(rows: [Row]) -> [Cell] { rows.flat_map(row => row.cells) }
+
+// Whether the cells hold these problems, in order, with numbers that run on from `first_number`.
+spec fn are_cells_for(cells: [Cell], entries: [Entry], first_number: Int) -> Bool {
+  cells.size == entries.size and every at, cell in cells {
+    cell.entry == entries[at] and cell.number == first_number + at
+  }
+}
+
+// Whether the cell has its own problem's working, and that's inside the room with rows to spare.
+spec fn Cell.is_worked_in(self, given: Area, spare_rows: Int) -> Bool {
+  @written == working.of(@entry.problem) and every mark in @written {
+    room.holds(given, mark.area) and mark.area.bottom + spare_rows <= given.bottom
+  }
+}
+
+spec fn Row.has_room(self) -> Bool {
+  every cell in @cells {
+    cell.entry.block_id == @block.id and cell.is_worked_in(@room, @block.spare_rows)
+  }
+}
+
+spec fn Row.is_tall_enough(self) -> Bool {
+  heading = if @index == 0 { heading_height } else { 0 }
+  @height == heading + label_height + @room.bottom - @room.top
+}
+
+// Whether the rooms are below their captions, between the margins and clear of each other.
+spec fn Row.fits(self, across: Int) -> Bool {
+  width = @room.right - @room.left
+  @is_tall_enough()
+    and (every cell in @cells { 0 <= cell.left and cell.left + width <= across })
+    and every at in 1..@cells.size { @cells[at - 1].left + width < @cells[at].left }
+}
+
 pub fn lay_out(blocks: [Block], version: Sheet, squares: Squares) -> List<List<Row>> {
+  claim are_cells_for(
+    cells_in(result.flat_map(page => page)),
+    blocks.flat_map(it => entries_for(version, it)),
+    1,
+  )
+  claim every page in result {
+    every row in page { row.has_room() and row.fits(squares.across) }
+  }
+
+  // No page is overfilled.
+  claim every page in result { page.sum(row => row.height) <= squares.down }
+
+  // No problem is left off the paper, or printed twice.
+  claim if have_own_ids(blocks) and version.follows(blocks) {
+    every entry in version.entries {
+      cells_in(result.flat_map(page => page)).count(cell => cell.entry == entry) == 1
+    }
+  }
+
   var rows = List<Row>()
-  for it in blocks {
+  for done, it in blocks {
+    invariant are_cells_for(
+      cells_in(rows),
+      blocks[..done].flat_map(earlier => entries_for(version, earlier)),
+      1,
+    )
+    invariant every row in rows { row.height <= Squares.large.down }
+    invariant every row in rows { row.has_room() and row.fits(squares.across) }
+
     first_number = 1 + rows.sum(row => row.cells.size)
+    proof counts_by_rows(rows)
     rows += rows_of(it, version.entries_of(it), first_number, squares.across)
+  }
+
+  prove every entry in version.entries {
+    if have_own_ids(blocks) and version.follows(blocks) {
+      cells_in(rows).count(cell => cell.entry == entry) == 1
+    }
+  } by {
+    lists_once(blocks, version, entry)
+    counts_cells(cells_in(rows), blocks.flat_map(it => entries_for(version, it)), entry)
   }
 
   paginate(rows, squares.down)
 }
 
+spec fn entries_for(version: Sheet, asked: Block) -> [Entry] {
+  version.entries.filter(entry => entry.block_id == asked.id)
+}
+
 // A block's problems all get the room that any of them needs, so its size gives no answer away.
 fn rows_of(asked: Block, entries: [Entry], first_number: Int, across: Int) -> List<Row> {
+  claim are_cells_for(cells_in(result), entries, first_number)
+  claim if every entry in entries { entry.block_id == asked.id } {
+    every row in result { row.has_room() }
+  }
+
+  claim every row in result { row.fits(across) and row.height <= Squares.large.down }
+  claim every index, row in result {
+    row.block == asked and row.index == index and row.room == result[0].room
+  }
+
+  claim every at, cell in cells_in(result) { cell.is_example == (asked.has_example and at == 0) }
+
   workings = entries.map(entry => working.of(entry.problem))
+  prove every written in workings {
+    written.size > 0 and workings.flat_map(it => it).has(written[0])
+  }
+
   needed = room.around(workings.flat_map(written => written)) else return []
   given = Area { ..needed, bottom: needed.bottom + asked.spare_rows }
   per_row = (across + gap) / (given.width() + gap)
+
+  // A block's problems are all of one kind, so a row has space for at least one of them.
+  prove if across >= Squares.large.across and (every entry in entries { entry.suits(asked) }) {
+    given.right - given.left <= across
+  }
+
+  stride = (across + gap) / per_row
   cells = List.filled_by(entries.size, at => Cell {
     number: first_number + at,
     entry: entries[at],
     written: workings[at],
-    left: at % per_row * ((across + gap) / per_row),
+    left: at % per_row * stride,
     is_example: asked.has_example and at == 0,
   })
 
+  rows = break_into_rows(cells, per_row, asked, given)
+  prove needed.top >= working.frame.top and needed.bottom <= working.frame.bottom
+  prove every cell in cells { cell.is_worked_in(given, asked.spare_rows) }
+  prove stride > given.right - given.left >= 0 and per_row * stride <= across + gap
+  prove every index, row in rows { row.fits(across) } by {
+    prove every at, cell in row.cells { cell.left == at * stride } by {
+      prove (index * per_row + at) % per_row == at
+    }
+  }
+
+  rows
+}
+
+fn break_into_rows(cells: [Cell], per_row: Int, asked: Block, given: Area) -> List<Row> {
+  require per_row > 0
+  claim cells_in(result) == cells
+  claim every index, row in result { row.is_part(index, cells, per_row, asked, given) }
+
   var rows = List<Row>()
-  for index, chunk in cells.chunks(per_row) {
+  for index in 0..cells.size.ceil_div(per_row) {
+    invariant rows.size == index and cells_in(rows) == cells[..min(index * per_row, cells.size)]
+    invariant every done, row in rows { row.is_part(done, cells, per_row, asked, given) }
+
+    chunk = cells[index * per_row..min((index + 1) * per_row, cells.size)]
     height = given.height() + label_height + if index == 0 { heading_height } else { 0 }
     rows.push(Row { block: asked, index, room: given, cells: chunk, height })
   }
@@ -81,7 +204,11 @@ pub fn paginate(rows: [Row], page_height: Int) -> List<List<Row>> {
 
 // What's printed in a cell. Pupils see none of the working, except in an example.
 pub fn Cell.shown(self, is_key: Bool) -> List<Mark> {
-  claim if is_key { result == @written }
+  claim if is_key or @is_example { result == @written }
+  claim every mark in @written {
+    if mark.ink == :given { result.has(mark) }
+  }
+
   claim if not is_key and not @is_example {
     every mark in result { mark.ink == :given }
   }

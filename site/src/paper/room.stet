@@ -1,7 +1,7 @@
 // How much room a block leaves for each of its problems.
 import ./marks { Area, Mark }
 
-spec fn holds(room: Area, place: Area) -> Bool {
+pub spec fn holds(room: Area, place: Area) -> Bool {
   room.left <= place.left
     and place.right <= room.right
     and room.top <= place.top
