@@ -62,6 +62,12 @@ spec fn Row.fits(self, across: Int) -> Bool {
     and every at in 1..@cells.size { @cells[at - 1].left + width < @cells[at].left }
 }
 
+spec fn Row.hides_answers(self) -> Bool {
+  every at, cell in @cells {
+    if cell.is_example { @block.has_example and @index == 0 and at == 0 }
+  }
+}
+
 pub fn lay_out(blocks: [Block], version: Sheet, squares: Squares) -> List<List<Row>> {
   claim are_cells_for(
     cells_in(result.flat_map(page => page)),
@@ -70,6 +76,11 @@ pub fn lay_out(blocks: [Block], version: Sheet, squares: Squares) -> List<List<R
   )
   claim every page in result {
     every row in page { row.has_room() and row.fits(squares.across) }
+  }
+
+  // Pupils are shown no working that the teacher didn't ask for.
+  claim every page in result {
+    every row in page { blocks.has(row.block) and row.hides_answers() }
   }
 
   // No page is overfilled.
@@ -90,6 +101,7 @@ pub fn lay_out(blocks: [Block], version: Sheet, squares: Squares) -> List<List<R
       1,
     )
     invariant every row in rows { row.height <= Squares.large.down }
+    invariant every row in rows { blocks.has(row.block) and row.hides_answers() }
     invariant every row in rows { row.has_room() and row.fits(squares.across) }
 
     first_number = 1 + rows.sum(row => row.cells.size)
@@ -126,6 +138,7 @@ fn rows_of(asked: Block, entries: [Entry], first_number: Int, across: Int) -> Li
   }
 
   claim every at, cell in cells_in(result) { cell.is_example == (asked.has_example and at == 0) }
+  claim every row in result { row.hides_answers() }
 
   workings = entries.map(entry => working.of(entry.problem))
   prove every written in workings {
@@ -187,6 +200,18 @@ pub fn paginate(rows: [Row], page_height: Int) -> List<List<Row>> {
     every page in result {
       page.is_empty() or page.sum(row => row.height) <= page_height
     }
+  }
+
+  // No paper is wasted: a page is blank only if there are no rows, and ends only when it's full.
+  claim if rows.is_empty() {
+    result.size == 1
+  } else {
+    every page in result { page.size > 0 }
+  }
+
+  claim every at in 1..result.size {
+    result[at].first() is some(next)
+      and result[at - 1].sum(row => row.height) + next.height > page_height
   }
 
   var full = List<List<Row>>(), current = List<Row>()
