@@ -1,0 +1,63 @@
+// Reads the working back from the page's drawings.
+import json
+import test_tabs { css, open_blank_tab, open_tab }
+import ./paper/working
+import ./worksheet/document { Document }
+
+with test_tabs
+
+test "after a reroll, each version's key draws every step of its own problems" {
+  set_time_limit(120s)
+  tab = open_tab("/")
+  for label in ["Worked key", "Reroll all"] { tab.click(label) }
+  saved = json.decode<Document>(tab.stored(:local, "worksheet") else panic("a reroll is saved"))
+  for version, letter in ["A", "B"] {
+    tab.click(letter)
+    expect tab.count(css(".preview .cell")) == saved.worksheet.sheets[version].entries.size
+    for entry in saved.worksheet.sheets[version].entries {
+      figure = ".preview [aria-label='{entry.problem.question()}']"
+      written = working.of(entry.problem)
+      expect tab.count(css("{figure} > :not(.squares)")) == written.size
+      for mark in written {
+        :text(text) = mark.shape else continue
+
+        // A square is ten units, and text is centered in its squares.
+        (x, y) = (5 * (mark.area.left + mark.area.right), 5 * (mark.area.top + mark.area.bottom))
+        expect tab.texts(css("{figure} text.{mark.ink.name}[x='{x}'][y='{y}']")) == [text]
+      }
+    }
+  }
+}
+
+const one_of_each = `{"worksheet":{"blocks":[`
+  + `{"id":1,"recipe":{"subtraction":{"top_digits":2,"bottom_digits":1}},"count":1},`
+  + `{"id":2,"recipe":{"division":{"dividend_digits":2,"divisor_digits":1}},"count":1},`
+  + `{"id":3,"recipe":{"fractions":{"operation":"add","largest_denominator":4}},"count":1}],`
+  + `"sheets":[{"entries":[`
+  + `{"block_id":1,"problem":{"subtraction":{"top":42,"bottom":7}}},`
+  + `{"block_id":2,"problem":{"division":{"dividend":42,"divisor":3}}},`
+  + `{"block_id":3,"problem":{"fractions":{"left":{"top":1,"bottom":4},"operation":"add",`
+  + `"right":{"top":1,"bottom":4}}}}]}]}}`
+
+test "strikes, brackets, arrows and bars are drawn on their squares" {
+  tab = open_blank_tab()
+  tab.store(:local, "worksheet", one_of_each)
+  tab.visit("/")
+  tab.click("Worked key")
+  for (question, ink, line) in [
+    ("42 − 7", "note", "M-18 9L-12 2"),
+    ("42 − 7", "note", "M-8 9L-2 2"),
+    ("42 ÷ 3", "given", "M-1 10Q3 5 -1 0H20"),
+    ("42 ÷ 3", "note", "M15 11V19m-1.2 -2l1.2 2l1.2 -2"),
+    ("42 ÷ 3", "step", "M0 20H10"),
+    ("42 ÷ 3", "step", "M0 40H20"),
+    ("1/4 + 1/4", "given", "M1 10H9"),
+    ("1/4 + 1/4", "step", "M41 10H49"),
+    ("1/4 + 1/4", "answer", "M61 10H69"),
+  ] {
+    expect tab.count(css(".preview [aria-label='{question}'] path.{ink}[d='{line}']")) == 1
+  }
+
+  // A drawing shows all of its room, from the quotient down to the last difference.
+  expect tab.attribute(css(".preview [aria-label='42 ÷ 3']"), "viewBox") == "-10 -10 30 60"
+}
