@@ -127,6 +127,33 @@ fn expect_the_rest_to_stay(before: Worksheet, change: Change, after: Worksheet) 
   }
 }
 
+// The page asks before a change if the count of locked problems would fall.
+fn expect_lost_locks_to_be_counted(before: Worksheet, after: Worksheet) {
+  var lost = 0
+  for at, was in before.sheets {
+    lost += was.entries.count(entry => entry.is_locked and not after.sheets[at].entries.has(entry))
+  }
+
+  expect before.locked_count() - after.locked_count() == lost
+}
+
+test "the count of locked problems falls by just those that a change drops" (
+  locks: [Bool; 20],
+  pick: Pick,
+  count: Pick,
+) {
+  var before = two_blocks_in_two_versions()
+  for at, it in listed_on(before.sheets) {
+    if locks[at] { before.toggle_lock(at / 10, it) }
+  }
+
+  for change in [Change.update(2, pick, count + 1), Change.remove(1), Change.reroll_all] {
+    var after = copy before
+    after.apply(change, 7)
+    expect_lost_locks_to_be_counted(before, after)
+  }
+}
+
 // With up to five versions, these counts fall on both sides of using up a pool.
 type Few = Int where 2 <= it <= 12
 
@@ -196,4 +223,12 @@ test "a worksheet is written back in the format that it's read in" {
     + `"count":1,"instruction":"","spare_rows":0,"has_example":false}],"sheets":[{"entries":[`
     + `{"block_id":1,"problem":{"addition":{"top":7,"bottom":9}},"is_locked":true}]}]}`
   expect json.encode(json.decode<Worksheet>(saved)) == saved
+}
+
+test "a block that's read with more locked problems than any block can have keeps the first 30" {
+  entries = choices[3][..32].map(it => Entry { block_id: 1, problem: it, is_locked: true })
+  asked = json.encode(Block { id: 1, recipe: recipes[3], count: 2 })
+  saved = `{"blocks":[` + asked + `],"sheets":[{"entries":` + json.encode(entries) + `}]}`
+  found = json.decode<Worksheet>(saved)
+  expect found.blocks[0].count == 30 and found.sheets[0].entries == entries[..30]
 }
