@@ -98,8 +98,8 @@ pub fn Fraction.simplified(self) -> Fraction {
   prove every factor in 2..=@bottom / shared {
     @top / shared % factor != 0 or @bottom / shared % factor != 0
   } by {
-    factors_multiply(@top, shared, factor)
-    factors_multiply(@bottom, shared, factor)  // So their product would divide both,
+    factors_multiply(@top, shared, factor)     // Their product would divide the top,
+    factors_multiply(@bottom, shared, factor)  // and the bottom too,
     prove shared % (shared * factor) != 0      // but it doesn't divide the greatest.
   }
 

@@ -34,7 +34,6 @@ pub fn of(calculation: Calculation) -> List<Mark> {
     :given,
   )
   steps = preparation(calculation) + results(calculation)
-  prove steps.size > 0 and width_of(steps) <= 16
   for at, step in steps[..steps.size - 1] {
     invariant chain.written.size > 0 and chain.end <= 4 + width_of(steps[..at])
 

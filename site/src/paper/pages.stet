@@ -164,6 +164,8 @@ fn rows_of(asked: Block, entries: [Entry], first_number: Int, across: Int) -> Li
   })
 
   rows = break_into_rows(cells, per_row, asked, given)
+
+  // Each working is inside the room, and the rooms of a row start a stride apart.
   prove needed.top >= working.frame.top and needed.bottom <= working.frame.bottom
   prove every cell in cells { cell.is_worked_in(given, asked.spare_rows) }
   prove stride > given.right - given.left >= 0 and per_row * stride <= across + gap

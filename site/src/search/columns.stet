@@ -159,11 +159,7 @@ fn extend_each(
   claim every family in shorter { family.splits_into(result, pairs, after) }
 
   var longer = List<Family>()
-  for at, family in shorter {
-    invariant every done in shorter[..at] { done.splits_into(longer, pairs, after) }
-
-    longer += family.extended(pairs, after)
-  }
+  for family in shorter { longer += family.extended(pairs, after) }
 
   longer
 }
@@ -209,7 +205,6 @@ fn Family.count_where(self, holds: pure fn(Pair) -> Bool) -> Int {
 
   var count = 1
   for place, pairs in @columns {
-    invariant count >= 0
     invariant every numbers: Numbers {
       if counts_all and @allows(numbers) { @index_within(place, numbers) < count }
     }

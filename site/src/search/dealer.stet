@@ -11,6 +11,7 @@ pub type Dealer {
   // The recipes whose problems have all been seen, which saves searching their pools again.
   spent: Set<Recipe> = Set(),
 }
+  // What it remembers of a recipe is never out of date.
   claim every recipe, source in @pools {
     every it: Problem {
       if recipe.can_make(it) { source.has(it) }

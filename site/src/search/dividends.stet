@@ -85,7 +85,6 @@ pub fn Family.member(self, index: Int) -> Division {
   position = @dividends_below(start) + index
   var low = start, high = end
   while high - low > 1 {
-    invariant start <= low <= high <= end
     invariant every problem: Division {
       if @has(problem) and @index_of(problem) == index { low <= problem.dividend < high }
     }

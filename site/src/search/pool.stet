@@ -31,11 +31,7 @@ pub fn Pool.new(recipe: Recipe) -> Pool {
 
   families = families_for(recipe)
   var ends = List<Int>()
-  for at, family in families {
-    invariant are_ends_of(ends, families[..at])
-
-    ends.push((ends.last() else 0) + family.size())
-  }
+  for family in families { ends.push((ends.last() else 0) + family.size()) }
 
   Pool { families, ends }
 }

@@ -11,15 +11,12 @@ pub const most_versions = 6
 
 pub type Worksheet { pub readonly blocks: List<Block>, pub readonly sheets: List<Sheet> }
   claim @blocks.size <= most_blocks and 1 <= @sheets.size <= most_versions
-  // allow(slow-guard): there are at most 12 blocks.
   claim every later in 0..@blocks.size {
     every earlier in 0..later { @blocks[earlier].id != @blocks[later].id }
   }
   // Every problem belongs to a block, and has the traits that the block asks for.
-  // allow(slow-guard): there are at most 12 blocks and 6 sheets.
   claim every version in @sheets { version.follows(@blocks) }
   // No block has more problems than it asks for.
-  // allow(slow-guard): there are at most 12 blocks and 6 sheets.
   claim every version in @sheets { version.is_within(@blocks) }
 
 // A worksheet as a file or the browser holds it, where a block may have too many problems.
@@ -263,6 +260,8 @@ fn Worksheet.unshare(edit self, version: Int, places: [Int], edit source: Dealer
 
   // Sharing is better than a short block, so one may take what a swap gave up.
   @sheets[version].top_up(@blocks, edit source)
+
+  // No problem has gone out of use, and none is newly shared.
   prove every it: Problem {
     if old @uses(it) { @uses(it) }
   }
@@ -276,6 +275,7 @@ fn Worksheet.unshare(edit self, version: Int, places: [Int], edit source: Dealer
     if old @has_used_up(it) { @has_used_up(it) }
   }
 
+  // A block that was short had used up its problems, so whatever it took is fair.
   prove every it in @blocks {
     if old @sheets[version].count_in(it.id) < it.count { old @has_used_up(it) }
   }
@@ -284,6 +284,7 @@ fn Worksheet.unshare(edit self, version: Int, places: [Int], edit source: Dealer
     @is_fair(version, @sheets[version].entries[at])
   }
 
+  // A problem that couldn't be swapped had no unused one to give way to.
   prove every it: Problem {
     if swapped.has(it) or elsewhere.has(it) { @uses(it) }
   }
@@ -348,6 +349,8 @@ pub fn Worksheet.update_block(edit self, changed: Block, seed: Int) {
   var source = @dealer(seed)
   @blocks[at] = changed
   for edit version in @sheets { version.adapt_to(changed, has_new_traits, edit source) }
+
+  // Adapting keeps the locks, and what it deals is among what's then checked for sharing.
   spec adapted = @sheets
   prove every version, was in old @sheets { adapted[version].keeps_locks(was, changed) }
   prove every version, was in old @sheets { adapted[version].keeps_other_blocks(was, changed.id) }

@@ -8,10 +8,7 @@ proof fn lists_once(blocks: [Block], version: Sheet, entry: Entry) {
 
   prove version.entries.count(it => it == entry) == 1
 
-  if blocks.last() is some(last) {
-    lists_once(blocks[..blocks.size - 1], version, entry)
-    prove entries_for(version, last).count(it => it == entry) == Int(last.id == entry.block_id)
-  }
+  if blocks.last() is some(last) { lists_once(blocks[..blocks.size - 1], version, entry) }
 }
 
 proof fn counts_by_rows(rows: [Row]) {

@@ -37,8 +37,8 @@ proof fn tallies_a_sum(problem: addition.Addition) {
   claim tally.regroupings == problem.carries()
 
   tallies_carries(problem, width)
-  has_no_more_digits(problem.top, width)
-  has_no_more_digits(problem.bottom, width)
+  has_no_more_digits(problem.top, width)     // Nothing is left of the top,
+  has_no_more_digits(problem.bottom, width)  // or of the bottom.
 }
 
 proof fn tallies_a_difference(problem: subtraction.Subtraction) {
@@ -49,9 +49,8 @@ proof fn tallies_a_difference(problem: subtraction.Subtraction) {
 
   tallies_borrows(problem, width)
   tallies_zeros(problem, width)
-  has_no_more_digits(problem.top, width)
-  has_no_more_digits(problem.bottom, width)
-  prove every place in width..digits.most_digits { not problem.must_lend(place) } by { cases place }
+  has_no_more_digits(problem.top, width)     // Nothing is left of the top,
+  has_no_more_digits(problem.bottom, width)  // or of the bottom.
 }
 
 proof fn has_no_more_digits(number: Whole, width: Length) {
@@ -59,6 +58,7 @@ proof fn has_no_more_digits(number: Whole, width: Length) {
   claim digits.down_to(number, width) == 0
 }
 
+// This and the next follow the invariants of the written methods, a column at a time.
 proof fn tallies_carries(problem: addition.Addition, width: Int) {
   require 0 <= width <= digits.most_digits
 
@@ -72,7 +72,7 @@ proof fn tallies_carries(problem: addition.Addition, width: Int) {
   if width > 0 {
     tallies_carries(problem, width - 1)
     digits.moves_a_place_left(problem.top, width - 1)
-    digits.moves_a_place_left(problem.bottom, width - 1)
+    digits.moves_a_place_left(problem.bottom, width - 1)  // The two numbers keep in step.
   }
 }
 
@@ -90,7 +90,7 @@ proof fn tallies_borrows(problem: subtraction.Subtraction, width: Int) {
   if width > 0 {
     tallies_borrows(problem, width - 1)
     digits.moves_a_place_left(problem.top, width - 1)
-    digits.moves_a_place_left(problem.bottom, width - 1)
+    digits.moves_a_place_left(problem.bottom, width - 1)  // The two numbers keep in step.
   }
 }
 
@@ -107,14 +107,9 @@ proof fn tallies_zeros(problem: subtraction.Subtraction, width: Int) {
     tallies_borrows(problem, width - 1)
     tallies_zeros(problem, width - 1)
     lends_to_a_small_digit(problem, width - 1)
-    prove digits.down_to(problem.top, width - 1) % 10 == digits.at(problem.top, width - 1) by {
-      cases width
-    }
+    prove digits.down_to(problem.top, width - 1) % 10 == digits.at(problem.top, width - 1)
 
-    prove digits.down_to(problem.bottom, width - 1) % 10
-        == digits.at(problem.bottom, width - 1) by {
-      cases width
-    }
+    prove digits.down_to(problem.bottom, width - 1) % 10 == digits.at(problem.bottom, width - 1)
   }
 }
 

@@ -61,11 +61,7 @@ proof fn counts_by_quotients(family: Family, quotient: Int, left: Int) {
 
   if left > 0 {
     counts_by_quotients(family, quotient, left - 1)
-    prove (quotient * family.divisor + left - 1) / family.divisor == quotient
-    prove (quotient * family.divisor + left - 1) % family.divisor == left - 1
   } else if quotient > 0 {
     counts_by_quotients(family, quotient - 1, family.divisor)
-    prove family.quotient_count(quotient)
-      == family.quotient_count(quotient - 1) + Int(family.allows_quotient(quotient - 1))
   }
 }
