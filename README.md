@@ -28,16 +28,27 @@ The browser keeps your worksheet, and the File menu saves or opens one. Undo goe
 
 | Rule | Proved | Only tested |
 |-|-|-|
-| Every problem has the traits that its block asks for. | A worksheet can't hold a problem that fails its block's check of traits. That check's counts of carries and borrows agree with a second method, by digit sums. | That the check means what each trait's name says, and that each button sets its trait. |
-| Every answer is exact. | The columns' digits make the sum or the difference. Long division's digits and its remainder make the dividend, and that remainder is less than the divisor. A fraction's answer is exact and in lowest terms. | Writing those digits and steps in the right squares, and drawing them. |
-| No problem repeats on a sheet. | No version holds the same problem twice, even in different blocks. | That a sum or a product that's turned round, as 58 + 27 is of 27 + 58, is seen as the same. |
-| No version is dealt another's problem while an unused one would do. | The set that tracks the problems in use treats two as the same exactly when a sheet does. Swapping out shared problems leaves the locked ones, and those that a block already had if it wasn't rerolled. | The rule itself, after each of a run of random changes. Also that a reroll takes unused problems first, that avoiding other versions leaves no block short, and that a change swaps only what it dealt. |
-| A block that can't find enough says so. | A block has a notice exactly when it has fewer problems than it asks for. | That the notice is shown, with the right reason, and that a block is short only when no more can be made. The constructions of whole-number problems are compared with trying every number, at sizes where that's possible. |
-| Locked problems survive every reroll. | After any reroll, each locked problem is in its place and still locked, and no sheet has fewer problems. | That a reroll changes the unlocked problems that it's meant to, and no others. |
-| There's the right room for working. | The room that's worked out for some marks is the smallest that holds them all. Breaking rows into pages keeps them all in order, and overfills no page if each row fits on one. A pupil's problem shows only the marks that are labeled as given, unless it's an example. | Collecting and labeling those marks, that each row does fit, and the printed sizes. |
+| Every problem has the traits that its block asks for. | A worksheet can't hold a problem that fails its block's check of traits. That check passes exactly the problems that have them: the lengths, carries, borrows, borrowing across zero, a remainder, a zero in the quotient, the denominators, simplifying and an answer over one. | That each button sets its trait, and the words that describe a block. |
+| Every answer is exact. | Each column's digit, carry and borrow is right, and the digits make the sum or the difference. Each step of a long division has the right part, product and difference, and they make the quotient and the remainder. A fraction's common denominator is the least one, and its answer is exact and in lowest terms. | Writing those in the right squares. Every mark of a whole-number key is compared with a plain model, on generated and awkward numbers. The chain of every possible fraction problem is read back and worked out. |
+| No problem repeats on a sheet. | No version holds the same problem twice, even in different blocks. A sum or a product that's turned round, as 58 + 27 is of 27 + 58, counts as the same, and nothing else does. | |
+| No version is dealt another's problem while an unused one would do. | After any change but a single problem's reroll, a problem that it dealt is on another version only if all that its block could have are in use. | When a single problem's reroll may share, and that a reroll takes unused problems before those that it's replacing. |
+| A block has as many problems as it asks for, or says that it can't find enough. | No block has more than its count. After any change, a block is short only if all that it could have are on that sheet, so avoiding other versions never leaves one short. A block has a notice exactly when it's short. | That the notice is shown, with the right reason, and the count of different problems on a block's card. That count is compared with trying every number, at sizes where that's possible. |
+| Locked problems survive every reroll. | After any reroll, each problem that's locked or outside its scope is in its place, unchanged, and no sheet has fewer problems. Changing a block keeps its locked problems that have the new traits, or is left full of them if its count is too small for all. Adding, changing, moving or removing a block or a version keeps the others' problems and locks. | That a reroll does change the unlocked problems in its scope, and that a new count keeps the unlocked ones that fit. That the page asks before it drops a locked problem, and that trimming a file keeps them. |
+| There's the right room for working. | Each of a version's problems is laid out just once, in order, and numbered from 1. Its working and its spare rows are inside its room, which is the same size throughout its block. Rooms are between the margins and clear of each other. No page is overfilled, or ends while the next row would fit. The area that's worked out for some marks is the smallest that holds them. | That a block's room is no larger than that area and its spare rows, and the printed sizes. |
+| Only the key gives answers away. | The key shows every mark. A pupil's problem shows just those that are labeled as given, unless it's the first of a block that asks for an example. | Which marks are labeled as given. |
 
-A saved worksheet or a file is checked for traits and repeats as it's read, and refused if it fails.
-All that's drawn, and every control, is only tested.
+"All that a block could have" means every problem with its traits, apart from those that are listed
+below as never made. The constructions are proved to reach each of them, at every size.
+
+### Where the proofs stop
+
+- They cover arithmetic/, search/, worksheet/ and paper/. All that's drawn, every control, saving and
+  Undo are only tested, and so is what editor.stet passes to the proved code.
+- Most are about calls that return. That dealing and laying out never panic is only tested, and an
+  index or a sum that isn't proved safe is checked at run time. `stet prove` also lists three
+  functions that it assumes to return: `working.of`, `after_adding` and `after_subtracting`.
+- A saved worksheet or a file is checked for traits and repeats at run time, as it's read, and refused
+  if it fails. One that has no block over its count is proved to come through trimming unchanged.
 
 ## What the brief left open
 
@@ -55,8 +66,13 @@ All that's drawn, and every control, is only tested.
   that the problems are locked, or that all with their traits are in use.
 - When blocks compete for a few problems, the one that has them keeps them. A block that has none is
   left off the paper.
+- If a file or a saved worksheet has more problems in a block than it asks for, the last unlocked ones
+  are dropped as it's read. If more than its count are locked, the count goes up to keep them, as far
+  as 30. Any problems that it lacks are dealt.
 - A carry out of the last column counts. A borrow is across zero when a 0 on top has to lend, so
   503 − 278 is and 530 − 218 isn't. A zero at the end of a quotient counts as a zero in it.
+- An answer needs simplifying if it isn't in lowest terms as it first comes out: over the least common
+  denominator, or multiplied straight across. So 4/4 does, and it isn't over one.
 - Some problems are never made or counted: a difference of 0, dividing by 1 or 10, and a long
   division whose quotient is 1. Fractions are proper, and in lowest terms unless they're added or
   subtracted over the same denominator.
@@ -67,7 +83,8 @@ All that's drawn, and every control, is only tested.
 
 ## The code
 
-It's all in site/src. The first four folders have no vars or views.
+It's all in site/src. The first four folders have no vars or views, and the longer lemmas are in
+search/proofs/ and paper/proofs/.
 
 | | |
 |-|-|
