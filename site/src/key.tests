@@ -9,7 +9,12 @@ with test_tabs
 test "after a reroll, each version's key draws every step of its own problems" {
   set_time_limit(120s)
   tab = open_tab("/")
-  for label in ["Worked key", "Reroll all"] { tab.click(label) }
+
+  // A product's working has terms that are wider than a square.
+  for label in ["Block 4: Fractions", "Operation: ×", "Worked key", "Reroll all"] {
+    tab.click(label)
+  }
+
   saved = json.decode<Document>(tab.stored(:local, "worksheet") else panic("a reroll is saved"))
   for version, letter in ["A", "B"] {
     tab.click(letter)
