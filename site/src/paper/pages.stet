@@ -83,8 +83,9 @@ pub fn lay_out(blocks: [Block], version: Sheet, squares: Squares) -> List<List<R
     every row in page { blocks.has(row.block) and row.hides_answers() }
   }
 
-  // No page is overfilled.
+  // No page is overfilled, or ends early.
   claim every page in result { page.sum(row => row.height) <= squares.down }
+  claim break_only_when_full(result, squares.down)
 
   // No problem is left off the paper, or printed twice.
   claim if have_own_ids(blocks) and version.follows(blocks) {
@@ -196,6 +197,13 @@ fn break_into_rows(cells: [Cell], per_row: Int, asked: Block, given: Area) -> Li
   rows
 }
 
+spec fn break_only_when_full(laid_out: [List<Row>], page_height: Int) -> Bool {
+  every at in 1..laid_out.size {
+    laid_out[at].first() is some(next)
+      and laid_out[at - 1].sum(row => row.height) + next.height > page_height
+  }
+}
+
 pub fn paginate(rows: [Row], page_height: Int) -> List<List<Row>> {
   claim result.flat_map(page => page) == rows
   claim if every row in rows { row.height <= page_height } {
@@ -211,10 +219,7 @@ pub fn paginate(rows: [Row], page_height: Int) -> List<List<Row>> {
     every page in result { page.size > 0 }
   }
 
-  claim every at in 1..result.size {
-    result[at].first() is some(next)
-      and result[at - 1].sum(row => row.height) + next.height > page_height
-  }
+  claim break_only_when_full(result, page_height)
 
   var full = List<List<Row>>(), current = List<Row>()
   for row in rows {
