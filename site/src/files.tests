@@ -75,3 +75,28 @@ test "a block that's read with too many problems loses its last unlocked ones" {
   tab.click("A")
   expect tab.texts(css(".alert")) == [] and problems(tab).size == max(count, locked)
 }
+
+test "a new worksheet asks before it drops a locked problem" {
+  tab = open_tab("/")
+  before = problems(tab)
+  for label in ["Lock problem 9", "File", "New worksheet"] { tab.click(label) }
+  expect tab.is_visible("Discard 1 locked problem?")
+  tab.click("Cancel")
+  expect tab.count(css(".toast")) == 0
+  tab.reload()
+  expect problems(tab) == before and tab.attribute("Lock problem 9", "aria-pressed") == "true"
+}
+
+test "opening a file asks about the locked problems that it lacks, even if it has as many" {
+  tab = open_tab("/")
+  for label in ["Lock problem 1", "Lock problem 2", "File", "Save as a file"] { tab.click(label) }
+  tab.add_file("two.json", "application/json", tab.downloads()[0].body)
+  for label in ["Lock problem 2", "Lock problem 3"] { tab.click(label) }
+  tab.type("Worksheet file", "two.json")
+  expect tab.is_visible("Discard 1 locked problem?")
+
+  (answer, locked, toasts) = each(("Cancel", "1. 3.", 0), ("Discard", "1. 2.", 1))
+  tab.click(answer)
+  expect tab.texts(css(".locked .problem-number")).join(" ") == locked
+  expect tab.count(css(".toast")) == toasts
+}
