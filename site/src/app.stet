@@ -10,6 +10,14 @@ import ./views/page_settings { PageSettings }
 import ./views/palette { Palette }
 import ./views/printing { Printout }
 import ./views/top_bar { TopBar }
+import ./worksheet/worksheet { Worksheet }
+
+// No change loses a lock unless the teacher agrees, or it's the one that she's unlocking.
+claim before editor.commit(next, _) {
+  Worksheet.locks_lost_in(_, next.worksheet) returned 0
+    or dialog.confirm returned true
+    or Worksheet.toggle_lock called
+}
 
 const config = site.Config { base: "./" }
 

@@ -314,6 +314,46 @@ pub fn Worksheet.locked_count(self) -> Int {
   @sheets.sum(version => version.entries.count(entry => entry.is_locked))
 }
 
+// A problem is listed once for each version that has it locked.
+fn Worksheet.locked_problems(self) -> List<Problem> {
+  claim every it: Problem { result.count(other => other == it) == @locks_on(it) }
+
+  var found = List<Problem>()
+  for version in @sheets {
+    for entry in version.entries {
+      if entry.is_locked { found.push(entry.problem) }
+    }
+  }
+
+  found
+}
+
+spec fn Worksheet.locks_on(self, sought: Problem) -> Int {
+  @sheets.sum(
+    version => version.entries.count(entry => entry.is_locked and entry.problem == sought)
+  )
+}
+
+// How many of the locked problems wouldn't be locked in `next`. It doesn't match up versions, since
+// removing one moves the others along.
+pub fn Worksheet.locks_lost_in(self, next: Worksheet) -> Size {
+  claim (result == 0) == every it: Problem { next.locks_on(it) >= @locks_on(it) }
+
+  var lost = @locked_problems()
+  kept = next.locked_problems()
+  for done, one in kept {
+    invariant every it: Problem {
+      lost.count(other => other == it)
+        == max(@locks_on(it) - kept[..done].count(other => other == it), 0)
+    }
+
+    if lost.find(one) is some(at) { _ = lost.remove(at) }
+  }
+
+  prove if lost.size > 0 { next.locks_on(lost[0]) < @locks_on(lost[0]) }
+  lost.size
+}
+
 // Returns the new block's id, or none if the worksheet is full.
 pub fn Worksheet.add_block(edit self, recipe: Recipe, count: Count, seed: Int) -> Int? {
   claim @has_dealt_fairly(old @sheets)
