@@ -61,7 +61,8 @@ below as never made. The constructions are proved to reach each of them, at ever
   keep, or deal again, the ones that it was replacing. A single problem's reroll takes another
   version's instead, though that leaves its old one unused.
 - New traits deal new problems, but keep a locked one that has them. If a change would drop a locked
-  problem, such as other traits or removing its block, the page asks first.
+  problem, such as other traits, removing its block, a new worksheet or a file that doesn't have it
+  locked, the page asks first.
 - A reroll leaves a problem as it is if there's no other. If nothing changed at all, the page says
   that the problems are locked, or that all with their traits are in use.
 - When blocks compete for a few problems, the one that has them keeps them. A block that has none is

@@ -67,25 +67,28 @@ pub fn redo_change() {
   @saved.set(changed(it => _ = @history.redo(edit it)))
 }
 
-// No reroll drops a locked problem, but other changes can, so they ask first.
-action commit_minding_locks(next: Document) {
+// Makes a change at once, unless it would drop a locked problem. Then it asks first.
+action propose(next: Document, field: Field? = none) {
   skip if running
 
-  before = copy @doc
-  lost = before.worksheet.locked_count() - next.worksheet.locked_count()
-  if lost > 0 {
-    question = "Discard {lost.with_noun("locked problem", "locked problems")}?"
-    detail = "This change leaves no place for {if lost == 1 { "it" } else { "them" }}."
-    if not await dialog.confirm(question, detail: detail, accept: "Discard", is_destructive: true) {
-      return
-    }
+  lost = @doc.worksheet.locks_lost_in(next.worksheet)
+  if lost > 0 and not await may_discard(lost) { return }
+  commit(next, field: field)
+}
 
-    if @doc != before {
-      return toasts.show("Another tab changed the worksheet. Please try again.")
-    }
+fn may_discard(lost: Int) -> Bool {
+  before = copy @doc
+  question = "Discard {lost.with_noun("locked problem", "locked problems")}?"
+  detail = "This change leaves no place for {if lost == 1 { "it" } else { "them" }}."
+  if not await dialog.confirm(question, detail: detail, accept: "Discard", is_destructive: true) {
+    return false
   }
 
-  commit(next)
+  if @doc != before {
+    toasts.show("Another tab changed the worksheet. Please try again.")
+  }
+
+  @doc == before
 }
 
 pub fn reroll(scope: Scope) {
@@ -96,7 +99,7 @@ pub fn reroll(scope: Scope) {
     )
   }
 
-  commit(next)
+  propose(next)
 }
 
 pub fn toggle_lock(chosen: Problem) {
@@ -116,52 +119,57 @@ pub fn add_block(recipe: Recipe, before: Int? = none) {
   var next = copy @doc
   id = next.worksheet.add_block(recipe, presets.kind_of(recipe).count, new_seed()) else return
   next.worksheet.move_block(id, before)
-  commit(next)
+  propose(next)
   @open_block = id
   show_on_paper(id)
   Window.scroll_into_view("block-{id}")
 }
 
 pub fn move_block(id: Int, before: Int?) {
-  commit(changed(it => it.worksheet.move_block(id, before)))
+  propose(changed(it => it.worksheet.move_block(id, before)))
 }
 
 pub fn remove_block(id: Int) {
-  commit_minding_locks(changed(it => it.worksheet.remove_block(id, new_seed())))
+  propose(changed(it => it.worksheet.remove_block(id, new_seed())))
 }
 
 pub fn update_block(asked: Block) {
-  commit_minding_locks(changed(it => it.worksheet.update_block(asked, new_seed())))
+  propose(changed(it => it.worksheet.update_block(asked, new_seed())))
   show_on_paper(asked.id)
 }
 
 pub fn show_version(chosen: Int) { @chosen_version = chosen }
 
 pub fn add_version() {
-  commit(changed(it => it.worksheet.add_version(new_seed())))
+  propose(changed(it => it.worksheet.add_version(new_seed())))
   @chosen_version = @doc.worksheet.sheets.size - 1
 }
 
 pub fn remove_version() {
-  commit_minding_locks(changed(it => it.worksheet.remove_version(@version)))
+  propose(changed(it => it.worksheet.remove_version(@version)))
 }
 
-pub fn set_title(title: Line) { commit(Document { ..@doc, title }, field: :title) }
+pub fn set_title(title: Line) { propose(Document { ..@doc, title }, field: :title) }
 
 pub fn set_instruction(asked: Block, instruction: Line) {
   next = changed(it => it.worksheet.update_block(Block { ..asked, instruction }, new_seed()))
-  commit(next, field: :instruction(asked.id))
+  propose(next, field: :instruction(asked.id))
 }
 
-pub fn set_squares(squares: Squares) { commit(Document { ..@doc, squares }) }
+pub fn set_squares(squares: Squares) { propose(Document { ..@doc, squares }) }
 
-pub fn set_grid(shows_grid: Bool) { commit(Document { ..@doc, shows_grid }) }
+pub fn set_grid(shows_grid: Bool) { propose(Document { ..@doc, shows_grid }) }
 
 // Puts another worksheet in this one's place, as a step that can be undone.
-pub fn load(other: Document) {
+pub action load(other: Document, news: Text) {
+  skip if running
+
   var next = copy other
   next.worksheet.top_up(new_seed())
+  lost = @doc.worksheet.locks_lost_in(next.worksheet)
+  if lost > 0 and not await may_discard(lost) { return }
   commit(next)
   @chosen_version = 0
   @open_block = none
+  toasts.show("{news} Undo brings back the last one.")
 }

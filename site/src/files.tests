@@ -8,7 +8,7 @@ test "a saved file brings back its problems and its locks" {
   tab.click("Reroll all")
   tab.click("Lock problem 9")
   before = problems(tab)
-  for label in ["File", "Save as a file", "File", "New worksheet"] { tab.click(label) }
+  for label in ["File", "Save as a file", "File", "New worksheet", "Discard"] { tab.click(label) }
   expect problems(tab).is_empty() and tab.is_disabled("Print")
   expect tab.is_visible("Add a block, and its problems will appear here.")
 

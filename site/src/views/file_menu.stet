@@ -33,8 +33,7 @@ pub view FileMenu() {
 }
 
 fn start_afresh() {
-  editor.load(Document { worksheet: Worksheet() })
-  toasts.show("Here’s a blank worksheet. Undo brings back the last one.")
+  editor.load(Document { worksheet: Worksheet() }, "Here’s a blank worksheet.")
 }
 
 fn save_file() {
@@ -48,8 +47,7 @@ action open_file(file: File) {
   text = await Files.read_text(file)
   @files_read += 1
   if text is some(contents) and json.try_decode<Document>(contents) is some(opened) {
-    editor.load(opened)
-    toasts.show("The worksheet is open. Undo brings back the last one.")
+    editor.load(opened, "The worksheet is open.")
   } else {
     toasts.show("That file isn’t a worksheet from this page, or it’s damaged.", kind: :error)
   }

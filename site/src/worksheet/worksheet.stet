@@ -310,10 +310,6 @@ pub fn Worksheet.has_short_block(self) -> Bool {
   @sheets.any(version => @blocks.any(it => version.shortfall(it) > 0))
 }
 
-pub fn Worksheet.locked_count(self) -> Int {
-  @sheets.sum(version => version.entries.count(entry => entry.is_locked))
-}
-
 // A problem is listed once for each version that has it locked.
 fn Worksheet.locked_problems(self) -> List<Problem> {
   claim every it: Problem { result.count(other => other == it) == @locks_on(it) }

@@ -127,17 +127,17 @@ fn expect_the_rest_to_stay(before: Worksheet, change: Change, after: Worksheet) 
   }
 }
 
-// The page asks before a change if the count of locked problems would fall.
+// The page asks before a change that loses locks, and says how many.
 fn expect_lost_locks_to_be_counted(before: Worksheet, after: Worksheet) {
   var lost = 0
   for at, was in before.sheets {
     lost += was.entries.count(entry => entry.is_locked and not after.sheets[at].entries.has(entry))
   }
 
-  expect before.locked_count() - after.locked_count() == lost
+  expect before.locks_lost_in(after) == lost
 }
 
-test "the count of locked problems falls by just those that a change drops" (
+test "the locks that count as lost are just those that a change drops" (
   locks: [Bool; 20],
   pick: Pick,
   count: Pick,
