@@ -17,7 +17,8 @@ one has only been tried in Chromium.
 4. **Add versions,** which have the same blocks and their own problems, and look at each worked key.
 5. **Print** the versions and their keys, on A4 or Letter.
 
-The browser keeps your worksheet, and the File menu saves or opens one. Undo goes back 100 changes.
+The browser keeps your worksheet, even through a crash, and the File menu saves or opens one. Undo
+goes back 100 changes, but not past a reload or a change in another tab.
 
     stet run --watch                  # serves the page, and needs Node 22.15 or later
     stet prove --thorough

@@ -5,9 +5,9 @@ import test_tabs { BrowserTab, open_blank_tab, open_tab }
 with test_tabs
 
 fn after_a_crash(tab: BrowserTab) -> BrowserTab {
-  restarted = open_blank_tab(browser: "restarted")
+  restarted = open_tab("/", browser: "restarted")
   for key in tab.stored_keys(:unsent) { restarted.store(:unsent, key, tab.stored(:unsent, key)) }
-  restarted.visit("/")
+  restarted.reload()
   restarted
 }
 
@@ -15,4 +15,33 @@ test "a lock outlasts a crash" {
   tab = open_tab("/")
   tab.click("Lock problem 9")
   expect after_a_crash(tab).attribute("Lock problem 9", "aria-pressed") == "true"
+}
+
+test "a worksheet that an earlier build saved still opens, and gives way to any change" {
+  tab = open_blank_tab()
+  tab.store(
+    :local,
+    "worksheet",
+    `{"worksheet":{"blocks":[],"sheets":[{"entries":[]}]},"title":"Old"}`,
+  )
+  tab.visit("/")
+  expect tab.value("Title") == "Old"
+  tab.type("Title", "New")
+  tab.click("Undo")
+  expect after_a_crash(tab).value("Title") == "Old"
+  tab.click("Redo")
+  tab.reload()
+  expect tab.value("Title") == "New"
+}
+
+test "even the sample can take the place of what an earlier build saved" {
+  tab = open_tab("/")
+  for label in ["File", "Save as a file"] { tab.click(label) }
+  sample = tab.downloads()[0]
+  tab.store(:local, "worksheet", sample.text().replace("Arithmetic practice", "Old"))
+  expect tab.value("Title") == "Old"
+  tab.add_file(sample.name, "application/json", sample.body)
+  tab.type("Worksheet file", sample.name)
+  tab.reload()
+  expect tab.value("Title") == "Arithmetic practice"
 }

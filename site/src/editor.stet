@@ -10,15 +10,26 @@ import ./worksheet/document { Document }
 import ./worksheet/presets
 import ./worksheet/worksheet { Scope }
 
+// This area outlasts a crash of the browser.
 live saved = storage.slot(
+  "worksheet",
+  document.sample(),
+  from_text: document.from_saved,
+  area: :unsent,
+  on.outside_change: forget_history(),
+)
+
+// Earlier builds saved here. It's only read, and only counts until this build saves something.
+live saved_earlier = storage.slot(
   "worksheet",
   document.sample(),
   from_text: document.from_saved,
   on.outside_change: forget_history(),
 )
 
-pub live doc = @saved.value
-pub live is_unreadable = @saved.is_unreadable
+live has_saved = @saved.found is not none or @saved.is_unreadable
+pub live doc = if @has_saved { @saved.value } else { @saved_earlier.value }
+pub live is_unreadable = if @has_saved { @saved.is_unreadable } else { @saved_earlier.is_unreadable }
 
 var chosen_version = 0
 pub live version = min(@chosen_version, @doc.worksheet.sheets.size - 1)
@@ -58,11 +69,13 @@ fn forget_history() {
 }
 
 pub fn undo_change() {
+  if not @can_undo { return }
   @typing_in = none
   @saved.set(changed(it => _ = @history.undo(edit it)))
 }
 
 pub fn redo_change() {
+  if not @can_redo { return }
   @typing_in = none
   @saved.set(changed(it => _ = @history.redo(edit it)))
 }

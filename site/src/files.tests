@@ -1,4 +1,4 @@
-import test_tabs { css, open_blank_tab, open_tab }
+import test_tabs { BrowserTab, TabStorageArea, css, open_tab }
 import ./helpers { problems }
 
 with test_tabs
@@ -29,10 +29,19 @@ test "a file that isn't a worksheet changes nothing" {
   expect problems(tab).size == 22 and tab.is_disabled("Undo")
 }
 
+// Tries it where this build saves, and where earlier ones did.
+fn open_with_saved(text: Str) -> BrowserTab {
+  tab = open_tab("/")
+  tab.store(each(TabStorageArea.unsent, TabStorageArea.local), "worksheet", text, is_heard: false)
+  tab.reload()
+  tab
+}
+
 test "the page says so if what it had saved is damaged" {
-  tab = open_blank_tab()
-  tab.store(:local, "worksheet", "oops")
-  tab.visit("/")
+  tab = open_with_saved("oops")
+
+  // With nothing to undo or redo, these mustn't save the sample in its place.
+  for key in ["ctrl+z", "ctrl+shift+z"] { tab.press(key) }
   expect tab.texts(css(".alert"))
     == ["Your saved worksheet couldn’t be read, so this is the sample."]
   tab.click("Reroll all")
@@ -58,9 +67,7 @@ test "a block that's read with too many problems loses its last unlocked ones" {
     each((2, 0, "9−1 9−2"), (2, 1, "9−1 9−5"), (2, 3, "9−3 9−4 9−5"), (5, 0, "9−1 9−2 9−3 9−4 9−5"))
 
   is_file = each(true, false)
-  tab = open_blank_tab()
-  if not is_file { tab.store(:local, "worksheet", five_problems(count, locked)) }
-  tab.visit("/")
+  tab = if is_file { open_tab("/") } else { open_with_saved(five_problems(count, locked)) }
   if is_file {
     tab.add_file("five.json", "application/json", five_problems(count, locked).bytes)
     tab.type("Worksheet file", "five.json")
@@ -99,4 +106,12 @@ test "opening a file asks about the locked problems that it lacks, even if it ha
   tab.click(answer)
   expect tab.texts(css(".locked .problem-number")).join(" ") == locked
   expect tab.count(css(".toast")) == toasts
+}
+
+test "if the browser has no room to save, the page says so and keeps the change" {
+  tab = open_with_saved(five_problems(5, 0))
+  tab.set_storage_full(true)
+  tab.click("Lock problem 2")
+  expect tab.attribute("Lock problem 2", "aria-pressed") == "true" and problems(tab).size == 5
+  expect tab.screen().contains("Your changes couldn't be saved on this device.")
 }

@@ -15,7 +15,7 @@ test "after a reroll, each version's key draws every step of its own problems" {
     tab.click(label)
   }
 
-  saved = json.decode<Document>(tab.stored(:local, "worksheet") else panic("a reroll is saved"))
+  saved = json.decode<Document>(tab.stored(:unsent, "worksheet") else panic("a reroll is saved"))
   for version, letter in ["A", "B"] {
     tab.click(letter)
     expect tab.count(css(".preview .cell")) == saved.worksheet.sheets[version].entries.size
