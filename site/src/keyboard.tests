@@ -1,0 +1,36 @@
+// Where the focus goes, for someone who has no mouse.
+import test_tabs { BrowserTab, open_tab }
+import ./helpers { problems }
+
+with test_tabs
+
+const one_sum = `"recipe":{"addition":{"top_digits":1,"bottom_digits":1}},"count":1`
+
+// The second block has the four of its problems that need no simplifying, three to a row. Any other
+// is wider, so a reroll leaves two to a row.
+fn open_narrow_fractions(first_block: Str) -> BrowserTab {
+  entries = [(1, 2, 1, 4), (3, 4, 1, 2), (1, 3, 1, 6), (5, 6, 2, 3)].map(((a, b, c, d)) => {
+    `{"block_id":2,"problem":{"fractions":{"left":LEFT,"operation":"subtract","right":RIGHT}}}`
+      .replace("LEFT", "\{\"top\":{a},\"bottom\":{b}}")
+      .replace("RIGHT", "\{\"top\":{c},\"bottom\":{d}}")
+  })
+
+  saved = `{"worksheet":{"blocks":[{"id":1,FIRST},{"id":2,"count":4,"recipe":{"fractions":`
+    + `{"operation":"subtract","largest_denominator":6,"denominators":"related"}}}],`
+    + `"sheets":[{"entries":[ALL]}]}}`
+  tab = open_tab("/")
+  tab.store(
+    :unsent,
+    "worksheet",
+    saved.replace("FIRST", first_block).replace("ALL", entries.join(",")),
+  )
+  tab
+}
+
+test "pressing Enter twice on a problem's Reroll leaves its neighbors alone" {
+  tab = open_narrow_fractions(one_sum)
+  before = problems(tab)
+  tab.focus("Reroll problem 5")
+  for _ in 0..2 { tab.press("enter") }
+  expect problems(tab)[..4] == before[..4]
+}
