@@ -34,3 +34,24 @@ test "pressing Enter twice on a problem's Reroll leaves its neighbors alone" {
   for _ in 0..2 { tab.press("enter") }
   expect problems(tab)[..4] == before[..4]
 }
+
+// This leaves space on the page for just one more row.
+const most_of_a_page =
+  `"recipe":{"addition":{"top_digits":6,"bottom_digits":6,"carries":0}},"count":21`
+
+// This is short until a reroll frees a problem, and then the later ones' numbers go up.
+const one_wanted = `"recipe":{"fractions":{"operation":"subtract","largest_denominator":6,`
+  + `"denominators":"related","simplifying":false}},"count":1`
+
+test "the focus follows a problem to another row, page or number" {
+  tab = open_narrow_fractions(each(one_sum, most_of_a_page, one_wanted))
+  from_the_end = each(0..4)
+  tab.focus("Reroll problem {problems(tab).size - from_the_end}")
+  for (key, tool) in [
+    ("enter", "Reroll"), ("ctrl+z", "Reroll"), ("tab", "Lock"), ("ctrl+shift+z", "Lock"),
+    ("enter", "Lock"),
+  ] {
+    tab.press(key)
+    expect tab.is_focused("{tool} problem {problems(tab).size - from_the_end}")
+  }
+}
