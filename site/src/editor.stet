@@ -55,11 +55,18 @@ fn changed(make_change: fn(edit Document)) -> Document {
   next
 }
 
+// A change can move problems about on the paper, so if one has the focus, it's given back.
+fn save(next: Document) {
+  focused = Window.find(".problem-tools :focus", "id")
+  @saved.set(next)
+  if focused.first() is some((id, _)) { Window.focus(id) }
+}
+
 fn commit(next: Document, field: Field? = none) {
   if next == @doc { return }
   if field is none or field != @typing_in { @history.record(@doc) }
   @typing_in = field
-  @saved.set(next)
+  save(next)
 }
 
 // Undo would otherwise erase what another tab has done.
@@ -71,13 +78,13 @@ fn forget_history() {
 pub fn undo_change() {
   if not @can_undo { return }
   @typing_in = none
-  @saved.set(changed(it => _ = @history.undo(edit it)))
+  save(changed(it => _ = @history.undo(edit it)))
 }
 
 pub fn redo_change() {
   if not @can_redo { return }
   @typing_in = none
-  @saved.set(changed(it => _ = @history.redo(edit it)))
+  save(changed(it => _ = @history.redo(edit it)))
 }
 
 // Makes a change at once, unless it would drop a locked problem. Then it asks first.

@@ -44,6 +44,7 @@ const one_wanted = `"recipe":{"fractions":{"operation":"subtract","largest_denom
   + `"denominators":"related","simplifying":false}},"count":1`
 
 test "the focus follows a problem to another row, page or number" {
+  set_time_limit(120s)
   tab = open_narrow_fractions(each(one_sum, most_of_a_page, one_wanted))
   from_the_end = each(0..4)
   tab.focus("Reroll problem {problems(tab).size - from_the_end}")

@@ -17,8 +17,8 @@ pub table Squares | label: Str | across: Int | down: Int {
 
 pub Squares is Json
 
-// A problem in its place, `left` squares from the margin.
-pub data Cell { number: Int, entry: Entry, written: List<Mark>, left: Int, is_example: Bool }
+// A problem in its place, `left` squares from the margin. `index` counts within its block.
+pub data Cell { number: Int, index: Int, entry: Entry, written: List<Mark>, left: Int, is_example: Bool }
 
 // A block's heading is part of its first row, so it's never left alone at the foot of a page.
 pub data Row { block: Block, index: Int, room: Area, cells: List<Cell>, height: Size }
@@ -158,6 +158,7 @@ fn rows_of(asked: Block, entries: [Entry], first_number: Int, across: Int) -> Li
   stride = (across + gap) / per_row
   cells = List.filled_by(entries.size, at => Cell {
     number: first_number + at,
+    index: at,
     entry: entries[at],
     written: workings[at],
     left: at % per_row * stride,

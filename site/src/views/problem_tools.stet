@@ -6,8 +6,12 @@ import ../paper/pages { Cell }
 pub view ProblemTools(cell: Cell) {
   entry = cell.entry
 
+  // No reroll changes this, though one can change the problem's row, page or number.
+  place = "{entry.block_id}-{cell.index}"
+
   <span class="problem-tools">
     <button
+      id="reroll-{place}"
       class="plain"
       aria-label="Reroll problem {cell.number}"
       data-tip="Reroll this problem"
@@ -17,6 +21,7 @@ pub view ProblemTools(cell: Cell) {
       <Icon name={icons.refresh_cw}/>
     </button>
     <button
+      id="lock-{place}"
       class="plain"
       aria-label="Lock problem {cell.number}"
       aria-pressed={entry.is_locked}
