@@ -1,5 +1,5 @@
 // Where the focus goes, for someone who has no mouse.
-import test_tabs { BrowserTab, open_tab }
+import test_tabs { BrowserTab, css, open_tab }
 import ./helpers { problems }
 
 with test_tabs
@@ -54,5 +54,23 @@ test "the focus follows a problem to another row, page or number" {
   ] {
     tab.press(key)
     expect tab.is_focused("{tool} problem {problems(tab).size - from_the_end}")
+  }
+}
+
+// The bar above the paper stays at the top of the window, with any notices.
+fn focus_below_bar(tab: BrowserTab) -> F64 {
+  bar = tab.bounding_box(css(".pinned"))
+  tab.bounding_box(css(".problem-tools :focus")).y - (bar.y + bar.height)
+}
+
+test "Shift+Tab doesn't go behind the bar above the paper" {
+  set_time_limit(120s)
+  tab = open_tab("/")
+  tab.resize(800, 700)
+  for label in ["Block 2: Subtraction", "Borrows: 0"] { tab.click(label) }
+  tab.focus("Lock problem 16")
+  for _ in 1..2 * 16 {
+    tab.press("shift+tab")
+    expect focus_below_bar(tab) >= 0.0
   }
 }
