@@ -74,3 +74,22 @@ test "Shift+Tab doesn't go behind the bar above the paper" {
     expect focus_below_bar(tab) >= 0.0
   }
 }
+
+test "the focus comes out from behind the tallest bar, in any shape of window" {
+  set_time_limit(120s)
+  no_such_sum = `"recipe":{"addition":{"top_digits":1,"bottom_digits":1,"carries":2}},"count":1`
+  blocks =
+    List.filled_by(12, id => "\{\"id\":{id},{if id < 2 { most_of_a_page } else { no_such_sum }}}")
+  sheets = List<Text>.filled(6, `{"entries":[]}`)
+  saved = `{"worksheet":{"blocks":[` + blocks.join(",") + `],"sheets":[` + sheets.join(",") + "]}}"
+  tab = open_tab("/")
+  tab.store(:unsent, "worksheet", saved)
+  for (width, height) in [(1400, 1000), (900, 600), (800, 700), (320, 640)] {
+    tab.resize(width, height)
+    tab.focus("Lock problem 7")
+    tab.scroll_by(css(".problem-tools :focus"), 0.0, focus_below_bar(tab) + 30.0)
+    expect focus_below_bar(tab) < 0.0
+    tab.press("shift+tab")
+    expect focus_below_bar(tab) >= 0.0
+  }
+}
