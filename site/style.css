@@ -45,7 +45,7 @@
   .top-bar { grid-column: 1 / -1 }
   .sidebar, .desk { overflow-y: auto }
   .sidebar { border-right: 1px solid var(--border) }
-  .desk { scroll-padding: 4rem 0 16rem }
+  .desk { scroll-padding-bottom: 16rem }
 }
 
 .printout { display: none }

@@ -25,3 +25,6 @@
 .notices p { margin: 0 0 0.5rem }
 
 .preview { container-type: inline-size; display: grid; gap: 1rem; padding: 0 }
+
+/* What's scrolled into view stays clear of the bar, even in three rows, and of the notices. */
+.preview :global(:is(button, .instruction)) { scroll-margin-top: calc(10rem + 22dvh) }
