@@ -71,3 +71,10 @@ test "the page fits a phone" {
   expect tab.is_disabled("Add a version")
   expect not tab.overflows_horizontally(css("html, .segmented"))
 }
+
+test "a title in capitals that takes two lines starts inside its page" {
+  tab = open_tab("/")
+  tab.type("Title", "EMMA W. WORM: MAMMOTH HOMEWORK WOW")
+  tab.set_printing(true)
+  expect tab.bounding_boxes(css(".page h2"))[1].y >= tab.bounding_boxes(css(".page"))[1].y
+}
