@@ -78,3 +78,28 @@ test "a title in capitals that takes two lines starts inside its page" {
   tab.set_printing(true)
   expect tab.bounding_boxes(css(".page h2"))[1].y >= tab.bounding_boxes(css(".page"))[1].y
 }
+
+test "the widest title and instruction of any length keep to their own space" {
+  set_time_limit(120s)
+  tab = open_tab("/")
+  tab.click("Block 4: Fractions")
+  for length in [1, 25, 34, 35, 60] {
+    for field in ["Title", "Instruction"] { tab.type(field, "W".repeat(length)) }
+
+    tab.set_printing(true)
+    expect tab.texts(css(".page h2"))[0].size == length
+      and tab.texts(css(".page h3"))[3].size == length
+
+    (titles, lines) = (tab.bounding_boxes(css(".page h2")), tab.bounding_boxes(css(".masthead p")))
+    for at, paper in tab.bounding_boxes(css(".page")) {
+      expect paper.y <= titles[at].y and not titles[at].overlaps(lines[at])
+    }
+
+    others = lines + tab.bounding_boxes(css(".problem-number, .cell > svg"))
+    for heading in tab.bounding_boxes(css(".page h3")) {
+      expect not others.any(other => other.overlaps(heading))
+    }
+
+    tab.set_printing(false)
+  }
+}
