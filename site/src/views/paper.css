@@ -21,7 +21,7 @@ h2, h3, p { margin: 0 }
 
 .masthead {
   display: grid;
-  grid-template: calc(9 * var(--mm)) 1fr / minmax(0, 1fr) auto;
+  grid-template: minmax(calc(9 * var(--mm)), max-content) 1fr / minmax(0, 1fr) auto;
   gap: 0 1em;
   align-items: center;
   height: calc(19 * var(--mm));
