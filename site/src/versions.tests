@@ -96,3 +96,24 @@ test "whatever else stops a reroll, the page's reason covers it" {
   tab.click(each("Reroll block 1", "Reroll all"))
   expect problems(tab) == before and tab.has_text(css(".toast"), nothing_changed)
 }
+
+// The second block has just two problems to choose from. On version B, the first has one of them.
+const short_on_b = `{"worksheet":{"blocks":[`
+  + `{"id":1,"count":1,"recipe":{"fractions":{"operation":"subtract","largest_denominator":4}}},`
+  + `{"id":2,"count":2,"recipe":{"fractions":{"operation":"subtract","largest_denominator":4,`
+  + `"denominators":"related"}}}],"sheets":[`
+  + `{"entries":[{"block_id":1,"problem":{"fractions":`
+  + `{"left":{"top":2,"bottom":3},"operation":"subtract","right":{"top":1,"bottom":3}}}}]},`
+  + `{"entries":[{"block_id":1,"problem":{"fractions":`
+  + `{"left":{"top":1,"bottom":2},"operation":"subtract","right":{"top":1,"bottom":4}}}}]}]}}`
+
+test "a block says that it's short on a version that isn't showing" {
+  tab = open_tab("/")
+  tab.store(:unsent, "worksheet", short_on_b)
+  notices = css(each(".desk .alert", "#block-2 .alert"))
+  reason = "Other blocks have the rest of those with these traits."
+  expect problems(tab).size == 3 and tab.count(notices) == 1
+  expect tab.has_text(notices, "Found 1 of 2 problems for Version B. {reason}")
+  expect read_version(tab, "B").size == 2
+    and tab.has_text(notices, "Found 1 of 2 problems. {reason}")
+}
