@@ -29,11 +29,15 @@ live saved_earlier = storage.slot(
 
 live has_saved = @saved.found is not none or @saved.is_unreadable
 pub live doc = if @has_saved { @saved.value } else { @saved_earlier.value }
-pub live is_unreadable = if @has_saved { @saved.is_unreadable } else { @saved_earlier.is_unreadable }
+
+pub live is_unreadable = if @has_saved {
+  @saved.is_unreadable
+} else {
+  @saved_earlier.is_unreadable
+}
 
 var chosen_version = 0
 pub live version = min(@chosen_version, @doc.worksheet.sheets.size - 1)
-pub live sheet = @doc.worksheet.sheets[@version]
 pub var is_key = false
 pub var open_block: Int? = 1
 

@@ -18,7 +18,14 @@ pub table Squares | label: Str | across: Int | down: Int {
 pub Squares is Json
 
 // A problem in its place, `left` squares from the margin. `index` counts within its block.
-pub data Cell { number: Int, index: Int, entry: Entry, written: List<Mark>, left: Int, is_example: Bool }
+pub data Cell {
+  number: Int,
+  index: Int,
+  entry: Entry,
+  written: List<Mark>,
+  left: Int,
+  is_example: Bool,
+}
 
 // A block's heading is part of its first row, so it's never left alone at the foot of a page.
 pub data Row { block: Block, index: Int, room: Area, cells: List<Cell>, height: Size }

@@ -66,7 +66,7 @@ view Card(asked: Block, number: Int) {
       </button>
     </div>
     if is_open { <BlockEditor asked={asked}/> }
-    if wording.shortage(asked, editor.sheet) is some(notice) {
+    if wording.shortage(asked, editor.doc.worksheet, editor.version) is some(notice) {
       <p class="alert warning">{notice}</p>
     }
   </div>

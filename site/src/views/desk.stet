@@ -44,7 +44,7 @@ view Notices() {
       <p class="alert warning">"Your saved worksheet couldn’t be read, so this is the sample."</p>
     }
     for at, it in editor.doc.worksheet.blocks {
-      notice = wording.shortage(it, editor.sheet) else continue
+      notice = wording.shortage(it, editor.doc.worksheet, editor.version) else continue
       <p class="alert warning">"Block {at + 1}: {notice}"</p>
     }
   </div>

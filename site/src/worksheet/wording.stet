@@ -3,7 +3,7 @@ import ../arithmetic/fractions { Denominators }
 import ../arithmetic/problem { Recipe }
 import ../search/pool { Pool }
 import ./block { Block }
-import ./sheet { Sheet }
+import ./worksheet { Worksheet }
 
 pub fn version_letter(version: Int) -> Text { "ABCDEF"[version..version + 1] }
 
@@ -68,11 +68,11 @@ table denominators(wanted: Denominators?) -> Str {
   some(:unrelated) => "unrelated denominators"
 }
 
-// What a block says if it has fewer problems than it asks for.
-pub fn shortage(asked: Block, version: Sheet) -> Text? {
-  claim (result is not none) == (version.entries_of(asked).size < asked.count)
+// What a block says if it has fewer problems than it asks for, on any version.
+pub fn shortage(asked: Block, made: Worksheet, showing: Int) -> Text? {
+  claim (result is not none) == any it in made.sheets { it.entries_of(asked).size < asked.count }
 
-  found = version.entries_of(asked).size
+  found = made.sheets[showing].entries_of(asked).size
   if found >= asked.count { return none }
   variety = Pool(asked.recipe).variety()
   reason = if variety == 0 {

@@ -52,7 +52,7 @@ test "a block never has too many, and is short only if its whole pool is on the 
   var worksheet = Worksheet()
   for seed, change in changes {
     worksheet.apply(change, seed)
-    for version in worksheet.sheets {
+    for at, version in worksheet.sheets {
       for it in worksheet.blocks {
         expect version.shortfall(it) >= 0
         if version.shortfall(it) == 0 { continue }
@@ -60,7 +60,7 @@ test "a block never has too many, and is short only if its whole pool is on the 
 
         // Its notice blames other blocks only if they do have some.
         has_all = is_used_up(it, version.entries_of(it).map(entry => entry.problem))
-        notice = wording.shortage(it, version) else panic("it's short")
+        notice = wording.shortage(it, worksheet, at) else panic("it's short")
         expect notice.ends_with(
           if has_all {
             "There are no more with these traits."
