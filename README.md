@@ -33,7 +33,7 @@ goes back 100 changes, but not past a reload or a change in another tab.
 | Every answer is exact. | Each column's digit, carry and borrow is right, and the digits make the sum or the difference. Each step of a long division has the right part, product and difference, and they make the quotient and the remainder. A fraction's common denominator is the least one, and its answer is exact and in lowest terms. | Writing those in the right squares. Every mark of a whole-number key is compared with a plain model, on generated and awkward numbers. The chain of every possible fraction problem is read back and worked out. |
 | No problem repeats on a sheet. | No version holds the same problem twice, even in different blocks. A sum or a product that's turned round, as 58 + 27 is of 27 + 58, counts as the same, and nothing else does. | |
 | No version is dealt another's problem while an unused one would do. | After any change but a single problem's reroll, a problem that it dealt is on another version only if all that its block could have are in use. | When a single problem's reroll may share, and that a reroll takes unused problems before those that it's replacing. |
-| A block has as many problems as it asks for, or says that it can't find enough. | No block has more than its count. After any change, a block is short only if all that it could have are on that sheet, so avoiding other versions never leaves one short. A block has a notice exactly when it's short. | That the notice is shown, with the right reason, and the count of different problems on a block's card. That count is compared with trying every number, at sizes where that's possible. |
+| A block has as many problems as it asks for, or says that it can't find enough. | No block has more than its count. After any change, a block is short only if all that it could have are on that sheet, so avoiding other versions never leaves one short. A block has a notice exactly when it's short on any version. | That the notice is shown, with the right reason, and the count of different problems on a block's card. That count is compared with trying every number, at sizes where that's possible. |
 | Locked problems survive every reroll. | After any reroll, each problem that's locked or outside its scope is in its place, unchanged, and no sheet has fewer problems. Changing a block keeps its locked problems that have the new traits, or is left full of them if its count is too small for all. Adding, changing, moving or removing a block or a version keeps the others' problems and locks. | That a reroll does change the unlocked problems in its scope, and that a new count keeps the unlocked ones that fit. That the page asks before it drops a locked problem, and that trimming a file keeps them. |
 | There's the right room for working. | Each of a version's problems is laid out just once, in order, and numbered from 1. Its working and its spare rows are inside its room, which is the same size throughout its block. Rooms are between the margins and clear of each other. No page is overfilled, or ends while the next row would fit. The area that's worked out for some marks is the smallest that holds them. | That a block's room is no larger than that area and its spare rows, and the printed sizes. |
 | Only the key gives answers away. | The key shows every mark. A pupil's problem shows just those that are labeled as given, unless it's the first of a block that asks for an example. | Which marks are labeled as given. |
@@ -67,7 +67,8 @@ below as never made. The constructions are proved to reach each of them, at ever
 - A reroll leaves a problem as it is if there's no other. If nothing changed at all, the page says
   that the problems are locked, or that all with their traits are in use.
 - When blocks compete for a few problems, the one that has them keeps them. A block that has none is
-  left off the paper.
+  left off the paper. A notice is about the version that's showing, or if that one is full, it names
+  the first that's short.
 - If a file or a saved worksheet has more problems in a block than it asks for, the last unlocked ones
   are dropped as it's read. If more than its count are locked, the count goes up to keep them, as far
   as 30. Any problems that it lacks are dealt.

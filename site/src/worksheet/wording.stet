@@ -72,8 +72,9 @@ table denominators(wanted: Denominators?) -> Str {
 pub fn shortage(asked: Block, made: Worksheet, showing: Int) -> Text? {
   claim (result is not none) == any it in made.sheets { it.entries_of(asked).size < asked.count }
 
-  found = made.sheets[showing].entries_of(asked).size
-  if found >= asked.count { return none }
+  first_short = try made.sheets.find_where(it => it.shortfall(asked) > 0)
+  version = if made.sheets[showing].shortfall(asked) > 0 { showing } else { first_short }
+  found = made.sheets[version].entries_of(asked).size
   variety = Pool(asked.recipe).variety()
   reason = if variety == 0 {
     "No problem has all these traits, so loosen one."
@@ -83,5 +84,6 @@ pub fn shortage(asked: Block, made: Worksheet, showing: Int) -> Text? {
     "Other blocks have the rest of those with these traits."
   }
 
-  "Found {found} of {asked.count.with_noun("problem", "problems")}. {reason}"
+  whose = if version == showing { "" } else { " for {version_name(version)}" }
+  "Found {found} of {asked.count.with_noun("problem", "problems")}{whose}. {reason}"
 }
