@@ -26,6 +26,16 @@ pub fn sample() -> Document {
 // gone. The seed is fixed, so every tab gets the same ones.
 pub fn from_saved(text: Str) -> Document? {
   claim if result is some(it) { it.worksheet.is_filled() }
+  spec decoded = json.try_decode<Document>(text)
+  claim (result is none) == (decoded is none)
+
+  // It changes nothing that was read.
+  claim if decoded is some(was) and result is some(now) {
+    now == Document { ..was, worksheet: now.worksheet }
+      and now.worksheet.blocks == was.worksheet.blocks
+      and now.worksheet.sheets.size == was.worksheet.sheets.size
+      and every at, version in was.worksheet.sheets { now.worksheet.sheets[at].extends(version) }
+  }
 
   var found = try json.try_decode<Document>(text)
   if found.worksheet.has_short_block() { found.worksheet.top_up(0) }

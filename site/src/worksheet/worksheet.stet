@@ -302,11 +302,24 @@ fn Worksheet.problems_elsewhere(self, version: Int) -> ProblemSet {
 
 pub fn Worksheet.toggle_lock(edit self, version: Int, chosen: Problem) {
   claim if old @is_filled() { @is_filled() }
+  claim @blocks == old @blocks and @sheets.size == old @sheets.size
+
+  // It changes that one lock, on that one version, and nothing else.
+  claim every other, was in old @sheets {
+    @sheets[other].entries.size == was.entries.size and every at, entry in was.entries {
+      is_chosen = other == version and entry.problem == chosen
+      @sheets[other].entries[at] == Entry { ..entry, is_locked: entry.is_locked != is_chosen }
+    }
+  }
 
   @sheets[version].toggle_lock(chosen)
 }
 
 pub fn Worksheet.has_short_block(self) -> Bool {
+  claim result == any version in @sheets {
+    any it in @blocks { version.count_in(it.id) < it.count }
+  }
+
   @sheets.any(version => @blocks.any(it => version.shortfall(it) > 0))
 }
 
@@ -357,6 +370,8 @@ pub fn Worksheet.add_block(edit self, recipe: Recipe, count: Count, seed: Int) -
   claim (result is none) == (old @blocks.size == most_blocks)
   claim if result is some(added) {
     @blocks == old @blocks + [Block { id: added, recipe, count }]
+  } else {
+    self == old self
   }
 
   claim @sheets.size == old @sheets.size
@@ -406,6 +421,7 @@ pub fn Worksheet.update_block(edit self, changed: Block, seed: Int) {
 pub fn Worksheet.remove_block(edit self, id: Int, seed: Int) {
   claim @has_dealt_fairly(old @sheets)
   claim if old @is_filled() { @is_filled() }
+  claim @blocks == (old @blocks).filter(it => it.id != id)
   claim @sheets.size == old @sheets.size
   claim every version, was in old @sheets { @sheets[version].keeps_other_blocks(was, id) }
 
@@ -418,7 +434,7 @@ pub fn Worksheet.remove_block(edit self, id: Int, seed: Int) {
 // Puts a block just before the one whose id is `before`, or else last.
 pub fn Worksheet.move_block(edit self, id: Int, before: Int?) {
   claim if old @is_filled() { @is_filled() }
-  claim @sheets == old @sheets
+  claim @sheets == old @sheets and is_permutation(@blocks, old @blocks)
 
   moved = @blocks.remove(@blocks.find_where(it => it.id == id) else return)
   @blocks.insert(@blocks.find_where(it => it.id == before) else @blocks.size, moved)
@@ -437,8 +453,11 @@ pub fn Worksheet.add_version(edit self, seed: Int) {
 
 pub fn Worksheet.remove_version(edit self, version: Int) {
   claim if old @is_filled() { @is_filled() }
+  claim @blocks == old @blocks
   claim if old @sheets.size > 1 {
     @sheets == (old @sheets)[..version] + (old @sheets)[version + 1..]
+  } else {
+    @sheets == old @sheets
   }
 
   if @sheets.size > 1 { _ = @sheets.remove(version) }
