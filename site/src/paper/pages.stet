@@ -75,6 +75,12 @@ spec fn Row.hides_answers(self) -> Bool {
   }
 }
 
+spec fn have_one_room_a_block(rows: [Row]) -> Bool {
+  every row in rows {
+    every other in rows { other.block.id != row.block.id or other.room == row.room }
+  }
+}
+
 pub fn lay_out(blocks: [Block], version: Sheet, squares: Squares) -> List<List<Row>> {
   claim are_cells_for(
     cells_in(result.flat_map(page => page)),
@@ -84,6 +90,8 @@ pub fn lay_out(blocks: [Block], version: Sheet, squares: Squares) -> List<List<R
   claim every page in result {
     every row in page { row.has_room() and row.fits(squares.across) }
   }
+
+  claim if have_own_ids(blocks) { have_one_room_a_block(result.flat_map(page => page)) }
 
   // Pupils are shown no working that the teacher didn't ask for.
   claim every page in result {
@@ -109,6 +117,8 @@ pub fn lay_out(blocks: [Block], version: Sheet, squares: Squares) -> List<List<R
       1,
     )
     invariant every row in rows { row.height <= Squares.large.down }
+    invariant every row in rows { blocks[..done].has(row.block) }
+    invariant if have_own_ids(blocks) { have_one_room_a_block(rows) }
     invariant every row in rows { blocks.has(row.block) and row.hides_answers() }
     invariant every row in rows { row.has_room() and row.fits(squares.across) }
 

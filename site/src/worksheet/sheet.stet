@@ -117,6 +117,10 @@ pub spec fn Sheet.extends(self, earlier: Sheet) -> Bool {
 // there were more of those than it asks for, then it's full of them.
 pub spec fn Sheet.keeps_locks(self, earlier: Sheet, block: Block) -> Bool {
   if earlier.locked_for(block) > block.count { return @locked_for(block) >= block.count }
+  @has_locks_of(earlier, block)
+}
+
+pub spec fn Sheet.has_locks_of(self, earlier: Sheet, block: Block) -> Bool {
   every entry in earlier.entries {
     if entry.is_locked and entry.suits(block) { @entries.has(entry) }
   }
@@ -300,6 +304,7 @@ pub fn Sheet.trim(edit self, block: Block) {
   spec suitable = (old @entries).count(entry => entry.suits(block))
   claim @count_in(block.id) == min(block.count, suitable) <= old @count_in(block.id)
   claim if @count_in(block.id) == old @count_in(block.id) { self == old self }
+  claim every it: Block { @locked_for(it) <= old @locked_for(it) }
   claim @keeps_locks(old self, block) and @keeps_other_blocks(old self, block.id)
   claim every id: Int { id == block.id or @count_in(id) == old @count_in(id) }
   claim every entry in @entries {
@@ -315,7 +320,7 @@ pub fn Sheet.trim(edit self, block: Block) {
     invariant min(block.count, suitable) <= @count_in(block.id) <= suitable
     invariant if @count_in(block.id) == old @count_in(block.id) { self == old self }
     invariant every entry in @entries { entry.block_id != block.id or entry.suits(block) }
-    invariant @locked_for(block) <= old @locked_for(block)
+    invariant every it: Block { @locked_for(it) <= old @locked_for(it) }
     invariant @keeps_locks(old self, block) and @keeps_other_blocks(old self, block.id)
 
     last = @entries.find_last_where(entry => entry.block_id == block.id) else break
@@ -349,9 +354,22 @@ pub fn Sheet.trimmed(self, blocks: [Block]) -> Sheet {
   claim result.is_within(blocks)
   claim if have_own_ids(blocks) and @follows(blocks) and @is_within(blocks) { result == self }
   claim every entry in result.entries { @entries.has(entry) }
+  claim every block in blocks {
+    if have_own_ids(blocks) and @locked_for(block) <= block.count {
+      result.has_locks_of(self, block)
+    }
+  }
 
   var rest = self
-  for block in blocks { rest.trim(block) }
+  for block in blocks {
+    invariant every it: Block { rest.locked_for(it) <= @locked_for(it) }
+    invariant every it in blocks {
+      if have_own_ids(blocks) and @locked_for(it) <= it.count { rest.has_locks_of(self, it) }
+    }
+
+    rest.trim(block)
+  }
+
   rest
 }
 

@@ -44,6 +44,13 @@ fn Saved.trimmed(self) -> Worksheet {
     result.blocks == @blocks and result.sheets == @sheets
   }
 
+  // No locked problem is dropped, unless its block has more of them than any block can hold.
+  claim result.sheets.size == @sheets.size and every at, was in @sheets {
+    every it in @blocks {
+      if was.locked_for(it) <= block.most_problems { result.sheets[at].has_locks_of(was, it) }
+    }
+  }
+
   blocks = @blocks.map(it => Block { ..it, count: @count_for(it) })
   Worksheet { blocks, sheets: @sheets.map(version => version.trimmed(blocks)) }
 }
@@ -51,6 +58,10 @@ fn Saved.trimmed(self) -> Worksheet {
 fn Saved.count_for(self, asked: Block) -> Count {
   claim if every version in @sheets { version.count_in(asked.id) <= asked.count } {
     result == asked.count
+  }
+
+  claim every version in @sheets {
+    result >= min(version.locked_for(asked), block.most_problems)
   }
 
   var count: Int = asked.count
