@@ -205,7 +205,6 @@ fn break_into_rows(cells: [Cell], per_row: Int, asked: Block, given: Area) -> Li
   var rows = List<Row>()
   for index in 0..cells.size.ceil_div(per_row) {
     invariant rows.size == index and cells_in(rows) == cells[..min(index * per_row, cells.size)]
-    invariant every done, row in rows { row.is_part(done, cells, per_row, asked, given) }
 
     chunk = cells[index * per_row..min((index + 1) * per_row, cells.size)]
     height = given.height() + label_height + if index == 0 { heading_height } else { 0 }

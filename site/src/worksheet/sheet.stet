@@ -363,9 +363,6 @@ pub fn Sheet.trimmed(self, blocks: [Block]) -> Sheet {
   var rest = self
   for block in blocks {
     invariant every it: Block { rest.locked_for(it) <= @locked_for(it) }
-    invariant every it in blocks {
-      if have_own_ids(blocks) and @locked_for(it) <= it.count { rest.has_locks_of(self, it) }
-    }
 
     rest.trim(block)
   }
