@@ -8,6 +8,21 @@ written solutions take.
 It's written in Stet, and runs in the browser with no server. Stet's pages are experimental, and this
 one has only been tried in Chromium.
 
+## Questions for the owner
+
+- **Should a block give up problems that a narrower one needs?** It doesn't. With 20 one-digit sums
+  and then 20 that carry, the second block is usually short, and says so, though both could be full.
+- **Should versions that share problems get a notice?** They don't, even when one version's worked
+  example answers another's problem, or a lower count has left enough to go round.
+- **Should New worksheet and Open a file always ask?** They ask only about locked problems. The rest
+  can be had back by Undo, until a reload or a change in another tab.
+- **Should a version keep its letter?** Removing A turns B into A, so a key that's printed after that
+  has another letter than a sheet that was printed before.
+- **Should an overfull file be refused?** It's trimmed with no notice, even of locked problems past a
+  block's 30th, and one with tens of thousands of problems freezes the page while it's checked.
+- **Should the page offer an unreadable saved worksheet as a file?** It warns, and shows the sample.
+  The text stays in the browser's storage, where a teacher can't reach it.
+
 ## Using it
 
 1. **Add a block.** Click a tile, drag one onto the paper, or pick from "What did they find hard?".
@@ -34,8 +49,8 @@ goes back 100 changes, but not past a reload or a change in another tab.
 | No problem repeats on a sheet. | No version holds the same problem twice, even in different blocks. A sum or a product that's turned round, as 58 + 27 is of 27 + 58, counts as the same, and nothing else does. | |
 | No version is dealt another's problem while an unused one would do. | After any change but a single problem's reroll, a problem that it dealt is on another version only if all that its block could have are in use. | When a single problem's reroll may share, and that a reroll takes unused problems before those that it's replacing. |
 | A block has as many problems as it asks for, or says that it can't find enough. | No block has more than its count. After any change, a block is short only if all that it could have are on that sheet, so avoiding other versions never leaves one short. A block has a notice exactly when it's short on any version. | That the notice is shown, with the right reason, and the count of different problems on a block's card. That count is compared with trying every number, at sizes where that's possible. |
-| Locked problems survive every reroll. | After any reroll, each problem that's locked or outside its scope is in its place, unchanged, and no sheet has fewer problems. Changing a block keeps its locked problems that have the new traits, or is left full of them if its count is too small for all. Adding, changing, moving or removing a block or a version keeps the others' problems and locks. | That a reroll does change the unlocked problems in its scope, and that a new count keeps the unlocked ones that fit. That the page asks before it drops a locked problem, and that trimming a file keeps them. |
-| There's the right room for working. | Each of a version's problems is laid out just once, in order, and numbered from 1. Its working and its spare rows are inside its room, which is the same size throughout its block. Rooms are between the margins and clear of each other. No page is overfilled, or ends while the next row would fit. The area that's worked out for some marks is the smallest that holds them. | That a block's room is no larger than that area and its spare rows, and the printed sizes. |
+| Locked problems survive every reroll. | After any reroll, each problem that's locked or outside its scope is in its place, unchanged, and no sheet has fewer problems. Changing a block keeps its locked problems that have the new traits, or is left full of them if its count is too small for all. Adding, changing, moving or removing a block or a version keeps the others' problems and locks. Locking changes just that lock. Trimming a file keeps each block's locked problems, if it has at most 30. Apart from unlocking, Undo and Redo, the page makes a change only if it counted no lost locks, or the teacher said yes. That count is 0 just when each problem is still locked on as many versions. | That a reroll does change the unlocked problems in its scope, and that a new count keeps the unlocked ones that fit. That lost locks are counted from the worksheet that's showing, and the number in the question. |
+| There's the right room for working. | Each of a version's problems is laid out just once, in order, and numbered from 1. Its working and its spare rows are inside its room, which is the same size throughout its block. Rooms are between the margins and clear of each other. No page is overfilled, or ends while the next row would fit. The area that's worked out for some marks is the smallest that holds them. | That a block's room is no larger than that area and its spare rows, the printed sizes, and that a title and an instruction fit. |
 | Only the key gives answers away. | The key shows every mark. A pupil's problem shows just those that are labeled as given, unless it's the first of a block that asks for an example. | Which marks are labeled as given. |
 
 "All that a block could have" means every problem with its traits, apart from those that are listed
@@ -43,8 +58,11 @@ below as never made. The constructions are proved to reach each of them, at ever
 
 ### Where the proofs stop
 
-- They cover arithmetic/, search/, worksheet/ and paper/. All that's drawn, every control, saving and
-  Undo are only tested, and so is what editor.stet passes to the proved code.
+- They cover arithmetic/, search/, worksheet/ and paper/, and when editor.stet may call `commit`. All
+  that's drawn, every control, the focus, saving and Undo are only tested, and so is what editor.stet
+  passes to the proved code.
+- Tests check that the worksheet is saved where a crash can't take it. A real crash has only been
+  tried by hand. If two tabs save in the same instant, the later one wins.
 - Most are about calls that return. That dealing and laying out never panic is only tested, and an
   index or a sum that isn't proved safe is checked at run time. `stet prove` also lists three
   functions that it assumes to return: `working.of`, `after_adding` and `after_subtracting`.
