@@ -8,21 +8,6 @@ written solutions take.
 It's written in Stet, and runs in the browser with no server. Stet's pages are experimental, and this
 one has only been tried in Chromium.
 
-## Questions for the owner
-
-- **Should a block give up problems that a narrower one needs?** It doesn't. With 20 one-digit sums
-  and then 20 that carry, the second block is usually short, and says so, though both could be full.
-- **Should versions that share problems get a notice?** They don't, even when one version's worked
-  example answers another's problem, or a lower count has left enough to go round.
-- **Should New worksheet and Open a file always ask?** They ask only about locked problems. The rest
-  can be had back by Undo, until a reload or a change in another tab.
-- **Should a version keep its letter?** Removing A turns B into A, so a key that's printed after that
-  has another letter than a sheet that was printed before.
-- **Should an overfull file be refused?** It's trimmed with no notice, even of locked problems past a
-  block's 30th, and one with tens of thousands of problems freezes the page while it's checked.
-- **Should the page offer an unreadable saved worksheet as a file?** It warns, and shows the sample.
-  The text stays in the browser's storage, where a teacher can't reach it.
-
 ## Using it
 
 1. **Add a block.** Click a tile, drag one onto the paper, or pick from "What did they find hard?".
@@ -69,13 +54,29 @@ below as never made. The constructions are proved to reach each of them, at ever
 - A saved worksheet or a file is checked for traits and repeats at run time, as it's read, and refused
   if it fails. One that has no block over its count is proved to come through trimming unchanged.
 
+## What the owner has decided
+
+- **A version keeps its letter** for as long as it exists. A new one takes the earliest free letter
+  from A to F, and is shown. After a removal the next letter is shown, or else the last. Tabs and
+  printed pages go in the order of the letters.
+- **Sharing gets a notice.** A block has one exactly when one of its problems, on any version, is also
+  on another, in any block and either way round. It counts each such problem once, and adds a warning
+  if the block's worked example is a question for pupils on another version. The Print options warn
+  too, but printing is allowed, and no notice goes on the paper.
+- **A file or a saved worksheet is damaged** if it has more than 30 problems in one block of one
+  version, gives a letter twice, or gives one outside A to F. One with no letters is lettered from A.
+- **A block doesn't give up its problems** to a narrower one, since changing one block shouldn't
+  change another.
+- **New worksheet and Open a file ask only about locked problems.** Undo brings back the rest.
+- **An unreadable save isn't offered as a file.** The page warns, and shows the sample.
+
 ## What the brief left open
 
 - A sheet is one version. Versions avoid each other's problems while there are others to use, and
   a lock belongs to one version.
 - A problem that's dealt ends up on another version too, even turned round, only if all with its
-  block's traits are then in use. Sharing is better than a short block, and gets no notice. Problems
-  that a change doesn't deal stay as they are, even if shared, and so do a saved worksheet's.
+  block's traits are then in use. Sharing is better than a short block. Problems that a change
+  doesn't deal stay as they are, even if shared, and so do a saved worksheet's.
 - A reroll takes unused problems first. Once those run out, a reroll of a block or of everything may
   keep, or deal again, the ones that it was replacing. A single problem's reroll takes another
   version's instead, though that leaves its old one unused.
@@ -85,11 +86,11 @@ below as never made. The constructions are proved to reach each of them, at ever
 - A reroll leaves a problem as it is if there's no other. If nothing changed at all, the page says
   that the problems are locked, or that all with their traits are in use.
 - When blocks compete for a few problems, the one that has them keeps them. A block that has none is
-  left off the paper. A notice is about the version that's showing, or if that one is full, it names
-  the first that's short.
-- If a file or a saved worksheet has more problems in a block than it asks for, the last unlocked ones
-  are dropped as it's read. If more than its count are locked, the count goes up to keep them, as far
-  as 30. Any problems that it lacks are dealt.
+  left off the paper. A short block's notice is about the version that's showing, or if that one is
+  full, it names the first that's short.
+- If a file or a saved worksheet has more problems in a block than it asks for, but at most 30, the
+  last unlocked ones are dropped as it's read. If more than its count are locked, the count goes up to
+  keep them. Any problems that it lacks are dealt.
 - A carry out of the last column counts. A borrow is across zero when a 0 on top has to lend, so
   503 − 278 is and 530 − 218 isn't. A zero at the end of a quotient counts as a zero in it.
 - An answer needs simplifying if it isn't in lowest terms as it first comes out: over the least common
