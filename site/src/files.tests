@@ -1,5 +1,6 @@
+import json
 import test_tabs { BrowserTab, TabStorageArea, css, open_tab }
-import ./helpers { problems }
+import ./helpers { open_file, problems }
 
 with test_tabs
 
@@ -114,4 +115,47 @@ test "if the browser has no room to save, the page says so and keeps the change"
   tab.click("Lock problem 2")
   expect tab.attribute("Lock problem 2", "aria-pressed") == "true" and problems(tab).size == 5
   expect tab.screen().contains("Your changes couldn't be saved on this device.")
+}
+
+// One block that asks for `count` problems, and holds 50 + 10, 51 + 10 and so on.
+fn sums(count: Int, held: Int, is_locked: Bool) -> Text {
+  entries = List.filled_by(
+    held,
+    at => json.fill(
+      `{"block_id":1,"problem":{"addition":{"top":?,"bottom":10}},"is_locked":?}`,
+      50 + at,
+      is_locked,
+    ),
+  )
+
+  file = `{"worksheet":{"blocks":[`
+    + `{"id":1,"recipe":{"addition":{"top_digits":2,"bottom_digits":2}},"count":COUNT}],`
+    + `"sheets":[{"entries":[ALL]}]}}`
+  file.replace("COUNT", "{count}").replace("ALL", entries.join(","))
+}
+
+// Tries it as a file, and as what the browser had saved.
+fn expect_damaged(text: Str) {
+  tab = open_tab("/")
+  sample = problems(tab)
+  open_file(tab, text)
+  expect tab.is_visible("That file isn’t a worksheet from this page, or it’s damaged.")
+  expect problems(tab) == sample and tab.is_disabled("Undo")
+
+  reloaded = open_with_saved(text)
+  expect reloaded.texts(css(".alert"))
+    == ["Your saved worksheet couldn’t be read, so this is the sample."]
+  expect problems(reloaded) == sample
+}
+
+test "a worksheet with 31 problems in a block is damaged, whether or not they're locked" {
+  expect_damaged(sums(30, 31, each(true, false)))
+}
+
+test "a block that asks for 2 problems and holds 30 locked ones opens with them all" {
+  tab = open_tab("/")
+  open_file(tab, sums(2, 30, true))
+  tab.click("Block 1: Addition")
+  expect problems(tab) == List.filled_by(30, at => "{50 + at}+10")
+  expect tab.count(css(".preview .locked")) == 30 and tab.value("Problems") == "30"
 }

@@ -1,4 +1,4 @@
-// Reads the page back, for the page tests.
+// Steps that the page tests share.
 import test_tabs { BrowserTab, css }
 
 // What's given in each problem of the preview, as in "457+813", or "2436" for 436 ÷ 2.
@@ -7,3 +7,8 @@ pub fn problems(tab: BrowserTab) -> List<Text> {
 }
 
 pub fn headings(tab: BrowserTab) -> List<Text> { tab.texts(css(".preview h3")) }
+
+pub fn open_file(tab: BrowserTab, text: Str) {
+  tab.add_file("worksheet.json", "application/json", text.bytes)
+  tab.type("Worksheet file", "worksheet.json")
+}
