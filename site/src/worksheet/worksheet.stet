@@ -44,10 +44,10 @@ fn Saved.trimmed(self) -> Worksheet {
     result.blocks == @blocks and result.sheets == @sheets
   }
 
-  // No locked problem is dropped, unless its block has more of them than any block can hold.
+  // A file that opens has every one of its locked problems.
   claim result.sheets.size == @sheets.size and every at, was in @sheets {
-    every it in @blocks {
-      if was.locked_for(it) <= block.most_problems { result.sheets[at].has_locks_of(was, it) }
+    every entry in was.entries {
+      if entry.is_locked { result.sheets[at].entries.has(entry) }
     }
   }
 

@@ -1,0 +1,46 @@
+// Which saved worksheets open, and what they open with.
+import json
+import ../arithmetic/addition { Addition }
+import ./block { Block, Count }
+import ./sheet { Entry }
+import ./worksheet { Worksheet }
+
+fn sum(block_id: Int, number: Int, is_locked: Bool = false) -> Entry {
+  Entry { block_id, problem: :addition(Addition { top: 10_000 + number, bottom: 1 }), is_locked }
+}
+
+// Blocks 0 and 1 each ask for `count` of those sums.
+fn saved(count: Count, sheets: [List<Entry>]) -> Text {
+  traits = addition.Traits { top_digits: 5, bottom_digits: 1 }
+  blocks = List.filled_by(2, id => Block { id, recipe: :addition(traits), count })
+  written = sheets.map(entries => json.fill(`{"entries":?}`, entries))
+  `{"blocks":` + json.encode(blocks) + `,"sheets":[` + written.join(",") + "]}"
+}
+
+type Held = Int where 27 <= it <= 31
+
+test "a worksheet opens just when no block has over 30 on one version, and with all its locks" (
+  held: [[Held; 2]; 2],
+  count: Count,
+  locks: [Bool; 31],
+) {
+  sheets = held.map(sizes => [0, 1].flat_map(id => {
+    List.filled_by(sizes[id], at => sum(id, 100 * id + at, is_locked: locks[at]))
+  }))
+
+  found = json.try_decode<Worksheet>(saved(count, sheets))
+  expect (found is none) == held.any(sizes => sizes.has(31))
+  opened = found else return
+  for at, entries in sheets {
+    expect opened.sheets[at].entries.filter(it => it.is_locked)
+      == entries.filter(it => it.is_locked)
+  }
+}
+
+// Comparing every pair of them would take minutes, which is longer than a test is given.
+test "200,000 problems are refused at once, however they're spread" {
+  (blocks, versions) = each((1, 1), (10_000, 1), (2, 2), (2, 1000))
+  entries = List.filled_by(200_000 / versions, at => sum(at % blocks, at))
+  is_refused = json.try_decode<Worksheet>(saved(30, List.filled(versions, entries))) is none
+  expect is_refused
+}
