@@ -117,21 +117,22 @@ test "if the browser has no room to save, the page says so and keeps the change"
   expect tab.screen().contains("Your changes couldn't be saved on this device.")
 }
 
-// One block that asks for `count` problems, and holds 50 + 10, 51 + 10 and so on.
-fn sums(count: Int, held: Int, is_locked: Bool) -> Text {
+// One block that asks for `count` problems, and holds `first` + 10, the next + 10 and so on.
+fn sums(count: Int, held: Int, is_locked: Bool, first: Int = 50) -> Text {
   entries = List.filled_by(
     held,
     at => json.fill(
       `{"block_id":1,"problem":{"addition":{"top":?,"bottom":10}},"is_locked":?}`,
-      50 + at,
+      first + at,
       is_locked,
     ),
   )
 
   file = `{"worksheet":{"blocks":[`
-    + `{"id":1,"recipe":{"addition":{"top_digits":2,"bottom_digits":2}},"count":COUNT}],`
+    + `{"id":1,"recipe":{"addition":{"top_digits":DIGITS,"bottom_digits":2}},"count":COUNT}],`
     + `"sheets":[{"entries":[ALL]}]}}`
-  file.replace("COUNT", "{count}").replace("ALL", entries.join(","))
+  digits = "{first}".size
+  file.replace("DIGITS", "{digits}").replace("COUNT", "{count}").replace("ALL", entries.join(","))
 }
 
 // Tries it as a file, and as what the browser had saved.
@@ -150,6 +151,11 @@ fn expect_damaged(text: Str) {
 
 test "a worksheet with 31 problems in a block is damaged, whether or not they're locked" {
   expect_damaged(sums(30, 31, each(true, false)))
+}
+
+test "a worksheet of 40,000 problems is damaged" {
+  set_time_limit(120s)
+  expect_damaged(sums(30, 40_000, false, first: 10_000))
 }
 
 test "a block that asks for 2 problems and holds 30 locked ones opens with them all" {

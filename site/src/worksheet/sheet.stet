@@ -3,22 +3,56 @@ import json { Json }
 import ../arithmetic/problem { Problem }
 import ../arithmetic/problem_set { ProblemSet }
 import ../search/dealer { Dealer }
-import ./block { Block, have_own_ids }
+import ./block { Block, have_own_ids, most_problems }
 
 pub data Entry is Json { block_id: Int, problem: Problem, is_locked: Bool = false }
 
 pub type Sheet { pub readonly entries: List<Entry> }
   // No problem repeats on a sheet, whichever blocks ask for it.
-  // allow(slow-guard): the page puts at most 360 problems on a sheet.
   claim every later in 0..@entries.size {
     every earlier in 0..later {
       not @entries[earlier].problem.repeats(@entries[later].problem)
     }
   }
 
-pub Sheet is Json
-
 pub fn Sheet.new() -> Sheet { Sheet { entries: [] } }
+
+// A sheet as a file or the browser holds it, which may break any rule.
+pub data SavedSheet is Json { entries: List<Entry> }
+
+// Whether no block has over 30 problems, each problem has its block's traits, and none repeats.
+pub spec fn SavedSheet.is_sound(self, blocks: [Block]) -> Bool {
+  (every block in blocks {
+    @entries.count(entry => entry.block_id == block.id) <= most_problems
+  })
+    and (every entry in @entries {
+      any block in blocks { entry.suits(block) }
+    })
+    and every later in 0..@entries.size {
+      every earlier in 0..later {
+        not @entries[earlier].problem.repeats(@entries[later].problem)
+      }
+    }
+}
+
+pub fn SavedSheet.checked(self, blocks: [Block]) -> Sheet? {
+  claim (result is not none) == @is_sound(blocks)
+  claim if result is some(it) { it.entries == @entries }
+
+  for block in blocks {
+    if @entries.count(entry => entry.block_id == block.id) > most_problems { return none }
+  }
+
+  // However long the file is, at most 30 problems a block get as far as being compared in pairs.
+  var found = Sheet()
+  for entry in @entries {
+    if not blocks.any(block => entry.suits(block)) { return none }
+    if found.entries.any(earlier => earlier.problem.repeats(entry.problem)) { return none }
+    found.entries.push(entry)
+  }
+
+  found
+}
 
 pub fn Entry.suits(self, block: Block) -> Bool {
   @block_id == block.id and block.recipe.admits(@problem)

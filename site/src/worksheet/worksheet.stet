@@ -4,7 +4,7 @@ import ../arithmetic/problem { Problem, Recipe }
 import ../arithmetic/problem_set { ProblemSet }
 import ../search/dealer { Dealer }
 import ./block { Block, Count }
-import ./sheet { Entry, Sheet }
+import ./sheet { Entry, SavedSheet, Sheet }
 
 pub const most_blocks = 12
 pub const most_versions = 6
@@ -20,53 +20,67 @@ pub type Worksheet { pub readonly blocks: List<Block>, pub readonly sheets: List
   claim every version in @sheets { version.is_within(@blocks) }
 
 // A worksheet as a file or the browser holds it, where a block may have too many problems.
-type Saved { blocks: List<Block>, sheets: List<Sheet> }
+type Saved { blocks: List<Block>, sheets: List<SavedSheet> }
   claim @blocks.size <= most_blocks and 1 <= @sheets.size <= most_versions
   // allow(slow-guard): there are at most 12 blocks.
   claim every later in 0..@blocks.size {
     every earlier in 0..later { @blocks[earlier].id != @blocks[later].id }
   }
-  // allow(slow-guard): there are at most 12 blocks and 6 sheets.
-  claim every version in @sheets { version.follows(@blocks) }
 
 pub Saved is Json
 
 pub Worksheet is StandIn {
-  fn stand_in(self) -> Saved { Saved { blocks: @blocks, sheets: @sheets } }
-  fn from_stand_in(take saved: Saved) -> Worksheet? { saved.trimmed() }
+  fn stand_in(self) -> Saved {
+    Saved { blocks: @blocks, sheets: @sheets.map(it => SavedSheet { entries: it.entries }) }
+  }
+
+  fn from_stand_in(take saved: Saved) -> Worksheet? { saved.opened() }
 }
 
-// Drops each block's surplus. Nobody can be asked about a locked problem here, so a block's count
-// goes up to keep those.
-fn Saved.trimmed(self) -> Worksheet {
+// Checks each sheet, and drops each block's surplus. Nobody can be asked about a locked problem
+// here, so a block's count goes up to keep those.
+fn Saved.opened(self) -> Worksheet? {
+  claim (result is not none) == every version in @sheets { version.is_sound(@blocks) }
+
   // A worksheet that has no surplus is read as it is.
-  claim if every version in @sheets { version.is_within(@blocks) } {
-    result.blocks == @blocks and result.sheets == @sheets
+  claim if result is some(now) and not @has_surplus() {
+    now.blocks == @blocks and every at, was in @sheets { now.sheets[at].entries == was.entries }
   }
 
   // A file that opens has every one of its locked problems.
-  claim result.sheets.size == @sheets.size and every at, was in @sheets {
-    every entry in was.entries {
-      if entry.is_locked { result.sheets[at].entries.has(entry) }
+  claim if result is some(now) {
+    now.sheets.size == @sheets.size and every at, was in @sheets {
+      every entry in was.entries {
+        if entry.is_locked { now.sheets[at].entries.has(entry) }
+      }
     }
   }
 
-  blocks = @blocks.map(it => Block { ..it, count: @count_for(it) })
-  Worksheet { blocks, sheets: @sheets.map(version => version.trimmed(blocks)) }
+  var sheets = List<Sheet>()
+  for version in @sheets { sheets.push(try version.checked(@blocks)) }
+  blocks = @blocks.map(it => Block { ..it, count: count_for(it, sheets) })
+  Worksheet { blocks, sheets: sheets.map(version => version.trimmed(blocks)) }
 }
 
-fn Saved.count_for(self, asked: Block) -> Count {
-  claim if every version in @sheets { version.count_in(asked.id) <= asked.count } {
+spec fn Saved.has_surplus(self) -> Bool {
+  any version in @sheets {
+    any it in @blocks {
+      version.entries.count(entry => entry.block_id == it.id) > it.count
+    }
+  }
+}
+
+fn count_for(asked: Block, sheets: [Sheet]) -> Count {
+  proved require every version in sheets { version.count_in(asked.id) <= block.most_problems }
+  claim if every version in sheets { version.count_in(asked.id) <= asked.count } {
     result == asked.count
   }
 
-  claim every version in @sheets {
-    result >= min(version.locked_for(asked), block.most_problems)
-  }
+  claim every version in sheets { result >= version.locked_for(asked) }
 
-  var count: Int = asked.count
-  for version in @sheets { count = max(count, version.locked_for(asked)) }
-  min(count, block.most_problems)
+  var count = asked.count
+  for version in sheets { count = max(count, version.locked_for(asked)) }
+  count
 }
 
 pub fn Worksheet.new() -> Worksheet { Worksheet { blocks: [], sheets: [Sheet()] } }

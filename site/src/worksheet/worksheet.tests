@@ -225,10 +225,9 @@ test "a worksheet is written back in the format that it's read in" {
   expect json.encode(json.decode<Worksheet>(saved)) == saved
 }
 
-test "a block that's read with more locked problems than any block can have keeps the first 30" {
+test "a block with more locked problems than any block can have isn't read" {
   entries = choices[3][..32].map(it => Entry { block_id: 1, problem: it, is_locked: true })
   asked = json.encode(Block { id: 1, recipe: recipes[3], count: 2 })
   saved = `{"blocks":[` + asked + `],"sheets":[{"entries":` + json.encode(entries) + `}]}`
-  found = json.decode<Worksheet>(saved)
-  expect found.blocks[0].count == 30 and found.sheets[0].entries == entries[..30]
+  expect json.try_decode<Worksheet>(saved) is none
 }
