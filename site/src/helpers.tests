@@ -6,6 +6,11 @@ pub fn problems(tab: BrowserTab) -> List<Text> {
   tab.texts(css(".preview .cell > svg")).map(text => text.replace(" ", ""))
 }
 
+pub fn read_version(tab: BrowserTab, letter: Str) -> List<Text> {
+  tab.click(letter)
+  problems(tab)
+}
+
 pub fn headings(tab: BrowserTab) -> List<Text> { tab.texts(css(".preview h3")) }
 
 pub fn open_file(tab: BrowserTab, text: Str) {

@@ -1,5 +1,5 @@
 import test_tabs { BrowserTab, css, open_tab }
-import ./helpers { problems }
+import ./helpers { problems, read_version }
 
 with test_tabs
 
@@ -17,11 +17,6 @@ fn open_small_differences(count: Int, versions: Int) -> BrowserTab {
   add_small_differences(tab, count)
   for _ in 1..versions { tab.click("Add a version") }
   tab
-}
-
-fn read_version(tab: BrowserTab, letter: Str) -> List<Text> {
-  tab.click(letter)
-  problems(tab)
 }
 
 test "two versions have nothing in common after Reroll all" {

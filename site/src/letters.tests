@@ -1,0 +1,110 @@
+// A version keeps its letter for as long as it exists.
+import test_tabs { BrowserTab, TabStorageArea, css, open_tab }
+import ./helpers { open_file, problems, read_version }
+
+with test_tabs
+
+// The tabs in order, with brackets round the one that's showing, as in "A [B] C".
+fn tabs(tab: BrowserTab) -> Text {
+  showing = tab.texts(css("[role=tab][aria-selected=true]"))[0]
+  expect tab.texts(css(".preview .version"))[0] == "Version {showing}"
+  tab.texts(css("[role=tab]")).join(" ").replace(showing, "[{showing}]")
+}
+
+fn remove(tab: BrowserTab, letter: Str) {
+  tab.click(letter)
+  tab.click("Remove Version {letter}")
+}
+
+type Then = nothing | reload | save_and_open
+
+test "B and C keep their letters when A is removed, on the screen and on paper" {
+  set_time_limit(120s)
+  tab = open_tab("/")
+  tab.click("Add a version")
+  (b, c) = (read_version(tab, "B"), read_version(tab, "C"))
+  remove(tab, "A")
+  match each(Then.nothing, Then.reload, Then.save_and_open) {
+    :nothing => {}
+    :reload => tab.reload()
+    :save_and_open => {
+      for label in ["File", "Save as a file", "File", "New worksheet"] { tab.click(label) }
+      open_file(tab, tab.downloads()[0].text())
+    }
+  }
+
+  expect tabs(tab) == "[B] C"
+  expect problems(tab) == b and read_version(tab, "C") == c
+  tab.set_printing(true)
+  expect tab.texts(css(".masthead")) == [
+    "Arithmetic practice Version B Name Date",
+    "Arithmetic practice Version C Name Date",
+    "Arithmetic practice Version B Answer key",
+    "Arithmetic practice Version C Answer key",
+  ]
+
+  expect tab.texts(css(".page-number"))[..2] == ["Version B, page 1 of 1", "Version C, page 1 of 1"]
+  expect tab.texts(css(".page text.given")).join("") == (b + c + b + c).join("")
+}
+
+test "a new version takes the earliest free letter, and is shown" {
+  set_time_limit(120s)
+  tab = open_tab("/")
+  tab.click("Add a version")
+  (b, c) = (read_version(tab, "B"), read_version(tab, "C"))
+  tab.click("Lock problem 3")
+  remove(tab, "A")
+  tab.click("Add a version")
+  expect tabs(tab) == "[A] B C"
+  expect read_version(tab, "B") == b and read_version(tab, "C") == c
+  expect tab.texts(css(".locked .problem-number")) == ["3."]
+  tab.click("Add a version")
+  expect tabs(tab) == "A B C [D]"
+  for _ in 0..2 { tab.click("Undo") }
+  expect tabs(tab) == "B [C]" and problems(tab) == c
+  tab.click("Redo")
+  expect tabs(tab) == "A B [C]" and problems(tab) == c
+}
+
+test "after a removal the next letter is shown, or else the last" {
+  tab = open_tab("/")
+  for label in ["File", "New worksheet"] { tab.click(label) }
+  for _ in 0..5 { tab.click("Add a version") }
+  for (letter, rest) in [
+    ("C", "A B [D] E F"), ("B", "A [D] E F"), ("F", "A D [E]"), ("A", "[D] E"), ("E", "[D]"),
+  ] {
+    remove(tab, letter)
+    expect tabs(tab) == rest
+  }
+}
+
+const saved_without_letters = `{"worksheet":{"blocks":[`
+  + `{"id":1,"recipe":{"subtraction":{"top_digits":1,"bottom_digits":1}},"count":1}],"sheets":[`
+  + `{"entries":[{"block_id":1,"problem":{"subtraction":{"top":9,"bottom":1}},"is_locked":true}]},`
+  + `{"entries":[{"block_id":1,"problem":{"subtraction":{"top":9,"bottom":2}},"is_locked":false}]},`
+  + `{"entries":[{"block_id":1,"problem":{"subtraction":{"top":9,"bottom":3}},"is_locked":true}]}`
+  + `]}}`
+
+test "a worksheet that was saved without letters is lettered from A" {
+  tab = open_tab("/")
+  if each(true, false) {
+    open_file(tab, saved_without_letters)
+  } else {
+    tab.store(each(TabStorageArea.unsent, TabStorageArea.local), "worksheet", saved_without_letters)
+  }
+
+  expect tabs(tab) == "[A] B C"
+  for (letter, problem, locks) in [("A", "9−1", 1), ("B", "9−2", 0), ("C", "9−3", 1)] {
+    expect read_version(tab, letter) == [problem] and tab.count(css(".locked")) == locks
+  }
+}
+
+test "a tab stays on its version when another removes or adds an earlier one" {
+  (one, other) = (open_tab("/"), open_tab("/"))
+  for label in ["Add a version", "B"] { one.click(label) }
+  b = problems(one)
+  remove(other, "A")
+  expect tabs(one) == "[B] C" and problems(one) == b
+  other.click("Add a version")
+  expect tabs(one) == "A [B] C" and problems(one) == b
+}
