@@ -108,3 +108,55 @@ test "a tab stays on its version when another removes or adds an earlier one" {
   other.click("Add a version")
   expect tabs(one) == "A [B] C" and problems(one) == b
 }
+
+type Place = Int where 0 <= it <= 5
+type Step = add | remove(Place) | undo | redo | reload
+
+// Each version's problems and locks, by its letter.
+fn read_all(tab: BrowserTab) -> Map<Text, (List<Text>, Int)> {
+  var found = Map<Text, (List<Text>, Int)>()
+  for letter in tab.texts(css("[role=tab]")) {
+    expect found.all((earlier, _) => earlier < letter)
+    found[letter] = (read_version(tab, letter), tab.count(css(".locked")))
+  }
+
+  found
+}
+
+test "a letter names the same problems and locks, whatever is added or removed" (steps: [Step; 6]) {
+  set_time_limit(120s)
+  tab = open_tab("/")
+  tab.store(:unsent, "worksheet", saved_without_letters)
+  var history: List<Map<Text, (List<Text>, Int)>> = [read_all(tab)], now = 0
+  for step in steps {
+    var next = copy history[now]
+    match step {
+      :add => {
+        letter = ["A", "B", "C", "D", "E", "F"].first_where(it => not next.has(it)) else continue
+        tab.click("Add a version")
+        next[letter] = (problems(tab), 0)
+      }
+      :remove(place) => {
+        if next.size == 1 { continue }
+        letter = next.keys()[place % next.size]
+        remove(tab, letter)
+        if next.swap_remove(letter) is some((_, 1)) { tab.click("Discard") }
+      }
+      :undo => {
+        tab.press("ctrl+z")
+        now = max(now - 1, 0)
+      }
+      :redo => {
+        tab.press("ctrl+shift+z")
+        now = min(now + 1, history.size - 1)
+      }
+      :reload => {
+        tab.reload()
+        (history, now) = ([next], 0)
+      }
+    }
+
+    if step is :add | :remove(_) { (history, now) = (history[..now + 1] + [next], now + 1) }
+    expect read_all(tab) == history[now]
+  }
+}
