@@ -8,6 +8,7 @@ import ./paper/pages { Squares }
 import ./worksheet/block { Block, Line }
 import ./worksheet/document { Document }
 import ./worksheet/presets
+import ./worksheet/sheet { Letter }
 import ./worksheet/worksheet { Scope }
 
 // This area outlasts a crash of the browser.
@@ -36,8 +37,8 @@ pub live is_unreadable = if @has_saved {
   @saved_earlier.is_unreadable
 }
 
-var chosen_version = 0
-pub live version = min(@chosen_version, @doc.worksheet.sheets.size - 1)
+var chosen_letter = Letter.a
+pub live version = @doc.worksheet.version_near(@chosen_letter)
 pub var is_key = false
 pub var open_block: Int? = 1
 
@@ -162,11 +163,12 @@ pub fn update_block(asked: Block) {
   show_on_paper(asked.id)
 }
 
-pub fn show_version(chosen: Int) { @chosen_version = chosen }
+pub fn show_version(chosen: Letter) { @chosen_letter = chosen }
 
 pub fn add_version() {
+  letter = @doc.worksheet.free_letter() else return
   propose(changed(it => it.worksheet.add_version(new_seed())))
-  @chosen_version = @doc.worksheet.sheets.size - 1
+  @chosen_letter = letter
 }
 
 pub fn remove_version() {
@@ -193,7 +195,7 @@ pub action load(other: Document, news: Text) {
   lost = @doc.worksheet.locks_lost_in(next.worksheet)
   if lost > 0 and not await may_discard(lost) { return }
   commit(next)
-  @chosen_version = 0
+  @chosen_letter = :a
   @open_block = none
   toasts.show("{news} Undo brings back the last one.")
 }

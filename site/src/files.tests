@@ -165,3 +165,11 @@ test "a block that asks for 2 problems and holds 30 locked ones opens with them 
   expect problems(tab) == List.filled_by(30, at => "{50 + at}+10")
   expect tab.count(css(".preview .locked")) == 30 and tab.value("Problems") == "30"
 }
+
+test "a worksheet that gives a letter twice, or one outside A to F, is damaged" {
+  set_time_limit(120s)
+  file = `{"worksheet":{"blocks":[],"sheets":[{"letter":"B","entries":[]},{SECOND"entries":[]}]}}`
+
+  // With no letter of its own, the second version is B too.
+  expect_damaged(file.replace("SECOND", each(`"letter":"B",`, `"letter":"G",`, "")))
+}

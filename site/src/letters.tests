@@ -1,5 +1,5 @@
 // A version keeps its letter for as long as it exists.
-import test_tabs { BrowserTab, TabStorageArea, css, open_tab }
+import test_tabs { BrowserTab, TabStorageArea, css, open_blank_tab, open_tab }
 import ./helpers { open_file, problems, read_version }
 
 with test_tabs
@@ -79,10 +79,10 @@ test "after a removal the next letter is shown, or else the last" {
 }
 
 const saved_without_letters = `{"worksheet":{"blocks":[`
-  + `{"id":1,"recipe":{"subtraction":{"top_digits":1,"bottom_digits":1}},"count":1}],"sheets":[`
-  + `{"entries":[{"block_id":1,"problem":{"subtraction":{"top":9,"bottom":1}},"is_locked":true}]},`
-  + `{"entries":[{"block_id":1,"problem":{"subtraction":{"top":9,"bottom":2}},"is_locked":false}]},`
-  + `{"entries":[{"block_id":1,"problem":{"subtraction":{"top":9,"bottom":3}},"is_locked":true}]}`
+  + `{"id":2,"recipe":{"subtraction":{"top_digits":1,"bottom_digits":1}},"count":1}],"sheets":[`
+  + `{"entries":[{"block_id":2,"problem":{"subtraction":{"top":9,"bottom":1}},"is_locked":true}]},`
+  + `{"entries":[{"block_id":2,"problem":{"subtraction":{"top":9,"bottom":2}},"is_locked":false}]},`
+  + `{"entries":[{"block_id":2,"problem":{"subtraction":{"top":9,"bottom":3}},"is_locked":true}]}`
   + `]}}`
 
 test "a worksheet that was saved without letters is lettered from A" {
@@ -125,8 +125,9 @@ fn read_all(tab: BrowserTab) -> Map<Text, (List<Text>, Int)> {
 
 test "a letter names the same problems and locks, whatever is added or removed" (steps: [Step; 6]) {
   set_time_limit(120s)
-  tab = open_tab("/")
-  tab.store(:unsent, "worksheet", saved_without_letters)
+  tab = open_blank_tab()
+  tab.store(:local, "worksheet", saved_without_letters)
+  tab.visit("/")
   var history: List<Map<Text, (List<Text>, Int)>> = [read_all(tab)], now = 0
   for step in steps {
     var next = copy history[now]

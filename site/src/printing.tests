@@ -17,11 +17,11 @@ test "each version has its own problems and its own locks" {
   tab.click("A")
   expect problems(tab) == first and tab.attribute("Lock problem 1", "aria-pressed") == "false"
   tab.click("Remove Version A")
-  tab.click("B")
+  tab.click("C")
   expect problems(tab)[0] == third[0]
-  tab.click("Remove Version B")
+  tab.click("Remove Version C")
   tab.click("Discard")
-  expect tab.is_disabled("Remove Version A")
+  expect tab.is_disabled("Remove Version B")
 }
 
 test "the printout has every version and then every key, with none of the controls" {

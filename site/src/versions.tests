@@ -112,3 +112,9 @@ test "a block says that it's short on a version that isn't showing" {
   expect read_version(tab, "B").size == 2
     and tab.has_text(notices, "Found 1 of 2 problems. {reason}")
 }
+
+test "a notice names a version by its own letter" {
+  tab = open_tab("/")
+  tab.store(:unsent, "worksheet", short_on_b.replace(`,{"entries"`, `,{"letter":"E","entries"`))
+  expect tab.has_text(css(".desk .alert"), "Found 1 of 2 problems for Version E.")
+}

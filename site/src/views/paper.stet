@@ -9,7 +9,7 @@ import ./problem_tools { ProblemTools }
 pub view Paper(doc: Document, version: Int, is_key: Bool, has_tools: Bool = false) {
   sheet = doc.worksheet.sheets.get(version) else return
   laid_out = pages.lay_out(doc.worksheet.blocks, sheet, doc.squares)
-  name = wording.version_name(version)
+  name = wording.version_name(sheet)
 
   for at, rows in laid_out key at {
     <article class="page" style.--across={doc.squares.across}>

@@ -6,25 +6,26 @@ import ../worksheet/wording
 import ../worksheet/worksheet
 
 pub view Versions() {
-  count = editor.doc.worksheet.sheets.size
-  removal = "Remove {wording.version_name(editor.version)}"
+  sheets = editor.doc.worksheet.sheets
+  showing = sheets[editor.version]
+  removal = "Remove {wording.version_name(showing)}"
 
   <div class="versions">
     <span class="muted">"Version"</span>
     <tabs.Tabs
       id="versions"
       aria-label="Versions"
-      items={List.filled_by(count, at => at)}
-      selected={editor.version}
+      items={sheets.map(it => it.letter)}
+      selected={showing.letter}
       on.select={editor.show_version(value)}
     >
-      view label(at) { {wording.version_letter(at)} }
+      view label(letter) { {letter.label} }
     </tabs.Tabs>
     <button
       class="ghost icon small"
       aria-label="Add a version"
       data-tip="Add a version, with the same blocks and other problems"
-      disabled={count == worksheet.most_versions}
+      disabled={sheets.size == worksheet.most_versions}
       on.click={editor.add_version()}
     >
       <Icon name={icons.plus}/>
@@ -33,7 +34,7 @@ pub view Versions() {
       class="ghost icon small"
       aria-label={removal}
       data-tip={removal}
-      disabled={count == 1}
+      disabled={sheets.size == 1}
       on.click={editor.remove_version()}
     >
       <Icon name={icons.minus}/>

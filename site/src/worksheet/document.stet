@@ -33,7 +33,7 @@ pub fn from_saved(text: Str) -> Document? {
   claim if decoded is some(was) and result is some(now) {
     now == Document { ..was, worksheet: now.worksheet }
       and now.worksheet.blocks == was.worksheet.blocks
-      and now.worksheet.sheets.size == was.worksheet.sheets.size
+      and now.worksheet.keeps_letters(was.worksheet.sheets)
       and every at, version in was.worksheet.sheets { now.worksheet.sheets[at].extends(version) }
   }
 

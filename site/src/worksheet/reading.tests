@@ -44,3 +44,22 @@ test "200,000 problems are refused at once, however they're spread" {
   is_refused = json.try_decode<Worksheet>(saved(30, List.filled(versions, entries))) is none
   expect is_refused
 }
+
+type Place = Int where 0 <= it <= 6
+
+test "a worksheet opens just when its letters differ and are from A to F, and in their order" (
+  places: [Place; 3],
+) {
+  given = List.filled_by(3, at => (Text("ABCDEFG"[places[at]..places[at] + 1]), sum(0, at)))
+  var text = saved(1, given.map(((_, entry)) => List.filled(1, entry)))
+  for (letter, entry) in given {
+    entries = `"entries":[` + json.encode(entry)
+    text = text.replace(entries, "\"letter\":\"{letter}\",{entries}")
+  }
+
+  found = json.try_decode<Worksheet>(text)
+  expect (found is none) == (places.has(6) or Set.of(places).size < 3)
+  opened = found else return
+  expect opened.sheets.map(it => (Text(it.letter.label), it.entries[0]))
+    == given.sorted_by(it => it.0)
+}

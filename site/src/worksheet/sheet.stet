@@ -7,7 +7,20 @@ import ./block { Block, have_own_ids, most_problems }
 
 pub data Entry is Json { block_id: Int, problem: Problem, is_locked: Bool = false }
 
-pub type Sheet { pub readonly entries: List<Entry> }
+pub table Letter | label: Str {
+  a              | "A"
+  b              | "B"
+  c              | "C"
+  d              | "D"
+  e              | "E"
+  f              | "F"
+}
+
+pub Letter is Json { casing = :upper }
+
+pub fn Letter.is_before(self, other: Letter) -> Bool { Int(self) < Int(other) }
+
+pub type Sheet { pub readonly letter: Letter, pub readonly entries: List<Entry> }
   // No problem repeats on a sheet, whichever blocks ask for it.
   claim every later in 0..@entries.size {
     every earlier in 0..later {
@@ -15,10 +28,13 @@ pub type Sheet { pub readonly entries: List<Entry> }
     }
   }
 
-pub fn Sheet.new() -> Sheet { Sheet { entries: [] } }
+pub fn Sheet.new(letter: Letter) -> Sheet { Sheet { letter, entries: [] } }
 
 // A sheet as a file or the browser holds it, which may break any rule.
-pub data SavedSheet is Json { entries: List<Entry> }
+pub data SavedSheet is Json { letter: Letter? = none, entries: List<Entry> }
+
+// Earlier builds saved no letters, and named each sheet by its place.
+pub fn SavedSheet.letter_at(self, place: Int) -> Letter { @letter else Letter.all[place] }
 
 // Whether no block has over 30 problems, each problem has its block's traits, and none repeats.
 pub spec fn SavedSheet.is_sound(self, blocks: [Block]) -> Bool {
@@ -35,16 +51,16 @@ pub spec fn SavedSheet.is_sound(self, blocks: [Block]) -> Bool {
     }
 }
 
-pub fn SavedSheet.checked(self, blocks: [Block]) -> Sheet? {
+pub fn SavedSheet.checked(self, place: Int, blocks: [Block]) -> Sheet? {
   claim (result is not none) == @is_sound(blocks)
-  claim if result is some(it) { it.entries == @entries }
+  claim if result is some(it) { it.letter == @letter_at(place) and it.entries == @entries }
 
   for block in blocks {
     if @entries.count(entry => entry.block_id == block.id) > most_problems { return none }
   }
 
   // However long the file is, at most 30 problems a block get as far as being compared in pairs.
-  var found = Sheet()
+  var found = Sheet(@letter_at(place))
   for entry in @entries {
     if not blocks.any(block => entry.suits(block)) { return none }
     if found.entries.any(earlier => earlier.problem.repeats(entry.problem)) { return none }

@@ -7,7 +7,7 @@ fn carrying_facts(id: Int, count: Int) -> Block {
 }
 
 test "two blocks share what there is, and the second is left short" (seed: u32) {
-  var sheet = Sheet(), source = Dealer(seed, [])
+  var sheet = Sheet(:a), source = Dealer(seed, [])
   (first, second) = (carrying_facts(1, 20), carrying_facts(2, 8))
   sheet.fill(first, edit source)
   sheet.fill(second, edit source)
@@ -15,7 +15,7 @@ test "two blocks share what there is, and the second is left short" (seed: u32) 
 }
 
 test "a reroll changes every problem but the locked one" (seed: u32) {
-  var sheet = Sheet(), source = Dealer(seed, [])
+  var sheet = Sheet(:a), source = Dealer(seed, [])
   facts = carrying_facts(1, 24)
   sheet.fill(facts, edit source)
   sheet.toggle_lock(copy sheet.entries[3].problem)
@@ -25,7 +25,7 @@ test "a reroll changes every problem but the locked one" (seed: u32) {
 }
 
 test "a shorter block keeps its locked problems before the others" {
-  var sheet = Sheet(), source = Dealer(1, [])
+  var sheet = Sheet(:a), source = Dealer(1, [])
   sheet.fill(carrying_facts(1, 5), edit source)
   sheet.toggle_lock(copy sheet.entries[4].problem)
   before = sheet.entries

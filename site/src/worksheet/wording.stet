@@ -3,11 +3,10 @@ import ../arithmetic/fractions { Denominators }
 import ../arithmetic/problem { Recipe }
 import ../search/pool { Pool }
 import ./block { Block }
+import ./sheet { Sheet }
 import ./worksheet { Worksheet }
 
-pub fn version_letter(version: Int) -> Text { "ABCDEF"[version..version + 1] }
-
-pub fn version_name(version: Int) -> Text { "Version {version_letter(version)}" }
+pub fn version_name(version: Sheet) -> Text { "Version {version.letter.label}" }
 
 pub fn instruction(asked: Block) -> Text {
   if asked.instruction.is_blank() { usual_instruction(asked.recipe) } else { asked.instruction }
@@ -84,6 +83,6 @@ pub fn shortage(asked: Block, made: Worksheet, showing: Int) -> Text? {
     "Other blocks have the rest of those with these traits."
   }
 
-  whose = if version == showing { "" } else { " for {version_name(version)}" }
+  whose = if version == showing { "" } else { " for {version_name(made.sheets[version])}" }
   "Found {found} of {asked.count.with_noun("problem", "problems")}{whose}. {reason}"
 }

@@ -4,7 +4,7 @@ import ../arithmetic/problem { Problem, Recipe }
 import ../arithmetic/problem_set { ProblemSet }
 import ../search/dealer { Dealer }
 import ./block { Block, Count }
-import ./sheet { Entry, SavedSheet, Sheet }
+import ./sheet { Entry, Letter, SavedSheet, Sheet }
 
 pub const most_blocks = 12
 pub const most_versions = 6
@@ -13,6 +13,10 @@ pub type Worksheet { pub readonly blocks: List<Block>, pub readonly sheets: List
   claim @blocks.size <= most_blocks and 1 <= @sheets.size <= most_versions
   claim every later in 0..@blocks.size {
     every earlier in 0..later { @blocks[earlier].id != @blocks[later].id }
+  }
+  // The versions are in the order of their letters, and no two have the same one.
+  claim every later in 0..@sheets.size {
+    every earlier in 0..later { @sheets[earlier].letter.is_before(@sheets[later].letter) }
   }
   // Every problem belongs to a block, and has the traits that the block asks for.
   claim every version in @sheets { version.follows(@blocks) }
@@ -26,12 +30,19 @@ type Saved { blocks: List<Block>, sheets: List<SavedSheet> }
   claim every later in 0..@blocks.size {
     every earlier in 0..later { @blocks[earlier].id != @blocks[later].id }
   }
+  // allow(slow-guard): there are at most 6 sheets.
+  claim every later in 0..@sheets.size {
+    every earlier in 0..later {
+      @sheets[earlier].letter_at(earlier) != @sheets[later].letter_at(later)
+    }
+  }
 
 pub Saved is Json
 
 pub Worksheet is StandIn {
   fn stand_in(self) -> Saved {
-    Saved { blocks: @blocks, sheets: @sheets.map(it => SavedSheet { entries: it.entries }) }
+    sheets = @sheets.map(it => SavedSheet { letter: it.letter, entries: it.entries })
+    Saved { blocks: @blocks, sheets }
   }
 
   fn from_stand_in(take saved: Saved) -> Worksheet? { saved.opened() }
@@ -44,20 +55,25 @@ fn Saved.opened(self) -> Worksheet? {
 
   // A worksheet that has no surplus is read as it is.
   claim if result is some(now) and not @has_surplus() {
-    now.blocks == @blocks and every at, was in @sheets { now.sheets[at].entries == was.entries }
+    now.blocks == @blocks and every at, was in @sheets {
+      any it in now.sheets { it.letter == was.letter_at(at) and it.entries == was.entries }
+    }
   }
 
-  // A file that opens has every one of its locked problems.
+  // A file that opens has every one of its locked problems, under the same letter.
   claim if result is some(now) {
     now.sheets.size == @sheets.size and every at, was in @sheets {
-      every entry in was.entries {
-        if entry.is_locked { now.sheets[at].entries.has(entry) }
+      any it in now.sheets {
+        it.letter == was.letter_at(at) and every entry in was.entries {
+          if entry.is_locked { it.entries.has(entry) }
+        }
       }
     }
   }
 
   var sheets = List<Sheet>()
-  for version in @sheets { sheets.push(try version.checked(@blocks)) }
+  for at, version in @sheets { sheets.push(try version.checked(at, @blocks)) }
+  sheets.sort_by(it => Int(it.letter))
   blocks = @blocks.map(it => Block { ..it, count: count_for(it, sheets) })
   Worksheet { blocks, sheets: sheets.map(version => version.trimmed(blocks)) }
 }
@@ -83,7 +99,35 @@ fn count_for(asked: Block, sheets: [Sheet]) -> Count {
   count
 }
 
-pub fn Worksheet.new() -> Worksheet { Worksheet { blocks: [], sheets: [Sheet()] } }
+pub fn Worksheet.new() -> Worksheet { Worksheet { blocks: [], sheets: [Sheet(:a)] } }
+
+// Whether it has the same versions as `earlier`, whatever their problems.
+pub spec fn Worksheet.keeps_letters(self, earlier: [Sheet]) -> Bool {
+  @sheets.size == earlier.size and every at, was in earlier { @sheets[at].letter == was.letter }
+}
+
+// The letter that a new version would take.
+pub fn Worksheet.free_letter(self) -> Letter? {
+  claim (result is none) == (@sheets.size == most_versions)
+  claim if result is some(free) {
+    (every it in @sheets { it.letter != free }) and every other: Letter {
+      if other.is_before(free) {
+        any it in @sheets { it.letter == other }
+      }
+    }
+  }
+
+  Letter.all.first_where(letter => not @sheets.any(it => it.letter == letter))
+}
+
+// The version that has this letter, or else the next letter, or else the last.
+pub fn Worksheet.version_near(self, letter: Letter) -> Int {
+  claim 0 <= result < @sheets.size
+  claim every it in @sheets[..result] { it.letter.is_before(letter) }
+  claim result == @sheets.size - 1 or not @sheets[result].letter.is_before(letter)
+
+  @sheets.find_where(it => not it.letter.is_before(letter)) else (@sheets.size - 1)
+}
 
 // Whether every block that's short on a sheet has no problem left to take there.
 pub spec fn Worksheet.is_filled(self) -> Bool {
@@ -116,7 +160,8 @@ spec fn Worksheet.is_fair(self, version: Int, entry: Entry) -> Bool {
 spec fn Worksheet.has_dealt_fairly(self, earlier: [Sheet]) -> Bool {
   every version, now in @sheets {
     every entry in now.entries {
-      (version < earlier.size and earlier[version].entries.has(entry)) or @is_fair(version, entry)
+      (any was in earlier { was.letter == now.letter and was.entries.has(entry) })
+        or @is_fair(version, entry)
     }
   }
 }
@@ -142,7 +187,7 @@ spec fn Scope.includes(self, version: Size, entry: Entry) -> Bool {
 
 pub fn Worksheet.reroll(edit self, scope: Scope, seed: Int) {
   claim @is_filled()
-  claim @blocks == old @blocks and @sheets.size == old @sheets.size
+  claim @blocks == old @blocks and @keeps_letters(old @sheets)
 
   // A locked problem survives every reroll, in its place and still locked.
   claim every version, was in old @sheets {
@@ -194,7 +239,7 @@ fn problems_on(sheets: [Sheet]) -> List<Problem> {
 pub fn Worksheet.top_up(edit self, seed: Int) {
   claim @has_dealt_fairly(old @sheets)
   claim @is_filled()
-  claim @blocks == old @blocks and @sheets.size == old @sheets.size
+  claim @blocks == old @blocks and @keeps_letters(old @sheets)
   claim every version, was in old @sheets { @sheets[version].extends(was) }
 
   var source = @dealer(seed)
@@ -209,7 +254,7 @@ fn Worksheet.finish_dealing(
   was_rerolled: pure fn(Int, Int) -> Bool,
 ) {
   claim @is_filled()
-  claim @blocks == old @blocks and @sheets.size == old @sheets.size
+  claim @blocks == old @blocks and @keeps_letters(old @sheets)
   claim every version, was in old @sheets {
     @sheets[version].entries.size >= was.entries.size and every at, entry in was.entries {
       if entry.is_locked or not was_rerolled(version, entry.block_id) {
@@ -251,7 +296,7 @@ spec fn Worksheet.is_settled(
 
 fn Worksheet.fill_blocks(edit self, edit source: Dealer) {
   claim @is_filled()
-  claim @blocks == old @blocks and @sheets.size == old @sheets.size
+  claim @blocks == old @blocks and @keeps_letters(old @sheets)
   claim every version, was in old @sheets { @sheets[version].extends(was) }
 
   for edit version in @sheets { version.top_up(@blocks, edit source) }
@@ -260,7 +305,7 @@ fn Worksheet.fill_blocks(edit self, edit source: Dealer) {
 fn Worksheet.unshare(edit self, version: Int, places: [Int], edit source: Dealer) {
   proved require @is_filled()
   claim @is_filled()
-  claim @blocks == old @blocks and @sheets.size == old @sheets.size
+  claim @blocks == old @blocks and @keeps_letters(old @sheets)
   claim every other, was in old @sheets {
     @sheets[other].entries.size >= was.entries.size and every at, entry in was.entries {
       @sheets[other].entries[at] == entry or (other == version and places.has(at))
@@ -327,7 +372,7 @@ fn Worksheet.problems_elsewhere(self, version: Int) -> ProblemSet {
 
 pub fn Worksheet.toggle_lock(edit self, version: Int, chosen: Problem) {
   claim if old @is_filled() { @is_filled() }
-  claim @blocks == old @blocks and @sheets.size == old @sheets.size
+  claim @blocks == old @blocks and @keeps_letters(old @sheets)
 
   // It changes that one lock, on that one version, and nothing else.
   claim every other, was in old @sheets {
@@ -368,8 +413,8 @@ spec fn Worksheet.locks_on(self, sought: Problem) -> Int {
   )
 }
 
-// How many of the locked problems wouldn't be locked in `next`. It doesn't match up versions, since
-// removing one moves the others along.
+// How many of the locked problems wouldn't be locked in `next`. A lock on any version will do, as
+// when a file has the same problem locked under another letter.
 pub fn Worksheet.locks_lost_in(self, next: Worksheet) -> Size {
   claim (result == 0) == every it: Problem { next.locks_on(it) >= @locks_on(it) }
 
@@ -399,7 +444,7 @@ pub fn Worksheet.add_block(edit self, recipe: Recipe, count: Count, seed: Int) -
     self == old self
   }
 
-  claim @sheets.size == old @sheets.size
+  claim @keeps_letters(old @sheets)
   claim every version, was in old @sheets { @sheets[version].extends(was) }
 
   if @blocks.size == most_blocks { return none }
@@ -416,7 +461,7 @@ pub fn Worksheet.update_block(edit self, changed: Block, seed: Int) {
   claim @has_dealt_fairly(old @sheets)
   claim if old @is_filled() { @is_filled() }
   claim @blocks == (old @blocks).map(it => if it.id == changed.id { changed } else { it })
-  claim @sheets.size == old @sheets.size
+  claim @keeps_letters(old @sheets)
   claim every version, was in old @sheets { @sheets[version].keeps_locks(was, changed) }
   claim every version, was in old @sheets { @sheets[version].keeps_other_blocks(was, changed.id) }
 
@@ -447,7 +492,7 @@ pub fn Worksheet.remove_block(edit self, id: Int, seed: Int) {
   claim @has_dealt_fairly(old @sheets)
   claim if old @is_filled() { @is_filled() }
   claim @blocks == (old @blocks).filter(it => it.id != id)
-  claim @sheets.size == old @sheets.size
+  claim @keeps_letters(old @sheets)
   claim every version, was in old @sheets { @sheets[version].keeps_other_blocks(was, id) }
 
   at = @blocks.find_where(it => it.id == id) else return
@@ -469,10 +514,23 @@ pub fn Worksheet.add_version(edit self, seed: Int) {
   claim @has_dealt_fairly(old @sheets)
   claim if old @is_filled() { @is_filled() }
   claim @blocks == old @blocks and @sheets.size == min(old @sheets.size + 1, most_versions)
-  claim every version, was in old @sheets { @sheets[version].extends(was) }
+  claim if old @free_letter() is some(free) {
+    any it in @sheets { it.letter == free }
+  }
 
-  if @sheets.size == most_versions { return }
-  @sheets.push(Sheet())
+  claim every was in old @sheets {
+    any it in @sheets { it.letter == was.letter and it.extends(was) }
+  }
+
+  // The other versions keep their letters, problems and locks, and gain none.
+  claim if old @is_filled() {
+    every was in old @sheets { @sheets.has(was) }
+  }
+
+  letter = @free_letter() else return
+
+  // Every earlier letter is taken, so its place in the alphabet is its place among the versions.
+  @sheets.insert(Int(letter), Sheet(letter))
   @top_up(seed)
 }
 

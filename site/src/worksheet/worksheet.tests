@@ -98,6 +98,10 @@ fn Change.replaces(self, before: Worksheet, version: Int, entry: Entry) -> Bool 
   }
 }
 
+fn Worksheet.holds(self, letter: Letter, entry: Entry) -> Bool {
+  @sheets.any(it => it.letter == letter and it.entries.has(entry))
+}
+
 fn expect_no_needless_sharing(before: Worksheet, change: Change, after: Worksheet) {
   (was_used, used) = (listed_on(before.sheets), listed_on(after.sheets))
   is_reroll = change is :reroll_all | :reroll_block(_, _) | :reroll_problem(_)
@@ -109,7 +113,7 @@ fn expect_no_needless_sharing(before: Worksheet, change: Change, after: Workshee
     for at, version in after.sheets {
       expect version.shortfall(it) == 0 or is_used_up(it, listed_on([version]))
       for entry in version.entries_of(it) {
-        was_there = at < before.sheets.size and before.sheets[at].entries.has(entry)
+        was_there = before.holds(version.letter, entry)
         if was_there and not change.replaces(before, at, entry) { continue }
         expect may_share or used.count(other => other.repeats(entry.problem)) == 1
         expect may_reuse or not was_used.any(other => other.repeats(entry.problem))
@@ -122,7 +126,7 @@ fn expect_the_rest_to_stay(before: Worksheet, change: Change, after: Worksheet) 
   for at, was in before.sheets {
     for it in after.blocks {
       rest = was.entries.filter(entry => entry.suits(it) and not change.replaces(before, at, entry))
-      expect rest.count(entry => after.sheets[at].entries.has(entry)) == min(rest.size, it.count)
+      expect rest.count(entry => after.holds(was.letter, entry)) == min(rest.size, it.count)
     }
   }
 }
@@ -220,7 +224,8 @@ test "saved text that breaks a rule isn't read" {
 
 test "a worksheet is written back in the format that it's read in" {
   saved = `{"blocks":[{"id":1,"recipe":{"addition":{"top_digits":1,"bottom_digits":1,"carries":1}},`
-    + `"count":1,"instruction":"","spare_rows":0,"has_example":false}],"sheets":[{"entries":[`
+    + `"count":1,"instruction":"","spare_rows":0,"has_example":false}],`
+    + `"sheets":[{"letter":"C","entries":[`
     + `{"block_id":1,"problem":{"addition":{"top":7,"bottom":9}},"is_locked":true}]}]}`
   expect json.encode(json.decode<Worksheet>(saved)) == saved
 }
