@@ -1,5 +1,5 @@
 // Steps that the page tests share.
-import test_tabs { BrowserTab, css }
+import test_tabs { BrowserTab, css, open_tab }
 
 // What's given in each problem of the preview, as in "457+813", or "2436" for 436 ÷ 2.
 pub fn problems(tab: BrowserTab) -> List<Text> {
@@ -17,3 +17,18 @@ pub fn open_file(tab: BrowserTab, text: Str) {
   tab.add_file("worksheet.json", "application/json", text.bytes)
   tab.type("Worksheet file", "worksheet.json")
 }
+
+// There are 36 of these.
+pub fn add_small_differences(tab: BrowserTab, count: Int) {
+  for label in ["Add subtraction", "Digits on top: 1", "Across zero: Any"] { tab.click(label) }
+  tab.type("Problems", "{count}")
+}
+
+pub fn open_small_differences(count: Int, versions: Int) -> BrowserTab {
+  tab = open_tab("/")
+  for label in ["File", "New worksheet"] { tab.click(label) }
+  add_small_differences(tab, count)
+  for _ in 1..versions { tab.click("Add a version") }
+  tab
+}
+

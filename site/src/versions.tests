@@ -1,23 +1,9 @@
-import test_tabs { BrowserTab, css, open_tab }
-import ./helpers { problems, read_version }
+import test_tabs { css, open_tab }
+import ./helpers { add_small_differences, open_small_differences, problems, read_version }
 
 with test_tabs
 
 const letters: List<Text> = ["A", "B", "C", "D", "E", "F"]
-
-// There are 36 of these.
-fn add_small_differences(tab: BrowserTab, count: Int) {
-  for label in ["Add subtraction", "Digits on top: 1", "Across zero: Any"] { tab.click(label) }
-  tab.type("Problems", "{count}")
-}
-
-fn open_small_differences(count: Int, versions: Int) -> BrowserTab {
-  tab = open_tab("/")
-  for label in ["File", "New worksheet"] { tab.click(label) }
-  add_small_differences(tab, count)
-  for _ in 1..versions { tab.click("Add a version") }
-  tab
-}
 
 test "two versions have nothing in common after Reroll all" {
   tab = open_small_differences(12, 2)

@@ -1,0 +1,78 @@
+// What the page says when versions share problems.
+import test_tabs { BrowserTab, css, open_tab }
+import ./helpers { open_file, open_small_differences, read_version }
+
+with test_tabs
+
+const gives_away = "A worked example gives an answer away."
+
+// The notices of a worksheet's only block, which are on its card and above the paper.
+fn notices(tab: BrowserTab) -> List<Text> {
+  on_card = tab.texts(css(".block .alert"))
+  expect tab.texts(css(".desk .alert")) == on_card.map(it => "Block 1: {it}")
+  on_card
+}
+
+fn warns_before_printing(tab: BrowserTab) -> Bool {
+  tab.click("Print")
+  warns = tab.is_visible("Some versions share problems.")
+  tab.press("escape")
+  warns
+}
+
+test "a fourth version of 12 small differences brings a notice, and removing it ends that" {
+  set_time_limit(120s)
+  tab = open_small_differences(12, 3)
+  expect notices(tab) == [] and not warns_before_printing(tab)
+  tab.click("Add a version")
+  for letter in ["A", "B", "C", "D"] {
+    tab.click(letter)
+    expect notices(tab) == ["12 problems are on more than one version."]
+  }
+
+  expect warns_before_printing(tab)
+  tab.click("Remove Version D")
+  expect notices(tab) == [] and not warns_before_printing(tab)
+}
+
+// The two numbers of a version's first sum, whichever way round they are.
+fn first_sum(tab: BrowserTab, letter: Str) -> List<u8> {
+  read_version(tab, letter)[0].bytes.sorted()
+}
+
+test "a block can be short and share too, and neither notice is printed" {
+  set_time_limit(120s)
+  tab = open_tab("/")
+  for label in [
+    "File", "New worksheet", "Add addition", "Digits on top: 1", "Digits below: 1", "Carries: 1",
+  ] {
+    tab.click(label)
+  }
+
+  tab.type("Problems", "30")
+  tab.click("Add a version")
+  short = "Found 25 of 30 problems. There are no more with these traits."
+  expect notices(tab) == [short, "25 problems are on more than one version."]
+  expect first_sum(tab, "A") != first_sum(tab, "B")
+  tab.click("Work the first one as an example")
+  expect notices(tab) == [short, "25 problems are on more than one version. {gives_away}"]
+
+  for label in ["Print", "Print 4 pages"] { tab.click(label) }
+  tab.set_printing(true)
+  expect tab.texts(css(".masthead")).size == 4 and tab.texts(css(".alert")) == []
+}
+
+fn sheet_of(sums: [(Int, Int)]) -> Text {
+  entry = `{"block_id":1,"problem":{"addition":{"top":TOP,"bottom":BOTTOM}}}`
+  entries = sums.map(((a, b)) => entry.replace("TOP", "{a}").replace("BOTTOM", "{b}"))
+  `{"entries":[` + entries.join(",") + "]}"
+}
+
+test "an example gives nothing away if it's worked on the other version too" {
+  (on_b, warning) = each(([(58, 27), (12, 65)], ""), ([(12, 65), (58, 27)], " {gives_away}"))
+  file = `{"worksheet":{"blocks":[{"id":1,"count":2,"has_example":true,`
+    + `"recipe":{"addition":{"top_digits":2,"bottom_digits":2}}}],"sheets":[BOTH]}}`
+  tab = open_tab("/")
+  open_file(tab, file.replace("BOTH", "{sheet_of([(27, 58), (31, 44)])},{sheet_of(on_b)}"))
+  expect notices(tab) == ["1 problem is on more than one version.{warning}"]
+}
