@@ -140,7 +140,7 @@ spec fn Worksheet.uses(self, sought: Problem) -> Bool {
   any version in @sheets { version.has(sought) }
 }
 
-spec fn Worksheet.uses_elsewhere(self, version: Int, sought: Problem) -> Bool {
+pub spec fn Worksheet.uses_elsewhere(self, version: Int, sought: Problem) -> Bool {
   any other, it in @sheets { other != version and it.has(sought) }
 }
 
