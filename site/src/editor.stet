@@ -7,8 +7,10 @@ import ./arithmetic/problem { Problem, Recipe }
 import ./paper/pages { Squares }
 import ./worksheet/block { Block, Line }
 import ./worksheet/document { Document }
+import ./worksheet/overlap
 import ./worksheet/presets
 import ./worksheet/sheet { Letter }
+import ./worksheet/wording
 import ./worksheet/worksheet { Scope }
 
 // This area outlasts a crash of the browser.
@@ -49,6 +51,16 @@ pub live can_redo = @history.can_redo()
 // The field that the latest step was typed in. More typing there joins that step.
 type Field = title | instruction(block_id: Int)
 var typing_in: Field? = none
+
+live overlaps = overlap.by_block(@doc.worksheet)
+pub live has_sharing = not @overlaps.is_empty()
+
+pub fn notices(asked: Block) -> List<Text> {
+  var found = List<Text>()
+  if wording.shortage(asked, @doc.worksheet, @version) is some(notice) { found.push(notice) }
+  if @overlaps.get(asked.id) is some(shared) { found.push(wording.sharing(shared)) }
+  found
+}
 
 pub fn show_key(is_shown: Bool) { @is_key = is_shown }
 

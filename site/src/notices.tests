@@ -76,3 +76,20 @@ test "an example gives nothing away if it's worked on the other version too" {
   open_file(tab, file.replace("BOTH", "{sheet_of([(27, 58), (31, 44)])},{sheet_of(on_b)}"))
   expect notices(tab) == ["1 problem is on more than one version.{warning}"]
 }
+
+// 27 + 58 is the first block's example on A, and the second block's question on B.
+const across_blocks = `{"worksheet":{"blocks":[{"id":7,"has_example":true,SUM},{"id":3,SUM},`
+  + `{"id":1,SUM}],"sheets":[`
+  + `{"entries":[{"block_id":7,"problem":{"addition":{"top":27,"bottom":58}}}]},`
+  + `{"entries":[{"block_id":3,"problem":{"addition":{"top":27,"bottom":58}}}]}]}}`
+
+test "two blocks that share a problem both say so, until it's rerolled" {
+  tab = open_tab("/")
+  one_sum = `"count":1,"recipe":{"addition":{"top_digits":2,"bottom_digits":2}}`
+  open_file(tab, across_blocks.replace("SUM", one_sum))
+  notice = "1 problem is on more than one version."
+  expect tab.texts(css(".desk .alert")) == ["Block 1: {notice} {gives_away}", "Block 2: {notice}"]
+  expect tab.texts(css("#block-3 .alert")) == [notice] and tab.count(css("#block-1 .alert")) == 0
+  tab.click("Reroll problem 1")
+  expect tab.count(css(".alert")) == 0
+}

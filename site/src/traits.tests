@@ -63,6 +63,7 @@ test "a block that can't find enough says so, and why" {
   ask_for_carrying_facts(tab)
   expect tab.texts(css(".desk .alert")) == [
     "Block 1: Found 25 of 30 problems. There are no more with these traits.",
+    "Block 1: 25 problems are on more than one version.",
     "Block 5: Found 0 of 6 problems. Other blocks have the rest of those with these traits.",
   ]
 

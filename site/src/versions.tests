@@ -11,17 +11,21 @@ test "two versions have nothing in common after Reroll all" {
   expect Set.of(read_version(tab, "A") + read_version(tab, "B")).size == 24
 }
 
-test "versions that have to share are full, have no notice, and are still dealt afresh" {
+test "versions that have to share are full, say how many they share, and are still dealt afresh" {
   tab = open_small_differences(12, 6)
   var seen = List<List<Text>>()
   for _ in 0..2 {
+    var dealt = List<Text>()
     for letter in letters {
       shown = read_version(tab, letter).sorted()
       expect shown.size == 12 and Set.of(shown).size == 12 and not seen.has(shown)
-      expect tab.count(css(".alert")) == 0
+      dealt.extend(shown)
       seen.push(shown)
     }
 
+    shared = Set.of(dealt.filter(it => dealt.count(other => other == it) > 1))
+    notice = "{shared.size} problems are on more than one version."
+    expect tab.texts(css(".alert")) == [notice, "Block 1: {notice}"]
     tab.click("Reroll all")
   }
 }
@@ -91,16 +95,22 @@ const short_on_b = `{"worksheet":{"blocks":[`
 test "a block says that it's short on a version that isn't showing" {
   tab = open_tab("/")
   tab.store(:unsent, "worksheet", short_on_b)
-  notices = css(each(".desk .alert", "#block-2 .alert"))
   reason = "Other blocks have the rest of those with these traits."
-  expect problems(tab).size == 3 and tab.count(notices) == 1
-  expect tab.has_text(notices, "Found 1 of 2 problems for Version B. {reason}")
-  expect read_version(tab, "B").size == 2
-    and tab.has_text(notices, "Found 1 of 2 problems. {reason}")
+  shared = "2 problems are on more than one version."
+  for (letter, size, whose) in [("A", 3, " for Version B"), ("B", 2, "")] {
+    short = "Found 1 of 2 problems{whose}. {reason}"
+    expect read_version(tab, letter).size == size
+    expect tab.texts(css("#block-2 .alert")) == [short, shared]
+    expect tab.texts(css(".desk .alert")) == [
+      "Block 1: 1 problem is on more than one version.",
+      "Block 2: {short}",
+      "Block 2: {shared}",
+    ]
+  }
 }
 
 test "a notice names a version by its own letter" {
   tab = open_tab("/")
   tab.store(:unsent, "worksheet", short_on_b.replace(`,{"entries"`, `,{"letter":"E","entries"`))
-  expect tab.has_text(css(".desk .alert"), "Found 1 of 2 problems for Version E.")
+  expect tab.texts(css("#block-2 .alert"))[0].starts_with("Found 1 of 2 problems for Version E.")
 }

@@ -66,8 +66,6 @@ view Card(asked: Block, number: Int) {
       </button>
     </div>
     if is_open { <BlockEditor asked={asked}/> }
-    if wording.shortage(asked, editor.doc.worksheet, editor.version) is some(notice) {
-      <p class="alert warning">{notice}</p>
-    }
+    for notice in editor.notices(asked) { <p class="alert warning">{notice}</p> }
   </div>
 }

@@ -2,7 +2,6 @@
 import icons { Icon }
 import widgets/tabs
 import ../editor
-import ../worksheet/wording
 import ./paper { Paper }
 import ./versions { Versions }
 
@@ -44,8 +43,7 @@ view Notices() {
       <p class="alert warning">"Your saved worksheet couldn’t be read, so this is the sample."</p>
     }
     for at, it in editor.doc.worksheet.blocks {
-      notice = wording.shortage(it, editor.doc.worksheet, editor.version) else continue
-      <p class="alert warning">"Block {at + 1}: {notice}"</p>
+      for notice in editor.notices(it) { <p class="alert warning">"Block {at + 1}: {notice}"</p> }
     }
   </div>
 }

@@ -59,6 +59,7 @@ view PrintOptions() {
     if @made.has_short_block() {
       <p class="alert warning">"A block has fewer problems than you asked for."</p>
     }
+    if editor.has_sharing { <p class="alert warning">"Some versions share problems."</p> }
     <button class="primary" on.click={print()}>"Print {@total.with_noun("page", "pages")}"</button>
   </div>
 }

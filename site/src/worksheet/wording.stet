@@ -3,6 +3,7 @@ import ../arithmetic/fractions { Denominators }
 import ../arithmetic/problem { Recipe }
 import ../search/pool { Pool }
 import ./block { Block }
+import ./overlap { Overlap }
 import ./sheet { Sheet }
 import ./worksheet { Worksheet }
 
@@ -85,4 +86,11 @@ pub fn shortage(asked: Block, made: Worksheet, showing: Int) -> Text? {
 
   whose = if version == showing { "" } else { " for {version_name(made.sheets[version])}" }
   "Found {found} of {asked.count.with_noun("problem", "problems")}{whose}. {reason}"
+}
+
+// What a block says if some of its problems are on more than one version.
+pub fn sharing(found: Overlap) -> Text {
+  subject = found.problems.size.with_noun("problem is", "problems are")
+  warning = if found.gives_answer_away { " A worked example gives an answer away." } else { "" }
+  "{subject} on more than one version.{warning}"
 }
