@@ -31,4 +31,3 @@ pub fn open_small_differences(count: Int, versions: Int) -> BrowserTab {
   for _ in 1..versions { tab.click("Add a version") }
   tab
 }
-

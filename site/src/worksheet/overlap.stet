@@ -8,11 +8,14 @@ import ./worksheet { Worksheet }
 // What one block shares, over all the versions.
 pub data Overlap { problems: List<Problem>, gives_answer_away: Bool }
 
+spec fn is_in_block(version: Sheet, asked: Block, sought: Problem) -> Bool {
+  any entry in version.entries { entry.block_id == asked.id and entry.problem.repeats(sought) }
+}
+
 // Whether the block has the problem on one version, and any block has it on another.
 spec fn shares(made: Worksheet, asked: Block, sought: Problem) -> Bool {
   any version, it in made.sheets {
-    (any entry in it.entries { entry.block_id == asked.id and entry.problem.repeats(sought) })
-      and made.uses_elsewhere(version, sought)
+    is_in_block(it, asked, sought) and made.uses_elsewhere(version, sought)
   }
 }
 
@@ -27,20 +30,24 @@ spec fn is_question(version: Sheet, blocks: [Block], sought: Problem) -> Bool {
   }
 }
 
-spec fn Overlap.describes(self, made: Worksheet, asked: Block) -> Bool {
-  lists_all = every it: Problem {
-    @problems.any(one => one.repeats(it)) == shares(made, asked, it)
-  }
-
-  example_is_question = any version, worked in made.sheets {
+spec fn has_example_as_question(made: Worksheet, asked: Block) -> Bool {
+  any version, worked in made.sheets {
     any at, entry in worked.entries {
       is_example(worked, at, asked) and any other, it in made.sheets {
         other != version and is_question(it, made.blocks, entry.problem)
       }
     }
   }
+}
 
-  lists_all and are_different(@problems) and @gives_answer_away == example_is_question
+spec fn Overlap.describes(self, made: Worksheet, asked: Block) -> Bool {
+  lists_all = every it: Problem {
+    @problems.any(one => one.repeats(it)) == shares(made, asked, it)
+  }
+
+  lists_all
+    and are_different(@problems)
+    and @gives_answer_away == has_example_as_question(made, asked)
 }
 
 spec fn are_different(problems: [Problem]) -> Bool {
@@ -59,28 +66,80 @@ pub fn by_block(made: Worksheet) -> Map<Int, Overlap> {
     if result.get(asked.id) is some(it) { it.describes(made, asked) }
   }
 
-  // If the teacher is told nothing, no pupil can copy from another version, and the other way
-  // round.
+  // There's nothing to tell the teacher just when no pupil could copy from another version.
   claim result.is_empty() == every version, it in made.sheets {
     every entry in it.entries { not made.uses_elsewhere(version, entry.problem) }
   }
 
   shared = on_several(made.sheets)
   var found = Map<Int, Overlap>()
-  for asked in made.blocks {
-    entries = made.sheets.flat_map(version => version.entries_of(asked))
-    problems = once_each(entries.map(entry => entry.problem).filter(it => shared.has(it)))
+  for done, asked in made.blocks {
+    invariant every id, _ in found {
+      any it in made.blocks[..done] { it.id == id }
+    }
+
+    invariant every earlier in made.blocks[..done] {
+      found.has(earlier.id) == any it: Problem { shares(made, earlier, it) }
+    }
+
+    invariant every earlier in made.blocks[..done] {
+      if found.get(earlier.id) is some(it) { it.describes(made, earlier) }
+    }
+
+    problems = once_each(problems_among(shared, asked, made.sheets))
+    prove every it: Problem {
+      problems.any(one => one.repeats(it)) == shares(made, asked, it)
+    }
+
     if problems.is_empty() { continue }
+    prove shares(made, asked, problems[0])
     found[asked.id] = Overlap { problems, gives_answer_away: gives_away(made, asked) }
   }
 
   found
 }
 
+fn problems_among(wanted: ProblemSet, asked: Block, sheets: [Sheet]) -> List<Problem> {
+  claim every sought: Problem {
+    result.any(it => it.repeats(sought))
+      == (wanted.has(sought) and any version in sheets { is_in_block(version, asked, sought) })
+  }
+
+  all = sheets.flat_map(version => version.entries_of(asked).map(entry => entry.problem))
+  prove every sought: Problem {
+    all.any(it => it.repeats(sought))
+      == any version in sheets { is_in_block(version, asked, sought) }
+  }
+
+  all.filter(it => wanted.has(it))
+}
+
+spec fn is_on_several(sheets: [Sheet], sought: Problem) -> Bool {
+  any later, it in sheets {
+    it.has(sought) and any earlier in 0..later { sheets[earlier].has(sought) }
+  }
+}
+
 fn on_several(sheets: [Sheet]) -> ProblemSet {
+  claim every it: Problem { result.has(it) == is_on_several(sheets, it) }
+
   var seen = ProblemSet([]), again = ProblemSet([])
-  for version in sheets {
-    for entry in version.entries {
+  for done, version in sheets {
+    invariant every it: Problem {
+      seen.has(it) == any earlier in 0..done { sheets[earlier].has(it) }
+    }
+
+    invariant every it: Problem { again.has(it) == is_on_several(sheets[..done], it) }
+
+    spec was_seen = seen
+    spec was_again = again
+    for at, entry in version.entries {
+      invariant every it: Problem {
+        is_here = any earlier in 0..at { version.entries[earlier].problem.repeats(it) }
+        seen.has(it) == (was_seen.has(it) or is_here)
+          and again.has(it) == (was_again.has(it) or (was_seen.has(it) and is_here))
+      }
+
       if seen.has(entry.problem) { again.add(entry.problem) } else { seen.add(entry.problem) }
     }
   }
@@ -89,6 +148,11 @@ fn on_several(sheets: [Sheet]) -> ProblemSet {
 }
 
 fn once_each(problems: [Problem]) -> List<Problem> {
+  claim are_different(result)
+  claim every sought: Problem {
+    result.any(it => it.repeats(sought)) == problems.any(it => it.repeats(sought))
+  }
+
   var kept = List<Problem>()
   for it in problems {
     if not kept.any(earlier => earlier.repeats(it)) { kept.push(it) }
@@ -98,16 +162,26 @@ fn once_each(problems: [Problem]) -> List<Problem> {
 }
 
 fn gives_away(made: Worksheet, asked: Block) -> Bool {
+  proved require made.blocks.has(asked)
+  claim result == has_example_as_question(made, asked)
+
   examples = made.sheets.filter_map(version => example_of(version, asked))
   examples.any(example => made.sheets.any(version => asks(version, made.blocks, example)))
 }
 
 fn example_of(version: Sheet, asked: Block) -> Problem? {
+  claim every it: Problem {
+    (result == it)
+      == any at, entry in version.entries { entry.problem == it and is_example(version, at, asked) }
+  }
+
   if not asked.has_example { return none }
   version.entries.first_where(entry => entry.block_id == asked.id)?.problem
 }
 
 fn asks(version: Sheet, blocks: [Block], sought: Problem) -> Bool {
+  claim result == is_question(version, blocks, sought)
+
   found = version.entries.first_where(entry => entry.problem.repeats(sought)) else return false
   not blocks.any(it => it.id == found.block_id and example_of(version, it) == found.problem)
 }

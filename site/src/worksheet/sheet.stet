@@ -34,7 +34,11 @@ pub fn Sheet.new(letter: Letter) -> Sheet { Sheet { letter, entries: [] } }
 pub data SavedSheet is Json { letter: Letter? = none, entries: List<Entry> }
 
 // Earlier builds saved no letters, and named each sheet by its place.
-pub fn SavedSheet.letter_at(self, place: Int) -> Letter { @letter else Letter.all[place] }
+pub fn SavedSheet.letter_at(self, place: Int) -> Letter {
+  proved require 0 <= place < Letter.all.size
+
+  @letter else Letter.all[place]
+}
 
 // Whether no block has over 30 problems, each problem has its block's traits, and none repeats.
 pub spec fn SavedSheet.is_sound(self, blocks: [Block]) -> Bool {
@@ -52,6 +56,7 @@ pub spec fn SavedSheet.is_sound(self, blocks: [Block]) -> Bool {
 }
 
 pub fn SavedSheet.checked(self, place: Int, blocks: [Block]) -> Sheet? {
+  proved require 0 <= place < Letter.all.size
   claim (result is not none) == @is_sound(blocks)
   claim if result is some(it) { it.letter == @letter_at(place) and it.entries == @entries }
 
@@ -101,6 +106,7 @@ pub fn Sheet.entries_of(self, block: Block) -> List<Entry> {
 
 pub fn Sheet.places_where(self, holds: pure fn(Int, Entry) -> Bool) -> List<Int> {
   claim every at, entry in @entries { result.has(at) == holds(at, entry) }
+  claim every at in result { 0 <= at < @entries.size }
 
   var places = List<Int>()
   for at, entry in @entries {
@@ -127,6 +133,10 @@ pub spec fn Sheet.has_filled(self, block: Block) -> Bool {
   @count_in(block.id) >= block.count or every it: Problem {
     if block.recipe.can_make(it) { @has(it) }
   }
+}
+
+pub spec fn Sheet.has_filled_all(self, blocks: [Block]) -> Bool {
+  every block in blocks { @has_filled(block) }
 }
 
 // The dealer proposes problems, and this decides which of them may go on the sheet.
@@ -199,7 +209,8 @@ pub fn Sheet.top_up(edit self, blocks: [Block], edit dealer: Dealer) {
   claim @extends(old self)
   claim if old @follows(blocks) { @follows(blocks) }
   claim if have_own_ids(blocks) and old @is_within(blocks) { @is_within(blocks) }
-  claim every block in blocks { @has_filled(block) }
+  claim @has_filled_all(blocks)
+  claim if old @has_filled_all(blocks) { self == old self }
   claim every at in old @entries.size..@entries.size {
     any block in blocks {
       @entries[at].was_made_for(block) and old @count_in(block.id) < block.count
@@ -212,7 +223,7 @@ pub fn Sheet.top_up(edit self, blocks: [Block], edit dealer: Dealer) {
 fn Sheet.fill(edit self, block: Block, edit dealer: Dealer) {
   claim @extends(old self)
   claim every at in old @entries.size..@entries.size { @entries[at].was_made_for(block) }
-  claim if old @count_in(block.id) >= block.count { self == old self }
+  claim if old @has_filled(block) { self == old self }
   claim @has_filled(block)
   claim @count_in(block.id) <= max(block.count, old @count_in(block.id))
   claim every id: Int { id == block.id or @count_in(id) == old @count_in(id) }
@@ -401,7 +412,7 @@ pub fn Sheet.adapt_to(edit self, block: Block, has_new_traits: Bool, edit dealer
 }
 
 pub fn Sheet.trimmed(self, blocks: [Block]) -> Sheet {
-  claim result.is_within(blocks)
+  claim result.letter == @letter and result.is_within(blocks)
   claim if have_own_ids(blocks) and @follows(blocks) and @is_within(blocks) { result == self }
   claim every entry in result.entries { @entries.has(entry) }
   claim every block in blocks {

@@ -15,13 +15,17 @@ pub type Worksheet { pub readonly blocks: List<Block>, pub readonly sheets: List
     every earlier in 0..later { @blocks[earlier].id != @blocks[later].id }
   }
   // The versions are in the order of their letters, and no two have the same one.
-  claim every later in 0..@sheets.size {
-    every earlier in 0..later { @sheets[earlier].letter.is_before(@sheets[later].letter) }
-  }
+  claim are_in_order(@sheets)
   // Every problem belongs to a block, and has the traits that the block asks for.
   claim every version in @sheets { version.follows(@blocks) }
   // No block has more problems than it asks for.
   claim every version in @sheets { version.is_within(@blocks) }
+
+spec fn are_in_order(sheets: [Sheet]) -> Bool {
+  every later in 0..sheets.size {
+    every earlier in 0..later { sheets[earlier].letter.is_before(sheets[later].letter) }
+  }
+}
 
 // A worksheet as a file or the browser holds it, where a block may have too many problems.
 type Saved { blocks: List<Block>, sheets: List<SavedSheet> }
@@ -29,12 +33,6 @@ type Saved { blocks: List<Block>, sheets: List<SavedSheet> }
   // allow(slow-guard): there are at most 12 blocks.
   claim every later in 0..@blocks.size {
     every earlier in 0..later { @blocks[earlier].id != @blocks[later].id }
-  }
-  // allow(slow-guard): there are at most 6 sheets.
-  claim every later in 0..@sheets.size {
-    every earlier in 0..later {
-      @sheets[earlier].letter_at(earlier) != @sheets[later].letter_at(later)
-    }
   }
 
 pub Saved is Json
@@ -51,7 +49,7 @@ pub Worksheet is StandIn {
 // Checks each sheet, and drops each block's surplus. Nobody can be asked about a locked problem
 // here, so a block's count goes up to keep those.
 fn Saved.opened(self) -> Worksheet? {
-  claim (result is not none) == every version in @sheets { version.is_sound(@blocks) }
+  claim (result is not none) == @is_sound()
 
   // A worksheet that has no surplus is read as it is.
   claim if result is some(now) and not @has_surplus() {
@@ -71,11 +69,74 @@ fn Saved.opened(self) -> Worksheet? {
     }
   }
 
-  var sheets = List<Sheet>()
-  for at, version in @sheets { sheets.push(try version.checked(at, @blocks)) }
-  sheets.sort_by(it => Int(it.letter))
+  sheets = try @checked_sheets()
   blocks = @blocks.map(it => Block { ..it, count: count_for(it, sheets) })
-  Worksheet { blocks, sheets: sheets.map(version => version.trimmed(blocks)) }
+  trimmed = sheets.map(version => version.trimmed(blocks))
+  prove block.have_own_ids(blocks)
+  prove every was in sheets { was.follows(blocks) }
+  prove every was in sheets {
+    every it in blocks { was.locked_for(it) <= it.count }
+  }
+
+  prove every at, was in sheets {
+    every it in blocks { trimmed[at].has_locks_of(was, it) }
+  }
+
+  prove every at, was in sheets {
+    every entry in was.entries {
+      if entry.is_locked { trimmed[at].entries.has(entry) }
+    }
+  }
+
+  prove if not @has_surplus() {
+    every it in sheets { it.is_within(@blocks) }
+  }
+
+  prove if not @has_surplus() { blocks == @blocks and trimmed == sheets }
+  Worksheet { blocks, sheets: trimmed }
+}
+
+// The sheets in the order of their letters, or none if the worksheet is damaged.
+fn Saved.checked_sheets(self) -> List<Sheet>? {
+  claim (result is not none) == @is_sound()
+  claim if result is some(found) {
+    found.size == @sheets.size and every at, was in @sheets {
+      any it in found { it.letter == was.letter_at(at) and it.entries == was.entries }
+    }
+  }
+
+  claim if result is some(found) {
+    every it in found {
+      any was in @sheets { it.entries == was.entries }
+    }
+  }
+
+  claim if result is some(found) { are_in_order(found) }
+
+  var sheets = List<Sheet>()
+  for at, version in @sheets {
+    invariant sheets.size == at and every done, it in sheets {
+      it.letter == @sheets[done].letter_at(done) and it.entries == @sheets[done].entries
+    }
+
+    invariant every later in 0..at {
+      every earlier in 0..later { sheets[earlier].letter != sheets[later].letter }
+    }
+
+    next = try version.checked(at, @blocks)
+    if sheets.any(it => it.letter == next.letter) { return none }
+    sheets.push(next)
+  }
+
+  sheets.sorted_by(it => Int(it.letter))
+}
+
+spec fn Saved.is_sound(self) -> Bool {
+  every later, version in @sheets {
+    version.is_sound(@blocks) and every earlier in 0..later {
+      @sheets[earlier].letter_at(earlier) != version.letter_at(later)
+    }
+  }
 }
 
 spec fn Saved.has_surplus(self) -> Bool {
@@ -131,9 +192,7 @@ pub fn Worksheet.version_near(self, letter: Letter) -> Int {
 
 // Whether every block that's short on a sheet has no problem left to take there.
 pub spec fn Worksheet.is_filled(self) -> Bool {
-  every version in @sheets {
-    every it in @blocks { version.has_filled(it) }
-  }
+  every version in @sheets { version.has_filled_all(@blocks) }
 }
 
 spec fn Worksheet.uses(self, sought: Problem) -> Bool {
@@ -241,6 +300,9 @@ pub fn Worksheet.top_up(edit self, seed: Int) {
   claim @is_filled()
   claim @blocks == old @blocks and @keeps_letters(old @sheets)
   claim every version, was in old @sheets { @sheets[version].extends(was) }
+  claim every version, was in old @sheets {
+    if was.has_filled_all(@blocks) { @sheets[version] == was }
+  }
 
   var source = @dealer(seed)
   @finish_dealing(edit source, (_, _) => false)
@@ -265,6 +327,8 @@ fn Worksheet.finish_dealing(
 
   claim every version, was in old @sheets { @is_settled(version, was, was_rerolled) }
 
+  claim @leaves_finished_versions(old @sheets, was_rerolled)
+
   old_sizes = @sheets.map(version => version.entries.size)
   @fill_blocks(edit source)
 
@@ -272,6 +336,7 @@ fn Worksheet.finish_dealing(
   for version, old_size in old_sizes {
     invariant every done in 0..version { @is_settled(done, (old @sheets)[done], was_rerolled) }
     invariant every later in version..@sheets.size { @sheets[later].extends((old @sheets)[later]) }
+    invariant @leaves_finished_versions(old @sheets, was_rerolled)
 
     dealt = @sheets[version].places_where((at, entry) => {
       at >= old_size or (not entry.is_locked and was_rerolled(version, entry.block_id))
@@ -294,10 +359,25 @@ spec fn Worksheet.is_settled(
   }
 }
 
+// Whether each version that lacked nothing, and wasn't rerolled, is just as it was `earlier`.
+spec fn Worksheet.leaves_finished_versions(
+  self,
+  earlier: [Sheet],
+  was_rerolled: pure fn(Int, Int) -> Bool,
+) -> Bool {
+  every version, was in earlier {
+    is_kept = every entry in was.entries { not was_rerolled(version, entry.block_id) }
+    if is_kept and was.has_filled_all(@blocks) { @sheets.get(version) == was }
+  }
+}
+
 fn Worksheet.fill_blocks(edit self, edit source: Dealer) {
   claim @is_filled()
   claim @blocks == old @blocks and @keeps_letters(old @sheets)
   claim every version, was in old @sheets { @sheets[version].extends(was) }
+  claim every version, was in old @sheets {
+    if was.has_filled_all(@blocks) { @sheets[version] == was }
+  }
 
   for edit version in @sheets { version.top_up(@blocks, edit source) }
 }
@@ -337,6 +417,14 @@ fn Worksheet.unshare(edit self, version: Int, places: [Int], edit source: Dealer
   }
 
   prove every it: Problem { @uses_elsewhere(version, it) == elsewhere.has(it) }
+  prove every it: Problem {
+    if elsewhere.has(it) and swapped.has(it) { old @sheets[version].has(it) }
+  }
+
+  prove every at in swapped.entries.size..@sheets[version].entries.size {
+    (old @sheets)[version].has(@sheets[version].entries[at].problem)
+  }
+
   prove every it: Problem {
     if elsewhere.has(it) and @sheets[version].has(it) { old @sheets[version].has(it) }
   }
