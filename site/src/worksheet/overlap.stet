@@ -129,6 +129,7 @@ fn on_several(sheets: [Sheet]) -> ProblemSet {
       seen.has(it) == any earlier in 0..done { sheets[earlier].has(it) }
     }
 
+    // No problem repeats on a sheet, so one that comes again is on another version.
     invariant every it: Problem { again.has(it) == is_on_several(sheets[..done], it) }
 
     spec was_seen = seen
