@@ -33,8 +33,10 @@ goes back 100 changes, but not past a reload or a change in another tab.
 | Every answer is exact. | Each column's digit, carry and borrow is right, and the digits make the sum or the difference. Each step of a long division has the right part, product and difference, and they make the quotient and the remainder. A fraction's common denominator is the least one, and its answer is exact and in lowest terms. | Writing those in the right squares. Every mark of a whole-number key is compared with a plain model, on generated and awkward numbers. The chain of every possible fraction problem is read back and worked out. |
 | No problem repeats on a sheet. | No version holds the same problem twice, even in different blocks. A sum or a product that's turned round, as 58 + 27 is of 27 + 58, counts as the same, and nothing else does. | |
 | No version is dealt another's problem while an unused one would do. | After any change but a single problem's reroll, a problem that it dealt is on another version only if all that its block could have are in use. | When a single problem's reroll may share, and that a reroll takes unused problems before those that it's replacing. |
-| A block has as many problems as it asks for, or says that it can't find enough. | No block has more than its count. After any change, a block is short only if all that it could have are on that sheet, so avoiding other versions never leaves one short. A block has a notice exactly when it's short on any version. | That the notice is shown, with the right reason, and the count of different problems on a block's card. That count is compared with trying every number, at sizes where that's possible. |
-| Locked problems survive every reroll. | After any reroll, each problem that's locked or outside its scope is in its place, unchanged, and no sheet has fewer problems. Changing a block keeps its locked problems that have the new traits, or is left full of them if its count is too small for all. Adding, changing, moving or removing a block or a version keeps the others' problems and locks. Locking changes just that lock. Trimming a file keeps each block's locked problems, if it has at most 30. Apart from unlocking, Undo and Redo, the page makes a change only if it counted no lost locks, or the teacher said yes. That count is 0 just when each problem is still locked on as many versions. | That a reroll does change the unlocked problems in its scope, and that a new count keeps the unlocked ones that fit. That lost locks are counted from the worksheet that's showing, and the number in the question. |
+| A block says that it shares problems exactly when it does. | A block is found to share just when one of its problems is on another version too, and no block is just when no two versions have a problem in common. Each shared problem is counted once. An answer is found to be given away just when the block's example is a question on another version. | The notices' words, that they and the Print warning are shown and aren't printed, and that the example meant is the one on the paper. |
+| A version keeps its letter. | Versions are in the order of their letters, and no two have the same one. Rerolls, locks and changes to blocks keep every letter. Removing a version leaves the others' letters, problems and locks as they were. So does adding one, which takes the earliest free letter, given that the others have been dealt all that they can have, as every change leaves them. | Which version is shown, the letters on tabs, pages and notices, and that they come through saving, Undo and Redo. |
+| A block has as many problems as it asks for, or says that it can't find enough. | No block has more than its count. After any change, a block is short only if all that it could have are on that sheet, so avoiding other versions never leaves one short. A block says that it's short exactly when it is, on any version. | That the notice is shown, with the right reason, and the count of different problems on a block's card. That count is compared with trying every number, at sizes where that's possible. |
+| Locked problems survive every reroll. | After any reroll, each problem that's locked or outside its scope is in its place, unchanged, and no sheet has fewer problems. Changing a block keeps its locked problems that have the new traits, or is left full of them if its count is too small for all. Adding, changing, moving or removing a block or a version keeps the others' problems and locks. Locking changes just that lock. A file that opens has every one of its locked problems, under the same letter. Apart from unlocking, Undo and Redo, the page makes a change only if it counted no lost locks, or the teacher said yes. That count is 0 just when each problem is still locked on as many versions. | That a reroll does change the unlocked problems in its scope, and that a new count keeps the unlocked ones that fit. That lost locks are counted from the worksheet that's showing, and the number in the question. |
 | There's the right room for working. | Each of a version's problems is laid out just once, in order, and numbered from 1. Its working and its spare rows are inside its room, which is the same size throughout its block. Rooms are between the margins and clear of each other. No page is overfilled, or ends while the next row would fit. The area that's worked out for some marks is the smallest that holds them. | That a block's room is no larger than that area and its spare rows, the printed sizes, and that a title and an instruction fit. |
 | Only the key gives answers away. | The key shows every mark. A pupil's problem shows just those that are labeled as given, unless it's the first of a block that asks for an example. | Which marks are labeled as given. |
 
@@ -51,8 +53,10 @@ below as never made. The constructions are proved to reach each of them, at ever
 - Most are about calls that return. That dealing and laying out never panic is only tested, and an
   index or a sum that isn't proved safe is checked at run time. `stet prove` also lists three
   functions that it assumes to return: `working.of`, `after_adding` and `after_subtracting`.
-- A saved worksheet or a file is checked for traits and repeats at run time, as it's read, and refused
-  if it fails. One that has no block over its count is proved to come through trimming unchanged.
+- Once its JSON has been read, a file or a saved worksheet is proved to be refused just when a problem
+  lacks its block's traits or repeats, a block has over 30, or a letter comes twice. One that has no
+  block over its count is proved to come through trimming unchanged. Refusing a letter outside A to F,
+  lettering an old worksheet from A, and that a huge one is refused quickly are only tested.
 
 ## What the owner has decided
 
@@ -91,6 +95,8 @@ below as never made. The constructions are proved to reach each of them, at ever
 - If a file or a saved worksheet has more problems in a block than it asks for, but at most 30, the
   last unlocked ones are dropped as it's read. If more than its count are locked, the count goes up to
   keep them. Any problems that it lacks are dealt.
+- A file's versions may be in any order. One with no letter takes that of its place in the file, so
+  the file is damaged if another version gives that letter.
 - A carry out of the last column counts. A borrow is across zero when a 0 on top has to lend, so
   503 − 278 is and 530 − 218 isn't. A zero at the end of a quotient counts as a zero in it.
 - An answer needs simplifying if it isn't in lowest terms as it first comes out: over the least common
@@ -112,7 +118,7 @@ search/proofs/ and paper/proofs/.
 |-|-|
 | arithmetic/ | The written methods, and what each trait means |
 | search/ | Constructing, counting and dealing the problems that have some traits |
-| worksheet/ | Blocks, sheets and versions, whose types carry the rules |
+| worksheet/ | Blocks, sheets and versions, whose types carry the rules, and what versions share |
 | paper/ | A solution's marks, the room that they need, and page breaks |
 | editor.stet | The page's state, its saving and its history |
 | views/ | What's drawn |

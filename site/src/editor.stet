@@ -39,6 +39,7 @@ pub live is_unreadable = if @has_saved {
   @saved_earlier.is_unreadable
 }
 
+// This outlasts its version, so a removal shows the next letter, and Undo goes back to this one.
 var chosen_letter = Letter.a
 pub live version = @doc.worksheet.version_near(@chosen_letter)
 pub var is_key = false
