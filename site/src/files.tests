@@ -81,7 +81,10 @@ test "a block that's read with too many problems loses its last unlocked ones" {
 
   // Version A was read with too few, and there are plenty more.
   tab.click("A")
-  expect tab.texts(css(".alert")) == [] and problems(tab).size == max(count, locked)
+  expect problems(tab).size == max(count, locked)
+  shared = "1 problem is on more than one version."
+  notices: List<Text> = if expected.contains("9−1") { [shared, "Block 1: {shared}"] } else { [] }
+  expect tab.texts(css(".alert")) == notices
 }
 
 test "a new worksheet asks before it drops a locked problem" {
