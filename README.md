@@ -69,9 +69,27 @@ below as never made. The constructions are proved to reach each of them, at ever
   too, but printing is allowed, and no notice goes on the paper.
 - **A file or a saved worksheet is damaged** if it has more than 30 problems in one block of one
   version, gives a letter twice, or gives one outside A to F. One with no letters is lettered from A.
+- **A file's versions may be in any order.** One with no letter takes that of its place in the file,
+  so the file is damaged if another version gives that letter.
+- **A problem can be typed** if a card can set its traits, even if it's never dealt, like 125 ÷ 10 or
+  2/4 + 1/3. The number 0, dividing by 1, a difference that isn't positive, a dividend below its
+  divisor and a thirteenth block are refused. A refusal says why, keeps the text and changes nothing.
+- **"More like this" starts a block with all of the problem's traits.** For fractions, "No larger
+  than" is the smallest that admits it and gives at least 15 different problems, or else 12.
+- **Typed problems belong to their block.** They come first in it, in the order typed, on every
+  version, and count toward its count. They can't be rerolled or locked, are marked only on the
+  screen, and don't count as shared. One is refused if it lacks the block's traits, or is already
+  typed in any block, either way round. A file is damaged if one lacks its traits or repeats.
+- **In a full block, a typed problem displaces** each version's last unlocked dealt problem. If some
+  version has none, the count goes up by one instead, or at 30 it's refused.
 - **A block doesn't give up its problems** to a narrower one, since changing one block shouldn't
-  change another.
-- **New worksheet and Open a file ask only about locked problems.** Undo brings back the rest.
+  change another. The one exception is a dealt copy of a problem that's typed, which gives way. If the
+  copy is locked, the page asks first.
+- **Any change that would drop a typed problem asks first,** apart from its own Remove button, and
+  counts it once however many versions there are. A lower count drops unlocked problems, then locked
+  ones, then the latest typed.
+- **New worksheet and Open a file ask only about locked and typed problems.** Undo brings back the rest.
+- **A new block of 6 starts with 5 if five fit across,** so that none is left alone on a row.
 - **An unreadable save isn't offered as a file.** The page warns, and shows the sample.
 
 ## What the brief left open
@@ -95,8 +113,15 @@ below as never made. The constructions are proved to reach each of them, at ever
 - If a file or a saved worksheet has more problems in a block than it asks for, but at most 30, the
   last unlocked ones are dropped as it's read. If more than its count are locked, the count goes up to
   keep them. Any problems that it lacks are dealt.
-- A file's versions may be in any order. One with no letter takes that of its place in the file, so
-  the file is damaged if another version gives that letter.
+- A typed number is refused unless it would be printed with the same digits, so 007 is. So is a
+  fraction with a space in it. With no other sign, the middle slash divides, as in 3/4/2/5.
+- The 15 different problems are those that a card counts, so a typed one that's never made isn't among
+  them.
+- A block is full or not on each version, once any copy of the typed problem has given way. So a
+  version that's short takes a typed problem without losing one or raising the count.
+- A file keeps a typed problem if any of its blocks has it typed, the same way round. A file's typed
+  problems count toward the 30 in a block, and like locked ones they raise a count that's too low.
+- Whether five fit across goes by the size of squares when the block is added.
 - A carry out of the last column counts. A borrow is across zero when a 0 on top has to lend, so
   503 − 278 is and 530 − 218 isn't. A zero at the end of a quotient counts as a zero in it.
 - An answer needs simplifying if it isn't in lowest terms as it first comes out: over the least common
