@@ -3,9 +3,10 @@
 import ../arithmetic/addition
 import ../arithmetic/digits
 import ../arithmetic/division
-import ../arithmetic/fractions { Denominators, Operation }
-import ../arithmetic/problem { Recipe }
+import ../arithmetic/fractions { Calculation, Denominators, Operation }
+import ../arithmetic/problem { Problem, Recipe }
 import ../arithmetic/subtraction
+import ../search/pool { Pool }
 
 pub data Choice { key label: Text, recipe: Recipe }
 pub data Trait { key label: Text, choices: List<Choice>, hint: Text = "" }
@@ -132,4 +133,62 @@ fn counts(most: Int, recipe: fn(Int?) -> Recipe) -> List<Choice> {
 
 fn yes_or_no(recipe: fn(Bool?) -> Recipe) -> List<Choice> {
   [choice("Any", recipe(none)), choice("Never", recipe(false)), choice("Always", recipe(true))]
+}
+
+spec fn leaves_nothing_to_chance(recipe: Recipe) -> Bool {
+  match recipe {
+    :addition(it) => it.carries is not none
+    :subtraction(it) => it.borrows is not none and it.across_zero is not none
+    :division(it) => it.remainder is not none and it.zero_in_quotient is not none
+    :fractions(it) =>
+      it.denominators is not none and it.simplifying is not none and it.over_one is not none
+  }
+}
+
+// The choices that ask for all of a problem's traits.
+pub fn recipe_like(model: Problem) -> Recipe {
+  require model.fits_a_card()
+  claim result.admits(model) and leaves_nothing_to_chance(result)
+
+  match model {
+    :addition(it) => :addition(addition.Traits {
+      top_digits: digits.length(it.top),
+      bottom_digits: digits.length(it.bottom),
+      carries: it.carries(),
+    })
+    :subtraction(it) => :subtraction(subtraction.Traits {
+      top_digits: digits.length(it.top),
+      bottom_digits: digits.length(it.bottom),
+      borrows: it.borrows(),
+      across_zero: it.borrows_across_zero(),
+    })
+    :division(it) => :division(division.Traits {
+      dividend_digits: digits.length(it.dividend),
+      divisor_digits: digits.length(it.divisor),
+      remainder: it.has_remainder(),
+      zero_in_quotient: it.has_zero_in_quotient(),
+    })
+    :fractions(it) => :fractions(fractions_like(it))
+  }
+}
+
+const enough_variety = 15
+
+fn fractions_like(model: Calculation) -> fractions.Traits {
+  widest = fractions.Traits {
+    operation: model.operation,
+    largest_denominator: 12,
+    denominators: model.denominators(),
+    simplifying: model.needs_simplifying(),
+    over_one: model.is_over_one(),
+  }
+
+  for limit in denominator_limits {
+    traits = fractions.Traits { ..widest, largest_denominator: limit }
+    if traits.admit(model) and Pool(:fractions(traits)).variety() >= enough_variety {
+      return traits
+    }
+  }
+
+  widest
 }
