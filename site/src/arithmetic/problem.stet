@@ -94,6 +94,12 @@ pub fn Problem.repeats(self, other: Problem) -> Bool {
   }
 }
 
+pub spec fn are_different(problems: [Problem]) -> Bool {
+  every later in 0..problems.size {
+    every earlier in 0..later { not problems[earlier].repeats(problems[later]) }
+  }
+}
+
 // The problem on one line, as in "503 − 278".
 pub fn Problem.question(self) -> Text {
   match self {

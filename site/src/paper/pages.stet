@@ -140,7 +140,8 @@ pub fn lay_out(blocks: [Block], version: Sheet, squares: Squares) -> List<List<R
 }
 
 spec fn entries_for(version: Sheet, asked: Block) -> [Entry] {
-  version.entries.filter(entry => entry.block_id == asked.id)
+  asked.typed.map(problem => Entry { block_id: asked.id, problem })
+    + version.entries.filter(entry => entry.block_id == asked.id)
 }
 
 // A block's problems all get the room that any of them needs, so its size gives no answer away.

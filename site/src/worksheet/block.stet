@@ -1,5 +1,5 @@
 import json { Json }
-import ../arithmetic/problem { Recipe }
+import ../arithmetic/problem { Problem, Recipe, are_different }
 
 pub const most_problems = 30
 pub const most_spare_rows = 3
@@ -21,6 +21,51 @@ pub data Block is Json {
   spare_rows: SpareRows = 0,
   // Whether pupils see the first problem's working.
   has_example: Bool = false,
+  // The teacher's own problems. They come first on every version, and count toward `count`.
+  typed: List<Problem> = [],
+}
+
+// How many problems each version has to be dealt.
+pub fn Block.to_deal(self) -> Size { max(@count - @typed.size, 0) }
+
+pub fn Block.has_typed(self, sought: Problem) -> Bool { @typed.any(it => it.repeats(sought)) }
+
+// Whether any block has the problem typed, either way round.
+pub fn is_typed(blocks: [Block], sought: Problem) -> Bool { blocks.any(it => it.has_typed(sought)) }
+
+// Takes those of the problems that have the block's traits, and of too many, the earliest.
+pub fn Block.with_typed(self, offered: [Problem]) -> Block {
+  spec suitable = offered.filter(it => @recipe.admits(it))
+  claim result == Block { ..self, typed: result.typed }
+  claim result.typed == suitable[..min(@count, suitable.size)]
+
+  var typed = offered.filter(it => @recipe.admits(it))
+  typed.truncate(@count)
+  Block { ..self, typed }
+}
+
+// Whether each typed problem has its block's traits, and none is typed twice, either way round.
+pub spec fn are_typed_soundly(blocks: [Block]) -> Bool {
+  every block in blocks {
+    are_different(block.typed) and every it in block.typed {
+      block.recipe.admits(it)
+        and every other in blocks { other.id == block.id or not other.has_typed(it) }
+    }
+  }
+}
+
+pub fn check_typed(blocks: [Block]) -> Bool {
+  claim result == are_typed_soundly(blocks)
+
+  for block in blocks {
+    for at, it in block.typed {
+      if not block.recipe.admits(it) { return false }
+      if block.typed[..at].any(earlier => earlier.repeats(it)) { return false }
+      if blocks.any(other => other.id != block.id and other.has_typed(it)) { return false }
+    }
+  }
+
+  true
 }
 
 pub spec fn have_own_ids(blocks: [Block]) -> Bool {

@@ -1,5 +1,6 @@
-// Finds the problems that versions have in common, so that the teacher can be told.
-import ../arithmetic/problem { Problem }
+// Finds the problems that versions have in common, so that the teacher can be told. Typed ones are
+// shared on purpose, so this is only about those that are dealt.
+import ../arithmetic/problem { Problem, are_different }
 import ../arithmetic/problem_set { ProblemSet }
 import ./block { Block }
 import ./sheet { Sheet }
@@ -20,7 +21,9 @@ spec fn shares(made: Worksheet, asked: Block, sought: Problem) -> Bool {
 }
 
 spec fn is_example(version: Sheet, at: Int, asked: Block) -> Bool {
-  asked.has_example and version.entries.find_where(entry => entry.block_id == asked.id) == at
+  asked.has_example
+    and asked.typed.is_empty()
+    and version.entries.find_where(entry => entry.block_id == asked.id) == at
 }
 
 // Whether pupils have to work the problem out on this version.
@@ -48,12 +51,6 @@ spec fn Overlap.describes(self, made: Worksheet, asked: Block) -> Bool {
   lists_all
     and are_different(@problems)
     and @gives_answer_away == has_example_as_question(made, asked)
-}
-
-spec fn are_different(problems: [Problem]) -> Bool {
-  every later in 0..problems.size {
-    every earlier in 0..later { not problems[earlier].repeats(problems[later]) }
-  }
 }
 
 // The blocks that share a problem, by their ids.
@@ -105,7 +102,7 @@ fn problems_among(wanted: ProblemSet, asked: Block, sheets: [Sheet]) -> List<Pro
       == (wanted.has(sought) and any version in sheets { is_in_block(version, asked, sought) })
   }
 
-  all = sheets.flat_map(version => version.entries_of(asked).map(entry => entry.problem))
+  all = sheets.flat_map(version => version.dealt_to(asked).map(entry => entry.problem))
   prove every sought: Problem {
     all.any(it => it.repeats(sought))
       == any version in sheets { is_in_block(version, asked, sought) }
@@ -176,7 +173,7 @@ fn example_of(version: Sheet, asked: Block) -> Problem? {
       == any at, entry in version.entries { entry.problem == it and is_example(version, at, asked) }
   }
 
-  if not asked.has_example { return none }
+  if not asked.has_example or not asked.typed.is_empty() { return none }
   version.entries.first_where(entry => entry.block_id == asked.id)?.problem
 }
 

@@ -1,6 +1,7 @@
 // Which saved worksheets open, and what they open with.
 import json
 import ../arithmetic/addition { Addition }
+import ../arithmetic/problem { Problem }
 import ./block { Block, Count }
 import ./sheet { Entry }
 import ./worksheet { Worksheet }
@@ -10,9 +11,9 @@ fn sum(block_id: Int, number: Int, is_locked: Bool = false) -> Entry {
 }
 
 // Blocks 0 and 1 each ask for `count` of those sums.
-fn saved(count: Count, sheets: [List<Entry>]) -> Text {
+fn saved(count: Count, sheets: [List<Entry>], typed: [List<Problem>] = [[], []]) -> Text {
   traits = addition.Traits { top_digits: 5, bottom_digits: 1 }
-  blocks = List.filled_by(2, id => Block { id, recipe: :addition(traits), count })
+  blocks = List.filled_by(2, id => Block { id, recipe: :addition(traits), count, typed: typed[id] })
   written = sheets.map(entries => json.fill(`{"entries":?}`, entries))
   `{"blocks":` + json.encode(blocks) + `,"sheets":[` + written.join(",") + "]}"
 }
@@ -62,4 +63,47 @@ test "a worksheet opens just when its letters differ and are from A to F, and in
   opened = found else return
   expect opened.sheets.map(it => (Text(it.letter.label), it.entries[0]))
     == given.sorted_by(it => it.0)
+}
+
+fn sums(first: Int, count: Int) -> List<Problem> {
+  List.filled_by(count, at => sum(0, first + at).problem)
+}
+
+test "a worksheet is damaged if a typed problem lacks its traits, or repeats on a sheet" {
+  sheets: List<List<Entry>> = [[sum(0, 1)], [sum(1, 2)]]
+  expect json.try_decode<Worksheet>(saved(3, sheets, typed: [sums(3, 2), sums(5, 1)])) is not none
+
+  short = Problem.addition(Addition { top: 9999, bottom: 1 })
+  typed: List<List<Problem>> = each(
+    [[short], []],
+    [sums(3, 1) + sums(3, 1), []],
+    [sums(3, 2), sums(4, 1)],
+    [sums(1, 1), []],
+    [sums(2, 1), []],
+  )
+
+  expect json.try_decode<Worksheet>(saved(3, sheets, typed: typed)) is none
+}
+
+type Some = Int where 0 <= it <= 31
+
+test "typed problems count toward a block's 30, and a file that opens has them all" (
+  typed: Some,
+  locked: Some,
+  count: Count,
+) {
+  entries = [sum(0, 99)] + List.filled_by(locked, at => sum(0, at, is_locked: true))
+  found = json.try_decode<Worksheet>(saved(count, [entries], typed: [sums(100, typed), []]))
+  expect (found is none) == (typed + locked + 1 > 30)
+  opened = found else return
+  expect opened.blocks[0].count == max(count, typed + locked)
+  dealt = entries[if count > typed + locked { 0 } else { 1 }..].map(it => it.problem)
+  expect opened.sheets[0].entries_of(opened.blocks[0]).map(it => it.problem)
+    == sums(100, typed) + dealt
+  expect json.try_decode<Worksheet>(json.encode(opened)) == opened
+}
+
+test "80,000 typed problems are refused at once" {
+  is_refused = json.try_decode<Worksheet>(saved(30, [[]], typed: [[], sums(0, 80_000)])) is none
+  expect is_refused
 }

@@ -1,9 +1,10 @@
-// One version of a worksheet: the problems that one pupil gets.
+// One version of a worksheet: the problems that one pupil is dealt. Typed problems are the same on
+// every version, so their blocks hold them.
 import json { Json }
 import ../arithmetic/problem { Problem }
 import ../arithmetic/problem_set { ProblemSet }
 import ../search/dealer { Dealer }
-import ./block { Block, have_own_ids, most_problems }
+import ./block { Block, have_own_ids, is_typed, most_problems }
 
 pub data Entry is Json { block_id: Int, problem: Problem, is_locked: Bool = false }
 
@@ -43,10 +44,10 @@ pub fn SavedSheet.letter_at(self, place: Int) -> Letter {
 // Whether no block has over 30 problems, each problem has its block's traits, and none repeats.
 pub spec fn SavedSheet.is_sound(self, blocks: [Block]) -> Bool {
   (every block in blocks {
-    @entries.count(entry => entry.block_id == block.id) <= most_problems
+    @entries.count(entry => entry.block_id == block.id) + block.typed.size <= most_problems
   })
     and (every entry in @entries {
-      any block in blocks { entry.suits(block) }
+      not is_typed(blocks, entry.problem) and any block in blocks { entry.suits(block) }
     })
     and every later in 0..@entries.size {
       every earlier in 0..later {
@@ -61,13 +62,15 @@ pub fn SavedSheet.checked(self, place: Int, blocks: [Block]) -> Sheet? {
   claim if result is some(it) { it.letter == @letter_at(place) and it.entries == @entries }
 
   for block in blocks {
-    if @entries.count(entry => entry.block_id == block.id) > most_problems { return none }
+    dealt = @entries.count(entry => entry.block_id == block.id)
+    if dealt + block.typed.size > most_problems { return none }
   }
 
   // However long the file is, at most 30 problems a block get as far as being compared in pairs.
   var found = Sheet(@letter_at(place))
   for entry in @entries {
     if not blocks.any(block => entry.suits(block)) { return none }
+    if is_typed(blocks, entry.problem) { return none }
     if found.entries.any(earlier => earlier.problem.repeats(entry.problem)) { return none }
     found.entries.push(entry)
   }
@@ -84,9 +87,14 @@ pub fn Sheet.follows(self, blocks: [Block]) -> Bool {
   @entries.all(entry => blocks.any(block => entry.suits(block)))
 }
 
+// Whether it was dealt no problem that's typed.
+pub spec fn Sheet.avoids_typed(self, blocks: [Block]) -> Bool {
+  every entry in @entries { not is_typed(blocks, entry.problem) }
+}
+
 // Whether each block has no more problems than it asks for.
 pub fn Sheet.is_within(self, blocks: [Block]) -> Bool {
-  blocks.all(block => @count_in(block.id) <= block.count)
+  blocks.all(block => @count_in(block.id) <= block.to_deal())
 }
 
 pub fn Sheet.count_in(self, block_id: Int) -> Size {
@@ -100,8 +108,13 @@ pub fn Sheet.locked_for(self, block: Block) -> Size {
   @entries.count(entry => entry.is_locked and entry.suits(block))
 }
 
-pub fn Sheet.entries_of(self, block: Block) -> List<Entry> {
+pub fn Sheet.dealt_to(self, block: Block) -> List<Entry> {
   @entries.filter(entry => entry.block_id == block.id)
+}
+
+// All of a block's problems on this version, in the order that they're printed.
+pub fn Sheet.entries_of(self, block: Block) -> List<Entry> {
+  block.typed.map(problem => Entry { block_id: block.id, problem }) + @dealt_to(block)
 }
 
 pub fn Sheet.places_where(self, holds: pure fn(Int, Entry) -> Bool) -> List<Int> {
@@ -118,9 +131,9 @@ pub fn Sheet.places_where(self, holds: pure fn(Int, Entry) -> Bool) -> List<Int>
 
 // How many more problems the block asks for than it has.
 pub fn Sheet.shortfall(self, block: Block) -> Int {
-  claim @entries_of(block).size + result == block.count
+  claim @entries_of(block).size + result == max(block.count, block.typed.size)
 
-  block.count - @count_in(block.id)
+  block.to_deal() - @count_in(block.id)
 }
 
 // Whether the problem is on the sheet, either way round.
@@ -129,30 +142,33 @@ pub spec fn Sheet.has(self, sought: Problem) -> Bool {
 }
 
 // Whether the block has as many as it asks for, or else all that it could have are on the sheet.
-pub spec fn Sheet.has_filled(self, block: Block) -> Bool {
-  @count_in(block.id) >= block.count or every it: Problem {
-    if block.recipe.can_make(it) { @has(it) }
+pub spec fn Sheet.has_filled(self, block: Block, blocks: [Block]) -> Bool {
+  @count_in(block.id) >= block.to_deal() or every it: Problem {
+    if block.recipe.can_make(it) { @has(it) or is_typed(blocks, it) }
   }
 }
 
 pub spec fn Sheet.has_filled_all(self, blocks: [Block]) -> Bool {
-  every block in blocks { @has_filled(block) }
+  every block in blocks { @has_filled(block, blocks) }
 }
 
 // The dealer proposes problems, and this decides which of them may go on the sheet.
 fn Sheet.find_fresh(
   self,
   block: Block,
+  blocks: [Block],
   edit dealer: Dealer,
   avoided: ProblemSet = ProblemSet([]),
 ) -> Problem? {
   claim if result is some(fresh) {
-    block.recipe.can_make(fresh) and every entry in @entries { not entry.problem.repeats(fresh) }
+    block.recipe.can_make(fresh)
+      and not is_typed(blocks, fresh)
+      and every entry in @entries { not entry.problem.repeats(fresh) }
   }
 
   claim if result is none {
     every it: Problem {
-      if block.recipe.can_make(it) { @has(it) or avoided.has(it) }
+      if block.recipe.can_make(it) { @has(it) or is_typed(blocks, it) or avoided.has(it) }
     }
   }
 
@@ -161,6 +177,7 @@ fn Sheet.find_fresh(
       and block.recipe.admits(fresh)
       and fresh.is_worth_asking()
       and not @entries.any(entry => entry.problem.repeats(fresh))
+      and not is_typed(blocks, fresh)
   })
 }
 
@@ -174,9 +191,9 @@ pub spec fn Sheet.extends(self, earlier: Sheet) -> Bool {
 }
 
 // Whether the block's locked problems that have its traits are all still there, and locked. If
-// there were more of those than it asks for, then it's full of them.
+// there were more of those than its typed ones leave places for, then it's full of them.
 pub spec fn Sheet.keeps_locks(self, earlier: Sheet, block: Block) -> Bool {
-  if earlier.locked_for(block) > block.count { return @locked_for(block) >= block.count }
+  if earlier.locked_for(block) > block.to_deal() { return @locked_for(block) >= block.to_deal() }
   @has_locks_of(earlier, block)
 }
 
@@ -208,49 +225,65 @@ pub spec fn Sheet.keeps_other_blocks(self, earlier: Sheet, block_id: Int) -> Boo
 pub fn Sheet.top_up(edit self, blocks: [Block], edit dealer: Dealer) {
   claim @extends(old self)
   claim if old @follows(blocks) { @follows(blocks) }
+  claim if old @avoids_typed(blocks) { @avoids_typed(blocks) }
   claim if have_own_ids(blocks) and old @is_within(blocks) { @is_within(blocks) }
   claim @has_filled_all(blocks)
   claim if old @has_filled_all(blocks) { self == old self }
   claim every at in old @entries.size..@entries.size {
     any block in blocks {
-      @entries[at].was_made_for(block) and old @count_in(block.id) < block.count
+      @entries[at].was_made_for(block) and old @count_in(block.id) < block.to_deal()
     }
   }
 
-  for block in blocks { @fill(block, edit dealer) }
+  for block in blocks { @fill(block, blocks, edit dealer) }
 }
 
-fn Sheet.fill(edit self, block: Block, edit dealer: Dealer) {
+fn Sheet.fill(edit self, block: Block, blocks: [Block], edit dealer: Dealer) {
   claim @extends(old self)
   claim every at in old @entries.size..@entries.size { @entries[at].was_made_for(block) }
-  claim if old @has_filled(block) { self == old self }
-  claim @has_filled(block)
-  claim @count_in(block.id) <= max(block.count, old @count_in(block.id))
+  claim if old @avoids_typed(blocks) { @avoids_typed(blocks) }
+  claim if old @has_filled(block, blocks) { self == old self }
+  claim @has_filled(block, blocks)
+  claim @count_in(block.id) <= max(block.to_deal(), old @count_in(block.id))
   claim every id: Int { id == block.id or @count_in(id) == old @count_in(id) }
 
   for added in 0..@shortfall(block) {
     invariant @count_in(block.id) == old @count_in(block.id) + added
 
-    fresh = @find_fresh(block, edit dealer) else break
+    fresh = @find_fresh(block, blocks, edit dealer) else break
     @entries.push(Entry { block_id: block.id, problem: fresh })
   }
 }
 
-// Replaces these blocks' unlocked problems, or `only` that one. One stays if there's no other.
-pub fn Sheet.reroll(edit self, blocks: [Block], only: Problem?, edit dealer: Dealer) {
+// Replaces the chosen blocks' unlocked problems, or `only` that one. One stays if there's no other.
+pub fn Sheet.reroll(
+  edit self,
+  chosen: [Block],
+  only: Problem?,
+  blocks: [Block],
+  edit dealer: Dealer,
+) {
+  claim if old @avoids_typed(blocks) { @avoids_typed(blocks) }
   claim @entries.size == old @entries.size
   claim every id: Int { @count_in(id) == old @count_in(id) }
   claim every at, was in old @entries {
     @entries[at] == was
-      or any block in blocks { was.is_rerolled(block, only) and @entries[at].suits(block) }
+      or any block in chosen { was.is_rerolled(block, only) and @entries[at].suits(block) }
   }
 
   claim every at, was in old @entries { @entries[at].is_locked == was.is_locked }
 
-  for block in blocks { @reroll_block(block, only, edit dealer) }
+  for block in chosen { @reroll_block(block, only, blocks, edit dealer) }
 }
 
-fn Sheet.reroll_block(edit self, block: Block, only: Problem?, edit dealer: Dealer) {
+fn Sheet.reroll_block(
+  edit self,
+  block: Block,
+  only: Problem?,
+  blocks: [Block],
+  edit dealer: Dealer,
+) {
+  claim if old @avoids_typed(blocks) { @avoids_typed(blocks) }
   claim @entries.size == old @entries.size
   claim every id: Int { @count_in(id) == old @count_in(id) }
   claim every at, was in old @entries {
@@ -261,7 +294,7 @@ fn Sheet.reroll_block(edit self, block: Block, only: Problem?, edit dealer: Deal
 
   for at in 0..@entries.size {
     if not @entries[at].is_rerolled(block, only) { continue }
-    fresh = @find_fresh(block, edit dealer) else break
+    fresh = @find_fresh(block, blocks, edit dealer) else break
     @entries[at].problem = fresh
   }
 }
@@ -279,6 +312,7 @@ pub fn Sheet.unshare(
   blocks: [Block],
   edit dealer: Dealer,
 ) {
+  claim if old @avoids_typed(blocks) { @avoids_typed(blocks) }
   claim @entries.size == old @entries.size
   claim every id: Int { @count_in(id) == old @count_in(id) }
   claim every at, was in old @entries {
@@ -290,19 +324,25 @@ pub fn Sheet.unshare(
     @entries[at] == was or (elsewhere.has(was.problem) and not elsewhere.has(@entries[at].problem))
   }
 
-  claim every block in blocks { @is_unshared(block, places, elsewhere) }
+  claim every block in blocks { @is_unshared(block, places, elsewhere, blocks) }
 
   for done, block in blocks {
-    invariant every earlier in blocks[..done] { @is_unshared(earlier, places, elsewhere) }
+    invariant every earlier in blocks[..done] { @is_unshared(earlier, places, elsewhere, blocks) }
 
-    @unshare_block(block, places, elsewhere, edit dealer)
+    @unshare_block(block, places, elsewhere, blocks, edit dealer)
   }
 }
 
 // Whether the block's problems at these places are nowhere else, or else it has no unused one.
-pub spec fn Sheet.is_unshared(self, block: Block, places: [Int], elsewhere: ProblemSet) -> Bool {
+pub spec fn Sheet.is_unshared(
+  self,
+  block: Block,
+  places: [Int],
+  elsewhere: ProblemSet,
+  blocks: [Block],
+) -> Bool {
   is_used_up = every it: Problem {
-    if block.recipe.can_make(it) { @has(it) or elsewhere.has(it) }
+    if block.recipe.can_make(it) { @has(it) or is_typed(blocks, it) or elsewhere.has(it) }
   }
 
   is_used_up or every at, entry in @entries {
@@ -315,8 +355,10 @@ fn Sheet.unshare_block(
   block: Block,
   places: [Int],
   elsewhere: ProblemSet,
+  blocks: [Block],
   edit dealer: Dealer,
 ) {
+  claim if old @avoids_typed(blocks) { @avoids_typed(blocks) }
   claim @entries.size == old @entries.size
   claim every id: Int { @count_in(id) == old @count_in(id) }
   claim every at, was in old @entries {
@@ -327,13 +369,13 @@ fn Sheet.unshare_block(
         and not elsewhere.has(@entries[at].problem))
   }
 
-  claim @is_unshared(block, places, elsewhere)
+  claim @is_unshared(block, places, elsewhere, blocks)
 
   for done, at in places {
-    invariant @is_unshared(block, places[..done], elsewhere)
+    invariant @is_unshared(block, places[..done], elsewhere, blocks)
 
     if @entries[at].block_id != block.id or not elsewhere.has(@entries[at].problem) { continue }
-    unused = @find_fresh(block, edit dealer, avoided: elsewhere) else break
+    unused = @find_fresh(block, blocks, edit dealer, avoided: elsewhere) else break
     @entries[at].problem = unused
   }
 }
@@ -363,7 +405,7 @@ proof fn counts_what_suits(entries: [Entry], block: Block) {
 // Drops the problems that a block no longer wants. Of any surplus, the unlocked ones go first.
 pub fn Sheet.trim(edit self, block: Block) {
   spec suitable = (old @entries).count(entry => entry.suits(block))
-  claim @count_in(block.id) == min(block.count, suitable) <= old @count_in(block.id)
+  claim @count_in(block.id) == min(block.to_deal(), suitable) <= old @count_in(block.id)
   claim if @count_in(block.id) == old @count_in(block.id) { self == old self }
   claim every it: Block { @locked_for(it) <= old @locked_for(it) }
   claim @keeps_locks(old self, block) and @keeps_other_blocks(old self, block.id)
@@ -378,7 +420,7 @@ pub fn Sheet.trim(edit self, block: Block) {
   prove @locked_for(block) == old @locked_for(block)
   prove suitable <= old @count_in(block.id)
   while @shortfall(block) < 0 {
-    invariant min(block.count, suitable) <= @count_in(block.id) <= suitable
+    invariant min(block.to_deal(), suitable) <= @count_in(block.id) <= suitable
     invariant if @count_in(block.id) == old @count_in(block.id) { self == old self }
     invariant every entry in @entries { entry.block_id != block.id or entry.suits(block) }
     invariant every it: Block { @locked_for(it) <= old @locked_for(it) }
@@ -392,9 +434,16 @@ pub fn Sheet.trim(edit self, block: Block) {
 }
 
 // Leaves a changed block with only problems that suit it. New traits reroll it first.
-pub fn Sheet.adapt_to(edit self, block: Block, has_new_traits: Bool, edit dealer: Dealer) {
+pub fn Sheet.adapt_to(
+  edit self,
+  block: Block,
+  has_new_traits: Bool,
+  blocks: [Block],
+  edit dealer: Dealer,
+) {
+  claim if old @avoids_typed(blocks) { @avoids_typed(blocks) }
   claim @keeps_locks(old self, block) and @keeps_other_blocks(old self, block.id)
-  claim @count_in(block.id) <= block.count
+  claim @count_in(block.id) <= block.to_deal()
   claim every id: Int { id == block.id or @count_in(id) == old @count_in(id) }
   claim every entry in @entries {
     if entry.block_id == block.id { entry.suits(block) } else { (old @entries).has(entry) }
@@ -405,7 +454,7 @@ pub fn Sheet.adapt_to(edit self, block: Block, has_new_traits: Bool, edit dealer
       or (has_new_traits and entry.block_id == block.id and not entry.is_locked)
   }
 
-  if has_new_traits { @reroll([block], none, edit dealer) }
+  if has_new_traits { @reroll([block], none, blocks, edit dealer) }
   proof counts_locks_in_place(old self, self, block)
   proof counts_locks_in_place(self, old self, block)
   @trim(block)
@@ -416,7 +465,7 @@ pub fn Sheet.trimmed(self, blocks: [Block]) -> Sheet {
   claim if have_own_ids(blocks) and @follows(blocks) and @is_within(blocks) { result == self }
   claim every entry in result.entries { @entries.has(entry) }
   claim every block in blocks {
-    if have_own_ids(blocks) and @locked_for(block) <= block.count {
+    if have_own_ids(blocks) and @locked_for(block) <= block.to_deal() {
       result.has_locks_of(self, block)
     }
   }

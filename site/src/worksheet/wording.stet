@@ -75,7 +75,9 @@ pub fn shortage(asked: Block, made: Worksheet, showing: Int) -> Text? {
   first_short = try made.sheets.find_where(it => it.shortfall(asked) > 0)
   version = if made.sheets[showing].shortfall(asked) > 0 { showing } else { first_short }
   found = made.sheets[version].entries_of(asked).size
-  variety = Pool(asked.recipe).variety()
+
+  // A typed problem may be one that's never made, and so isn't in the pool.
+  variety = Pool(asked.recipe).variety() + asked.typed.count(it => not it.is_worth_asking())
   reason = if variety == 0 {
     "No problem has all these traits, so loosen one."
   } else if variety <= found {

@@ -3,7 +3,7 @@ import json { Json }
 import ../arithmetic/problem { Problem, Recipe }
 import ../arithmetic/problem_set { ProblemSet }
 import ../search/dealer { Dealer }
-import ./block { Block, Count }
+import ./block { Block, Count, are_typed_soundly, is_typed }
 import ./sheet { Entry, Letter, SavedSheet, Sheet }
 
 pub const most_blocks = 12
@@ -18,7 +18,11 @@ pub type Worksheet { pub readonly blocks: List<Block>, pub readonly sheets: List
   claim are_in_order(@sheets)
   // Every problem belongs to a block, and has the traits that the block asks for.
   claim every version in @sheets { version.follows(@blocks) }
+  // So does every typed problem, and none repeats another, or one that's dealt.
+  claim are_typed_soundly(@blocks)
+  claim every version in @sheets { version.avoids_typed(@blocks) }
   // No block has more problems than it asks for.
+  claim every it in @blocks { it.typed.size <= it.count }
   claim every version in @sheets { version.is_within(@blocks) }
 
 spec fn are_in_order(sheets: [Sheet]) -> Bool {
@@ -46,8 +50,8 @@ pub Worksheet is StandIn {
   fn from_stand_in(take saved: Saved) -> Worksheet? { saved.opened() }
 }
 
-// Checks each sheet, and drops each block's surplus. Nobody can be asked about a locked problem
-// here, so a block's count goes up to keep those.
+// Checks each sheet, and drops each block's surplus. Nobody can be asked about a typed or a locked
+// problem here, so a block's count goes up to keep those.
 fn Saved.opened(self) -> Worksheet? {
   claim (result is not none) == @is_sound()
 
@@ -55,6 +59,13 @@ fn Saved.opened(self) -> Worksheet? {
   claim if result is some(now) and not @has_surplus() {
     now.blocks == @blocks and every at, was in @sheets {
       any it in now.sheets { it.letter == was.letter_at(at) and it.entries == was.entries }
+    }
+  }
+
+  // A file that opens has all of its typed problems, in their blocks and in order.
+  claim if result is some(now) {
+    now.blocks.size == @blocks.size and every at, was in @blocks {
+      now.blocks[at] == Block { ..was, count: now.blocks[at].count }
     }
   }
 
@@ -75,7 +86,7 @@ fn Saved.opened(self) -> Worksheet? {
   prove block.have_own_ids(blocks)
   prove every was in sheets { was.follows(blocks) }
   prove every was in sheets {
-    every it in blocks { was.locked_for(it) <= it.count }
+    every it in blocks { was.locked_for(it) <= it.to_deal() }
   }
 
   prove every at, was in sheets {
@@ -128,11 +139,13 @@ fn Saved.checked_sheets(self) -> List<Sheet>? {
     sheets.push(next)
   }
 
+  // The sheets' checks have shown that there are few enough to compare in pairs.
+  if not block.check_typed(@blocks) { return none }
   sheets.sorted_by(it => Int(it.letter))
 }
 
 spec fn Saved.is_sound(self) -> Bool {
-  every later, version in @sheets {
+  are_typed_soundly(@blocks) and every later, version in @sheets {
     version.is_sound(@blocks) and every earlier in 0..later {
       @sheets[earlier].letter_at(earlier) != version.letter_at(later)
     }
@@ -142,21 +155,23 @@ spec fn Saved.is_sound(self) -> Bool {
 spec fn Saved.has_surplus(self) -> Bool {
   any version in @sheets {
     any it in @blocks {
-      version.entries.count(entry => entry.block_id == it.id) > it.count
+      version.entries.count(entry => entry.block_id == it.id) + it.typed.size > it.count
     }
   }
 }
 
-fn count_for(asked: Block, sheets: [Sheet]) -> Count {
-  proved require every version in sheets { version.count_in(asked.id) <= block.most_problems }
-  claim if every version in sheets { version.count_in(asked.id) <= asked.count } {
-    result == asked.count
+// The block's count, or else the least that has places for its typed and locked problems.
+fn count_for(asked: Block, sheets: [Sheet]) -> Int {
+  claim result >= asked.count
+  claim every version in sheets { result >= asked.typed.size + version.locked_for(asked) }
+  claim result == asked.count
+    or any version in sheets { result == asked.typed.size + version.locked_for(asked) }
+
+  var count: Int = asked.count
+  for version in sheets {
+    count = max(count, asked.typed.size + version.locked_for(asked))
   }
 
-  claim every version in sheets { result >= version.locked_for(asked) }
-
-  var count = asked.count
-  for version in sheets { count = max(count, version.locked_for(asked)) }
   count
 }
 
@@ -196,7 +211,7 @@ pub spec fn Worksheet.is_filled(self) -> Bool {
 }
 
 spec fn Worksheet.uses(self, sought: Problem) -> Bool {
-  any version in @sheets { version.has(sought) }
+  is_typed(@blocks, sought) or any version in @sheets { version.has(sought) }
 }
 
 pub spec fn Worksheet.uses_elsewhere(self, version: Int, sought: Problem) -> Bool {
@@ -277,14 +292,18 @@ pub fn Worksheet.reroll(edit self, scope: Scope, seed: Int) {
   var source = @dealer(seed)
   only = if scope is :problem(_, _, chosen) { some(chosen) } else { none }
   for at, edit version in @sheets {
-    version.reroll(@blocks.filter(it => scope.covers(at, it.id)), only, edit source)
+    version.reroll(@blocks.filter(it => scope.covers(at, it.id)), only, @blocks, edit source)
   }
 
   // A single problem may stay shared, since a swap would only bring back the one that it replaced.
   @finish_dealing(edit source, (version, id) => only is none and scope.covers(version, id))
 }
 
-fn Worksheet.dealer(self, seed: Int) -> Dealer { Dealer(seed, problems_on(@sheets)) }
+fn Worksheet.dealer(self, seed: Int) -> Dealer {
+  Dealer(seed, problems_on(@sheets) + @typed_problems())
+}
+
+fn Worksheet.typed_problems(self) -> List<Problem> { @blocks.flat_map(it => it.typed) }
 
 fn problems_on(sheets: [Sheet]) -> List<Problem> {
   claim every sought: Problem {
@@ -435,7 +454,7 @@ fn Worksheet.unshare(edit self, version: Int, places: [Int], edit source: Dealer
 
   // A block that was short had used up its problems, so whatever it took is fair.
   prove every it in @blocks {
-    if old @sheets[version].count_in(it.id) < it.count { old @has_used_up(it) }
+    if old @sheets[version].count_in(it.id) < it.to_deal() { old @has_used_up(it) }
   }
 
   prove every at in swapped.entries.size..@sheets[version].entries.size {
@@ -475,7 +494,7 @@ pub fn Worksheet.toggle_lock(edit self, version: Int, chosen: Problem) {
 
 pub fn Worksheet.has_short_block(self) -> Bool {
   claim result == any version in @sheets {
-    any it in @blocks { version.count_in(it.id) < it.count }
+    any it in @blocks { it.typed.size + version.count_in(it.id) < it.count }
   }
 
   @sheets.any(version => @blocks.any(it => version.shortfall(it) > 0))
@@ -544,20 +563,29 @@ pub fn Worksheet.add_block(edit self, recipe: Recipe, count: Count, seed: Int) -
 }
 
 // Replaces the block that has the same id. New traits bring new problems, even if they're only
-// looser, but a locked problem stays if it has them.
-pub fn Worksheet.update_block(edit self, changed: Block, seed: Int) {
+// looser, but a typed or a locked problem stays if it has them. Nothing can be typed this way.
+pub fn Worksheet.update_block(edit self, asked: Block, seed: Int) {
   claim @has_dealt_fairly(old @sheets)
   claim if old @is_filled() { @is_filled() }
-  claim @blocks == (old @blocks).map(it => if it.id == changed.id { changed } else { it })
+  claim @blocks
+    == (old @blocks).map(it => if it.id == asked.id { asked.with_typed(it.typed) } else { it })
   claim @keeps_letters(old @sheets)
-  claim every version, was in old @sheets { @sheets[version].keeps_locks(was, changed) }
-  claim every version, was in old @sheets { @sheets[version].keeps_other_blocks(was, changed.id) }
+  claim every version, was in old @sheets {
+    every it in @blocks {
+      if it.id == asked.id { @sheets[version].keeps_locks(was, it) }
+    }
+  }
 
-  at = @blocks.find_where(it => it.id == changed.id) else return
+  claim every version, was in old @sheets { @sheets[version].keeps_other_blocks(was, asked.id) }
+
+  at = @blocks.find_where(it => it.id == asked.id) else return
+  changed = asked.with_typed(@blocks[at].typed)
   has_new_traits = @blocks[at].recipe != changed.recipe
   var source = @dealer(seed)
   @blocks[at] = changed
-  for edit version in @sheets { version.adapt_to(changed, has_new_traits, edit source) }
+  for edit version in @sheets {
+    version.adapt_to(changed, has_new_traits, @blocks, edit source)
+  }
 
   // Adapting keeps the locks, and what it deals is among what's then checked for sharing.
   spec adapted = @sheets

@@ -224,7 +224,7 @@ test "saved text that breaks a rule isn't read" {
 
 test "a worksheet is written back in the format that it's read in" {
   saved = `{"blocks":[{"id":1,"recipe":{"addition":{"top_digits":1,"bottom_digits":1,"carries":1}},`
-    + `"count":1,"instruction":"","spare_rows":0,"has_example":false}],`
+    + `"count":1,"instruction":"","spare_rows":0,"has_example":false,"typed":[]}],`
     + `"sheets":[{"letter":"C","entries":[`
     + `{"block_id":1,"problem":{"addition":{"top":7,"bottom":9}},"is_locked":true}]}]}`
   expect json.encode(json.decode<Worksheet>(saved)) == saved
