@@ -485,3 +485,11 @@ pub fn Sheet.remove_block(edit self, id: Int) {
 
   @entries.retain(entry => entry.block_id != id)
 }
+
+// The sheet without any copy of the problem, either way round.
+pub fn Sheet.without(self, unwanted: Problem) -> Sheet {
+  claim result.letter == @letter
+  claim result.entries == @entries.filter(entry => not entry.problem.repeats(unwanted))
+
+  Sheet { letter: @letter, entries: @entries.filter(entry => not entry.problem.repeats(unwanted)) }
+}

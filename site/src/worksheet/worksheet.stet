@@ -6,6 +6,8 @@ import ../search/dealer { Dealer }
 import ./block { Block, Count, are_typed_soundly, is_typed }
 import ./sheet { Entry, Letter, SavedSheet, Sheet }
 
+part typed
+
 pub const most_blocks = 12
 pub const most_versions = 6
 
@@ -540,6 +542,14 @@ pub fn Worksheet.locks_lost_in(self, next: Worksheet) -> Size {
   lost.size
 }
 
+fn Worksheet.free_id(self) -> Int {
+  claim every it in @blocks { it.id != result }
+
+  var id = 1
+  while @blocks.any(it => it.id == id) { id += 1 }
+  id
+}
+
 // Returns the new block's id, or none if the worksheet is full.
 pub fn Worksheet.add_block(edit self, recipe: Recipe, count: Count, seed: Int) -> Int? {
   claim @has_dealt_fairly(old @sheets)
@@ -555,8 +565,7 @@ pub fn Worksheet.add_block(edit self, recipe: Recipe, count: Count, seed: Int) -
   claim every version, was in old @sheets { @sheets[version].extends(was) }
 
   if @blocks.size == most_blocks { return none }
-  var id = 1
-  while @blocks.any(it => it.id == id) { id += 1 }
+  id = @free_id()
   @blocks.push(Block { id, recipe, count })
   @top_up(seed)
   id
