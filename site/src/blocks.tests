@@ -13,6 +13,13 @@ test "a new block goes last, and leaves the other problems alone" {
     == ["Version A, page 1 of 2", "Version A, page 2 of 2"]
 }
 
+test "a new block starts with 5 if five fit across" {
+  tab = open_tab("/")
+  (squares, count) = each(("6 mm", "6"), ("7 mm", "5"), ("9 mm", "6"))
+  for label in [squares, "Add subtraction"] { tab.click(label) }
+  expect tab.value("Problems") == count
+}
+
 test "the palette says when the worksheet is full" {
   tab = open_tab("/")
   for _ in 0..8 { tab.click("Add fractions") }
@@ -54,7 +61,7 @@ test "a trouble spot adds a block that has its traits" {
   tab = open_tab("/")
   tab.click("What did they find hard?")
   tab.click("Borrowing across two zeros")
-  expect problems(tab).size == 28
+  expect problems(tab).size == 27
   for added in problems(tab)[22..] { expect added[1..3] == "00" }
 }
 

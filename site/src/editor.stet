@@ -155,7 +155,8 @@ pub fn toggle_open(id: Int) {
 
 pub fn add_block(recipe: Recipe, before: Int? = none) {
   var next = copy @doc
-  id = next.worksheet.add_block(recipe, presets.kind_of(recipe).count, new_seed()) else return
+  count = presets.starting_count(recipe, next.squares)
+  id = next.worksheet.add_block(recipe, count, new_seed()) else return
   next.worksheet.move_block(id, before)
   propose(next)
   @open_block = id

@@ -166,7 +166,7 @@ fn rows_of(asked: Block, entries: [Entry], first_number: Int, across: Int) -> Li
 
   needed = room.around(workings.flat_map(written => written)) else return []
   given = Area { ..needed, bottom: needed.bottom + asked.spare_rows }
-  per_row = (across + gap) / (given.width() + gap)
+  per_row = fit_across(given, across)
 
   // A block's problems are all of one kind, so a row has space for at least one of them.
   prove if across >= Squares.large.across and (every entry in entries { entry.suits(asked) }) {
@@ -197,6 +197,9 @@ fn rows_of(asked: Block, entries: [Entry], first_number: Int, across: Int) -> Li
 
   rows
 }
+
+// How many rooms of this size a row holds.
+pub fn fit_across(given: Area, across: Int) -> Int { (across + gap) / (given.width() + gap) }
 
 fn break_into_rows(cells: [Cell], per_row: Int, asked: Block, given: Area) -> List<Row> {
   require per_row > 0

@@ -1,9 +1,15 @@
 // The blocks that a teacher can start from.
+import random
 import ../arithmetic/addition
 import ../arithmetic/division
 import ../arithmetic/fractions
 import ../arithmetic/problem { Recipe }
 import ../arithmetic/subtraction
+import ../paper/pages { Squares }
+import ../paper/room
+import ../paper/working
+import ../search/pool { Pool }
+import ./block { Count }
 
 pub table Kind | label: Str      | sign: Str | count: Int {
   addition     | "Addition"      | "+"       | 6
@@ -32,6 +38,16 @@ pub fn Kind.recipe(self) -> Recipe {
       denominators: :unrelated,
     })
   }
+}
+
+// A block of 6 that fits five across would leave one problem alone on a row. Where five fit, a new
+// block's problems are all as wide as each other, so any of them can be measured.
+pub fn starting_count(recipe: Recipe, squares: Squares) -> Count {
+  var rng = random.new(0)
+  usual = kind_of(recipe).count
+  specimen = Pool(recipe).draw(edit rng, _ => true) else return usual
+  needed = room.around(working.of(specimen)) else panic("every working has marks")
+  if usual == 6 and pages.fit_across(needed, squares.across) == 5 { 5 } else { usual }
 }
 
 // Things that classes often find hard.
