@@ -1,11 +1,13 @@
 // The words that describe a block, for pupils and for the teacher.
 import ../arithmetic/fractions { Denominators }
-import ../arithmetic/problem { Recipe }
+import ../arithmetic/problem { Problem, Recipe }
 import ../search/pool { Pool }
 import ./block { Block }
+import ./choices
 import ./overlap { Overlap }
+import ./presets
 import ./sheet { Sheet }
-import ./worksheet { Worksheet }
+import ./worksheet { Refusal, Worksheet }
 
 pub fn version_name(version: Sheet) -> Text { "Version {version.letter.label}" }
 
@@ -25,7 +27,12 @@ pub fn usual_instruction(recipe: Recipe) -> Text {
 
 // The traits in a few words, leaving out those that are left to chance.
 pub fn summary(recipe: Recipe) -> Text {
-  parts: List<Text> = match recipe {
+  phrases(recipe).filter(part => not part.is_empty()).join(", ")
+}
+
+// A trait that's left to chance has an empty one.
+fn phrases(recipe: Recipe) -> List<Text> {
+  match recipe {
     :addition(traits) => [
       "{traits.top_digits}-digit + {traits.bottom_digits}-digit",
       how_many(traits.carries, "carry", "carries"),
@@ -47,8 +54,6 @@ pub fn summary(recipe: Recipe) -> Text {
       either(traits.over_one, "answer over 1", "answer at most 1"),
     ]
   }
-
-  parts.filter(part => not part.is_empty()).join(", ")
 }
 
 fn how_many(wanted: Int?, one: Str, many: Str) -> Text {
@@ -95,4 +100,39 @@ pub fn sharing(found: Overlap) -> Text {
   subject = found.problems.size.with_noun("problem is", "problems are")
   warning = if found.gives_answer_away { " A worked example gives an answer away." } else { "" }
   "{subject} on more than one version.{warning}"
+}
+
+// Why a problem can't be typed in a block that has this recipe.
+pub fn refusal(why: Refusal, wanted: Problem, recipe: Recipe) -> Text {
+  match why {
+    :already_typed(place) => "Block {place + 1} already has {wanted.question()}."
+    :lacks_traits => "{wanted.question()} lacks this block’s trait “{lacked(recipe, wanted)}”."
+    :block_is_full => "A block holds up to {block.most_problems} problems, and a version has only typed or locked ones."
+    :too_many_blocks =>
+      "There’s no room for another, since {worksheet.most_blocks} blocks is the most."
+  }
+}
+
+// The first of the recipe's traits that the problem doesn't have.
+fn lacked(recipe: Recipe, wanted: Problem) -> Text {
+  var own = choices.recipe_like(wanted)
+  if presets.kind_of(own) != presets.kind_of(recipe) {
+    return presets.kind_of(recipe).label.lower_ascii()
+  }
+
+  // One phrase has both traits of the denominators, so make it differ only where they fall short.
+  if (recipe, wanted) is (:fractions(asked), :fractions(it)) and edit own is :fractions(has) {
+    has.largest_denominator = max(asked.largest_denominator, max(it.left.bottom, it.right.bottom))
+    if asked.denominators is none { has.denominators = none }
+  }
+
+  own_phrases = phrases(own)
+  phrases(recipe).first_where(it => not it.is_empty() and not own_phrases.has(it))
+    else panic("it has every trait")
+}
+
+// What the page asks before a change that drops locked or typed problems.
+pub fn discarding(locked: Int, typed: Int) -> Text {
+  kind = if typed == 0 { "locked" } else if locked == 0 { "typed" } else { "typed or locked" }
+  "Discard {(locked + typed).with_noun("{kind} problem", "{kind} problems")}?"
 }
