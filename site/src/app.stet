@@ -12,9 +12,10 @@ import ./views/printing { Printout }
 import ./views/top_bar { TopBar }
 import ./worksheet/worksheet { Worksheet }
 
-// No change loses a lock unless the teacher agrees, or it's the one that she's unlocking.
+// No change loses a lock or a typed problem unless the teacher agrees, or she's unlocking it.
 claim before editor.commit(next, _) {
-  Worksheet.locks_lost_in(_, next.worksheet) returned 0
+  (Worksheet.locks_lost_in(_, next.worksheet) returned 0
+    and Worksheet.typed_lost_in(_, next.worksheet) returned 0)
     or dialog.confirm returned true
     or Worksheet.toggle_lock called
 }

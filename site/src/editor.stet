@@ -6,6 +6,7 @@ import widgets/toasts
 import ./arithmetic/problem { Problem, Recipe }
 import ./paper/pages { Squares }
 import ./worksheet/block { Block, Line }
+import ./worksheet/choices
 import ./worksheet/document { Document }
 import ./worksheet/overlap
 import ./worksheet/presets
@@ -105,19 +106,21 @@ pub fn redo_change() {
   save(changed(it => _ = @history.redo(edit it)))
 }
 
-// Makes a change at once, unless it would drop a locked problem. Then it asks first.
+// Makes a change at once, unless it would drop a locked or a typed problem. Then it asks first.
 action propose(next: Document, field: Field? = none) {
   skip if running
 
-  lost = @doc.worksheet.locks_lost_in(next.worksheet)
-  if lost > 0 and not await may_discard(lost) { return }
-  commit(next, field: field)
+  if await may_change_to(next) { commit(next, field: field) }
 }
 
-fn may_discard(lost: Int) -> Bool {
+fn may_change_to(next: Document, reason: Str = "This change leaves no place for") -> Bool {
+  locked = @doc.worksheet.locks_lost_in(next.worksheet)
+  typed = @doc.worksheet.typed_lost_in(next.worksheet)
+  if locked == 0 and typed == 0 { return true }
+
   before = copy @doc
-  question = "Discard {lost.with_noun("locked problem", "locked problems")}?"
-  detail = "This change leaves no place for {if lost == 1 { "it" } else { "them" }}."
+  question = wording.discarding(locked, typed)
+  detail = "{reason} {if locked + typed == 1 { "it" } else { "them" }}."
   if not await dialog.confirm(question, detail: detail, accept: "Discard", is_destructive: true) {
     return false
   }
@@ -132,8 +135,10 @@ fn may_discard(lost: Int) -> Bool {
 pub fn reroll(scope: Scope) {
   next = changed(it => it.worksheet.reroll(scope, new_seed()))
   if next == @doc {
+    has_typed = @doc.worksheet.blocks.any(it => not it.typed.is_empty())
+    held = if has_typed { "typed or locked" } else { "locked" }
     toasts.show(
-      "Nothing changed. These problems are locked, or every one with their traits is already in use."
+      "Nothing changed. These problems are {held}, or every one with their traits is already in use."
     )
   }
 
@@ -159,9 +164,33 @@ pub fn add_block(recipe: Recipe, before: Int? = none) {
   id = next.worksheet.add_block(recipe, count, new_seed()) else return
   next.worksheet.move_block(id, before)
   propose(next)
+  show_new_block(id)
+}
+
+fn show_new_block(id: Int) {
   @open_block = id
   show_on_paper(id)
   Window.scroll_into_view("block-{id}")
+}
+
+pub type Outcome = added | refused(reason: Text) | called_off
+
+// A typed problem drops nothing that has to be asked about but a locked copy of itself.
+const gives_way = "The one that you typed would replace"
+
+// Starts a block that has a typed problem, and all of its traits.
+pub fn add_block_like(wanted: Problem) -> Outcome {
+  var next = copy @doc
+  recipe = choices.recipe_like(wanted)
+  count = presets.starting_count(recipe, next.squares)
+  id = next.worksheet.add_block_with(wanted, recipe, count, new_seed()) catch why {
+    return :refused(wording.refusal(why, wanted, recipe))
+  }
+
+  if not await may_change_to(next, reason: gives_way) { return :called_off }
+  commit(next)
+  show_new_block(id)
+  :added
 }
 
 pub fn move_block(id: Int, before: Int?) {
@@ -206,8 +235,7 @@ pub action load(other: Document, news: Text) {
 
   var next = copy other
   next.worksheet.top_up(new_seed())
-  lost = @doc.worksheet.locks_lost_in(next.worksheet)
-  if lost > 0 and not await may_discard(lost) { return }
+  if not await may_change_to(next) { return }
   commit(next)
   @chosen_letter = :a
   @open_block = none

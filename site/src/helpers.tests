@@ -31,3 +31,24 @@ pub fn open_small_differences(count: Int, versions: Int) -> BrowserTab {
   for _ in 1..versions { tab.click("Add a version") }
   tab
 }
+
+pub fn open_new_worksheet(versions: Int) -> BrowserTab {
+  tab = open_tab("/")
+  for label in ["File", "New worksheet"] { tab.click(label) }
+  for _ in 1..versions { tab.click("Add a version") }
+  tab
+}
+
+pub const got_wrong = "A problem they got wrong"
+
+pub fn more_like(tab: BrowserTab, text: Str) {
+  tab.type(got_wrong, text)
+  tab.click("More like this")
+}
+
+pub fn warns_before_printing(tab: BrowserTab) -> Bool {
+  tab.click("Print")
+  warns = tab.is_visible("Some versions share problems.")
+  tab.press("escape")
+  warns
+}

@@ -1,6 +1,6 @@
 // What the page says when versions share problems.
 import test_tabs { BrowserTab, css, open_tab }
-import ./helpers { open_file, open_small_differences, read_version }
+import ./helpers { open_file, open_small_differences, read_version, warns_before_printing }
 
 with test_tabs
 
@@ -11,13 +11,6 @@ fn notices(tab: BrowserTab) -> List<Text> {
   on_card = tab.texts(css(".block .alert"))
   expect tab.texts(css(".desk .alert")) == on_card.map(it => "Block 1: {it}")
   on_card
-}
-
-fn warns_before_printing(tab: BrowserTab) -> Bool {
-  tab.click("Print")
-  warns = tab.is_visible("Some versions share problems.")
-  tab.press("escape")
-  warns
 }
 
 test "a fourth version of 12 small differences brings a notice, and removing it ends that" {

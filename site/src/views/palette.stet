@@ -6,6 +6,7 @@ import ../editor
 import ../worksheet/presets { Kind, Trouble }
 import ../worksheet/worksheet
 import ./landing
+import ./problem_field { ProblemField }
 
 pub view Palette() {
   live is_full = editor.doc.worksheet.blocks.size == worksheet.most_blocks
@@ -16,6 +17,7 @@ pub view Palette() {
       <TroubleMenu is_full={@is_full}/>
     </div>
     <Tiles is_full={@is_full}/>
+    <ProblemField label="A problem they got wrong" action_label="More like this" hint="503 − 278"/>
     if @is_full {
       <small>"A worksheet holds up to {worksheet.most_blocks} blocks."</small>
     }

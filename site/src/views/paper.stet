@@ -1,4 +1,5 @@
 // One version of the worksheet, or its key, as pages of paper.
+import icons { Icon }
 import ../paper/pages { Row }
 import ../worksheet/document { Document }
 import ../worksheet/wording
@@ -57,10 +58,17 @@ view ProblemRow(row: Row, is_key: Bool, shows_grid: Bool, has_tools: Bool) {
       </div>
     }
     for at, cell in row.cells key at {
-      <div class="cell" class.locked={has_tools and cell.entry.is_locked} style.--left={cell.left}>
+      is_typed = cell.index < row.block.typed.size
+      <div class="cell" class.locked={has_tools and cell.entry.is_locked} class.typed={has_tools and is_typed} style.--left={cell.left}>
         <div class="caption">
           <span class="problem-number">"{cell.number}."</span>
-          if has_tools { <ProblemTools cell={cell}/> }
+          if has_tools and is_typed {
+            <span class="typed-mark" role="img" aria-label="Typed" data-tip="You typed this, so it’s on every version">
+              <Icon name={icons.pencil}/>
+            </span>
+          } else if has_tools {
+            <ProblemTools cell={cell}/>
+          }
         </div>
         <Figure
           room={row.room}

@@ -1,0 +1,40 @@
+// A field to type a problem in, which says why if that's refused.
+import ../arithmetic/typing
+import ../editor
+
+pub view ProblemField(label: Str, action_label: Str, hint: Str? = none) {
+  var text = ""
+  var reason: Text? = none
+  id: HtmlName = "typing"
+
+  fn submit() {
+    @reason = none
+    wanted = typing.parse(@text) catch mistake {
+      @reason = mistake.reason
+      return
+    }
+
+    match await editor.add_block_like(wanted) {
+      :added => @text = ""
+      :refused(why) => @reason = why
+      :called_off => {}
+    }
+  }
+
+  <form class="problem-field" on.submit={await submit()}>
+    <label for={id}>{label}</label>
+    <input
+      id={id}
+      value={edit @text}
+      placeholder={hint}
+      autocomplete="off"
+      autocapitalize="off"
+      spellcheck="false"
+      aria-invalid={@reason is not none}
+      aria-describedby={if @reason is none { none } else { "{id}-refusal" }}
+      on.input={@reason = none}
+    />
+    <button>{action_label}</button>
+    if @reason is some(why) { <p id="{id}-refusal" class="refusal danger" role="alert">{why}</p> }
+  </form>
+}
