@@ -12,12 +12,14 @@ import ./views/printing { Printout }
 import ./views/top_bar { TopBar }
 import ./worksheet/worksheet { Worksheet }
 
-// No change loses a lock or a typed problem unless the teacher agrees, or she's unlocking it.
+// No change loses a lock or a typed problem unless the teacher agrees, or it's the one that she's
+// unlocking or removing.
 claim before editor.commit(next, _) {
   (Worksheet.locks_lost_in(_, next.worksheet) returned 0
     and Worksheet.typed_lost_in(_, next.worksheet) returned 0)
     or dialog.confirm returned true
     or Worksheet.toggle_lock called
+    or Worksheet.remove_typed called
 }
 
 const config = site.Config { base: "./" }

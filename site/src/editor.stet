@@ -193,6 +193,23 @@ pub fn add_block_like(wanted: Problem) -> Outcome {
   :added
 }
 
+pub fn add_typed(id: Int, wanted: Problem) -> Outcome {
+  var next = copy @doc
+  place = next.worksheet.blocks.find_where(it => it.id == id) else return :called_off
+  next.worksheet.add_typed(place, wanted, new_seed()) catch why {
+    return :refused(wording.refusal(why, wanted, next.worksheet.blocks[place].recipe))
+  }
+
+  if not await may_change_to(next, reason: gives_way) { return :called_off }
+  commit(next)
+  show_on_paper(id)
+  :added
+}
+
+pub fn remove_typed(unwanted: Problem) {
+  commit(changed(it => it.worksheet.remove_typed(unwanted, new_seed())))
+}
+
 pub fn move_block(id: Int, before: Int?) {
   propose(changed(it => it.worksheet.move_block(id, before)))
 }

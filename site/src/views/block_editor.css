@@ -10,6 +10,17 @@
   font-size: 0.78rem;
 }
 
+.typed-problems { display: grid; gap: 0.35rem; padding-top: 0.55rem; border-top: 1px solid var(--border); outline: none }
+
+.typed-problem {
+  display: flex;
+  align-items: center;
+  justify-content: space-between;
+  padding-left: 0.6rem;
+  border-radius: 0.5rem;
+  background: color-mix(in srgb, var(--tint) 11%, transparent);
+}
+
 button[aria-pressed="true"] { color: white; background: var(--tint) }
 .dead-end { text-decoration: line-through }
 .dead-end[aria-pressed="false"] { opacity: 0.5 }

@@ -5,6 +5,7 @@ import ../search/pool { Pool }
 import ../worksheet/block { Block }
 import ../worksheet/choices { Choice }
 import ../worksheet/wording
+import ./problem_field { ProblemField }
 import ./segments { Segments }
 
 pub view BlockEditor(asked: Block) {
@@ -48,6 +49,21 @@ pub view BlockEditor(asked: Block) {
       />
       "Work the first one as an example"
     </label>
+    <TypedProblems asked={asked}/>
+  </div>
+}
+
+view TypedProblems(asked: Block) {
+  <div class="typed-problems" role="group" aria-label="Typed problems" tabindex="-1">
+    for it in asked.typed key it.question() {
+      <div class="typed-problem">
+        <span>{it.question()}</span>
+        <button class="ghost small" aria-label="Remove {it.question()}" on.click={editor.remove_typed(it)}>
+          "Remove"
+        </button>
+      </div>
+    }
+    <ProblemField label="Type a problem for this block" action_label="Add" block_id={asked.id}/>
   </div>
 }
 

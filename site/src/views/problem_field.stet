@@ -2,10 +2,11 @@
 import ../arithmetic/typing
 import ../editor
 
-pub view ProblemField(label: Str, action_label: Str, hint: Str? = none) {
+// The problem goes in the block that has this id, or with none it starts a block of its own.
+pub view ProblemField(label: Str, action_label: Str, block_id: Int? = none, hint: Str? = none) {
   var text = ""
   var reason: Text? = none
-  id: HtmlName = "typing"
+  id: HtmlName = if block_id is some(it) { "typing-{it}" } else { "typing" }
 
   fn submit() {
     @reason = none
@@ -14,7 +15,12 @@ pub view ProblemField(label: Str, action_label: Str, hint: Str? = none) {
       return
     }
 
-    match await editor.add_block_like(wanted) {
+    outcome = match block_id {
+      some(chosen) => await editor.add_typed(chosen, wanted)
+      none => await editor.add_block_like(wanted)
+    }
+
+    match outcome {
       :added => @text = ""
       :refused(why) => @reason = why
       :called_off => {}
