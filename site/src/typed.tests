@@ -163,3 +163,13 @@ test "a file is damaged if its typed problem lacks the traits, and asks if it ha
   open_file(tab, saved)
   expect tab.has_text(css(".toast"), "The worksheet is open.") and both_versions(tab) == before
 }
+
+test "a refusal at the foot of the window is brought into view" {
+  set_time_limit(120s)
+  tab = open_tab("/")
+  tab.resize(1280, 700)
+  more_like(tab, "503-278")
+  add_on_card(tab, "532 − 278")
+  reason = tab.bounding_box(css(".refusal"))
+  expect reason.y + reason.height <= 700.5
+}

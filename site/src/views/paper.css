@@ -67,8 +67,7 @@ h2, h3, p { margin: 0 }
 .locked { border-radius: var(--mm); background: #fff7df; box-shadow: 0 0 0 var(--mm) #fff7df }
 .typed { border-radius: var(--mm); background: #e9f5ec; box-shadow: 0 0 0 var(--mm) #e9f5ec }
 
-.typed-mark { display: flex; margin: 0 var(--mm) 0 auto; color: #1d7f4e }
-.typed-mark :global(svg) { width: calc(3.4 * var(--mm)); height: calc(3.4 * var(--mm)) }
+.typed-mark { margin-left: auto; color: #176840; font-size: 0.78em; font-style: italic }
 
 .caption { position: relative; display: flex; align-items: center; height: var(--square) }
 .problem-number { color: var(--pencil); font-size: 0.85em; font-weight: 700; white-space: nowrap }

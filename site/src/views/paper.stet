@@ -1,5 +1,4 @@
 // One version of the worksheet, or its key, as pages of paper.
-import icons { Icon }
 import ../paper/pages { Row }
 import ../worksheet/document { Document }
 import ../worksheet/wording
@@ -63,9 +62,7 @@ view ProblemRow(row: Row, is_key: Bool, shows_grid: Bool, has_tools: Bool) {
         <div class="caption">
           <span class="problem-number">"{cell.number}."</span>
           if has_tools and is_typed {
-            <span class="typed-mark" role="img" aria-label="Typed" data-tip="You typed this, so it’s on every version">
-              <Icon name={icons.pencil}/>
-            </span>
+            <span class="typed-mark" data-tip="You typed this, so it’s on every version">"typed"</span>
           } else if has_tools {
             <ProblemTools cell={cell}/>
           }

@@ -6,15 +6,17 @@ import ../editor
 pub view ProblemField(label: Str, action_label: Str, block_id: Int? = none, hint: Str? = none) {
   var text = ""
   var reason: Text? = none
-  id: HtmlName = if block_id is some(it) { "typing-{it}" } else { "typing" }
+  live id: HtmlName = if block_id is some(it) { "typing-{it}" } else { "typing" }
+
+  // The field may be at the foot of the window, with the reason below it.
+  fn refuse(why: Str) {
+    @reason = why
+    Window.scroll_into_view("{@id}-refusal")
+  }
 
   fn submit() {
     @reason = none
-    wanted = typing.parse(@text) catch mistake {
-      @reason = mistake.reason
-      return
-    }
-
+    wanted = typing.parse(@text) catch mistake { return refuse(mistake.reason) }
     outcome = match block_id {
       some(chosen) => await editor.add_typed(chosen, wanted)
       none => await editor.add_block_like(wanted)
@@ -22,25 +24,25 @@ pub view ProblemField(label: Str, action_label: Str, block_id: Int? = none, hint
 
     match outcome {
       :added => @text = ""
-      :refused(why) => @reason = why
+      :refused(why) => refuse(why)
       :called_off => {}
     }
   }
 
   <form class="problem-field" on.submit={await submit()}>
-    <label for={id}>{label}</label>
+    <label for={@id}>{label}</label>
     <input
-      id={id}
+      id={@id}
       value={edit @text}
       placeholder={hint}
       autocomplete="off"
       autocapitalize="off"
       spellcheck="false"
       aria-invalid={@reason is not none}
-      aria-describedby={if @reason is none { none } else { "{id}-refusal" }}
+      aria-describedby={if @reason is none { none } else { "{@id}-refusal" }}
       on.input={@reason = none}
     />
     <button>{action_label}</button>
-    if @reason is some(why) { <p id="{id}-refusal" class="refusal danger" role="alert">{why}</p> }
+    if @reason is some(why) { <p id="{@id}-refusal" class="refusal danger" role="alert">{why}</p> }
   </form>
 }
