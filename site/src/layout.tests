@@ -103,3 +103,24 @@ test "the widest title and instruction of any length keep to their own space" {
     tab.set_printing(false)
   }
 }
+
+test "the buttons over a one-digit sum stay between its number and its right edge" {
+  set_time_limit(120s)
+  long = `"recipe":{"addition":{"top_digits":2,"bottom_digits":2}},"count":30`
+  narrow = `"recipe":{"addition":{"top_digits":1,"bottom_digits":1}},"count":15`
+
+  // These are numbered from 91 to 105.
+  blocks = List.filled_by(4, id => "\{\"id\":{id},{if id < 3 { long } else { narrow }}}")
+  tab = open_tab("/")
+  saved = `{"worksheet":{"blocks":[` + blocks.join(",") + `],"sheets":[{"entries":[]}]}}`
+  tab.store(:unsent, "worksheet", saved)
+  numbers = tab.bounding_boxes(css(".preview .problem-number"))
+  buttons = tab.bounding_boxes(css(".preview .problem-tools button"))
+  rooms = tab.bounding_boxes(css(".preview .cell > svg"))
+  for at in 90..105 {
+    (reroll, lock) = (buttons[2 * at], buttons[2 * at + 1])
+    expect numbers[at].x + numbers[at].width <= reroll.x + 0.5
+    expect lock.x + lock.width <= rooms[at].x + rooms[at].width + 0.5
+    expect min(reroll.width, lock.width) >= rooms[at].width / 4.0
+  }
+}

@@ -69,7 +69,7 @@ h2, h3, p { margin: 0 }
 
 .typed-mark { margin-left: auto; color: #176840; font-size: 0.78em; font-style: italic }
 
-.caption { position: relative; display: flex; align-items: center; height: var(--square) }
+.caption { display: flex; align-items: center; height: var(--square) }
 .problem-number { color: var(--pencil); font-size: 0.85em; font-weight: 700; white-space: nowrap }
 
 @media print {

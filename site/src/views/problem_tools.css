@@ -1,15 +1,16 @@
-/* Over a narrow problem, they reach into the gap beside it so as to clear its number. */
-.problem-tools { position: absolute; left: max(6 * var(--mm), 100% - 11.2 * var(--mm)); display: flex }
+/* Over a narrow problem they get narrower too, so as to keep away from the next one's number. */
+.problem-tools { display: flex; min-width: 0; margin-left: auto }
 
 button {
   display: grid;
-  place-items: center;
+  flex: 0 1 auto;
+  place-content: center;
   width: calc(5.6 * var(--mm));
   height: calc(5.6 * var(--mm));
   min-width: 0;
   min-height: 0;
   padding: 0;
-  border-radius: 50%;
+  border-radius: calc(2.8 * var(--mm));
   color: #778194;
   cursor: pointer;
 }
