@@ -77,6 +77,11 @@ test "choices that would leave no problems are struck out" {
   tab = open_tab("/")
   tab.click("Block 2: Subtraction")
   expect tab.texts(css("[aria-label=Borrows] .dead-end")) == ["0", "1"]
+
+  // The operations are struck out in a way of their own, so that their signs can be read.
+  expect tab.count(css(".operation")) == 0
+  for label in ["Block 4: Fractions", "Answer over 1: Always"] { tab.click(label) }
+  expect tab.texts(css(".operation.dead-end")) == ["−", "×"]
 }
 
 test "new traits keep a locked problem that has them, and ask about one that doesn't" {

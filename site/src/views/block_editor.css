@@ -24,3 +24,16 @@
 button[aria-pressed="true"] { color: white; background: var(--tint) }
 .dead-end { text-decoration: line-through }
 .dead-end[aria-pressed="false"] { opacity: 0.5 }
+
+/* A line through a sign makes it another sign, so this one crosses the button and skips the sign. */
+.settings button.operation { position: relative; font-size: 1.15rem; line-height: 1 }
+.operation.dead-end { text-decoration: none }
+.operation.dead-end[aria-pressed="false"] { opacity: 0.75 }
+
+.operation.dead-end::before {
+  content: "";
+  position: absolute;
+  inset: 0.2rem 0.4rem;
+  background: linear-gradient(to top left, transparent calc(50% - 1px), currentColor 50%, transparent calc(50% + 1px));
+  mask: radial-gradient(circle, transparent 0.55rem, black 0.6rem);
+}

@@ -1,4 +1,5 @@
 // The settings inside an open block's card.
+import ../arithmetic/fractions { Operation }
 import ../arithmetic/problem { Recipe }
 import ../editor
 import ../search/pool { Pool }
@@ -93,6 +94,7 @@ view ChoiceButton(name: Str, offered: Choice, is_chosen: Bool, on.choose) {
 
   <button
     class.dead-end={@is_dead_end}
+    class.operation={Operation.all.any(it => it.sign == offered.label)}
     aria-label="{name}: {offered.label}"
     aria-pressed={is_chosen}
     data-tip={if @is_dead_end { "No problem has this along with the other traits" } else { none }}
