@@ -1,5 +1,5 @@
 /* Over a narrow problem they get narrower too, so as to keep away from the next one's number. */
-.problem-tools { display: flex; min-width: 0; margin-left: auto }
+.problem-tools { display: flex; min-width: 0; margin-left: auto; padding-left: calc(0.5 * var(--mm)) }
 
 button {
   display: grid;
