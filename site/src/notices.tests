@@ -86,3 +86,21 @@ test "two blocks that share a problem both say so, until it's rerolled" {
   tab.click("Reroll problem 1")
   expect tab.count(css(".alert")) == 0
 }
+
+test "a window 700 high shows six notices, and says when there are more below" {
+  set_time_limit(120s)
+  count = each(6, 12)
+  no_such_sum = `"recipe":{"addition":{"top_digits":1,"bottom_digits":1,"carries":2}},"count":1`
+  blocks = List.filled_by(count, id => "\{\"id\":{id},{no_such_sum}}")
+  tab = open_tab("/")
+  tab.resize(1280, 700)
+  saved = `{"worksheet":{"blocks":[` + blocks.join(",") + `],"sheets":[{"entries":[]}]}}`
+  tab.store(:unsent, "worksheet", saved)
+  frame = tab.bounding_box(css(".notices"))
+  shown =
+    tab.bounding_boxes(css(".notices p")).count(it => it.y + it.height <= frame.y + frame.height)
+  expect shown == 6 and tab.is_visible("{count} notices")
+  expect tab.is_visible("More below ↓") == (count > 6)
+  tab.scroll_by(css(".notices"), 0.0, 1000.0)
+  expect not tab.is_visible("More below ↓")
+}

@@ -37,13 +37,26 @@ view DeskBar() {
   </div>
 }
 
+fn all_notices() -> List<Text> {
+  var found = List<Text>()
+  if editor.is_unreadable {
+    found.push("Your saved worksheet couldn’t be read, so this is the sample.")
+  }
+
+  for at, it in editor.doc.worksheet.blocks {
+    for notice in editor.notices(it) { found.push("Block {at + 1}: {notice}") }
+  }
+
+  found
+}
+
+// They scroll if there are too many for the window, so the page says how many there are.
 view Notices() {
+  live all = all_notices()
+
+  if @all.size > 1 { <p class="notice-count">"{@all.size} notices"</p> }
   <div class="notices" role="status">
-    if editor.is_unreadable {
-      <p class="alert warning">"Your saved worksheet couldn’t be read, so this is the sample."</p>
-    }
-    for at, it in editor.doc.worksheet.blocks {
-      for notice in editor.notices(it) { <p class="alert warning">"Block {at + 1}: {notice}"</p> }
-    }
+    for notice in @all { <p class="alert warning">{notice}</p> }
+    if @all.size > 1 { <div class="more" aria-hidden="true"><span>"More below ↓"</span></div> }
   </div>
 }
