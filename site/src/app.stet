@@ -16,7 +16,7 @@ import ./worksheet/worksheet { Worksheet }
 // unlocking or removing.
 claim before editor.commit(next, _) {
   (Worksheet.locks_lost_in(_, next.worksheet) returned 0
-    and Worksheet.typed_lost_in(_, next.worksheet) returned 0)
+      and Worksheet.typed_lost_in(_, next.worksheet) returned 0)
     or dialog.confirm returned true
     or Worksheet.toggle_lock called
     or Worksheet.remove_typed called

@@ -84,7 +84,9 @@ spec fn is_question(question: Str, meant: Problem) -> Bool {
 }
 
 pub fn parse(text: Str) -> Problem {
-  claim if succeeds { is_question(text.trim().trim_suffix("="), result) and result.fits_a_card() }
+  claim if succeeds {
+    is_question(text.trim().trim_suffix("="), result) and result.fits_a_card()
+  }
 
   (before, operation, after) = split(text.trim().trim_suffix("=")) else fail Mistake.unreadable
   left = number(before.trim()) else fail Mistake.unreadable

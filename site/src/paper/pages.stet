@@ -1,6 +1,6 @@
 // Lays a sheet out in rows of problems, and breaks those into pages.
 import json { Json }
-import ../worksheet/block { Block, have_own_ids }
+import ../worksheet/block { Block, are_typed_soundly, have_own_ids }
 import ../worksheet/sheet { Entry, Sheet }
 import ./marks { Area, Mark }
 import ./room
@@ -103,7 +103,7 @@ pub fn lay_out(blocks: [Block], version: Sheet, squares: Squares) -> List<List<R
   claim break_only_when_full(result, squares.down)
 
   // No problem is left off the paper, or printed twice.
-  claim if have_own_ids(blocks) and version.follows(blocks) {
+  claim if have_own_ids(blocks) and version.follows(blocks) and version.avoids_typed(blocks) {
     every entry in version.entries {
       cells_in(result.flat_map(page => page)).count(cell => cell.entry == entry) == 1
     }
@@ -128,7 +128,7 @@ pub fn lay_out(blocks: [Block], version: Sheet, squares: Squares) -> List<List<R
   }
 
   prove every entry in version.entries {
-    if have_own_ids(blocks) and version.follows(blocks) {
+    if have_own_ids(blocks) and version.follows(blocks) and version.avoids_typed(blocks) {
       cells_in(rows).count(cell => cell.entry == entry) == 1
     }
   } by {

@@ -59,7 +59,11 @@ view TypedProblems(asked: Block) {
     for it in asked.typed key it.question() {
       <div class="typed-problem">
         <span>{it.question()}</span>
-        <button class="ghost small" aria-label="Remove {it.question()}" on.click={editor.remove_typed(it)}>
+        <button
+          class="ghost small"
+          aria-label="Remove {it.question()}"
+          on.click={editor.remove_typed(it)}
+        >
           "Remove"
         </button>
       </div>

@@ -57,6 +57,8 @@ view Notices() {
   if @all.size > 1 { <p class="notice-count">"{@all.size} notices"</p> }
   <div class="notices" role="status">
     for notice in @all { <p class="alert warning">{notice}</p> }
-    if @all.size > 1 { <div class="more" aria-hidden="true"><span>"More below ↓"</span></div> }
+    if @all.size > 1 {
+      <div class="more" aria-hidden="true"><span>"More below ↓"</span></div>
+    }
   </div>
 }

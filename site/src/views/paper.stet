@@ -58,11 +58,18 @@ view ProblemRow(row: Row, is_key: Bool, shows_grid: Bool, has_tools: Bool) {
     }
     for at, cell in row.cells key at {
       is_typed = cell.index < row.block.typed.size
-      <div class="cell" class.locked={has_tools and cell.entry.is_locked} class.typed={has_tools and is_typed} style.--left={cell.left}>
+      <div
+        class="cell"
+        class.locked={has_tools and cell.entry.is_locked}
+        class.typed={has_tools and is_typed}
+        style.--left={cell.left}
+      >
         <div class="caption">
           <span class="problem-number">"{cell.number}."</span>
           if has_tools and is_typed {
-            <span class="typed-mark" data-tip="You typed this, so it’s on every version">"typed"</span>
+            <span class="typed-mark" data-tip="You typed this, so it’s on every version">
+              "typed"
+            </span>
           } else if has_tools {
             <ProblemTools cell={cell}/>
           }

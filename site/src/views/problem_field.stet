@@ -43,6 +43,8 @@ pub view ProblemField(label: Str, action_label: Str, block_id: Int? = none, hint
       on.input={@reason = none}
     />
     <button>{action_label}</button>
-    if @reason is some(why) { <p id="{@id}-refusal" class="refusal danger" role="alert">{why}</p> }
+    if @reason is some(why) {
+      <p id="{@id}-refusal" class="refusal danger" role="alert">{why}</p>
+    }
   </form>
 }

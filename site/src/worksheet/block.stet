@@ -38,10 +38,20 @@ pub fn Block.with_typed(self, offered: [Problem]) -> Block {
   spec suitable = offered.filter(it => @recipe.admits(it))
   claim result == Block { ..self, typed: result.typed }
   claim result.typed == suitable[..min(@count, suitable.size)]
+  claim every it in result.typed { offered.has(it) and @recipe.admits(it) }
+  claim if are_different(offered) { are_different(result.typed) }
 
   var typed = offered.filter(it => @recipe.admits(it))
   typed.truncate(@count)
   Block { ..self, typed }
+}
+
+pub fn Block.without_typed(self, unwanted: Problem) -> Block {
+  claim result == Block { ..self, typed: @typed.filter(it => it != unwanted) }
+  claim every it in result.typed { @typed.has(it) }
+  claim if are_different(@typed) { are_different(result.typed) }
+
+  Block { ..self, typed: @typed.filter(it => it != unwanted) }
 }
 
 // Whether each typed problem has its block's traits, and none is typed twice, either way round.

@@ -480,6 +480,17 @@ pub fn Sheet.trimmed(self, blocks: [Block]) -> Sheet {
   rest
 }
 
+pub fn Sheet.trimmed_to(self, block: Block) -> Sheet {
+  claim result.letter == @letter and result.count_in(block.id) <= block.to_deal()
+  claim result.keeps_locks(self, block) and result.keeps_other_blocks(self, block.id)
+  claim every id: Int { result.count_in(id) <= @count_in(id) }
+  claim every entry in result.entries { @entries.has(entry) }
+
+  var rest = self
+  rest.trim(block)
+  rest
+}
+
 pub fn Sheet.remove_block(edit self, id: Int) {
   claim @entries == (old @entries).filter(entry => entry.block_id != id)
 
@@ -490,6 +501,7 @@ pub fn Sheet.remove_block(edit self, id: Int) {
 pub fn Sheet.without(self, unwanted: Problem) -> Sheet {
   claim result.letter == @letter
   claim result.entries == @entries.filter(entry => not entry.problem.repeats(unwanted))
+  claim every id: Int { result.count_in(id) <= @count_in(id) }
 
   Sheet { letter: @letter, entries: @entries.filter(entry => not entry.problem.repeats(unwanted)) }
 }

@@ -36,7 +36,8 @@ pub fn Worksheet.add_typed(edit self, place: Int, wanted: Problem, seed: Int) {
 
   claim if succeeds {
     count = @blocks[place].count
-    @blocks == (old @blocks).with_item_at(place, Block { ..was, typed: was.typed + [wanted], count })
+    @blocks
+        == (old @blocks).with_item_at(place, Block { ..was, typed: was.typed + [wanted], count })
       and was.count <= count <= was.count + 1
   }
 
@@ -44,16 +45,37 @@ pub fn Worksheet.add_typed(edit self, place: Int, wanted: Problem, seed: Int) {
   claim if succeeds { @is_filled() and @has_dealt_fairly(old @sheets) }
 
   @check_untyped(wanted)
-  var grown = @blocks[place]
+  var grown = copy @blocks[place]
   if not grown.recipe.admits(wanted) { fail Refusal.lacks_traits }
   grown.typed.push(wanted)
-  var sheets = @sheets.map(version => version.without(wanted))
+  rest = @sheets.map(version => version.without(wanted))
+  prove every version in rest { version.locked_for(grown) <= was.to_deal() }
 
   // The count goes up only if some version has no place to spare, and no unlocked problem.
-  grown.count = Count.of(count_for(grown, sheets)) else fail Refusal.block_is_full
-  for edit version in sheets { version.trim(grown) }
+  grown.count = Count.of(count_for(grown, rest)) else fail Refusal.block_is_full
   @blocks[place] = grown
-  @sheets = sheets
+  @sheets = rest.map(version => version.trimmed_to(grown))
+
+  // Only this problem is newly typed, and the sheets have only lost what had to make way for it.
+  prove @blocks == (old @blocks).with_item_at(place, Block {
+    ..was,
+    typed: was.typed + [wanted],
+    count: grown.count,
+  })
+
+  prove was.count <= grown.count <= was.count + 1
+  prove every it: Problem {
+    is_typed(@blocks, it) == (is_typed(old @blocks, it) or wanted.repeats(it))
+  }
+
+  prove every version, now in @sheets {
+    every entry in now.entries {
+      (old @sheets)[version].entries.has(entry) and not entry.problem.repeats(wanted)
+    }
+  }
+
+  prove every version, now in @sheets { now.has_locks_of(rest[version], grown) }
+  prove @has_only_made_way(old @sheets, was.id, wanted)
   @top_up(seed)
 }
 
@@ -78,7 +100,9 @@ pub fn Worksheet.add_block_with(
   @check_untyped(wanted)
   if @blocks.size == most_blocks { fail Refusal.too_many_blocks }
   id = @free_id()
+  prove every version in @sheets { version.count_in(id) == 0 }
   @sheets = @sheets.map(version => version.without(wanted))
+  prove every version in @sheets { version.count_in(id) == 0 and version.is_within(@blocks) }
 
   // It's last, so a block that gave up a copy is dealt another before this one takes any.
   @blocks.push(Block { id, recipe, count, typed: [wanted] })
@@ -87,15 +111,24 @@ pub fn Worksheet.add_block_with(
 }
 
 pub fn Worksheet.remove_typed(edit self, unwanted: Problem, seed: Int) {
-  claim @blocks
-    == (old @blocks).map(it => Block { ..it, typed: it.typed.filter(one => one != unwanted) })
+  claim @blocks == (old @blocks).map(it => it.without_typed(unwanted))
   claim @keeps_letters(old @sheets)
   claim every version, was in old @sheets { @sheets[version].extends(was) }
   claim @is_filled() and @has_dealt_fairly(old @sheets)
 
   // This dealer has seen the problem, so it prefers any other.
   var source = @dealer(seed)
-  @blocks = @blocks.map(it => Block { ..it, typed: it.typed.filter(one => one != unwanted) })
+  @blocks = @blocks.map(it => it.without_typed(unwanted))
+  prove every at, now in @blocks {
+    every it: Problem {
+      if now.has_typed(it) { (old @blocks)[at].has_typed(it) }
+    }
+  }
+
+  prove every it: Problem {
+    if is_typed(@blocks, it) { is_typed(old @blocks, it) }
+  }
+
   @finish_dealing(edit source, (_, _) => false)
 }
 

@@ -75,7 +75,8 @@ table denominators(wanted: Denominators?) -> Str {
 
 // What a block says if it has fewer problems than it asks for, on any version.
 pub fn shortage(asked: Block, made: Worksheet, showing: Int) -> Text? {
-  claim (result is not none) == any it in made.sheets { it.entries_of(asked).size < asked.count }
+  claim (result is not none)
+    == any it in made.sheets { asked.typed.size + it.count_in(asked.id) < asked.count }
 
   first_short = try made.sheets.find_where(it => it.shortfall(asked) > 0)
   version = if made.sheets[showing].shortfall(asked) > 0 { showing } else { first_short }

@@ -86,6 +86,13 @@ fn Saved.opened(self) -> Worksheet? {
   blocks = @blocks.map(it => Block { ..it, count: count_for(it, sheets) })
   trimmed = sheets.map(version => version.trimmed(blocks))
   prove block.have_own_ids(blocks)
+  prove every at, it in blocks { it.typed == @blocks[at].typed }
+  prove every it: Problem {
+    if is_typed(blocks, it) { is_typed(@blocks, it) }
+  }
+
+  prove every was in sheets { was.avoids_typed(@blocks) }
+  prove every it in trimmed { it.avoids_typed(blocks) }
   prove every was in sheets { was.follows(blocks) }
   prove every was in sheets {
     every it in blocks { was.locked_for(it) <= it.to_deal() }
@@ -592,6 +599,11 @@ pub fn Worksheet.update_block(edit self, asked: Block, seed: Int) {
   has_new_traits = @blocks[at].recipe != changed.recipe
   var source = @dealer(seed)
   @blocks[at] = changed
+  prove every it: Problem {
+    if is_typed(@blocks, it) { is_typed(old @blocks, it) }
+  }
+
+  prove every version in @sheets { version.avoids_typed(@blocks) }
   for edit version in @sheets {
     version.adapt_to(changed, has_new_traits, @blocks, edit source)
   }
@@ -633,6 +645,8 @@ pub fn Worksheet.move_block(edit self, id: Int, before: Int?) {
 
   moved = @blocks.remove(@blocks.find_where(it => it.id == id) else return)
   @blocks.insert(@blocks.find_where(it => it.id == before) else @blocks.size, moved)
+  prove every it in old @blocks { @blocks.has(it) }
+  prove every it: Problem { is_typed(@blocks, it) == is_typed(old @blocks, it) }
 }
 
 pub fn Worksheet.add_version(edit self, seed: Int) {

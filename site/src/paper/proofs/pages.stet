@@ -2,13 +2,33 @@
 part of pages
 
 proof fn lists_once(blocks: [Block], version: Sheet, entry: Entry) {
-  require have_own_ids(blocks) and version.entries.has(entry)
+  require have_own_ids(blocks) and version.entries.has(entry) and version.avoids_typed(blocks)
   claim blocks.flat_map(it => entries_for(version, it)).count(it => it == entry)
     == Int(any it in blocks { it.id == entry.block_id })
 
   prove version.entries.count(it => it == entry) == 1
 
-  if blocks.last() is some(last) { lists_once(blocks[..blocks.size - 1], version, entry) }
+  last = blocks.last() else return
+  prove not last.has_typed(entry.problem)
+  prove last.typed.map(problem => Entry { block_id: last.id, problem }).count(it => it == entry)
+    == 0
+  prove entries_for(version, last).count(it => it == entry) == Int(last.id == entry.block_id)
+  lists_once(blocks[..blocks.size - 1], version, entry)
+}
+
+// Given what a Worksheet claims, a version's printed problems start with the typed ones, have their
+// block's traits and don't repeat, whichever two blocks are compared.
+pub proof fn lists_soundly(blocks: [Block], version: Sheet, one: Block, other: Block) {
+  require have_own_ids(blocks) and are_typed_soundly(blocks)
+  require version.follows(blocks) and version.avoids_typed(blocks)
+  require blocks.has(one) and blocks.has(other)
+  claim every at, it in one.typed { entries_for(version, one)[at].problem == it }
+  claim every entry in entries_for(version, one) { one.recipe.admits(entry.problem) }
+  claim every at, entry in entries_for(version, one) {
+    every place, twin in entries_for(version, other) {
+      if entry.problem.repeats(twin.problem) { one.id == other.id and at == place }
+    }
+  }
 }
 
 proof fn counts_by_rows(rows: [Row]) {
