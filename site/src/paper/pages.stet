@@ -208,6 +208,7 @@ fn break_into_rows(cells: [Cell], per_row: Int, asked: Block, given: Area) -> Li
 
   var rows = List<Row>()
   for index in 0..cells.size.ceil_div(per_row) {
+    // The rows so far hold the first cells, in order.
     invariant rows.size == index and cells_in(rows) == cells[..min(index * per_row, cells.size)]
 
     chunk = cells[index * per_row..min((index + 1) * per_row, cells.size)]

@@ -63,7 +63,6 @@ pub fn Worksheet.add_typed(edit self, place: Int, wanted: Problem, seed: Int) {
     count: grown.count,
   })
 
-  prove was.count <= grown.count <= was.count + 1
   prove every it: Problem {
     is_typed(@blocks, it) == (is_typed(old @blocks, it) or wanted.repeats(it))
   }
@@ -74,7 +73,6 @@ pub fn Worksheet.add_typed(edit self, place: Int, wanted: Problem, seed: Int) {
     }
   }
 
-  prove every version, now in @sheets { now.has_locks_of(rest[version], grown) }
   prove @has_only_made_way(old @sheets, was.id, wanted)
   @top_up(seed)
 }

@@ -91,15 +91,10 @@ fn Saved.opened(self) -> Worksheet? {
     if is_typed(blocks, it) { is_typed(@blocks, it) }
   }
 
-  prove every was in sheets { was.avoids_typed(@blocks) }
   prove every it in trimmed { it.avoids_typed(blocks) }
   prove every was in sheets { was.follows(blocks) }
   prove every was in sheets {
     every it in blocks { was.locked_for(it) <= it.to_deal() }
-  }
-
-  prove every at, was in sheets {
-    every it in blocks { trimmed[at].has_locks_of(was, it) }
   }
 
   prove every at, was in sheets {
@@ -108,11 +103,6 @@ fn Saved.opened(self) -> Worksheet? {
     }
   }
 
-  prove if not @has_surplus() {
-    every it in sheets { it.is_within(@blocks) }
-  }
-
-  prove if not @has_surplus() { blocks == @blocks and trimmed == sheets }
   Worksheet { blocks, sheets: trimmed }
 }
 

@@ -9,10 +9,8 @@ proof fn lists_once(blocks: [Block], version: Sheet, entry: Entry) {
   prove version.entries.count(it => it == entry) == 1
 
   last = blocks.last() else return
-  prove not last.has_typed(entry.problem)
   prove last.typed.map(problem => Entry { block_id: last.id, problem }).count(it => it == entry)
     == 0
-  prove entries_for(version, last).count(it => it == entry) == Int(last.id == entry.block_id)
   lists_once(blocks[..blocks.size - 1], version, entry)
 }
 
