@@ -11,8 +11,10 @@ one has only been tried in Chromium.
 ## Using it
 
 1. **Add a block.** Click a tile, drag one onto the paper, or pick from "What did they find hard?".
+   Or type a problem that they got wrong, such as 503 − 278, and press "More like this".
 2. **Set its traits.** Its card says how many different problems have them, and strikes out the
-   choices that would leave none. It can also work its first problem as an example.
+   choices that would leave none. It can also work its first problem as an example, and it's where
+   you add and remove the block's typed problems.
 3. **Reroll or lock** a problem with the buttons above it. You can reroll a block, or everything.
 4. **Add versions,** which have the same blocks and their own problems, and look at each worked key.
 5. **Print** the versions and their keys, on A4 or Letter.
@@ -29,14 +31,16 @@ goes back 100 changes, but not past a reload or a change in another tab.
 
 | Rule | Proved | Only tested |
 |-|-|-|
-| Every problem has the traits that its block asks for. | A worksheet can't hold a problem that fails its block's check of traits. That check passes exactly the problems that have them: the lengths, carries, borrows, borrowing across zero, a remainder, a zero in the quotient, the denominators, simplifying and an answer over one. | That each button sets its trait, and the words that describe a block. |
+| Every problem has the traits that its block asks for. | A worksheet can't hold a problem, typed or dealt, that fails its block's check of traits. That check passes exactly the problems that have them: the lengths, carries, borrows, borrowing across zero, a remainder, a zero in the quotient, the denominators, simplifying and an answer over one. | That each button sets its trait, and the words that describe a block. |
 | Every answer is exact. | Each column's digit, carry and borrow is right, and the digits make the sum or the difference. Each step of a long division has the right part, product and difference, and they make the quotient and the remainder. A fraction's common denominator is the least one, and its answer is exact and in lowest terms. | Writing those in the right squares. Every mark of a whole-number key is compared with a plain model, on generated and awkward numbers. The chain of every possible fraction problem is read back and worked out. |
-| No problem repeats on a sheet. | No version holds the same problem twice, even in different blocks. A sum or a product that's turned round, as 58 + 27 is of 27 + 58, counts as the same, and nothing else does. | |
+| No problem repeats on a sheet. | No version holds the same problem twice, typed or dealt, even in different blocks. A sum or a product that's turned round, as 58 + 27 is of 27 + 58, counts as the same, and nothing else does. | |
+| What's typed is read as exactly that problem or refused, and the block that it starts has its traits. | If a text is read, then apart from spaces and a final = it's that problem's two numbers, with or without commas, and a sign for its operation. The traits that are found for a problem are all ones that it has, and none is left at Any. A new block has the problem, and is refused just when that's already typed or there are 12 blocks. | That every problem which a card could ask for is accepted, each refusal's reason, the choice of "No larger than", and starting with 5. |
+| A typed problem is on every version, as typed, until it's removed or the teacher agrees to lose it. | Every version lays out a block's typed problems first, in order. Rerolls, locks, versions and changes to other blocks leave them alone, and a file that opens has all of its own. Changing a block keeps those that have the new traits, the earliest first, up to its count. Typing one raises the count by at most one, and drops only its copies and that block's unlocked problems. Removing one drops nothing else. Apart from unlocking, Remove, Undo and Redo, the page makes a change only if it counted no lost typed problems, or the teacher said yes. That count is 0 just when each is still typed, the same way round. | Which problem is displaced, when the count goes up, and when a block of 30 refuses one. The number in the question, the mark on the screen, and that they come through saving, Undo and Redo. |
 | No version is dealt another's problem while an unused one would do. | After any change but a single problem's reroll, a problem that it dealt is on another version only if all that its block could have are in use. | When a single problem's reroll may share, and that a reroll takes unused problems before those that it's replacing. |
-| A block says that it shares problems exactly when it does. | A block is found to share just when one of its problems is on another version too, and no block is just when no two versions have a problem in common. Each shared problem is counted once. An answer is found to be given away just when the block's example is a question on another version. | The notices' words, that they and the Print warning are shown and aren't printed, and that the example meant is the one on the paper. |
+| A block says that it shares problems exactly when it does. | A block is found to share just when one of its dealt problems is on another version too, and no block is just when no two versions have a dealt problem in common. Each shared problem is counted once. An answer is found to be given away just when the block's example is a question on another version. | The notices' words, that they and the Print warning are shown and aren't printed, and that the example meant is the one on the paper. |
 | A version keeps its letter. | Versions are in the order of their letters, and no two have the same one. Rerolls, locks and changes to blocks keep every letter. Removing a version leaves the others' letters, problems and locks as they were. So does adding one, which takes the earliest free letter, given that the others have been dealt all that they can have, as every change leaves them. | Which version is shown, the letters on tabs, pages and notices, and that they come through saving, Undo and Redo. |
 | A block has as many problems as it asks for, or says that it can't find enough. | No block has more than its count. After any change, a block is short only if all that it could have are on that sheet, so avoiding other versions never leaves one short. A block says that it's short exactly when it is, on any version. | That the notice is shown, with the right reason, and the count of different problems on a block's card. That count is compared with trying every number, at sizes where that's possible. |
-| Locked problems survive every reroll. | After any reroll, each problem that's locked or outside its scope is in its place, unchanged, and no sheet has fewer problems. Changing a block keeps its locked problems that have the new traits, or is left full of them if its count is too small for all. Adding, changing, moving or removing a block or a version keeps the others' problems and locks. Locking changes just that lock. A file that opens has every one of its locked problems, under the same letter. Apart from unlocking, Undo and Redo, the page makes a change only if it counted no lost locks, or the teacher said yes. That count is 0 just when each problem is still locked on as many versions. | That a reroll does change the unlocked problems in its scope, and that a new count keeps the unlocked ones that fit. That lost locks are counted from the worksheet that's showing, and the number in the question. |
+| Locked problems survive every reroll. | After any reroll, each problem that's locked or outside its scope is in its place, unchanged, and no sheet has fewer problems. Changing a block keeps its locked problems that have the new traits, or fills every place after its typed ones with them if its count is too small for all. Adding, changing, moving or removing a block or a version keeps the others' problems and locks, apart from a copy of a problem that's being typed. Locking changes just that lock. A file that opens has every one of its locked problems, under the same letter. Apart from unlocking, Undo, Redo and removing a typed problem, which keeps every lock, the page makes a change only if it counted no lost locks, or the teacher said yes. That count is 0 just when each problem is still locked on as many versions. | That a reroll does change the unlocked problems in its scope, and that a new count keeps the unlocked ones that fit. That lost locks are counted from the worksheet that's showing, and the number in the question. |
 | There's the right room for working. | Each of a version's problems is laid out just once, in order, and numbered from 1. Its working and its spare rows are inside its room, which is the same size throughout its block. Rooms are between the margins and clear of each other. No page is overfilled, or ends while the next row would fit. The area that's worked out for some marks is the smallest that holds them. | That a block's room is no larger than that area and its spare rows, the printed sizes, and that a title and an instruction fit. |
 | Only the key gives answers away. | The key shows every mark. A pupil's problem shows just those that are labeled as given, unless it's the first of a block that asks for an example. | Which marks are labeled as given. |
 
@@ -53,18 +57,19 @@ below as never made. The constructions are proved to reach each of them, at ever
 - Most are about calls that return. That dealing and laying out never panic is only tested, and an
   index or a sum that isn't proved safe is checked at run time. `stet prove` also lists three
   functions that it assumes to return: `working.of`, `after_adding` and `after_subtracting`.
-- Once its JSON has been read, a file or a saved worksheet is proved to be refused just when a problem
-  lacks its block's traits or repeats, a block has over 30, or a letter comes twice. One that has no
-  block over its count is proved to come through trimming unchanged. Refusing a letter outside A to F,
-  lettering an old worksheet from A, and that a huge one is refused quickly are only tested.
+- Once its JSON has been read, a file or a saved worksheet is proved to be refused just when a problem,
+  typed or dealt, lacks its block's traits or repeats, a block has over 30, or a letter comes twice. One
+  that has no block over its count is proved to come through trimming unchanged. Refusing a letter
+  outside A to F, lettering an old worksheet from A, that one from before typing opens with none typed,
+  and that a huge one is refused quickly are only tested.
 
 ## What the owner has decided
 
 - **A version keeps its letter** for as long as it exists. A new one takes the earliest free letter
   from A to F, and is shown. After a removal the next letter is shown, or else the last. Tabs and
   printed pages go in the order of the letters.
-- **Sharing gets a notice.** A block has one exactly when one of its problems, on any version, is also
-  on another, in any block and either way round. It counts each such problem once, and adds a warning
+- **Sharing gets a notice.** A block has one exactly when one of its dealt problems, on any version, is
+  also on another, in any block and either way round. It counts each such problem once, and adds a warning
   if the block's worked example is a question for pupils on another version. The Print options warn
   too, but printing is allowed, and no notice goes on the paper.
 - **A file or a saved worksheet is damaged** if it has more than 30 problems in one block of one
@@ -102,11 +107,11 @@ below as never made. The constructions are proved to reach each of them, at ever
 - A reroll takes unused problems first. Once those run out, a reroll of a block or of everything may
   keep, or deal again, the ones that it was replacing. A single problem's reroll takes another
   version's instead, though that leaves its old one unused.
-- New traits deal new problems, but keep a locked one that has them. If a change would drop a locked
+- New traits deal new problems, but keep a typed or a locked one that has them. If a change would drop a locked
   problem, such as other traits, removing its block, a new worksheet or a file that doesn't have it
   locked, the page asks first.
 - A reroll leaves a problem as it is if there's no other. If nothing changed at all, the page says
-  that the problems are locked, or that all with their traits are in use.
+  that the problems are typed or locked, or that all with their traits are in use.
 - When blocks compete for a few problems, the one that has them keeps them. A block that has none is
   left off the paper. A short block's notice is about the version that's showing, or if that one is
   full, it names the first that's short.
@@ -116,11 +121,13 @@ below as never made. The constructions are proved to reach each of them, at ever
 - A typed number is refused unless it would be printed with the same digits, so 007 is. So is a
   fraction with a space in it. With no other sign, the middle slash divides, as in 3/4/2/5.
 - The 15 different problems are those that a card counts, so a typed one that's never made isn't among
-  them.
+  them. The card for 2/4 × 1/4 therefore counts 0, and strikes out its own choices.
 - A block is full or not on each version, once any copy of the typed problem has given way. So a
   version that's short takes a typed problem without losing one or raising the count.
 - A file keeps a typed problem if any of its blocks has it typed, the same way round. A file's typed
   problems count toward the 30 in a block, and like locked ones they raise a count that's too low.
+- A problem that's both typed already and lacks a block's traits is refused as already typed.
+- A block that gives up a copy to "More like this" is dealt another before the new block is dealt any.
 - Whether five fit across goes by the size of squares when the block is added.
 - A carry out of the last column counts. A borrow is across zero when a 0 on top has to lend, so
   503 − 278 is and 530 − 218 isn't. A zero at the end of a quotient counts as a zero in it.
@@ -141,9 +148,9 @@ search/proofs/ and paper/proofs/.
 
 | | |
 |-|-|
-| arithmetic/ | The written methods, and what each trait means |
+| arithmetic/ | The written methods, what each trait means, and reading a typed problem |
 | search/ | Constructing, counting and dealing the problems that have some traits |
-| worksheet/ | Blocks, sheets and versions, whose types carry the rules, and what versions share |
+| worksheet/ | Blocks, sheets and versions, whose types carry the rules, typed problems, and what versions share |
 | paper/ | A solution's marks, the room that they need, and page breaks |
 | editor.stet | The page's state, its saving and its history |
 | views/ | What's drawn |
