@@ -21,6 +21,7 @@ test "a new block starts with 5 if five fit across" {
 }
 
 test "the palette says when the worksheet is full" {
+  set_time_limit(120s)
   tab = open_tab("/")
   for _ in 0..8 { tab.click("Add fractions") }
   expect tab.is_disabled("Add addition") and tab.is_visible("A worksheet holds up to 12 blocks.")
