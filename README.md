@@ -19,8 +19,9 @@ one has only been tried in Chromium.
 4. **Add versions,** which have the same blocks and their own problems, and look at each worked key.
 5. **Print** the versions and their keys, on A4 or Letter.
 
-The browser keeps your worksheet, even through a crash, and the File menu saves or opens one. Undo
-goes back 100 changes, but not past a reload or a change in another tab.
+The browser keeps your worksheet, even through a crash. The File menu saves or opens one, or adds a
+file's blocks to the one that you have. Undo goes back 100 changes, but not past a reload or a change
+in another tab.
 
     stet run --watch                  # serves the page, and needs Node 22.15 or later
     stet prove --thorough
@@ -94,7 +95,24 @@ below as never made. The constructions are proved to reach each of them, at ever
   counts it once however many versions there are. A lower count drops unlocked problems, then locked
   ones, then the latest typed.
 - **New worksheet and Open a file ask only about locked and typed problems.** Undo brings back the rest.
-- **A new block of 6 starts with 5 if five fit across,** so that none is left alone on a row.
+- **A new block of 6 starts with 5 if five fit across,** so that none is left alone on a row. That
+  goes by the size of squares when the block is added.
+- **A typed number is refused unless it would be printed with the same digits,** so 007 is. So is a
+  fraction with a space in it. With no other sign, the middle slash divides, as in 3/4/2/5.
+- **A card counts only the problems that can be dealt,** and so does the 15 for "No larger than". The
+  card for 2/4 × 1/4 therefore counts 0, and strikes out its own choices.
+- **A block is full or not on each version,** once any copy of the typed problem has given way. So a
+  version that's short takes a typed problem without losing one or raising the count.
+- **A file's typed problems count toward the 30 in a block,** and like locked ones they raise a count
+  that's too low.
+- **"Add blocks from a file…" reads a file as Open does,** and puts its blocks after the worksheet's
+  own, in order, with all their settings and typed problems. The title, squares, grid lines and
+  versions stay, and so does the version that's shown. The paper scrolls to the first added block.
+- **An added block brings its problems and locks** from the file's version with the same letter. A
+  version whose letter the file lacks is dealt its own, and the file's other versions are ignored,
+  without asking.
+- **All of a file's blocks are added, as one step of Undo, or nothing changes** and the page says why.
+  A damaged file is refused, and so is one that has no blocks or would make more than 12.
 - **An unreadable save isn't offered as a file.** The page warns, and shows the sample.
 
 ## What the brief left open
@@ -118,17 +136,19 @@ below as never made. The constructions are proved to reach each of them, at ever
 - If a file or a saved worksheet has more problems in a block than it asks for, but at most 30, the
   last unlocked ones are dropped as it's read. If more than its count are locked, the count goes up to
   keep them. Any problems that it lacks are dealt.
-- A typed number is refused unless it would be printed with the same digits, so 007 is. So is a
-  fraction with a space in it. With no other sign, the middle slash divides, as in 3/4/2/5.
-- The 15 different problems are those that a card counts, so a typed one that's never made isn't among
-  them. The card for 2/4 × 1/4 therefore counts 0, and strikes out its own choices.
-- A block is full or not on each version, once any copy of the typed problem has given way. So a
-  version that's short takes a typed problem without losing one or raising the count.
-- A file keeps a typed problem if any of its blocks has it typed, the same way round. A file's typed
-  problems count toward the 30 in a block, and like locked ones they raise a count that's too low.
+- A file keeps a typed problem if any of its blocks has it typed, the same way round.
 - A problem that's both typed already and lacks a block's traits is refused as already typed.
 - A block that gives up a copy to "More like this" is dealt another before the new block is dealt any.
-- Whether five fit across goes by the size of squares when the block is added.
+- No problem may repeat on a sheet, so when a file's blocks are added, and it has a problem that the
+  worksheet has too, either way round:
+  - If both have it typed, the whole file is refused, naming the block that has it.
+  - If one has it typed, the dealt copy gives way, as it does to any typed problem.
+  - If both have it dealt on the same version, the worksheet's block keeps it.
+  - A block that loses a copy keeps the rest in order, and is dealt another after them.
+  - If the copy that gives way is locked, the page asks first, even if it's the file's. It doesn't ask
+    if the copy that stays is locked too.
+  - If they have it dealt on different versions, both stay, and the blocks say that they share it.
+- The first block that's added from a file has its card opened, as a new one does.
 - A carry out of the last column counts. A borrow is across zero when a 0 on top has to lend, so
   503 − 278 is and 530 − 218 isn't. A zero at the end of a quotient counts as a zero in it.
 - An answer needs simplifying if it isn't in lowest terms as it first comes out: over the least common
