@@ -505,3 +505,29 @@ pub fn Sheet.without(self, unwanted: Problem) -> Sheet {
 
   Sheet { letter: @letter, entries: @entries.filter(entry => not entry.problem.repeats(unwanted)) }
 }
+
+// Whether the problem is locked on the sheet, either way round.
+pub fn Sheet.locks(self, sought: Problem) -> Bool {
+  @entries.any(entry => entry.is_locked and entry.problem.repeats(sought))
+}
+
+// Moves the problems of each of the `blocks` to the one at the same place in `successors`.
+pub fn Sheet.renumbered(self, blocks: [Block], successors: [Block]) -> Sheet {
+  Sheet { letter: @letter, entries: @entries.map(entry => entry.renumbered(blocks, successors)) }
+}
+
+fn Entry.renumbered(self, blocks: [Block], successors: [Block]) -> Entry {
+  place = blocks.find_where(block => block.id == @block_id) else panic("every problem has a block")
+  Entry { ..self, block_id: successors[place].id }
+}
+
+// This sheet's problems, and then the other's. A problem that's dealt gives way to one that's typed
+// in either's blocks, and of two that are dealt, this sheet's stays.
+pub fn Sheet.joined(self, blocks: [Block], other: Sheet, other_blocks: [Block]) -> Sheet {
+  kept = @entries.filter(entry => not is_typed(other_blocks, entry.problem))
+  brought = other.entries.filter(entry => {
+    not is_typed(blocks, entry.problem) and not @entries.any(own => own.problem.repeats(entry.problem))
+  })
+
+  Sheet { letter: @letter, entries: kept + brought }
+}

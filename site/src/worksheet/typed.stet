@@ -97,7 +97,7 @@ pub fn Worksheet.add_block_with(
 
   @check_untyped(wanted)
   if @blocks.size == most_blocks { fail Refusal.too_many_blocks }
-  id = @free_id()
+  id = free_id(@blocks)
   prove every version in @sheets { version.count_in(id) == 0 }
   @sheets = @sheets.map(version => version.without(wanted))
   prove every version in @sheets { version.count_in(id) == 0 and version.is_within(@blocks) }

@@ -6,6 +6,7 @@ import ../search/dealer { Dealer }
 import ./block { Block, Count, are_typed_soundly, is_typed }
 import ./sheet { Entry, Letter, SavedSheet, Sheet }
 
+part joining
 part typed
 
 pub const most_blocks = 12
@@ -539,11 +540,11 @@ pub fn Worksheet.locks_lost_in(self, next: Worksheet) -> Size {
   lost.size
 }
 
-fn Worksheet.free_id(self) -> Int {
-  claim every it in @blocks { it.id != result }
+fn free_id(blocks: [Block]) -> Int {
+  claim every it in blocks { it.id != result }
 
   var id = 1
-  while @blocks.any(it => it.id == id) { id += 1 }
+  while blocks.any(it => it.id == id) { id += 1 }
   id
 }
 
@@ -562,7 +563,7 @@ pub fn Worksheet.add_block(edit self, recipe: Recipe, count: Count, seed: Int) -
   claim every version, was in old @sheets { @sheets[version].extends(was) }
 
   if @blocks.size == most_blocks { return none }
-  id = @free_id()
+  id = free_id(@blocks)
   @blocks.push(Block { id, recipe, count })
   @top_up(seed)
   id
