@@ -12,7 +12,7 @@ import ./worksheet/overlap
 import ./worksheet/presets
 import ./worksheet/sheet { Letter }
 import ./worksheet/wording
-import ./worksheet/worksheet { Scope }
+import ./worksheet/worksheet { Scope, Worksheet }
 
 // This area outlasts a crash of the browser.
 live saved = storage.slot(
@@ -257,4 +257,19 @@ pub action load(other: Document, news: Text) {
   @chosen_letter = :a
   @open_block = none
   toasts.show("{news} Undo brings back the last one.")
+}
+
+// Puts a file's blocks after this worksheet's own, as one step that can be undone.
+pub action add_blocks_of(file: Worksheet) {
+  skip if running
+
+  var next = copy @doc
+  first = next.worksheet.add_blocks_of(file, new_seed()) catch why {
+    return toasts.show(wording.obstacle(why), kind: :error)
+  }
+
+  if not await may_change_to(next) { return }
+  commit(next)
+  show_new_block(first)
+  toasts.show(wording.added_blocks(file.blocks.size))
 }

@@ -18,6 +18,11 @@ pub fn open_file(tab: BrowserTab, text: Str) {
   tab.type("Worksheet file", "worksheet.json")
 }
 
+pub fn add_from_file(tab: BrowserTab, text: Str) {
+  tab.add_file("blocks.json", "application/json", text.bytes)
+  tab.type("File of blocks to add", "blocks.json")
+}
+
 // There are 36 of these.
 pub fn add_small_differences(tab: BrowserTab, count: Int) {
   for label in ["Add subtraction", "Digits on top: 1", "Across zero: Any"] { tab.click(label) }

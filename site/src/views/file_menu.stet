@@ -7,8 +7,6 @@ import ../editor
 import ../worksheet/document { Document }
 import ../worksheet/worksheet { Worksheet }
 
-var files_read = 0
-
 pub view FileMenu() {
   <menus.Menu class="ghost">
     view label() { "File" }
@@ -16,19 +14,20 @@ pub view FileMenu() {
     <menus.MenuItem on.click={Window.click_match("#file-chooser", 0)}>
       "Open a file…"
     </menus.MenuItem>
+    <menus.MenuItem on.click={Window.click_match("#blocks-chooser", 0)}>
+      "Add blocks from a file…"
+    </menus.MenuItem>
     <menus.MenuItem on.click={save_file()}>"Save as a file"</menus.MenuItem>
   </menus.Menu>
-
-  // A new key replaces the field, so that the same file can be chosen again.
-  <input
+  <Chooser
     id="file-chooser"
-    class="sr-only"
-    type="file"
-    accept=".json"
-    tabindex="-1"
-    aria-label="Worksheet file"
-    key={@files_read}
-    on.change={for file in event.files { open_file(file) }}
+    label="Worksheet file"
+    on.read={editor.load(value, "The worksheet is open.")}
+  />
+  <Chooser
+    id="blocks-chooser"
+    label="File of blocks to add"
+    on.read={editor.add_blocks_of(value.worksheet)}
   />
 }
 
@@ -41,14 +40,31 @@ fn save_file() {
   Files.download(File([json.encode(editor.doc)], "{name}.json"))
 }
 
-action open_file(file: File) {
-  queue if running
+// A hidden field that reads the worksheet in a file, or says that it can't.
+view Chooser(id: HtmlName, label: Str, on.read: Document) {
+  var files_read = 0
 
-  text = await Files.read_text(file)
-  @files_read += 1
-  if text is some(contents) and json.try_decode<Document>(contents) is some(opened) {
-    editor.load(opened, "The worksheet is open.")
-  } else {
-    toasts.show("That file isn’t a worksheet from this page, or it’s damaged.", kind: :error)
+  action read_file(file: File) {
+    queue if running
+
+    text = await Files.read_text(file)
+    @files_read += 1
+    if text is some(contents) and json.try_decode<Document>(contents) is some(found) {
+      await on.read(found)
+    } else {
+      toasts.show("That file isn’t a worksheet from this page, or it’s damaged.", kind: :error)
+    }
   }
+
+  // A new key replaces the field, so that the same file can be chosen again.
+  <input
+    id={id}
+    class="sr-only"
+    type="file"
+    accept=".json"
+    tabindex="-1"
+    aria-label={label}
+    key={@files_read}
+    on.change={for file in event.files { read_file(file) }}
+  />
 }

@@ -32,8 +32,9 @@ fn Worksheet.check_joinable(self, file: Worksheet) {
 
 // The same worksheet, with ids that none of the `others` has.
 fn Worksheet.numbered_apart_from(self, others: [Block]) -> Worksheet {
-  var blocks = List<Block>()
-  for it in @blocks { blocks.push(Block { ..it, id: free_id(others + blocks) }) }
+  var all: List<Block> = others
+  for it in @blocks { all.push(Block { ..it, id: free_id(all) }) }
+  blocks = all[others.size..]
   Worksheet { blocks, sheets: @sheets.map(version => version.renumbered(@blocks, blocks)) }
 }
 

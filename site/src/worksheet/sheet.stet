@@ -526,7 +526,8 @@ fn Entry.renumbered(self, blocks: [Block], successors: [Block]) -> Entry {
 pub fn Sheet.joined(self, blocks: [Block], other: Sheet, other_blocks: [Block]) -> Sheet {
   kept = @entries.filter(entry => not is_typed(other_blocks, entry.problem))
   brought = other.entries.filter(entry => {
-    not is_typed(blocks, entry.problem) and not @entries.any(own => own.problem.repeats(entry.problem))
+    not is_typed(blocks, entry.problem)
+      and not @entries.any(own => own.problem.repeats(entry.problem))
   })
 
   Sheet { letter: @letter, entries: kept + brought }

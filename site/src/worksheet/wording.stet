@@ -7,7 +7,7 @@ import ./choices
 import ./overlap { Overlap }
 import ./presets
 import ./sheet { Sheet }
-import ./worksheet { Refusal, Worksheet }
+import ./worksheet { Obstacle, Refusal, Worksheet }
 
 pub fn version_name(version: Sheet) -> Text { "Version {version.letter.label}" }
 
@@ -130,6 +130,19 @@ fn lacked(recipe: Recipe, wanted: Problem) -> Text {
   own_phrases = phrases(own)
   phrases(recipe).first_where(it => not it.is_empty() and not own_phrases.has(it))
     else panic("it has every trait")
+}
+
+// Why a file's blocks can't be added.
+pub fn obstacle(why: Obstacle) -> Text {
+  match why {
+    :no_blocks => "That worksheet has no blocks to add."
+    :too_many(total) => "That would make {total} blocks, and {worksheet.most_blocks} is the most."
+    :typed_in_both(place, it) => "Block {place + 1} already has {it.question()}. It’s typed in the file too, so nothing was added."
+  }
+}
+
+pub fn added_blocks(count: Int) -> Text {
+  "Added {count.with_noun("block", "blocks")}. Undo takes {if count == 1 { "it" } else { "them" }} away."
 }
 
 // What the page asks before a change that drops locked or typed problems.

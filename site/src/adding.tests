@@ -1,0 +1,216 @@
+// Adding the blocks of a file to the worksheet.
+import json
+import test_tabs { BrowserTab, css, open_tab }
+import ./arithmetic/typing
+import ./helpers { add_from_file, headings, open_file, open_new_worksheet, problems, read_version }
+import ./worksheet/sheet { Entry }
+
+with test_tabs
+
+const week_3_a: List<Text> = [
+  "5003 − 2786", "7002 − 3458", "6004 − 1237", "9001 − 4563", "1036 ÷ 23", "4571 ÷ 12", "8123 ÷ 45",
+]
+
+const week_3_b: List<Text> = [
+  "5003 − 2786", "8005 − 2679", "4003 − 1548", "3006 − 1789", "2999 ÷ 31", "7001 ÷ 64", "5555 ÷ 18",
+]
+
+fn dealt(questions: [Text], locked: Int? = none) -> List<Entry> {
+  List.filled_by(6, at => Entry {
+    block_id: 1 + at / 3,
+    problem: typing.parse(questions[1 + at]),
+    is_locked: at + 2 == locked,
+  })
+}
+
+fn week_3() -> Text {
+  json.fill(
+    `
+      {"title":"Week 3","squares":"large","shows_grid":false,"worksheet":{"blocks":[
+        {"id":1,"count":4,"has_example":true,"typed":[{"subtraction":{"top":5003,"bottom":2786}}],
+         "recipe":{"subtraction":{"top_digits":4,"bottom_digits":4,"borrows":3,"across_zero":true}}},
+        {"id":2,"count":3,"spare_rows":2,"instruction":"Check by multiplying.",
+         "recipe":{"division":{"dividend_digits":4,"divisor_digits":2,"remainder":true}}}],
+        "sheets":[{"letter":"A","entries":?},{"letter":"B","entries":?}]}}
+      `,
+    dealt(week_3_a, locked: 3),
+    dealt(week_3_b),
+  )
+}
+
+fn numbers(tab: BrowserTab, selector: Str) -> List<Text> {
+  tab.texts(css(".preview {selector} .problem-number"))
+}
+
+fn numbers_of(tab: BrowserTab, question: Str) -> List<Text> {
+  numbers(tab, ".cell:has([aria-label='{question}'])")
+}
+
+// These are the last problems on the version that's showing, and start at this number.
+fn expect_to_end_with(tab: BrowserTab, first: Int, questions: [Text]) {
+  for at, it in questions { expect numbers_of(tab, it) == ["{first + at}."] }
+  expect tab.count(css(".preview .cell")) == first + questions.size - 1
+}
+
+fn saved_file(tab: BrowserTab) -> Text {
+  for label in ["File", "Save as a file"] { tab.click(label) }
+  (tab.downloads().last() else panic("it was just saved")).text()
+}
+
+fn summaries(tab: BrowserTab) -> List<Text> { tab.texts(css(".opener small")) }
+
+fn is_asking(tab: BrowserTab) -> Bool { tab.count(css("dialog[open]")) > 0 }
+
+const added_two = "Added 2 blocks. Undo takes them away."
+
+test "the File menu offers it under Open" {
+  tab = open_tab("/")
+  tab.click("File")
+  expect tab.texts(css("[role=menuitem]"))
+    == ["New worksheet", "Open a file…", "Add blocks from a file…", "Save as a file"]
+}
+
+test "Week 3's blocks come after the sample's, with their settings, problems and locks" {
+  set_time_limit(120s)
+  tab = open_tab("/")
+  (b, a) = (read_version(tab, "B"), read_version(tab, "A"))
+  add_from_file(tab, week_3())
+  expect tab.is_visible(added_two) and not is_asking(tab)
+  for (letter, own, added) in [("A", a, week_3_a), ("B", b, week_3_b)] {
+    expect read_version(tab, letter)[..22] == own
+    expect_to_end_with(tab, 23, added)
+    expect numbers(tab, ".typed") == ["23."]
+    expect numbers(tab, ".locked").join(" ") == if letter == "A" { "25." } else { "" }
+
+    // Only the example is worked, and its answer is written from the ones leftward.
+    expect tab.texts(css(".preview text.answer")) == ["7", "1", "2", "2"]
+  }
+
+  expect summaries(tab)[4..] == [
+    "4-digit − 4-digit, 3 borrows, borrowing across zero",
+    "4-digit ÷ 2-digit, with a remainder",
+  ]
+
+  expect tab.value("Problems") == "4" and headings(tab)[5] == "Check by multiplying."
+  tab.click("Block 6: Long division")
+  expect tab.value("Problems") == "3" and tab.attribute("Spare rows: 2", "aria-pressed") == "true"
+  expect tab.value("Title") == "Arithmetic practice" and tab.is_checked("Draw the grid lines")
+  expect tab.attribute("6 mm", "aria-pressed") == "true"
+}
+
+test "the paper scrolls to the first added block" {
+  set_time_limit(120s)
+  tab = open_tab("/")
+  tab.resize(1200, 600)
+  add_from_file(tab, week_3())
+  (bar, heading) = (tab.bounding_box(css(".pinned")), tab.bounding_boxes(css(".preview h3"))[4])
+  expect bar.y + bar.height <= heading.y and heading.y + heading.height <= 600.0
+}
+
+test "one Undo takes added blocks away, and otherwise they're like any others" {
+  set_time_limit(120s)
+  tab = open_tab("/")
+  sample = saved_file(tab)
+  add_from_file(tab, week_3())
+  joined = saved_file(tab)
+  tab.click("Undo")
+  expect saved_file(tab) == sample and problems(tab).size == 22 and tab.is_disabled("Undo")
+  tab.click("Redo")
+  expect saved_file(tab) == joined
+  tab.reload()
+  expect saved_file(tab) == joined and problems(tab).size == 29
+
+  tab.click("Reroll all")
+  expect week_3_a.flat_map(it => numbers_of(tab, it)) == ["23.", "25."]
+  (a, b) = (problems(tab), read_version(tab, "B"))
+  expect week_3_b.flat_map(it => numbers_of(tab, it)) == ["23."]
+  blocks = summaries(tab)
+  tab.click("Remove block 1")
+  expect summaries(tab) == blocks[1..] and problems(tab) == b[6..]
+  expect read_version(tab, "A") == a[6..] and numbers(tab, ".locked") == ["19."]
+}
+
+test "each version takes the file's with the same letter, or else is dealt its own" {
+  set_time_limit(120s)
+  tab = open_tab("/")
+  for label in ["Add a version", "A", "Remove Version A", "C"] { tab.click(label) }
+  add_from_file(tab, week_3())
+  expect tab.texts(css("[role=tab]")) == ["B", "C"] and not is_asking(tab)
+  expect tab.texts(css(".preview .version"))[0] == "Version C" and problems(tab).size == 29
+  expect week_3_b.flat_map(it => numbers_of(tab, it)) == ["23."]
+  expect numbers(tab, ".locked").is_empty()
+  tab.click("B")
+  expect_to_end_with(tab, 23, week_3_b)
+  expect numbers(tab, ".locked").is_empty()
+}
+
+test "a new worksheet takes only the Version A of one file, and then of another" {
+  set_time_limit(120s)
+  tab = open_tab("/")
+  (sample, sample_a) = (saved_file(tab), problems(tab))
+  for label in ["File", "New worksheet"] { tab.click(label) }
+  add_from_file(tab, week_3())
+  expect summaries(tab).size == 2 and tab.texts(css("[role=tab]")) == ["A"]
+  expect_to_end_with(tab, 1, week_3_a)
+  expect numbers(tab, ".locked") == ["3."]
+  before = problems(tab)
+  add_from_file(tab, sample)
+  expect summaries(tab).size == 6 and problems(tab) == before + sample_a
+}
+
+test "a file may bring the blocks up to 12, but not to 13" {
+  set_time_limit(120s)
+  tab = open_tab("/")
+  for _ in 0..6 { tab.click("Add addition") }
+  ten = saved_file(tab)
+  add_from_file(tab, week_3())
+  expect summaries(tab).size == 12
+  for label in ["Undo", "Add addition"] { tab.click(label) }
+  eleven = saved_file(tab)
+  add_from_file(tab, week_3())
+  expect tab.is_visible("That would make 13 blocks, and 12 is the most.")
+  expect saved_file(tab) == eleven
+  tab.click("Undo")
+  expect saved_file(tab) == ten
+}
+
+test "an empty or a damaged file is refused, and Open still replaces the worksheet" {
+  set_time_limit(120s)
+  (file, reason) = each(
+    (saved_file(open_new_worksheet(1)), "That worksheet has no blocks to add."),
+    (
+      week_3().replace("5003", "5893"),
+      "That file isn’t a worksheet from this page, or it’s damaged.",
+    ),
+  )
+
+  tab = open_tab("/", browser: "another")
+  before = problems(tab)
+  add_from_file(tab, file)
+  expect tab.is_visible(reason) and tab.count(css(".toast")) == 1
+  expect problems(tab) == before and problems(tab).size == 22 and tab.is_disabled("Undo")
+  open_file(tab, week_3())
+  expect_to_end_with(tab, 1, week_3_a)
+  expect tab.value("Title") == "Week 3" and tab.attribute("9 mm", "aria-pressed") == "true"
+}
+
+test "a file from before letters gives its first version to A, and its second to B" {
+  set_time_limit(120s)
+  versions = [20, 30].map(first => List.filled_by(4, at => "{first + at} + 45"))
+  entries = versions.map(all => all.map(it => Entry { block_id: 1, problem: typing.parse(it) }))
+  file = json.fill(
+    `
+      {"worksheet":{"sheets":[{"entries":?},{"entries":?}],
+        "blocks":[{"id":1,"recipe":{"addition":{"top_digits":2,"bottom_digits":2}},"count":4}]}}
+      `,
+    entries[0],
+    entries[1],
+  )
+
+  tab = open_tab("/")
+  add_from_file(tab, file)
+  expect tab.is_visible("Added 1 block. Undo takes it away.")
+  expect_to_end_with(tab, 23, versions[0])
+  tab.click("B")
+  expect_to_end_with(tab, 23, versions[1])
+}
