@@ -2,7 +2,9 @@
 import json
 import test_tabs { BrowserTab, css, open_tab }
 import ./arithmetic/typing
-import ./helpers { add_from_file, headings, open_file, open_new_worksheet, problems, read_version }
+import ./helpers {
+  add_from_file, headings, more_like, open_file, open_new_worksheet, problems, read_version,
+}
 import ./worksheet/sheet { Entry }
 
 with test_tabs
@@ -213,4 +215,116 @@ test "a file from before letters gives its first version to A, and its second to
   expect_to_end_with(tab, 23, versions[0])
   tab.click("B")
   expect_to_end_with(tab, 23, versions[1])
+}
+
+test "the sample's own file gives it 22 other problems, without asking about a lock that both have" {
+  set_time_limit(120s)
+  tab = open_tab("/")
+  tab.click("Lock problem 2")
+  before = problems(tab)
+  add_from_file(tab, saved_file(tab))
+  expect tab.is_visible("Added 4 blocks. Undo takes them away.") and not is_asking(tab)
+  expect problems(tab)[..22] == before and Set.of(problems(tab)).size == 44
+  expect numbers(tab, ".locked") == ["2."] and tab.count(css(".alert")) == 0
+}
+
+test "a file is refused if it has a problem typed that the worksheet has typed" {
+  set_time_limit(120s)
+  tab = open_tab("/")
+  add_from_file(tab, week_3())
+  once = saved_file(tab)
+  add_from_file(tab, week_3())
+  expect tab.is_visible(
+    "Block 5 already has 5003 − 2786. It’s typed in the file too, so nothing was added."
+  )
+
+  expect saved_file(tab) == once
+  tab.click("Undo")
+  expect problems(tab).size == 22 and tab.is_disabled("Undo")
+}
+
+// Its typed problem is the sample's first, turned round.
+fn file_with_typed_sum() -> Text {
+  other = open_tab("/", browser: "another")
+  for label in ["File", "New worksheet"] { other.click(label) }
+  more_like(other, "813 + 457")
+  saved_file(other)
+}
+
+test "a file's typed problem replaces a dealt copy, and asks first if that's locked" {
+  set_time_limit(120s)
+  tab = open_tab("/")
+  is_locked = each(false, true)
+  if is_locked { tab.click("Lock problem 1") }
+  (before, shown, file) = (saved_file(tab), problems(tab), file_with_typed_sum())
+  add_from_file(tab, file)
+  if is_locked {
+    expect tab.is_visible("Discard 1 locked problem?")
+    expect tab.is_visible("What’s typed in the file would replace it.")
+    tab.click("Cancel")
+    expect tab.count(css(".toast")) == 0 and saved_file(tab) == before
+    add_from_file(tab, file)
+    tab.click("Discard")
+  }
+
+  expect numbers_of(tab, "813 + 457") == ["23."] and numbers_of(tab, "457 + 813").is_empty()
+  expect problems(tab)[..5] == shown[1..6] and problems(tab)[6..22] == shown[6..]
+  tab.click("Undo")
+  expect saved_file(tab) == before
+}
+
+test "the page asks before it leaves out a file's locked problem that the worksheet has" {
+  set_time_limit(120s)
+  tab = open_new_worksheet(1)
+  more_like(tab, "6004 − 1237")
+  before = problems(tab)
+  add_from_file(tab, week_3())
+  expect tab.is_visible("Discard 1 locked problem?")
+  expect tab.is_visible(
+    "No problem can be on a sheet twice, so the file’s blocks would come without it."
+  )
+
+  tab.click("Cancel")
+  expect problems(tab) == before
+  add_from_file(tab, week_3())
+  tab.click("Discard")
+  expect tab.is_visible(added_two) and problems(tab)[..5] == before
+  expect week_3_a.flat_map(it => numbers_of(tab, it)).join(" ") == "6. 7. 1. 8. 10. 11. 12."
+}
+
+test "one question counts the locked problems that the worksheet and the file would lose" {
+  set_time_limit(120s)
+  tab = open_tab("/")
+  for label in ["Lock problem 1", "Lock problem 2"] { tab.click(label) }
+  more_like(tab, "813 + 457")
+  tab.click("Discard")
+  file = saved_file(tab)
+  for label in ["Undo", "Lock problem 2"] { tab.click(label) }
+  add_from_file(tab, file)
+  expect tab.is_visible("Discard 2 locked problems?")
+  expect tab.is_visible("No problem can be on a sheet twice, so there’s no place for them.")
+}
+
+test "a problem that the file has on another version stays, and both blocks say so" {
+  set_time_limit(120s)
+  tab = open_tab("/")
+  (a, b) = (read_version(tab, "A"), read_version(tab, "B"))
+  swapped = saved_file(tab).replace(`"A"`, `"X"`).replace(`"B"`, `"A"`).replace(`"X"`, `"B"`)
+  add_from_file(tab, swapped)
+  expect problems(tab) == b + a and read_version(tab, "A") == a + b
+  expect tab.texts(css(".notices .alert")) == List.filled_by(8, at => {
+    "Block {at + 1}: {if at % 4 == 3 { 8 } else { 12 }} problems are on more than one version."
+  })
+}
+
+test "a question about a file doesn't overwrite what another tab has done meanwhile" {
+  set_time_limit(120s)
+  (one, other) = (open_tab("/"), open_tab("/"))
+  one.click("Lock problem 1")
+  add_from_file(one, file_with_typed_sum())
+  add_from_file(other, week_3())
+  one.click("Discard")
+  expect one.count(css(".toast")) == 1
+  expect one.is_visible("Another tab changed the worksheet. Please try again.")
+  expect problems(one) == problems(other) and numbers(one, ".locked") == ["1.", "25."]
 }

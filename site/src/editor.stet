@@ -113,8 +113,13 @@ action propose(next: Document, field: Field? = none) {
   if await may_change_to(next) { commit(next, field: field) }
 }
 
-fn may_change_to(next: Document, reason: Str = "This change leaves no place for") -> Bool {
-  locked = @doc.worksheet.locks_lost_in(next.worksheet)
+// `left_out` counts the locked problems of a file that the change doesn't bring.
+fn may_change_to(
+  next: Document,
+  reason: Str = "This change leaves no place for",
+  left_out: Size = 0,
+) -> Bool {
+  locked = @doc.worksheet.locks_lost_in(next.worksheet) + left_out
   typed = @doc.worksheet.typed_lost_in(next.worksheet)
   if locked == 0 and typed == 0 { return true }
 
@@ -268,7 +273,9 @@ pub action add_blocks_of(file: Worksheet) {
     return toasts.show(wording.obstacle(why), kind: :error)
   }
 
-  if not await may_change_to(next) { return }
+  left_out = file.locks_left_out_of(next.worksheet)
+  reason = wording.repeating(@doc.worksheet.locks_lost_in(next.worksheet), left_out)
+  if not await may_change_to(next, reason: reason, left_out: left_out) { return }
   commit(next)
   show_new_block(first)
   toasts.show(wording.added_blocks(file.blocks.size))

@@ -46,7 +46,7 @@ fn Worksheet.join(edit self, added: Worksheet) {
 
 // How many of this file's locked problems aren't locked in `next`, either way round, on the version
 // with the same letter. Versions that `next` doesn't have are ignored.
-pub fn Worksheet.locks_left_out_of(self, next: Worksheet) -> Int {
+pub fn Worksheet.locks_left_out_of(self, next: Worksheet) -> Size {
   next.sheets.sum(version => {
     @sheet_for(version.letter).entries.count(it => it.is_locked and not version.locks(it.problem))
   })

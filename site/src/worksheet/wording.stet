@@ -145,6 +145,13 @@ pub fn added_blocks(count: Int) -> Text {
   "Added {count.with_noun("block", "blocks")}. Undo takes {if count == 1 { "it" } else { "them" }} away."
 }
 
+// Why adding a file's blocks would drop locked problems. It's followed by "it" or "them".
+pub table repeating(on_worksheet: Size, in_file: Size) -> Str {
+  _ | 0 => "What’s typed in the file would replace"
+  0 | _ => "No problem can be on a sheet twice, so the file’s blocks would come without"
+  _ | _ => "No problem can be on a sheet twice, so there’s no place for"
+}
+
 // What the page asks before a change that drops locked or typed problems.
 pub fn discarding(locked: Int, typed: Int) -> Text {
   kind = if typed == 0 { "locked" } else if locked == 0 { "typed" } else { "typed or locked" }
