@@ -83,3 +83,10 @@ pub spec fn have_own_ids(blocks: [Block]) -> Bool {
     every earlier in 0..later { blocks[earlier].id != blocks[later].id }
   }
 }
+
+// Whether none of the blocks has the id of one of the others.
+pub spec fn are_apart(blocks: [Block], others: [Block]) -> Bool {
+  every it in blocks {
+    every other in others { it.id != other.id }
+  }
+}
