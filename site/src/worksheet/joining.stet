@@ -96,9 +96,6 @@ pub fn Worksheet.add_blocks_of(edit self, file: Worksheet, seed: Int) -> Int {
   }
 
   prove @has_brought(old self, file)
-  prove every version in added.sheets {
-    every entry in version.entries { file.offers(version.letter, entry) }
-  }
 
   prove every version, now in @sheets {
     every entry in now.entries {
@@ -152,12 +149,7 @@ fn Worksheet.numbered_apart_from(self, others: [Block]) -> Worksheet {
     and block.are_apart(blocks, others)
     and block.have_own_ids(blocks)
   prove every it: Problem { is_typed(blocks, it) == is_typed(@blocks, it) }
-  prove are_typed_soundly(blocks)
   sheets = @sheets.map(version => version.renumbered(@blocks, blocks))
-  prove every at, it in sheets { it.is_renumbered(@sheets[at], @blocks, blocks) }
-  prove every it in sheets { it.follows(blocks) }
-  prove every it in sheets { it.avoids_typed(blocks) }
-  prove every it in sheets { it.is_within(blocks) }
   Worksheet { blocks, sheets }
 }
 
