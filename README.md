@@ -41,7 +41,8 @@ in another tab.
 | A block says that it shares problems exactly when it does. | A block is found to share just when one of its dealt problems is on another version too, and no block is just when no two versions have a dealt problem in common. Each shared problem is counted once. An answer is found to be given away just when the block's example is a question on another version. | The notices' words, that they and the Print warning are shown and aren't printed, and that the example meant is the one on the paper. |
 | A version keeps its letter. | Versions are in the order of their letters, and no two have the same one. Rerolls, locks and changes to blocks keep every letter. Removing a version leaves the others' letters, problems and locks as they were. So does adding one, which takes the earliest free letter, given that the others have been dealt all that they can have, as every change leaves them. | Which version is shown, the letters on tabs, pages and notices, and that they come through saving, Undo and Redo. |
 | A block has as many problems as it asks for, or says that it can't find enough. | No block has more than its count. After any change, a block is short only if all that it could have are on that sheet, so avoiding other versions never leaves one short. A block says that it's short exactly when it is, on any version. | That the notice is shown, with the right reason, and the count of different problems on a block's card. That count is compared with trying every number, at sizes where that's possible. |
-| Locked problems survive every reroll. | After any reroll, each problem that's locked or outside its scope is in its place, unchanged, and no sheet has fewer problems. Changing a block keeps its locked problems that have the new traits, or fills every place after its typed ones with them if its count is too small for all. Adding, changing, moving or removing a block or a version keeps the others' problems and locks, apart from a copy of a problem that's being typed. Locking changes just that lock. A file that opens has every one of its locked problems, under the same letter. Apart from unlocking, Undo, Redo and removing a typed problem, which keeps every lock, the page makes a change only if it counted no lost locks, or the teacher said yes. That count is 0 just when each problem is still locked on as many versions. | That a reroll does change the unlocked problems in its scope, and that a new count keeps the unlocked ones that fit. That lost locks are counted from the worksheet that's showing, and the number in the question. |
+| Locked problems survive every reroll. | After any reroll, each problem that's locked or outside its scope is in its place, unchanged, and no sheet has fewer problems. Changing a block keeps its locked problems that have the new traits, or fills every place after its typed ones with them if its count is too small for all. Adding, changing, moving or removing a block or a version keeps the others' problems and locks, apart from a copy of a problem that's being typed, or that an added file has typed. Locking changes just that lock. A file that opens has every one of its locked problems, under the same letter. Apart from unlocking, Undo, Redo and removing a typed problem, which keeps every lock, the page makes a change only if it counted no lost locks, or the teacher said yes. That count is 0 just when each problem is still locked on as many versions. | That a reroll does change the unlocked problems in its scope, and that a new count keeps the unlocked ones that fit. That lost locks are counted from the worksheet that's showing, and the number in the question. |
+| All of a file's blocks are added, with the traits that they had, or nothing changes. | They come after the worksheet's own, in order, each with all of its settings and typed problems. They're refused just when there are none, they'd make over 12, or both have the same problem typed, and then the worksheet is as it was. The versions keep their letters, and their problems and locks, apart from a copy of one that the file has typed. Each takes the problems and locks of the file's version with its letter, in the right blocks, apart from any that it had already, typed or dealt. The count of a file's locks that are left out is 0 just when each is locked on the version with its letter, if there's one. | That one Undo gives back exactly the worksheet that there was. The order of a block's problems, that the page asks about a file's locks, the messages and the scrolling, and that the title, squares, grid lines and shown version stay. Which file field each menu item opens has only been tried by hand. |
 | There's the right room for working. | Each of a version's problems is laid out just once, in order, and numbered from 1. Its working and its spare rows are inside its room, which is the same size throughout its block. Rooms are between the margins and clear of each other. No page is overfilled, or ends while the next row would fit. The area that's worked out for some marks is the smallest that holds them. | That a block's room is no larger than that area and its spare rows, the printed sizes, and that a title and an instruction fit. |
 | Only the key gives answers away. | The key shows every mark. A pupil's problem shows just those that are labeled as given, unless it's the first of a block that asks for an example. | Which marks are labeled as given. |
 
@@ -170,7 +171,7 @@ search/proofs/ and paper/proofs/.
 |-|-|
 | arithmetic/ | The written methods, what each trait means, and reading a typed problem |
 | search/ | Constructing, counting and dealing the problems that have some traits |
-| worksheet/ | Blocks, sheets and versions, whose types carry the rules, typed problems, and what versions share |
+| worksheet/ | Blocks, sheets and versions, whose types carry the rules, typed problems, adding a file's blocks, and what versions share |
 | paper/ | A solution's marks, the room that they need, and page breaks |
 | editor.stet | The page's state, its saving and its history |
 | views/ | What's drawn |
