@@ -30,40 +30,129 @@ in another tab.
 
 ## The rules that it keeps
 
-| Rule | Proved | Only tested |
-|-|-|-|
-| Every problem has the traits that its block asks for. | A worksheet can't hold a problem, typed or dealt, that fails its block's check of traits. That check passes exactly the problems that have them: the lengths, carries, borrows, borrowing across zero, a remainder, a zero in the quotient, the denominators, simplifying and an answer over one. | That each button sets its trait, and the words that describe a block. |
-| Every answer is exact. | Each column's digit, carry and borrow is right, and the digits make the sum or the difference. Each step of a long division has the right part, product and difference, and they make the quotient and the remainder. A fraction's common denominator is the least one, and its answer is exact and in lowest terms. | Writing those in the right squares. Every mark of a whole-number key is compared with a plain model, on generated and awkward numbers. The chain of every possible fraction problem is read back and worked out. |
-| No problem repeats on a sheet. | No version holds the same problem twice, typed or dealt, even in different blocks. A sum or a product that's turned round, as 58 + 27 is of 27 + 58, counts as the same, and nothing else does. | |
-| What's typed is read as exactly that problem or refused, and the block that it starts has its traits. | If a text is read, then apart from spaces and a final = it's that problem's two numbers, with or without commas, and a sign for its operation. The traits that are found for a problem are all ones that it has, and none is left at Any. A new block has the problem, and is refused just when that's already typed or there are 12 blocks. | That every problem which a card could ask for is accepted, each refusal's reason, the choice of "No larger than", and starting with 5. |
-| A typed problem is on every version, as typed, until it's removed or the teacher agrees to lose it. | Every version lays out a block's typed problems first, in order. Rerolls, locks, versions and changes to other blocks leave them alone, and a file that opens has all of its own. Changing a block keeps those that have the new traits, the earliest first, up to its count. Typing one raises the count by at most one, and drops only its copies and that block's unlocked problems. Removing one drops nothing else. Apart from unlocking, Remove, Undo and Redo, the page makes a change only if it counted no lost typed problems, or the teacher said yes. That count is 0 just when each is still typed, the same way round. | Which problem is displaced, when the count goes up, and when a block of 30 refuses one. The number in the question, the mark on the screen, and that they come through saving, Undo and Redo. |
-| No version is dealt another's problem while an unused one would do. | After any change but a single problem's reroll, a problem that it dealt is on another version only if all that its block could have are in use. | When a single problem's reroll may share, and that a reroll takes unused problems before those that it's replacing. |
-| A block says that it shares problems exactly when it does. | A block is found to share just when one of its dealt problems is on another version too, and no block is just when no two versions have a dealt problem in common. Each shared problem is counted once. An answer is found to be given away just when the block's example is a question on another version. | The notices' words, that they and the Print warning are shown and aren't printed, and that the example meant is the one on the paper. |
-| A version keeps its letter. | Versions are in the order of their letters, and no two have the same one. Rerolls, locks and changes to blocks keep every letter. Removing a version leaves the others' letters, problems and locks as they were. So does adding one, which takes the earliest free letter, given that the others have been dealt all that they can have, as every change leaves them. | Which version is shown, the letters on tabs, pages and notices, and that they come through saving, Undo and Redo. |
-| A block has as many problems as it asks for, or says that it can't find enough. | No block has more than its count. After any change, a block is short only if all that it could have are on that sheet, so avoiding other versions never leaves one short. A block says that it's short exactly when it is, on any version. | That the notice is shown, with the right reason, and the count of different problems on a block's card. That count is compared with trying every number, at sizes where that's possible. |
-| Locked problems survive every reroll. | After any reroll, each problem that's locked or outside its scope is in its place, unchanged, and no sheet has fewer problems. Changing a block keeps its locked problems that have the new traits, or fills every place after its typed ones with them if its count is too small for all. Adding, changing, moving or removing a block or a version keeps the others' problems and locks, apart from a copy of a problem that's being typed, or that an added file has typed. Locking changes just that lock. A file that opens has every one of its locked problems, under the same letter. Apart from unlocking, Undo, Redo and removing a typed problem, which keeps every lock, the page makes a change only if it counted no lost locks, or the teacher said yes. That count is 0 just when each problem is still locked on as many versions. | That a reroll does change the unlocked problems in its scope, and that a new count keeps the unlocked ones that fit. That lost locks are counted from the worksheet that's showing, and the number in the question. |
-| All of a file's blocks are added, with the traits that they had, or nothing changes. | They come after the worksheet's own, in order, each with all of its settings and typed problems. They're refused just when there are none, they'd make over 12, or both have the same problem typed, and then the worksheet is as it was. The versions keep their letters, and their problems and locks, apart from a copy of one that the file has typed. Each takes the problems and locks of the file's version with its letter, in the right blocks, apart from any that it had already, typed or dealt. The count of a file's locks that are left out is 0 just when each is locked on the version with its letter, if there's one. | That one Undo gives back exactly the worksheet that there was. The order of a block's problems, that the page asks about a file's locks, the messages and the scrolling, and that the title, squares, grid lines and shown version stay. Which file field each menu item opens has only been tried by hand. |
-| There's the right room for working. | Each of a version's problems is laid out just once, in order, and numbered from 1. Its working and its spare rows are inside its room, which is the same size throughout its block. Rooms are between the margins and clear of each other. No page is overfilled, or ends while the next row would fit. The area that's worked out for some marks is the smallest that holds them. | That a block's room is no larger than that area and its spare rows, the printed sizes, and that a title and an instruction fit. |
-| Only the key gives answers away. | The key shows every mark. A pupil's problem shows just those that are labeled as given, unless it's the first of a block that asks for an example. | Which marks are labeled as given. |
+A problem is *typed* if the teacher gave it, and *dealt* if the page chose it. "All that a block could
+have" means every problem with its traits, apart from the few that are listed below as never made.
+The proofs are about the worksheet's rules, and not about what's drawn or saved. "Where the proofs
+stop" has the gaps that several rules share.
 
-"All that a block could have" means every problem with its traits, apart from those that are listed
-below as never made. The constructions are proved to reach each of them, at every size.
+**Every problem has the traits that its block asks for.**
+- Proved: a worksheet can't hold a problem, typed or dealt, that lacks one of its block's traits. The
+  check for traits is exact, so it turns away no problem that has them.
+
+**Every answer is exact.**
+- Proved: each digit, carry and borrow of a sum or a difference is right. So is each step of a long
+  division, and its quotient and remainder. A fraction's answer is exact and in lowest terms, and its
+  common denominator is the least one.
+- Only tested: that the key writes those numbers, in the right squares. Whole-number keys are compared
+  with a plain model, and the key of every possible fraction problem is read back and worked out.
+
+**No problem repeats on a sheet.**
+- Proved: no version has the same problem twice, typed or dealt, even in different blocks. A sum or a
+  product that's turned round counts as the same, so 58 + 27 repeats 27 + 58.
+
+**What's typed is read as exactly that problem, or refused.**
+- Proved: text that's accepted is read as the two numbers and the sign that were typed. "More like
+  this" starts a block that has the problem and all of its traits, with none left at Any. It does so
+  unless the problem is already typed or there are 12 blocks.
+- Only tested: that every problem which a card could ask for is accepted, the choice of "No larger
+  than", and starting with 5.
+
+**A typed problem is on every version, until it's removed or the teacher agrees to lose it.**
+- Proved: a block's typed problems come first in it on every version, in order. Rerolls, locks,
+  versions and changes to other blocks leave them alone. Changing their own block keeps those that
+  still have its traits, the earliest first, up to its count.
+- Proved: typing one drops only copies of it and unlocked problems of its block, and raises the count
+  by at most one. Removing one drops nothing else.
+- Only tested: that a full block gives up just its last unlocked problem, when the count goes up, and
+  when a block of 30 refuses one.
+
+**Locked problems survive every reroll.**
+- Proved: a reroll keeps every locked problem, and every problem that it wasn't asked to reroll. It
+  never leaves a sheet with fewer. Locking a problem changes nothing else.
+- Proved: changing a block keeps its locked problems that have the new traits, as many as there's room
+  for after its typed ones.
+- Proved: adding, changing, moving or removing a block keeps the other blocks' problems and locks. The
+  exception is a dealt copy of a problem that's newly typed, here or in an added file.
+- Only tested: that a reroll does change the unlocked problems, and that a new count keeps the unlocked
+  ones that fit.
+
+**The page asks before it loses a locked or a typed problem.**
+- Proved: it goes ahead with a change only if it found no such loss, or the teacher said yes. The lock
+  button, a typed problem's Remove button, Undo and Redo don't ask.
+- Proved: the check finds every loss, where a lock counts as kept if its problem is still locked on as
+  many versions. So opening a file can move a lock to another letter without asking.
+- Only tested: that the check starts from the worksheet that's showing, and that the page also asks
+  about the locks of a file that's being added.
+
+**A block has as many problems as it asks for, or says that it can't find enough.**
+- Proved: no block has more than its count. After any change, a block is short only if all that it
+  could have are already on that sheet. It has a notice exactly when it's short on some version.
+- Only tested: the count of different problems on a block's card. That's compared with trying every
+  number, at sizes where that's possible.
+
+**No version is dealt another's problem while an unused one would do.**
+- Proved: a newly dealt problem is on another version too only if all that its block could have are in
+  use. This doesn't cover rerolling a single problem, or the problems that a file brings with it.
+- Only tested: when rerolling a single problem may share, and that a reroll takes unused problems
+  before those that it's replacing.
+
+**A block says that it shares problems exactly when it does.**
+- Proved: a block is found to share exactly when one of its dealt problems is on another version too,
+  and each such problem is counted once. Its example is found to give an answer away exactly when
+  that's a question on another version.
+- Only tested: that the example meant is the one on the paper.
+
+**A version keeps its letter.**
+- Proved: versions are in the order of their letters, and no two have the same one. Rerolls, locks and
+  changes to blocks keep every letter. A new version takes the earliest free letter. Adding or
+  removing one leaves the others' letters, problems and locks as they were.
+- Only tested: which version is shown.
+
+**A file opens with all of its locked and typed problems, or is refused.**
+- Proved: a file that opens has all of its typed problems, and each locked one under the same letter.
+  If no block is over its count, it keeps every problem. The same goes for what the browser saved.
+- Proved: a file in the right format is refused exactly when a problem lacks its block's traits or
+  repeats on a sheet, a block has over 30, or a letter comes twice.
+- Only tested: reading the format itself, which includes refusing a letter outside A to F. Also that
+  files from earlier builds open, and that a huge one is refused quickly.
+
+**All of a file's blocks are added, with the traits that they had, or nothing changes.**
+- Proved: they come after the worksheet's own, in order, with all their settings and typed problems.
+  A file that would open is refused only if it has no blocks, would make over 12, or has a typed
+  problem that's typed here too. The worksheet is then as it was.
+- Proved: each version takes the problems and locks of the file's version with its letter, in the
+  right blocks. A dealt one that the version has already is left out, and so is its lock.
+- Only tested: that one Undo gives back exactly the worksheet that there was, and that the title,
+  squares, grid lines and shown version stay.
+
+**There's the right room for working.**
+- Proved: each of a version's problems is laid out once, in order, and numbered from 1. Its room holds
+  its working and its spare rows, and is the same size throughout its block. Rooms are between the
+  margins and clear of each other. No page is overfilled, or ends while the next row would fit.
+- Only tested: that a room is no larger than its block needs, and that a title and an instruction fit.
+  The proofs count squares, so that a page fits A4 and Letter is only tested too.
+
+**Only the key gives answers away.**
+- Proved: the key shows all of the working. Pupils see only the parts that are labeled as the question,
+  except in the first problem of a block that asks for an example.
+- Only tested: that no step or answer is labeled as part of the question.
 
 ### Where the proofs stop
 
-- They cover arithmetic/, search/, worksheet/ and paper/, and when editor.stet may call `commit`. All
-  that's drawn, every control, the focus, saving and Undo are only tested, and so is what editor.stet
-  passes to the proved code.
-- Tests check that the worksheet is saved where a crash can't take it. A real crash has only been
-  tried by hand. If two tabs save in the same instant, the later one wins.
-- Most are about calls that return. That dealing and laying out never panic is only tested, and an
-  index or a sum that isn't proved safe is checked at run time. `stet prove` also lists three
-  functions that it assumes to return: `working.of`, `after_adding` and `after_subtracting`.
-- Once its JSON has been read, a file or a saved worksheet is proved to be refused just when a problem,
-  typed or dealt, lacks its block's traits or repeats, a block has over 30, or a letter comes twice. One
-  that has no block over its count is proved to come through trimming unchanged. Refusing a letter
-  outside A to F, lettering an old worksheet from A, that one from before typing opens with none typed,
-  and that a huge one is refused quickly are only tested.
+- **The page itself is only tested.** That's every control, all that's drawn or printed, the focus,
+  saving, Undo and Redo, and what the page passes to the proved code. It includes showing each notice,
+  and the words and numbers in every message.
+- **The order of a block's dealt problems** is only tested after a block is changed or removed, a
+  problem is typed, or a file is added. The proofs say which problems stay, and not where.
+- **Asking first** is proved of changes that go through `commit` in editor.stet. All but Undo and Redo
+  do, but no proof says that they must.
+- **That dealing and laying out always finish, and never panic,** is only tested. An index or a sum
+  that isn't proved safe is checked at run time. `stet prove` also lists three functions that it
+  assumes to return: `working.of`, `after_adding` and `after_subtracting`.
+- **Two things have only been tried by hand:** a real crash of the browser, and that Open and "Add
+  blocks from a file…" each lead to the right file field.
+- **If two tabs save in the same instant,** the later one wins, and the other's change is lost without
+  a message, even if it's a lock.
 
 ## What the owner has decided
 
