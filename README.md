@@ -151,8 +151,6 @@ stop" has the gaps that several rules share.
   assumes to return: `working.of`, `after_adding` and `after_subtracting`.
 - **Two things have only been tried by hand:** a real crash of the browser, and that Open and "Add
   blocks from a file…" each lead to the right file field.
-- **If two tabs save in the same instant,** the later one wins, and the other's change is lost without
-  a message, even if it's a lock.
 
 ## What the owner has decided
 
@@ -203,6 +201,21 @@ stop" has the gaps that several rules share.
   without asking.
 - **All of a file's blocks are added, as one step of Undo, or nothing changes** and the page says why.
   A damaged file is refused, and so is one that has no blocks or would make more than 12.
+- **The first block that's added from a file has its card opened,** as a new one does.
+- **If an added file has a problem that the worksheet has too,** either way round, these apply, with no
+  further message:
+  - If both have it typed, the whole file is refused, naming the block that has it.
+  - If one has it typed, the dealt copy gives way, as it does to any typed problem.
+  - If both have it dealt on the same version, the worksheet's block keeps it.
+  - A block that loses a copy keeps the rest in order, and is dealt another after them.
+  - If the copy that gives way is locked, the page asks first, even if it's the file's. It doesn't ask
+    if the copy that stays is locked too.
+  - If they have it dealt on different versions, both stay, and the blocks say that they share it.
+- **Open may move a lock to another letter** without asking.
+- **If two tabs save in the same instant,** the later one wins, and the other's change is lost without
+  a message, even if it's a lock.
+- **2/4 + 1/4 doesn't repeat 1/2 + 1/4,** since the working differs.
+- **A typed problem's refusal stays** until the text is edited or tried again.
 - **An unreadable save isn't offered as a file.** The page warns, and shows the sample.
 
 ## What the brief left open
@@ -229,16 +242,6 @@ stop" has the gaps that several rules share.
 - A file keeps a typed problem if any of its blocks has it typed, the same way round.
 - A problem that's both typed already and lacks a block's traits is refused as already typed.
 - A block that gives up a copy to "More like this" is dealt another before the new block is dealt any.
-- No problem may repeat on a sheet, so when a file's blocks are added, and it has a problem that the
-  worksheet has too, either way round:
-  - If both have it typed, the whole file is refused, naming the block that has it.
-  - If one has it typed, the dealt copy gives way, as it does to any typed problem.
-  - If both have it dealt on the same version, the worksheet's block keeps it.
-  - A block that loses a copy keeps the rest in order, and is dealt another after them.
-  - If the copy that gives way is locked, the page asks first, even if it's the file's. It doesn't ask
-    if the copy that stays is locked too.
-  - If they have it dealt on different versions, both stay, and the blocks say that they share it.
-- The first block that's added from a file has its card opened, as a new one does.
 - A carry out of the last column counts. A borrow is across zero when a 0 on top has to lend, so
   503 − 278 is and 530 − 218 isn't. A zero at the end of a quotient counts as a zero in it.
 - An answer needs simplifying if it isn't in lowest terms as it first comes out: over the least common
