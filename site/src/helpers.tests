@@ -11,6 +11,11 @@ pub fn read_version(tab: BrowserTab, letter: Str) -> List<Text> {
   problems(tab)
 }
 
+// This leaves A showing.
+pub fn both_versions(tab: BrowserTab) -> List<List<Text>> {
+  [read_version(tab, "B"), read_version(tab, "A")]
+}
+
 pub fn headings(tab: BrowserTab) -> List<Text> { tab.texts(css(".preview h3")) }
 
 pub fn open_file(tab: BrowserTab, text: Str) {

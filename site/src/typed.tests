@@ -1,6 +1,6 @@
 // The typed problems on a block's card, and in files.
 import test_tabs { BrowserTab, css, open_tab }
-import ./helpers { more_like, open_file, open_new_worksheet, problems, read_version }
+import ./helpers { both_versions, more_like, open_file, open_new_worksheet, problems }
 
 with test_tabs
 
@@ -12,10 +12,6 @@ fn add_on_card(tab: BrowserTab, text: Str) {
 }
 
 fn listed(tab: BrowserTab) -> List<Text> { tab.texts(css(".typed-problem span")) }
-
-fn both_versions(tab: BrowserTab) -> List<List<Text>> {
-  [read_version(tab, "B"), read_version(tab, "A")]
-}
 
 fn open_with_503() -> BrowserTab {
   tab = open_new_worksheet(2)

@@ -1,0 +1,49 @@
+// Entering a block's count of problems.
+import test_tabs { BrowserTab, css, open_tab }
+import ./helpers { both_versions }
+
+with test_tabs
+
+// Types over the count a key at a time, and doesn't enter it.
+fn begin_count(tab: BrowserTab, keys: Str) {
+  tab.press_in("Problems", "ctrl+a")
+  for key in keys.chars { tab.press("{key}") }
+}
+
+fn open_with_count(count: Int) -> BrowserTab {
+  tab = open_tab("/")
+  tab.type("Problems", "{count}")
+  tab.press_in("Problems", "tab")
+  tab
+}
+
+test "typing a lower count keeps the first problems, as one step of Undo" {
+  set_time_limit(120s)
+  (was, now) = each((20, 15), (30, 25))
+  tab = open_with_count(was)
+  before = both_versions(tab)
+  begin_count(tab, "{now}")
+  tab.press("tab")
+  expect both_versions(tab) == before.map(it => it[..now] + it[was..])
+  tab.click("Undo")
+  expect both_versions(tab) == before and tab.value("Problems") == "{was}"
+}
+
+test "a typed count asks only about the locks that don't fit in it, and only once" {
+  set_time_limit(120s)
+  tab = open_with_count(20)
+  for label in ["Lock problem 2", "Lock problem 3"] { tab.click(label) }
+  kept = both_versions(tab).map(it => it[..15] + it[20..])
+  begin_count(tab, "15")
+  tab.press("tab")
+  expect tab.count(css("dialog[open]")) == 0
+  expect tab.texts(css(".locked .problem-number")) == ["2.", "3."]
+
+  begin_count(tab, "1")
+  tab.press(each("tab", "enter"))
+  expect tab.is_visible("Discard 1 locked problem?")
+  tab.click("Cancel")
+  expect tab.value("Problems") == "15"
+  tab.focus("Title")
+  expect tab.count(css("dialog[open]")) == 0 and both_versions(tab) == kept
+}
