@@ -1,6 +1,6 @@
 // Entering a block's count of problems.
 import test_tabs { BrowserTab, css, open_tab }
-import ./helpers { both_versions }
+import ./helpers { both_versions, problems }
 
 with test_tabs
 
@@ -46,4 +46,64 @@ test "a typed count asks only about the locks that don't fit in it, and only onc
   expect tab.value("Problems") == "15"
   tab.focus("Title")
   expect tab.count(css("dialog[open]")) == 0 and both_versions(tab) == kept
+}
+
+type Way = enter | tab | click_away | tap_away | paste | after_a_slip
+
+fn enter_count(tab: BrowserTab, count: Int, way: Way) {
+  match way {
+    :paste => {
+      tab.press_in("Problems", "ctrl+a")
+      tab.paste("Problems", "{count}")
+    }
+    :after_a_slip => {
+      begin_count(tab, "1")
+      tab.press("backspace")
+      for key in "{count}".chars { tab.press("{key}") }
+    }
+    else => begin_count(tab, "{count}")
+  }
+
+  match way {
+    :tab => tab.press("tab")
+    :click_away => tab.click("Pupil’s sheet")
+    :tap_away => tab.tap("Pupil’s sheet")
+    else => tab.press("enter")
+  }
+}
+
+// The last unlocked problems go, until the rest fit.
+fn fitting(shown: [Text], locked: [Text], count: Int) -> List<Text> {
+  var kept: List<Text> = shown
+  while kept.size > count {
+    kept.remove(kept.find_last_where(it => not locked.has(it)) else panic("the locks fit"))
+  }
+
+  kept
+}
+
+test "any count, however it's entered, keeps every problem that fits and is one step" {
+  set_time_limit(120s)
+  way = each(Way.all)
+  tab = open_with_count(20)
+  for label in ["Remove block 4", "Remove block 3", "Remove block 2", "Lock problem 18"] {
+    tab.click(label)
+  }
+
+  locked = [problems(tab)[17]]
+  before = both_versions(tab)
+  for count in 1..=30 {
+    enter_count(tab, count, way)
+    for at, now in both_versions(tab) {
+      expect now.size == count
+      expect now[..min(count, 20)] == fitting(before[at], locked, count)
+    }
+
+    if count != 20 { tab.click("Undo") }
+    expect both_versions(tab) == before and tab.value("Problems") == "20"
+  }
+
+  // That left no step behind.
+  tab.click("Undo")
+  expect tab.count(css(".locked")) == 0
 }
