@@ -74,7 +74,7 @@ stop" has the gaps that several rules share.
 - Proved: adding, changing, moving or removing a block keeps the other blocks' problems and locks. The
   exception is a dealt copy of a problem that's newly typed, here or in an added file.
 - Only tested: that a reroll does change the unlocked problems, and that a new count keeps the unlocked
-  ones that fit.
+  ones that fit, in order, however it's entered.
 
 **The page asks before it loses a locked or a typed problem.**
 - Proved: it goes ahead with a change only if it found no such loss, or the teacher said yes. The lock
@@ -216,6 +216,7 @@ stop" has the gaps that several rules share.
   a message, even if it's a lock.
 - **2/4 + 1/4 doesn't repeat 1/2 + 1/4,** since the working differs.
 - **A typed problem's refusal stays** until the text is edited or tried again.
+- **A new count keeps every problem that fits,** however it's entered, and is one step of Undo.
 - **An unreadable save isn't offered as a file.** The page warns, and shows the sample.
 
 ## What the brief left open
@@ -231,6 +232,8 @@ stop" has the gaps that several rules share.
 - New traits deal new problems, but keep a typed or a locked one that has them. If a change would drop a locked
   problem, such as other traits, removing its block, a new worksheet or a file that doesn't have it
   locked, the page asks first.
+- A count is typed, and takes effect at Enter or when its field is left. Anything but a whole number
+  from 1 to 30 is refused with a message, and the field shows the block's count again.
 - A reroll leaves a problem as it is if there's no other. If nothing changed at all, the page says
   that the problems are typed or locked, or that all with their traits are in use.
 - When blocks compete for a few problems, the one that has them keeps them. A block that has none is
@@ -270,5 +273,5 @@ search/proofs/ and paper/proofs/.
 
 It uses Stet's look, icons, extra/sortable, extra/undo, and the dialog, menus, shortcuts, tabs, toasts
 and tooltips. It leaves out extra/panes, since the sidebar has one useful width and stacks on a phone;
-extra/zoomable, since the paper is scrolled and clicked, and not panned; and uploads, since a file is
-read at once and sent nowhere.
+extra/zoomable, since the paper is scrolled and clicked, and not panned; uploads, since a file is
+read at once and sent nowhere; and the combobox, since a count is quicker to type than to find among 30.

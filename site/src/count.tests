@@ -1,6 +1,6 @@
 // Entering a block's count of problems.
 import test_tabs { BrowserTab, css, open_tab }
-import ./helpers { both_versions, problems }
+import ./helpers { both_versions, problems, set_count }
 
 with test_tabs
 
@@ -12,8 +12,7 @@ fn begin_count(tab: BrowserTab, keys: Str) {
 
 fn open_with_count(count: Int) -> BrowserTab {
   tab = open_tab("/")
-  tab.type("Problems", "{count}")
-  tab.press_in("Problems", "tab")
+  set_count(tab, count)
   tab
 }
 
@@ -92,7 +91,8 @@ test "any count, however it's entered, keeps every problem that fits and is one 
 
   locked = [problems(tab)[17]]
   before = both_versions(tab)
-  for count in 1..=30 {
+  first = each(1, 11, 21)
+  for count in first..first + 10 {
     enter_count(tab, count, way)
     for at, now in both_versions(tab) {
       expect now.size == count
@@ -100,10 +100,37 @@ test "any count, however it's entered, keeps every problem that fits and is one 
     }
 
     if count != 20 { tab.click("Undo") }
-    expect both_versions(tab) == before and tab.value("Problems") == "20"
+    expect problems(tab) == before[1] and tab.value("Problems") == "20"
   }
 
   // That left no step behind.
+  expect both_versions(tab) == before
   tab.click("Undo")
   expect tab.count(css(".locked")) == 0
+}
+
+test "what isn't a count is refused, and changes nothing" {
+  tab = open_tab("/")
+  before = problems(tab)
+  tab.type("Problems", each("", "0", "31", "-5", "1.5", "1 5", "six", "99999999999999999999"))
+  tab.press(each("enter", "tab"))
+  expect tab.is_visible("A block can have from 1 to 30 problems.")
+  expect tab.value("Problems") == "6" and problems(tab) == before and tab.is_disabled("Undo")
+}
+
+test "a count is entered before the change that it's left for" {
+  tab = open_tab("/")
+  begin_count(tab, "15")
+  if each(true, false) { tab.click("Spare rows: 2") } else { tab.tap("Spare rows: 2") }
+  expect problems(tab).size == 31 and tab.attribute("Spare rows: 2", "aria-pressed") == "true"
+  tab.click("Undo")
+  expect problems(tab).size == 31 and tab.attribute("Spare rows: 0", "aria-pressed") == "true"
+}
+
+test "a count that's half typed isn't entered by a reload, or by another tab's change" {
+  tab = open_with_count(20)
+  before = problems(tab)
+  begin_count(tab, "1")
+  if each(true, false) { tab.reload() } else { open_tab("/").click("Lock problem 2") }
+  expect problems(tab) == before
 }

@@ -28,10 +28,15 @@ pub fn add_from_file(tab: BrowserTab, text: Str) {
   tab.type("File of blocks to add", "blocks.json")
 }
 
+pub fn set_count(tab: BrowserTab, count: Int) {
+  tab.type("Problems", "{count}")
+  tab.press("enter")
+}
+
 // There are 36 of these.
 pub fn add_small_differences(tab: BrowserTab, count: Int) {
   for label in ["Add subtraction", "Digits on top: 1", "Across zero: Any"] { tab.click(label) }
-  tab.type("Problems", "{count}")
+  set_count(tab, count)
 }
 
 pub fn open_small_differences(count: Int, versions: Int) -> BrowserTab {

@@ -1,7 +1,7 @@
 // Starting a block from a problem that's typed.
 import test_tabs { BrowserTab, css, open_tab }
 import ./helpers {
-  got_wrong, more_like, open_file, open_new_worksheet, problems, read_version,
+  got_wrong, more_like, open_file, open_new_worksheet, problems, read_version, set_count,
   warns_before_printing,
 }
 
@@ -102,7 +102,7 @@ test "fractions start blocks, and one that's never dealt is printed as it was ty
 
   expect answer(tab, "3/4 ÷ 2/5") == "1 7 8" and answer(tab, "2/4 + 1/3") == "5 6"
   expect problems(tab)[8] == "24+13="
-  tab.type("Problems", "6")
+  set_count(tab, 6)
   expect tab.texts(css("#block-3 .alert"))
     == ["Found 5 of 6 problems. There are no more with these traits."]
 }
@@ -160,7 +160,7 @@ fn open_all_carrying_facts() -> BrowserTab {
     tab.click(label)
   }
 
-  tab.type("Problems", "25")
+  set_count(tab, 25)
   tab
 }
 

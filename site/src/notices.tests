@@ -1,6 +1,8 @@
 // What the page says when versions share problems.
 import test_tabs { BrowserTab, css, open_tab }
-import ./helpers { open_file, open_small_differences, read_version, warns_before_printing }
+import ./helpers {
+  open_file, open_small_differences, read_version, set_count, warns_before_printing,
+}
 
 with test_tabs
 
@@ -42,7 +44,7 @@ test "a block can be short and share too, and neither notice is printed" {
     tab.click(label)
   }
 
-  tab.type("Problems", "30")
+  set_count(tab, 30)
   tab.click("Add a version")
   short = "Found 25 of 30 problems. There are no more with these traits."
   expect notices(tab) == [short, "25 problems are on more than one version."]

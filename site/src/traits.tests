@@ -1,5 +1,5 @@
 import test_tabs { BrowserTab, css, open_tab }
-import ./helpers { headings, problems }
+import ./helpers { headings, problems, set_count }
 
 with test_tabs
 
@@ -43,7 +43,7 @@ test "sums with no carries have none, and the key has their answers" {
 test "every subtraction in the sample borrows across its zero" {
   tab = open_tab("/")
   tab.click("Block 2: Subtraction")
-  tab.type("Problems", "30")
+  set_count(tab, 30)
   found = operands(tab, "−")
   expect Set.of(found).size == 30
   for (a, b) in found { expect a / 10 % 10 == 0 and a % 10 < b % 10 and a > b >= 100 }
@@ -57,7 +57,7 @@ test "a block that can't find enough says so, and why" {
     == ["Found 0 of 6 problems. No problem has all these traits, so loosen one."]
   tab.click("Carries: 1")
   expect tab.count(css(".alert")) == 0
-  tab.type("Problems", "30")
+  set_count(tab, 30)
   expect problems(tab).size == 25 + 16
   tab.click("Add addition")
   ask_for_carrying_facts(tab)
@@ -104,8 +104,8 @@ test "a count that would drop a locked problem goes back if that's refused" {
   kept = problems(tab)[4..6]
   tab.click("Lock problem 5")
   tab.click("Lock problem 6")
-  tab.type("Problems", "2")
-  tab.type("Problems", "1")
+  set_count(tab, 2)
+  set_count(tab, 1)
   tab.click("Cancel")
   expect tab.value("Problems") == "2" and problems(tab)[..2] == kept
 }
@@ -125,10 +125,10 @@ test "a block can have its own instruction, and one worked example" {
 test "a notice counts the problems of the version that's showing" {
   tab = open_tab("/")
   for label in ["Digits on top: 1", "Digits below: 1", "Carries: Any"] { tab.click(label) }
-  tab.type("Problems", "30")
+  set_count(tab, 30)
   tab.click("Add addition")
   ask_for_carrying_facts(tab)
-  tab.type("Problems", "30")
+  set_count(tab, 30)
   for _ in 0..4 {
     tab.click("Add a version")
     expect tab.has_text(css(".desk .alert"), "Found {problems(tab).size - 46} of 30 problems.")

@@ -1,6 +1,6 @@
 // The typed problems on a block's card, and in files.
 import test_tabs { BrowserTab, css, open_tab }
-import ./helpers { both_versions, more_like, open_file, open_new_worksheet, problems }
+import ./helpers { both_versions, more_like, open_file, open_new_worksheet, problems, set_count }
 
 with test_tabs
 
@@ -70,7 +70,7 @@ test "a typed problem can be the example, and Remove deals another without askin
 test "the count goes up to keep a lock, and a change that would drop them asks about each once" {
   set_time_limit(120s)
   tab = open_with_503()
-  tab.type("Problems", "2")
+  set_count(tab, 2)
   before = both_versions(tab)
   tab.click("Lock problem 2")
   add_on_card(tab, "602 − 345")
@@ -86,7 +86,7 @@ test "the count goes up to keep a lock, and a change that would drop them asks a
     expect both_versions(tab) == after
   }
 
-  tab.type("Problems", "1")
+  set_count(tab, 1)
   expect tab.is_visible("Discard 2 typed or locked problems?")
   tab.click("Discard")
   expect both_versions(tab) == [["503−278"], ["503−278"]]

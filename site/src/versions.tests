@@ -1,5 +1,7 @@
 import test_tabs { css, open_tab }
-import ./helpers { add_small_differences, open_small_differences, problems, read_version }
+import ./helpers {
+  add_small_differences, open_small_differences, problems, read_version, set_count,
+}
 
 with test_tabs
 
@@ -72,7 +74,7 @@ test "whatever else stops a reroll, the page's reason covers it" {
         tab.click(label)
       }
 
-      tab.type("Problems", "25")
+      set_count(tab, 25)
     }
     :other_block => add_small_differences(tab, 6)
   }

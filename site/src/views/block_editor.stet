@@ -6,6 +6,7 @@ import ../search/pool { Pool }
 import ../worksheet/block { Block }
 import ../worksheet/choices { Choice }
 import ../worksheet/wording
+import ./count_field { CountField }
 import ./problem_field { ProblemField }
 import ./segments { Segments }
 
@@ -15,12 +16,7 @@ pub view BlockEditor(asked: Block) {
       recipe={asked.recipe}
       on.choose={editor.update_block(Block { ..asked, recipe: value })}
     />
-    <label class="setting">
-      <span>"Problems"</span>
-      <select value={asked.count} on.change={editor.update_block(Block { ..asked, count: value })}>
-        for count in 1..=block.most_problems { <option value="{count}">"{count}"</option> }
-      </select>
-    </label>
+    <CountField count={asked.count} on.enter={editor.update_block(Block { ..asked, count: value })}/>
     <Segments label="Spare rows" hint="On top of the room that the steps need.">
       for spare_rows in 0..=block.most_spare_rows {
         <button

@@ -1,0 +1,29 @@
+// A block's count of problems. It waits to be entered, since on the way to 15 it reads 1.
+import widgets/toasts
+import ../worksheet/block { Count }
+
+pub view CountField(count: Count, on.enter: Count) {
+  // What's been typed in the count's place, and not yet entered.
+  var begun: Text? = none
+
+  fn enter() {
+    text = @begun.take() else return
+    if text.trim().to_int() is some(number) and Count.of(number) is some(wanted) {
+      on.enter(wanted)
+    } else {
+      toasts.show("A block can have from 1 to {block.most_problems} problems.", kind: :error)
+    }
+  }
+
+  <label class="setting">
+    <span>"Problems"</span>
+    <input
+      value={@begun else "{count}"}
+      inputmode="numeric"
+      placeholder="1 to {block.most_problems}"
+      autocomplete="off"
+      on.input={@begun = if value == "{count}" { none } else { value }}
+      on.change={enter()}
+    />
+  </label>
+}
