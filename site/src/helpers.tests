@@ -55,6 +55,7 @@ pub fn open_new_worksheet(versions: Int) -> BrowserTab {
 }
 
 pub const got_wrong = "A problem they got wrong"
+pub const card_field = "Type a problem for this block"
 
 pub fn more_like(tab: BrowserTab, text: Str) {
   tab.type(got_wrong, text)

@@ -1,5 +1,5 @@
-import test_tabs { open_tab }
-import ./helpers { problems }
+import test_tabs { BrowserTab, css, open_tab }
+import ./helpers { card_field, got_wrong, problems }
 
 with test_tabs
 
@@ -50,4 +50,73 @@ test "a question that was left open doesn't overwrite another tab's work" {
   one.click("Discard")
   expect problems(one).size == 26
   expect one.is_visible("Another tab changed the worksheet. Please try again.")
+}
+
+// Chromium has a history of its own for text, which all of a page's fields share. Measuring the
+// page moves a test there.
+fn open_in_chromium() -> BrowserTab {
+  tab = open_tab("/")
+  _ = tab.bounding_box(css(".app"))
+  tab
+}
+
+fn enter(tab: BrowserTab, field: Str, text: Str) {
+  tab.type(field, text)
+  tab.press("enter")
+}
+
+test "the keys take back a typed problem before an earlier title, and restore both" {
+  tab = open_in_chromium()
+  tab.type("Title", "Week 4")
+  enter(tab, got_wrong, "503-278")
+  added = problems(tab)
+  for (key, count, title) in [
+    ("ctrl+z", 22, "Week 4"),
+    ("ctrl+z", 22, "Arithmetic practice"),
+    ("ctrl+y", 22, "Week 4"),
+    ("ctrl+shift+z", 28, "Week 4"),
+  ] {
+    tab.press(key)
+    expect (problems(tab).size, tab.value("Title")) == (count, title)
+  }
+
+  expect problems(tab) == added and added[22] == "503−278"
+}
+
+test "Ctrl+Z in a card's field takes back its problem and then a lock, and leaves the instruction" {
+  tab = open_in_chromium()
+  tab.type("Instruction", "Show your work")
+  for label in ["Reroll all", "Lock problem 2"] { tab.click(label) }
+  rerolled = problems(tab)
+  enter(tab, card_field, "158+267")
+  expect problems(tab)[0] == "158+267"
+  for locked in [1, 0] {
+    tab.press("ctrl+z")
+    expect problems(tab) == rerolled and tab.count(css(".locked")) == locked
+  }
+
+  tab.reload()
+  expect problems(tab) == rerolled and tab.value("Instruction") == "Show your work"
+}
+
+test "Ctrl+Y redoes a reroll, and not some typing that was undone before it" {
+  tab = open_in_chromium()
+  for key in ["end", "space", "4"] { tab.press_in("Title", key) }
+  expect tab.value("Title") == "Arithmetic practice 4"
+  tab.press("ctrl+z")
+  tab.click("Reroll all")
+  rerolled = problems(tab)
+  for key in ["ctrl+z", "ctrl+y"] { tab.press(key) }
+  expect problems(tab) == rerolled and tab.value("Title") == "Arithmetic practice"
+}
+
+test "Ctrl+Z in a problem that's only begun leaves the worksheet alone" {
+  tab = open_in_chromium()
+  tab.type(got_wrong, "503")
+  tab.type("Title", "Week 4")
+  tab.click("Reroll all")
+  rerolled = problems(tab)
+  tab.click(got_wrong)
+  tab.press("ctrl+z")
+  expect problems(tab) == rerolled and tab.value("Title") == "Week 4"
 }
