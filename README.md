@@ -137,6 +137,10 @@ stop" has the gaps that several rules share.
   except in the first problem of a block that asks for an example.
 - Only tested: that no step or answer is labeled as part of the question.
 
+**Undo takes back the latest change and Redo restores it, by button or by keys.**
+- Only tested, in Chromium: from every field, menu and control of a card, and that the keys leave the
+  worksheet alone in text that's begun and under a question.
+
 ### Where the proofs stop
 
 - **The page itself is only tested.** That's every control, all that's drawn or printed, the focus,
@@ -217,6 +221,9 @@ stop" has the gaps that several rules share.
 - **2/4 + 1/4 doesn't repeat 1/2 + 1/4,** since the working differs.
 - **A typed problem's refusal stays** until the text is edited or tried again.
 - **A new count keeps every problem that fits,** however it's entered, and is one step of Undo.
+- **Ctrl+Z does what Undo does,** and Ctrl+Shift+Z and Ctrl+Y what Redo does, wherever the focus is.
+  They never change the worksheet from a problem or a count that's begun and not yet entered, or while
+  the page is asking a question.
 - **An unreadable save isn't offered as a file.** The page warns, and shows the sample.
 
 ## What the brief left open
@@ -234,6 +241,9 @@ stop" has the gaps that several rules share.
   locked, the page asks first.
 - A count is typed, and takes effect at Enter or when its field is left. Anything but a whole number
   from 1 to 30 is refused with a message, and the field shows the block's count again.
+- The keys for Undo and Redo do nothing in text that's begun. A problem is begun while its field has
+  any text, even if that was refused, and a count from the first key until it's entered. Undo in the
+  browser's own menus does what Ctrl+Z does.
 - A reroll leaves a problem as it is if there's no other. If nothing changed at all, the page says
   that the problems are typed or locked, or that all with their traits are in use.
 - When blocks compete for a few problems, the one that has them keeps them. A block that has none is

@@ -29,20 +29,40 @@ type Shortcut = undo | redo
 const commands = [
   shortcuts.Command { id: Shortcut.undo, label: "Undo", keys: "mod+z" },
   shortcuts.Command { id: Shortcut.redo, label: "Redo", keys: "mod+shift+z" },
+  shortcuts.Command { id: Shortcut.redo, label: "Redo", keys: "mod+y" },
 ]
+
+// The worksheet is left alone under a question, and from text that's begun and not yet entered.
+fn obey(shortcut: Shortcut) {
+  if not Window.find("dialog[open], input.begun:focus", "class").is_empty() { return }
+  match shortcut {
+    :undo => editor.undo_change()
+    :redo => editor.redo_change()
+  }
+}
 
 view Page() {
   var listener = shortcuts.Listener()
 
+  // Even a text field doesn't keep these keys. The browser has one history for all of the fields,
+  // so its own Undo would change whichever was typed in last.
   fn hear(key: KeyEvent) {
-    pressed = @listener.press(key, commands) else return
-    match pressed {
-      :undo => editor.undo_change()
-      :redo => editor.redo_change()
-    }
+    obey(@listener.press(KeyEvent { ..key, in_text_field: false }, commands) else return)
   }
 
-  <div on.keydown={hear(event)}>
+  // The same goes for Undo and Redo in the browser's menus.
+  fn intercept(editing: TextEvent) {
+    shortcut: Shortcut = match editing.input_type {
+      "historyUndo" => :undo
+      "historyRedo" => :redo
+      else => return
+    }
+
+    editing.prevent_default()
+    obey(shortcut)
+  }
+
+  <div on.keydown={hear(event)} on.beforeinput={intercept(event)}>
     <Builder/>
     <Printout/>
   </div>

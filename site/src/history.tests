@@ -208,7 +208,13 @@ test "in text that's begun and not entered, the keys never change the worksheet"
   tab = open_in_chromium()
   states = change_everything(tab)
   tab.click("Undo")
-  (field, text) = each((got_wrong, "503"), (card_field, "158"), ("Problems", "1"), ("Problems", ""))
+  (field, text) = each(
+    (got_wrong, "503"),
+    (card_field, "158"),
+    ("Problems", "1"),
+    ("Problems", ""),
+    ("Problems", "12"),
+  )
   tab.type(field, text)
   for key in undo_and_redo {
     for _ in 0..8 {

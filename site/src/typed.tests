@@ -1,6 +1,8 @@
 // The typed problems on a block's card, and in files.
 import test_tabs { BrowserTab, css, open_tab }
-import ./helpers { both_versions, card_field, more_like, open_file, open_new_worksheet, problems, set_count }
+import ./helpers {
+  both_versions, card_field, more_like, open_file, open_new_worksheet, problems, set_count,
+}
 
 with test_tabs
 

@@ -16,7 +16,10 @@ pub view BlockEditor(asked: Block) {
       recipe={asked.recipe}
       on.choose={editor.update_block(Block { ..asked, recipe: value })}
     />
-    <CountField count={asked.count} on.enter={editor.update_block(Block { ..asked, count: value })}/>
+    <CountField
+      count={asked.count}
+      on.enter={editor.update_block(Block { ..asked, count: value })}
+    />
     <Segments label="Spare rows" hint="On top of the room that the steps need.">
       for spare_rows in 0..=block.most_spare_rows {
         <button

@@ -18,12 +18,14 @@ pub view CountField(count: Count, on.enter: Count) {
   <label class="setting">
     <span>"Problems"</span>
     <input
+      class.begun={@begun is not none}
       value={@begun else "{count}"}
       inputmode="numeric"
       placeholder="1 to {block.most_problems}"
       autocomplete="off"
-      on.input={@begun = if value == "{count}" { none } else { value }}
-      on.change={enter()}
+      on.input={@begun = value}
+      on.keydown.enter.prevent={enter()}
+      on.blur={enter()}
     />
   </label>
 }

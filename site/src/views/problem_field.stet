@@ -33,6 +33,7 @@ pub view ProblemField(label: Str, action_label: Str, block_id: Int? = none, hint
     <label for={@id}>{label}</label>
     <input
       id={@id}
+      class.begun={not @text.is_empty()}
       value={edit @text}
       placeholder={hint}
       autocomplete="off"
