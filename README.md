@@ -239,8 +239,9 @@ stop" has the gaps that several rules share.
 - New traits deal new problems, but keep a typed or a locked one that has them. If a change would drop a locked
   problem, such as other traits, removing its block, a new worksheet or a file that doesn't have it
   locked, the page asks first.
-- A count is typed, and takes effect at Enter or when its field is left. Anything but a whole number
-  from 1 to 30 is refused with a message, and the field shows the block's count again.
+- A count is typed, and takes effect at Enter or when its field is left, though not for another window.
+  Anything but a whole number from 1 to 30 is refused with a message, and the field shows the block's
+  count again.
 - The keys for Undo and Redo do nothing in text that's begun. A problem is begun while its field has
   any text, even if that was refused, and a count from the first key until it's entered. Undo in the
   browser's own menus does what Ctrl+Z does.

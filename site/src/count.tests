@@ -134,3 +134,12 @@ test "a count that's half typed isn't entered by a reload, or by another tab's c
   if each(true, false) { tab.reload() } else { open_tab("/").click("Lock problem 2") }
   expect problems(tab) == before
 }
+
+test "a look at another window doesn't enter half of a count" {
+  tab = open_with_count(20)
+  before = problems(tab)
+  begin_count(tab, "1")
+  tab.fire_event("Problems", "blur")
+  for key in ["5", "enter"] { tab.press(key) }
+  expect problems(tab) == before[..15] + before[20..]
+}

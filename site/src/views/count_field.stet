@@ -15,9 +15,15 @@ pub view CountField(count: Count, on.enter: Count) {
     }
   }
 
+  // A switch to another window blurs the field too, but it keeps the focus and she may type on.
+  fn leave() {
+    if not Window.find("#count", "id").any(((_, has_focus)) => has_focus) { enter() }
+  }
+
   <label class="setting">
     <span>"Problems"</span>
     <input
+      id="count"
       class.begun={@begun is not none}
       value={@begun else "{count}"}
       inputmode="numeric"
@@ -25,7 +31,7 @@ pub view CountField(count: Count, on.enter: Count) {
       autocomplete="off"
       on.input={@begun = value}
       on.keydown.enter.prevent={enter()}
-      on.blur={enter()}
+      on.blur={leave()}
     />
   </label>
 }
