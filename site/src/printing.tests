@@ -1,5 +1,5 @@
-import test_tabs { css, open_tab }
-import ./helpers { problems }
+import test_tabs { BoundingBox, BrowserTab, css, open_tab, wait }
+import ./helpers { card_field, more_like, open_file, problems, set_count }
 
 with test_tabs
 
@@ -71,4 +71,66 @@ test "the keys can be printed alone, but not nothing at all" {
   tab.click("Print 2 pages")
   tab.set_printing(true)
   expect tab.texts(css(".masthead p")) == ["Answer key", "Answer key"]
+}
+
+// All the words that would be printed, and where the pages are in the whole.
+fn printed(tab: BrowserTab) -> (List<Text>, List<BoundingBox>) {
+  tab.set_printing(true)
+  found = (tab.texts(css("body")), tab.bounding_boxes(css("html, body, .page")))
+  tab.set_printing(false)
+  found
+}
+
+type Message = unsaved | lost_typing | toast | refusal | question | tooltip | menu | print_options
+
+// Brings up the message with the sample as it was, and returns where it shows.
+fn show(tab: BrowserTab, message: Message) -> Text {
+  match message {
+    :unsaved => {
+      tab.set_storage_full(true)
+      tab.click("Lock problem 2")
+      css("p", showing: "be saved on this device.")
+    }
+    :lost_typing => {
+      // This one is Stet's own, and is drawn outside the app.
+      tab.click("Add addition")
+      tab.type(card_field, "158")
+      tab.store(:unsent, "worksheet", none)
+      tab.press("2")
+      css("#notices")
+    }
+    :toast => {
+      open_file(tab, "damaged")
+      css(".toast")
+    }
+    :refusal => {
+      more_like(tab, "503")
+      css(".refusal")
+    }
+    :question => {
+      for label in ["Lock problem 2", "Remove block 1"] { tab.click(label) }
+      css("dialog")
+    }
+    :tooltip => {
+      tab.hover("Reroll all")
+      wait(1s)
+      css("[role=tooltip]")
+    }
+    :menu => {
+      tab.click("File")
+      css("[role=menu]")
+    }
+    :print_options => {
+      tab.click("Print")
+      css("[role=dialog]")
+    }
+  }
+}
+
+test "no message on the screen changes what's printed" {
+  set_time_limit(120s)
+  tab = open_tab("/")
+  before = printed(tab)
+  expect tab.is_visible(show(tab, each(Message.all)))
+  expect printed(tab) == before
 }
