@@ -130,7 +130,8 @@ stop" has the gaps that several rules share.
   its working and its spare rows, and is the same size throughout its block. Rooms are between the
   margins and clear of each other. No page is overfilled, or ends while the next row would fit.
 - Only tested: that a room is no larger than its block needs, and that a title and an instruction fit.
-  The proofs count squares, so that a page fits A4 and Letter is only tested too.
+  The proofs count squares, so that a page fits A4 and Letter is only tested too, as is that no message
+  changes what's printed.
 
 **Only the key gives answers away.**
 - Proved: the key shows all of the working. Pupils see only the parts that are labeled as the question,
@@ -224,6 +225,7 @@ stop" has the gaps that several rules share.
 - **Ctrl+Z does what Undo does,** and Ctrl+Shift+Z and Ctrl+Y what Redo does, wherever the focus is.
   They never change the worksheet from a problem or a count that's begun and not yet entered, or while
   the page is asking a question.
+- **No message on the screen changes what's printed.**
 - **An unreadable save isn't offered as a file.** The page warns, and shows the sample.
 
 ## What the brief left open
@@ -281,6 +283,8 @@ search/proofs/ and paper/proofs/.
 | paper/ | A solution's marks, the room that they need, and page breaks |
 | editor.stet | The page's state, its saving and its history |
 | views/ | What's drawn |
+
+test/printing.mjs counts the sheets that Chromium really prints, with site data blocked.
 
 It uses Stet's look, icons, extra/sortable, extra/undo, and the dialog, menus, shortcuts, tabs, toasts
 and tooltips. It leaves out extra/panes, since the sidebar has one useful width and stacks on a phone;

@@ -60,6 +60,8 @@
 }
 
 @media print {
+  /* The look pads the body to make room for a notice, which could spill onto another sheet. */
+  body { padding: 0 }
   .app { display: none }
   .printout { display: block }
 }
