@@ -1,6 +1,6 @@
 // What the page says while it can't save.
-import test_tabs { BrowserTab, css, open_tab }
-import ./helpers { open_file, problems }
+import test_tabs { BrowserTab, css, open_tab, wait }
+import ./helpers { more_like, open_file, problems, set_count }
 
 with test_tabs
 
@@ -27,4 +27,52 @@ test "the warning stays above the paper until a save works, and a file has the c
   expect not tab.is_visible(unsaved)
   tab.reload()
   expect locks(tab) == ["2.", "3."]
+}
+
+type Change = lock | reroll | title | count | typed | version | new_worksheet | undo | redo
+
+fn make(tab: BrowserTab, change: Change) {
+  match change {
+    :lock => tab.click("Lock problem 2")
+    :reroll => tab.click("Reroll all")
+    :title => tab.type("Title", "Week 4")
+    :count => set_count(tab, 3)
+    :typed => more_like(tab, "503-278")
+    :version => tab.click("Add a version")
+    :new_worksheet => for label in ["File", "New worksheet"] { tab.click(label) }
+    :undo => tab.click("Undo")
+    :redo => tab.click("Redo")
+  }
+}
+
+// Whether a new tab would show what this one does.
+fn is_saved(tab: BrowserTab) -> Bool {
+  other = open_tab("/")
+  paper = css("[role=tab], .preview, .locked")
+  is_same = other.texts(paper) == tab.texts(paper)
+  other.close()
+  is_same
+}
+
+test "the page warns exactly while a reload would lose a change, whatever the change is" {
+  set_time_limit(120s)
+  tab = open_tab("/")
+  for label in ["Remove block 4", "Remove block 3", "Undo"] { tab.click(label) }
+  tab.set_storage_full(true)
+  make(tab, each(Change.all))
+  expect not is_saved(tab) and tab.is_visible(unsaved)
+
+  // Nothing but a save takes it away.
+  tab.press("escape")
+  tab.hide()
+  wait(10m)
+  tab.show()
+  for label in ["Worked key", "Pupil’s sheet"] { tab.click(label) }
+  expect not is_saved(tab) and tab.is_visible(unsaved) and tab.count(css(".notices button")) == 0
+
+  for at, is_full in [true, false, true, false] {
+    tab.set_storage_full(is_full)
+    tab.type("Title", "Try {at}")
+    expect is_saved(tab) == not is_full and tab.is_visible(unsaved) == is_full
+  }
 }
