@@ -142,6 +142,9 @@ stop" has the gaps that several rules share.
 - Only tested, in Chromium: from every field, menu and control of a card, and that the keys leave the
   worksheet alone in text that's begun and under a question.
 
+**While the latest change couldn't be saved, the page says so.**
+- Only tested: for nine kinds of change with storage full, and for a lock with site data blocked.
+
 ### Where the proofs stop
 
 - **The page itself is only tested.** That's every control, all that's drawn or printed, the focus,
@@ -225,6 +228,8 @@ stop" has the gaps that several rules share.
 - **Ctrl+Z does what Undo does,** and Ctrl+Shift+Z and Ctrl+Y what Redo does, wherever the focus is.
   They never change the worksheet from a problem or a count that's begun and not yet entered, or while
   the page is asking a question.
+- **While the latest save has failed, the page says so** among the notices above the paper. That can't
+  be dismissed, and goes when a save works.
 - **No message on the screen changes what's printed.**
 - **An unreadable save isn't offered as a file.** The page warns, and shows the sample.
 

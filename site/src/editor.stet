@@ -20,6 +20,7 @@ live saved = storage.slot(
   document.sample(),
   from_text: document.from_saved,
   area: :unsent,
+  shows_notice: false,
   on.outside_change: forget_history(),
 )
 
@@ -33,6 +34,8 @@ live saved_earlier = storage.slot(
 
 live has_saved = @saved.found is not none or @saved.is_unreadable
 pub live doc = if @has_saved { @saved.value } else { @saved_earlier.value }
+
+pub live is_unsaved = @saved.has_failed
 
 pub live is_unreadable = if @has_saved {
   @saved.is_unreadable

@@ -117,7 +117,7 @@ test "if the browser has no room to save, the page says so and keeps the change"
   tab.set_storage_full(true)
   tab.click("Lock problem 2")
   expect tab.attribute("Lock problem 2", "aria-pressed") == "true" and problems(tab).size == 5
-  expect tab.screen().contains("Your changes couldn't be saved on this device.")
+  expect tab.screen().contains("Your changes couldn’t be saved on this device.")
 }
 
 // One block that asks for `count` problems, and holds `first` + 10, the next + 10 and so on.

@@ -45,8 +45,9 @@ fn make(tab: BrowserTab, change: Change) {
   }
 }
 
-// Whether a new tab would show what this one does.
+// Whether a new tab, which starts on A, would show what this one does.
 fn is_saved(tab: BrowserTab) -> Bool {
+  tab.click("A")
   other = open_tab("/")
   paper = css("[role=tab], .preview, .locked")
   is_same = other.texts(paper) == tab.texts(paper)

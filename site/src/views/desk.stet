@@ -39,6 +39,10 @@ view DeskBar() {
 
 fn all_notices() -> List<Text> {
   var found = List<Text>()
+  if editor.is_unsaved {
+    found.push("Your changes couldn’t be saved on this device. Use “Save as a file” to keep them.")
+  }
+
   if editor.is_unreadable {
     found.push("Your saved worksheet couldn’t be read, so this is the sample.")
   }
