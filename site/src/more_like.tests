@@ -1,8 +1,8 @@
 // Starting a block from a problem that's typed.
 import test_tabs { BrowserTab, css, open_tab }
 import ./helpers {
-  got_wrong, more_like, open_file, open_new_worksheet, problems, read_version, set_count,
-  warns_before_printing,
+  card_field, got_wrong, more_like, open_file, open_new_worksheet, problems, read_version,
+  set_count, warns_before_printing,
 }
 
 with test_tabs
@@ -36,6 +36,28 @@ test "503-278 starts a block, and is problem 1 on both versions" {
   }
 
   expect all.size == 11 and tab.count(css(".alert")) == 0 and not warns_before_printing(tab)
+}
+
+test "a problem that's pasted from a word processor is the one that it looks like" {
+  set_time_limit(120s)
+  pasted = each("503 \u{2013} 278", "503\u{2014}278", "_503_−_278_=_".replace("_", "\u{a0}"))
+  (field, count) = each((got_wrong, 28), (card_field, 22))
+  tab = open_tab("/")
+  tab.click("Block 2: Subtraction")
+  tab.paste(field, pasted)
+  tab.press("enter")
+  expect tab.texts(css(".refusal")) == [] and problems(tab).size == count
+  expect problems(tab)[if field == got_wrong { 22 } else { 6 }] == "503−278"
+  expect answer(tab, "503 − 278") == "5 2 2"
+  if field == got_wrong {
+    expect summaries(tab)[4] == "3-digit − 3-digit, 2 borrows, borrowing across zero"
+  }
+}
+
+test "a difference of fractions can have an en dash too" {
+  tab = open_tab("/")
+  more_like(tab, "3/4 \u{2013} 1/8")
+  expect answer(tab, "3/4 − 1/8") == "5 8"
 }
 
 test "a typed problem outlasts a reroll, new and removed versions, a reload and a file" {

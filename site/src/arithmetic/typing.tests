@@ -67,6 +67,14 @@ test "nothing is guessed at" {
   }
 }
 
+test "a pasted problem is refused for the same reasons as a typed one" {
+  expect outcome("278 \u{2013} 503") == "not_positive"
+  space = each(" ", "\u{a0}", "\u{202f}", "\u{2009}")
+  for text in ["5 003 \u{2013} 278", "1 1/12 + 1/4"] {
+    expect outcome(text.replace(" ", space)) == "unreadable"
+  }
+}
+
 test "any problem that a card could ask for is read back, however it's spelled" (
   wanted: Problem,
   spaces: [Bool; 4],
