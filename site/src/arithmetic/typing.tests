@@ -132,3 +132,31 @@ test "a slip of the finger is refused, or read with just the numbers that it has
 test "a very long text is refused at once" {
   expect outcome(each("/", "1", "1+", "1,").repeat(500_000)) == "unreadable"
 }
+
+const dashes = ["-", "−", "\u{2013}", "\u{2014}"]
+const spaces_alike = [" ", "\u{a0}", "\u{202f}", "\u{2009}"]
+type Look = Int where 0 <= it <= 3
+
+// The slip may be anywhere, so this covers what's refused, and why, as well as what's read.
+test "text is read the same, whichever dash or space stands in each place" (
+  wanted: Problem,
+  slip: Piece,
+  looks: [Look; 8],
+) {
+  question = " {wanted.question().replace("−", "-")} = "
+  for at in 0..=question.size {
+    if not question.is_boundary(at) { continue }
+    typed = "{question[..at]}{pieces[slip]}{question[at..]}"
+    var pasted = ""
+    for char in typed.chars {
+      look = looks[pasted.char_count() % looks.size]
+      match char {
+        '-' => pasted.add(dashes[look])
+        ' ' => pasted.add(spaces_alike[look])
+        else => pasted.push_char(char)
+      }
+    }
+
+    expect (pasted, outcome(pasted)) == (pasted, outcome(typed))
+  }
+}
