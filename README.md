@@ -55,7 +55,8 @@ stop" has the gaps that several rules share.
   this" starts a block that has the problem and all of its traits, with none left at Any. It does so
   unless the problem is already typed or there are 12 blocks.
 - Only tested: that every problem which a card could ask for is accepted, the choice of "No larger
-  than", and starting with 5.
+  than", and starting with 5. Also turning no-break and thin spaces into plain ones, which comes before
+  the reading that's proved.
 
 **A typed problem is on every version, until it's removed or the teacher agrees to lose it.**
 - Proved: a block's typed problems come first in it on every version, in order. Rerolls, locks,
@@ -195,6 +196,8 @@ stop" has the gaps that several rules share.
   goes by the size of squares when the block is added.
 - **A typed number is refused unless it would be printed with the same digits,** so 007 is. So is a
   fraction with a space in it. With no other sign, the middle slash divides, as in 3/4/2/5.
+- **An en dash or an em dash is read as minus,** and a no-break space (U+00A0 or U+202F) or a thin one
+  (U+2009) as a plain space. The paper prints the usual minus sign.
 - **A card counts only the problems that can be dealt,** and so does the 15 for "No larger than". The
   card for 2/4 × 1/4 therefore counts 0, and strikes out its own choices.
 - **A block is full or not on each version,** once any copy of the typed problem has given way. So a

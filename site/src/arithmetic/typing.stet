@@ -21,11 +21,17 @@ pub table Mistake   | reason: Str {
 
 type Number = whole(Size) | fraction(top: Size, bottom: Size)
 
+// A word processor puts these in for a hyphen.
+const en_dash = "\u{2013}"
+const em_dash = "\u{2014}"
+
 // A slash divides too, but it's also in fractions.
 const signs: List<(Text, Operation)> = [
   ("+", :add),
   ("-", :subtract),
   ("−", :subtract),
+  (en_dash, :subtract),
+  (em_dash, :subtract),
   ("×", :multiply),
   ("x", :multiply),
   ("*", :multiply),
@@ -35,7 +41,7 @@ const signs: List<(Text, Operation)> = [
 spec fn is_sign(word: [u8], operation: Operation) -> Bool {
   match operation {
     :add => word == "+"
-    :subtract => word == "-" or word == "−"
+    :subtract => word == "-" or word == "−" or word == en_dash or word == em_dash
     :multiply => word == "×" or word == "x" or word == "*"
     :divide => word == "÷" or word == "/"
   }
@@ -85,10 +91,11 @@ spec fn is_question(question: Str, meant: Problem) -> Bool {
 
 pub fn parse(text: Str) -> Problem {
   claim if succeeds {
-    is_question(text.trim().trim_suffix("="), result) and result.fits_a_card()
+    is_question(with_plain_spaces(text).trim().trim_suffix("="), result) and result.fits_a_card()
   }
 
-  (before, operation, after) = split(text.trim().trim_suffix("=")) else fail Mistake.unreadable
+  plain = with_plain_spaces(text)
+  (before, operation, after) = split(plain.trim().trim_suffix("=")) else fail Mistake.unreadable
   left = number(before.trim()) else fail Mistake.unreadable
   right = number(after.trim()) else fail Mistake.unreadable
   match (left, right) {
@@ -96,6 +103,11 @@ pub fn parse(text: Str) -> Problem {
     (:fraction(a, b), :fraction(c, d)) => of_fractions(proper(a, b), operation, proper(c, d))
     else => fail Mistake.one_of_each
   }
+}
+
+// Pasted text may have no-break spaces, narrow ones or thin ones.
+fn with_plain_spaces(text: Str) -> Text {
+  text.replace("\u{a0}", " ").replace("\u{202f}", " ").replace("\u{2009}", " ")
 }
 
 // What's before the sign, and what's after it.
