@@ -14,7 +14,7 @@ one has only been tried in Chromium.
    Or type a problem that they got wrong, such as 503 − 278, and press "More like this".
 2. **Set its traits.** Its card says how many different problems have them, and strikes out the
    choices that would leave none. It can also work its first problem as an example, and it's where
-   you add and remove the block's typed problems.
+   you type how many problems the block has, and add and remove its typed ones.
 3. **Reroll or lock** a problem with the buttons above it. You can reroll a block, or everything.
 4. **Add versions,** which have the same blocks and their own problems, and look at each worked key.
 5. **Print** the versions and their keys, on A4 or Letter.
@@ -140,8 +140,8 @@ stop" has the gaps that several rules share.
 - Only tested: that no step or answer is labeled as part of the question.
 
 **Undo takes back the latest change and Redo restores it, by button or by keys.**
-- Only tested, in Chromium: from every field, menu and control of a card, and that the keys leave the
-  worksheet alone in text that's begun and under a question.
+- Only tested, in Chromium: the keys from each field, menu and control that Tab reaches, and that they
+  leave the worksheet alone in text that's begun and under a question.
 
 **While the latest change couldn't be saved, the page says so.**
 - Only tested: for nine kinds of change with storage full, and for a lock with site data blocked.
@@ -158,8 +158,8 @@ stop" has the gaps that several rules share.
 - **That dealing and laying out always finish, and never panic,** is only tested. An index or a sum
   that isn't proved safe is checked at run time. `stet prove` also lists three functions that it
   assumes to return: `working.of`, `after_adding` and `after_subtracting`.
-- **Two things have only been tried by hand:** a real crash of the browser, and that Open and "Add
-  blocks from a file…" each lead to the right file field.
+- **Three things have only been tried by hand:** a real crash of the browser, the browser's own Undo
+  command, and that Open and "Add blocks from a file…" each lead to the right file field.
 
 ## What the owner has decided
 

@@ -50,7 +50,7 @@ view Page() {
     obey(@listener.press(KeyEvent { ..key, in_text_field: false }, commands) else return)
   }
 
-  // The same goes for Undo and Redo in the browser's menus.
+  // The browser's own Undo can still be reached from its menus, and by keys in a dialog.
   fn intercept(editing: TextEvent) {
     shortcut: Shortcut = match editing.input_type {
       "historyUndo" => :undo
