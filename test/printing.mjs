@@ -1,6 +1,6 @@
 #!/usr/bin/env node
-// Prints the built site from a Chromium that blocks site data, and counts the sheets. A page test
-// can do neither.
+// Opens the built site in a Chromium that blocks site data, counts the sheets that it prints, and
+// reads its notices. A page test can neither block site data nor print.
 import assert from "node:assert/strict"
 import { spawn } from "node:child_process"
 import { once } from "node:events"
@@ -52,8 +52,18 @@ async function send(method, params, sessionId) {
 }
 
 async function check(tab) {
+  async function evaluate(expression) {
+    return (await tab("Runtime.evaluate", { expression, returnByValue: true })).result.value
+  }
+
   async function until(expression) {
-    while (!(await tab("Runtime.evaluate", { expression })).result.value) await sleep(100)
+    while (!(await evaluate(expression))) await sleep(100)
+  }
+
+  async function click(label) {
+    const button = `document.querySelector("[aria-label='${label}']")`
+    await until(`${button} !== null`)
+    await evaluate(`${button}.click()`)
   }
 
   async function sheets(paperWidth, paperHeight) {
@@ -62,14 +72,21 @@ async function check(tab) {
   }
 
   const printed = async () => ({ letter: await sheets(8.5, 11), a4: await sheets(8.27, 11.69) })
-  const lock = `document.querySelector("[aria-label='Lock problem 2']")`
 
   await tab("Page.navigate", { url: `http://127.0.0.1:${server.address().port}/` })
-  await until(`${lock} !== null`)
+  await until(`document.querySelector(".preview .cell") !== null`)
   assert.deepEqual(await printed(), { letter: 4, a4: 4 })
-  await tab("Runtime.evaluate", { expression: `${lock}.click()` })
+  await click("Lock problem 2")
   await until(`document.body.innerText.includes("be saved on this device.")`)
   assert.deepEqual(await printed(), { letter: 4, a4: 4 })
+
+  for (const label of ["Block 2: Subtraction", "Borrows: 0"]) await click(label)
+  await until(`document.body.innerText.includes("2 notices")`)
+  const notices = `[...document.querySelectorAll(".notices p")].map(it => it.innerText)`
+  assert.deepEqual(await evaluate(notices), [
+    "Your changes couldn’t be saved on this device. Use “Save as a file” to keep them.",
+    "Block 2: Found 0 of 6 problems. No problem has all these traits, so loosen one.",
+  ])
 }
 
 try {

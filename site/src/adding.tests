@@ -3,7 +3,8 @@ import json
 import test_tabs { BrowserTab, css, open_tab }
 import ./arithmetic/typing
 import ./helpers {
-  add_from_file, headings, more_like, open_file, open_new_worksheet, problems, read_version,
+  add_from_file, expect_to_end_with, headings, more_like, numbers, numbers_of, open_file,
+  open_new_worksheet, problems, read_version,
 }
 import ./worksheet/sheet { Entry }
 
@@ -38,20 +39,6 @@ fn week_3() -> Text {
     dealt(week_3_a, locked: 3),
     dealt(week_3_b),
   )
-}
-
-fn numbers(tab: BrowserTab, selector: Str) -> List<Text> {
-  tab.texts(css(".preview {selector} .problem-number"))
-}
-
-fn numbers_of(tab: BrowserTab, question: Str) -> List<Text> {
-  numbers(tab, ".cell:has([aria-label='{question}'])")
-}
-
-// These are the last problems on the version that's showing, and start at this number.
-fn expect_to_end_with(tab: BrowserTab, first: Int, questions: [Text]) {
-  for at, it in questions { expect numbers_of(tab, it) == ["{first + at}."] }
-  expect tab.count(css(".preview .cell")) == first + questions.size - 1
 }
 
 fn saved_file(tab: BrowserTab) -> Text {

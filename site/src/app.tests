@@ -1,5 +1,5 @@
 import test_tabs { BrowserTab, css, open_tab }
-import ./helpers { problems }
+import ./helpers { expect_to_end_with, numbers_of, problems }
 
 with test_tabs
 
@@ -15,6 +15,24 @@ test "a first visit shows a sample of each kind of block, with answers only on t
   expect tab.count(css(".preview text.answer, .preview text.step, .preview text.note")) == 0
   tab.click("Worked key")
   expect tab.count(css(".preview text.answer")) > 22
+}
+
+// A key that's printed later has to match a sheet that was printed from the sample.
+test "the sample always has the same problems" {
+  tab = open_tab("/")
+  version_a: List<Text> = [
+    "457 + 813", "769 + 717", "871 + 882", "197 + 971", "949 + 145", "299 + 479", "604 − 266",
+    "502 − 249", "603 − 385", "402 − 163", "804 − 636", "800 − 147", "436 ÷ 2", "330 ÷ 6",
+    "704 ÷ 2", "552 ÷ 6", "865 ÷ 5", "876 ÷ 2", "4/7 + 2/3", "3/7 + 1/2", "3/4 + 2/7", "5/6 + 1/8",
+  ]
+
+  expect_to_end_with(tab, 1, version_a)
+  tab.click("B")
+  for (question, number) in [
+    ("643 + 395", "1."), ("902 − 277", "7."), ("332 ÷ 4", "13."), ("1/7 + 7/8", "19."),
+  ] {
+    expect numbers_of(tab, question) == [number]
+  }
 }
 
 test "rerolling one problem changes that one alone" {

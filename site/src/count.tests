@@ -118,6 +118,20 @@ test "what isn't a count is refused, and changes nothing" {
   expect tab.value("Problems") == "6" and problems(tab) == before and tab.is_disabled("Undo")
 }
 
+test "a count may have spaces round it, and entering the same one again is no step" {
+  tab = open_tab("/")
+  before = problems(tab)
+  for text in [" 8 ", "8"] {
+    tab.type("Problems", text)
+    tab.press("enter")
+    expect tab.value("Problems") == "8"
+    expect problems(tab).size == 24 and problems(tab)[..6] == before[..6]
+  }
+
+  tab.click("Undo")
+  expect problems(tab) == before and before.size == 22 and tab.is_disabled("Undo")
+}
+
 test "a count is entered before the change that it's left for" {
   tab = open_tab("/")
   begin_count(tab, "15")

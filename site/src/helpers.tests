@@ -68,3 +68,25 @@ pub fn warns_before_printing(tab: BrowserTab) -> Bool {
   tab.press("escape")
   warns
 }
+
+pub fn numbers(tab: BrowserTab, selector: Str) -> List<Text> {
+  tab.texts(css(".preview {selector} .problem-number"))
+}
+
+pub fn numbers_of(tab: BrowserTab, question: Str) -> List<Text> {
+  numbers(tab, ".cell:has([aria-label='{question}'])")
+}
+
+// These are the last problems on the version that's showing, and start at this number.
+pub fn expect_to_end_with(tab: BrowserTab, first: Int, questions: [Text]) {
+  for at, it in questions { expect numbers_of(tab, it) == ["{first + at}."] }
+  expect tab.count(css(".preview .cell")) == first + questions.size - 1
+}
+
+// The marks of a problem's answer, in the order that they're written.
+pub fn answer(tab: BrowserTab, question: Str) -> Text {
+  tab.click("Worked key")
+  written = tab.texts(css(".preview [aria-label='{question}'] text.answer")).join(" ")
+  tab.click("Pupil’s sheet")
+  written
+}

@@ -19,6 +19,18 @@ test "a reroll can be undone and redone, by button or by key" {
   expect problems(tab) == before
 }
 
+test "Undo goes back 100 changes, and no further" {
+  set_time_limit(120s)
+  tab = open_tab("/")
+  for _ in 0..101 { tab.click("Lock problem 1") }
+  for _ in 0..100 {
+    expect tab.is_enabled("Undo")
+    tab.click("Undo")
+  }
+
+  expect tab.is_disabled("Undo") and tab.attribute("Lock problem 1", "aria-pressed") == "true"
+}
+
 test "a run of typing in one field is one step" {
   tab = open_tab("/")
   tab.type("Title", "Friday")

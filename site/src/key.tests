@@ -1,6 +1,7 @@
 // Reads the working back from the page's drawings.
 import json
 import test_tabs { css, open_blank_tab, open_tab }
+import ./helpers { answer, headings, more_like }
 import ./paper/working
 import ./worksheet/document { Document }
 
@@ -65,4 +66,20 @@ test "strikes, brackets, arrows and bars are drawn on their squares" {
 
   // A drawing shows all of its room, from the quotient down to the last difference.
   expect tab.attribute(css(".preview [aria-label='42 ÷ 3']"), "viewBox") == "-10 -10 30 60"
+}
+
+test "the largest problems of each kind have their answers and instructions" {
+  set_time_limit(120s)
+  tab = open_tab("/")
+  for text in ["999,999 + 999,999", "99,999 / 99", "11/12 / 1/12"] { more_like(tab, text) }
+
+  // A column's answer is written from the ones leftward, so this is 1999998.
+  expect answer(tab, "999999 + 999999") == "8 9 9 9 9 9 1"
+  expect answer(tab, "99999 ÷ 99") == "1 0 1 0 R 9"
+  expect answer(tab, "11/12 ÷ 1/12") == "11"
+  expect headings(tab)[4..] == [
+    "Add. Show any carrying.",
+    "Divide. Show every step, and any remainder.",
+    "Divide. Give each answer in its simplest form.",
+  ]
 }

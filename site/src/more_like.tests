@@ -1,21 +1,13 @@
 // Starting a block from a problem that's typed.
 import test_tabs { BrowserTab, css, open_tab }
 import ./helpers {
-  card_field, got_wrong, more_like, open_file, open_new_worksheet, problems, read_version,
+  answer, card_field, got_wrong, more_like, open_file, open_new_worksheet, problems, read_version,
   set_count, warns_before_printing,
 }
 
 with test_tabs
 
 fn summaries(tab: BrowserTab) -> List<Text> { tab.texts(css(".opener small")) }
-
-// The marks of a problem's answer, in the order that they're written.
-fn answer(tab: BrowserTab, question: Str) -> Text {
-  tab.click("Worked key")
-  written = tab.texts(css(".preview [aria-label='{question}'] text.answer")).join(" ")
-  tab.click("Pupil’s sheet")
-  written
-}
 
 test "503-278 starts a block, and is problem 1 on both versions" {
   set_time_limit(120s)

@@ -29,6 +29,15 @@ test "the warning stays above the paper until a save works, and a file has the c
   expect locks(tab) == ["2.", "3."]
 }
 
+test "the warning comes before a block's notice, and counts as one" {
+  tab = open_tab("/")
+  tab.set_storage_full(true)
+  for label in ["Block 2: Subtraction", "Borrows: 0"] { tab.click(label) }
+  expect tab.is_visible("2 notices")
+  expect tab.texts(css(".notices .alert"))
+    == [unsaved, "Block 2: Found 0 of 6 problems. No problem has all these traits, so loosen one."]
+}
+
 type Change = lock | reroll | title | count | typed | version | new_worksheet | undo | redo
 
 fn make(tab: BrowserTab, change: Change) {
