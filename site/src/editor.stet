@@ -8,10 +8,10 @@ import ./paper/pages { Squares }
 import ./worksheet/block { Block, Line }
 import ./worksheet/choices
 import ./worksheet/document { Document }
+import ./worksheet/messages { Cause, Loss, Question }
 import ./worksheet/overlap
 import ./worksheet/presets
 import ./worksheet/sheet { Letter }
-import ./worksheet/wording
 import ./worksheet/worksheet { Scope, Worksheet }
 
 // This area outlasts a crash of the browser.
@@ -62,8 +62,8 @@ pub live has_sharing = not @overlaps.is_empty()
 
 pub fn notices(asked: Block) -> List<Text> {
   var found = List<Text>()
-  if wording.shortage(asked, @doc.worksheet, @version) is some(notice) { found.push(notice) }
-  if @overlaps.get(asked.id) is some(shared) { found.push(wording.sharing(shared)) }
+  if messages.shortage(asked, @doc.worksheet, @version) is some(notice) { found.push(notice) }
+  if @overlaps.get(asked.id) is some(shared) { found.push(messages.sharing(shared)) }
   found
 }
 
@@ -109,47 +109,42 @@ pub fn redo_change() {
   save(changed(it => _ = @history.redo(edit it)))
 }
 
-// Makes a change at once, unless it would drop a locked or a typed problem. Then it asks first.
+// Makes a change, unless it would lose a locked or a typed problem and the teacher says no.
+// Returns whether it was made.
+fn commit_if_agreed(next: Document, cause: Cause = :other, field: Field? = none) -> Bool {
+  loss = Loss {
+    locked: @doc.worksheet.locks_lost_in(next.worksheet),
+    typed: @doc.worksheet.typed_lost_in(next.worksheet),
+    left_out: if cause is :joining(file) { file.locks_left_out_of(next.worksheet) } else { 0 },
+  }
+
+  is_agreed = loss.locked + loss.typed + loss.left_out == 0 or await ask(loss, cause)
+  if is_agreed { commit(next, field: field) }
+  is_agreed
+}
+
+// The same, for a command that needn't wait for the answer.
 action propose(next: Document, field: Field? = none) {
   skip if running
 
-  if await may_change_to(next) { commit(next, field: field) }
+  _ = await commit_if_agreed(next, field: field)
 }
 
-// `left_out` counts the locked problems of a file that the change doesn't bring.
-fn may_change_to(
-  next: Document,
-  reason: Str = "This change leaves no place for",
-  left_out: Size = 0,
-) -> Bool {
-  locked = @doc.worksheet.locks_lost_in(next.worksheet) + left_out
-  typed = @doc.worksheet.typed_lost_in(next.worksheet)
-  if locked == 0 and typed == 0 { return true }
-
+// A yes is about the worksheet as it was, so it doesn't count if another tab has changed that.
+fn ask(loss: Loss, cause: Cause) -> Bool {
   before = copy @doc
-  question = wording.discarding(locked, typed)
-  detail = "{reason} {if locked + typed == 1 { "it" } else { "them" }}."
-  if not await dialog.confirm(question, detail: detail, accept: "Discard", is_destructive: true) {
+  Question { heading, reason } = messages.discarding(loss, cause)
+  if not await dialog.confirm(heading, detail: reason, accept: "Discard", is_destructive: true) {
     return false
   }
 
-  if @doc != before {
-    toasts.show("Another tab changed the worksheet. Please try again.")
-  }
-
+  if @doc != before { toasts.show(messages.changed_meanwhile) }
   @doc == before
 }
 
 pub fn reroll(scope: Scope) {
   next = changed(it => it.worksheet.reroll(scope, new_seed()))
-  if next == @doc {
-    has_typed = @doc.worksheet.blocks.any(it => not it.typed.is_empty())
-    held = if has_typed { "typed or locked" } else { "locked" }
-    toasts.show(
-      "Nothing changed. These problems are {held}, or every one with their traits is already in use."
-    )
-  }
-
+  if next == @doc { toasts.show(messages.nothing_changed(next.worksheet)) }
   propose(next)
 }
 
@@ -183,20 +178,16 @@ fn show_new_block(id: Int) {
 
 pub type Outcome = added | refused(reason: Text) | called_off
 
-// A typed problem drops nothing that has to be asked about but a locked copy of itself.
-const gives_way = "The one that you typed would replace"
-
 // Starts a block that has a typed problem, and all of its traits.
 pub fn add_block_like(wanted: Problem) -> Outcome {
   var next = copy @doc
   recipe = choices.recipe_like(wanted)
   count = presets.starting_count(recipe, next.squares)
   id = next.worksheet.add_block_with(wanted, recipe, count, new_seed()) catch why {
-    return :refused(wording.refusal(why, wanted, recipe))
+    return :refused(messages.refusal(why, wanted, recipe))
   }
 
-  if not await may_change_to(next, reason: gives_way) { return :called_off }
-  commit(next)
+  if not await commit_if_agreed(next, cause: :typing) { return :called_off }
   show_new_block(id)
   :added
 }
@@ -205,11 +196,10 @@ pub fn add_typed(id: Int, wanted: Problem) -> Outcome {
   var next = copy @doc
   place = next.worksheet.blocks.find_where(it => it.id == id) else return :called_off
   next.worksheet.add_typed(place, wanted, new_seed()) catch why {
-    return :refused(wording.refusal(why, wanted, next.worksheet.blocks[place].recipe))
+    return :refused(messages.refusal(why, wanted, next.worksheet.blocks[place].recipe))
   }
 
-  if not await may_change_to(next, reason: gives_way) { return :called_off }
-  commit(next)
+  if not await commit_if_agreed(next, cause: :typing) { return :called_off }
   show_on_paper(id)
   :added
 }
@@ -254,17 +244,22 @@ pub fn set_squares(squares: Squares) { propose(Document { ..@doc, squares }) }
 
 pub fn set_grid(shows_grid: Bool) { propose(Document { ..@doc, shows_grid }) }
 
+pub fn start_afresh() {
+  load(Document { worksheet: Worksheet() }, messages.started_afresh)
+}
+
+pub fn open(file: Document) { load(file, messages.opened) }
+
 // Puts another worksheet in this one's place, as a step that can be undone.
-pub action load(other: Document, news: Text) {
+action load(other: Document, news: Text) {
   skip if running
 
   var next = copy other
   next.worksheet.top_up(new_seed())
-  if not await may_change_to(next) { return }
-  commit(next)
+  if not await commit_if_agreed(next) { return }
   @chosen_letter = :a
   @open_block = none
-  toasts.show("{news} Undo brings back the last one.")
+  toasts.show(news)
 }
 
 // Puts a file's blocks after this worksheet's own, as one step that can be undone.
@@ -273,13 +268,10 @@ pub action add_blocks_of(file: Worksheet) {
 
   var next = copy @doc
   first = next.worksheet.add_blocks_of(file, new_seed()) catch why {
-    return toasts.show(wording.obstacle(why), kind: :error)
+    return toasts.show(messages.obstacle(why), kind: :error)
   }
 
-  left_out = file.locks_left_out_of(next.worksheet)
-  reason = wording.repeating(@doc.worksheet.locks_lost_in(next.worksheet), left_out)
-  if not await may_change_to(next, reason: reason, left_out: left_out) { return }
-  commit(next)
+  if not await commit_if_agreed(next, cause: :joining(file)) { return }
   show_new_block(first)
-  toasts.show(wording.added_blocks(file.blocks.size))
+  toasts.show(messages.added_blocks(file.blocks.size))
 }

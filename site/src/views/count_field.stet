@@ -1,6 +1,7 @@
 // A block's count of problems. It waits to be entered, since on the way to 15 it reads 1.
 import widgets/toasts
 import ../worksheet/block { Count }
+import ../worksheet/messages
 
 pub view CountField(count: Count, on.enter: Count) {
   // What's been typed in the count's place, and not yet entered.
@@ -11,7 +12,7 @@ pub view CountField(count: Count, on.enter: Count) {
     if text.trim().to_int() is some(number) and Count.of(number) is some(wanted) {
       on.enter(wanted)
     } else {
-      toasts.show("A block can have from 1 to {block.most_problems} problems.", kind: :error)
+      toasts.show(messages.not_a_count, kind: :error)
     }
   }
 

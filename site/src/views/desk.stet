@@ -2,6 +2,7 @@
 import icons { Icon }
 import widgets/tabs
 import ../editor
+import ../worksheet/messages
 import ./paper { Paper }
 import ./versions { Versions }
 
@@ -39,14 +40,8 @@ view DeskBar() {
 
 fn all_notices() -> List<Text> {
   var found = List<Text>()
-  if editor.is_unsaved {
-    found.push("Your changes couldn’t be saved on this device. Use “Save as a file” to keep them.")
-  }
-
-  if editor.is_unreadable {
-    found.push("Your saved worksheet couldn’t be read, so this is the sample.")
-  }
-
+  if editor.is_unsaved { found.push(messages.unsaved) }
+  if editor.is_unreadable { found.push(messages.unreadable_save) }
   for at, it in editor.doc.worksheet.blocks {
     for notice in editor.notices(it) { found.push("Block {at + 1}: {notice}") }
   }

@@ -5,12 +5,12 @@ import widgets/menus
 import widgets/toasts
 import ../editor
 import ../worksheet/document { Document }
-import ../worksheet/worksheet { Worksheet }
+import ../worksheet/messages
 
 pub view FileMenu() {
   <menus.Menu class="ghost">
     view label() { "File" }
-    <menus.MenuItem on.click={start_afresh()}>"New worksheet"</menus.MenuItem>
+    <menus.MenuItem on.click={editor.start_afresh()}>"New worksheet"</menus.MenuItem>
     <menus.MenuItem on.click={Window.click_match("#file-chooser", 0)}>
       "Open a file…"
     </menus.MenuItem>
@@ -19,20 +19,12 @@ pub view FileMenu() {
     </menus.MenuItem>
     <menus.MenuItem on.click={save_file()}>"Save as a file"</menus.MenuItem>
   </menus.Menu>
-  <Chooser
-    id="file-chooser"
-    label="Worksheet file"
-    on.read={editor.load(value, "The worksheet is open.")}
-  />
+  <Chooser id="file-chooser" label="Worksheet file" on.read={editor.open(value)}/>
   <Chooser
     id="blocks-chooser"
     label="File of blocks to add"
     on.read={editor.add_blocks_of(value.worksheet)}
   />
-}
-
-fn start_afresh() {
-  editor.load(Document { worksheet: Worksheet() }, "Here’s a blank worksheet.")
 }
 
 fn save_file() {
@@ -52,7 +44,7 @@ view Chooser(id: HtmlName, label: Str, on.read: Document) {
     if text is some(contents) and json.try_decode<Document>(contents) is some(found) {
       await on.read(found)
     } else {
-      toasts.show("That file isn’t a worksheet from this page, or it’s damaged.", kind: :error)
+      toasts.show(messages.damaged_file, kind: :error)
     }
   }
 

@@ -10,7 +10,7 @@ import ./block { Block, Count }
 import ./choices
 import ./overlap
 import ./sheet { Entry }
-import ./wording
+import ./messages
 import ./worksheet { Refusal, Worksheet }
 
 // These pools are small and overlap, so a typed problem has often been dealt already.
@@ -170,7 +170,7 @@ fn expect_sound(made: Worksheet) {
       pool = plain.problems_for(asked.recipe)
       expect pool.all(it => on_sheet.any(other => other.repeats(it)))
       has_all = pool.all(it => shown.any(other => other.repeats(it)))
-      notice = wording.shortage(asked, made, version) else panic("it's short")
+      notice = messages.shortage(asked, made, version) else panic("it's short")
       expect notice.starts_with("Found {shown.size} of")
       expect notice.ends_with("There are no more with these traits.") == has_all
     }

@@ -2,7 +2,7 @@ import ../arithmetic/addition
 import ../arithmetic/division
 import ../arithmetic/fractions
 import ../search/plain
-import ./wording
+import ./messages
 
 // These pools are small and overlap, so blocks often run short and compete.
 const recipes: List<Recipe> = [
@@ -60,7 +60,7 @@ test "a block never has too many, and is short only if its whole pool is on the 
 
         // Its notice blames other blocks only if they do have some.
         has_all = is_used_up(it, version.entries_of(it).map(entry => entry.problem))
-        notice = wording.shortage(it, worksheet, at) else panic("it's short")
+        notice = messages.shortage(it, worksheet, at) else panic("it's short")
         expect notice.ends_with(
           if has_all {
             "There are no more with these traits."
