@@ -3,7 +3,7 @@ import widgets/dialog
 import widgets/shortcuts
 import widgets/toasts
 import widgets/tooltips
-import ./editor
+import ./editor/history
 import ./views/block_list { BlockList }
 import ./views/desk { Desk }
 import ./views/page_settings { PageSettings }
@@ -14,7 +14,7 @@ import ./worksheet/worksheet { Worksheet }
 
 // No change loses a lock or a typed problem unless the teacher agrees, or it's the one that she's
 // unlocking or removing.
-claim before editor.commit(next, _) {
+claim before history.commit(next, _) {
   (Worksheet.locks_lost_in(_, next.worksheet) returned 0
       and Worksheet.typed_lost_in(_, next.worksheet) returned 0)
     or dialog.confirm returned true
@@ -36,8 +36,8 @@ const commands = [
 fn obey(shortcut: Shortcut) {
   if not Window.find("dialog[open], input.begun:focus", "class").is_empty() { return }
   match shortcut {
-    :undo => editor.undo_change()
-    :redo => editor.redo_change()
+    :undo => history.undo_change()
+    :redo => history.redo_change()
   }
 }
 

@@ -1,7 +1,7 @@
 // The settings inside an open block's card.
 import ../arithmetic/fractions { Operation }
 import ../arithmetic/problem { Recipe }
-import ../editor
+import ../editor/commands
 import ../search/pool { Pool }
 import ../worksheet/block { Block }
 import ../worksheet/choices { Choice }
@@ -14,18 +14,18 @@ pub view BlockEditor(asked: Block) {
   <div class="settings">
     <Traits
       recipe={asked.recipe}
-      on.choose={editor.update_block(Block { ..asked, recipe: value })}
+      on.choose={commands.update_block(Block { ..asked, recipe: value })}
     />
     <CountField
       count={asked.count}
-      on.enter={editor.update_block(Block { ..asked, count: value })}
+      on.enter={commands.update_block(Block { ..asked, count: value })}
     />
     <Segments label="Spare rows" hint="On top of the room that the steps need.">
       for spare_rows in 0..=block.most_spare_rows {
         <button
           aria-pressed={spare_rows == asked.spare_rows}
           aria-label="Spare rows: {spare_rows}"
-          on.click={editor.update_block(Block { ..asked, spare_rows })}
+          on.click={commands.update_block(Block { ..asked, spare_rows })}
         >
           "{spare_rows}"
         </button>
@@ -37,7 +37,7 @@ pub view BlockEditor(asked: Block) {
         value={asked.instruction}
         maxlength={block.longest_line}
         placeholder={wording.usual_instruction(asked.recipe)}
-        on.input={editor.set_instruction(asked, value)}
+        on.input={commands.set_instruction(asked, value)}
       />
     </label>
     <label>
@@ -45,7 +45,7 @@ pub view BlockEditor(asked: Block) {
         type="checkbox"
         role="switch"
         checked={asked.has_example}
-        on.change={editor.update_block(Block { ..asked, has_example: checked })}
+        on.change={commands.update_block(Block { ..asked, has_example: checked })}
       />
       "Work the first one as an example"
     </label>
@@ -61,7 +61,7 @@ view TypedProblems(asked: Block) {
         <button
           class="ghost small"
           aria-label="Remove {it.question()}"
-          on.click={editor.remove_typed(it)}
+          on.click={commands.remove_typed(it)}
         >
           "Remove"
         </button>

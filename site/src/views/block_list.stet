@@ -1,14 +1,17 @@
 // The worksheet's blocks in order, each on a card.
 import icons { Icon }
 import extra/sortable { Sortable }
-import ../editor
+import ../editor/commands
+import ../editor/current
+import ../editor/notices
+import ../editor/showing
 import ../worksheet/block { Block }
 import ../worksheet/presets
 import ../worksheet/wording
 import ./block_editor { BlockEditor }
 
 pub view BlockList() {
-  live blocks = editor.doc.worksheet.blocks
+  live blocks = current.doc.worksheet.blocks
 
   <section class="blocks" tabindex="-1">
     <h2>"On this worksheet"</h2>
@@ -21,7 +24,7 @@ pub view BlockList() {
       name={it => wording.summary(it.recipe)}
       label="Blocks"
       by_handle_only
-      on.move={editor.move_block(value.id, value.before)}
+      on.move={commands.move_block(value.id, value.before)}
     >
       view row(it) {
         <Card asked={it} number={1 + (@blocks.find(it) else 0)}/>
@@ -32,7 +35,7 @@ pub view BlockList() {
 
 view Card(asked: Block, number: Int) {
   kind = presets.kind_of(asked.recipe)
-  is_open = editor.open_block == asked.id
+  is_open = showing.open_block == asked.id
 
   <div id="block-{asked.id}" class="block {kind.name}" class.open={is_open}>
     <div class="block-head">
@@ -40,7 +43,7 @@ view Card(asked: Block, number: Int) {
         class="plain opener"
         aria-label="Block {number}: {kind.label}"
         aria-expanded={is_open}
-        on.click={editor.toggle_open(asked.id)}
+        on.click={showing.toggle_open(asked.id)}
       >
         <span class="sign">{kind.sign}</span>
         <span>
@@ -52,7 +55,7 @@ view Card(asked: Block, number: Int) {
         class="ghost icon small"
         aria-label="Reroll block {number}"
         data-tip="Reroll this block on this version"
-        on.click={editor.reroll(:block(editor.version, asked.id))}
+        on.click={commands.reroll(:block(showing.version, asked.id))}
       >
         <Icon name={icons.refresh_cw}/>
       </button>
@@ -60,12 +63,12 @@ view Card(asked: Block, number: Int) {
         class="ghost icon small"
         aria-label="Remove block {number}"
         data-tip="Remove this block"
-        on.click={editor.remove_block(asked.id)}
+        on.click={commands.remove_block(asked.id)}
       >
         <Icon name={icons.trash_2}/>
       </button>
     </div>
     if is_open { <BlockEditor asked={asked}/> }
-    for notice in editor.notices(asked) { <p class="alert warning">{notice}</p> }
+    for notice in notices.on_card(asked) { <p class="alert warning">{notice}</p> }
   </div>
 }

@@ -3,14 +3,15 @@ import browser
 import json
 import widgets/menus
 import widgets/toasts
-import ../editor
+import ../editor/commands
+import ../editor/current
 import ../worksheet/document { Document }
 import ../worksheet/messages
 
 pub view FileMenu() {
   <menus.Menu class="ghost">
     view label() { "File" }
-    <menus.MenuItem on.click={editor.start_afresh()}>"New worksheet"</menus.MenuItem>
+    <menus.MenuItem on.click={commands.start_afresh()}>"New worksheet"</menus.MenuItem>
     <menus.MenuItem on.click={Window.click_match("#file-chooser", 0)}>
       "Open a file…"
     </menus.MenuItem>
@@ -19,17 +20,17 @@ pub view FileMenu() {
     </menus.MenuItem>
     <menus.MenuItem on.click={save_file()}>"Save as a file"</menus.MenuItem>
   </menus.Menu>
-  <Chooser id="file-chooser" label="Worksheet file" on.read={editor.open(value)}/>
+  <Chooser id="file-chooser" label="Worksheet file" on.read={commands.open(value)}/>
   <Chooser
     id="blocks-chooser"
     label="File of blocks to add"
-    on.read={editor.add_blocks_of(value.worksheet)}
+    on.read={commands.add_blocks_of(value.worksheet)}
   />
 }
 
 fn save_file() {
-  name = if editor.doc.title.is_blank() { "Worksheet" } else { editor.doc.title.trim() }
-  Files.download(File([json.encode(editor.doc)], "{name}.json"))
+  name = if current.doc.title.is_blank() { "Worksheet" } else { current.doc.title.trim() }
+  Files.download(File([json.encode(current.doc)], "{name}.json"))
 }
 
 // A hidden field that reads the worksheet in a file, or says that it can't.

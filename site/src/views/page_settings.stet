@@ -1,4 +1,5 @@
-import ../editor
+import ../editor/commands
+import ../editor/current
 import ../paper/pages { Squares }
 import ../worksheet/block
 import ./segments { Segments }
@@ -9,14 +10,14 @@ pub view PageSettings() {
     <label class="setting">
       <span>"Title"</span>
       <input
-        value={editor.doc.title}
+        value={current.doc.title}
         maxlength={block.longest_line}
-        on.input={editor.set_title(value)}
+        on.input={commands.set_title(value)}
       />
     </label>
     <Segments label="Squares">
       for size in Squares.all {
-        <button aria-pressed={size == editor.doc.squares} on.click={editor.set_squares(size)}>
+        <button aria-pressed={size == current.doc.squares} on.click={commands.set_squares(size)}>
           {size.label}
         </button>
       }
@@ -25,8 +26,8 @@ pub view PageSettings() {
       <input
         type="checkbox"
         role="switch"
-        checked={editor.doc.shows_grid}
-        on.change={editor.set_grid(checked)}
+        checked={current.doc.shows_grid}
+        on.change={commands.set_grid(checked)}
       />
       "Draw the grid lines"
     </label>

@@ -2,14 +2,15 @@
 import icons { Icon }
 import extra/sortable/dragging
 import widgets/menus
-import ../editor
+import ../editor/commands
+import ../editor/current
 import ../worksheet/presets { Kind, Trouble }
 import ../worksheet/worksheet
 import ./landing
 import ./problem_field { ProblemField }
 
 pub view Palette() {
-  live is_full = editor.doc.worksheet.blocks.size == worksheet.most_blocks
+  live is_full = current.doc.worksheet.blocks.size == worksheet.most_blocks
 
   <section>
     <div class="heading">
@@ -44,8 +45,8 @@ view Tiles(is_full: Bool) {
   fn put_down() {
     kind = @held else return
     match landing.spot {
-      :before(id) => editor.add_block(kind.recipe(), before: id)
-      :last => editor.add_block(kind.recipe())
+      :before(id) => commands.add_block(kind.recipe(), before: id)
+      :last => commands.add_block(kind.recipe())
       :nowhere => {}
     }
 
@@ -75,7 +76,7 @@ view Tiles(is_full: Bool) {
         class="plain tile {kind.name}"
         aria-label="Add {kind.label.lower_ascii()}"
         disabled={is_full}
-        on.click={editor.add_block(kind.recipe())}
+        on.click={commands.add_block(kind.recipe())}
         on.pointerdown={if not is_full { @drag.begin(kind, event.handle) }}
       >
         <span class="sign">{kind.sign}</span>
@@ -102,7 +103,7 @@ view TroubleMenu(is_full: Bool) {
     }
     for trouble in Trouble.all {
       kind = presets.kind_of(trouble.recipe())
-      <menus.MenuItem aria-label={trouble.label} on.click={editor.add_block(trouble.recipe())}>
+      <menus.MenuItem aria-label={trouble.label} on.click={commands.add_block(trouble.recipe())}>
         <span class="trouble {kind.name}">
           <span class="sign">{kind.sign}</span>
           {trouble.label}

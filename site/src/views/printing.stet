@@ -1,7 +1,8 @@
 // What goes to the printer, and the button that sends it.
 import icons { Icon }
 import widgets/menus
-import ../editor
+import ../editor/current
+import ../editor/notices
 import ../paper/pages
 import ./paper { Paper }
 
@@ -11,16 +12,16 @@ var prints_keys = true
 // This is always drawn, though only paper shows it, so the browser's own Print works too. The keys
 // come last, so that none is handed out by mistake.
 pub view Printout() {
-  versions = editor.doc.worksheet.sheets.size
+  versions = current.doc.worksheet.sheets.size
 
   <div class="printout">
     if @prints_sheets {
       for version in 0..versions {
-        <Paper doc={editor.doc} version={version} is_key={false}/>
+        <Paper doc={current.doc} version={version} is_key={false}/>
       }
     }
     if @prints_keys {
-      for version in 0..versions { <Paper doc={editor.doc} version={version} is_key/> }
+      for version in 0..versions { <Paper doc={current.doc} version={version} is_key/> }
     }
   </div>
 }
@@ -29,7 +30,7 @@ pub view PrintButton() {
   <menus.Popover
     class="primary"
     popup_label="Printing"
-    disabled={editor.doc.worksheet.blocks.is_empty()}
+    disabled={current.doc.worksheet.blocks.is_empty()}
   >
     view label() { <Icon name={icons.printer}/>"Print" }
     <PrintOptions/>
@@ -37,8 +38,8 @@ pub view PrintButton() {
 }
 
 view PrintOptions() {
-  live made = editor.doc.worksheet
-  live in_a_set = @made.sheets.sum(it => pages.lay_out(@made.blocks, it, editor.doc.squares).size)
+  live made = current.doc.worksheet
+  live in_a_set = @made.sheets.sum(it => pages.lay_out(@made.blocks, it, current.doc.squares).size)
   live total = @in_a_set * [@prints_sheets, @prints_keys].count(is_wanted => is_wanted)
 
   fn print() {
@@ -59,7 +60,7 @@ view PrintOptions() {
     if @made.has_short_block() {
       <p class="alert warning">"A block has fewer problems than you asked for."</p>
     }
-    if editor.has_sharing { <p class="alert warning">"Some versions share problems."</p> }
+    if notices.has_sharing { <p class="alert warning">"Some versions share problems."</p> }
     <button class="primary" on.click={print()}>"Print {@total.with_noun("page", "pages")}"</button>
   </div>
 }

@@ -1,6 +1,6 @@
 // A field to type a problem in, which says why if that's refused.
 import ../arithmetic/typing
-import ../editor
+import ../editor/commands
 
 // The problem goes in the block that has this id, or with none it starts a block of its own.
 pub view ProblemField(label: Str, action_label: Str, block_id: Int? = none, hint: Str? = none) {
@@ -18,8 +18,8 @@ pub view ProblemField(label: Str, action_label: Str, block_id: Int? = none, hint
     @reason = none
     wanted = typing.parse(@text) catch mistake { return refuse(mistake.reason) }
     outcome = match block_id {
-      some(chosen) => await editor.add_typed(chosen, wanted)
-      none => await editor.add_block_like(wanted)
+      some(chosen) => await commands.add_typed(chosen, wanted)
+      none => await commands.add_block_like(wanted)
     }
 
     match outcome {

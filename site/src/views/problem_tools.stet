@@ -1,6 +1,7 @@
 // The buttons above a problem, which show only on the screen.
 import icons { Icon }
-import ../editor
+import ../editor/commands
+import ../editor/showing
 import ../paper/pages { Cell }
 
 pub view ProblemTools(cell: Cell) {
@@ -16,7 +17,7 @@ pub view ProblemTools(cell: Cell) {
       aria-label="Reroll problem {cell.number}"
       data-tip="Reroll this problem"
       disabled={entry.is_locked}
-      on.click={editor.reroll(:problem(editor.version, entry.block_id, entry.problem))}
+      on.click={commands.reroll(:problem(showing.version, entry.block_id, entry.problem))}
     >
       <Icon name={icons.refresh_cw}/>
     </button>
@@ -26,7 +27,7 @@ pub view ProblemTools(cell: Cell) {
       aria-label="Lock problem {cell.number}"
       aria-pressed={entry.is_locked}
       data-tip={if entry.is_locked { "Unlock" } else { "Lock, to keep it through rerolls" }}
-      on.click={editor.toggle_lock(entry.problem)}
+      on.click={commands.toggle_lock(entry.problem)}
     >
       <Icon name={if entry.is_locked { icons.lock } else { icons.lock_open }}/>
     </button>

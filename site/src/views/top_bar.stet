@@ -1,5 +1,5 @@
 import icons { Icon }
-import ../editor
+import ../editor/history
 import ./file_menu { FileMenu }
 import ./printing { PrintButton }
 
@@ -10,8 +10,8 @@ pub view TopBar() {
       class="ghost icon"
       aria-label="Undo"
       data-tip="Undo"
-      disabled={not editor.can_undo}
-      on.click={editor.undo_change()}
+      disabled={not history.can_undo}
+      on.click={history.undo_change()}
     >
       <Icon name={icons.undo_2}/>
     </button>
@@ -19,8 +19,8 @@ pub view TopBar() {
       class="ghost icon"
       aria-label="Redo"
       data-tip="Redo"
-      disabled={not editor.can_redo}
-      on.click={editor.redo_change()}
+      disabled={not history.can_redo}
+      on.click={history.redo_change()}
     >
       <Icon name={icons.redo_2}/>
     </button>

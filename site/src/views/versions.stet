@@ -1,14 +1,16 @@
 // A tab for each version, with buttons to add and remove one.
 import icons { Icon }
 import widgets/tabs
-import ../editor
+import ../editor/commands
+import ../editor/current
+import ../editor/showing
 import ../worksheet/wording
 import ../worksheet/worksheet
 
 pub view Versions() {
-  sheets = editor.doc.worksheet.sheets
-  showing = sheets[editor.version]
-  removal = "Remove {wording.version_name(showing)}"
+  sheets = current.doc.worksheet.sheets
+  shown = sheets[showing.version]
+  removal = "Remove {wording.version_name(shown)}"
 
   <div class="versions">
     <span class="muted">"Version"</span>
@@ -16,8 +18,8 @@ pub view Versions() {
       id="versions"
       aria-label="Versions"
       items={sheets.map(it => it.letter)}
-      selected={showing.letter}
-      on.select={editor.show_version(value)}
+      selected={shown.letter}
+      on.select={showing.show_version(value)}
     >
       view label(letter) { {letter.label} }
     </tabs.Tabs>
@@ -26,7 +28,7 @@ pub view Versions() {
       aria-label="Add a version"
       data-tip="Add a version, with the same blocks and other problems"
       disabled={sheets.size == worksheet.most_versions}
-      on.click={editor.add_version()}
+      on.click={commands.add_version()}
     >
       <Icon name={icons.plus}/>
     </button>
@@ -35,7 +37,7 @@ pub view Versions() {
       aria-label={removal}
       data-tip={removal}
       disabled={sheets.size == 1}
-      on.click={editor.remove_version()}
+      on.click={commands.remove_version()}
     >
       <Icon name={icons.minus}/>
     </button>
