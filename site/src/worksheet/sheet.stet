@@ -6,6 +6,9 @@ import ../arithmetic/problem_set { ProblemSet }
 import ../search/dealer { Dealer }
 import ./block { Block, are_apart, have_own_ids, is_typed, most_problems }
 
+part sheet/joining
+part sheet/reading
+
 pub data Entry is Json { block_id: Int, problem: Problem, is_locked: Bool = false }
 
 pub table Letter | label: Str {
@@ -30,53 +33,6 @@ pub type Sheet { pub readonly letter: Letter, pub readonly entries: List<Entry> 
   }
 
 pub fn Sheet.new(letter: Letter) -> Sheet { Sheet { letter, entries: [] } }
-
-// A sheet as a file or the browser holds it, which may break any rule.
-pub data SavedSheet is Json { letter: Letter? = none, entries: List<Entry> }
-
-// Earlier builds saved no letters, and named each sheet by its place.
-pub fn SavedSheet.letter_at(self, place: Int) -> Letter {
-  proved require 0 <= place < Letter.all.size
-
-  @letter else Letter.all[place]
-}
-
-// Whether no block has over 30 problems, each problem has its block's traits, and none repeats.
-pub spec fn SavedSheet.is_sound(self, blocks: [Block]) -> Bool {
-  (every block in blocks {
-    @entries.count(entry => entry.block_id == block.id) + block.typed.size <= most_problems
-  })
-    and (every entry in @entries {
-      not is_typed(blocks, entry.problem) and any block in blocks { entry.suits(block) }
-    })
-    and every later in 0..@entries.size {
-      every earlier in 0..later {
-        not @entries[earlier].problem.repeats(@entries[later].problem)
-      }
-    }
-}
-
-pub fn SavedSheet.checked(self, place: Int, blocks: [Block]) -> Sheet? {
-  proved require 0 <= place < Letter.all.size
-  claim (result is not none) == @is_sound(blocks)
-  claim if result is some(it) { it.letter == @letter_at(place) and it.entries == @entries }
-
-  for block in blocks {
-    dealt = @entries.count(entry => entry.block_id == block.id)
-    if dealt + block.typed.size > most_problems { return none }
-  }
-
-  // However long the file is, at most 30 problems a block get as far as being compared in pairs.
-  var found = Sheet(@letter_at(place))
-  for entry in @entries {
-    if not blocks.any(block => entry.suits(block)) { return none }
-    if is_typed(blocks, entry.problem) { return none }
-    if found.entries.any(earlier => earlier.problem.repeats(entry.problem)) { return none }
-    found.entries.push(entry)
-  }
-
-  found
-}
 
 pub fn Entry.suits(self, block: Block) -> Bool {
   @block_id == block.id and block.recipe.admits(@problem)
@@ -504,73 +460,4 @@ pub fn Sheet.without(self, unwanted: Problem) -> Sheet {
   claim every id: Int { result.count_in(id) <= @count_in(id) }
 
   Sheet { letter: @letter, entries: @entries.filter(entry => not entry.problem.repeats(unwanted)) }
-}
-
-// Whether the problem is locked on the sheet, either way round.
-pub fn Sheet.locks(self, sought: Problem) -> Bool {
-  @entries.any(entry => entry.is_locked and entry.problem.repeats(sought))
-}
-
-// Whether it has the `earlier` problems and locks in order, and each of the `blocks` has handed its
-// own to the one at the same place in `successors`.
-pub spec fn Sheet.is_renumbered(
-  self,
-  earlier: Sheet,
-  blocks: [Block],
-  successors: [Block],
-) -> Bool {
-  @entries.size == earlier.entries.size and every at, was in earlier.entries {
-    any place, block in blocks {
-      was.block_id == block.id and @entries[at] == Entry { ..was, block_id: successors[place].id }
-    }
-  }
-}
-
-pub fn Sheet.renumbered(self, blocks: [Block], successors: [Block]) -> Sheet {
-  proved require successors.size == blocks.size
-    and have_own_ids(blocks)
-    and have_own_ids(successors)
-  claim result.letter == @letter and result.is_renumbered(self, blocks, successors)
-  claim every place, block in blocks {
-    result.count_in(successors[place].id) == @count_in(block.id)
-  }
-
-  Sheet { letter: @letter, entries: @entries.map(entry => entry.renumbered(blocks, successors)) }
-}
-
-fn Entry.renumbered(self, blocks: [Block], successors: [Block]) -> Entry {
-  place = blocks.find_where(block => block.id == @block_id) else panic("every problem has a block")
-  Entry { ..self, block_id: successors[place].id }
-}
-
-// Whether it keeps the rules for a version of these blocks.
-pub spec fn Sheet.belongs_to(self, blocks: [Block]) -> Bool {
-  @follows(blocks) and @avoids_typed(blocks) and @is_within(blocks)
-}
-
-// This sheet's problems, and then the other's. A problem that's dealt gives way to one that's typed
-// in either's blocks, and of two that are dealt, this sheet's stays.
-pub fn Sheet.joined(self, blocks: [Block], other: Sheet, other_blocks: [Block]) -> Sheet {
-  proved require @belongs_to(blocks) and other.belongs_to(other_blocks)
-  proved require are_apart(other_blocks, blocks)
-    and blocks.size + other_blocks.size <= Size.max_items()
-  claim result.letter == @letter
-  claim result.belongs_to(blocks + other_blocks)
-  claim every it: Entry {
-    result.entries.has(it)
-      == ((@entries.has(it) and not is_typed(other_blocks, it.problem))
-        or (other.entries.has(it) and not is_typed(blocks, it.problem) and not @has(it.problem)))
-  }
-
-  kept = @entries.filter(entry => not is_typed(other_blocks, entry.problem))
-  brought = other.entries.filter(entry => {
-    not is_typed(blocks, entry.problem)
-      and not @entries.any(own => own.problem.repeats(entry.problem))
-  })
-
-  made = Sheet { letter: @letter, entries: kept + brought }
-  prove every id: Int { made.count_in(id) <= @count_in(id) + other.count_in(id) }
-  prove every it in blocks { other.count_in(it.id) == 0 }
-  prove every it in other_blocks { @count_in(it.id) == 0 }
-  made
 }
