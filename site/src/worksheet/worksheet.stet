@@ -6,9 +6,11 @@ import ../search/dealer { Dealer }
 import ./block { Block, Count, are_typed_soundly, is_typed }
 import ./sheet { Entry, Letter, SavedSheet, Sheet }
 
+part dealing
 part joining
 part reading
 part typed
+part unsharing
 
 pub const most_blocks = 12
 pub const most_versions = 6
@@ -80,277 +82,7 @@ pub fn Worksheet.version_near(self, letter: Letter) -> Int {
   @sheets.find_where(it => not it.letter.is_before(letter)) else (@sheets.size - 1)
 }
 
-// Whether every block that's short on a sheet has no problem left to take there.
-pub spec fn Worksheet.is_filled(self) -> Bool {
-  every version in @sheets { version.has_filled_all(@blocks) }
-}
-
-spec fn Worksheet.uses(self, sought: Problem) -> Bool {
-  is_typed(@blocks, sought) or any version in @sheets { version.has(sought) }
-}
-
-pub spec fn Worksheet.uses_elsewhere(self, version: Int, sought: Problem) -> Bool {
-  any other, it in @sheets { other != version and it.has(sought) }
-}
-
-spec fn Worksheet.has_used_up(self, asked: Block) -> Bool {
-  every it: Problem {
-    if asked.recipe.can_make(it) { @uses(it) }
-  }
-}
-
-// Whether no other version has this one's problem, or else its block has no unused one.
-spec fn Worksheet.is_fair(self, version: Int, entry: Entry) -> Bool {
-  not @uses_elsewhere(version, entry.problem)
-    or any it in @blocks { it.id == entry.block_id and @has_used_up(it) }
-}
-
-// Whether that's so of each problem that a version has now, and didn't have `earlier`.
-spec fn Worksheet.has_dealt_fairly(self, earlier: [Sheet]) -> Bool {
-  every version, now in @sheets {
-    every entry in now.entries {
-      (any was in earlier { was.letter == now.letter and was.entries.has(entry) })
-        or @is_fair(version, entry)
-    }
-  }
-}
-
-// What a reroll replaces.
-pub type Scope =
-  | everything
-  | block(version: Int, id: Int)
-  | problem(version: Int, id: Int, problem: Problem)
-
-fn Scope.covers(self, version: Int, block_id: Int) -> Bool {
-  match self {
-    :everything => true
-    :block(chosen, id) | :problem(chosen, id, _) => chosen == version and id == block_id
-  }
-}
-
-spec fn Scope.includes(self, version: Size, entry: Entry) -> Bool {
-  self == :everything
-    or self == :block(version, entry.block_id)
-    or self == :problem(version, entry.block_id, entry.problem)
-}
-
-pub fn Worksheet.reroll(edit self, scope: Scope, seed: Int) {
-  claim @is_filled()
-  claim @blocks == old @blocks and @keeps_letters(old @sheets)
-
-  // A locked problem survives every reroll, in its place and still locked.
-  claim every version, was in old @sheets {
-    every at, entry in was.entries {
-      if entry.is_locked { @sheets[version].entries.get(at) == entry }
-    }
-  }
-
-  // So does every problem that's outside its scope.
-  claim every version, was in old @sheets {
-    every at, entry in was.entries {
-      if not scope.includes(version, entry) { @sheets[version].entries.get(at) == entry }
-    }
-  }
-
-  // Unless it's of a single problem, it leaves nothing in its scope shared without need.
-  claim if scope is not :problem(_, _, _) {
-    @has_dealt_fairly(old @sheets) and every version, now in @sheets {
-      every entry in now.entries {
-        if scope.includes(version, entry) and not entry.is_locked { @is_fair(version, entry) }
-      }
-    }
-  }
-
-  // A reroll never costs a sheet any of its problems.
-  claim every version, was in old @sheets { @sheets[version].entries.size >= was.entries.size }
-
-  var source = @dealer(seed)
-  only = if scope is :problem(_, _, chosen) { some(chosen) } else { none }
-  for at, edit version in @sheets {
-    version.reroll(@blocks.filter(it => scope.covers(at, it.id)), only, @blocks, edit source)
-  }
-
-  // A single problem may stay shared, since a swap would only bring back the one that it replaced.
-  @finish_dealing(edit source, (version, id) => only is none and scope.covers(version, id))
-}
-
-fn Worksheet.dealer(self, seed: Int) -> Dealer {
-  Dealer(seed, problems_on(@sheets) + @typed_problems())
-}
-
 fn Worksheet.typed_problems(self) -> List<Problem> { @blocks.flat_map(it => it.typed) }
-
-fn problems_on(sheets: [Sheet]) -> List<Problem> {
-  claim every sought: Problem {
-    result.any(it => it.repeats(sought)) == any version in sheets { version.has(sought) }
-  }
-
-  sheets.flat_map(version => version.entries.map(entry => entry.problem))
-}
-
-// Deals the problems that blocks lack, and leaves the others as they are.
-pub fn Worksheet.top_up(edit self, seed: Int) {
-  claim @has_dealt_fairly(old @sheets)
-  claim @is_filled()
-  claim @blocks == old @blocks and @keeps_letters(old @sheets)
-  claim every version, was in old @sheets { @sheets[version].extends(was) }
-  claim every version, was in old @sheets {
-    if was.has_filled_all(@blocks) { @sheets[version] == was }
-  }
-
-  var source = @dealer(seed)
-  @finish_dealing(edit source, (_, _) => false)
-}
-
-// Every change that deals ends with this, since it may have let go of a problem that a short block
-// needs, or that can replace a shared one. `was_rerolled` takes a version and a block's id.
-fn Worksheet.finish_dealing(
-  edit self,
-  edit source: Dealer,
-  was_rerolled: pure fn(Int, Int) -> Bool,
-) {
-  claim @is_filled()
-  claim @blocks == old @blocks and @keeps_letters(old @sheets)
-  claim every version, was in old @sheets {
-    @sheets[version].entries.size >= was.entries.size and every at, entry in was.entries {
-      if entry.is_locked or not was_rerolled(version, entry.block_id) {
-        @sheets[version].entries[at] == entry
-      }
-    }
-  }
-
-  claim every version, was in old @sheets { @is_settled(version, was, was_rerolled) }
-
-  claim @leaves_finished_versions(old @sheets, was_rerolled)
-
-  old_sizes = @sheets.map(version => version.entries.size)
-  @fill_blocks(edit source)
-
-  // One pass is enough, because a swap shares nothing new and takes no problem out of use.
-  for version, old_size in old_sizes {
-    invariant every done in 0..version { @is_settled(done, (old @sheets)[done], was_rerolled) }
-    invariant every later in version..@sheets.size { @sheets[later].extends((old @sheets)[later]) }
-    invariant @leaves_finished_versions(old @sheets, was_rerolled)
-
-    dealt = @sheets[version].places_where((at, entry) => {
-      at >= old_size or (not entry.is_locked and was_rerolled(version, entry.block_id))
-    })
-
-    if not dealt.is_empty() { @unshare(version, dealt, edit source) }
-  }
-}
-
-// Whether each problem on a version is fair, unless it's one that the change left as it `was`.
-spec fn Worksheet.is_settled(
-  self,
-  version: Size,
-  was: Sheet,
-  was_rerolled: pure fn(Int, Int) -> Bool,
-) -> Bool {
-  version < @sheets.size and every at, entry in @sheets[version].entries {
-    is_kept = entry.is_locked or not was_rerolled(version, entry.block_id)
-    (is_kept and was.entries.get(at) == entry) or @is_fair(version, entry)
-  }
-}
-
-// Whether each version that lacked nothing, and wasn't rerolled, is just as it was `earlier`.
-spec fn Worksheet.leaves_finished_versions(
-  self,
-  earlier: [Sheet],
-  was_rerolled: pure fn(Int, Int) -> Bool,
-) -> Bool {
-  every version, was in earlier {
-    is_kept = every entry in was.entries { not was_rerolled(version, entry.block_id) }
-    if is_kept and was.has_filled_all(@blocks) { @sheets.get(version) == was }
-  }
-}
-
-fn Worksheet.fill_blocks(edit self, edit source: Dealer) {
-  claim @is_filled()
-  claim @blocks == old @blocks and @keeps_letters(old @sheets)
-  claim every version, was in old @sheets { @sheets[version].extends(was) }
-  claim every version, was in old @sheets {
-    if was.has_filled_all(@blocks) { @sheets[version] == was }
-  }
-
-  for edit version in @sheets { version.top_up(@blocks, edit source) }
-}
-
-fn Worksheet.unshare(edit self, version: Int, places: [Int], edit source: Dealer) {
-  proved require @is_filled()
-  claim @is_filled()
-  claim @blocks == old @blocks and @keeps_letters(old @sheets)
-  claim every other, was in old @sheets {
-    @sheets[other].entries.size >= was.entries.size and every at, entry in was.entries {
-      @sheets[other].entries[at] == entry or (other == version and places.has(at))
-    }
-  }
-
-  claim every other, was in old @sheets { other == version or @sheets[other] == was }
-  claim every at, entry in @sheets[version].entries {
-    if places.has(at) or at >= old @sheets[version].entries.size { @is_fair(version, entry) }
-  }
-
-  // What was fair on the other versions still is.
-  claim every other, was in old @sheets {
-    every entry in was.entries {
-      if other != version and old @is_fair(other, entry) { @is_fair(other, entry) }
-    }
-  }
-
-  elsewhere = @problems_elsewhere(version)
-  @sheets[version].unshare(places, elsewhere, @blocks, edit source)
-  spec swapped = @sheets[version]
-
-  // Sharing is better than a short block, so one may take what a swap gave up.
-  @sheets[version].top_up(@blocks, edit source)
-
-  // No problem has gone out of use, and none is newly shared.
-  prove every it: Problem {
-    if old @uses(it) { @uses(it) }
-  }
-
-  prove every it: Problem { @uses_elsewhere(version, it) == elsewhere.has(it) }
-  prove every it: Problem {
-    if elsewhere.has(it) and swapped.has(it) { old @sheets[version].has(it) }
-  }
-
-  prove every at in swapped.entries.size..@sheets[version].entries.size {
-    (old @sheets)[version].has(@sheets[version].entries[at].problem)
-  }
-
-  prove every it: Problem {
-    if elsewhere.has(it) and @sheets[version].has(it) { old @sheets[version].has(it) }
-  }
-
-  prove every it in @blocks {
-    if old @has_used_up(it) { @has_used_up(it) }
-  }
-
-  // A block that was short had used up its problems, so whatever it took is fair.
-  prove every it in @blocks {
-    if old @sheets[version].count_in(it.id) < it.to_deal() { old @has_used_up(it) }
-  }
-
-  prove every at in swapped.entries.size..@sheets[version].entries.size {
-    @is_fair(version, @sheets[version].entries[at])
-  }
-
-  // A problem that couldn't be swapped had no unused one to give way to.
-  prove every it: Problem {
-    if swapped.has(it) or elsewhere.has(it) { @uses(it) }
-  }
-
-  prove every at, entry in swapped.entries {
-    if places.has(at) { @is_fair(version, entry) }
-  }
-}
-
-fn Worksheet.problems_elsewhere(self, version: Int) -> ProblemSet {
-  claim every it: Problem { result.has(it) == @uses_elsewhere(version, it) }
-
-  ProblemSet(problems_on(@sheets[..version]) + problems_on(@sheets[version + 1..]))
-}
 
 pub fn Worksheet.toggle_lock(edit self, version: Int, chosen: Problem) {
   claim if old @is_filled() { @is_filled() }

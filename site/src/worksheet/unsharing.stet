@@ -1,0 +1,108 @@
+// Keeping a version from being dealt another's problem while an unused one would do.
+part of worksheet
+
+spec fn Worksheet.uses(self, sought: Problem) -> Bool {
+  is_typed(@blocks, sought) or any version in @sheets { version.has(sought) }
+}
+
+pub spec fn Worksheet.uses_elsewhere(self, version: Int, sought: Problem) -> Bool {
+  any other, it in @sheets { other != version and it.has(sought) }
+}
+
+spec fn Worksheet.has_used_up(self, asked: Block) -> Bool {
+  every it: Problem {
+    if asked.recipe.can_make(it) { @uses(it) }
+  }
+}
+
+// Whether no other version has this one's problem, or else its block has no unused one.
+spec fn Worksheet.is_fair(self, version: Int, entry: Entry) -> Bool {
+  not @uses_elsewhere(version, entry.problem)
+    or any it in @blocks { it.id == entry.block_id and @has_used_up(it) }
+}
+
+// Whether that's so of each problem that a version has now, and didn't have `earlier`.
+spec fn Worksheet.has_dealt_fairly(self, earlier: [Sheet]) -> Bool {
+  every version, now in @sheets {
+    every entry in now.entries {
+      (any was in earlier { was.letter == now.letter and was.entries.has(entry) })
+        or @is_fair(version, entry)
+    }
+  }
+}
+
+fn Worksheet.unshare(edit self, version: Int, places: [Int], edit source: Dealer) {
+  proved require @is_filled()
+  claim @is_filled()
+  claim @blocks == old @blocks and @keeps_letters(old @sheets)
+  claim every other, was in old @sheets {
+    @sheets[other].entries.size >= was.entries.size and every at, entry in was.entries {
+      @sheets[other].entries[at] == entry or (other == version and places.has(at))
+    }
+  }
+
+  claim every other, was in old @sheets { other == version or @sheets[other] == was }
+  claim every at, entry in @sheets[version].entries {
+    if places.has(at) or at >= old @sheets[version].entries.size { @is_fair(version, entry) }
+  }
+
+  // What was fair on the other versions still is.
+  claim every other, was in old @sheets {
+    every entry in was.entries {
+      if other != version and old @is_fair(other, entry) { @is_fair(other, entry) }
+    }
+  }
+
+  elsewhere = @problems_elsewhere(version)
+  @sheets[version].unshare(places, elsewhere, @blocks, edit source)
+  spec swapped = @sheets[version]
+
+  // Sharing is better than a short block, so one may take what a swap gave up.
+  @sheets[version].top_up(@blocks, edit source)
+
+  // No problem has gone out of use, and none is newly shared.
+  prove every it: Problem {
+    if old @uses(it) { @uses(it) }
+  }
+
+  prove every it: Problem { @uses_elsewhere(version, it) == elsewhere.has(it) }
+  prove every it: Problem {
+    if elsewhere.has(it) and swapped.has(it) { old @sheets[version].has(it) }
+  }
+
+  prove every at in swapped.entries.size..@sheets[version].entries.size {
+    (old @sheets)[version].has(@sheets[version].entries[at].problem)
+  }
+
+  prove every it: Problem {
+    if elsewhere.has(it) and @sheets[version].has(it) { old @sheets[version].has(it) }
+  }
+
+  prove every it in @blocks {
+    if old @has_used_up(it) { @has_used_up(it) }
+  }
+
+  // A block that was short had used up its problems, so whatever it took is fair.
+  prove every it in @blocks {
+    if old @sheets[version].count_in(it.id) < it.to_deal() { old @has_used_up(it) }
+  }
+
+  prove every at in swapped.entries.size..@sheets[version].entries.size {
+    @is_fair(version, @sheets[version].entries[at])
+  }
+
+  // A problem that couldn't be swapped had no unused one to give way to.
+  prove every it: Problem {
+    if swapped.has(it) or elsewhere.has(it) { @uses(it) }
+  }
+
+  prove every at, entry in swapped.entries {
+    if places.has(at) { @is_fair(version, entry) }
+  }
+}
+
+fn Worksheet.problems_elsewhere(self, version: Int) -> ProblemSet {
+  claim every it: Problem { result.has(it) == @uses_elsewhere(version, it) }
+
+  ProblemSet(problems_on(@sheets[..version]) + problems_on(@sheets[version + 1..]))
+}
