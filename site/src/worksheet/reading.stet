@@ -52,7 +52,7 @@ fn Saved.opened(self) -> Worksheet? {
 
   sheets = try @checked_sheets()
   blocks = @blocks.map(it => Block { ..it, count: count_for(it, sheets) })
-  trimmed = sheets.map(version => version.trimmed(blocks))
+  trimmed = sheets.map(version => version.with_all_blocks_trimmed(blocks))
   prove block.have_own_ids(blocks)
   prove every at, it in blocks { it.typed == @blocks[at].typed }
   prove every it: Problem {

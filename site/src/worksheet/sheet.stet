@@ -1,14 +1,16 @@
 // One version of a worksheet: the problems that one pupil is dealt. Typed problems are the same on
-// every version, so their blocks hold them.
+// every version, so their blocks hold them. The longer jobs are in sheet/.
 import json { Json }
 import ../arithmetic/problem { Problem }
 import ../arithmetic/problem_set { ProblemSet }
 import ../search/dealer { Dealer }
 import ./block { Block, are_apart, have_own_ids, is_typed, most_problems }
 
+part proofs/sheet
 part sheet/dealing
 part sheet/joining
 part sheet/reading
+part sheet/trimming
 part sheet/unsharing
 
 pub data Entry is Json { block_id: Int, problem: Problem, is_locked: Bool = false }
@@ -104,37 +106,6 @@ pub spec fn Sheet.extends(self, earlier: Sheet) -> Bool {
     and every at, entry in earlier.entries { @entries[at] == entry }
 }
 
-// Whether the block's locked problems that have its traits are all still there, and locked. If
-// there were more of those than its typed ones leave places for, then it's full of them.
-pub spec fn Sheet.keeps_locks(self, earlier: Sheet, block: Block) -> Bool {
-  if earlier.locked_for(block) > block.to_deal() { return @locked_for(block) >= block.to_deal() }
-  @has_locks_of(earlier, block)
-}
-
-pub spec fn Sheet.has_locks_of(self, earlier: Sheet, block: Block) -> Bool {
-  every entry in earlier.entries {
-    if entry.is_locked and entry.suits(block) { @entries.has(entry) }
-  }
-}
-
-pub proof fn counts_locks_in_place(earlier: Sheet, later: Sheet, block: Block) {
-  require later.entries.size >= earlier.entries.size
-  require every at, entry in earlier.entries {
-    if entry.is_locked { later.entries[at] == entry }
-  }
-
-  claim later.locked_for(block) >= earlier.locked_for(block)
-
-  prove every size in 0..=earlier.entries.size {
-    later.entries[..size].count(entry => entry.is_locked and entry.suits(block))
-      >= earlier.entries[..size].count(entry => entry.is_locked and entry.suits(block))
-  }
-}
-
-pub spec fn Sheet.keeps_other_blocks(self, earlier: Sheet, block_id: Int) -> Bool {
-  every entry in earlier.entries { entry.block_id == block_id or @entries.has(entry) }
-}
-
 pub fn Sheet.toggle_lock(edit self, chosen: Problem) {
   claim every id: Int { @count_in(id) == old @count_in(id) }
   claim every it: Problem { @has(it) == old @has(it) }
@@ -146,104 +117,6 @@ pub fn Sheet.toggle_lock(edit self, chosen: Problem) {
 
   at = @entries.find_where(entry => entry.problem == chosen) else return
   @entries[at].is_locked = not @entries[at].is_locked
-}
-
-proof fn counts_what_suits(entries: [Entry], block: Block) {
-  spec kept = entries.filter(entry => entry.block_id != block.id or entry.suits(block))
-  spec suitable = entries.count(entry => entry.suits(block))
-  claim kept.count(entry => entry.block_id == block.id) == suitable
-  claim suitable < entries.count(entry => entry.block_id == block.id) or kept == entries
-  claim kept.count(entry => entry.is_locked and entry.suits(block))
-    == entries.count(entry => entry.is_locked and entry.suits(block))
-}
-
-// Drops the problems that a block no longer wants. Of any surplus, the unlocked ones go first.
-pub fn Sheet.trim(edit self, block: Block) {
-  spec suitable = (old @entries).count(entry => entry.suits(block))
-  claim @count_in(block.id) == min(block.to_deal(), suitable) <= old @count_in(block.id)
-  claim if @count_in(block.id) == old @count_in(block.id) { self == old self }
-  claim every it: Block { @locked_for(it) <= old @locked_for(it) }
-  claim @keeps_locks(old self, block) and @keeps_other_blocks(old self, block.id)
-  claim every id: Int { id == block.id or @count_in(id) == old @count_in(id) }
-  claim every entry in @entries {
-    (old @entries).has(entry) and (entry.block_id != block.id or entry.suits(block))
-  }
-
-  proof counts_what_suits(@entries, block)
-  @entries.retain(entry => entry.block_id != block.id or entry.suits(block))
-  prove @count_in(block.id) == suitable
-  prove @locked_for(block) == old @locked_for(block)
-  prove suitable <= old @count_in(block.id)
-  while @shortfall(block) < 0 {
-    invariant min(block.to_deal(), suitable) <= @count_in(block.id) <= suitable
-    invariant if @count_in(block.id) == old @count_in(block.id) { self == old self }
-    invariant every entry in @entries { entry.block_id != block.id or entry.suits(block) }
-    invariant every it: Block { @locked_for(it) <= old @locked_for(it) }
-    invariant @keeps_locks(old self, block) and @keeps_other_blocks(old self, block.id)
-
-    last = @entries.find_last_where(entry => entry.block_id == block.id) else break
-    unlocked = @entries.find_last_where(entry => entry.block_id == block.id and not entry.is_locked)
-    prove if unlocked is none { @locked_for(block) == @count_in(block.id) }
-    _ = @entries.remove(unlocked else last)
-  }
-}
-
-// Leaves a changed block with only problems that suit it. New traits reroll it first.
-pub fn Sheet.adapt_to(
-  edit self,
-  block: Block,
-  has_new_traits: Bool,
-  blocks: [Block],
-  edit dealer: Dealer,
-) {
-  claim if old @avoids_typed(blocks) { @avoids_typed(blocks) }
-  claim @keeps_locks(old self, block) and @keeps_other_blocks(old self, block.id)
-  claim @count_in(block.id) <= block.to_deal()
-  claim every id: Int { id == block.id or @count_in(id) == old @count_in(id) }
-  claim every entry in @entries {
-    if entry.block_id == block.id { entry.suits(block) } else { (old @entries).has(entry) }
-  }
-
-  claim every entry in @entries {
-    (old @entries).has(entry)
-      or (has_new_traits and entry.block_id == block.id and not entry.is_locked)
-  }
-
-  if has_new_traits { @reroll([block], none, blocks, edit dealer) }
-  proof counts_locks_in_place(old self, self, block)
-  proof counts_locks_in_place(self, old self, block)
-  @trim(block)
-}
-
-pub fn Sheet.trimmed(self, blocks: [Block]) -> Sheet {
-  claim result.letter == @letter and result.is_within(blocks)
-  claim if have_own_ids(blocks) and @follows(blocks) and @is_within(blocks) { result == self }
-  claim every entry in result.entries { @entries.has(entry) }
-  claim every block in blocks {
-    if have_own_ids(blocks) and @locked_for(block) <= block.to_deal() {
-      result.has_locks_of(self, block)
-    }
-  }
-
-  var rest = self
-  for block in blocks {
-    invariant every it: Block { rest.locked_for(it) <= @locked_for(it) }
-
-    rest.trim(block)
-  }
-
-  rest
-}
-
-pub fn Sheet.trimmed_to(self, block: Block) -> Sheet {
-  claim result.letter == @letter and result.count_in(block.id) <= block.to_deal()
-  claim result.keeps_locks(self, block) and result.keeps_other_blocks(self, block.id)
-  claim every id: Int { result.count_in(id) <= @count_in(id) }
-  claim every entry in result.entries { @entries.has(entry) }
-
-  var rest = self
-  rest.trim(block)
-  rest
 }
 
 pub fn Sheet.remove_block(edit self, id: Int) {

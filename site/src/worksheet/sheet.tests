@@ -29,6 +29,6 @@ test "a shorter block keeps its locked problems before the others" {
   sheet.fill(carrying_facts(1, 5), [], edit source)
   sheet.toggle_lock(copy sheet.entries[4].problem)
   before = sheet.entries
-  sheet.trim(carrying_facts(1, 2))
+  sheet.trim_block(carrying_facts(1, 2))
   expect sheet.entries == [before[0], before[4]]
 }

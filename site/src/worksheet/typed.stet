@@ -54,7 +54,7 @@ pub fn Worksheet.add_typed(edit self, place: Int, wanted: Problem, seed: Int) {
   // The count goes up only if some version has no place to spare, and no unlocked problem.
   grown.count = Count.of(count_for(grown, rest)) else fail Refusal.block_is_full
   @blocks[place] = grown
-  @sheets = rest.map(version => version.trimmed_to(grown))
+  @sheets = rest.map(version => version.with_block_trimmed(grown))
 
   // Only this problem is newly typed, and the sheets have only lost what had to make way for it.
   prove @blocks == (old @blocks).with_item_at(place, Block {
@@ -141,3 +141,5 @@ pub fn Worksheet.typed_lost_in(self, next: Worksheet) -> Size {
   kept = next.typed_problems()
   @typed_problems().count(it => not kept.has(it))
 }
+
+fn Worksheet.typed_problems(self) -> List<Problem> { @blocks.flat_map(it => it.typed) }

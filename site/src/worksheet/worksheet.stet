@@ -1,4 +1,5 @@
-// A worksheet is a list of blocks, and a sheet of problems for each version.
+// A worksheet is a list of blocks, and a sheet of problems for each version. This file has its
+// rules, and the changes to its blocks. Each other job has a part.
 import json { Json }
 import ../arithmetic/problem { Problem, Recipe }
 import ../arithmetic/problem_set { ProblemSet }
@@ -8,9 +9,11 @@ import ./sheet { Entry, Letter, SavedSheet, Sheet }
 
 part dealing
 part joining
+part locks
 part reading
 part typed
 part unsharing
+part versions
 
 pub const most_blocks = 12
 pub const most_versions = 6
@@ -37,123 +40,7 @@ spec fn are_in_order(sheets: [Sheet]) -> Bool {
   }
 }
 
-// The block's count, or else the least that has places for its typed and locked problems.
-fn count_for(asked: Block, sheets: [Sheet]) -> Int {
-  claim result >= asked.count
-  claim every version in sheets { result >= asked.typed.size + version.locked_for(asked) }
-  claim result == asked.count
-    or any version in sheets { result == asked.typed.size + version.locked_for(asked) }
-
-  var count: Int = asked.count
-  for version in sheets {
-    count = max(count, asked.typed.size + version.locked_for(asked))
-  }
-
-  count
-}
-
 pub fn Worksheet.new() -> Worksheet { Worksheet { blocks: [], sheets: [Sheet(:a)] } }
-
-// Whether it has the same versions as `earlier`, whatever their problems.
-pub spec fn Worksheet.keeps_letters(self, earlier: [Sheet]) -> Bool {
-  @sheets.size == earlier.size and every at, was in earlier { @sheets[at].letter == was.letter }
-}
-
-// The letter that a new version would take.
-pub fn Worksheet.free_letter(self) -> Letter? {
-  claim (result is none) == (@sheets.size == most_versions)
-  claim if result is some(free) {
-    (every it in @sheets { it.letter != free }) and every other: Letter {
-      if other.is_before(free) {
-        any it in @sheets { it.letter == other }
-      }
-    }
-  }
-
-  Letter.all.first_where(letter => not @sheets.any(it => it.letter == letter))
-}
-
-// The version that has this letter, or else the next letter, or else the last.
-pub fn Worksheet.version_near(self, letter: Letter) -> Int {
-  claim 0 <= result < @sheets.size
-  claim every it in @sheets[..result] { it.letter.is_before(letter) }
-  claim result == @sheets.size - 1 or not @sheets[result].letter.is_before(letter)
-
-  @sheets.find_where(it => not it.letter.is_before(letter)) else (@sheets.size - 1)
-}
-
-fn Worksheet.typed_problems(self) -> List<Problem> { @blocks.flat_map(it => it.typed) }
-
-pub fn Worksheet.toggle_lock(edit self, version: Int, chosen: Problem) {
-  claim if old @is_filled() { @is_filled() }
-  claim @blocks == old @blocks and @keeps_letters(old @sheets)
-
-  // It changes that one lock, on that one version, and nothing else.
-  claim every other, was in old @sheets {
-    @sheets[other].entries.size == was.entries.size and every at, entry in was.entries {
-      is_chosen = other == version and entry.problem == chosen
-      @sheets[other].entries[at] == Entry { ..entry, is_locked: entry.is_locked != is_chosen }
-    }
-  }
-
-  @sheets[version].toggle_lock(chosen)
-}
-
-pub fn Worksheet.has_short_block(self) -> Bool {
-  claim result == any version in @sheets {
-    any it in @blocks { it.typed.size + version.count_in(it.id) < it.count }
-  }
-
-  @sheets.any(version => @blocks.any(it => version.shortfall(it) > 0))
-}
-
-// A problem is listed once for each version that has it locked.
-fn Worksheet.locked_problems(self) -> List<Problem> {
-  claim every it: Problem { result.count(other => other == it) == @locks_on(it) }
-
-  var found = List<Problem>()
-  for version in @sheets {
-    for entry in version.entries {
-      if entry.is_locked { found.push(entry.problem) }
-    }
-  }
-
-  found
-}
-
-spec fn Worksheet.locks_on(self, sought: Problem) -> Int {
-  @sheets.sum(
-    version => version.entries.count(entry => entry.is_locked and entry.problem == sought)
-  )
-}
-
-// How many of the locked problems wouldn't be locked in `next`. A lock on any version will do, as
-// when a file has the same problem locked under another letter.
-pub fn Worksheet.locks_lost_in(self, next: Worksheet) -> Size {
-  claim (result == 0) == every it: Problem { next.locks_on(it) >= @locks_on(it) }
-
-  var lost = @locked_problems()
-  kept = next.locked_problems()
-  for done, one in kept {
-    invariant every it: Problem {
-      lost.count(other => other == it)
-        == max(@locks_on(it) - kept[..done].count(other => other == it), 0)
-    }
-
-    if lost.find(one) is some(at) { _ = lost.remove(at) }
-  }
-
-  prove if lost.size > 0 { next.locks_on(lost[0]) < @locks_on(lost[0]) }
-  lost.size
-}
-
-fn free_id(blocks: [Block]) -> Int {
-  claim every it in blocks { it.id != result }
-
-  var id = 1
-  while blocks.any(it => it.id == id) { id += 1 }
-  id
-}
 
 // Returns the new block's id, or none if the worksheet is full.
 pub fn Worksheet.add_block(edit self, recipe: Recipe, count: Count, seed: Int) -> Int? {
@@ -247,38 +134,33 @@ pub fn Worksheet.move_block(edit self, id: Int, before: Int?) {
   prove every it: Problem { is_typed(@blocks, it) == is_typed(old @blocks, it) }
 }
 
-pub fn Worksheet.add_version(edit self, seed: Int) {
-  claim @has_dealt_fairly(old @sheets)
-  claim if old @is_filled() { @is_filled() }
-  claim @blocks == old @blocks and @sheets.size == min(old @sheets.size + 1, most_versions)
-  claim if old @free_letter() is some(free) {
-    any it in @sheets { it.letter == free }
+pub fn Worksheet.has_short_block(self) -> Bool {
+  claim result == any version in @sheets {
+    any it in @blocks { it.typed.size + version.count_in(it.id) < it.count }
   }
 
-  claim every was in old @sheets {
-    any it in @sheets { it.letter == was.letter and it.extends(was) }
-  }
-
-  // The other versions keep their letters, problems and locks, and gain none.
-  claim if old @is_filled() {
-    every was in old @sheets { @sheets.has(was) }
-  }
-
-  letter = @free_letter() else return
-
-  // Every earlier letter is taken, so its place in the alphabet is its place among the versions.
-  @sheets.insert(Int(letter), Sheet(letter))
-  @top_up(seed)
+  @sheets.any(version => @blocks.any(it => version.shortfall(it) > 0))
 }
 
-pub fn Worksheet.remove_version(edit self, version: Int) {
-  claim if old @is_filled() { @is_filled() }
-  claim @blocks == old @blocks
-  claim if old @sheets.size > 1 {
-    @sheets == (old @sheets)[..version] + (old @sheets)[version + 1..]
-  } else {
-    @sheets == old @sheets
+// The block's count, or else the least that has places for its typed and locked problems.
+fn count_for(asked: Block, sheets: [Sheet]) -> Int {
+  claim result >= asked.count
+  claim every version in sheets { result >= asked.typed.size + version.locked_for(asked) }
+  claim result == asked.count
+    or any version in sheets { result == asked.typed.size + version.locked_for(asked) }
+
+  var count: Int = asked.count
+  for version in sheets {
+    count = max(count, asked.typed.size + version.locked_for(asked))
   }
 
-  if @sheets.size > 1 { _ = @sheets.remove(version) }
+  count
+}
+
+fn free_id(blocks: [Block]) -> Int {
+  claim every it in blocks { it.id != result }
+
+  var id = 1
+  while blocks.any(it => it.id == id) { id += 1 }
+  id
 }
