@@ -17,10 +17,10 @@ test "after a reroll, each version's key draws every step of its own problems" {
   }
 
   saved = json.decode<Document>(tab.stored(:unsent, "worksheet") else panic("a reroll is saved"))
-  for version, letter in ["A", "B"] {
+  for sheet_index, letter in ["A", "B"] {
     tab.click(letter)
-    expect tab.count(css(".preview .cell")) == saved.worksheet.sheets[version].entries.size
-    for entry in saved.worksheet.sheets[version].entries {
+    expect tab.count(css(".preview .cell")) == saved.worksheet.sheets[sheet_index].entries.size
+    for entry in saved.worksheet.sheets[sheet_index].entries {
       figure = ".preview [aria-label='{entry.problem.question()}']"
       written = working.of(entry.problem)
       expect tab.count(css("{figure} > :not(.squares)")) == written.size

@@ -30,7 +30,7 @@ pub fn reroll(scope: Scope) {
 
 // This doesn't ask, since the only lock that it can lose is the one that she's pressing.
 pub fn toggle_lock(chosen: Problem) {
-  history.commit(changed(it => it.worksheet.toggle_lock(showing.version, chosen)))
+  history.commit(changed(it => it.worksheet.toggle_lock(showing.sheet_index, chosen)))
 }
 
 pub fn add_block(recipe: Recipe, before: Int? = none) {
@@ -91,11 +91,11 @@ pub fn update_block(asked: Block) {
 pub fn add_version() {
   letter = current.doc.worksheet.free_letter() else return
   propose(changed(it => it.worksheet.add_version(new_seed())))
-  showing.show_version(letter)
+  showing.show_letter(letter)
 }
 
 pub fn remove_version() {
-  propose(changed(it => it.worksheet.remove_version(showing.version)))
+  propose(changed(it => it.worksheet.remove_version(showing.sheet_index)))
 }
 
 pub fn set_title(title: Line) { propose(Document { ..current.doc, title }, field: :title) }

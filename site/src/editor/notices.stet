@@ -10,7 +10,7 @@ pub live has_sharing = not @overlaps.is_empty()
 
 pub fn on_card(asked: Block) -> List<Text> {
   var found = List<Text>()
-  if messages.shortage(asked, current.doc.worksheet, showing.version) is some(notice) {
+  if messages.shortage(asked, current.doc.worksheet, showing.sheet_index) is some(notice) {
     found.push(notice)
   }
 

@@ -5,11 +5,11 @@ import ./current
 
 // This outlasts its version, so a removal shows the next letter, and Undo goes back to this one.
 var chosen_letter = Letter.a
-pub live version = current.doc.worksheet.version_near(@chosen_letter)
+pub live sheet_index = current.doc.worksheet.sheet_index_near(@chosen_letter)
 pub var is_key = false
 pub var open_block: Int? = 1
 
-pub fn show_version(chosen: Letter) { @chosen_letter = chosen }
+pub fn show_letter(letter: Letter) { @chosen_letter = letter }
 
 pub fn show_key(is_shown: Bool) { @is_key = is_shown }
 

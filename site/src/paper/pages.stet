@@ -81,10 +81,10 @@ spec fn have_one_room_a_block(rows: [Row]) -> Bool {
   }
 }
 
-pub fn lay_out(blocks: [Block], version: Sheet, squares: Squares) -> List<List<Row>> {
+pub fn lay_out(blocks: [Block], sheet: Sheet, squares: Squares) -> List<List<Row>> {
   claim are_cells_for(
     cells_in(result.flat_map(page => page)),
-    blocks.flat_map(it => entries_for(version, it)),
+    blocks.flat_map(it => entries_for(sheet, it)),
     1,
   )
   claim every page in result {
@@ -103,8 +103,8 @@ pub fn lay_out(blocks: [Block], version: Sheet, squares: Squares) -> List<List<R
   claim break_only_when_full(result, squares.down)
 
   // No problem is left off the paper, or printed twice.
-  claim if have_own_ids(blocks) and version.follows(blocks) and version.avoids_typed(blocks) {
-    every entry in version.entries {
+  claim if have_own_ids(blocks) and sheet.follows(blocks) and sheet.avoids_typed(blocks) {
+    every entry in sheet.entries {
       cells_in(result.flat_map(page => page)).count(cell => cell.entry == entry) == 1
     }
   }
@@ -113,7 +113,7 @@ pub fn lay_out(blocks: [Block], version: Sheet, squares: Squares) -> List<List<R
   for done, it in blocks {
     invariant are_cells_for(
       cells_in(rows),
-      blocks[..done].flat_map(earlier => entries_for(version, earlier)),
+      blocks[..done].flat_map(earlier => entries_for(sheet, earlier)),
       1,
     )
     invariant every row in rows { row.height <= Squares.large.down }
@@ -124,24 +124,24 @@ pub fn lay_out(blocks: [Block], version: Sheet, squares: Squares) -> List<List<R
 
     first_number = 1 + rows.sum(row => row.cells.size)
     proof counts_by_rows(rows)
-    rows += rows_of(it, version.entries_of(it), first_number, squares.across)
+    rows += rows_of(it, sheet.entries_of(it), first_number, squares.across)
   }
 
-  prove every entry in version.entries {
-    if have_own_ids(blocks) and version.follows(blocks) and version.avoids_typed(blocks) {
+  prove every entry in sheet.entries {
+    if have_own_ids(blocks) and sheet.follows(blocks) and sheet.avoids_typed(blocks) {
       cells_in(rows).count(cell => cell.entry == entry) == 1
     }
   } by {
-    lists_once(blocks, version, entry)
-    counts_cells(cells_in(rows), blocks.flat_map(it => entries_for(version, it)), entry)
+    lists_once(blocks, sheet, entry)
+    counts_cells(cells_in(rows), blocks.flat_map(it => entries_for(sheet, it)), entry)
   }
 
   paginate(rows, squares.down)
 }
 
-spec fn entries_for(version: Sheet, asked: Block) -> [Entry] {
+spec fn entries_for(sheet: Sheet, asked: Block) -> [Entry] {
   asked.typed.map(problem => Entry { block_id: asked.id, problem })
-    + version.entries.filter(entry => entry.block_id == asked.id)
+    + sheet.entries.filter(entry => entry.block_id == asked.id)
 }
 
 // A block's problems all get the room that any of them needs, so its size gives no answer away.

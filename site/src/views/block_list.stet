@@ -55,7 +55,7 @@ view Card(asked: Block, number: Int) {
         class="ghost icon small"
         aria-label="Reroll block {number}"
         data-tip="Reroll this block on this version"
-        on.click={commands.reroll(:block(showing.version, asked.id))}
+        on.click={commands.reroll(:block(showing.sheet_index, asked.id))}
       >
         <Icon name={icons.refresh_cw}/>
       </button>

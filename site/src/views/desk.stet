@@ -15,7 +15,7 @@ pub view Desk() {
       <Notices/>
     </div>
     <tabs.Panel id="versions" class="preview">
-      <Paper doc={current.doc} version={showing.version} is_key={showing.is_key} has_tools/>
+      <Paper doc={current.doc} sheet_index={showing.sheet_index} is_key={showing.is_key} has_tools/>
     </tabs.Panel>
   </main>
 }

@@ -6,10 +6,10 @@ import ./figure { Figure }
 import ./landing
 import ./problem_tools { ProblemTools }
 
-pub view Paper(doc: Document, version: Int, is_key: Bool, has_tools: Bool = false) {
-  sheet = doc.worksheet.sheets.get(version) else return
+pub view Paper(doc: Document, sheet_index: Int, is_key: Bool, has_tools: Bool = false) {
+  sheet = doc.worksheet.sheets.get(sheet_index) else return
   laid_out = pages.lay_out(doc.worksheet.blocks, sheet, doc.squares)
-  name = wording.version_name(sheet)
+  name = wording.version_name(sheet.letter)
 
   for at, rows in laid_out key at {
     <article class="page" style.--across={doc.squares.across}>

@@ -12,16 +12,18 @@ var prints_keys = true
 // This is always drawn, though only paper shows it, so the browser's own Print works too. The keys
 // come last, so that none is handed out by mistake.
 pub view Printout() {
-  versions = current.doc.worksheet.sheets.size
+  sheet_count = current.doc.worksheet.sheets.size
 
   <div class="printout">
     if @prints_sheets {
-      for version in 0..versions {
-        <Paper doc={current.doc} version={version} is_key={false}/>
+      for sheet_index in 0..sheet_count {
+        <Paper doc={current.doc} sheet_index={sheet_index} is_key={false}/>
       }
     }
     if @prints_keys {
-      for version in 0..versions { <Paper doc={current.doc} version={version} is_key/> }
+      for sheet_index in 0..sheet_count {
+        <Paper doc={current.doc} sheet_index={sheet_index} is_key/>
+      }
     }
   </div>
 }

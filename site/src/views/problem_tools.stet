@@ -17,7 +17,7 @@ pub view ProblemTools(cell: Cell) {
       aria-label="Reroll problem {cell.number}"
       data-tip="Reroll this problem"
       disabled={entry.is_locked}
-      on.click={commands.reroll(:problem(showing.version, entry.block_id, entry.problem))}
+      on.click={commands.reroll(:problem(showing.sheet_index, entry.block_id, entry.problem))}
     >
       <Icon name={icons.refresh_cw}/>
     </button>

@@ -9,8 +9,8 @@ import ../worksheet/worksheet
 
 pub view Versions() {
   sheets = current.doc.worksheet.sheets
-  shown = sheets[showing.version]
-  removal = "Remove {wording.version_name(shown)}"
+  shown_letter = sheets[showing.sheet_index].letter
+  removal = "Remove {wording.version_name(shown_letter)}"
 
   <div class="versions">
     <span class="muted">"Version"</span>
@@ -18,8 +18,8 @@ pub view Versions() {
       id="versions"
       aria-label="Versions"
       items={sheets.map(it => it.letter)}
-      selected={shown.letter}
-      on.select={showing.show_version(value)}
+      selected={shown_letter}
+      on.select={showing.show_letter(value)}
     >
       view label(letter) { {letter.label} }
     </tabs.Tabs>

@@ -34,7 +34,7 @@ pub fn from_saved(text: Str) -> Document? {
     now == Document { ..was, worksheet: now.worksheet }
       and now.worksheet.blocks == was.worksheet.blocks
       and now.worksheet.keeps_letters(was.worksheet.sheets)
-      and every at, version in was.worksheet.sheets { now.worksheet.sheets[at].extends(version) }
+      and every at, sheet in was.worksheet.sheets { now.worksheet.sheets[at].extends(sheet) }
   }
 
   var found = try json.try_decode<Document>(text)

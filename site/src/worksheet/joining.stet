@@ -17,9 +17,9 @@ spec fn are_copies(blocks: [Block], earlier: [Block]) -> Bool {
 // Whether each version still has what it was dealt, locks and all, apart from what the file has
 // typed.
 spec fn Worksheet.keeps_own(self, earlier: Worksheet, file: Worksheet) -> Bool {
-  every version, was in earlier.sheets {
+  every sheet_index, was in earlier.sheets {
     every entry in was.entries {
-      is_typed(file.blocks, entry.problem) or @sheets[version].entries.has(entry)
+      is_typed(file.blocks, entry.problem) or @sheets[sheet_index].entries.has(entry)
     }
   }
 }
@@ -27,14 +27,14 @@ spec fn Worksheet.keeps_own(self, earlier: Worksheet, file: Worksheet) -> Bool {
 // Whether each version has the problems and locks of the file's version with its letter, in the
 // copies of their blocks, apart from any problem that it had already.
 spec fn Worksheet.has_brought(self, earlier: Worksheet, file: Worksheet) -> Bool {
-  every version, was in earlier.sheets {
+  every sheet_index, was in earlier.sheets {
     every offered in file.sheets {
       every entry in offered.entries {
         every at, it in file.blocks {
           if offered.letter == was.letter and entry.block_id == it.id {
             was.has(entry.problem)
               or is_typed(earlier.blocks, entry.problem)
-              or @sheets[version].entries.has(Entry {
+              or @sheets[sheet_index].entries.has(Entry {
                 ..entry,
                 block_id: @blocks[earlier.blocks.size + at].id,
               })
@@ -47,9 +47,9 @@ spec fn Worksheet.has_brought(self, earlier: Worksheet, file: Worksheet) -> Bool
 
 // Whether the version with this letter has the problem, locked or unlocked as it is in the entry.
 spec fn Worksheet.offers(self, letter: Letter, entry: Entry) -> Bool {
-  any version in @sheets {
-    version.letter == letter
-      and any it in version.entries { it == Entry { ..entry, block_id: it.block_id } }
+  any sheet in @sheets {
+    sheet.letter == letter
+      and any it in sheet.entries { it == Entry { ..entry, block_id: it.block_id } }
   }
 }
 
@@ -71,11 +71,11 @@ pub fn Worksheet.add_blocks_of(edit self, file: Worksheet, seed: Int) -> Int {
   claim if succeeds { @is_filled() }
 
   // Whatever else a version has was dealt to it, and isn't shared without need.
-  claim every version, now in @sheets {
+  claim every sheet_index, now in @sheets {
     every entry in now.entries {
-      (old @sheets)[version].entries.has(entry)
+      (old @sheets)[sheet_index].entries.has(entry)
         or file.offers(now.letter, entry)
-        or @is_fair(version, entry)
+        or @is_fair(sheet_index, entry)
     }
   }
 
@@ -85,11 +85,11 @@ pub fn Worksheet.add_blocks_of(edit self, file: Worksheet, seed: Int) -> Int {
 
   // The renumbered worksheet has just the file's problems, so what's true of it is true of the
   // file.
-  prove every version, offered in file.sheets {
+  prove every sheet_index, offered in file.sheets {
     every entry in offered.entries {
       every at, it in file.blocks {
         if entry.block_id == it.id {
-          added.sheets[version].entries.has(Entry { ..entry, block_id: added.blocks[at].id })
+          added.sheets[sheet_index].entries.has(Entry { ..entry, block_id: added.blocks[at].id })
         }
       }
     }
@@ -97,9 +97,9 @@ pub fn Worksheet.add_blocks_of(edit self, file: Worksheet, seed: Int) -> Int {
 
   prove @has_brought(old self, file)
 
-  prove every version, now in @sheets {
+  prove every sheet_index, now in @sheets {
     every entry in now.entries {
-      (old @sheets)[version].entries.has(entry) or file.offers(now.letter, entry)
+      (old @sheets)[sheet_index].entries.has(entry) or file.offers(now.letter, entry)
     }
   }
 
@@ -126,8 +126,8 @@ fn Worksheet.numbered_apart_from(self, others: [Block]) -> Worksheet {
   claim are_copies(result.blocks, @blocks) and block.are_apart(result.blocks, others)
   claim every it: Problem { is_typed(result.blocks, it) == is_typed(@blocks, it) }
   claim result.keeps_letters(@sheets)
-  claim every version, was in @sheets {
-    result.sheets[version].is_renumbered(was, @blocks, result.blocks)
+  claim every sheet_index, was in @sheets {
+    result.sheets[sheet_index].is_renumbered(was, @blocks, result.blocks)
   }
 
   var all: List<Block> = others
@@ -149,7 +149,7 @@ fn Worksheet.numbered_apart_from(self, others: [Block]) -> Worksheet {
     and block.are_apart(blocks, others)
     and block.have_own_ids(blocks)
   prove every it: Problem { is_typed(blocks, it) == is_typed(@blocks, it) }
-  sheets = @sheets.map(version => version.renumbered(@blocks, blocks))
+  sheets = @sheets.map(sheet => sheet.renumbered(@blocks, blocks))
   Worksheet { blocks, sheets }
 }
 
@@ -157,9 +157,9 @@ fn Worksheet.join(edit self, added: Worksheet) {
   proved require @can_take(added) and block.are_apart(added.blocks, @blocks)
   claim @blocks == old @blocks + added.blocks and @keeps_letters(old @sheets)
   claim @keeps_own(old self, added) and @has_brought(old self, added)
-  claim every version, now in @sheets {
+  claim every sheet_index, now in @sheets {
     every entry in now.entries {
-      (old @sheets)[version].entries.has(entry)
+      (old @sheets)[sheet_index].entries.has(entry)
         or any it in added.sheets { it.letter == now.letter and it.entries.has(entry) }
     }
   }
@@ -171,8 +171,7 @@ fn Worksheet.join(edit self, added: Worksheet) {
 
   prove block.have_own_ids(blocks)
   prove are_typed_soundly(blocks)
-  @sheets =
-    @sheets.map(version => version.joined(@blocks, added.sheet_for(version.letter), added.blocks))
+  @sheets = @sheets.map(sheet => sheet.joined(@blocks, added.sheet_for(sheet.letter), added.blocks))
   @blocks = blocks
 }
 
@@ -200,7 +199,7 @@ pub fn Worksheet.locks_left_out_of(self, next: Worksheet) -> Size {
     }
   }
 
-  next.sheets.sum(version => {
-    @sheet_for(version.letter).entries.count(it => it.is_locked and not version.locks(it.problem))
+  next.sheets.sum(sheet => {
+    @sheet_for(sheet.letter).entries.count(it => it.is_locked and not sheet.locks(it.problem))
   })
 }

@@ -55,9 +55,9 @@ fn build(plan: Plan, seed: Int) -> Worksheet {
   if plan.removed_block is some(at) { made.remove_block(at + 1, seed) }
   for _ in 0..plan.more_versions { made.add_version(seed) }
   if plan.removed_version is some(at) { made.remove_version(at % made.sheets.size) }
-  for version, was in copy made.sheets {
+  for sheet_index, was in copy made.sheets {
     for at, entry in was.entries {
-      if plan.locks[(at + version) % 5] { made.toggle_lock(version, entry.problem) }
+      if plan.locks[(at + sheet_index) % 5] { made.toggle_lock(sheet_index, entry.problem) }
     }
   }
 
@@ -69,13 +69,13 @@ fn is_among(problems: [Problem], sought: Problem) -> Bool { problems.any(it => i
 fn typed_on(made: Worksheet) -> List<Problem> { made.blocks.flat_map(it => it.typed) }
 
 fn dealt_on(sheets: [Sheet]) -> List<Problem> {
-  sheets.flat_map(version => version.entries.map(entry => entry.problem))
+  sheets.flat_map(sheet => sheet.entries.map(entry => entry.problem))
 }
 
 // The block starts with the problems that are `kept`. Any others are unlocked, and shared only if
 // none is unused, and it's short only if all that it could have are on the sheet.
-fn expect_block(after: Worksheet, version: Sheet, asked: Block, kept: [Entry]) {
-  dealt = version.dealt_to(asked)
+fn expect_block(after: Worksheet, sheet: Sheet, asked: Block, kept: [Entry]) {
+  dealt = sheet.dealt_to(asked)
   expect dealt[..kept.size].map(it => (it.problem, it.is_locked))
     == kept.map(it => (it.problem, it.is_locked))
 
@@ -86,8 +86,8 @@ fn expect_block(after: Worksheet, version: Sheet, asked: Block, kept: [Entry]) {
     expect used.count(it => it.repeats(entry.problem)) == 1 or pool.all(it => is_among(used, it))
   }
 
-  on_sheet = typed_on(after) + dealt_on([version])
-  expect version.shortfall(asked) == 0 or pool.all(it => is_among(on_sheet, it))
+  on_sheet = typed_on(after) + dealt_on([sheet])
+  expect sheet.shortfall(asked) == 0 or pool.all(it => is_among(on_sheet, it))
 }
 
 fn expect_to_add(before: Worksheet, file: Worksheet, seed: Int) {

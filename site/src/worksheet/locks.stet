@@ -1,25 +1,23 @@
 // Locking a problem, and finding the locks that a change would lose.
 part of worksheet
 
-pub fn Worksheet.toggle_lock(edit self, version: Int, chosen: Problem) {
+pub fn Worksheet.toggle_lock(edit self, sheet_index: Int, chosen: Problem) {
   claim if old @is_filled() { @is_filled() }
   claim @blocks == old @blocks and @keeps_letters(old @sheets)
 
   // It changes that one lock, on that one version, and nothing else.
-  claim every other, was in old @sheets {
-    @sheets[other].entries.size == was.entries.size and every at, entry in was.entries {
-      is_chosen = other == version and entry.problem == chosen
-      @sheets[other].entries[at] == Entry { ..entry, is_locked: entry.is_locked != is_chosen }
+  claim every other_index, was in old @sheets {
+    @sheets[other_index].entries.size == was.entries.size and every at, entry in was.entries {
+      is_chosen = other_index == sheet_index and entry.problem == chosen
+      @sheets[other_index].entries[at] == Entry { ..entry, is_locked: entry.is_locked != is_chosen }
     }
   }
 
-  @sheets[version].toggle_lock(chosen)
+  @sheets[sheet_index].toggle_lock(chosen)
 }
 
 spec fn Worksheet.locks_on(self, sought: Problem) -> Int {
-  @sheets.sum(
-    version => version.entries.count(entry => entry.is_locked and entry.problem == sought)
-  )
+  @sheets.sum(sheet => sheet.entries.count(entry => entry.is_locked and entry.problem == sought))
 }
 
 // How many of the locked problems wouldn't be locked in `next`. A lock on any version will do, as
@@ -47,8 +45,8 @@ fn Worksheet.locked_problems(self) -> List<Problem> {
   claim every it: Problem { result.count(other => other == it) == @locks_on(it) }
 
   var found = List<Problem>()
-  for version in @sheets {
-    for entry in version.entries {
+  for sheet in @sheets {
+    for entry in sheet.entries {
       if entry.is_locked { found.push(entry.problem) }
     }
   }

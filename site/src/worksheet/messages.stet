@@ -18,13 +18,14 @@ pub const started_afresh = "Here’s a blank worksheet. Undo brings back the las
 pub const opened = "The worksheet is open. Undo brings back the last one."
 
 // What a block says if it has fewer problems than it asks for, on any version.
-pub fn shortage(asked: Block, made: Worksheet, showing: Int) -> Text? {
+pub fn shortage(asked: Block, made: Worksheet, shown_index: Int) -> Text? {
   claim (result is not none)
     == any it in made.sheets { asked.typed.size + it.count_in(asked.id) < asked.count }
 
-  first_short = try made.sheets.find_where(it => it.shortfall(asked) > 0)
-  version = if made.sheets[showing].shortfall(asked) > 0 { showing } else { first_short }
-  found = made.sheets[version].entries_of(asked).size
+  first_short = try made.sheets.first_where(it => it.shortfall(asked) > 0)
+  is_shown = made.sheets[shown_index].shortfall(asked) > 0
+  short = if is_shown { made.sheets[shown_index] } else { first_short }
+  found = short.entries_of(asked).size
 
   // A typed problem may be one that's never made, and so isn't in the pool.
   variety = Pool(asked.recipe).variety() + asked.typed.count(it => not it.is_worth_asking())
@@ -36,7 +37,7 @@ pub fn shortage(asked: Block, made: Worksheet, showing: Int) -> Text? {
     "Other blocks have the rest of those with these traits."
   }
 
-  whose = if version == showing { "" } else { " for {wording.version_name(made.sheets[version])}" }
+  whose = if is_shown { "" } else { " for {wording.version_name(short.letter)}" }
   "Found {found} of {asked.count.with_noun("problem", "problems")}{whose}. {reason}"
 }
 

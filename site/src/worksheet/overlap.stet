@@ -9,35 +9,35 @@ import ./worksheet { Worksheet }
 // What one block shares, over all the versions.
 pub data Overlap { problems: List<Problem>, gives_answer_away: Bool }
 
-spec fn is_in_block(version: Sheet, asked: Block, sought: Problem) -> Bool {
-  any entry in version.entries { entry.block_id == asked.id and entry.problem.repeats(sought) }
+spec fn is_in_block(sheet: Sheet, asked: Block, sought: Problem) -> Bool {
+  any entry in sheet.entries { entry.block_id == asked.id and entry.problem.repeats(sought) }
 }
 
 // Whether the block has the problem on one version, and any block has it on another.
 spec fn shares(made: Worksheet, asked: Block, sought: Problem) -> Bool {
-  any version, it in made.sheets {
-    is_in_block(it, asked, sought) and made.uses_elsewhere(version, sought)
+  any sheet_index, it in made.sheets {
+    is_in_block(it, asked, sought) and made.uses_elsewhere(sheet_index, sought)
   }
 }
 
-spec fn is_example(version: Sheet, at: Int, asked: Block) -> Bool {
+spec fn is_example(sheet: Sheet, at: Int, asked: Block) -> Bool {
   asked.has_example
     and asked.typed.is_empty()
-    and version.entries.find_where(entry => entry.block_id == asked.id) == at
+    and sheet.entries.find_where(entry => entry.block_id == asked.id) == at
 }
 
 // Whether pupils have to work the problem out on this version.
-spec fn is_question(version: Sheet, blocks: [Block], sought: Problem) -> Bool {
-  any at, entry in version.entries {
-    entry.problem.repeats(sought) and every it in blocks { not is_example(version, at, it) }
+spec fn is_question(sheet: Sheet, blocks: [Block], sought: Problem) -> Bool {
+  any at, entry in sheet.entries {
+    entry.problem.repeats(sought) and every it in blocks { not is_example(sheet, at, it) }
   }
 }
 
 spec fn has_example_as_question(made: Worksheet, asked: Block) -> Bool {
-  any version, worked in made.sheets {
+  any sheet_index, worked in made.sheets {
     any at, entry in worked.entries {
-      is_example(worked, at, asked) and any other, it in made.sheets {
-        other != version and is_question(it, made.blocks, entry.problem)
+      is_example(worked, at, asked) and any other_index, it in made.sheets {
+        other_index != sheet_index and is_question(it, made.blocks, entry.problem)
       }
     }
   }
@@ -64,8 +64,8 @@ pub fn by_block(made: Worksheet) -> Map<Int, Overlap> {
   }
 
   // There's nothing to tell the teacher just when no pupil could copy from another version.
-  claim result.is_empty() == every version, it in made.sheets {
-    every entry in it.entries { not made.uses_elsewhere(version, entry.problem) }
+  claim result.is_empty() == every sheet_index, it in made.sheets {
+    every entry in it.entries { not made.uses_elsewhere(sheet_index, entry.problem) }
   }
 
   shared = on_several(made.sheets)
@@ -99,13 +99,12 @@ pub fn by_block(made: Worksheet) -> Map<Int, Overlap> {
 fn problems_among(wanted: ProblemSet, asked: Block, sheets: [Sheet]) -> List<Problem> {
   claim every sought: Problem {
     result.any(it => it.repeats(sought))
-      == (wanted.has(sought) and any version in sheets { is_in_block(version, asked, sought) })
+      == (wanted.has(sought) and any sheet in sheets { is_in_block(sheet, asked, sought) })
   }
 
-  all = sheets.flat_map(version => version.dealt_to(asked).map(entry => entry.problem))
+  all = sheets.flat_map(sheet => sheet.dealt_to(asked).map(entry => entry.problem))
   prove every sought: Problem {
-    all.any(it => it.repeats(sought))
-      == any version in sheets { is_in_block(version, asked, sought) }
+    all.any(it => it.repeats(sought)) == any sheet in sheets { is_in_block(sheet, asked, sought) }
   }
 
   all.filter(it => wanted.has(it))
@@ -121,7 +120,7 @@ fn on_several(sheets: [Sheet]) -> ProblemSet {
   claim every it: Problem { result.has(it) == is_on_several(sheets, it) }
 
   var seen = ProblemSet([]), again = ProblemSet([])
-  for done, version in sheets {
+  for done, sheet in sheets {
     invariant every it: Problem {
       seen.has(it) == any earlier in 0..done { sheets[earlier].has(it) }
     }
@@ -131,9 +130,9 @@ fn on_several(sheets: [Sheet]) -> ProblemSet {
 
     spec was_seen = seen
     spec was_again = again
-    for at, entry in version.entries {
+    for at, entry in sheet.entries {
       invariant every it: Problem {
-        is_here = any earlier in 0..at { version.entries[earlier].problem.repeats(it) }
+        is_here = any earlier in 0..at { sheet.entries[earlier].problem.repeats(it) }
         seen.has(it) == (was_seen.has(it) or is_here)
           and again.has(it) == (was_again.has(it) or (was_seen.has(it) and is_here))
       }
@@ -163,23 +162,23 @@ fn gives_away(made: Worksheet, asked: Block) -> Bool {
   proved require made.blocks.has(asked)
   claim result == has_example_as_question(made, asked)
 
-  examples = made.sheets.filter_map(version => example_of(version, asked))
-  examples.any(example => made.sheets.any(version => asks(version, made.blocks, example)))
+  examples = made.sheets.filter_map(sheet => example_of(sheet, asked))
+  examples.any(example => made.sheets.any(sheet => asks(sheet, made.blocks, example)))
 }
 
-fn example_of(version: Sheet, asked: Block) -> Problem? {
+fn example_of(sheet: Sheet, asked: Block) -> Problem? {
   claim every it: Problem {
     (result == it)
-      == any at, entry in version.entries { entry.problem == it and is_example(version, at, asked) }
+      == any at, entry in sheet.entries { entry.problem == it and is_example(sheet, at, asked) }
   }
 
   if not asked.has_example or not asked.typed.is_empty() { return none }
-  version.entries.first_where(entry => entry.block_id == asked.id)?.problem
+  sheet.entries.first_where(entry => entry.block_id == asked.id)?.problem
 }
 
-fn asks(version: Sheet, blocks: [Block], sought: Problem) -> Bool {
-  claim result == is_question(version, blocks, sought)
+fn asks(sheet: Sheet, blocks: [Block], sought: Problem) -> Bool {
+  claim result == is_question(sheet, blocks, sought)
 
-  found = version.entries.first_where(entry => entry.problem.repeats(sought)) else return false
-  not blocks.any(it => it.id == found.block_id and example_of(version, it) == found.problem)
+  found = sheet.entries.first_where(entry => entry.problem.repeats(sought)) else return false
+  not blocks.any(it => it.id == found.block_id and example_of(sheet, it) == found.problem)
 }

@@ -32,18 +32,21 @@ test "what a block shares is what a teacher would find by comparing the printed 
   for added in 1..versions { made.add_version(seed + added) }
 
   var printed = List<(Int, Cell, Text)>()
-  for version, it in made.sheets {
+  for sheet_index, it in made.sheets {
     for row in pages.lay_out(made.blocks, it, :small).flat_map(page => page) {
-      for cell in row.cells { printed.push((version, cell, words_of(cell))) }
+      for cell in row.cells { printed.push((sheet_index, cell, words_of(cell))) }
     }
   }
 
   found = by_block(made)
   for it in made.blocks {
     var shared = Set<Text>(), is_given_away = false
-    for (version, cell, words) in printed {
-      for (other, twin, twin_words) in printed {
-        if cell.entry.block_id != it.id or other == version or words != twin_words { continue }
+    for (sheet_index, cell, words) in printed {
+      for (other_index, twin, twin_words) in printed {
+        if cell.entry.block_id != it.id or other_index == sheet_index or words != twin_words {
+          continue
+        }
+
         shared.add(words)
         if cell.is_example and not twin.is_example { is_given_away = true }
       }

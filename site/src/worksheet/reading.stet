@@ -52,7 +52,7 @@ fn Saved.opened(self) -> Worksheet? {
 
   sheets = try @checked_sheets()
   blocks = @blocks.map(it => Block { ..it, count: count_for(it, sheets) })
-  trimmed = sheets.map(version => version.with_all_blocks_trimmed(blocks))
+  trimmed = sheets.map(sheet => sheet.with_all_blocks_trimmed(blocks))
   prove block.have_own_ids(blocks)
   prove every at, it in blocks { it.typed == @blocks[at].typed }
   prove every it: Problem {
@@ -92,7 +92,7 @@ fn Saved.checked_sheets(self) -> List<Sheet>? {
   claim if result is some(found) { are_in_order(found) }
 
   var sheets = List<Sheet>()
-  for at, version in @sheets {
+  for at, sheet in @sheets {
     invariant sheets.size == at and every done, it in sheets {
       it.letter == @sheets[done].letter_at(done) and it.entries == @sheets[done].entries
     }
@@ -101,7 +101,7 @@ fn Saved.checked_sheets(self) -> List<Sheet>? {
       every earlier in 0..later { sheets[earlier].letter != sheets[later].letter }
     }
 
-    next = try version.checked(at, @blocks)
+    next = try sheet.checked(at, @blocks)
     if sheets.any(it => it.letter == next.letter) { return none }
     sheets.push(next)
   }
@@ -112,17 +112,17 @@ fn Saved.checked_sheets(self) -> List<Sheet>? {
 }
 
 spec fn Saved.is_sound(self) -> Bool {
-  are_typed_soundly(@blocks) and every later, version in @sheets {
-    version.is_sound(@blocks) and every earlier in 0..later {
-      @sheets[earlier].letter_at(earlier) != version.letter_at(later)
+  are_typed_soundly(@blocks) and every later, sheet in @sheets {
+    sheet.is_sound(@blocks) and every earlier in 0..later {
+      @sheets[earlier].letter_at(earlier) != sheet.letter_at(later)
     }
   }
 }
 
 spec fn Saved.has_surplus(self) -> Bool {
-  any version in @sheets {
+  any sheet in @sheets {
     any it in @blocks {
-      version.entries.count(entry => entry.block_id == it.id) + it.typed.size > it.count
+      sheet.entries.count(entry => entry.block_id == it.id) + it.typed.size > it.count
     }
   }
 }

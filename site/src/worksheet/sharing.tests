@@ -23,7 +23,7 @@ fn one_block(recipe: Recipe, count: Count, versions: Int, seed: Int) -> Workshee
 }
 
 fn in_use(made: Worksheet) -> List<Problem> {
-  made.sheets.flat_map(version => version.entries.map(entry => entry.problem))
+  made.sheets.flat_map(sheet => sheet.entries.map(entry => entry.problem))
 }
 
 fn count_different(made: Worksheet) -> Int {
@@ -96,9 +96,9 @@ test "a block with problems to spare shares none with a block that has run out" 
   var made = one_block(any_facts, 3, 3, seed)
   _ = made.add_block(carrying_facts, 6, seed)
   made.reroll(:everything, seed)
-  for version in made.sheets {
-    expect version.entries.size == 9
-    for entry in version.entries_of(made.blocks[0]) {
+  for sheet in made.sheets {
+    expect sheet.entries.size == 9
+    for entry in sheet.entries_of(made.blocks[0]) {
       expect in_use(made).count(it => it.repeats(entry.problem)) == 1
     }
   }

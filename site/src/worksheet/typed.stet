@@ -6,11 +6,11 @@ pub type Refusal = already_typed(place: Int) | lacks_traits | block_is_full | to
 // Whether each version still has what it was dealt, locks and all, apart from any copy of the
 // problem that's now typed, and the unlocked problems of the block that it's typed in.
 spec fn Worksheet.has_only_made_way(self, earlier: [Sheet], id: Int, wanted: Problem) -> Bool {
-  @keeps_letters(earlier) and every version, was in earlier {
+  @keeps_letters(earlier) and every sheet_index, was in earlier {
     every entry in was.entries {
       entry.problem.repeats(wanted)
         or (entry.block_id == id and not entry.is_locked)
-        or @sheets[version].entries.has(entry)
+        or @sheets[sheet_index].entries.has(entry)
     }
   }
 }
@@ -48,13 +48,13 @@ pub fn Worksheet.add_typed(edit self, place: Int, wanted: Problem, seed: Int) {
   var grown = copy @blocks[place]
   if not grown.recipe.admits(wanted) { fail Refusal.lacks_traits }
   grown.typed.push(wanted)
-  rest = @sheets.map(version => version.without(wanted))
-  prove every version in rest { version.locked_for(grown) <= was.to_deal() }
+  rest = @sheets.map(sheet => sheet.without(wanted))
+  prove every sheet in rest { sheet.locked_for(grown) <= was.to_deal() }
 
   // The count goes up only if some version has no place to spare, and no unlocked problem.
   grown.count = Count.of(count_for(grown, rest)) else fail Refusal.block_is_full
   @blocks[place] = grown
-  @sheets = rest.map(version => version.with_block_trimmed(grown))
+  @sheets = rest.map(sheet => sheet.with_block_trimmed(grown))
 
   // Only this problem is newly typed, and the sheets have only lost what had to make way for it.
   prove @blocks == (old @blocks).with_item_at(place, Block {
@@ -67,9 +67,9 @@ pub fn Worksheet.add_typed(edit self, place: Int, wanted: Problem, seed: Int) {
     is_typed(@blocks, it) == (is_typed(old @blocks, it) or wanted.repeats(it))
   }
 
-  prove every version, now in @sheets {
+  prove every sheet_index, now in @sheets {
     every entry in now.entries {
-      (old @sheets)[version].entries.has(entry) and not entry.problem.repeats(wanted)
+      (old @sheets)[sheet_index].entries.has(entry) and not entry.problem.repeats(wanted)
     }
   }
 
@@ -98,9 +98,9 @@ pub fn Worksheet.add_block_with(
   @check_untyped(wanted)
   if @blocks.size == most_blocks { fail Refusal.too_many_blocks }
   id = free_id(@blocks)
-  prove every version in @sheets { version.count_in(id) == 0 }
-  @sheets = @sheets.map(version => version.without(wanted))
-  prove every version in @sheets { version.count_in(id) == 0 and version.is_within(@blocks) }
+  prove every sheet in @sheets { sheet.count_in(id) == 0 }
+  @sheets = @sheets.map(sheet => sheet.without(wanted))
+  prove every sheet in @sheets { sheet.count_in(id) == 0 and sheet.is_within(@blocks) }
 
   // It's last, so a block that gave up a copy is dealt another before this one takes any.
   @blocks.push(Block { id, recipe, count, typed: [wanted] })
@@ -111,7 +111,7 @@ pub fn Worksheet.add_block_with(
 pub fn Worksheet.remove_typed(edit self, unwanted: Problem, seed: Int) {
   claim @blocks == (old @blocks).map(it => it.without_typed(unwanted))
   claim @keeps_letters(old @sheets)
-  claim every version, was in old @sheets { @sheets[version].extends(was) }
+  claim every sheet_index, was in old @sheets { @sheets[sheet_index].extends(was) }
   claim @is_filled() and @has_dealt_fairly(old @sheets)
 
   // This dealer has seen the problem, so it prefers any other.

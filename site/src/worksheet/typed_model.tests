@@ -32,20 +32,20 @@ type Change =
   | start_with(which: Which, count: Count)
   | remove_typed(which: Which)
   | update(place: Pick, recipe: Pick, count: Few)
-  | lock(version: Pick, place: Pick)
+  | lock(sheet_index: Pick, place: Pick)
   | reroll
   | add_version
 
 // Each version's problems in a block, as they're printed.
 fn printed(made: Worksheet, id: Int) -> List<List<Entry>> {
-  made.sheets.map(version => {
-    rows = pages.lay_out(made.blocks, version, :small).flat_map(page => page)
+  made.sheets.map(sheet => {
+    rows = pages.lay_out(made.blocks, sheet, :small).flat_map(page => page)
     rows.filter(row => row.block.id == id).flat_map(row => row.cells.map(cell => cell.entry))
   })
 }
 
 fn expect_to_start_with(now: [List<Entry>], kept: [List<Entry>]) {
-  for version, entries in kept { expect now[version][..entries.size] == entries }
+  for sheet_index, entries in kept { expect now[sheet_index][..entries.size] == entries }
 }
 
 fn type_in(edit made: Worksheet, place: Int, wanted: Problem, seed: Int) {
@@ -91,8 +91,8 @@ fn expect_only_copies_to_go(before: Worksheet, after: Worksheet, wanted: Problem
     expect_to_start_with(printed(after, it.id), kept)
   }
 
-  locked_copies = before.sheets.count(version => {
-    version.entries.any(it => it.is_locked and it.problem.repeats(wanted))
+  locked_copies = before.sheets.count(sheet => {
+    sheet.entries.any(it => it.is_locked and it.problem.repeats(wanted))
   })
 
   expect (before.locks_lost_in(after), before.typed_lost_in(after)) == (locked_copies, 0)
@@ -144,9 +144,9 @@ fn apply(edit made: Worksheet, change: Change, seed: Int) {
       }
     }
     :update(place, pick, count) => update(edit made, place, recipes[pick], count, seed)
-    :lock(version, place) => for it in before.sheets[version % before.sheets.size].entries {
+    :lock(sheet_index, place) => for it in before.sheets[sheet_index % before.sheets.size].entries {
       if it.block_id == before.blocks[place].id {
-        made.toggle_lock(version % before.sheets.size, it.problem)
+        made.toggle_lock(sheet_index % before.sheets.size, it.problem)
       }
     }
     :reroll => made.reroll(:everything, seed)
@@ -158,11 +158,11 @@ fn apply(edit made: Worksheet, change: Change, seed: Int) {
 
 fn expect_sound(made: Worksheet) {
   by_block = made.blocks.map(it => printed(made, it.id))
-  for version in 0..made.sheets.size {
-    on_sheet = by_block.flat_map(all => all[version].map(it => it.problem))
+  for sheet_index in 0..made.sheets.size {
+    on_sheet = by_block.flat_map(all => all[sheet_index].map(it => it.problem))
     for it in on_sheet { expect on_sheet.count(other => other.repeats(it)) == 1 }
     for place, asked in made.blocks {
-      shown = by_block[place][version].map(it => it.problem)
+      shown = by_block[place][sheet_index].map(it => it.problem)
       expect shown[..asked.typed.size] == asked.typed and shown.size <= asked.count
       expect shown.all(it => asked.recipe.admits(it))
       if shown.size == asked.count { continue }
@@ -170,7 +170,7 @@ fn expect_sound(made: Worksheet) {
       pool = plain.problems_for(asked.recipe)
       expect pool.all(it => on_sheet.any(other => other.repeats(it)))
       has_all = pool.all(it => shown.any(other => other.repeats(it)))
-      notice = messages.shortage(asked, made, version) else panic("it's short")
+      notice = messages.shortage(asked, made, sheet_index) else panic("it's short")
       expect notice.starts_with("Found {shown.size} of")
       expect notice.ends_with("There are no more with these traits.") == has_all
     }

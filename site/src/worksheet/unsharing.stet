@@ -2,11 +2,11 @@
 part of worksheet
 
 spec fn Worksheet.uses(self, sought: Problem) -> Bool {
-  is_typed(@blocks, sought) or any version in @sheets { version.has(sought) }
+  is_typed(@blocks, sought) or any sheet in @sheets { sheet.has(sought) }
 }
 
-pub spec fn Worksheet.uses_elsewhere(self, version: Int, sought: Problem) -> Bool {
-  any other, it in @sheets { other != version and it.has(sought) }
+pub spec fn Worksheet.uses_elsewhere(self, sheet_index: Int, sought: Problem) -> Bool {
+  any other_index, it in @sheets { other_index != sheet_index and it.has(sought) }
 }
 
 spec fn Worksheet.has_used_up(self, asked: Block) -> Bool {
@@ -16,66 +16,73 @@ spec fn Worksheet.has_used_up(self, asked: Block) -> Bool {
 }
 
 // Whether no other version has this one's problem, or else its block has no unused one.
-spec fn Worksheet.is_fair(self, version: Int, entry: Entry) -> Bool {
-  not @uses_elsewhere(version, entry.problem)
+spec fn Worksheet.is_fair(self, sheet_index: Int, entry: Entry) -> Bool {
+  not @uses_elsewhere(sheet_index, entry.problem)
     or any it in @blocks { it.id == entry.block_id and @has_used_up(it) }
 }
 
 // Whether that's so of each problem that a version has now, and didn't have `earlier`.
 spec fn Worksheet.has_dealt_fairly(self, earlier: [Sheet]) -> Bool {
-  every version, now in @sheets {
+  every sheet_index, now in @sheets {
     every entry in now.entries {
       (any was in earlier { was.letter == now.letter and was.entries.has(entry) })
-        or @is_fair(version, entry)
+        or @is_fair(sheet_index, entry)
     }
   }
 }
 
-fn Worksheet.unshare(edit self, version: Int, places: [Int], edit source: Dealer) {
+fn Worksheet.unshare(edit self, sheet_index: Int, places: [Int], edit source: Dealer) {
   proved require @is_filled()
   claim @is_filled()
   claim @blocks == old @blocks and @keeps_letters(old @sheets)
-  claim every other, was in old @sheets {
-    @sheets[other].entries.size >= was.entries.size and every at, entry in was.entries {
-      @sheets[other].entries[at] == entry or (other == version and places.has(at))
+  claim every other_index, was in old @sheets {
+    @sheets[other_index].entries.size >= was.entries.size and every at, entry in was.entries {
+      @sheets[other_index].entries[at] == entry or (other_index == sheet_index and places.has(at))
     }
   }
 
-  claim every other, was in old @sheets { other == version or @sheets[other] == was }
-  claim every at, entry in @sheets[version].entries {
-    if places.has(at) or at >= old @sheets[version].entries.size { @is_fair(version, entry) }
+  claim every other_index, was in old @sheets {
+    other_index == sheet_index or @sheets[other_index] == was
+  }
+
+  claim every at, entry in @sheets[sheet_index].entries {
+    if places.has(at) or at >= old @sheets[sheet_index].entries.size {
+      @is_fair(sheet_index, entry)
+    }
   }
 
   // What was fair on the other versions still is.
-  claim every other, was in old @sheets {
+  claim every other_index, was in old @sheets {
     every entry in was.entries {
-      if other != version and old @is_fair(other, entry) { @is_fair(other, entry) }
+      if other_index != sheet_index and old @is_fair(other_index, entry) {
+        @is_fair(other_index, entry)
+      }
     }
   }
 
-  elsewhere = @problems_elsewhere(version)
-  @sheets[version].unshare(places, elsewhere, @blocks, edit source)
-  spec swapped = @sheets[version]
+  elsewhere = @problems_elsewhere(sheet_index)
+  @sheets[sheet_index].unshare(places, elsewhere, @blocks, edit source)
+  spec swapped = @sheets[sheet_index]
 
   // Sharing is better than a short block, so one may take what a swap gave up.
-  @sheets[version].top_up(@blocks, edit source)
+  @sheets[sheet_index].top_up(@blocks, edit source)
 
   // No problem has gone out of use, and none is newly shared.
   prove every it: Problem {
     if old @uses(it) { @uses(it) }
   }
 
-  prove every it: Problem { @uses_elsewhere(version, it) == elsewhere.has(it) }
+  prove every it: Problem { @uses_elsewhere(sheet_index, it) == elsewhere.has(it) }
   prove every it: Problem {
-    if elsewhere.has(it) and swapped.has(it) { old @sheets[version].has(it) }
+    if elsewhere.has(it) and swapped.has(it) { old @sheets[sheet_index].has(it) }
   }
 
-  prove every at in swapped.entries.size..@sheets[version].entries.size {
-    (old @sheets)[version].has(@sheets[version].entries[at].problem)
+  prove every at in swapped.entries.size..@sheets[sheet_index].entries.size {
+    (old @sheets)[sheet_index].has(@sheets[sheet_index].entries[at].problem)
   }
 
   prove every it: Problem {
-    if elsewhere.has(it) and @sheets[version].has(it) { old @sheets[version].has(it) }
+    if elsewhere.has(it) and @sheets[sheet_index].has(it) { old @sheets[sheet_index].has(it) }
   }
 
   prove every it in @blocks {
@@ -84,11 +91,11 @@ fn Worksheet.unshare(edit self, version: Int, places: [Int], edit source: Dealer
 
   // A block that was short had used up its problems, so whatever it took is fair.
   prove every it in @blocks {
-    if old @sheets[version].count_in(it.id) < it.to_deal() { old @has_used_up(it) }
+    if old @sheets[sheet_index].count_in(it.id) < it.to_deal() { old @has_used_up(it) }
   }
 
-  prove every at in swapped.entries.size..@sheets[version].entries.size {
-    @is_fair(version, @sheets[version].entries[at])
+  prove every at in swapped.entries.size..@sheets[sheet_index].entries.size {
+    @is_fair(sheet_index, @sheets[sheet_index].entries[at])
   }
 
   // A problem that couldn't be swapped had no unused one to give way to.
@@ -97,12 +104,12 @@ fn Worksheet.unshare(edit self, version: Int, places: [Int], edit source: Dealer
   }
 
   prove every at, entry in swapped.entries {
-    if places.has(at) { @is_fair(version, entry) }
+    if places.has(at) { @is_fair(sheet_index, entry) }
   }
 }
 
-fn Worksheet.problems_elsewhere(self, version: Int) -> ProblemSet {
-  claim every it: Problem { result.has(it) == @uses_elsewhere(version, it) }
+fn Worksheet.problems_elsewhere(self, sheet_index: Int) -> ProblemSet {
+  claim every it: Problem { result.has(it) == @uses_elsewhere(sheet_index, it) }
 
-  ProblemSet(problems_on(@sheets[..version]) + problems_on(@sheets[version + 1..]))
+  ProblemSet(problems_on(@sheets[..sheet_index]) + problems_on(@sheets[sheet_index + 1..]))
 }

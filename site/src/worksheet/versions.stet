@@ -20,8 +20,8 @@ pub fn Worksheet.free_letter(self) -> Letter? {
   Letter.all.first_where(letter => not @sheets.any(it => it.letter == letter))
 }
 
-// The version that has this letter, or else the next letter, or else the last.
-pub fn Worksheet.version_near(self, letter: Letter) -> Int {
+// The index of the sheet that has this letter, or else the next letter, or else the last.
+pub fn Worksheet.sheet_index_near(self, letter: Letter) -> Int {
   claim 0 <= result < @sheets.size
   claim every it in @sheets[..result] { it.letter.is_before(letter) }
   claim result == @sheets.size - 1 or not @sheets[result].letter.is_before(letter)
@@ -53,14 +53,14 @@ pub fn Worksheet.add_version(edit self, seed: Int) {
   @top_up(seed)
 }
 
-pub fn Worksheet.remove_version(edit self, version: Int) {
+pub fn Worksheet.remove_version(edit self, sheet_index: Int) {
   claim if old @is_filled() { @is_filled() }
   claim @blocks == old @blocks
   claim if old @sheets.size > 1 {
-    @sheets == (old @sheets)[..version] + (old @sheets)[version + 1..]
+    @sheets == (old @sheets)[..sheet_index] + (old @sheets)[sheet_index + 1..]
   } else {
     @sheets == old @sheets
   }
 
-  if @sheets.size > 1 { _ = @sheets.remove(version) }
+  if @sheets.size > 1 { _ = @sheets.remove(sheet_index) }
 }

@@ -4,9 +4,9 @@ import ../arithmetic/problem { Problem, Recipe }
 import ./block { Block }
 import ./choices
 import ./presets
-import ./sheet { Sheet }
+import ./sheet { Letter }
 
-pub fn version_name(version: Sheet) -> Text { "Version {version.letter.label}" }
+pub fn version_name(letter: Letter) -> Text { "Version {letter.label}" }
 
 pub fn instruction(asked: Block) -> Text {
   if asked.instruction.is_blank() { usual_instruction(asked.recipe) } else { asked.instruction }

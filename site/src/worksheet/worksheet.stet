@@ -1,11 +1,15 @@
 // A worksheet is a list of blocks, and a sheet of problems for each version. This file has its
 // rules, and the changes to its blocks. Each other job has a part.
+//
+// No variable is called `version`, since that could mean three things. A `sheet` has a version's
+// problems, a `letter` names it, and a `sheet_index` is its place in `sheets`. The last two can
+// differ: once A is removed, B's index is 0.
 import json { Json }
 import ../arithmetic/problem { Problem, Recipe }
 import ../arithmetic/problem_set { ProblemSet }
 import ../search/dealer { Dealer }
 import ./block { Block, Count, are_typed_soundly, is_typed }
-import ./sheet { Entry, Letter, SavedSheet, Sheet }
+import ./sheet { Entry, Letter, SavedSheet, Sheet, counts_locks_in_place }
 
 part dealing
 part joining
@@ -26,13 +30,13 @@ pub type Worksheet { pub readonly blocks: List<Block>, pub readonly sheets: List
   // The versions are in the order of their letters, and no two have the same one.
   claim are_in_order(@sheets)
   // Every problem belongs to a block, and has the traits that the block asks for.
-  claim every version in @sheets { version.follows(@blocks) }
+  claim every sheet in @sheets { sheet.follows(@blocks) }
   // So does every typed problem, and none repeats another, or one that's dealt.
   claim are_typed_soundly(@blocks)
-  claim every version in @sheets { version.avoids_typed(@blocks) }
+  claim every sheet in @sheets { sheet.avoids_typed(@blocks) }
   // No block has more problems than it asks for.
   claim every it in @blocks { it.typed.size <= it.count }
-  claim every version in @sheets { version.is_within(@blocks) }
+  claim every sheet in @sheets { sheet.is_within(@blocks) }
 
 spec fn are_in_order(sheets: [Sheet]) -> Bool {
   every later in 0..sheets.size {
@@ -54,7 +58,7 @@ pub fn Worksheet.add_block(edit self, recipe: Recipe, count: Count, seed: Int) -
   }
 
   claim @keeps_letters(old @sheets)
-  claim every version, was in old @sheets { @sheets[version].extends(was) }
+  claim every sheet_index, was in old @sheets { @sheets[sheet_index].extends(was) }
 
   if @blocks.size == most_blocks { return none }
   id = free_id(@blocks)
@@ -71,13 +75,15 @@ pub fn Worksheet.update_block(edit self, asked: Block, seed: Int) {
   claim @blocks
     == (old @blocks).map(it => if it.id == asked.id { asked.with_typed(it.typed) } else { it })
   claim @keeps_letters(old @sheets)
-  claim every version, was in old @sheets {
+  claim every sheet_index, was in old @sheets {
     every it in @blocks {
-      if it.id == asked.id { @sheets[version].keeps_locks(was, it) }
+      if it.id == asked.id { @sheets[sheet_index].keeps_locks(was, it) }
     }
   }
 
-  claim every version, was in old @sheets { @sheets[version].keeps_other_blocks(was, asked.id) }
+  claim every sheet_index, was in old @sheets {
+    @sheets[sheet_index].keeps_other_blocks(was, asked.id)
+  }
 
   at = @blocks.find_where(it => it.id == asked.id) else return
   changed = asked.with_typed(@blocks[at].typed)
@@ -88,25 +94,30 @@ pub fn Worksheet.update_block(edit self, asked: Block, seed: Int) {
     if is_typed(@blocks, it) { is_typed(old @blocks, it) }
   }
 
-  prove every version in @sheets { version.avoids_typed(@blocks) }
-  for edit version in @sheets {
-    version.adapt_to(changed, has_new_traits, @blocks, edit source)
+  prove every sheet in @sheets { sheet.avoids_typed(@blocks) }
+  for edit sheet in @sheets {
+    sheet.adapt_to(changed, has_new_traits, @blocks, edit source)
   }
 
   // Adapting keeps the locks, and what it deals is among what's then checked for sharing.
   spec adapted = @sheets
-  prove every version, was in old @sheets { adapted[version].keeps_locks(was, changed) }
-  prove every version, was in old @sheets { adapted[version].keeps_other_blocks(was, changed.id) }
-  prove every version, was in old @sheets {
-    every entry in adapted[version].entries {
+  prove every sheet_index, was in old @sheets { adapted[sheet_index].keeps_locks(was, changed) }
+  prove every sheet_index, was in old @sheets {
+    adapted[sheet_index].keeps_other_blocks(was, changed.id)
+  }
+
+  prove every sheet_index, was in old @sheets {
+    every entry in adapted[sheet_index].entries {
       was.entries.has(entry)
         or (has_new_traits and entry.block_id == changed.id and not entry.is_locked)
     }
   }
 
   @finish_dealing(edit source, (_, id) => has_new_traits and id == changed.id)
-  prove every version, was in old @sheets { @sheets[version].keeps_locks(was, changed) } by {
-    sheet.counts_locks_in_place(adapted[version], @sheets[version], changed)
+  prove every sheet_index, was in old @sheets {
+    @sheets[sheet_index].keeps_locks(was, changed)
+  } by {
+    counts_locks_in_place(adapted[sheet_index], @sheets[sheet_index], changed)
   }
 }
 
@@ -115,11 +126,11 @@ pub fn Worksheet.remove_block(edit self, id: Int, seed: Int) {
   claim if old @is_filled() { @is_filled() }
   claim @blocks == (old @blocks).filter(it => it.id != id)
   claim @keeps_letters(old @sheets)
-  claim every version, was in old @sheets { @sheets[version].keeps_other_blocks(was, id) }
+  claim every sheet_index, was in old @sheets { @sheets[sheet_index].keeps_other_blocks(was, id) }
 
   at = @blocks.find_where(it => it.id == id) else return
   _ = @blocks.remove(at)
-  for edit version in @sheets { version.remove_block(id) }
+  for edit sheet in @sheets { sheet.remove_block(id) }
   @top_up(seed)
 }
 
@@ -135,23 +146,23 @@ pub fn Worksheet.move_block(edit self, id: Int, before: Int?) {
 }
 
 pub fn Worksheet.has_short_block(self) -> Bool {
-  claim result == any version in @sheets {
-    any it in @blocks { it.typed.size + version.count_in(it.id) < it.count }
+  claim result == any sheet in @sheets {
+    any it in @blocks { it.typed.size + sheet.count_in(it.id) < it.count }
   }
 
-  @sheets.any(version => @blocks.any(it => version.shortfall(it) > 0))
+  @sheets.any(sheet => @blocks.any(it => sheet.shortfall(it) > 0))
 }
 
 // The block's count, or else the least that has places for its typed and locked problems.
 fn count_for(asked: Block, sheets: [Sheet]) -> Int {
   claim result >= asked.count
-  claim every version in sheets { result >= asked.typed.size + version.locked_for(asked) }
+  claim every sheet in sheets { result >= asked.typed.size + sheet.locked_for(asked) }
   claim result == asked.count
-    or any version in sheets { result == asked.typed.size + version.locked_for(asked) }
+    or any sheet in sheets { result == asked.typed.size + sheet.locked_for(asked) }
 
   var count: Int = asked.count
-  for version in sheets {
-    count = max(count, asked.typed.size + version.locked_for(asked))
+  for sheet in sheets {
+    count = max(count, asked.typed.size + sheet.locked_for(asked))
   }
 
   count

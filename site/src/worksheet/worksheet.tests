@@ -23,7 +23,7 @@ type Change =
   | move(id: Pick, before: Pick)
   | lock(at: u8)
   | reroll_problem(at: u8)
-  | reroll_block(version: Pick, id: Pick)
+  | reroll_block(sheet_index: Pick, id: Pick)
   | reroll_all
   | add_version
   | remove_version
@@ -39,7 +39,7 @@ fn Worksheet.apply(edit self, change: Change, seed: Int) {
       chosen = copy (@sheets[0].entries.get(at) else return)
       @reroll(:problem(0, chosen.block_id, chosen.problem), seed)
     }
-    :reroll_block(version, id) => @reroll(:block(version % @sheets.size, id), seed)
+    :reroll_block(sheet_index, id) => @reroll(:block(sheet_index % @sheets.size, id), seed)
     :reroll_all => @reroll(:everything, seed)
     :add_version => @add_version(seed)
     :remove_version => @remove_version(0)
@@ -52,14 +52,14 @@ test "a block never has too many, and is short only if its whole pool is on the 
   var worksheet = Worksheet()
   for seed, change in changes {
     worksheet.apply(change, seed)
-    for at, version in worksheet.sheets {
+    for at, sheet in worksheet.sheets {
       for it in worksheet.blocks {
-        expect version.shortfall(it) >= 0
-        if version.shortfall(it) == 0 { continue }
-        expect is_used_up(it, listed_on([version]))
+        expect sheet.shortfall(it) >= 0
+        if sheet.shortfall(it) == 0 { continue }
+        expect is_used_up(it, listed_on([sheet]))
 
         // Its notice blames other blocks only if they do have some.
-        has_all = is_used_up(it, version.entries_of(it).map(entry => entry.problem))
+        has_all = is_used_up(it, sheet.entries_of(it).map(entry => entry.problem))
         notice = messages.shortage(it, worksheet, at) else panic("it's short")
         expect notice.ends_with(
           if has_all {
@@ -76,7 +76,7 @@ test "a block never has too many, and is short only if its whole pool is on the 
 }
 
 fn listed_on(sheets: [Sheet]) -> List<Problem> {
-  sheets.flat_map(version => version.entries.map(entry => entry.problem))
+  sheets.flat_map(sheet => sheet.entries.map(entry => entry.problem))
 }
 
 // Whether every problem with the block's traits is among these.
@@ -86,12 +86,13 @@ fn is_used_up(asked: Block, used: [Problem]) -> Bool {
 }
 
 // Whether the change asks for another problem in this one's place.
-fn Change.replaces(self, before: Worksheet, version: Int, entry: Entry) -> Bool {
+fn Change.replaces(self, before: Worksheet, sheet_index: Int, entry: Entry) -> Bool {
   if entry.is_locked { return false }
   match self {
     :reroll_all => true
-    :reroll_block(chosen, id) => chosen % before.sheets.size == version and id == entry.block_id
-    :reroll_problem(at) => version == 0 and before.sheets[0].entries.get(at) == entry
+    :reroll_block(chosen_index, id) =>
+      chosen_index % before.sheets.size == sheet_index and id == entry.block_id
+    :reroll_problem(at) => sheet_index == 0 and before.sheets[0].entries.get(at) == entry
     :update(id, pick, _) =>
       id == entry.block_id and before.blocks.any(it => it.id == id and it.recipe != recipes[pick])
     else => false
@@ -110,10 +111,10 @@ fn expect_no_needless_sharing(before: Worksheet, change: Change, after: Workshee
 
     // So a reroll that changes nothing has no unused problem to take, as the page then says.
     may_reuse = not is_reroll or is_used_up(it, was_used + used)
-    for at, version in after.sheets {
-      expect version.shortfall(it) == 0 or is_used_up(it, listed_on([version]))
-      for entry in version.entries_of(it) {
-        was_there = before.holds(version.letter, entry)
+    for at, sheet in after.sheets {
+      expect sheet.shortfall(it) == 0 or is_used_up(it, listed_on([sheet]))
+      for entry in sheet.entries_of(it) {
+        was_there = before.holds(sheet.letter, entry)
         if was_there and not change.replaces(before, at, entry) { continue }
         expect may_share or used.count(other => other.repeats(entry.problem)) == 1
         expect may_reuse or not was_used.any(other => other.repeats(entry.problem))

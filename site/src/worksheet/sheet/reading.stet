@@ -5,10 +5,10 @@ part of sheet
 pub data SavedSheet is Json { letter: Letter? = none, entries: List<Entry> }
 
 // Earlier builds saved no letters, and named each sheet by its place.
-pub fn SavedSheet.letter_at(self, place: Int) -> Letter {
-  proved require 0 <= place < Letter.all.size
+pub fn SavedSheet.letter_at(self, sheet_index: Int) -> Letter {
+  proved require 0 <= sheet_index < Letter.all.size
 
-  @letter else Letter.all[place]
+  @letter else Letter.all[sheet_index]
 }
 
 // Whether no block has over 30 problems, each problem has its block's traits, and none repeats.
@@ -26,10 +26,12 @@ pub spec fn SavedSheet.is_sound(self, blocks: [Block]) -> Bool {
     }
 }
 
-pub fn SavedSheet.checked(self, place: Int, blocks: [Block]) -> Sheet? {
-  proved require 0 <= place < Letter.all.size
+pub fn SavedSheet.checked(self, sheet_index: Int, blocks: [Block]) -> Sheet? {
+  proved require 0 <= sheet_index < Letter.all.size
   claim (result is not none) == @is_sound(blocks)
-  claim if result is some(it) { it.letter == @letter_at(place) and it.entries == @entries }
+  claim if result is some(it) {
+    it.letter == @letter_at(sheet_index) and it.entries == @entries
+  }
 
   for block in blocks {
     dealt = @entries.count(entry => entry.block_id == block.id)
@@ -37,7 +39,7 @@ pub fn SavedSheet.checked(self, place: Int, blocks: [Block]) -> Sheet? {
   }
 
   // However long the file is, at most 30 problems a block get as far as being compared in pairs.
-  var found = Sheet(@letter_at(place))
+  var found = Sheet(@letter_at(sheet_index))
   for entry in @entries {
     if not blocks.any(block => entry.suits(block)) { return none }
     if is_typed(blocks, entry.problem) { return none }
