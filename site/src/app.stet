@@ -3,6 +3,7 @@ import widgets/dialog
 import widgets/shortcuts
 import widgets/toasts
 import widgets/tooltips
+import ./editor/focus
 import ./editor/history
 import ./views/block_list { BlockList }
 import ./views/desk { Desk }
@@ -34,7 +35,8 @@ const commands = [
 
 // The worksheet is left alone under a question, and from text that's begun and not yet entered.
 fn obey(shortcut: Shortcut) {
-  if not Window.find("dialog[open], input.begun:focus", "class").is_empty() { return }
+  is_asking = not Window.find("dialog[open]", "id").is_empty()
+  if is_asking or focus.is_in_begun_text() { return }
   match shortcut {
     :undo => history.undo_change()
     :redo => history.redo_change()

@@ -17,7 +17,8 @@ pub fn toggle_open(id: Int) {
   @open_block = if @open_block == id { none } else { id }
 }
 
-// In a narrow window the paper is below the settings, and scrolling to it would hide them.
+// In a narrow window the paper is below the settings, and scrolling to it would hide them. The
+// width is the one at which style.css puts them side by side.
 internal fn show_on_paper(id: Int) {
   if Window.matches_media("(min-width: 56rem)") { Window.scroll_into_view("heading-{id}") }
 }

@@ -1,7 +1,11 @@
 // A block's count of problems. It waits to be entered, since on the way to 15 it reads 1.
 import widgets/toasts
+import ../editor/focus
 import ../worksheet/block { Count }
 import ../worksheet/messages
+
+// Only one card is open at a time, so there's only one such field.
+const field_id: HtmlName = "count"
 
 pub view CountField(count: Count, on.enter: Count) {
   // What's been typed in the count's place, and not yet entered.
@@ -18,14 +22,14 @@ pub view CountField(count: Count, on.enter: Count) {
 
   // A switch to another window blurs the field too, but it keeps the focus and she may type on.
   fn leave() {
-    if not Window.find("#count", "id").any(((_, has_focus)) => has_focus) { enter() }
+    if not focus.is_on(field_id) { enter() }
   }
 
   <label class="setting">
     <span>"Problems"</span>
     <input
-      id="count"
-      class.begun={@begun is not none}
+      id={field_id}
+      class={focus.field_class(@begun is not none)}
       value={@begun else "{count}"}
       inputmode="numeric"
       placeholder="1 to {block.most_problems}"

@@ -1,6 +1,7 @@
 // A field to type a problem in, which says why if that's refused.
 import ../arithmetic/typing
 import ../editor/commands
+import ../editor/focus
 
 // The problem goes in the block that has this id, or with none it starts a block of its own.
 pub view ProblemField(label: Str, action_label: Str, block_id: Int? = none, hint: Str? = none) {
@@ -33,7 +34,7 @@ pub view ProblemField(label: Str, action_label: Str, block_id: Int? = none, hint
     <label for={@id}>{label}</label>
     <input
       id={@id}
-      class.begun={not @text.is_empty()}
+      class={focus.field_class(not @text.is_empty())}
       value={edit @text}
       placeholder={hint}
       autocomplete="off"

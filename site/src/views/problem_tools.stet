@@ -7,7 +7,8 @@ import ../paper/pages { Cell }
 pub view ProblemTools(cell: Cell) {
   entry = cell.entry
 
-  // No reroll changes this, though one can change the problem's row, page or number.
+  // No reroll changes this, though one can change the problem's row, page or number. So
+  // editor/focus.stet can give the focus back to a button by its id.
   place = "{entry.block_id}-{cell.index}"
 
   <span class="problem-tools">
