@@ -1,10 +1,13 @@
 // Whole numbers as they're written.
 
 pub const most_digits = 6
+pub const largest_whole = 999_999
+
+claim largest_whole == place_value(most_digits) - 1
 
 pub type Length = Int where 1 <= it <= most_digits
 pub type Digit = Int where 0 <= it <= 9
-pub type Whole = Int where 0 <= it <= 999_999
+pub type Whole = Int where 0 <= it <= largest_whole
 
 pub table length(number: Whole) -> Length {
   0..=9           => 1
@@ -17,7 +20,7 @@ pub table length(number: Whole) -> Length {
 
 // The digits from left to right.
 pub fn of(number: Size) -> List<Digit> {
-  claim if number <= 999_999 { result.size == length(number) }
+  claim if number <= largest_whole { result.size == length(number) }
 
   if number < 10 { [number] } else { of(number / 10) + [number % 10] }
 }

@@ -2,8 +2,22 @@
 import json { Json }
 import ./digits { Digit }
 
-pub type Dividend = Int where 0 <= it <= 99_999
-pub type Divisor = Int where 2 <= it <= 99
+// The lengths that a card offers.
+pub const fewest_dividend_digits = 2
+pub const most_dividend_digits = 5
+pub const most_divisor_digits = 2
+
+// The numbers that have those lengths, which are the ones that can be typed.
+pub const smallest_card_dividend = 10
+pub const largest_dividend = 99_999
+pub const largest_divisor = 99
+
+claim smallest_card_dividend == digits.place_value(fewest_dividend_digits - 1)
+claim largest_dividend == digits.place_value(most_dividend_digits) - 1
+claim largest_divisor == digits.place_value(most_divisor_digits) - 1
+
+pub type Dividend = Int where 0 <= it <= largest_dividend
+pub type Divisor = Int where 2 <= it <= largest_divisor
 
 pub data Division is Json { dividend: Dividend, divisor: Divisor } where dividend >= divisor
 
@@ -62,8 +76,8 @@ pub fn Division.has_remainder(self) -> Bool { @dividend % @divisor != 0 }
 
 pub fn Division.has_zero_in_quotient(self) -> Bool { digits.has_zero(@dividend / @divisor) }
 
-pub type DividendLength = Int where 2 <= it <= 5
-pub type DivisorLength = Int where 1 <= it <= 2
+pub type DividendLength = Int where fewest_dividend_digits <= it <= most_dividend_digits
+pub type DivisorLength = Int where 1 <= it <= most_divisor_digits
 
 // A trait that's none is left to chance.
 pub data Traits is Json {
@@ -76,7 +90,7 @@ pub data Traits is Json {
 // What the traits mean, said without the code that tests for them.
 pub spec fn Traits.describe(self, problem: Division) -> Bool {
   quotient = problem.dividend / problem.divisor
-  has_zero = any place in 0..5 {
+  has_zero = any place in 0..most_dividend_digits {
     digits.place_value(place) <= quotient and digits.at(quotient, place) == 0
   }
 

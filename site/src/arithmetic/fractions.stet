@@ -1,7 +1,9 @@
 // The four operations on proper fractions, and the traits that a block can ask for.
 import json { Json }
 
-pub type Denominator = Int where 2 <= it <= 12
+pub const largest_denominator = 12
+
+pub type Denominator = Int where 2 <= it <= largest_denominator
 
 pub data Proper is Json { top: Int, bottom: Denominator } where 0 < top < bottom
 

@@ -68,7 +68,7 @@ pub fn Problem.is_worth_asking(self) -> Bool {
 
 // Whether a card can set this problem's traits. None offers a dividend of one digit.
 pub fn Problem.fits_a_card(self) -> Bool {
-  if self is :division(it) { it.dividend >= 10 } else { true }
+  if self is :division(it) { it.dividend >= division.smallest_card_dividend } else { true }
 }
 
 // Only a sum or a product can be turned round.

@@ -1,22 +1,26 @@
 // Reads a problem that the teacher has typed.
 import ./addition { Addition }
+import ./digits
 import ./division { Division }
 import ./fractions { Calculation, Operation, Proper }
 import ./problem { Problem }
 import ./subtraction { Subtraction }
 
+const division_limits = "Long division takes a dividend of {division.fewest_dividend_digits} to "
+  + "{division.most_dividend_digits} digits, and a divisor of 1 or {division.most_divisor_digits}."
+
 pub table Mistake   | reason: Str {
   unreadable        | "Type two whole numbers or two fractions, as in 503 − 278 or 1/2 + 1/4."
   one_of_each       | "Use two whole numbers or two fractions, and not one of each."
   zero              | "A problem can’t have the number 0."
-  too_long          | "A number can have up to 6 digits."
+  too_long          | "A number can have up to {digits.most_digits} digits."
   whole_product     | "Only fractions can be multiplied here."
   not_positive      | "The first number has to be larger than the one that’s taken away."
   by_one            | "A problem can’t divide by 1."
   below_divisor     | "The dividend can’t be smaller than the divisor."
-  division_lengths  | "Long division takes a dividend of 2 to 5 digits, and a divisor of 1 or 2."
+  division_lengths  | division_limits
   improper          | "A fraction’s top has to be smaller than its bottom."
-  large_denominator | "Denominators go up to 12."
+  large_denominator | "Denominators go up to {fractions.largest_denominator}."
 }
 
 type Number = whole(Size) | fraction(top: Size, bottom: Size)
@@ -145,7 +149,7 @@ fn of_wholes(left: Size, operation: Operation, right: Size) -> Problem {
   claim if succeeds { parts_of(result) == (:whole(left), operation, :whole(right)) }
 
   if min(left, right) == 0 { fail Mistake.zero }
-  if max(left, right) > 999_999 { fail Mistake.too_long }
+  if max(left, right) > digits.largest_whole { fail Mistake.too_long }
   match operation {
     :add => :addition(Addition { top: left, bottom: right })
     :subtract => {
@@ -156,7 +160,9 @@ fn of_wholes(left: Size, operation: Operation, right: Size) -> Problem {
     :divide => {
       if right == 1 { fail Mistake.by_one }
       if left < right { fail Mistake.below_divisor }
-      if left < 10 or left > 99_999 or right > 99 { fail Mistake.division_lengths }
+      fits = division.smallest_card_dividend <= left <= division.largest_dividend
+        and right <= division.largest_divisor
+      if not fits { fail Mistake.division_lengths }
       :division(Division { dividend: left, divisor: right })
     }
   }
@@ -165,7 +171,7 @@ fn of_wholes(left: Size, operation: Operation, right: Size) -> Problem {
 fn proper(top: Size, bottom: Size) -> Proper {
   if min(top, bottom) == 0 { fail Mistake.zero }
   if top >= bottom { fail Mistake.improper }
-  if bottom > 12 { fail Mistake.large_denominator }
+  if bottom > fractions.largest_denominator { fail Mistake.large_denominator }
   Proper { top, bottom }
 }
 

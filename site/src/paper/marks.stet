@@ -31,7 +31,7 @@ pub fn write(text: Str, place: Area, ink: Ink) -> Mark {
 
 // Writes a digit in each square, so that the last is just before the column `end`.
 pub fn write_number(number: Size, end: Int, row: Int, ink: Ink) -> List<Mark> {
-  claim if number <= 999_999 { result.size == digits.length(number) }
+  claim if number <= digits.largest_whole { result.size == digits.length(number) }
   claim every mark in result {
     end - result.size <= mark.area.left < mark.area.right <= end
       and mark.area.top == row

@@ -46,7 +46,7 @@ pub fn families(traits: Traits) -> List<Family> {
     }
   }
 
-  (first, last) = if traits.divisor_digits == 1 { (2, 9) } else { (11, 99) }
+  (first, last) = if traits.divisor_digits == 1 { (2, 9) } else { (11, division.largest_divisor) }
   found = List.filled_by(last - first + 1, offset => Family { traits, divisor: first + offset })
   prove every problem: Division {
     if traits.admit(problem) and problem.divisor != 10 and problem.dividend >= 2 * problem.divisor {

@@ -72,8 +72,15 @@ fn for_subtraction(now: subtraction.Traits) -> List<Trait> {
 }
 
 fn for_division(now: division.Traits) -> List<Trait> {
-  dividend = numbers(2, 5, dividend_digits => :division(division.Traits { ..now, dividend_digits }))
-  divisor = numbers(1, 2, divisor_digits => :division(division.Traits { ..now, divisor_digits }))
+  (fewest, most) = (division.fewest_dividend_digits, division.most_dividend_digits)
+  dividend = numbers(fewest, most, dividend_digits => {
+    :division(division.Traits { ..now, dividend_digits })
+  })
+
+  divisor = numbers(1, division.most_divisor_digits, divisor_digits => {
+    :division(division.Traits { ..now, divisor_digits })
+  })
+
   leaving = yes_or_no(remainder => :division(division.Traits { ..now, remainder }))
   zeros = yes_or_no(zero_in_quotient => :division(division.Traits { ..now, zero_in_quotient }))
   [
@@ -84,7 +91,7 @@ fn for_division(now: division.Traits) -> List<Trait> {
   ]
 }
 
-const denominator_limits = [4, 6, 8, 10, 12]
+const denominator_limits = [4, 6, 8, 10, fractions.largest_denominator]
 
 const relations: List<(Text, Denominators?)> = [
   ("Any", none),
@@ -177,7 +184,7 @@ const enough_variety = 15
 fn fractions_like(model: Calculation) -> fractions.Traits {
   widest = fractions.Traits {
     operation: model.operation,
-    largest_denominator: 12,
+    largest_denominator: fractions.largest_denominator,
     denominators: model.denominators(),
     simplifying: model.needs_simplifying(),
     over_one: model.is_over_one(),

@@ -1,7 +1,7 @@
 // Which saved worksheets open, and what they open with.
 import json
 import ../arithmetic/addition { Addition }
-import ../arithmetic/problem { Problem }
+import ../arithmetic/problem { Problem, Recipe }
 import ./block { Block, Count }
 import ./sheet { Entry }
 import ./worksheet { Worksheet }
@@ -106,4 +106,25 @@ test "typed problems count toward a block's 30, and a file that opens has them a
 test "80,000 typed problems are refused at once" {
   is_refused = json.try_decode<Worksheet>(saved(30, [[]], typed: [[], sums(0, 80_000)])) is none
   expect is_refused
+}
+
+test "a saved problem's numbers may reach the limits, and not pass them" {
+  over = each(0, 1)
+  whole = json.fill(`{"addition":{"top":?,"bottom":1}}`, 999_999 + over)
+  dividend = json.fill(`{"division":{"dividend":?,"divisor":2}}`, 99_999 + over)
+  divisor = json.fill(`{"division":{"dividend":500,"divisor":?}}`, 99 + over)
+  denominator = json.fill(
+    `{"fractions":{"left":{"top":1,"bottom":?},"operation":"add","right":{"top":1,"bottom":2}}}`,
+    12 + over,
+  )
+
+  for text in [whole, dividend, divisor, denominator] {
+    expect (json.try_decode<Problem>(text) is none) == (over == 1)
+  }
+}
+
+test "so may the lengths that a saved block asks for" {
+  (dividend, divisor) = (each(1..=6), each(0..=3))
+  text = json.fill(`{"division":{"dividend_digits":?,"divisor_digits":?}}`, dividend, divisor)
+  expect (json.try_decode<Recipe>(text) is not none) == (2 <= dividend <= 5 and 1 <= divisor <= 2)
 }
