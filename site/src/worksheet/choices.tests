@@ -1,5 +1,6 @@
 import ../arithmetic/typing
 import ../search/plain
+import ./fixtures { count_different }
 import ./presets { Kind }
 import ./wording
 
@@ -62,22 +63,14 @@ test "a card shows a choice other than Any for each of a problem's traits" (mode
   }
 }
 
-fn count_different(recipe: Recipe) -> Int {
-  var different = List<Problem>()
-  for it in plain.problems_for(recipe) {
-    if not different.any(other => other.repeats(it)) { different.push(it) }
-  }
-
-  different.size
-}
-
 test "fractions get the smallest limit that admits them and gives 15 problems, or else 12" (
   model: Calculation,
 ) {
   :fractions(found) = recipe_like(:fractions(model)) else panic("it's of fractions")
   smallest = [4, 6, 8, 10].first_where(limit => {
     recipe = Recipe.fractions(fractions.Traits { ..found, largest_denominator: limit })
-    max(model.left.bottom, model.right.bottom) <= limit and count_different(recipe) >= 15
+    max(model.left.bottom, model.right.bottom) <= limit
+      and count_different(plain.problems_for(recipe)) >= 15
   })
 
   expect found.largest_denominator == (smallest else 12)

@@ -1,26 +1,13 @@
 // Compares adding a file's blocks with a plain model of the rules.
 import json
-import ../arithmetic/addition
-import ../arithmetic/fractions
-import ../arithmetic/problem { Problem, Recipe }
+import ../arithmetic/problem { Problem }
 import ../arithmetic/typing
 import ../search/plain
 import ./block { Block }
-import ./choices
+import ./fixtures { Pick, Which, any_facts, dealt_on, small_recipes, texts }
 import ./sheet { Entry, Sheet }
 import ./worksheet { Obstacle, Refusal, Worksheet }
 
-// These pools are small and overlap, so a file and a worksheet often have problems in common.
-const recipes: List<Recipe> = [
-  :addition(addition.Traits { top_digits: 1, bottom_digits: 1 }),
-  :addition(addition.Traits { top_digits: 1, bottom_digits: 1, carries: 1 }),
-  :fractions(fractions.Traits { operation: :multiply, largest_denominator: 4 }),
-]
-
-const texts = ["8+7", "7+8", "9+9", "6+5", "1+2", "1/2x1/3", "1/3x1/2", "2/4x1/3", "3/4x3/4"]
-
-type Pick = Int where 0 <= it <= 2
-type Which = Int where 0 <= it <= 8
 type Few = Int where 1 <= it <= 12
 
 data Plan {
@@ -35,7 +22,7 @@ data Plan {
 fn build(plan: Plan, seed: Int) -> Worksheet {
   var made = Worksheet()
   for place, (pick, count, which) in plan.blocks {
-    id = made.add_block(recipes[pick], count, seed) else panic("there's room")
+    id = made.add_block(small_recipes[pick], count, seed) else panic("there's room")
     made.update_block(
       Block {
         ..made.blocks[place],
@@ -67,10 +54,6 @@ fn build(plan: Plan, seed: Int) -> Worksheet {
 fn is_among(problems: [Problem], sought: Problem) -> Bool { problems.any(it => it.repeats(sought)) }
 
 fn typed_on(made: Worksheet) -> List<Problem> { made.blocks.flat_map(it => it.typed) }
-
-fn dealt_on(sheets: [Sheet]) -> List<Problem> {
-  sheets.flat_map(sheet => sheet.entries.map(entry => entry.problem))
-}
 
 // The block starts with the problems that are `kept`. Any others are unlocked, and shared only if
 // none is unused, and it's short only if all that it could have are on the sheet.
@@ -150,7 +133,7 @@ test "so are a worksheet's own" (own: Plan, seed: u32) {
 
 fn with_blocks(count: Int) -> Worksheet {
   var made = Worksheet()
-  for seed in 0..count { _ = made.add_block(recipes[0], 1, seed) }
+  for seed in 0..count { _ = made.add_block(any_facts, 1, seed) }
   made
 }
 
@@ -168,7 +151,7 @@ test "a file is refused just if it has no blocks, or would make more than 12" {
 
 test "a file's blocks may have any ids" {
   ids = [Int.max_value(), Int.min_value(), 1]
-  blocks = ids.map(id => Block { id, recipe: recipes[0], count: 2 })
+  blocks = ids.map(id => Block { id, recipe: any_facts, count: 2 })
   entries = List.filled_by(3, at => {
     Entry { block_id: ids[2 - at], problem: typing.parse(texts[2 + at]), is_locked: true }
   })

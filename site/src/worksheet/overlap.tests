@@ -1,16 +1,6 @@
-import ../arithmetic/addition
-import ../arithmetic/fractions
-import ../arithmetic/problem { Recipe }
 import ../paper/pages { Cell }
+import ./fixtures { Pick, small_recipes }
 
-// These pools are small and overlap, and their problems can be turned round.
-const recipes: List<Recipe> = [
-  :addition(addition.Traits { top_digits: 1, bottom_digits: 1 }),
-  :addition(addition.Traits { top_digits: 1, bottom_digits: 1, carries: 1 }),
-  :fractions(fractions.Traits { operation: :multiply, largest_denominator: 4 }),
-]
-
-type Pick = Int where 0 <= it <= 2
 type Few = Int where 1 <= it <= 5
 
 // This is the same either way round.
@@ -25,7 +15,7 @@ test "what a block shares is what a teacher would find by comparing the printed 
 ) {
   var made = Worksheet()
   for at, (pick, count, has_example) in asked {
-    _ = made.add_block(recipes[pick], count, seed)
+    _ = made.add_block(small_recipes[pick], count, seed)
     made.update_block(Block { ..made.blocks[at], has_example }, seed)
   }
 

@@ -1,14 +1,10 @@
-import ../arithmetic/addition
+import ./fixtures { carrying_facts }
 
-// Only 25 such sums differ.
-fn carrying_facts(id: Int, count: Int) -> Block {
-  traits = addition.Traits { top_digits: 1, bottom_digits: 1, carries: 1 }
-  Block { id, recipe: :addition(traits), count }
-}
+fn facts_block(id: Int, count: Int) -> Block { Block { id, recipe: carrying_facts, count } }
 
 test "two blocks share what there is, and the second is left short" (seed: u32) {
   var sheet = Sheet(:a), source = Dealer(seed, [])
-  (first, second) = (carrying_facts(1, 20), carrying_facts(2, 8))
+  (first, second) = (facts_block(1, 20), facts_block(2, 8))
   sheet.fill(first, [], edit source)
   sheet.fill(second, [], edit source)
   expect (sheet.shortfall(first), sheet.shortfall(second)) == (0, 3)
@@ -16,7 +12,7 @@ test "two blocks share what there is, and the second is left short" (seed: u32) 
 
 test "a reroll changes every problem but the locked one" (seed: u32) {
   var sheet = Sheet(:a), source = Dealer(seed, [])
-  facts = carrying_facts(1, 24)
+  facts = facts_block(1, 24)
   sheet.fill(facts, [], edit source)
   sheet.toggle_lock(copy sheet.entries[3].problem)
   before = sheet.entries
@@ -26,9 +22,9 @@ test "a reroll changes every problem but the locked one" (seed: u32) {
 
 test "a shorter block keeps its locked problems before the others" {
   var sheet = Sheet(:a), source = Dealer(1, [])
-  sheet.fill(carrying_facts(1, 5), [], edit source)
+  sheet.fill(facts_block(1, 5), [], edit source)
   sheet.toggle_lock(copy sheet.entries[4].problem)
   before = sheet.entries
-  sheet.trim_block(carrying_facts(1, 2))
+  sheet.trim_block(facts_block(1, 2))
   expect sheet.entries == [before[0], before[4]]
 }

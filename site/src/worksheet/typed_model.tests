@@ -1,29 +1,17 @@
 // Compares what happens to typed problems with a plain model of the owner's rules.
 import json
-import ../arithmetic/addition
-import ../arithmetic/fractions
 import ../arithmetic/problem { Problem, Recipe }
 import ../arithmetic/typing
 import ../paper/pages
 import ../search/plain
 import ./block { Block, Count }
 import ./choices
+import ./fixtures { Pick, Which, carrying_facts, small_recipes, texts }
+import ./messages
 import ./overlap
 import ./sheet { Entry }
-import ./messages
 import ./worksheet { Refusal, Worksheet }
 
-// These pools are small and overlap, so a typed problem has often been dealt already.
-const recipes: List<Recipe> = [
-  :addition(addition.Traits { top_digits: 1, bottom_digits: 1 }),
-  :addition(addition.Traits { top_digits: 1, bottom_digits: 1, carries: 1 }),
-  :fractions(fractions.Traits { operation: :multiply, largest_denominator: 4 }),
-]
-
-const texts = ["8+7", "7+8", "9+9", "6+5", "1+2", "1/2x1/3", "1/3x1/2", "2/4x1/3", "3/4x3/4"]
-
-type Pick = Int where 0 <= it <= 2
-type Which = Int where 0 <= it <= 8
 type Few = Int where 1 <= it <= 4
 
 type Change =
@@ -143,7 +131,7 @@ fn apply(edit made: Worksheet, change: Change, seed: Int) {
         expect_to_start_with(printed(made, it.id), kept)
       }
     }
-    :update(place, pick, count) => update(edit made, place, recipes[pick], count, seed)
+    :update(place, pick, count) => update(edit made, place, small_recipes[pick], count, seed)
     :lock(sheet_index, place) => for it in before.sheets[sheet_index % before.sheets.size].entries {
       if it.block_id == before.blocks[place].id {
         made.toggle_lock(sheet_index % before.sheets.size, it.problem)
@@ -190,7 +178,10 @@ test "typed problems follow the rules through any run of changes" (
 ) {
   set_time_limit(120s)
   var made = Worksheet()
-  for pick, count in [first.0, first.1, first.2] { _ = made.add_block(recipes[pick], count, seed) }
+  for pick, count in [first.0, first.1, first.2] {
+    _ = made.add_block(small_recipes[pick], count, seed)
+  }
+
   made.add_version(seed)
   for step, change in changes {
     apply(edit made, change, seed + step)
@@ -214,15 +205,15 @@ test "a block of 30 takes typed problems until one version has only locked ones 
 
 test "a block that gives up a copy is dealt another before the new block is dealt any" (seed: u32) {
   var made = Worksheet()
-  _ = made.add_block(recipes[1], 22, seed)
-  _ = made.add_block_with(copy made.sheets[0].entries[0].problem, recipes[1], 6, seed)
+  _ = made.add_block(carrying_facts, 22, seed)
+  _ = made.add_block_with(copy made.sheets[0].entries[0].problem, carrying_facts, 6, seed)
   expect made.blocks.map(it => printed(made, it.id)[0].size) == [22, 3]
 }
 
 test "removing a typed problem deals another in its place, if there is one" (seed: u32) {
   var made = Worksheet()
   wanted = typing.parse("8+7")
-  id = made.add_block_with(wanted, recipes[1], 24, seed)
+  id = made.add_block_with(wanted, carrying_facts, 24, seed)
   made.remove_typed(wanted, seed)
   expect printed(made, id)[0].count(it => not it.problem.repeats(wanted)) == 24
 }

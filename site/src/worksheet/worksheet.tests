@@ -1,17 +1,9 @@
-import ../arithmetic/addition
-import ../arithmetic/division
-import ../arithmetic/fractions
+// Runs of changes to blocks, locks and versions, checked against a plain list of each pool.
 import ../search/plain
+import ./fixtures { dealt_on, exact_divisions, small_recipes, two_blocks_in_two_versions }
 import ./messages
 
-// These pools are small and overlap, so blocks often run short and compete.
-const recipes: List<Recipe> = [
-  :addition(addition.Traits { top_digits: 1, bottom_digits: 1 }),
-  :addition(addition.Traits { top_digits: 1, bottom_digits: 1, carries: 1 }),
-  :fractions(fractions.Traits { operation: :multiply, largest_denominator: 4 }),
-  :division(division.Traits { dividend_digits: 3, divisor_digits: 1, remainder: false }),
-]
-
+const recipes: List<Recipe> = small_recipes + [exact_divisions]
 const choices: List<List<Problem>> = recipes.map(plain.problems_for)
 
 type Pick = Int where 0 <= it <= 3
@@ -56,7 +48,7 @@ test "a block never has too many, and is short only if its whole pool is on the 
       for it in worksheet.blocks {
         expect sheet.shortfall(it) >= 0
         if sheet.shortfall(it) == 0 { continue }
-        expect is_used_up(it, listed_on([sheet]))
+        expect is_used_up(it, dealt_on([sheet]))
 
         // Its notice blames other blocks only if they do have some.
         has_all = is_used_up(it, sheet.entries_of(it).map(entry => entry.problem))
@@ -73,10 +65,6 @@ test "a block never has too many, and is short only if its whole pool is on the 
   }
 
   expect json.try_decode<Worksheet>(json.encode(worksheet)) == worksheet
-}
-
-fn listed_on(sheets: [Sheet]) -> List<Problem> {
-  sheets.flat_map(sheet => sheet.entries.map(entry => entry.problem))
 }
 
 // Whether every problem with the block's traits is among these.
@@ -104,7 +92,7 @@ fn Worksheet.holds(self, letter: Letter, entry: Entry) -> Bool {
 }
 
 fn expect_no_needless_sharing(before: Worksheet, change: Change, after: Worksheet) {
-  (was_used, used) = (listed_on(before.sheets), listed_on(after.sheets))
+  (was_used, used) = (dealt_on(before.sheets), dealt_on(after.sheets))
   is_reroll = change is :reroll_all | :reroll_block(_, _) | :reroll_problem(_)
   for it in after.blocks {
     may_share = is_used_up(it, if change is :reroll_problem(_) { was_used } else { used })
@@ -112,7 +100,7 @@ fn expect_no_needless_sharing(before: Worksheet, change: Change, after: Workshee
     // So a reroll that changes nothing has no unused problem to take, as the page then says.
     may_reuse = not is_reroll or is_used_up(it, was_used + used)
     for at, sheet in after.sheets {
-      expect sheet.shortfall(it) == 0 or is_used_up(it, listed_on([sheet]))
+      expect sheet.shortfall(it) == 0 or is_used_up(it, dealt_on([sheet]))
       for entry in sheet.entries_of(it) {
         was_there = before.holds(sheet.letter, entry)
         if was_there and not change.replaces(before, at, entry) { continue }
@@ -148,7 +136,7 @@ test "the locks that count as lost are just those that a change drops" (
   count: Pick,
 ) {
   var before = two_blocks_in_two_versions()
-  for at, it in listed_on(before.sheets) {
+  for at, it in dealt_on(before.sheets) {
     if locks[at] { before.toggle_lock(at / 10, it) }
   }
 
@@ -180,15 +168,6 @@ test "a change shares a problem only if none is unused, and leaves what it doesn
     expect_no_needless_sharing(before, change, after)
     expect_the_rest_to_stay(before, change, after)
   }
-}
-
-fn two_blocks_in_two_versions() -> Worksheet {
-  var worksheet = Worksheet()
-  for change in [Change.add(3, 5), Change.add(1, 5), Change.add_version] {
-    worksheet.apply(change, 1)
-  }
-
-  worksheet
 }
 
 // How many problems a reroll changes on each sheet.
