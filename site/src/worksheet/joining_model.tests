@@ -4,6 +4,7 @@ import ../arithmetic/problem { Problem }
 import ../arithmetic/typing
 import ../search/plain
 import ./block { Block }
+import ./drafts { Draft }
 import ./fixtures { Pick, Which, any_facts, dealt_on, small_recipes, texts }
 import ./sheet { Entry, Sheet }
 import ./worksheet { Obstacle, Refusal, Worksheet }
@@ -156,6 +157,6 @@ test "a file's blocks may have any ids" {
     Entry { block_id: ids[2 - at], problem: typing.parse(texts[2 + at]), is_locked: true }
   })
 
-  saved = json.fill(`{"blocks":?,"sheets":[{"entries":?}]}`, blocks, entries)
-  expect_to_add(with_blocks(2), json.decode<Worksheet>(saved), 1)
+  file = Draft { blocks, sheets: [entries] }.opened() else panic("it keeps the rules")
+  expect_to_add(with_blocks(2), file, 1)
 }

@@ -192,27 +192,3 @@ test "versions share no problems while there are plenty" {
   sheets = two_blocks_in_two_versions().sheets
   expect not sheets[0].entries.any(entry => sheets[1].entries.has(entry))
 }
-
-test "saved text that breaks a rule isn't read" {
-  worksheet = two_blocks_in_two_versions()
-  saved = json.encode(worksheet)
-  [first, second, ..] = worksheet.sheets[0].entries.map(it => json.encode(it)) else panic("too few")
-  expect json.try_decode<Worksheet>(saved) == worksheet
-  expect json.try_decode<Worksheet>(saved.replace(second, first)) is none
-  expect json.try_decode<Worksheet>(saved.replace(`"carries":1`, `"carries":0`)) is none
-}
-
-test "a worksheet is written back in the format that it's read in" {
-  saved = `{"blocks":[{"id":1,"recipe":{"addition":{"top_digits":1,"bottom_digits":1,"carries":1}},`
-    + `"count":1,"instruction":"","spare_rows":0,"has_example":false,"typed":[]}],`
-    + `"sheets":[{"letter":"C","entries":[`
-    + `{"block_id":1,"problem":{"addition":{"top":7,"bottom":9}},"is_locked":true}]}]}`
-  expect json.encode(json.decode<Worksheet>(saved)) == saved
-}
-
-test "a block with more locked problems than any block can have isn't read" {
-  entries = choices[3][..32].map(it => Entry { block_id: 1, problem: it, is_locked: true })
-  asked = json.encode(Block { id: 1, recipe: recipes[3], count: 2 })
-  saved = `{"blocks":[` + asked + `],"sheets":[{"entries":` + json.encode(entries) + `}]}`
-  expect json.try_decode<Worksheet>(saved) is none
-}
