@@ -1,12 +1,15 @@
 // Adding the blocks of a file to the worksheet.
 import json
 import test_tabs { BrowserTab, css, open_tab }
+import ./arithmetic/division
+import ./arithmetic/subtraction
 import ./arithmetic/typing
 import ./helpers {
   add_from_file, expect_to_end_with, headings, more_like, numbers, numbers_of, open_file,
   open_new_worksheet, problems, read_version,
 }
-import ./worksheet/sheet { Entry }
+import ./worksheet/block { Block }
+import ./worksheet/drafts { Draft, dealt }
 
 with test_tabs
 
@@ -18,27 +21,40 @@ const week_3_b: List<Text> = [
   "5003 − 2786", "8005 − 2679", "4003 − 1548", "3006 − 1789", "2999 ÷ 31", "7001 ÷ 64", "5555 ÷ 18",
 ]
 
-fn dealt(questions: [Text], locked: Int? = none) -> List<Entry> {
-  List.filled_by(6, at => Entry {
-    block_id: 1 + at / 3,
-    problem: typing.parse(questions[1 + at]),
-    is_locked: at + 2 == locked,
-  })
-}
-
+// The first problem is typed, and A's third is locked.
 fn week_3() -> Text {
-  json.fill(
-    `
-      {"title":"Week 3","squares":"large","shows_grid":false,"worksheet":{"blocks":[
-        {"id":1,"count":4,"has_example":true,"typed":[{"subtraction":{"top":5003,"bottom":2786}}],
-         "recipe":{"subtraction":{"top_digits":4,"bottom_digits":4,"borrows":3,"across_zero":true}}},
-        {"id":2,"count":3,"spare_rows":2,"instruction":"Check by multiplying.",
-         "recipe":{"division":{"dividend_digits":4,"divisor_digits":2,"remainder":true}}}],
-        "sheets":[{"letter":"A","entries":?},{"letter":"B","entries":?}]}}
-      `,
-    dealt(week_3_a, locked: 3),
-    dealt(week_3_b),
-  )
+  differences = Block {
+    id: 1,
+    recipe: :subtraction(subtraction.Traits {
+      top_digits: 4,
+      bottom_digits: 4,
+      borrows: 3,
+      across_zero: true,
+    }),
+    count: 4,
+    has_example: true,
+    typed: [typing.parse("5003 − 2786")],
+  }
+
+  divisions = Block {
+    id: 2,
+    recipe: :division(division.Traits { dividend_digits: 4, divisor_digits: 2, remainder: true }),
+    count: 3,
+    instruction: "Check by multiplying.",
+    spare_rows: 2,
+  }
+
+  Draft {
+    blocks: [differences, divisions],
+    sheets: [
+      dealt(1, week_3_a[1..4], locked: ["6004 − 1237"]) + dealt(2, week_3_a[4..]),
+      dealt(1, week_3_b[1..4]) + dealt(2, week_3_b[4..]),
+    ],
+    letters: ["A", "B"],
+    title: "Week 3",
+    squares: :large,
+    shows_grid: false,
+  }.text()
 }
 
 fn saved_file(tab: BrowserTab) -> Text {
@@ -186,14 +202,13 @@ test "an empty or a damaged file is refused, and Open still replaces the workshe
 test "a file from before letters gives its first version to A, and its second to B" {
   set_time_limit(120s)
   versions = [20, 30].map(first => List.filled_by(4, at => "{first + at} + 45"))
-  entries = versions.map(all => all.map(it => Entry { block_id: 1, problem: typing.parse(it) }))
   file = json.fill(
     `
       {"worksheet":{"sheets":[{"entries":?},{"entries":?}],
         "blocks":[{"id":1,"recipe":{"addition":{"top_digits":2,"bottom_digits":2}},"count":4}]}}
       `,
-    entries[0],
-    entries[1],
+    dealt(1, versions[0]),
+    dealt(1, versions[1]),
   )
 
   tab = open_tab("/")

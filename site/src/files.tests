@@ -1,6 +1,8 @@
-import json
 import test_tabs { BrowserTab, TabStorageArea, css, open_tab }
 import ./helpers { both_versions, open_file, problems }
+import ./worksheet/block { Block }
+import ./worksheet/drafts { Draft, dealt }
+import ./worksheet/fixtures { small_differences, sums }
 
 with test_tabs
 
@@ -80,16 +82,11 @@ test "the page says so if what it had saved is damaged" {
 
 // One block, with 9 − 1 on version A, and 9 − 1 to 9 − 5 on B. The last few of those are locked.
 fn five_problems(count: Int, locked: Int) -> Text {
-  entries = List.filled_by(5, at => {
-    `{"block_id":1,"problem":{"subtraction":{"top":9,"bottom":BOTTOM}},"is_locked":LOCKED}`
-      .replace("BOTTOM", "{at + 1}")
-      .replace("LOCKED", "{at >= 5 - locked}")
-  })
-
-  file = `{"worksheet":{"blocks":[`
-    + `{"id":1,"recipe":{"subtraction":{"top_digits":1,"bottom_digits":1}},"count":COUNT}],`
-    + `"sheets":[{"entries":[FIRST]},{"entries":[ALL]}]}}`
-  file.replace("COUNT", "{count}").replace("FIRST", entries[0]).replace("ALL", entries.join(","))
+  all: List<Text> = ["9 − 1", "9 − 2", "9 − 3", "9 − 4", "9 − 5"]
+  Draft {
+    blocks: [Block { id: 1, recipe: small_differences, count }],
+    sheets: [dealt(1, ["9 − 1"]), dealt(1, all, locked: all[5 - locked..])],
+  }.text()
 }
 
 test "a block that's read with too many problems loses its last unlocked ones" {
@@ -150,21 +147,12 @@ test "if the browser has no room to save, the page says so and keeps the change"
 }
 
 // One block that asks for `count` problems, and holds `first` + 10, the next + 10 and so on.
-fn sums(count: Int, held: Int, is_locked: Bool, first: Int = 50) -> Text {
-  entries = List.filled_by(
-    held,
-    at => json.fill(
-      `{"block_id":1,"problem":{"addition":{"top":?,"bottom":10}},"is_locked":?}`,
-      first + at,
-      is_locked,
-    ),
-  )
-
-  file = `{"worksheet":{"blocks":[`
-    + `{"id":1,"recipe":{"addition":{"top_digits":DIGITS,"bottom_digits":2}},"count":COUNT}],`
-    + `"sheets":[{"entries":[ALL]}]}}`
-  digits = "{first}".size
-  file.replace("DIGITS", "{digits}").replace("COUNT", "{count}").replace("ALL", entries.join(","))
+fn many_sums(count: Int, held: Int, is_locked: Bool, first: Int = 50) -> Text {
+  all = List.filled_by(held, at => "{first + at} + 10")
+  Draft {
+    blocks: [Block { id: 1, recipe: sums("{first}".size, 2), count }],
+    sheets: [dealt(1, all, locked: if is_locked { all } else { [] })],
+  }.text()
 }
 
 // Tries it as a file, and as what the browser had saved.
@@ -182,17 +170,17 @@ fn expect_damaged(text: Str) {
 }
 
 test "a worksheet with 31 problems in a block is damaged, whether or not they're locked" {
-  expect_damaged(sums(30, 31, each(true, false)))
+  expect_damaged(many_sums(30, 31, each(true, false)))
 }
 
 test "a worksheet of 40,000 problems is damaged" {
   set_time_limit(120s)
-  expect_damaged(sums(30, 40_000, false, first: 10_000))
+  expect_damaged(many_sums(30, 40_000, false, first: 10_000))
 }
 
 test "a block that asks for 2 problems and holds 30 locked ones opens with them all" {
   tab = open_tab("/")
-  open_file(tab, sums(2, 30, true))
+  open_file(tab, many_sums(2, 30, true))
   tab.click("Block 1: Addition")
   expect problems(tab) == List.filled_by(30, at => "{50 + at}+10")
   expect tab.count(css(".preview .locked")) == 30 and tab.value("Problems") == "30"
@@ -200,8 +188,8 @@ test "a block that asks for 2 problems and holds 30 locked ones opens with them 
 
 test "a worksheet that gives a letter twice, or one outside A to F, is damaged" {
   set_time_limit(120s)
-  file = `{"worksheet":{"blocks":[],"sheets":[{"letter":"B","entries":[]},{SECOND"entries":[]}]}}`
 
   // With no letter of its own, the second version is B too.
-  expect_damaged(file.replace("SECOND", each(`"letter":"B",`, `"letter":"G",`, "")))
+  second: Text? = each(some("B"), some("G"), none)
+  expect_damaged(Draft { blocks: [], sheets: [[], []], letters: ["B", second] }.text())
 }

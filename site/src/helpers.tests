@@ -1,5 +1,6 @@
 // Steps that the page tests share.
 import test_tabs { BrowserTab, css, open_tab }
+import ./worksheet/drafts { Draft }
 
 // What's given in each problem of the preview, as in "457+813", or "2436" for 436 ÷ 2.
 pub fn problems(tab: BrowserTab) -> List<Text> {
@@ -21,6 +22,13 @@ pub fn headings(tab: BrowserTab) -> List<Text> { tab.texts(css(".preview h3")) }
 pub fn open_file(tab: BrowserTab, text: Str) {
   tab.add_file("worksheet.json", "application/json", text.bytes)
   tab.type("Worksheet file", "worksheet.json")
+}
+
+// A tab that finds this worksheet in the browser.
+pub fn open_draft(draft: Draft) -> BrowserTab {
+  tab = open_tab("/")
+  tab.store(:unsent, "worksheet", draft.text())
+  tab
 }
 
 pub fn add_from_file(tab: BrowserTab, text: Str) {

@@ -1,9 +1,15 @@
 // Reads the working back from the page's drawings.
 import json
-import test_tabs { css, open_blank_tab, open_tab }
-import ./helpers { answer, headings, more_like }
+import test_tabs { css, open_tab }
+import ./arithmetic/division
+import ./arithmetic/fractions
+import ./arithmetic/problem { Recipe }
+import ./arithmetic/subtraction
+import ./helpers { answer, headings, more_like, open_draft }
 import ./paper/working
+import ./worksheet/block { Block }
 import ./worksheet/document { Document }
+import ./worksheet/drafts { Draft, dealt }
 
 with test_tabs
 
@@ -35,20 +41,18 @@ test "after a reroll, each version's key draws every step of its own problems" {
   }
 }
 
-const one_of_each = `{"worksheet":{"blocks":[`
-  + `{"id":1,"recipe":{"subtraction":{"top_digits":2,"bottom_digits":1}},"count":1},`
-  + `{"id":2,"recipe":{"division":{"dividend_digits":2,"divisor_digits":1}},"count":1},`
-  + `{"id":3,"recipe":{"fractions":{"operation":"add","largest_denominator":4}},"count":1}],`
-  + `"sheets":[{"entries":[`
-  + `{"block_id":1,"problem":{"subtraction":{"top":42,"bottom":7}}},`
-  + `{"block_id":2,"problem":{"division":{"dividend":42,"divisor":3}}},`
-  + `{"block_id":3,"problem":{"fractions":{"left":{"top":1,"bottom":4},"operation":"add",`
-  + `"right":{"top":1,"bottom":4}}}}]}]}}`
-
 test "strikes, brackets, arrows and bars are drawn on their squares" {
-  tab = open_blank_tab()
-  tab.store(:local, "worksheet", one_of_each)
-  tab.visit("/")
+  recipes: List<Recipe> = [
+    :subtraction(subtraction.Traits { top_digits: 2, bottom_digits: 1 }),
+    :division(division.Traits { dividend_digits: 2, divisor_digits: 1 }),
+    :fractions(fractions.Traits { operation: :add, largest_denominator: 4 }),
+  ]
+
+  tab = open_draft(Draft {
+    blocks: List.filled_by(3, at => Block { id: at + 1, recipe: recipes[at], count: 1 }),
+    sheets: [dealt(1, ["42 − 7"]) + dealt(2, ["42 ÷ 3"]) + dealt(3, ["1/4 + 1/4"])],
+  })
+
   tab.click("Worked key")
   for (question, ink, line) in [
     ("42 − 7", "note", "M-18 9L-12 2"),

@@ -1,30 +1,28 @@
 // Where the focus goes, for someone who has no mouse.
 import test_tabs { BrowserTab, css, open_tab }
-import ./helpers { problems }
+import ./arithmetic/fractions
+import ./helpers { open_draft, problems }
+import ./worksheet/block { Block }
+import ./worksheet/drafts { Draft, dealt }
+import ./worksheet/fixtures { any_facts, no_such_sum, sums }
 
 with test_tabs
 
-const one_sum = `"recipe":{"addition":{"top_digits":1,"bottom_digits":1}},"count":1`
+const one_sum = Block { id: 1, recipe: any_facts, count: 1 }
+
+const related_differences = fractions.Traits {
+  operation: :subtract,
+  largest_denominator: 6,
+  denominators: :related,
+}
 
 // The second block has the four of its problems that need no simplifying, three to a row. Any other
 // is wider, so a reroll leaves two to a row.
-fn open_narrow_fractions(first_block: Str) -> BrowserTab {
-  entries = [(1, 2, 1, 4), (3, 4, 1, 2), (1, 3, 1, 6), (5, 6, 2, 3)].map(((a, b, c, d)) => {
-    `{"block_id":2,"problem":{"fractions":{"left":LEFT,"operation":"subtract","right":RIGHT}}}`
-      .replace("LEFT", "\{\"top\":{a},\"bottom\":{b}}")
-      .replace("RIGHT", "\{\"top\":{c},\"bottom\":{d}}")
+fn open_narrow_fractions(first_block: Block) -> BrowserTab {
+  open_draft(Draft {
+    blocks: [first_block, Block { id: 2, recipe: :fractions(related_differences), count: 4 }],
+    sheets: [dealt(2, ["1/2 − 1/4", "3/4 − 1/2", "1/3 − 1/6", "5/6 − 2/3"])],
   })
-
-  saved = `{"worksheet":{"blocks":[{"id":1,FIRST},{"id":2,"count":4,"recipe":{"fractions":`
-    + `{"operation":"subtract","largest_denominator":6,"denominators":"related"}}}],`
-    + `"sheets":[{"entries":[ALL]}]}}`
-  tab = open_tab("/")
-  tab.store(
-    :unsent,
-    "worksheet",
-    saved.replace("FIRST", first_block).replace("ALL", entries.join(",")),
-  )
-  tab
 }
 
 test "pressing Enter twice on a problem's Reroll leaves its neighbors alone" {
@@ -36,12 +34,14 @@ test "pressing Enter twice on a problem's Reroll leaves its neighbors alone" {
 }
 
 // This leaves space on the page for just one more row.
-const most_of_a_page =
-  `"recipe":{"addition":{"top_digits":6,"bottom_digits":6,"carries":0}},"count":21`
+const most_of_a_page = Block { id: 1, recipe: sums(6, 6, carries: 0), count: 21 }
 
 // This is short until a reroll frees a problem, and then the later ones' numbers go up.
-const one_wanted = `"recipe":{"fractions":{"operation":"subtract","largest_denominator":6,`
-  + `"denominators":"related","simplifying":false}},"count":1`
+const one_wanted = Block {
+  id: 1,
+  recipe: :fractions(fractions.Traits { ..related_differences, simplifying: false }),
+  count: 1,
+}
 
 test "the focus follows a problem to another row, page or number" {
   set_time_limit(120s)
@@ -77,13 +77,15 @@ test "Shift+Tab doesn't go behind the bar above the paper" {
 
 test "the focus comes out from behind the tallest bar, in any shape of window" {
   set_time_limit(120s)
-  no_such_sum = `"recipe":{"addition":{"top_digits":1,"bottom_digits":1,"carries":2}},"count":1`
-  blocks =
-    List.filled_by(12, id => "\{\"id\":{id},{if id < 2 { most_of_a_page } else { no_such_sum }}}")
-  sheets = List<Text>.filled(6, `{"entries":[]}`)
-  saved = `{"worksheet":{"blocks":[` + blocks.join(",") + `],"sheets":[` + sheets.join(",") + "]}}"
-  tab = open_tab("/")
-  tab.store(:unsent, "worksheet", saved)
+  blocks = List.filled_by(12, id => {
+    if id < 2 {
+      Block { ..most_of_a_page, id }
+    } else {
+      Block { id, recipe: no_such_sum, count: 1 }
+    }
+  })
+
+  tab = open_draft(Draft { blocks, sheets: [[], [], [], [], [], []] })
   for (width, height) in [(1400, 1000), (900, 600), (800, 700), (320, 640)] {
     tab.resize(width, height)
     tab.focus("Lock problem 7")

@@ -1,5 +1,8 @@
 import test_tabs { BrowserTab, css, open_tab }
-import ./helpers { problems }
+import ./helpers { open_draft, problems }
+import ./worksheet/block { Block }
+import ./worksheet/drafts { Draft }
+import ./worksheet/fixtures { any_facts, sums }
 
 with test_tabs
 
@@ -106,14 +109,11 @@ test "the widest title and instruction of any length keep to their own space" {
 
 test "the buttons over a one-digit sum stay between its number and its right edge" {
   set_time_limit(120s)
-  long = `"recipe":{"addition":{"top_digits":2,"bottom_digits":2}},"count":30`
-  narrow = `"recipe":{"addition":{"top_digits":1,"bottom_digits":1}},"count":15`
+  long = List.filled_by(3, id => Block { id, recipe: sums(2, 2), count: 30 })
 
   // These are numbered from 91 to 105.
-  blocks = List.filled_by(4, id => "\{\"id\":{id},{if id < 3 { long } else { narrow }}}")
-  tab = open_tab("/")
-  saved = `{"worksheet":{"blocks":[` + blocks.join(",") + `],"sheets":[{"entries":[]}]}}`
-  tab.store(:unsent, "worksheet", saved)
+  narrow = Block { id: 3, recipe: any_facts, count: 15 }
+  tab = open_draft(Draft { blocks: long + [narrow] })
   numbers = tab.bounding_boxes(css(".preview .problem-number"))
   buttons = tab.bounding_boxes(css(".preview .problem-tools button"))
   rooms = tab.bounding_boxes(css(".preview .cell > svg"))

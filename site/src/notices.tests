@@ -1,8 +1,11 @@
 // What the page says when versions share problems.
 import test_tabs { BrowserTab, css, open_tab }
 import ./helpers {
-  open_file, open_small_differences, read_version, set_count, warns_before_printing,
+  open_draft, open_file, open_small_differences, read_version, set_count, warns_before_printing,
 }
+import ./worksheet/block { Block }
+import ./worksheet/drafts { Draft, dealt }
+import ./worksheet/fixtures { no_such_sum, sums }
 
 with test_tabs
 
@@ -57,31 +60,31 @@ test "a block can be short and share too, and neither notice is printed" {
   expect tab.texts(css(".masthead")).size == 4 and tab.texts(css(".alert")) == []
 }
 
-fn sheet_of(sums: [(Int, Int)]) -> Text {
-  entry = `{"block_id":1,"problem":{"addition":{"top":TOP,"bottom":BOTTOM}}}`
-  entries = sums.map(((a, b)) => entry.replace("TOP", "{a}").replace("BOTTOM", "{b}"))
-  `{"entries":[` + entries.join(",") + "]}"
-}
-
 test "an example gives nothing away if it's worked on the other version too" {
-  (on_b, warning) = each(([(58, 27), (12, 65)], ""), ([(12, 65), (58, 27)], " {gives_away}"))
-  file = `{"worksheet":{"blocks":[{"id":1,"count":2,"has_example":true,`
-    + `"recipe":{"addition":{"top_digits":2,"bottom_digits":2}}}],"sheets":[BOTH]}}`
+  (on_b, warning) = each(
+    (dealt(1, ["58 + 27", "12 + 65"]), ""),
+    (dealt(1, ["12 + 65", "58 + 27"]), " {gives_away}"),
+  )
+
+  file = Draft {
+    blocks: [Block { id: 1, recipe: sums(2, 2), count: 2, has_example: true }],
+    sheets: [dealt(1, ["27 + 58", "31 + 44"]), on_b],
+  }
+
   tab = open_tab("/")
-  open_file(tab, file.replace("BOTH", "{sheet_of([(27, 58), (31, 44)])},{sheet_of(on_b)}"))
+  open_file(tab, file.text())
   expect notices(tab) == ["1 problem is on more than one version.{warning}"]
 }
 
-// 27 + 58 is the first block's example on A, and the second block's question on B.
-const across_blocks = `{"worksheet":{"blocks":[{"id":7,"has_example":true,SUM},{"id":3,SUM},`
-  + `{"id":1,SUM}],"sheets":[`
-  + `{"entries":[{"block_id":7,"problem":{"addition":{"top":27,"bottom":58}}}]},`
-  + `{"entries":[{"block_id":3,"problem":{"addition":{"top":27,"bottom":58}}}]}]}}`
-
 test "two blocks that share a problem both say so, until it's rerolled" {
+  // 27 + 58 is the first block's example on A, and the second block's question on B.
+  file = Draft {
+    blocks: [7, 3, 1].map(id => Block { id, recipe: sums(2, 2), count: 1, has_example: id == 7 }),
+    sheets: [dealt(7, ["27 + 58"]), dealt(3, ["27 + 58"])],
+  }
+
   tab = open_tab("/")
-  one_sum = `"count":1,"recipe":{"addition":{"top_digits":2,"bottom_digits":2}}`
-  open_file(tab, across_blocks.replace("SUM", one_sum))
+  open_file(tab, file.text())
   notice = "1 problem is on more than one version."
   expect tab.texts(css(".desk .alert")) == ["Block 1: {notice} {gives_away}", "Block 2: {notice}"]
   expect tab.texts(css("#block-3 .alert")) == [notice] and tab.count(css("#block-1 .alert")) == 0
@@ -92,12 +95,9 @@ test "two blocks that share a problem both say so, until it's rerolled" {
 test "a window 700 high shows six notices, and says when there are more below" {
   set_time_limit(120s)
   count = each(6, 12)
-  no_such_sum = `"recipe":{"addition":{"top_digits":1,"bottom_digits":1,"carries":2}},"count":1`
-  blocks = List.filled_by(count, id => "\{\"id\":{id},{no_such_sum}}")
-  tab = open_tab("/")
+  blocks = List.filled_by(count, id => Block { id, recipe: no_such_sum, count: 1 })
+  tab = open_draft(Draft { blocks })
   tab.resize(1280, 700)
-  saved = `{"worksheet":{"blocks":[` + blocks.join(",") + `],"sheets":[{"entries":[]}]}}`
-  tab.store(:unsent, "worksheet", saved)
   frame = tab.bounding_box(css(".notices"))
   shown =
     tab.bounding_boxes(css(".notices p")).count(it => it.y + it.height <= frame.y + frame.height)

@@ -1,8 +1,13 @@
 // The typed problems on a block's card, and in files.
 import test_tabs { BrowserTab, css, open_tab }
+import ./arithmetic/typing
 import ./helpers {
-  both_versions, card_field, more_like, open_file, open_new_worksheet, problems, set_count,
+  both_versions, card_field, more_like, open_draft, open_file, open_new_worksheet, problems,
+  set_count,
 }
+import ./worksheet/block { Block }
+import ./worksheet/drafts { Draft }
+import ./worksheet/fixtures { sums }
 
 with test_tabs
 
@@ -113,11 +118,8 @@ test "any block takes a typed problem, and keeps it through traits that it still
 
 test "a block of 30 refuses one if a version has nothing to give up" {
   set_time_limit(120s)
-  typed = List.filled_by(30, at => "\{\"addition\":\{\"top\":{50 + at},\"bottom\":10}}").join(",")
-  file = `{"worksheet":{"blocks":[{"id":1,"count":30,"typed":[TYPED],`
-    + `"recipe":{"addition":{"top_digits":2,"bottom_digits":2}}}],"sheets":[{"entries":[]}]}}`
-  tab = open_tab("/")
-  tab.store(:unsent, "worksheet", file.replace("TYPED", typed))
+  typed = List.filled_by(30, at => typing.parse("{50 + at} + 10"))
+  tab = open_draft(Draft { blocks: [Block { id: 1, recipe: sums(2, 2), count: 30, typed }] })
   add_on_card(tab, "11 + 11")
   expect tab.texts(css(".refusal"))
     == ["A block holds up to 30 problems, and a version has only typed or locked ones."]

@@ -1,7 +1,12 @@
 import test_tabs { css, open_tab }
+import ./arithmetic/fractions
 import ./helpers {
-  add_small_differences, open_small_differences, problems, read_version, set_count,
+  add_small_differences, open_draft, open_file, open_small_differences, problems, read_version,
+  set_count,
 }
+import ./worksheet/block { Block }
+import ./worksheet/drafts { Draft, dealt }
+import ./worksheet/fixtures { small_differences }
 
 with test_tabs
 
@@ -32,15 +37,14 @@ test "versions that have to share are full, say how many they share, and are sti
   }
 }
 
-const shared_file = `{"worksheet":{"blocks":[`
-  + `{"id":1,"recipe":{"subtraction":{"top_digits":1,"bottom_digits":1}},"count":12}],"sheets":[`
-  + `{"entries":[{"block_id":1,"problem":{"subtraction":{"top":6,"bottom":5}}}]},`
-  + `{"entries":[{"block_id":1,"problem":{"subtraction":{"top":6,"bottom":5}}}]}]}}`
-
 test "a file whose versions share a problem keeps it on both" {
+  file = Draft {
+    blocks: [Block { id: 1, recipe: small_differences, count: 12 }],
+    sheets: [dealt(1, ["6 − 5"]), dealt(1, ["6 − 5"])],
+  }
+
   tab = open_tab("/")
-  tab.add_file("shared.json", "application/json", shared_file.bytes)
-  tab.type("Worksheet file", "shared.json")
+  open_file(tab, file.text())
   (first, second) = (read_version(tab, "A"), read_version(tab, "B"))
   expect first[0] == "6−5" and second[0] == "6−5"
 
@@ -85,18 +89,20 @@ test "whatever else stops a reroll, the page's reason covers it" {
 }
 
 // The second block has just two problems to choose from. On version B, the first has one of them.
-const short_on_b = `{"worksheet":{"blocks":[`
-  + `{"id":1,"count":1,"recipe":{"fractions":{"operation":"subtract","largest_denominator":4}}},`
-  + `{"id":2,"count":2,"recipe":{"fractions":{"operation":"subtract","largest_denominator":4,`
-  + `"denominators":"related"}}}],"sheets":[`
-  + `{"entries":[{"block_id":1,"problem":{"fractions":`
-  + `{"left":{"top":2,"bottom":3},"operation":"subtract","right":{"top":1,"bottom":3}}}}]},`
-  + `{"entries":[{"block_id":1,"problem":{"fractions":`
-  + `{"left":{"top":1,"bottom":2},"operation":"subtract","right":{"top":1,"bottom":4}}}}]}]}}`
+fn short_on_b() -> Draft {
+  loose = fractions.Traits { operation: :subtract, largest_denominator: 4 }
+  narrow = fractions.Traits { ..loose, denominators: :related }
+  Draft {
+    blocks: [
+      Block { id: 1, recipe: :fractions(loose), count: 1 },
+      Block { id: 2, recipe: :fractions(narrow), count: 2 },
+    ],
+    sheets: [dealt(1, ["2/3 − 1/3"]), dealt(1, ["1/2 − 1/4"])],
+  }
+}
 
 test "a block says that it's short on a version that isn't showing" {
-  tab = open_tab("/")
-  tab.store(:unsent, "worksheet", short_on_b)
+  tab = open_draft(short_on_b())
   reason = "Other blocks have the rest of those with these traits."
   shared = "2 problems are on more than one version."
   for (letter, size, whose) in [("A", 3, " for Version B"), ("B", 2, "")] {
@@ -112,7 +118,6 @@ test "a block says that it's short on a version that isn't showing" {
 }
 
 test "a notice names a version by its own letter" {
-  tab = open_tab("/")
-  tab.store(:unsent, "worksheet", short_on_b.replace(`,{"entries"`, `,{"letter":"E","entries"`))
+  tab = open_draft(Draft { ..short_on_b(), letters: [none, "E"] })
   expect tab.texts(css("#block-2 .alert"))[0].starts_with("Found 1 of 2 problems for Version E.")
 }

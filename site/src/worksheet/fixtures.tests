@@ -14,6 +14,7 @@ pub fn sums(top_digits: Int, bottom_digits: Int, carries: Int? = none) -> Recipe
 // There are 45 of these, and the 25 carrying facts are among them.
 pub const any_facts = sums(1, 1)
 pub const carrying_facts = sums(1, 1, carries: 1)
+pub const no_such_sum = sums(1, 1, carries: 2)
 
 // There are 36 of these.
 pub const small_differences =
