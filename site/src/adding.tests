@@ -5,8 +5,9 @@ import ./arithmetic/division
 import ./arithmetic/subtraction
 import ./arithmetic/typing
 import ./helpers {
-  add_from_file, expect_to_end_with, headings, more_like, numbers, numbers_of, open_file,
-  open_new_worksheet, problems, read_version,
+  add_from_file, expect_to_end_with, headings, is_asking, locked_numbers, more_like, numbers,
+  numbers_of, open_file, open_new_worksheet, problems, read_version, saved_file,
+  start_new_worksheet, summaries,
 }
 import ./worksheet/block { Block }
 import ./worksheet/drafts { Draft, dealt }
@@ -57,15 +58,6 @@ fn week_3() -> Text {
   }.text()
 }
 
-fn saved_file(tab: BrowserTab) -> Text {
-  for label in ["File", "Save as a file"] { tab.click(label) }
-  (tab.downloads().last() else panic("it was just saved")).text()
-}
-
-fn summaries(tab: BrowserTab) -> List<Text> { tab.texts(css(".opener small")) }
-
-fn is_asking(tab: BrowserTab) -> Bool { tab.count(css("dialog[open]")) > 0 }
-
 const added_two = "Added 2 blocks. Undo takes them away."
 
 test "the File menu offers it under Open" {
@@ -85,7 +77,7 @@ test "Week 3's blocks come after the sample's, with their settings, problems and
     expect read_version(tab, letter)[..22] == own
     expect_to_end_with(tab, 23, added)
     expect numbers(tab, ".typed") == ["23."]
-    expect numbers(tab, ".locked").join(" ") == if letter == "A" { "25." } else { "" }
+    expect locked_numbers(tab).join(" ") == if letter == "A" { "25." } else { "" }
 
     // Only the example is worked, and its answer is written from the ones leftward.
     expect tab.texts(css(".preview text.answer")) == ["7", "1", "2", "2"]
@@ -132,7 +124,7 @@ test "one Undo takes added blocks away, and otherwise they're like any others" {
   blocks = summaries(tab)
   tab.click("Remove block 1")
   expect summaries(tab) == blocks[1..] and problems(tab) == b[6..]
-  expect read_version(tab, "A") == a[6..] and numbers(tab, ".locked") == ["19."]
+  expect read_version(tab, "A") == a[6..] and locked_numbers(tab) == ["19."]
 }
 
 test "each version takes the file's with the same letter, or else is dealt its own" {
@@ -143,21 +135,21 @@ test "each version takes the file's with the same letter, or else is dealt its o
   expect tab.texts(css("[role=tab]")) == ["B", "C"] and not is_asking(tab)
   expect tab.texts(css(".preview .version"))[0] == "Version C" and problems(tab).size == 29
   expect week_3_b.flat_map(it => numbers_of(tab, it)) == ["23."]
-  expect numbers(tab, ".locked").is_empty()
+  expect locked_numbers(tab).is_empty()
   tab.click("B")
   expect_to_end_with(tab, 23, week_3_b)
-  expect numbers(tab, ".locked").is_empty()
+  expect locked_numbers(tab).is_empty()
 }
 
 test "a new worksheet takes only the Version A of one file, and then of another" {
   set_time_limit(120s)
   tab = open_tab("/")
   (sample, sample_a) = (saved_file(tab), problems(tab))
-  for label in ["File", "New worksheet"] { tab.click(label) }
+  start_new_worksheet(tab)
   add_from_file(tab, week_3())
   expect summaries(tab).size == 2 and tab.texts(css("[role=tab]")) == ["A"]
   expect_to_end_with(tab, 1, week_3_a)
-  expect numbers(tab, ".locked") == ["3."]
+  expect locked_numbers(tab) == ["3."]
   before = problems(tab)
   add_from_file(tab, sample)
   expect summaries(tab).size == 6 and problems(tab) == before + sample_a
@@ -227,7 +219,7 @@ test "the sample's own file gives it 22 other problems, without asking about a l
   add_from_file(tab, saved_file(tab))
   expect tab.is_visible("Added 4 blocks. Undo takes them away.") and not is_asking(tab)
   expect problems(tab)[..22] == before and Set.of(problems(tab)).size == 44
-  expect numbers(tab, ".locked") == ["2."] and tab.count(css(".alert")) == 0
+  expect locked_numbers(tab) == ["2."] and tab.count(css(".alert")) == 0
 }
 
 test "a file is refused if it has a problem typed that the worksheet has typed" {
@@ -248,7 +240,7 @@ test "a file is refused if it has a problem typed that the worksheet has typed" 
 // Its typed problem is the sample's first, turned round.
 fn file_with_typed_sum() -> Text {
   other = open_tab("/", browser: "another")
-  for label in ["File", "New worksheet"] { other.click(label) }
+  start_new_worksheet(other)
   more_like(other, "813 + 457")
   saved_file(other)
 }
@@ -328,5 +320,5 @@ test "a question about a file doesn't overwrite what another tab has done meanwh
   one.click("Discard")
   expect one.count(css(".toast")) == 1
   expect one.is_visible("Another tab changed the worksheet. Please try again.")
-  expect problems(one) == problems(other) and numbers(one, ".locked") == ["1.", "25."]
+  expect problems(one) == problems(other) and locked_numbers(one) == ["1.", "25."]
 }

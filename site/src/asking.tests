@@ -1,6 +1,6 @@
 // The page asks before it loses a locked or a typed problem.
 import test_tabs { BrowserTab, css, open_tab }
-import ./helpers { more_like, numbers }
+import ./helpers { locked_numbers, more_like }
 
 with test_tabs
 
@@ -30,5 +30,5 @@ test "the question counts the problems, and says why they would go" {
     "Discard 2 locked problems?",
     "This change leaves no place for them.",
   )
-  expect numbers(tab, ".locked") == ["1.", "2."]
+  expect locked_numbers(tab) == ["1.", "2."]
 }

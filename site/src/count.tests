@@ -1,6 +1,6 @@
 // Entering a block's count of problems.
 import test_tabs { BrowserTab, css, open_tab }
-import ./helpers { both_versions, problems, set_count }
+import ./helpers { both_versions, is_asking, locked_numbers, problems, set_count }
 
 with test_tabs
 
@@ -35,8 +35,8 @@ test "a typed count asks only about the locks that don't fit in it, and only onc
   kept = both_versions(tab).map(it => it[..15] + it[20..])
   begin_count(tab, "15")
   tab.press("tab")
-  expect tab.count(css("dialog[open]")) == 0
-  expect tab.texts(css(".locked .problem-number")) == ["2.", "3."]
+  expect not is_asking(tab)
+  expect locked_numbers(tab) == ["2.", "3."]
 
   begin_count(tab, "1")
   tab.press(each("tab", "enter"))
@@ -44,7 +44,7 @@ test "a typed count asks only about the locks that don't fit in it, and only onc
   tab.click("Cancel")
   expect tab.value("Problems") == "15"
   tab.focus("Title")
-  expect tab.count(css("dialog[open]")) == 0 and both_versions(tab) == kept
+  expect not is_asking(tab) and both_versions(tab) == kept
 }
 
 type Way = enter | tab | click_away | tap_away | paste | after_a_slip

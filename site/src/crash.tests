@@ -1,6 +1,7 @@
 // A test can't kill the browser. But only the area :unsent is sure to outlast that, so these open
 // the page in another browser that has nothing else.
 import test_tabs { BrowserTab, open_blank_tab, open_tab }
+import ./helpers { open_file, saved_file }
 
 with test_tabs
 
@@ -36,12 +37,10 @@ test "a worksheet that an earlier build saved still opens, and gives way to any 
 
 test "even the sample can take the place of what an earlier build saved" {
   tab = open_tab("/")
-  for label in ["File", "Save as a file"] { tab.click(label) }
-  sample = tab.downloads()[0]
-  tab.store(:local, "worksheet", sample.text().replace("Arithmetic practice", "Old"))
+  sample = saved_file(tab)
+  tab.store(:local, "worksheet", sample.replace("Arithmetic practice", "Old"))
   expect tab.value("Title") == "Old"
-  tab.add_file(sample.name, "application/json", sample.body)
-  tab.type("Worksheet file", sample.name)
+  open_file(tab, sample)
   tab.reload()
   expect tab.value("Title") == "Arithmetic practice"
 }

@@ -1,5 +1,7 @@
 import test_tabs { BrowserTab, TabStorageArea, css, open_tab }
-import ./helpers { both_versions, open_file, problems }
+import ./helpers {
+  both_versions, locked_numbers, open_file, problems, saved_file, start_new_worksheet,
+}
 import ./worksheet/block { Block }
 import ./worksheet/drafts { Draft, dealt }
 import ./worksheet/fixtures { small_differences, sums }
@@ -11,14 +13,14 @@ test "a saved file brings back its problems and its locks" {
   tab.click("Reroll all")
   tab.click("Lock problem 9")
   before = problems(tab)
-  for label in ["File", "Save as a file", "File", "New worksheet", "Discard"] { tab.click(label) }
+  file = saved_file(tab)
+  expect tab.downloads()[0].name == "Arithmetic practice.json"
+  start_new_worksheet(tab)
+  tab.click("Discard")
   expect problems(tab).is_empty() and tab.is_disabled("Print")
   expect tab.is_visible("Add a block, and its problems will appear here.")
 
-  saved = tab.downloads()[0]
-  expect saved.name == "Arithmetic practice.json"
-  tab.add_file(saved.name, "application/json", saved.body)
-  tab.type("Worksheet file", saved.name)
+  open_file(tab, file)
   expect problems(tab) == before and tab.attribute("Lock problem 9", "aria-pressed") == "true"
   tab.click("Undo")
   expect problems(tab).is_empty()
@@ -28,7 +30,7 @@ test "a file is named after the title, without the spaces at its ends" {
   (title, name) = each((" Week 4 ", "Week 4.json"), ("   ", "Worksheet.json"))
   tab = open_tab("/")
   tab.type("Title", title)
-  for label in ["File", "Save as a file"] { tab.click(label) }
+  _ = saved_file(tab)
   expect tab.downloads().map(it => it.name) == [name]
 }
 
@@ -55,8 +57,7 @@ test "a new worksheet has the usual settings, and one Undo brings back the last 
 
 test "a file that isn't a worksheet changes nothing" {
   tab = open_tab("/")
-  tab.add_file("marks.json", "application/json", `{"title":"Marks"}`.bytes)
-  tab.type("Worksheet file", "marks.json")
+  open_file(tab, `{"title":"Marks"}`)
   expect tab.is_visible("That file isn’t a worksheet from this page, or it’s damaged.")
   expect problems(tab).size == 22 and tab.is_disabled("Undo")
 }
@@ -96,8 +97,7 @@ test "a block that's read with too many problems loses its last unlocked ones" {
   is_file = each(true, false)
   tab = if is_file { open_tab("/") } else { open_with_saved(five_problems(count, locked)) }
   if is_file {
-    tab.add_file("five.json", "application/json", five_problems(count, locked).bytes)
-    tab.type("Worksheet file", "five.json")
+    open_file(tab, five_problems(count, locked))
     tab.click("Block 1: Subtraction")
   }
 
@@ -126,15 +126,15 @@ test "a new worksheet asks before it drops a locked problem" {
 
 test "opening a file asks about the locked problems that it lacks, even if it has as many" {
   tab = open_tab("/")
-  for label in ["Lock problem 1", "Lock problem 2", "File", "Save as a file"] { tab.click(label) }
-  tab.add_file("two.json", "application/json", tab.downloads()[0].body)
+  for label in ["Lock problem 1", "Lock problem 2"] { tab.click(label) }
+  file = saved_file(tab)
   for label in ["Lock problem 2", "Lock problem 3"] { tab.click(label) }
-  tab.type("Worksheet file", "two.json")
+  open_file(tab, file)
   expect tab.is_visible("Discard 1 locked problem?")
 
   (answer, locked, toasts) = each(("Cancel", "1. 3.", 0), ("Discard", "1. 2.", 1))
   tab.click(answer)
-  expect tab.texts(css(".locked .problem-number")).join(" ") == locked
+  expect locked_numbers(tab).join(" ") == locked
   expect tab.count(css(".toast")) == toasts
 }
 

@@ -48,8 +48,7 @@ pub fn add_small_differences(tab: BrowserTab, count: Int) {
 }
 
 pub fn open_small_differences(count: Int, versions: Int) -> BrowserTab {
-  tab = open_tab("/")
-  for label in ["File", "New worksheet"] { tab.click(label) }
+  tab = open_new_worksheet(1)
   add_small_differences(tab, count)
   for _ in 1..versions { tab.click("Add a version") }
   tab
@@ -57,7 +56,7 @@ pub fn open_small_differences(count: Int, versions: Int) -> BrowserTab {
 
 pub fn open_new_worksheet(versions: Int) -> BrowserTab {
   tab = open_tab("/")
-  for label in ["File", "New worksheet"] { tab.click(label) }
+  start_new_worksheet(tab)
   for _ in 1..versions { tab.click("Add a version") }
   tab
 }
@@ -98,3 +97,23 @@ pub fn answer(tab: BrowserTab, question: Str) -> Text {
   tab.click("Pupil’s sheet")
   written
 }
+
+pub fn saved_file(tab: BrowserTab) -> Text {
+  for label in ["File", "Save as a file"] { tab.click(label) }
+  (tab.downloads().last() else panic("it was just saved")).text()
+}
+
+pub fn summaries(tab: BrowserTab) -> List<Text> { tab.texts(css(".opener small")) }
+
+pub fn is_asking(tab: BrowserTab) -> Bool { tab.count(css("dialog[open]")) > 0 }
+
+// Sets the open card to one-digit sums with a carry, of which there are 25.
+pub fn ask_for_carrying_facts(tab: BrowserTab) {
+  for label in ["Digits on top: 1", "Digits below: 1", "Carries: 1"] { tab.click(label) }
+}
+
+pub fn start_new_worksheet(tab: BrowserTab) {
+  for label in ["File", "New worksheet"] { tab.click(label) }
+}
+
+pub fn locked_numbers(tab: BrowserTab) -> List<Text> { numbers(tab, ".locked") }

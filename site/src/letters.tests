@@ -1,6 +1,9 @@
 // A version keeps its letter for as long as it exists.
 import test_tabs { BrowserTab, TabStorageArea, css, open_blank_tab, open_tab }
-import ./helpers { open_file, problems, read_version }
+import ./helpers {
+  locked_numbers, open_file, open_new_worksheet, problems, read_version, saved_file,
+  start_new_worksheet,
+}
 
 with test_tabs
 
@@ -28,8 +31,9 @@ test "B and C keep their letters when A is removed, on the screen and on paper" 
     :nothing => {}
     :reload => tab.reload()
     :save_and_open => {
-      for label in ["File", "Save as a file", "File", "New worksheet"] { tab.click(label) }
-      open_file(tab, tab.downloads()[0].text())
+      file = saved_file(tab)
+      start_new_worksheet(tab)
+      open_file(tab, file)
     }
   }
 
@@ -57,7 +61,7 @@ test "a new version takes the earliest free letter, and is shown" {
   tab.click("Add a version")
   expect tabs(tab) == "[A] B C"
   expect read_version(tab, "B") == b and read_version(tab, "C") == c
-  expect tab.texts(css(".locked .problem-number")) == ["3."]
+  expect locked_numbers(tab) == ["3."]
   tab.click("Add a version")
   expect tabs(tab) == "A B C [D]"
   for _ in 0..2 { tab.click("Undo") }
@@ -67,9 +71,7 @@ test "a new version takes the earliest free letter, and is shown" {
 }
 
 test "after a removal the next letter is shown, or else the last" {
-  tab = open_tab("/")
-  for label in ["File", "New worksheet"] { tab.click(label) }
-  for _ in 0..5 { tab.click("Add a version") }
+  tab = open_new_worksheet(6)
   for (letter, rest) in [
     ("C", "A B [D] E F"), ("B", "A [D] E F"), ("F", "A D [E]"), ("A", "[D] E"), ("E", "[D]"),
   ] {

@@ -1,13 +1,12 @@
 // Starting a block from a problem that's typed.
 import test_tabs { BrowserTab, css, open_tab }
 import ./helpers {
-  answer, card_field, got_wrong, more_like, open_file, open_new_worksheet, problems, read_version,
-  set_count, warns_before_printing,
+  answer, ask_for_carrying_facts, card_field, got_wrong, is_asking, locked_numbers, more_like,
+  open_file, open_new_worksheet, problems, read_version, saved_file, set_count, start_new_worksheet,
+  summaries, warns_before_printing,
 }
 
 with test_tabs
-
-fn summaries(tab: BrowserTab) -> List<Text> { tab.texts(css(".opener small")) }
 
 test "503-278 starts a block, and is problem 1 on both versions" {
   set_time_limit(120s)
@@ -58,17 +57,18 @@ test "a typed problem outlasts a reroll, new and removed versions, a reload and 
   more_like(tab, "503-278")
   for label in ["Reroll all", "Add a version", "A", "Remove Version A"] {
     tab.click(label)
-    expect problems(tab)[0] == "503−278" and tab.count(css("dialog[open]")) == 0
+    expect problems(tab)[0] == "503−278" and not is_asking(tab)
   }
 
   tab.reload()
   expect tab.texts(css("[role=tab]")) == ["B", "C"]
   before = (read_version(tab, "B"), read_version(tab, "C"))
   expect before.0[0] == "503−278" and before.1[0] == "503−278"
-  for label in ["File", "Save as a file", "File", "New worksheet"] { tab.click(label) }
+  file = saved_file(tab)
+  start_new_worksheet(tab)
   expect tab.is_visible("Discard 1 typed problem?")
   tab.click("Discard")
-  open_file(tab, tab.downloads()[0].text())
+  open_file(tab, file)
   expect (read_version(tab, "B"), read_version(tab, "C")) == before
   expect tab.texts(css(".typed .problem-number")) == ["1."]
 }
@@ -170,10 +170,8 @@ test "a problem that's already typed is refused, and so is a thirteenth block" {
 
 fn open_all_carrying_facts() -> BrowserTab {
   tab = open_new_worksheet(2)
-  for label in ["Add addition", "Digits on top: 1", "Digits below: 1", "Carries: 1"] {
-    tab.click(label)
-  }
-
+  tab.click("Add addition")
+  ask_for_carrying_facts(tab)
   set_count(tab, 25)
   tab
 }
@@ -189,7 +187,7 @@ test "a dealt copy gives way, and asks first if it's locked" {
     more_like(tab, "8 + 7")
     expect tab.is_visible("Discard 1 locked problem?")
     tab.click("Cancel")
-    expect problems(tab) == before and tab.texts(css(".locked .problem-number")) == ["{number}."]
+    expect problems(tab) == before and locked_numbers(tab) == ["{number}."]
     expect tab.value(got_wrong) == "8 + 7" and tab.value("Problems") == "25"
   }
 

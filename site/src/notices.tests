@@ -1,7 +1,8 @@
 // What the page says when versions share problems.
 import test_tabs { BrowserTab, css, open_tab }
 import ./helpers {
-  open_draft, open_file, open_small_differences, read_version, set_count, warns_before_printing,
+  ask_for_carrying_facts, open_draft, open_file, open_new_worksheet, open_small_differences,
+  read_version, set_count, warns_before_printing,
 }
 import ./worksheet/block { Block }
 import ./worksheet/drafts { Draft, dealt }
@@ -40,13 +41,9 @@ fn first_sum(tab: BrowserTab, letter: Str) -> List<u8> {
 
 test "a block can be short and share too, and neither notice is printed" {
   set_time_limit(120s)
-  tab = open_tab("/")
-  for label in [
-    "File", "New worksheet", "Add addition", "Digits on top: 1", "Digits below: 1", "Carries: 1",
-  ] {
-    tab.click(label)
-  }
-
+  tab = open_new_worksheet(1)
+  tab.click("Add addition")
+  ask_for_carrying_facts(tab)
   set_count(tab, 30)
   tab.click("Add a version")
   short = "Found 25 of 30 problems. There are no more with these traits."

@@ -1,5 +1,5 @@
 import test_tabs { BoundingBox, BrowserTab, css, open_tab, wait }
-import ./helpers { card_field, more_like, open_file, problems, set_count }
+import ./helpers { card_field, more_like, open_file, problems }
 
 with test_tabs
 

@@ -1,32 +1,39 @@
 // What the page says while it can't save.
 import test_tabs { BrowserTab, css, open_tab, wait }
-import ./helpers { more_like, open_file, problems, set_count }
+import ./helpers {
+  locked_numbers, more_like, open_file, problems, saved_file, set_count, start_new_worksheet,
+}
 
 with test_tabs
 
 const unsaved = "Your changes couldn’t be saved on this device. Use “Save as a file” to keep them."
 
-fn locks(tab: BrowserTab) -> List<Text> { tab.texts(css(".locked .problem-number")) }
+fn expect_only_the_warning(tab: BrowserTab) {
+  expect tab.texts(css(".notices")) == [unsaved] and tab.count(css("#notices p")) == 0
+}
 
 test "the warning stays above the paper until a save works, and a file has the changes" {
   set_time_limit(120s)
   tab = open_tab("/")
   tab.set_storage_full(true)
-  for label in ["Lock problem 2", "Lock problem 3", "Reroll all", "File", "Save as a file"] {
+  for label in ["Lock problem 2", "Lock problem 3", "Reroll all", "File"] {
     tab.click(label)
-    expect tab.texts(css(".notices")) == [unsaved] and tab.count(css("#notices p")) == 0
+    expect_only_the_warning(tab)
   }
 
+  tab.press("escape")
+  file = saved_file(tab)
+  expect_only_the_warning(tab)
   other = open_tab("/", browser: "other")
-  open_file(other, tab.downloads()[0].text())
-  expect locks(other) == ["2.", "3."] and problems(other) == problems(tab)
+  open_file(other, file)
+  expect locked_numbers(other) == ["2.", "3."] and problems(other) == problems(tab)
 
   tab.set_storage_full(false)
   expect tab.is_visible(unsaved)
   tab.click("Reroll all")
   expect not tab.is_visible(unsaved)
   tab.reload()
-  expect locks(tab) == ["2.", "3."]
+  expect locked_numbers(tab) == ["2.", "3."]
 }
 
 test "the warning comes before a block's notice, and counts as one" {
@@ -48,7 +55,7 @@ fn make(tab: BrowserTab, change: Change) {
     :count => set_count(tab, 3)
     :typed => more_like(tab, "503-278")
     :version => tab.click("Add a version")
-    :new_worksheet => for label in ["File", "New worksheet"] { tab.click(label) }
+    :new_worksheet => start_new_worksheet(tab)
     :undo => tab.click("Undo")
     :redo => tab.click("Redo")
   }

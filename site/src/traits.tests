@@ -1,5 +1,5 @@
 import test_tabs { BrowserTab, css, open_tab }
-import ./helpers { headings, problems, set_count }
+import ./helpers { ask_for_carrying_facts, headings, problems, set_count }
 
 with test_tabs
 
@@ -16,10 +16,6 @@ fn answer_digits(tab: BrowserTab) -> Text {
   digits = tab.texts(css(".preview text.answer")).join("")
   tab.click("Pupil’s sheet")
   digits
-}
-
-fn ask_for_carrying_facts(tab: BrowserTab) {
-  for label in ["Digits on top: 1", "Digits below: 1", "Carries: 1"] { tab.click(label) }
 }
 
 test "sums with no carries have none, and the key has their answers" {

@@ -2,8 +2,8 @@
 import test_tabs { BrowserTab, css, open_tab }
 import ./arithmetic/typing
 import ./helpers {
-  both_versions, card_field, more_like, open_draft, open_file, open_new_worksheet, problems,
-  set_count,
+  both_versions, card_field, locked_numbers, more_like, open_draft, open_file, open_new_worksheet,
+  problems, saved_file, set_count,
 }
 import ./worksheet/block { Block }
 import ./worksheet/drafts { Draft }
@@ -143,15 +143,14 @@ test "an older worksheet opens with its problems and locks, and none typed" {
     tab.store(:unsent, "worksheet", saved_before_typing)
   }
 
-  expect problems(tab) == ["9−1", "7−4"] and tab.texts(css(".locked .problem-number")) == ["2."]
+  expect problems(tab) == ["9−1", "7−4"] and locked_numbers(tab) == ["2."]
   expect listed(tab) == [] and tab.count(css(".typed")) == 0
 }
 
 test "a file is damaged if its typed problem lacks the traits, and asks if it has another" {
   set_time_limit(120s)
   tab = open_with_503()
-  for label in ["File", "Save as a file"] { tab.click(label) }
-  (saved, before) = (tab.downloads()[0].text(), both_versions(tab))
+  (saved, before) = (saved_file(tab), both_versions(tab))
   open_file(tab, saved.replace(`"top":503,"bottom":278`, `"top":532,"bottom":278`))
   expect tab.is_visible("That file isn’t a worksheet from this page, or it’s damaged.")
   open_file(tab, saved.replace(`"top":503,"bottom":278`, `"top":503,"bottom":279`))

@@ -1,8 +1,8 @@
 import test_tabs { css, open_tab }
 import ./arithmetic/fractions
 import ./helpers {
-  add_small_differences, open_draft, open_file, open_small_differences, problems, read_version,
-  set_count,
+  add_small_differences, ask_for_carrying_facts, open_draft, open_file, open_small_differences,
+  problems, read_version, set_count,
 }
 import ./worksheet/block { Block }
 import ./worksheet/drafts { Draft, dealt }
@@ -72,12 +72,8 @@ test "whatever else stops a reroll, the page's reason covers it" {
   match obstacle {
     :lock => tab.click("Lock problem 1")
     :own_block => {
-      for label in [
-        "Remove block 1", "Add addition", "Digits on top: 1", "Digits below: 1", "Carries: 1",
-      ] {
-        tab.click(label)
-      }
-
+      for label in ["Remove block 1", "Add addition"] { tab.click(label) }
+      ask_for_carrying_facts(tab)
       set_count(tab, 25)
     }
     :other_block => add_small_differences(tab, 6)
