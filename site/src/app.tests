@@ -1,5 +1,5 @@
 import test_tabs { BrowserTab, css, open_tab }
-import ./helpers { expect_to_end_with, numbers_of, problems }
+import ./page_tests/helpers { expect_to_end_with, numbers_of, problems }
 
 with test_tabs
 

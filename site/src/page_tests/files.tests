@@ -2,9 +2,9 @@ import test_tabs { BrowserTab, TabStorageArea, css, open_tab }
 import ./helpers {
   both_versions, locked_numbers, open_file, problems, saved_file, start_new_worksheet,
 }
-import ./worksheet/block { Block }
-import ./worksheet/drafts { Draft, dealt }
-import ./worksheet/fixtures { small_differences, sums }
+import ../worksheet/block { Block }
+import ../worksheet/drafts { Draft, dealt }
+import ../worksheet/fixtures { small_differences, sums }
 
 with test_tabs
 

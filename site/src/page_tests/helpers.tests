@@ -1,6 +1,6 @@
 // Steps that the page tests share.
 import test_tabs { BrowserTab, css, open_tab }
-import ./worksheet/drafts { Draft }
+import ../worksheet/drafts { Draft }
 
 // What's given in each problem of the preview, as in "457+813", or "2436" for 436 ÷ 2.
 pub fn problems(tab: BrowserTab) -> List<Text> {

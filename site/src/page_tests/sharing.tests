@@ -4,9 +4,9 @@ import ./helpers {
   ask_for_carrying_facts, open_draft, open_file, open_new_worksheet, open_small_differences,
   read_version, set_count, warns_before_printing,
 }
-import ./worksheet/block { Block }
-import ./worksheet/drafts { Draft, dealt }
-import ./worksheet/fixtures { no_such_sum, sums }
+import ../worksheet/block { Block }
+import ../worksheet/drafts { Draft, dealt }
+import ../worksheet/fixtures { no_such_sum, sums }
 
 with test_tabs
 

@@ -1,8 +1,8 @@
 import test_tabs { BrowserTab, css, open_tab }
 import ./helpers { open_draft, problems }
-import ./worksheet/block { Block }
-import ./worksheet/drafts { Draft }
-import ./worksheet/fixtures { any_facts, sums }
+import ../worksheet/block { Block }
+import ../worksheet/drafts { Draft }
+import ../worksheet/fixtures { any_facts, sums }
 
 with test_tabs
 

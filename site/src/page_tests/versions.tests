@@ -1,12 +1,12 @@
 import test_tabs { css, open_tab }
-import ./arithmetic/fractions
+import ../arithmetic/fractions
 import ./helpers {
   add_small_differences, ask_for_carrying_facts, open_draft, open_file, open_small_differences,
   problems, read_version, set_count,
 }
-import ./worksheet/block { Block }
-import ./worksheet/drafts { Draft, dealt }
-import ./worksheet/fixtures { small_differences }
+import ../worksheet/block { Block }
+import ../worksheet/drafts { Draft, dealt }
+import ../worksheet/fixtures { small_differences }
 
 with test_tabs
 

@@ -1,10 +1,10 @@
 // Where the focus goes, for someone who has no mouse.
 import test_tabs { BrowserTab, css, open_tab }
-import ./arithmetic/fractions
+import ../arithmetic/fractions
 import ./helpers { open_draft, problems }
-import ./worksheet/block { Block }
-import ./worksheet/drafts { Draft, dealt }
-import ./worksheet/fixtures { any_facts, no_such_sum, sums }
+import ../worksheet/block { Block }
+import ../worksheet/drafts { Draft, dealt }
+import ../worksheet/fixtures { any_facts, no_such_sum, sums }
 
 with test_tabs
 

@@ -1,15 +1,15 @@
 // Reads the working back from the page's drawings.
 import json
 import test_tabs { css, open_tab }
-import ./arithmetic/division
-import ./arithmetic/fractions
-import ./arithmetic/problem { Recipe }
-import ./arithmetic/subtraction
+import ../arithmetic/division
+import ../arithmetic/fractions
+import ../arithmetic/problem { Recipe }
+import ../arithmetic/subtraction
 import ./helpers { answer, headings, more_like, open_draft }
-import ./paper/working
-import ./worksheet/block { Block }
-import ./worksheet/document { Document }
-import ./worksheet/drafts { Draft, dealt }
+import ../paper/working
+import ../worksheet/block { Block }
+import ../worksheet/document { Document }
+import ../worksheet/drafts { Draft, dealt }
 
 with test_tabs
 

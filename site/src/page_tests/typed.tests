@@ -1,13 +1,13 @@
 // The typed problems on a block's card, and in files.
 import test_tabs { BrowserTab, css, open_tab }
-import ./arithmetic/typing
+import ../arithmetic/typing
 import ./helpers {
   both_versions, card_field, locked_numbers, more_like, open_draft, open_file, open_new_worksheet,
   problems, saved_file, set_count,
 }
-import ./worksheet/block { Block }
-import ./worksheet/drafts { Draft }
-import ./worksheet/fixtures { sums }
+import ../worksheet/block { Block }
+import ../worksheet/drafts { Draft }
+import ../worksheet/fixtures { sums }
 
 with test_tabs
 
