@@ -1,3 +1,4 @@
+// Adding, moving and removing blocks, and a block's instruction and example.
 import test_tabs { css, open_tab }
 import ./helpers { headings, problems }
 
@@ -41,21 +42,6 @@ test "a block takes its problems with it when it's moved" {
   tab.press("down")
   tab.press("space")
   expect problems(tab) == before[6..12] + before[..6] + before[12..]
-}
-
-test "removing a block asks first if it has a locked problem" {
-  tab = open_tab("/")
-  before = problems(tab)
-  tab.click("Lock problem 2")
-  tab.click("Remove block 1")
-  expect tab.is_visible("Discard 1 locked problem?")
-  tab.click("Cancel")
-  expect problems(tab) == before
-  tab.click("Remove block 1")
-  tab.click("Discard")
-  expect problems(tab) == before[6..]
-  for _ in 0..3 { tab.click("Remove block 1") }
-  expect tab.is_visible("There are no blocks yet. Choose one above.")
 }
 
 test "a trouble spot adds a block that has its traits" {

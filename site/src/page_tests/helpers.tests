@@ -1,5 +1,5 @@
 // Steps that the page tests share.
-import test_tabs { BrowserTab, css, open_tab }
+import test_tabs { BrowserTab, TabStorageArea, css, open_tab }
 import ../worksheet/drafts { Draft }
 
 // What's given in each problem of the preview, as in "457+813", or "2436" for 436 ÷ 2.
@@ -117,3 +117,22 @@ pub fn start_new_worksheet(tab: BrowserTab) {
 }
 
 pub fn locked_numbers(tab: BrowserTab) -> List<Text> { numbers(tab, ".locked") }
+
+// A tab that starts with this text saved. It's tried where this build saves, and where earlier ones
+// did.
+pub fn open_with_saved(text: Str) -> BrowserTab {
+  tab = open_tab("/")
+  tab.store(each(TabStorageArea.unsent, TabStorageArea.local), "worksheet", text, is_heard: false)
+  tab.reload()
+  tab
+}
+
+// The typed problems on the open card.
+pub fn listed(tab: BrowserTab) -> List<Text> { tab.texts(css(".typed-problem span")) }
+
+// The tabs in order, with brackets round the one that's showing, as in "A [B] C".
+pub fn tabs(tab: BrowserTab) -> Text {
+  showing = tab.texts(css("[role=tab][aria-selected=true]"))[0]
+  expect tab.texts(css(".preview .version"))[0] == "Version {showing}"
+  tab.texts(css("[role=tab]")).join(" ").replace(showing, "[{showing}]")
+}

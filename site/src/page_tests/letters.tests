@@ -1,18 +1,12 @@
 // A version keeps its letter for as long as it exists.
-import test_tabs { BrowserTab, TabStorageArea, css, open_blank_tab, open_tab }
+import test_tabs { BrowserTab, css, open_blank_tab, open_tab }
 import ./helpers {
   locked_numbers, open_file, open_new_worksheet, problems, read_version, saved_file,
-  start_new_worksheet,
+  start_new_worksheet, tabs,
 }
+import ./reading { saved_without_letters }
 
 with test_tabs
-
-// The tabs in order, with brackets round the one that's showing, as in "A [B] C".
-fn tabs(tab: BrowserTab) -> Text {
-  showing = tab.texts(css("[role=tab][aria-selected=true]"))[0]
-  expect tab.texts(css(".preview .version"))[0] == "Version {showing}"
-  tab.texts(css("[role=tab]")).join(" ").replace(showing, "[{showing}]")
-}
 
 fn remove(tab: BrowserTab, letter: Str) {
   tab.click(letter)
@@ -77,27 +71,6 @@ test "after a removal the next letter is shown, or else the last" {
   ] {
     remove(tab, letter)
     expect tabs(tab) == rest
-  }
-}
-
-const saved_without_letters = `{"worksheet":{"blocks":[`
-  + `{"id":2,"recipe":{"subtraction":{"top_digits":1,"bottom_digits":1}},"count":1}],"sheets":[`
-  + `{"entries":[{"block_id":2,"problem":{"subtraction":{"top":9,"bottom":1}},"is_locked":true}]},`
-  + `{"entries":[{"block_id":2,"problem":{"subtraction":{"top":9,"bottom":2}},"is_locked":false}]},`
-  + `{"entries":[{"block_id":2,"problem":{"subtraction":{"top":9,"bottom":3}},"is_locked":true}]}`
-  + `]}}`
-
-test "a worksheet that was saved without letters is lettered from A" {
-  tab = open_tab("/")
-  if each(true, false) {
-    open_file(tab, saved_without_letters)
-  } else {
-    tab.store(each(TabStorageArea.unsent, TabStorageArea.local), "worksheet", saved_without_letters)
-  }
-
-  expect tabs(tab) == "[A] B C"
-  for (letter, problem, locks) in [("A", "9−1", 1), ("B", "9−2", 0), ("C", "9−3", 1)] {
-    expect read_version(tab, letter) == [problem] and tab.count(css(".locked")) == locks
   }
 }
 

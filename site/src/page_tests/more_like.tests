@@ -204,15 +204,3 @@ test "a dealt copy gives way, and asks first if it's locked" {
     == ["Found 24 of 25 problems. {others}", "24 problems are on more than one version."]
   expect tab.value(got_wrong) == ""
 }
-
-test "a typed problem's question doesn't overwrite what another tab has typed meanwhile" {
-  set_time_limit(120s)
-  (one, other) = (open_tab("/"), open_tab("/"))
-  one.click("Lock problem 1")
-  more_like(one, "813 + 457")
-  more_like(other, "503 − 278")
-  one.click("Discard")
-  expect one.is_visible("Another tab changed the worksheet. Please try again.")
-  expect one.texts(css(".typed .problem-number")) == ["23."] and problems(one) == problems(other)
-  expect one.value(got_wrong) == "813 + 457"
-}

@@ -1,10 +1,65 @@
-// What the page says while it can't save.
-import test_tabs { BrowserTab, css, open_tab, wait }
+// How the browser keeps the worksheet, and what the page says while it can't.
+import test_tabs { BrowserTab, css, open_blank_tab, open_tab, wait }
+import ../worksheet/block { Block }
+import ../worksheet/drafts { Draft }
+import ../worksheet/fixtures { small_differences }
 import ./helpers {
-  locked_numbers, more_like, open_file, problems, saved_file, set_count, start_new_worksheet,
+  locked_numbers, more_like, open_file, open_with_saved, problems, saved_file, set_count,
+  start_new_worksheet,
 }
 
 with test_tabs
+
+// A test can't kill the browser. But only the area :unsent is sure to outlast that, so this opens
+// the page in another browser that has nothing else.
+fn after_a_crash(tab: BrowserTab) -> BrowserTab {
+  restarted = open_tab("/", browser: "restarted")
+  for key in tab.stored_keys(:unsent) { restarted.store(:unsent, key, tab.stored(:unsent, key)) }
+  restarted.reload()
+  restarted
+}
+
+test "a lock outlasts a crash" {
+  tab = open_tab("/")
+  tab.click("Lock problem 9")
+  expect after_a_crash(tab).attribute("Lock problem 9", "aria-pressed") == "true"
+}
+
+test "a worksheet that an earlier build saved still opens, and gives way to any change" {
+  tab = open_blank_tab()
+  tab.store(
+    :local,
+    "worksheet",
+    `{"worksheet":{"blocks":[],"sheets":[{"entries":[]}]},"title":"Old"}`,
+  )
+  tab.visit("/")
+  expect tab.value("Title") == "Old"
+  tab.type("Title", "New")
+  tab.click("Undo")
+  expect after_a_crash(tab).value("Title") == "Old"
+  tab.click("Redo")
+  tab.reload()
+  expect tab.value("Title") == "New"
+}
+
+test "even the sample can take the place of what an earlier build saved" {
+  tab = open_tab("/")
+  sample = saved_file(tab)
+  tab.store(:local, "worksheet", sample.replace("Arithmetic practice", "Old"))
+  expect tab.value("Title") == "Old"
+  open_file(tab, sample)
+  tab.reload()
+  expect tab.value("Title") == "Arithmetic practice"
+}
+
+test "if the browser has no room to save, the page says so and keeps the change" {
+  saved = Draft { blocks: [Block { id: 1, recipe: small_differences, count: 5 }] }
+  tab = open_with_saved(saved.text())
+  tab.set_storage_full(true)
+  tab.click("Lock problem 2")
+  expect tab.attribute("Lock problem 2", "aria-pressed") == "true" and problems(tab).size == 5
+  expect tab.screen().contains("Your changes couldn’t be saved on this device.")
+}
 
 const unsaved = "Your changes couldn’t be saved on this device. Use “Save as a file” to keep them."
 

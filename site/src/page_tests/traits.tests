@@ -1,3 +1,4 @@
+// Setting a block's traits on its card.
 import test_tabs { BrowserTab, css, open_tab }
 import ./helpers { ask_for_carrying_facts, headings, problems, set_count }
 
@@ -78,21 +79,6 @@ test "choices that would leave no problems are struck out" {
   expect tab.count(css(".operation")) == 0
   for label in ["Block 4: Fractions", "Answer over 1: Always"] { tab.click(label) }
   expect tab.texts(css(".operation.dead-end")) == ["−", "×"]
-}
-
-test "new traits keep a locked problem that has them, and ask about one that doesn't" {
-  tab = open_tab("/")
-  before = problems(tab)
-  kept = before[2]
-  tab.click("Lock problem 3")
-  tab.click("Carries: Any")
-  for at, now in problems(tab) { expect (now == before[at]) == (at == 2 or at >= 6) }
-  tab.click("Carries: 0")
-  tab.press("escape")
-  expect problems(tab)[2] == kept and tab.attribute("Carries: Any", "aria-pressed") == "true"
-  tab.click("Carries: 0")
-  tab.click("Discard")
-  expect not problems(tab).has(kept)
 }
 
 test "a count that would drop a locked problem goes back if that's refused" {

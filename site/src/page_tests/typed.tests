@@ -1,13 +1,13 @@
 // The typed problems on a block's card, and in files.
 import test_tabs { BrowserTab, css, open_tab }
 import ../arithmetic/typing
-import ./helpers {
-  both_versions, card_field, locked_numbers, more_like, open_draft, open_file, open_new_worksheet,
-  problems, saved_file, set_count,
-}
 import ../worksheet/block { Block }
 import ../worksheet/drafts { Draft }
 import ../worksheet/fixtures { sums }
+import ./helpers {
+  both_versions, card_field, listed, more_like, open_draft, open_file, open_new_worksheet, problems,
+  saved_file, set_count,
+}
 
 with test_tabs
 
@@ -15,8 +15,6 @@ fn add_on_card(tab: BrowserTab, text: Str) {
   tab.type(card_field, text)
   tab.click("Add")
 }
-
-fn listed(tab: BrowserTab) -> List<Text> { tab.texts(css(".typed-problem span")) }
 
 fn open_with_503() -> BrowserTab {
   tab = open_new_worksheet(2)
@@ -124,27 +122,6 @@ test "a block of 30 refuses one if a version has nothing to give up" {
   expect tab.texts(css(".refusal"))
     == ["A block holds up to 30 problems, and a version has only typed or locked ones."]
   expect listed(tab).size == 30 and tab.is_disabled("Undo")
-}
-
-// This is just as the build before typed problems wrote it.
-const saved_before_typing = `{"worksheet":{"blocks":[{"id":1,"recipe":{"subtraction":`
-  + `{"top_digits":1,"bottom_digits":1}},"count":2,"instruction":"","spare_rows":0,`
-  + `"has_example":false}],"sheets":[{"letter":"B","entries":[`
-  + `{"block_id":1,"problem":{"subtraction":{"top":9,"bottom":1}},"is_locked":false},`
-  + `{"block_id":1,"problem":{"subtraction":{"top":7,"bottom":4}},"is_locked":true}]}]},`
-  + `"title":"Old","squares":"small","shows_grid":true}`
-
-test "an older worksheet opens with its problems and locks, and none typed" {
-  tab = open_tab("/")
-  if each(true, false) {
-    open_file(tab, saved_before_typing)
-    tab.click("Block 1: Subtraction")
-  } else {
-    tab.store(:unsent, "worksheet", saved_before_typing)
-  }
-
-  expect problems(tab) == ["9−1", "7−4"] and locked_numbers(tab) == ["2."]
-  expect listed(tab) == [] and tab.count(css(".typed")) == 0
 }
 
 test "a file is damaged if its typed problem lacks the traits, and asks if it has another" {

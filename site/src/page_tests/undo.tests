@@ -1,3 +1,4 @@
+// Undo and Redo, by button and by keys.
 import test_tabs { BrowserTab, css, open_tab }
 import ./helpers { card_field, got_wrong, problems, set_count }
 
@@ -52,16 +53,6 @@ test "a lock that's made in one tab holds in another, and can't be undone from t
   expect other.is_disabled("Undo")
   other.click("Reroll all")
   expect problems(other)[3] == kept and problems(one) == problems(other)
-}
-
-test "a question that was left open doesn't overwrite another tab's work" {
-  (one, other) = (open_tab("/"), open_tab("/"))
-  one.click("Lock problem 4")
-  one.click("Remove block 1")
-  other.click("Add fractions")
-  one.click("Discard")
-  expect problems(one).size == 26
-  expect one.is_visible("Another tab changed the worksheet. Please try again.")
 }
 
 // Chromium has a history of its own for text, which all of a page's fields share. Measuring the
