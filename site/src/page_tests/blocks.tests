@@ -28,13 +28,6 @@ test "the palette says when the worksheet is full" {
   expect tab.is_disabled("Add addition") and tab.is_visible("A worksheet holds up to 12 blocks.")
 }
 
-test "rerolling a block changes its problems alone" {
-  tab = open_tab("/")
-  before = problems(tab)
-  tab.click("Reroll block 2")
-  for at, now in problems(tab) { expect (now != before[at]) == (6 <= at < 12) }
-}
-
 test "a block takes its problems with it when it's moved" {
   tab = open_tab("/")
   before = problems(tab)
@@ -70,4 +63,16 @@ test "a drag that's called off, or that ends where it began, adds nothing" {
   if each(true, false) { tab.press("escape") } else { tab.point_at("Add addition", 9.0, 9.0) }
   tab.pointer_up()
   expect headings(tab).size == 4 and tab.count(css(".landing, .held")) == 0
+}
+
+test "a block can have its own instruction, and one worked example" {
+  tab = open_tab("/")
+  tab.type("Instruction", "Mind the tens!")
+  expect headings(tab)[0] == "Mind the tens!"
+  tab.type("Instruction", " ")
+  expect headings(tab)[0] == "Add. Show any carrying."
+  expect problems(tab)[0] == "457+813"
+  tab.click("Work the first one as an example")
+  expect tab.texts(css(".preview text.answer")) == ["0", "7", "2", "1"]
+  expect tab.is_visible("The first one is done for you.")
 }

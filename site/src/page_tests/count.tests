@@ -47,6 +47,17 @@ test "a typed count asks only about the locks that don't fit in it, and only onc
   expect not is_asking(tab) and both_versions(tab) == kept
 }
 
+test "a count that would drop a locked problem goes back if that's refused" {
+  tab = open_tab("/")
+  kept = problems(tab)[4..6]
+  tab.click("Lock problem 5")
+  tab.click("Lock problem 6")
+  set_count(tab, 2)
+  set_count(tab, 1)
+  tab.click("Cancel")
+  expect tab.value("Problems") == "2" and problems(tab)[..2] == kept
+}
+
 type Way = enter | tab | click_away | tap_away | paste | after_a_slip
 
 fn enter_count(tab: BrowserTab, count: Int, way: Way) {

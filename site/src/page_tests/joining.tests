@@ -1,16 +1,16 @@
-// Adding the blocks of a file to the worksheet.
+// "Add blocks from a file…", which the code calls joining.
 import json
-import test_tabs { BrowserTab, css, open_tab }
+import test_tabs { css, open_tab }
 import ../arithmetic/division
 import ../arithmetic/subtraction
 import ../arithmetic/typing
+import ../worksheet/block { Block }
+import ../worksheet/drafts { Draft, dealt }
 import ./helpers {
   add_from_file, expect_to_end_with, headings, is_asking, locked_numbers, more_like, numbers,
   numbers_of, open_file, open_new_worksheet, problems, read_version, saved_file,
   start_new_worksheet, summaries,
 }
-import ../worksheet/block { Block }
-import ../worksheet/drafts { Draft, dealt }
 
 with test_tabs
 

@@ -1,8 +1,9 @@
+// The page's settings, and that things fit their places on paper and on the screen.
 import test_tabs { BrowserTab, css, open_tab }
-import ./helpers { open_draft, problems }
 import ../worksheet/block { Block }
 import ../worksheet/drafts { Draft }
-import ../worksheet/fixtures { any_facts, sums }
+import ../worksheet/fixtures { any_facts, no_such_sum, sums }
+import ./helpers { open_draft, problems }
 
 with test_tabs
 
@@ -123,4 +124,19 @@ test "the buttons over a one-digit sum stay between its number and its right edg
     expect lock.x + lock.width <= rooms[at].x + rooms[at].width + 0.5
     expect min(reroll.width, lock.width) >= rooms[at].width / 4.0
   }
+}
+
+test "a window 700 high shows six notices, and says when there are more below" {
+  set_time_limit(120s)
+  count = each(6, 12)
+  blocks = List.filled_by(count, id => Block { id, recipe: no_such_sum, count: 1 })
+  tab = open_draft(Draft { blocks })
+  tab.resize(1280, 700)
+  frame = tab.bounding_box(css(".notices"))
+  shown =
+    tab.bounding_boxes(css(".notices p")).count(it => it.y + it.height <= frame.y + frame.height)
+  expect shown == 6 and tab.is_visible("{count} notices")
+  expect tab.is_visible("More below ↓") == (count > 6)
+  tab.scroll_by(css(".notices"), 0.0, 1000.0)
+  expect not tab.is_visible("More below ↓")
 }

@@ -1,28 +1,8 @@
+// What's printed, and the Print options.
 import test_tabs { BoundingBox, BrowserTab, css, open_tab, wait }
 import ./helpers { card_field, more_like, open_file, problems }
 
 with test_tabs
-
-test "each version has its own problems and its own locks" {
-  tab = open_tab("/")
-  first = problems(tab)
-  tab.click("Add a version")
-  third = problems(tab)
-  expect third.size == 22 and not third.any(it => first.has(it))
-  expect tab.texts(css(".preview .version")) == ["Version C"]
-  tab.click("Lock problem 1")
-  tab.click("Reroll block 1")
-  tab.click("Reroll problem 7")
-  expect problems(tab)[1] != third[1] and problems(tab)[6] != third[6]
-  tab.click("A")
-  expect problems(tab) == first and tab.attribute("Lock problem 1", "aria-pressed") == "false"
-  tab.click("Remove Version A")
-  tab.click("C")
-  expect problems(tab)[0] == third[0]
-  tab.click("Remove Version C")
-  tab.click("Discard")
-  expect tab.is_disabled("Remove Version B")
-}
 
 test "the printout has every version and then every key, with none of the controls" {
   tab = open_tab("/")
@@ -53,14 +33,6 @@ test "the keys can be left out, and the button counts the pages" {
   tab.click("Print 6 pages")
   tab.set_printing(true)
   expect tab.texts(css(".page-number")).size == 6 and tab.texts(css("text.answer")).is_empty()
-}
-
-test "a short block is mentioned before printing" {
-  tab = open_tab("/")
-  tab.click("Block 2: Subtraction")
-  tab.click("Borrows: 0")
-  tab.click("Print")
-  expect tab.is_visible("A block has fewer problems than you asked for.")
 }
 
 test "the keys can be printed alone, but not nothing at all" {

@@ -1,14 +1,56 @@
-// What the page says when versions share problems.
+// When versions share problems, and what the page says then.
 import test_tabs { BrowserTab, css, open_tab }
-import ./helpers {
-  ask_for_carrying_facts, open_draft, open_file, open_new_worksheet, open_small_differences,
-  read_version, set_count, warns_before_printing,
-}
 import ../worksheet/block { Block }
 import ../worksheet/drafts { Draft, dealt }
-import ../worksheet/fixtures { no_such_sum, sums }
+import ../worksheet/fixtures { small_differences, sums }
+import ./helpers {
+  ask_for_carrying_facts, open_file, open_new_worksheet, open_small_differences, read_version,
+  set_count, warns_before_printing,
+}
 
 with test_tabs
+
+test "two versions have nothing in common after Reroll all" {
+  tab = open_small_differences(12, 2)
+  tab.click("Reroll all")
+  expect Set.of(read_version(tab, "A") + read_version(tab, "B")).size == 24
+}
+
+const letters: List<Text> = ["A", "B", "C", "D", "E", "F"]
+
+test "versions that have to share are full, say how many they share, and are still dealt afresh" {
+  tab = open_small_differences(12, 6)
+  var seen = List<List<Text>>()
+  for _ in 0..2 {
+    var dealt = List<Text>()
+    for letter in letters {
+      shown = read_version(tab, letter).sorted()
+      expect shown.size == 12 and Set.of(shown).size == 12 and not seen.has(shown)
+      dealt.extend(shown)
+      seen.push(shown)
+    }
+
+    shared = Set.of(dealt.filter(it => dealt.count(other => other == it) > 1))
+    notice = "{shared.size} problems are on more than one version."
+    expect tab.texts(css(".alert")) == [notice, "Block 1: {notice}"]
+    tab.click("Reroll all")
+  }
+}
+
+test "a file whose versions share a problem keeps it on both" {
+  file = Draft {
+    blocks: [Block { id: 1, recipe: small_differences, count: 12 }],
+    sheets: [dealt(1, ["6 − 5"]), dealt(1, ["6 − 5"])],
+  }
+
+  tab = open_tab("/")
+  open_file(tab, file.text())
+  (first, second) = (read_version(tab, "A"), read_version(tab, "B"))
+  expect first[0] == "6−5" and second[0] == "6−5"
+
+  // Opening it dealt the other 11 of each.
+  expect Set.of(first + second).size == 23
+}
 
 const gives_away = "A worked example gives an answer away."
 
@@ -87,19 +129,4 @@ test "two blocks that share a problem both say so, until it's rerolled" {
   expect tab.texts(css("#block-3 .alert")) == [notice] and tab.count(css("#block-1 .alert")) == 0
   tab.click("Reroll problem 1")
   expect tab.count(css(".alert")) == 0
-}
-
-test "a window 700 high shows six notices, and says when there are more below" {
-  set_time_limit(120s)
-  count = each(6, 12)
-  blocks = List.filled_by(count, id => Block { id, recipe: no_such_sum, count: 1 })
-  tab = open_draft(Draft { blocks })
-  tab.resize(1280, 700)
-  frame = tab.bounding_box(css(".notices"))
-  shown =
-    tab.bounding_boxes(css(".notices p")).count(it => it.y + it.height <= frame.y + frame.height)
-  expect shown == 6 and tab.is_visible("{count} notices")
-  expect tab.is_visible("More below ↓") == (count > 6)
-  tab.scroll_by(css(".notices"), 0.0, 1000.0)
-  expect not tab.is_visible("More below ↓")
 }

@@ -1,119 +1,159 @@
-import test_tabs { css, open_tab }
-import ../arithmetic/fractions
+// Adding and removing versions, each of which keeps its letter for as long as it exists.
+import test_tabs { BrowserTab, css, open_blank_tab, open_tab }
 import ./helpers {
-  add_small_differences, ask_for_carrying_facts, open_draft, open_file, open_small_differences,
-  problems, read_version, set_count,
+  locked_numbers, open_file, open_new_worksheet, problems, read_version, saved_file,
+  start_new_worksheet, tabs,
 }
-import ../worksheet/block { Block }
-import ../worksheet/drafts { Draft, dealt }
-import ../worksheet/fixtures { small_differences }
+import ./reading { saved_without_letters }
 
 with test_tabs
 
-const letters: List<Text> = ["A", "B", "C", "D", "E", "F"]
-
-test "two versions have nothing in common after Reroll all" {
-  tab = open_small_differences(12, 2)
-  tab.click("Reroll all")
-  expect Set.of(read_version(tab, "A") + read_version(tab, "B")).size == 24
-}
-
-test "versions that have to share are full, say how many they share, and are still dealt afresh" {
-  tab = open_small_differences(12, 6)
-  var seen = List<List<Text>>()
-  for _ in 0..2 {
-    var dealt = List<Text>()
-    for letter in letters {
-      shown = read_version(tab, letter).sorted()
-      expect shown.size == 12 and Set.of(shown).size == 12 and not seen.has(shown)
-      dealt.extend(shown)
-      seen.push(shown)
-    }
-
-    shared = Set.of(dealt.filter(it => dealt.count(other => other == it) > 1))
-    notice = "{shared.size} problems are on more than one version."
-    expect tab.texts(css(".alert")) == [notice, "Block 1: {notice}"]
-    tab.click("Reroll all")
-  }
-}
-
-test "a file whose versions share a problem keeps it on both" {
-  file = Draft {
-    blocks: [Block { id: 1, recipe: small_differences, count: 12 }],
-    sheets: [dealt(1, ["6 − 5"]), dealt(1, ["6 − 5"])],
-  }
-
+test "each version has its own problems and its own locks" {
   tab = open_tab("/")
-  open_file(tab, file.text())
-  (first, second) = (read_version(tab, "A"), read_version(tab, "B"))
-  expect first[0] == "6−5" and second[0] == "6−5"
-
-  // Opening it dealt the other 11 of each.
-  expect Set.of(first + second).size == 23
-}
-
-const nothing_changed =
-  "Nothing changed. These problems are locked, or every one with their traits is already in use."
-
-test "a reroll that changes nothing doesn't deny that other versions have more" {
-  tab = open_small_differences(12, 3)
-  for number in 2..=12 { tab.click("Lock problem {number}") }
-  before = problems(tab)
+  first = problems(tab)
+  tab.click("Add a version")
+  third = problems(tab)
+  expect third.size == 22 and not third.any(it => first.has(it))
+  expect tab.texts(css(".preview .version")) == ["Version C"]
+  tab.click("Lock problem 1")
   tab.click("Reroll block 1")
-  expect problems(tab) == before and tab.has_text(css(".toast"), nothing_changed)
+  tab.click("Reroll problem 7")
+  expect problems(tab)[1] != third[1] and problems(tab)[6] != third[6]
+  tab.click("A")
+  expect problems(tab) == first and tab.attribute("Lock problem 1", "aria-pressed") == "false"
+  tab.click("Remove Version A")
+  tab.click("C")
+  expect problems(tab)[0] == third[0]
+  tab.click("Remove Version C")
+  tab.click("Discard")
+  expect tab.is_disabled("Remove Version B")
 }
 
-type Obstacle = lock | own_block | other_block
+fn remove(tab: BrowserTab, letter: Str) {
+  tab.click(letter)
+  tab.click("Remove Version {letter}")
+}
 
-test "whatever else stops a reroll, the page's reason covers it" {
+type Then = nothing | reload | save_and_open
+
+test "B and C keep their letters when A is removed, on the screen and on paper" {
   set_time_limit(120s)
-  obstacle = each(Obstacle.lock, Obstacle.own_block, Obstacle.other_block)
-  tab = open_small_differences(if obstacle == :lock { 1 } else { 30 }, 1)
-  match obstacle {
-    :lock => tab.click("Lock problem 1")
-    :own_block => {
-      for label in ["Remove block 1", "Add addition"] { tab.click(label) }
-      ask_for_carrying_facts(tab)
-      set_count(tab, 25)
+  tab = open_tab("/")
+  tab.click("Add a version")
+  (b, c) = (read_version(tab, "B"), read_version(tab, "C"))
+  remove(tab, "A")
+  match each(Then.nothing, Then.reload, Then.save_and_open) {
+    :nothing => {}
+    :reload => tab.reload()
+    :save_and_open => {
+      file = saved_file(tab)
+      start_new_worksheet(tab)
+      open_file(tab, file)
     }
-    :other_block => add_small_differences(tab, 6)
   }
 
-  before = problems(tab)
-  tab.click(each("Reroll block 1", "Reroll all"))
-  expect problems(tab) == before and tab.has_text(css(".toast"), nothing_changed)
+  expect tabs(tab) == "[B] C"
+  expect problems(tab) == b and read_version(tab, "C") == c
+  tab.set_printing(true)
+  expect tab.texts(css(".masthead")) == [
+    "Arithmetic practice Version B Name Date",
+    "Arithmetic practice Version C Name Date",
+    "Arithmetic practice Version B Answer key",
+    "Arithmetic practice Version C Answer key",
+  ]
+
+  expect tab.texts(css(".page-number"))[..2] == ["Version B, page 1 of 1", "Version C, page 1 of 1"]
+  expect tab.texts(css(".page text.given")).join("") == (b + c + b + c).join("")
 }
 
-// The second block has just two problems to choose from. On version B, the first has one of them.
-fn short_on_b() -> Draft {
-  loose = fractions.Traits { operation: :subtract, largest_denominator: 4 }
-  narrow = fractions.Traits { ..loose, denominators: :related }
-  Draft {
-    blocks: [
-      Block { id: 1, recipe: :fractions(loose), count: 1 },
-      Block { id: 2, recipe: :fractions(narrow), count: 2 },
-    ],
-    sheets: [dealt(1, ["2/3 − 1/3"]), dealt(1, ["1/2 − 1/4"])],
+test "a new version takes the earliest free letter, and is shown" {
+  set_time_limit(120s)
+  tab = open_tab("/")
+  tab.click("Add a version")
+  (b, c) = (read_version(tab, "B"), read_version(tab, "C"))
+  tab.click("Lock problem 3")
+  remove(tab, "A")
+  tab.click("Add a version")
+  expect tabs(tab) == "[A] B C"
+  expect read_version(tab, "B") == b and read_version(tab, "C") == c
+  expect locked_numbers(tab) == ["3."]
+  tab.click("Add a version")
+  expect tabs(tab) == "A B C [D]"
+  for _ in 0..2 { tab.click("Undo") }
+  expect tabs(tab) == "B [C]" and problems(tab) == c
+  tab.click("Redo")
+  expect tabs(tab) == "A B [C]" and problems(tab) == c
+}
+
+test "after a removal the next letter is shown, or else the last" {
+  tab = open_new_worksheet(6)
+  for (letter, rest) in [
+    ("C", "A B [D] E F"), ("B", "A [D] E F"), ("F", "A D [E]"), ("A", "[D] E"), ("E", "[D]"),
+  ] {
+    remove(tab, letter)
+    expect tabs(tab) == rest
   }
 }
 
-test "a block says that it's short on a version that isn't showing" {
-  tab = open_draft(short_on_b())
-  reason = "Other blocks have the rest of those with these traits."
-  shared = "2 problems are on more than one version."
-  for (letter, size, whose) in [("A", 3, " for Version B"), ("B", 2, "")] {
-    short = "Found 1 of 2 problems{whose}. {reason}"
-    expect read_version(tab, letter).size == size
-    expect tab.texts(css("#block-2 .alert")) == [short, shared]
-    expect tab.texts(css(".desk .alert")) == [
-      "Block 1: 1 problem is on more than one version.",
-      "Block 2: {short}",
-      "Block 2: {shared}",
-    ]
-  }
+test "a tab stays on its version when another removes or adds an earlier one" {
+  (one, other) = (open_tab("/"), open_tab("/"))
+  for label in ["Add a version", "B"] { one.click(label) }
+  b = problems(one)
+  remove(other, "A")
+  expect tabs(one) == "[B] C" and problems(one) == b
+  other.click("Add a version")
+  expect tabs(one) == "A [B] C" and problems(one) == b
 }
 
-test "a notice names a version by its own letter" {
-  tab = open_draft(Draft { ..short_on_b(), letters: [none, "E"] })
-  expect tab.texts(css("#block-2 .alert"))[0].starts_with("Found 1 of 2 problems for Version E.")
+type Place = Int where 0 <= it <= 5
+type Step = add | remove(Place) | undo | redo | reload
+
+// Each version's problems and locks, by its letter.
+fn read_all(tab: BrowserTab) -> Map<Text, (List<Text>, Int)> {
+  var found = Map<Text, (List<Text>, Int)>()
+  for letter in tab.texts(css("[role=tab]")) {
+    expect found.all((earlier, _) => earlier < letter)
+    found[letter] = (read_version(tab, letter), tab.count(css(".locked")))
+  }
+
+  found
+}
+
+test "a letter names the same problems and locks, whatever is added or removed" (steps: [Step; 6]) {
+  set_time_limit(120s)
+  tab = open_blank_tab()
+  tab.store(:local, "worksheet", saved_without_letters)
+  tab.visit("/")
+  var history: List<Map<Text, (List<Text>, Int)>> = [read_all(tab)], now = 0
+  for step in steps {
+    var next = copy history[now]
+    match step {
+      :add => {
+        letter = ["A", "B", "C", "D", "E", "F"].first_where(it => not next.has(it)) else continue
+        tab.click("Add a version")
+        next[letter] = (problems(tab), 0)
+      }
+      :remove(place) => {
+        if next.size == 1 { continue }
+        letter = next.keys()[place % next.size]
+        remove(tab, letter)
+        if next.swap_remove(letter) is some((_, 1)) { tab.click("Discard") }
+      }
+      :undo => {
+        tab.press("ctrl+z")
+        now = max(now - 1, 0)
+      }
+      :redo => {
+        tab.press("ctrl+shift+z")
+        now = min(now + 1, history.size - 1)
+      }
+      :reload => {
+        tab.reload()
+        (history, now) = ([next], 0)
+      }
+    }
+
+    if step is :add | :remove(_) { (history, now) = (history[..now + 1] + [next], now + 1) }
+    expect read_all(tab) == history[now]
+  }
 }
