@@ -29,10 +29,14 @@ fs.writeFileSync(path.join(profile, "Default", "Preferences"), JSON.stringify(bl
 const flags = ["--headless", "--remote-debugging-pipe", `--user-data-dir=${profile}`]
 if (process.getuid() === 0) flags.push("--no-sandbox")
 const chromium = spawn(process.env.CHROME_PATH ?? "chromium", flags, {
-  stdio: ["ignore", "ignore", "ignore", "pipe", "pipe"],
+  stdio: ["ignore", "ignore", "pipe", "pipe", "pipe"],
   timeout: 120_000,
 })
-const exited = once(chromium, "exit")
+
+// Its helper processes can outlive it and write to the profile. They share its stderr, so "close"
+// waits for them all.
+chromium.stderr.resume()
+const exited = once(chromium, "close")
 
 // The DevTools protocol is JSON, with a zero byte after each message.
 const waiting = []
