@@ -1,6 +1,8 @@
 // The page as a whole. The tests of each of its subjects are in page_tests/.
 import test_tabs { css, open_tab }
-import ./page_tests/helpers { expect_to_end_with, numbers_of }
+import ./page_tests/helpers {
+  answer, expect_to_end_with, more_like, numbers_of, open_new_worksheet, problems, summaries, tabs,
+}
 
 with test_tabs
 
@@ -34,6 +36,32 @@ test "the sample always has the same problems" {
   ] {
     expect numbers_of(tab, question) == [number]
   }
+}
+
+test "the example in README.md runs as it's shown" {
+  set_time_limit(120s)
+  tab = open_new_worksheet(1)
+  more_like(tab, "503-278")
+  expect summaries(tab) == ["3-digit − 3-digit, 2 borrows, borrowing across zero"]
+  on_a = problems(tab)
+  expect on_a.size == 6 and on_a[0] == "503−278"
+
+  tab.click("Add a version")
+  on_b = problems(tab)
+  expect tabs(tab) == "A [B]" and on_b.size == 6 and on_b.filter(it => on_a.has(it)) == on_a[..1]
+  expect on_b[0] == "503−278"
+
+  // A column's answer is written from the ones leftward.
+  expect answer(tab, "503 − 278") == "5 2 2"
+
+  for label in ["Worked key", "Print", "Print 4 pages"] { tab.click(label) }
+  tab.set_printing(true)
+  expect tab.texts(css(".masthead")) == [
+    "Arithmetic practice Version A Name Date",
+    "Arithmetic practice Version B Name Date",
+    "Arithmetic practice Version A Answer key",
+    "Arithmetic practice Version B Answer key",
+  ]
 }
 
 test "clicking and typing at random breaks nothing" {
