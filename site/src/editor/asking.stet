@@ -1,5 +1,4 @@
-// Asking before a change loses a locked or a typed problem. app.stet claims that none goes round
-// it.
+// Asking before a change loses a locked or a typed problem. The claim about it is in app.stet.
 import widgets/dialog
 import widgets/toasts
 import ../worksheet/document { Document }
